@@ -1,0 +1,54 @@
+// One lesson as the teacher logged it, and how its minutes are divided between subjects.
+import json { Json }
+import time { Date }
+import ./ids { ChildId, TopicId }
+import ./subject { Subject }
+
+pub const max_minutes = 24 * 60
+
+pub type Minutes = Int where 1 <= it <= max_minutes
+
+// A child who wasn't there has no mark, so nobody can understand a lesson without coming to it.
+pub type Mark = came | understood
+
+// The part of a lesson that counts toward a second subject. The rest goes to its topic's subject.
+pub data Share { subject: Subject, minutes: Minutes }
+
+pub data Lesson {
+  date: Date,
+  topic: TopicId,
+  minutes: Minutes,
+  marks: Map<ChildId, Mark>,
+  share: Share? = none,
+  town: Text = "",
+  note: Text = "",
+} where (share?.minutes else 0) < minutes
+
+Mark is Json
+Share is Json
+Lesson is Json
+
+pub fn Lesson.was_attended_by(self, child: ChildId) -> Bool { @marks.has(child) }
+
+pub fn Lesson.was_understood_by(self, child: ChildId) -> Bool {
+  @marks.get(child) is some(:understood)
+}
+
+// The minutes that count toward `subject`, given that the lesson's topic belongs to `main`.
+pub fn Lesson.minutes_in(self, subject: Subject, main: Subject) -> Int {
+  claim 0 <= result <= @minutes
+  claim (result > 0) == (subject == main or @share?.subject == subject)
+  claim if @share is some(share) and subject == share.subject and subject != main {
+    result == share.minutes
+  }
+
+  shared = @share?.minutes else 0
+  as_main = if subject == main { @minutes - shared } else { 0 }
+  as_second = if @share?.subject == subject { shared } else { 0 }
+  as_main + as_second
+}
+
+// This holds even if the topic has since been moved into the lesson's second subject.
+pub proof fn no_minute_is_doubled_or_lost(lesson: Lesson, main: Subject) {
+  claim Subject.all.sum(subject => lesson.minutes_in(subject, main)) == lesson.minutes
+}
