@@ -1,0 +1,26 @@
+import json { Json }
+import time { Date }
+import ./ids { TopicId }
+
+pub const max_target_hours = 9999
+
+pub type Hours = Int where 0 <= it <= max_target_hours
+
+pub data Child {
+  name: Text,
+  school: Text,
+  target_hours: Hours,
+  // The topics that the home school has asked for.
+  list: List<TopicId> = [],
+  // The topics that the child had grasped before the daybook began.
+  knew: List<TopicId> = [],
+  age: u8? = none,
+  // A lesson before this day isn't one that the child missed.
+  joined: Date? = none,
+  // The teacher's own words, for the term report.
+  remark: Text = "",
+}
+
+Child is Json
+
+pub fn Child.had_joined_by(self, day: Date) -> Bool { (@joined else day) <= day }

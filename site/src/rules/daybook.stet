@@ -1,0 +1,95 @@
+// Everything that the teacher has written down. All else is worked out from this.
+import json { Json }
+import ./child { Child }
+import ./curriculum { Curriculum, Topic }
+import ./ids { ChildId, LessonId, TopicId }
+import ./lesson { Lesson }
+import ./term { Term }
+
+pub type Refusal = unknown_topic | unknown_child | topic_was_taught
+
+// No lesson or list names a topic or a child that has gone.
+pub type Daybook {
+  pub term: Term,
+  pub teacher: Text = "",
+  pub readonly curriculum: Curriculum = Curriculum(),
+  pub readonly children: Map<ChildId, Child> = Map(),
+  pub readonly lessons: Map<LessonId, Lesson> = Map(),
+}
+  claim every _, lesson in @lessons { @curriculum.topics.has(lesson.topic) }
+  claim every _, lesson in @lessons { lesson.marks.all((child, _) => @children.has(child)) }
+  // allow(slow-guard): The inner loop is over one child's lists, so each entry is visited once.
+  claim every _, child in @children { names_only(child, @curriculum.topics) }
+
+pub Daybook is Json
+
+fn names_only(child: Child, topics: Map<TopicId, Topic>) -> Bool {
+  child.list.all(topic => topics.has(topic)) and child.knew.all(topic => topics.has(topic))
+}
+
+pub fn Daybook.new(term: Term) -> Daybook { Daybook { term } }
+
+// A topic is grasped once the teacher says so, at any one lesson or before the daybook began.
+pub fn Daybook.has_grasped(self, child: ChildId, topic: TopicId) -> Bool {
+  @knew(child, topic)
+    or @lessons.any((_, lesson) => lesson.topic == topic and lesson.was_understood_by(child))
+}
+
+pub fn Daybook.knew(self, child: ChildId, topic: TopicId) -> Bool {
+  @children.get(child) is some(found) and found.knew.has(topic)
+}
+
+// Logs a lesson, or corrects the one that has this id.
+pub fn Daybook.set_lesson(edit self, id: LessonId, lesson: Lesson) {
+  claim succeeds
+    == (@curriculum.topics.has(lesson.topic)
+      and (every child, _ in lesson.marks { @children.has(child) }))
+  claim if fails { identical(self, old self) } else { @lessons.get(id) == lesson }
+  claim every other: LessonId {
+    other == id or @lessons.get(other) == (old @lessons).get(other)
+  }
+
+  // Nobody gains a topic by attending, but only by being marked as having understood it.
+  claim every child: ChildId {
+    every topic: TopicId {
+      if @has_grasped(child, topic) and not (old self).has_grasped(child, topic) {
+        topic == lesson.topic and lesson.marks.get(child) == some(:understood)
+      }
+    }
+  }
+
+  if not @curriculum.topics.has(lesson.topic) { fail Refusal.unknown_topic }
+  if not lesson.marks.all((child, _) => @children.has(child)) { fail Refusal.unknown_child }
+  @lessons[id] = lesson
+}
+
+pub fn Daybook.remove_lesson(edit self, id: LessonId) { @lessons.retain((other, _) => other != id) }
+
+pub fn Daybook.set_child(edit self, id: ChildId, child: Child) {
+  if not names_only(child, @curriculum.topics) { fail Refusal.unknown_topic }
+  @children[id] = child
+}
+
+// The child's lessons stay in the daybook, since others may have come to them.
+pub fn Daybook.remove_child(edit self, id: ChildId) {
+  for _, edit lesson in @lessons { lesson.marks.retain((child, _) => child != id) }
+  @children.retain((child, _) => child != id)
+}
+
+pub fn Daybook.set_topic(edit self, id: TopicId, topic: Topic) { @curriculum.set(id, topic) }
+
+// A topic that has been taught has to stay, or the children would lose the minutes spent on it.
+pub fn Daybook.remove_topic(edit self, id: TopicId) {
+  claim identical(@lessons, old @lessons)
+  claim if fails { identical(self, old self) }
+
+  if @lessons.any((_, lesson) => lesson.topic == id) { fail Refusal.topic_was_taught }
+  @curriculum.remove(id)
+  for _, edit child in @children {
+    child = Child {
+      ..child,
+      list: child.list.filter(topic => @curriculum.topics.has(topic)),
+      knew: child.knew.filter(topic => @curriculum.topics.has(topic)),
+    }
+  }
+}

@@ -1,0 +1,52 @@
+import json
+import ./curriculum { TopicRefusal }
+import ./fixtures { ada, adding, bo, counting, cy, fractions, maps, teach, troupe }
+
+test "coming to a lesson, however often, isn't grasping it" {
+  var book = troupe()
+  for day in 4..9 { teach(edit book, day, counting, came: [ada]) }
+  expect not book.has_grasped(ada, counting)
+  teach(edit book, 9, counting, came: [cy], understood: [ada])
+  expect book.has_grasped(ada, counting)
+  expect not book.has_grasped(cy, counting) and not book.has_grasped(ada, adding)
+}
+
+test "sitting in on a later lesson doesn't take a topic away" {
+  var book = troupe()
+  teach(edit book, 4, counting, understood: [ada])
+  teach(edit book, 5, counting, came: [ada, bo])
+  expect book.has_grasped(ada, counting) and book.has_grasped(bo, counting)
+}
+
+test "removing a lesson takes back what was grasped at it" {
+  var book = troupe()
+  teach(edit book, 4, counting, understood: [ada])
+  book.remove_lesson(LessonId(1))
+  expect not book.has_grasped(ada, counting)
+}
+
+test "a child who leaves is taken off the lessons, and the others stay on them" {
+  var book = troupe()
+  teach(edit book, 4, maps, understood: [ada, cy])
+  book.remove_child(ada)
+  expect book.lessons[LessonId(1)].marks.keys() == [cy]
+  expect teach(edit book, 5, maps, came: [ada]) fails Refusal.unknown_child
+}
+
+test "a topic goes from every list, unless it's been taught or built on" {
+  var book = troupe()
+  teach(edit book, 4, maps, came: [ada])
+  expect book.remove_topic(maps) fails Refusal.topic_was_taught
+  expect book.remove_topic(adding) fails TopicRefusal.is_built_on
+  book.remove_topic(fractions)
+  expect book.children[bo].list == [adding] and book.children[cy].list == [maps]
+  expect teach(edit book, 5, fractions, came: [bo]) fails Refusal.unknown_topic
+}
+
+test "a daybook reads back as it was saved, but not with a lesson on an unknown topic" {
+  var book = troupe()
+  teach(edit book, 4, maps, came: [ada], understood: [cy])
+  saved = json.encode(book)
+  expect json.try_decode<Daybook>(saved) == book
+  expect json.try_decode<Daybook>(saved.replace(`"topic":4`, `"topic":9`)) is none
+}

@@ -1,0 +1,54 @@
+// A troupe that's small enough to work out by hand, for the tests to share.
+import time { Date }
+import ./child { Child }
+import ./curriculum { Topic }
+import ./daybook { Daybook }
+import ./ids { ChildId, LessonId, TopicId }
+import ./lesson { Lesson, Mark, Minutes, Share }
+import ./term { Term }
+
+pub const ada = ChildId(1)
+pub const bo = ChildId(2)
+pub const cy = ChildId(3)
+
+pub const counting = TopicId(1)
+pub const adding = TopicId(2)
+pub const fractions = TopicId(3)
+pub const maps = TopicId(4)
+
+pub fn january(day: Int) -> Date { Date.of(2027, 1, day) else panic("January has no such day") }
+
+// Fractions builds on Adding, which builds on Counting. No lesson has been taught.
+pub fn troupe() -> Daybook {
+  var book = Daybook(Term { name: "Winter term", first: january(4), last: january(23) })
+  book.set_topic(counting, Topic { name: "Counting", subject: :maths })
+  book.set_topic(adding, Topic { name: "Adding", subject: :maths, builds_on: [counting] })
+  book.set_topic(fractions, Topic { name: "Fractions", subject: :maths, builds_on: [adding] })
+  book.set_topic(maps, Topic { name: "Maps", subject: :geography })
+  book.set_child(ada, Child {
+    name: "Ada", school: "Hill School", target_hours: 2, list: [counting, adding, maps],
+  })
+  book.set_child(bo, Child {
+    name: "Bo", school: "Hill School", target_hours: 4, list: [adding, fractions], knew: [counting],
+  })
+  book.set_child(cy, Child {
+    name: "Cy", school: "Lake School", target_hours: 1, list: [fractions, maps],
+  })
+  book
+}
+
+// Logs a lesson on a day in January. The lessons' ids count up from 1.
+pub fn teach(
+  edit book: Daybook,
+  day: Int,
+  topic: TopicId,
+  came: [ChildId] = [],
+  understood: [ChildId] = [],
+  minutes: Minutes = 30,
+  share: Share? = none,
+) {
+  var marks = Map.of(came, child => (child, Mark.came))
+  for child in understood { marks[child] = :understood }
+  lesson = Lesson { date: january(day), topic, minutes, marks, share }
+  book.set_lesson(LessonId(book.lessons.size + 1), lesson)
+}
