@@ -75,6 +75,8 @@ fn find_levels(topics: Map<TopicId, Topic>) -> Map<TopicId, Size> {
   levels
 }
 
+pub fn Curriculum.bases_of(self, id: TopicId) -> List<TopicId> { @topics.get(id)?.builds_on else [] }
+
 // The topics that build directly on this one.
 pub fn Curriculum.built_on(self, base: TopicId) -> List<TopicId> {
   @in_teaching_order().filter(id => @topics[id].builds_on.has(base))

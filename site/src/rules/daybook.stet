@@ -39,6 +39,17 @@ pub fn Daybook.knew(self, child: ChildId, topic: TopicId) -> Bool {
   @children.get(child) is some(found) and found.knew.has(topic)
 }
 
+pub fn Daybook.list_of(self, child: ChildId) -> List<TopicId> { @children.get(child)?.list else [] }
+
+pub fn Daybook.lessons_on(self, topic: TopicId) -> List<Lesson> {
+  var found = List<Lesson>()
+  for _, lesson in @lessons {
+    if lesson.topic == topic { found.push(lesson) }
+  }
+
+  found
+}
+
 // Logs a lesson, or corrects the one that has this id.
 pub fn Daybook.set_lesson(edit self, id: LessonId, lesson: Lesson) {
   claim succeeds

@@ -1,0 +1,84 @@
+// Where each child stands on each topic, and what they still need.
+import time { Date }
+import ./daybook { Daybook }
+import ./ids { ChildId, TopicId }
+
+pub table Standing | label: Str {
+  grasped          | "Grasped"
+  unsure           | "Came, not yet grasped"
+  missed           | "Missed"
+  untaught         | "Not yet taught"
+}
+
+pub fn standing(book: Daybook, child: ChildId, topic: TopicId) -> Standing {
+  claim (result == :grasped) == book.has_grasped(child, topic)
+
+  // A child is never said to have missed a topic if they came to any lesson on it.
+  claim if result == :missed {
+    every _, lesson in book.lessons { not (lesson.topic == topic and lesson.marks.has(child)) }
+  }
+
+  if book.has_grasped(child, topic) { return :grasped }
+  if book.lessons.any((_, lesson) => lesson.topic == topic and lesson.was_attended_by(child)) {
+    return :unsure
+  }
+
+  was_taught = book.lessons.any((_, lesson) => {
+    lesson.topic == topic and had_joined(book, child, lesson.date)
+  })
+
+  if was_taught { :missed } else { :untaught }
+}
+
+fn had_joined(book: Daybook, child: ChildId, day: Date) -> Bool {
+  book.children.get(child) is some(found) and found.had_joined_by(day)
+}
+
+// The day when the child first grasped the topic, or else when they last came to it or missed it.
+// It's none if they knew it already, or if it hasn't been taught.
+pub fn standing_date(book: Daybook, child: ChildId, topic: TopicId) -> Date? {
+  if book.knew(child, topic) { return none }
+  lessons = book.lessons_on(topic)
+  match standing(book, child, topic) {
+    :grasped => lessons.filter(it => it.was_understood_by(child)).map(it => it.date).min()
+    :unsure => lessons.filter(it => it.was_attended_by(child)).map(it => it.date).max()
+    :missed => lessons.map(it => it.date).max()
+    :untaught => none
+  }
+}
+
+// What the topic builds on that the child hasn't grasped. They're ready for it if that's nothing.
+pub fn waits_for(book: Daybook, child: ChildId, topic: TopicId) -> List<TopicId> {
+  book.curriculum.bases_of(topic).filter(base => not book.has_grasped(child, base))
+}
+
+// The topics on the child's list that they haven't grasped, and those that they have to grasp on
+// the way there. Without the second kind, a list that skips a step could never be finished.
+pub fn needs(book: Daybook, child: ChildId) -> Set<TopicId> {
+  claim every topic in result { not book.has_grasped(child, topic) }
+  claim every topic in book.list_of(child) { book.has_grasped(child, topic) or result.has(topic) }
+  claim every topic in result {
+    every base in book.curriculum.bases_of(topic) {
+      book.has_grasped(child, base) or result.has(base)
+    }
+  }
+
+  var found = Set<TopicId>(), waiting = book.list_of(child)
+  while waiting.pop() is some(topic) {
+    invariant every wanted in book.list_of(child) {
+      book.has_grasped(child, wanted) or found.has(wanted) or waiting.has(wanted)
+    }
+
+    invariant every needed in found {
+      every base in book.curriculum.bases_of(needed) {
+        book.has_grasped(child, base) or found.has(base) or waiting.has(base)
+      }
+    }
+
+    if found.has(topic) or book.has_grasped(child, topic) { continue }
+    found.add(topic)
+    waiting.extend(book.curriculum.bases_of(topic))
+  }
+
+  found
+}
