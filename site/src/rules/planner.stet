@@ -1,0 +1,129 @@
+// Which lesson to teach next, and to whom.
+import ./daybook { Daybook }
+import ./ids { ChildId, TopicId }
+import ./progress
+
+pub data Suggestion { topic: TopicId, children: List<ChildId> }
+
+// The brief's rule, along with the plain sense that nobody is taught what they've grasped.
+pub spec fn may_suggest(book: Daybook, child: ChildId, topic: TopicId) -> Bool {
+  not book.has_grasped(child, topic)
+    and (every base in book.curriculum.bases_of(topic) { book.has_grasped(child, base) })
+}
+
+// The topics that the child needs and is ready for.
+pub fn next_topics(book: Daybook, child: ChildId) -> List<TopicId> {
+  claim every topic in result { may_suggest(book, child, topic) }
+  claim every topic in book.list_of(child) {
+    if may_suggest(book, child, topic) { result.has(topic) }
+  }
+
+  needed = progress.needs(book, child)
+  book.curriculum.in_teaching_order().filter(topic => {
+    needed.has(topic) and progress.waits_for(book, child, topic).is_empty()
+  })
+}
+
+// Every lesson that would help a child who isn't away, with the one that helps the most first.
+pub fn suggestions(book: Daybook, away: [ChildId]) -> List<Suggestion> {
+  claim every lesson in result { is_sound(book, away, lesson) }
+  claim leaves_nobody_out(book, away, result)
+  claim every lesson in result { lesson.children.size <= result[0].children.size }
+
+  lessons = group_by_topic(book, away)
+  lessons.sorted_by(lesson => (-lesson.children.size, tie_breaker(book, lesson)))
+}
+
+spec fn is_sound(book: Daybook, away: [ChildId], lesson: Suggestion) -> Bool {
+  every child in lesson.children {
+    may_suggest(book, child, lesson.topic) and not away.has(child)
+  }
+}
+
+spec fn leaves_nobody_out(book: Daybook, away: [ChildId], lessons: [Suggestion]) -> Bool {
+  every id, child in book.children {
+    every topic in child.list {
+      if may_suggest(book, id, topic) and not away.has(id) {
+        any lesson in lessons { lesson.topic == topic and lesson.children.has(id) }
+      }
+    }
+  }
+}
+
+fn group_by_topic(book: Daybook, away: [ChildId]) -> List<Suggestion> {
+  claim every lesson in result { is_sound(book, away, lesson) }
+  claim leaves_nobody_out(book, away, result)
+
+  next = next_topics_by_child(book, away)
+  topics = book.curriculum.in_teaching_order()
+  var lessons = List<Suggestion>()
+  for at, topic in topics {
+    invariant every child, ready_for in next {
+      every done in topics[..at] {
+        if ready_for.has(done) {
+          any it in lessons { it.topic == done and it.children.has(child) }
+        }
+      }
+    }
+
+    lesson = group_for(topic, next)
+    if not lesson.children.is_empty() { lessons.push(lesson) }
+  }
+
+  prove every _, child in book.children {
+    every topic in child.list { topics.has(topic) }
+  }
+
+  lessons
+}
+
+fn group_for(topic: TopicId, next: Map<ChildId, List<TopicId>>) -> Suggestion {
+  claim result.topic == topic
+  claim every child in result.children { next.has(child) and next[child].has(topic) }
+  claim every child, topics in next {
+    if topics.has(topic) { result.children.has(child) }
+  }
+
+  Suggestion { topic, children: next.keys().filter(child => next[child].has(topic)) }
+}
+
+fn next_topics_by_child(book: Daybook, away: [ChildId]) -> Map<ChildId, List<TopicId>> {
+  claim every child, topics in result {
+    not away.has(child) and (every topic in topics { may_suggest(book, child, topic) })
+  }
+
+  claim every child, _ in book.children {
+    away.has(child)
+      or (result.has(child)
+        and (every topic in book.list_of(child) {
+          if may_suggest(book, child, topic) { result[child].has(topic) }
+        }))
+  }
+
+  var next = Map<ChildId, List<TopicId>>()
+  for child, _ in book.children {
+    if not away.has(child) { next[child] = next_topics(book, child) }
+  }
+
+  next
+}
+
+// Of two lessons that help as many children, the better one mends more gaps, and after that, leads
+// on to more topics.
+fn tie_breaker(book: Daybook, lesson: Suggestion) -> (Int, Int) {
+  gaps = lesson.children.count(child => progress.standing(book, child, lesson.topic) != :untaught)
+  (-gaps, -book.curriculum.built_on(lesson.topic).size)
+}
+
+// The best lesson, then the best one for the children whom that leaves out, and so on.
+pub fn running_order(book: Daybook, away: [ChildId]) -> List<Suggestion> {
+  claim every lesson in result { is_sound(book, away, lesson) }
+
+  var order = List<Suggestion>(), busy: List<ChildId> = copy away
+  while suggestions(book, busy).first() is some(best) {
+    busy.extend(best.children)
+    order.push(best)
+  }
+
+  order
+}
