@@ -20,7 +20,7 @@ pub fn next_topics(book: Daybook, child: ChildId) -> List<TopicId> {
 
   needed = progress.needs(book, child)
   book.curriculum.in_teaching_order().filter(topic => {
-    needed.has(topic) and progress.waits_for(book, child, topic).is_empty()
+    needed.has(topic) and progress.is_ready(book, child, topic)
   })
 }
 

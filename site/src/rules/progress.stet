@@ -47,9 +47,14 @@ pub fn standing_date(book: Daybook, child: ChildId, topic: TopicId) -> Date? {
   }
 }
 
-// What the topic builds on that the child hasn't grasped. They're ready for it if that's nothing.
+// What the topic builds on that the child hasn't grasped.
 pub fn waits_for(book: Daybook, child: ChildId, topic: TopicId) -> List<TopicId> {
   book.curriculum.bases_of(topic).filter(base => not book.has_grasped(child, base))
+}
+
+// Whether the topic is one that the child could learn next.
+pub fn is_ready(book: Daybook, child: ChildId, topic: TopicId) -> Bool {
+  not book.has_grasped(child, topic) and waits_for(book, child, topic).is_empty()
 }
 
 // The topics on the child's list that they haven't grasped, and those that they have to grasp on
