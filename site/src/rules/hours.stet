@@ -1,0 +1,64 @@
+// The minutes that each child has earned this term, which come from attending and nothing else.
+import time { Date }
+import ./child { Hours }
+import ./daybook { Daybook }
+import ./ids { ChildId }
+import ./lesson { Lesson }
+import ./subject { Subject }
+import ./term { Term }
+
+// This term's lessons that the child came to, whether or not they understood them.
+pub fn attended(book: Daybook, child: ChildId) -> List<Lesson> {
+  claim every lesson in result { book.curriculum.topics.has(lesson.topic) }
+
+  book.lessons.values()
+    .filter(lesson => book.term.has(lesson.date) and lesson.was_attended_by(child))
+}
+
+pub fn minutes(book: Daybook, child: ChildId) -> Int {
+  claim result == book.lessons.values().sum(lesson => {
+    is_in_term = book.term.first <= lesson.date and lesson.date <= book.term.last
+    if is_in_term and lesson.marks.has(child) { Int(lesson.minutes) } else { 0 }
+  })
+
+  attended(book, child).sum(lesson => Int(lesson.minutes))
+}
+
+// A child's minutes in each subject.
+pub type Tally { by_subject: [Int; Subject.all.size] = [0; Subject.all.size] }
+
+pub fn Tally.minutes_in(self, subject: Subject) -> Int { @by_subject[Int(subject)] }
+
+pub fn tally(book: Daybook, child: ChildId) -> Tally {
+  claim Subject.all.sum(subject => result.minutes_in(subject)) == minutes(book, child)
+
+  lessons = attended(book, child)
+  var found = Tally {}
+  for at, lesson in lessons {
+    invariant Subject.all.sum(subject => found.minutes_in(subject))
+      == lessons[..at].sum(done => Int(done.minutes))
+
+    found.add(lesson, book.curriculum.topics[lesson.topic].subject)
+  }
+
+  found
+}
+
+fn Tally.add(edit self, lesson: Lesson, main: Subject) {
+  claim every subject: Subject {
+    @minutes_in(subject) == (old self).minutes_in(subject) + lesson.minutes_in(subject, main)
+  }
+
+  for subject in Subject.all {
+    @by_subject[Int(subject)] += lesson.minutes_in(subject, main)
+  }
+}
+
+// The minutes that a child would have by the start of `day`, at an even pace toward their target.
+pub fn minutes_due(target: Hours, term: Term, day: Date) -> Int {
+  claim 0 <= result <= target * 60
+  claim if day <= term.first { result == 0 }
+  claim if day > term.last { result == target * 60 }
+
+  target * 60 * term.days_before(day) / term.days()
+}
