@@ -12,6 +12,7 @@ pub type Refusal = unknown_topic | unknown_child | topic_was_taught
 pub type Daybook {
   pub term: Term,
   pub teacher: Text = "",
+  pub is_sample: Bool = false,
   pub readonly curriculum: Curriculum = Curriculum(),
   pub readonly children: Map<ChildId, Child> = Map(),
   pub readonly lessons: Map<LessonId, Lesson> = Map(),
