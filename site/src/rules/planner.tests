@@ -1,7 +1,6 @@
 import ./child { Child }
 import ./curriculum { Topic }
 import ./fixtures { ada, adding, bo, counting, cy, fractions, maps, teach, troupe }
-import ./term { Term }
 
 fn plain(lessons: [Suggestion]) -> List<(TopicId, List<ChildId>)> {
   lessons.map(lesson => (lesson.topic, lesson.children))

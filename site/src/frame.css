@@ -1,0 +1,36 @@
+.shell { background: var(--canvas) }
+
+.shell > header {
+  background: var(--night);
+  color: var(--cream);
+  border: 0;
+}
+
+/* The scalloped edge of the big top. */
+.shell > header::after {
+  content: "";
+  position: absolute;
+  inset: 100% 0 auto;
+  height: 14px;
+  pointer-events: none;
+  background:
+    radial-gradient(circle at 14px 0, #b3282d 13.5px, transparent 14px) 0 0 / 56px 14px,
+    radial-gradient(circle at 42px 0, var(--gold) 13.5px, transparent 14px) 0 0 / 56px 14px;
+}
+
+.brand { color: var(--cream); font: 700 1.15rem var(--font-heading) }
+.brand img { width: 2rem; height: 2rem }
+
+nav a { color: #dcc9b4 }
+nav a:hover { color: white; background: #ffffff14 }
+nav a[aria-current] { color: var(--gold); background: #ffffff14 }
+nav a :global(svg) { color: inherit }
+nav { background: var(--night) }
+
+main { padding-top: 2.5rem }
+
+@media print {
+  .shell > header { display: none }
+  .shell { background: none }
+  main { padding: 0 }
+}

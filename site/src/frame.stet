@@ -1,0 +1,21 @@
+// What's around every screen.
+import icons { Icon }
+import router
+
+pub view Frame(children: view()) {
+  <div class="shell">
+    <header>
+      <a class="brand" href="/"><img src="/tent.svg" alt=""/>"Circus School Daybook"</a>
+      <nav>
+        <NavLink to="/" section="" icon={icons.ticket}>"Plan"</NavLink>
+      </nav>
+    </header>
+    <main class="flow">children()</main>
+  </div>
+}
+
+view NavLink(to: Href, section: Str, icon: icons.Drawing, children: view()) {
+  live is_current = (router.segments().first() else "") == section
+
+  <a href={to} aria-current={if @is_current { "page" }}><Icon name={icon}/>children()</a>
+}

@@ -1,0 +1,140 @@
+// The first screen: what to teach next, set out as a playbill.
+import icons { Icon }
+import storage
+import time { Date }
+import ../frame { Frame }
+import ../parts/tags { ChildTag, SubjectOf }
+import ../rules/daybook { Daybook }
+import ../rules/ids { ChildId, TopicId }
+import ../rules/planner { Suggestion }
+import ../rules/progress
+import ../store
+import ../words
+
+// Who is at rehearsal is noted by date, so that it's forgotten once the day has passed.
+live rehearsals = storage.slot("rehearsals", List<(Date, ChildId)>())
+
+fn toggle_rehearsal(day: Date, child: ChildId) {
+  today = store.today
+  @rehearsals.change(all => {
+    was_away = all.has((day, child))
+    all.retain(it => it.0 >= today and it != (day, child))
+    if not was_away { all.push((day, child)) }
+  })
+}
+
+view Tomorrow() at "/" in Frame {
+  var is_for_today = false
+  live day = if @is_for_today { store.today } else { store.today.plus_days(1) else store.today }
+  live away = @rehearsals.value.filter(it => it.0 == @day).map(it => it.1)
+  live bill = planner.running_order(store.book, @away)
+  live others = planner.suggestions(store.book, @away).filter(it => not @bill.has(it))
+
+  <title>"What to teach · Circus School Daybook"</title>
+  <header>
+    <hgroup>
+      <h1>
+        if @is_for_today { "Today's bill" } else { "Tomorrow's bill" }
+      </h1>
+      <p>{words.weekday_and_date(@day)}</p>
+    </hgroup>
+    <div class="segmented" role="group" aria-label="Day to plan">
+      <button aria-pressed={@is_for_today} on.click={@is_for_today = true}>"Today"</button>
+      <button aria-pressed={not @is_for_today} on.click={@is_for_today = false}>"Tomorrow"</button>
+    </div>
+  </header>
+  <Availability day={@day} away={@away}/>
+  if @bill.first() is some(best) {
+    <div class="bill">
+      <Poster lesson={best}/>
+      <div class="undercard">
+        <Lessons title="Then, so that nobody is left out" lessons={@bill[1..]} class="rest"/>
+        <Lessons title="Or teach instead" lessons={@others[..min(@others.size, 3)]} class="others"/>
+      </div>
+    </div>
+  } else {
+    <NothingToTeach away={@away}/>
+  }
+}
+
+view Availability(day: Date, away: [ChildId]) {
+  <div class="availability" role="group" aria-label="Who is free">
+    <p class="muted">"Who is free? Tap anyone who will be rehearsing."</p>
+    for id, child in store.book.children {
+      <button
+        class="plain"
+        aria-label="{child.name} is free"
+        aria-pressed={not away.has(id)}
+        on.click={toggle_rehearsal(day, id)}
+      >
+        <ChildTag id={id} detail={if away.has(id) { "rehearsing" } else { "free" }}/>
+      </button>
+    }
+  </div>
+}
+
+view Poster(lesson: Suggestion) {
+  live curriculum = store.book.curriculum
+  live bases = @curriculum.bases_of(lesson.topic)
+  live later = @curriculum.built_on(lesson.topic)
+
+  <article class="poster">
+    <p class="billing"><Icon name={icons.star}/>"Top of the bill"<Icon name={icons.star}/></p>
+    <h2>{words.topic_name(store.book, lesson.topic)}</h2>
+    <SubjectOf topic={lesson.topic}/>
+    <p class="starring">"Starring {words.children(lesson.children.size)}"</p>
+    <ul class="cast">
+      for child in lesson.children {
+        <li><ChildTag id={child} detail={reason(store.book, child, lesson.topic)}/></li>
+      }
+    </ul>
+    <p class="why">
+      if @bases.is_empty() {
+        "It builds on nothing else."
+      } else {
+        "Everyone here has grasped {words.topic_names(store.book, @bases)}."
+      }
+      if not @later.is_empty() { " It leads on to {words.topic_names(store.book, @later)}." }
+    </p>
+  </article>
+}
+
+fn reason(book: Daybook, child: ChildId, topic: TopicId) -> Text {
+  day = progress.standing_date(book, child, topic).map(words.short_date) else ""
+  match progress.standing(book, child, topic) {
+    :missed => "missed it {day}"
+    :unsure => "unsure on {day}"
+    else => "new to it"
+  }
+}
+
+view Lessons(title: Str, lessons: [Suggestion], ...section) {
+  if lessons.is_empty() { return }
+  <section ...>
+    <h2 class="eyebrow">{title}</h2>
+    <ul class="tickets">
+      for lesson in lessons key lesson.topic {
+        <li class="ticket">
+          <span class="stub" aria-label={words.children(lesson.children.size)}>
+            {lesson.children.size}
+          </span>
+          <div>
+            <h3>{words.topic_name(store.book, lesson.topic)}</h3>
+            <p class="muted">{words.child_names(store.book, lesson.children)}</p>
+          </div>
+        </li>
+      }
+    </ul>
+  </section>
+}
+
+view NothingToTeach(away: [ChildId]) {
+  <div class="empty">
+    <Icon name={icons.tent}/>
+    if store.book.children.all((id, _) => away.has(id)) {
+      <p>"Everyone is rehearsing, so there's nobody to teach."</p>
+    } else {
+      <p>"Everyone who is free has grasped all that's on their list."</p>
+    }
+  </div>
+}

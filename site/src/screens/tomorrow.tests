@@ -1,0 +1,51 @@
+import test_tabs { css, wait }
+import ../rules/fixtures { ada, adding, bo, counting, cy, fractions, maps, teach }
+import ../visits { midterm_troupe, open_with }
+
+with test_tabs
+
+test "the bill has the best lesson, one for whoever it leaves out, and the others" {
+  tab = open_with(midterm_troupe())
+  expect tab.is_visible("Tuesday, Mar 2")
+  expect tab.texts(css(".poster h2")) == ["Counting"]
+  expect tab.is_visible("Starring 2 children")
+  expect tab.texts(css(".cast b")) == ["Ada", "Cy"]
+  expect tab.texts(css(".rest :is(.stub, h3, p)")) == ["1", "Adding", "Bo"]
+  expect tab.texts(css(".others :is(.stub, h3, p)")) == ["2", "Maps", "Ada and Cy"]
+}
+
+test "the poster says why each child is on it" {
+  var book = midterm_troupe()
+  teach(edit book, 4, counting, understood: [ada, cy])
+  teach(edit book, 5, adding, came: [bo])
+  tab = open_with(book)
+  expect tab.texts(css(".cast small")) == ["missed it Jan 5", "unsure on Jan 5", "missed it Jan 5"]
+  expect tab.texts(css(".why")) == ["Everyone here has grasped Counting. It leads on to Fractions."]
+}
+
+test "a rehearsal takes a child off that day's bill, and no other" {
+  tab = open_with(midterm_troupe())
+  tab.click("Ada is free")
+  tab.reload()
+  expect tab.texts(css(".cast b")) == ["Cy"]
+  tab.click("Today")
+  expect tab.texts(css(".cast b")) == ["Ada", "Cy"]
+
+  wait(16h)
+  expect tab.is_visible("Tuesday, Mar 2") and tab.texts(css(".cast b")) == ["Cy"]
+  tab.click("Tomorrow")
+  expect tab.texts(css(".cast b")) == ["Ada", "Cy"]
+}
+
+test "an empty bill says why it's empty" {
+  var book = midterm_troupe()
+  for topic in [counting, adding, maps] { teach(edit book, 4, topic, understood: [ada]) }
+  tab = open_with(book)
+  tab.click("Bo is free")
+  tab.click("Cy is free")
+  expect tab.is_visible("Everyone who is free has grasped all that's on their list.")
+  tab.click("Ada is free")
+  expect tab.is_visible("Everyone is rehearsing, so there's nobody to teach.")
+  tab.click("Bo is free")
+  expect tab.texts(css(".poster h2")) == ["Adding"]
+}

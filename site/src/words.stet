@@ -1,0 +1,33 @@
+// How names, times and dates are written on the page.
+import locale
+import time { Date }
+import ./rules/daybook { Daybook }
+import ./rules/ids { ChildId, TopicId }
+
+// A view may be drawn once more after its child or topic has gone, so these two don't panic.
+pub fn child_name(book: Daybook, id: ChildId) -> Text { book.children.get(id)?.name else "" }
+
+pub fn topic_name(book: Daybook, id: TopicId) -> Text {
+  book.curriculum.topics.get(id)?.name else ""
+}
+
+pub fn child_names(book: Daybook, ids: [ChildId]) -> Text {
+  locale.list(ids.map(id => child_name(book, id)))
+}
+
+pub fn topic_names(book: Daybook, ids: [TopicId]) -> Text {
+  locale.list(ids.map(id => topic_name(book, id)))
+}
+
+pub fn children(count: Int) -> Text { count.with_noun("child", "children") }
+
+pub fn duration(minutes: Int) -> Text {
+  if minutes < 60 { return "{minutes} min" }
+  if minutes % 60 == 0 { "{minutes / 60} h" } else { "{minutes / 60} h {minutes % 60} min" }
+}
+
+expect [0, 59, 60, 135].map(duration) == ["0 min", "59 min", "1 h", "2 h 15 min"]
+
+pub fn short_date(day: Date) -> Text { locale.date(day, :month_and_day) }
+
+pub fn weekday_and_date(day: Date) -> Text { "{locale.date(day, :weekday)}, {short_date(day)}" }
