@@ -15,6 +15,7 @@
   --night: #2c1416;
   --cream: #fbefd5;
   --gold: #e9b44c;
+  --ring: light-dark(#2860b0, #8ab4f5);
 }
 
 :root:has(:modal) { overflow: hidden }
@@ -37,3 +38,7 @@ main.flow > section { border-top: 0; padding-top: 0 }
 [data-subject=languages] { --subject: light-dark(#6a46b8, #bda4f5) }
 [data-subject=arts] { --subject: light-dark(#b8481a, #f7a077) }
 [data-subject=health] { --subject: light-dark(#52606f, #a9b8c7) }
+
+/* A row of short fields in a form. */
+.fields { display: grid; grid-template-columns: repeat(auto-fit, minmax(8.5rem, 1fr)); gap: 1rem; align-items: start }
+.fields :is(input, select) { width: 100%; min-width: 0 }

@@ -27,6 +27,10 @@ nav a[aria-current] { color: var(--gold); background: #ffffff14 }
 nav a :global(svg) { color: inherit }
 nav { background: var(--night) }
 
+.log { color: var(--night); background: var(--gold); border-color: transparent; font-weight: 600 }
+.log:hover { background: #f6cd78 }
+.log :global(svg) { color: inherit }
+
 main { padding-top: 2.5rem }
 
 @media print {

@@ -1,6 +1,9 @@
 // What's around every screen.
 import icons { Icon }
 import router
+import widgets/dialog
+import widgets/toasts
+import ./forms/lesson_form { LessonDialog }
 
 pub view Frame(children: view()) {
   <div class="shell">
@@ -9,13 +12,23 @@ pub view Frame(children: view()) {
       <nav>
         <NavLink to="/" section="" icon={icons.ticket}>"Plan"</NavLink>
       </nav>
+      <div class="row">
+        <button class="log" on.click={lesson_form.start()}>
+          <Icon name={icons.plus}/>"Log a lesson"
+        </button>
+      </div>
     </header>
     <main class="flow">children()</main>
+    <LessonDialog/>
+    <dialog.ConfirmDialog/>
+    <toasts.ToastList/>
   </div>
 }
 
 view NavLink(to: Href, section: Str, icon: icons.Drawing, children: view()) {
   live is_current = (router.segments().first() else "") == section
 
-  <a href={to} aria-current={if @is_current { "page" }}><Icon name={icon}/>children()</a>
+  <a href={to} aria-current={if @is_current { "page" }}>
+    <Icon name={icon}/>children()
+  </a>
 }

@@ -2,14 +2,37 @@
 import locale
 import storage
 import time { Date }
+import widgets/toasts
 import ./rules/daybook { Daybook }
 import ./sample
 
 pub var today = local_today()
 
-live saved = storage.slot("daybook", sample.daybook(@today), area: :unsent)
+// An Undo would erase what another tab has done since, so the offer ends when one saves.
+live saved = storage.slot(
+  "daybook",
+  sample.daybook(@today),
+  area: :unsent,
+  on.outside_change: offer_undo.stop(),
+)
 
 pub live book: Daybook = @saved.value
+
+// Every change to the daybook goes through here, and can be undone until the next one.
+pub fn change<E>(message: Str, make_change: pure fn(edit Daybook) fails E) fails E {
+  before = copy @book
+  @saved.change(make_change)
+  offer_undo(message, before)
+}
+
+action offer_undo(message: Text, before: Daybook) {
+  restart if running
+
+  if await toasts.show_with_button(message, "Undo") { @saved.set(before) }
+}
+
+// Ids are drawn at random, so that two tabs can each add a record without agreeing on a number.
+pub fn new_id() -> Int { Random.below(1_000_000_000_000) }
 
 fn local_today() -> Date { locale.local_date(Clock.now()) else time.date(Clock.now()) }
 

@@ -18,3 +18,7 @@ pub fn open_with(book: Daybook, address: Str = "/") -> BrowserTab {
   tab.visit(address)
   tab
 }
+
+pub fn saved_book(tab: BrowserTab) -> Daybook {
+  json.decode<Daybook>(tab.stored(:unsent, "daybook") else panic("nothing has been saved"))
+}

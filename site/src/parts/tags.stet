@@ -26,7 +26,9 @@ pub view SubjectTag(subject: Subject, detail: Str = "") {
 }
 
 pub view SubjectOf(topic: TopicId) {
-  if store.book.curriculum.topics.get(topic) is some(found) { <SubjectTag subject={found.subject}/> }
+  if store.book.curriculum.topics.get(topic) is some(found) {
+    <SubjectTag subject={found.subject}/>
+  }
 }
 
 pub table icon_for(subject: Subject) -> icons.Drawing {

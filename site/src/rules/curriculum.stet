@@ -1,5 +1,6 @@
 // The topics, and what each one builds on.
 import json { Json }
+import unicode
 import ./ids { TopicId }
 import ./subject { Subject }
 
@@ -75,7 +76,15 @@ fn find_levels(topics: Map<TopicId, Topic>) -> Map<TopicId, Size> {
   levels
 }
 
-pub fn Curriculum.bases_of(self, id: TopicId) -> List<TopicId> { @topics.get(id)?.builds_on else [] }
+pub fn Curriculum.bases_of(self, id: TopicId) -> List<TopicId> {
+  @topics.get(id)?.builds_on else []
+}
+
+// Finds a topic by its name, whatever the capitals and spaces.
+pub fn Curriculum.named(self, name: Str) -> TopicId? {
+  wanted = unicode.name_key(name)
+  @topics.keys().first_where(id => unicode.name_key(@topics[id].name) == wanted)
+}
 
 // The topics that build directly on this one.
 pub fn Curriculum.built_on(self, base: TopicId) -> List<TopicId> {

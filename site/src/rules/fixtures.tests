@@ -26,14 +26,27 @@ pub fn troupe() -> Daybook {
   book.set_topic(fractions, Topic { name: "Fractions", subject: :maths, builds_on: [adding] })
   book.set_topic(maps, Topic { name: "Maps", subject: :geography })
   book.set_child(ada, Child {
-    name: "Ada", school: "Hill School", target_hours: 2, list: [counting, adding, maps],
+    name: "Ada",
+    school: "Hill School",
+    target_hours: 2,
+    list: [counting, adding, maps],
   })
+
   book.set_child(bo, Child {
-    name: "Bo", school: "Hill School", target_hours: 4, list: [adding, fractions], knew: [counting],
+    name: "Bo",
+    school: "Hill School",
+    target_hours: 4,
+    list: [adding, fractions],
+    knew: [counting],
   })
+
   book.set_child(cy, Child {
-    name: "Cy", school: "Lake School", target_hours: 1, list: [fractions, maps],
+    name: "Cy",
+    school: "Lake School",
+    target_hours: 1,
+    list: [fractions, maps],
   })
+
   book
 }
 

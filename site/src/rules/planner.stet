@@ -19,9 +19,8 @@ pub fn next_topics(book: Daybook, child: ChildId) -> List<TopicId> {
   }
 
   needed = progress.needs(book, child)
-  book.curriculum.in_teaching_order().filter(topic => {
-    needed.has(topic) and progress.is_ready(book, child, topic)
-  })
+  book.curriculum.in_teaching_order()
+    .filter(topic => { needed.has(topic) and progress.is_ready(book, child, topic) })
 }
 
 // Every lesson that would help a child who isn't away, with the one that helps the most first.

@@ -11,6 +11,4 @@ pub fn Term.has(self, day: Date) -> Bool { @first <= day <= @last }
 pub fn Term.days(self) -> Int { time.days_between(@first, @last) + 1 }
 
 // How many of the term's days are over when `day` begins.
-pub fn Term.days_before(self, day: Date) -> Int {
-  time.days_between(@first, day).clamp(0, @days())
-}
+pub fn Term.days_before(self, day: Date) -> Int { time.days_between(@first, day).clamp(0, @days()) }

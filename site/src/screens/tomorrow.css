@@ -57,6 +57,10 @@
 .cast li { display: flex; padding: 0.45rem 1rem 0.45rem 0.5rem; border-radius: 2rem; background: #2c141688 }
 .why { max-width: 28rem; font: italic 1.1rem / 1.4 var(--font-heading) }
 
+.poster button { padding: 0.6rem 1.5rem; border: 0; font-weight: 600; color: var(--night); background: var(--cream) }
+.poster button:hover { background: white }
+.poster button:focus-visible { outline-color: white }
+
 .undercard, .undercard section, .tickets { display: grid; gap: 0.6rem; margin: 0; padding: 0 }
 .undercard { gap: 1.5rem }
 

@@ -2,6 +2,7 @@
 import icons { Icon }
 import storage
 import time { Date }
+import ../forms/lesson_form
 import ../frame { Frame }
 import ../parts/tags { ChildTag, SubjectOf }
 import ../rules/daybook { Daybook }
@@ -96,6 +97,7 @@ view Poster(lesson: Suggestion) {
       }
       if not @later.is_empty() { " It leads on to {words.topic_names(store.book, @later)}." }
     </p>
+    <button on.click={lesson_form.start(lesson.topic, lesson.children)}>"Log this lesson"</button>
   </article>
 }
 
@@ -122,6 +124,13 @@ view Lessons(title: Str, lessons: [Suggestion], ...section) {
             <h3>{words.topic_name(store.book, lesson.topic)}</h3>
             <p class="muted">{words.child_names(store.book, lesson.children)}</p>
           </div>
+          <button
+            class="small"
+            aria-label="Log {words.topic_name(store.book, lesson.topic)}"
+            on.click={lesson_form.start(lesson.topic, lesson.children)}
+          >
+            "Log"
+          </button>
         </li>
       }
     </ul>

@@ -1,0 +1,186 @@
+// The form that logs a lesson, or corrects one. Any screen can open it.
+import text_search
+import unicode
+import widgets/combobox { Combobox }
+import ../parts/tags { ChildTag, SubjectOf, SubjectTag }
+import ../rules/curriculum { Topic }
+import ../rules/daybook { Daybook }
+import ../rules/ids { ChildId, LessonId, TopicId }
+import ../rules/lesson { Mark }
+import ../rules/progress
+import ../store
+import ../words
+import ./form_dialog { FormDialog, Problem, SubjectOptions }
+import ./lesson_draft { LessonDraft }
+
+var opened: LessonDraft? = none
+
+// Those who were expected start out as having come. Only the teacher can say that they understood.
+pub fn start(topic: TopicId? = none, expected: [ChildId] = []) {
+  @opened = LessonDraft {
+    id: LessonId(store.new_id()),
+    date: store.today,
+    topic_name: topic.map(id => words.topic_name(store.book, id)) else "",
+    marks: Map.of(expected, child => (child, Mark.came)),
+    town: store.book.lessons.values().sorted_by(it => it.date).last()?.town else "",
+  }
+}
+
+pub view LessonDialog() {
+  if @opened is some(initial) { <LessonForm key={initial.id} initial={initial}/> }
+}
+
+view LessonForm(initial: LessonDraft) {
+  var draft = initial
+  var problem = ""
+  live topic = store.book.curriculum.named(@draft.topic_name)
+
+  fn save() {
+    (id, subject, name) = (@draft.id, @draft.new_subject, unicode.trim(@draft.topic_name))
+    topic_id = @topic else TopicId(store.new_id())
+    taught = @draft.lesson(store.book, topic_id, store.today) catch Problem(found) {
+      @problem = found.message
+      return
+    }
+
+    store.change("Lesson saved.", book => {
+      if not book.curriculum.topics.has(topic_id) {
+        book.set_topic(topic_id, Topic { name, subject })
+      }
+
+      book.set_lesson(id, taught)
+    }) catch _ {
+      @problem = form_dialog.out_of_date
+      return
+    }
+
+    @opened = none
+  }
+
+  <FormDialog
+    title={if store.book.lessons.has(initial.id) { "Correct a lesson" } else { "Log a lesson" }}
+    is_changed={@draft != initial}
+    problem={@problem}
+    on.save={save()}
+    on.close={@opened = none}
+  >
+    <TopicField draft={edit @draft} topic={@topic}/>
+    <div class="fields">
+      <label>"Date" <input type="date" value={edit @draft.date}/></label>
+      <label>"Minutes" <input inputmode="numeric" value={edit @draft.minutes}/></label>
+      <label>"Town" <input value={edit @draft.town}/></label>
+    </div>
+    if @draft.date is some(day) and not store.book.term.has(day) {
+      <p class="warning">
+        "That day is outside the term, so it won't count toward this term's hours."
+      </p>
+    }
+    <Roll marks={edit @draft.marks} topic={@topic}/>
+    <SplitFields draft={edit @draft}/>
+    <label>
+      "Note"
+      <textarea placeholder="What you did, and how it went" value={edit @draft.note}></textarea>
+    </label>
+  </FormDialog>
+}
+
+view TopicField(edit draft: LessonDraft, topic: TopicId?) {
+  live matches = store.book.curriculum.in_teaching_order().filter(id => {
+    text_search.contains(words.topic_name(store.book, id), @draft.topic_name.trim())
+  })
+
+  <label>
+    "Topic"
+    <Combobox
+      placeholder="Choose a topic, or name a new one"
+      text={@draft.topic_name}
+      options={@matches}
+      on.input={@draft.topic_name = value}
+      on.pick={@draft.topic_name = words.topic_name(store.book, value)}
+    >
+      view row(id) {
+        <span>{words.topic_name(store.book, id)}</span> <SubjectOf topic={id}/>
+      }
+    </Combobox>
+  </label>
+  if topic is none and not @draft.topic_name.is_blank() {
+    <label>
+      "Subject of this new topic"
+      <select value={edit @draft.new_subject}><SubjectOptions/></select>
+    </label>
+  }
+}
+
+view Roll(edit marks: Map<ChildId, Mark>, topic: TopicId?) {
+  fn set_mark(child: ChildId, mark: Mark?) {
+    if mark is some(given) { @marks[child] = given } else { @marks.retain((id, _) => id != child) }
+  }
+
+  <div class="roll" role="group" aria-label="Who came">
+    <p>
+      <b>"Who came? "</b>
+      <span class="muted">
+        "Coming earns minutes. Only “Understood” marks the topic as grasped."
+      </span>
+    </p>
+    for id, child in store.book.children {
+      <div class="pupil">
+        <ChildTag id={id} detail={topic.map(it => hint(store.book, id, it)) else ""}/>
+        <div class="segmented">
+          for (label, mark) in choices key label {
+            <button
+              type="button"
+              data-mark={mark?.name}
+              aria-label="{child.name}: {label}"
+              aria-pressed={@marks.get(id) == mark}
+              on.click={set_mark(id, mark)}
+            >
+              {label}
+            </button>
+          }
+        </div>
+      </div>
+    }
+  </div>
+}
+
+const choices: List<(Text, Mark?)> = [("Away", none), ("Came", :came), ("Understood", :understood)]
+
+fn hint(book: Daybook, child: ChildId, topic: TopicId) -> Text {
+  if book.has_grasped(child, topic) { return "has grasped it" }
+  missing = progress.waits_for(book, child, topic)
+  if not missing.is_empty() { return "hasn't grasped {words.topic_names(book, missing)}" }
+  if progress.needs(book, child).has(topic) {
+    "needs it, and is ready"
+  } else {
+    "not on their list"
+  }
+}
+
+view SplitFields(edit draft: LessonDraft) {
+  live main = @draft.main_subject(store.book)
+
+  <label>
+    "Second subject"
+    <select value={edit @draft.second_subject}>
+      <option value="">"None"</option>
+      <SubjectOptions/>
+    </select>
+  </label>
+  if @draft.share(@main) is some(share) and @draft.minutes is some(minutes) {
+    <div class="division">
+      <SubjectTag subject={share.subject} detail={words.duration(share.minutes)}/>
+      <input
+        type="range"
+        aria-label="Minutes for {share.subject.label}"
+        min="1"
+        max={minutes - 1}
+        value={Int(share.minutes)}
+        on.input={@draft.second_minutes = value}
+      />
+      <SubjectTag subject={@main} detail={words.duration(minutes - share.minutes)}/>
+    </div>
+  } else if @draft.second_subject == @main {
+    <p class="muted">"That's the topic's own subject, so it gets all the minutes."</p>
+  }
+}
