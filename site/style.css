@@ -15,11 +15,12 @@
   --night: #2c1416;
   --cream: #fbefd5;
   --gold: #e9b44c;
-  --ring: light-dark(#2860b0, #8ab4f5);
+  --ring: light-dark(#2860b0, #5b8fdc);
 }
 
 :root:has(:modal) { overflow: hidden }
 body { background: var(--canvas) }
+h2, h3 { font-family: var(--font-heading); font-weight: 700 }
 h1 { font-size: 2.1rem; letter-spacing: -0.01em }
 main.flow > section { border-top: 0; padding-top: 0 }
 

@@ -1,6 +1,7 @@
 // A traveling teacher's log of lessons. The rules are in rules/, and the state is in store.stet.
 import calls { CallError }
 import ./frame { Frame }
+import ./screens/lessons
 import ./screens/tomorrow
 
 view NotFound(error: CallError) at else in Frame {

@@ -11,6 +11,7 @@ pub view Frame(children: view()) {
       <a class="brand" href="/"><img src="/tent.svg" alt=""/>"Circus School Daybook"</a>
       <nav>
         <NavLink to="/" section="" icon={icons.ticket}>"Plan"</NavLink>
+        <NavLink to="/lessons" section="lessons" icon={icons.notebook_pen}>"Lessons"</NavLink>
       </nav>
       <div class="row">
         <button class="log" on.click={lesson_form.start()}>

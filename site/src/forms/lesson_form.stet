@@ -26,6 +26,15 @@ pub fn start(topic: TopicId? = none, expected: [ChildId] = []) {
   }
 }
 
+pub fn correct(id: LessonId) {
+  @opened = store.book.lessons.get(id).map(lesson => LessonDraft.of(store.book, id, lesson))
+}
+
+fn delete(id: LessonId) {
+  store.change("Lesson deleted.", book => book.remove_lesson(id))
+  @opened = none
+}
+
 pub view LessonDialog() {
   if @opened is some(initial) { <LessonForm key={initial.id} initial={initial}/> }
 }
@@ -33,6 +42,7 @@ pub view LessonDialog() {
 view LessonForm(initial: LessonDraft) {
   var draft = initial
   var problem = ""
+  live is_logged = store.book.lessons.has(initial.id)
   live topic = store.book.curriculum.named(@draft.topic_name)
 
   fn save() {
@@ -58,7 +68,7 @@ view LessonForm(initial: LessonDraft) {
   }
 
   <FormDialog
-    title={if store.book.lessons.has(initial.id) { "Correct a lesson" } else { "Log a lesson" }}
+    title={if @is_logged { "Correct a lesson" } else { "Log a lesson" }}
     is_changed={@draft != initial}
     problem={@problem}
     on.save={save()}
@@ -81,6 +91,11 @@ view LessonForm(initial: LessonDraft) {
       "Note"
       <textarea placeholder="What you did, and how it went" value={edit @draft.note}></textarea>
     </label>
+    view buttons() {
+      if @is_logged {
+        <button type="button" class="ghost danger" on.click={delete(initial.id)}>"Delete"</button>
+      }
+    }
   </FormDialog>
 }
 

@@ -76,7 +76,7 @@
 }
 
 .ticket > div { flex: 1; min-width: 0; padding-block: 0.6rem; overflow-wrap: anywhere }
-.ticket h3 { margin: 0; font-size: 1.15rem }
+.ticket h3 { margin: 0; font-size: 1.25rem }
 .ticket p { margin: 0; font-size: 0.9rem }
 
 .stub {
