@@ -43,3 +43,6 @@ main.flow > section { border-top: 0; padding-top: 0 }
 /* A row of short fields in a form. */
 .fields { display: grid; grid-template-columns: repeat(auto-fit, minmax(8.5rem, 1fr)); gap: 1rem; align-items: start }
 .fields :is(input, select) { width: 100%; min-width: 0 }
+
+/* A sheet of paper on the canvas. */
+.panel { --background: var(--paper); padding: 1rem 1.1rem; border: 1px solid var(--rule); border-radius: var(--radius); background: var(--paper) }

@@ -2,6 +2,7 @@
 import calls { CallError }
 import ./frame { Frame }
 import ./screens/lessons
+import ./screens/catch_up
 import ./screens/tomorrow
 
 view NotFound(error: CallError) at else in Frame {

@@ -3,6 +3,7 @@ import icons { Icon }
 import router
 import widgets/dialog
 import widgets/toasts
+import widgets/tooltips
 import ./forms/lesson_form { LessonDialog }
 
 pub view Frame(children: view()) {
@@ -12,6 +13,7 @@ pub view Frame(children: view()) {
       <nav>
         <NavLink to="/" section="" icon={icons.ticket}>"Plan"</NavLink>
         <NavLink to="/lessons" section="lessons" icon={icons.notebook_pen}>"Lessons"</NavLink>
+        <NavLink to="/gaps" section="gaps" icon={icons.puzzle}>"Gaps"</NavLink>
       </nav>
       <div class="row">
         <button class="log" on.click={lesson_form.start()}>
@@ -23,6 +25,7 @@ pub view Frame(children: view()) {
     <LessonDialog/>
     <dialog.ConfirmDialog/>
     <toasts.ToastList/>
+    <tooltips.Tooltips/>
   </div>
 }
 

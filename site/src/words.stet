@@ -3,6 +3,7 @@ import locale
 import time { Date }
 import ./rules/daybook { Daybook }
 import ./rules/ids { ChildId, TopicId }
+import ./rules/progress
 
 // A view may be drawn once more after its child or topic has gone, so these two don't panic.
 pub fn child_name(book: Daybook, id: ChildId) -> Text { book.children.get(id)?.name else "" }
@@ -31,3 +32,15 @@ expect [0, 59, 60, 135].map(duration) == ["0 min", "59 min", "1 h", "2 h 15 min"
 pub fn short_date(day: Date) -> Text { locale.date(day, :month_and_day) }
 
 pub fn weekday_and_date(day: Date) -> Text { "{locale.date(day, :weekday)}, {short_date(day)}" }
+
+// What has happened between a child and a topic, in a few words.
+pub fn history(book: Daybook, child: ChildId, topic: TopicId) -> Text {
+  day = progress.standing_date(book, child, topic).map(short_date) else ""
+  match progress.standing(book, child, topic) {
+    :grasped if book.knew(child, topic) => "knew it already"
+    :grasped => "grasped it {day}"
+    :unsure => "unsure on {day}"
+    :missed => "missed it {day}"
+    :untaught => "new to it"
+  }
+}

@@ -86,7 +86,7 @@ view Poster(lesson: Suggestion) {
     <p class="starring">"Starring {words.children(lesson.children.size)}"</p>
     <ul class="cast">
       for child in lesson.children {
-        <li><ChildTag id={child} detail={reason(store.book, child, lesson.topic)}/></li>
+        <li><ChildTag id={child} detail={words.history(store.book, child, lesson.topic)}/></li>
       }
     </ul>
     <p class="why">
@@ -99,15 +99,6 @@ view Poster(lesson: Suggestion) {
     </p>
     <button on.click={lesson_form.start(lesson.topic, lesson.children)}>"Log this lesson"</button>
   </article>
-}
-
-fn reason(book: Daybook, child: ChildId, topic: TopicId) -> Text {
-  day = progress.standing_date(book, child, topic).map(words.short_date) else ""
-  match progress.standing(book, child, topic) {
-    :missed => "missed it {day}"
-    :unsure => "unsure on {day}"
-    else => "new to it"
-  }
 }
 
 view Lessons(title: Str, lessons: [Suggestion], ...section) {

@@ -1,0 +1,75 @@
+// A chart of every child against every topic.
+import fields
+import extra/data_table
+import ../parts/marks { Legend, StatusMark }
+import ../parts/tags { SubjectOf }
+import ../rules/daybook { Daybook }
+import ../rules/ids { ChildId, TopicId }
+import ../rules/status { Status }
+import ../store
+import ../words
+
+data Row { id: Int, topic: Text, subject: Text }
+
+Row is fields.Fields
+
+fn rows_of(book: Daybook) -> List<Row> {
+  book.curriculum.in_teaching_order().map(id => {
+    topic = book.curriculum.topics[id]
+    Row { id: Int(id), topic: topic.name, subject: topic.subject.label }
+  })
+}
+
+// A child's column is named by their id.
+fn columns_of(book: Daybook) -> List<data_table.Column> {
+  [
+    data_table.column("topic", "Topic", width: 160),
+    data_table.column("subject", "Subject", filter: true, width: 140),
+  ]
+    + book.children.map(
+      (id, child) => data_table.column("{Int(id)}", child.name, width: 84, has_data: false)
+    )
+}
+
+pub view Coverage() {
+  live statuses = Map.of(store.book.children.keys(), id => (id, status.statuses(store.book, id)))
+  live rows = rows_of(store.book)
+  live columns = columns_of(store.book)
+  live table = data_table.table(@rows, row => "{row.id}", @columns, is_paged: false)
+
+  <div class="panel stack">
+    <data_table.Toolbar table={@table}/>
+    <data_table.Table
+      table={@table}
+      label="Who has covered what"
+      empty="There are no topics yet."
+      cards={false}
+      class="pin-first"
+      style.max-height="70vh"
+    >
+      view cell(row, field) {
+        topic = TopicId(row.id)
+        if field.to_int() is some(number) {
+          child = ChildId(number)
+          found = @statuses.get(child)?.get(topic) else return
+          <Cell child={child} topic={topic} status={found}/>
+        } else if field == "subject" {
+          <SubjectOf topic={topic}/>
+        } else {
+          {row.topic}
+        }
+      }
+    </data_table.Table>
+    <Legend/>
+  </div>
+}
+
+view Cell(child: ChildId, topic: TopicId, status: Status) {
+  live tip = if status is :grasped | :unsure | :missed {
+    words.history(store.book, child, topic)
+  } else {
+    status.label
+  }
+
+  <StatusMark status={status} data-tip={@tip}/>
+}
