@@ -4,6 +4,7 @@ import router
 import widgets/dialog
 import widgets/toasts
 import widgets/tooltips
+import ./forms/child_form { ChildDialog }
 import ./forms/lesson_form { LessonDialog }
 
 pub view Frame(children: view()) {
@@ -14,6 +15,7 @@ pub view Frame(children: view()) {
         <NavLink to="/" section="" icon={icons.ticket}>"Plan"</NavLink>
         <NavLink to="/lessons" section="lessons" icon={icons.notebook_pen}>"Lessons"</NavLink>
         <NavLink to="/gaps" section="gaps" icon={icons.puzzle}>"Gaps"</NavLink>
+        <NavLink to="/children" section="children" icon={icons.users}>"Children"</NavLink>
       </nav>
       <div class="row">
         <button class="log" on.click={lesson_form.start()}>
@@ -23,6 +25,7 @@ pub view Frame(children: view()) {
     </header>
     <main class="flow">children()</main>
     <LessonDialog/>
+    <ChildDialog/>
     <dialog.ConfirmDialog/>
     <toasts.ToastList/>
     <tooltips.Tooltips/>

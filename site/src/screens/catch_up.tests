@@ -1,11 +1,11 @@
 import test_tabs { BrowserTab, css }
 import ../rules/fixtures { ada, adding, bo, counting, maps, teach }
 import ../visits { midterm_troupe, open_with }
-import ../rules/daybook
+import ../rules/daybook { Daybook }
 
 with test_tabs
 
-fn with_gaps() -> daybook.Daybook {
+fn with_gaps() -> Daybook {
   var book = midterm_troupe()
   teach(edit book, 4, counting, understood: [ada])
   teach(edit book, 5, adding, came: [bo])

@@ -1,0 +1,152 @@
+// The form that adds a child, or changes their details and their list.
+import router
+import text_search
+import time { Date }
+import unicode
+import widgets/combobox { Combobox }
+import ../parts/topic_picker { TopicPicker }
+import ../rules/child { Child, Hours, max_target_hours }
+import ../rules/daybook { Daybook }
+import ../rules/ids { ChildId, TopicId }
+import ../store
+import ./form_dialog { FormDialog, Problem }
+
+data ChildDraft {
+  id: ChildId,
+  name: Text = "",
+  age: u8? = none,
+  school: Text = "",
+  target_hours: Int? = none,
+  joined: Date? = none,
+  list: List<TopicId> = [],
+  knew: List<TopicId> = [],
+  remark: Text = "",
+}
+
+fn ChildDraft.child(self, book: Daybook) -> Child {
+  (name, school) = (unicode.trim(@name), unicode.trim(@school))
+  if name.is_empty() { fail Problem { message: "Give the child's name." } }
+  if book.children.any(
+    (id, other) => id != @id and unicode.name_key(other.name) == unicode.name_key(name)
+  ) {
+    fail Problem { message: "Another child has that name. Add an initial to tell them apart." }
+  }
+
+  if school.is_empty() {
+    fail Problem { message: "Name the home school that gets the report." }
+  }
+
+  target_hours = Hours.of(@target_hours else -1) else fail Problem {
+    message: "Give the hours that the school asks for this term, from 0 to {max_target_hours}.",
+  }
+
+  Child {
+    name,
+    school,
+    target_hours,
+    age: @age,
+    joined: @joined,
+    list: @list,
+    knew: @knew,
+    remark: @remark.trim(),
+  }
+}
+
+fn schools_like(book: Daybook, typed: Str) -> List<Text> {
+  var found = List<Text>()
+  for _, child in book.children {
+    if text_search.contains(child.school, typed) { _ = found.push_unique(child.school) }
+  }
+
+  found
+}
+
+var opened: ChildDraft? = none
+
+pub fn add() { @opened = ChildDraft { id: ChildId(store.new_id()) } }
+
+pub fn change(id: ChildId) {
+  Child { name, age, school, target_hours, joined, list, knew, remark } =
+    store.book.children.get(id) else return
+  @opened = ChildDraft { id, name, age, school, target_hours, joined, list, knew, remark }
+}
+
+fn remove(id: ChildId, name: Str) {
+  store.change("{name} has been removed.", book => book.remove_child(id))
+  @opened = none
+  router.push("/children")
+}
+
+pub view ChildDialog() {
+  if @opened is some(initial) { <ChildForm key={initial.id} initial={initial}/> }
+}
+
+view ChildForm(initial: ChildDraft) {
+  var draft = initial
+  var problem = ""
+  live is_new = not store.book.children.has(initial.id)
+  live schools = schools_like(store.book, @draft.school)
+
+  fn save() {
+    id = @draft.id
+    child = @draft.child(store.book) catch Problem(found) {
+      @problem = found.message
+      return
+    }
+
+    store.change("{child.name} has been saved.", book => book.set_child(id, child)) catch _ {
+      @problem = form_dialog.out_of_date
+      return
+    }
+
+    @opened = none
+  }
+
+  <FormDialog
+    title={if @is_new { "Add a child" } else { "Edit {initial.name}" }}
+    is_changed={@draft != initial}
+    problem={@problem}
+    on.save={save()}
+    on.close={@opened = none}
+  >
+    <div class="fields">
+      <label>"Name" <input value={edit @draft.name}/></label>
+      <label>"Age (optional)" <input inputmode="numeric" value={edit @draft.age}/></label>
+      <label>"Joined (optional)" <input type="date" value={edit @draft.joined}/></label>
+    </div>
+    <div class="fields">
+      <label>
+        "Home school"
+        <Combobox
+          text={@draft.school}
+          options={@schools}
+          on.input={@draft.school = value}
+          on.pick={@draft.school = value}
+        >
+          view row(school) { {school} }
+        </Combobox>
+      </label>
+      <label>"Hours this term" <input inputmode="numeric" value={edit @draft.target_hours}/></label>
+    </div>
+    <TopicPicker
+      label="The school's list"
+      hint="Anything that these build on will be suggested too."
+      chosen={edit @draft.list}
+    />
+    <TopicPicker
+      label="Already knew"
+      hint="Topics that were grasped before this daybook began."
+      chosen={edit @draft.knew}
+    />
+    <label>
+      "Your remark, for the term report" <textarea value={edit @draft.remark}></textarea>
+    </label>
+    view buttons() {
+      if not @is_new {
+        <button type="button" class="ghost danger" on.click={remove(initial.id, initial.name)}>
+          "Remove"
+        </button>
+      }
+    }
+  </FormDialog>
+}
