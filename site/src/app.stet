@@ -3,6 +3,7 @@ import calls { CallError }
 import ./frame { Frame }
 import ./screens/lessons
 import ./screens/catch_up
+import ./screens/child_page
 import ./screens/children
 import ./screens/tomorrow
 

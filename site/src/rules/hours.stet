@@ -62,3 +62,14 @@ pub fn minutes_due(target: Hours, term: Term, day: Date) -> Int {
 
   target * 60 * term.days_before(day) / term.days()
 }
+
+// The child's total at the end of each day on which they had a lesson, from the earliest.
+pub fn running_totals(book: Daybook, child: ChildId) -> List<(Date, Int)> {
+  var totals = Map<Date, Int>(), total = 0
+  for lesson in attended(book, child).sorted_by(it => it.date) {
+    total += lesson.minutes
+    totals[lesson.date] = total
+  }
+
+  totals.map((day, so_far) => (day, so_far))
+}

@@ -1,0 +1,69 @@
+import test_tabs { css }
+import ../rules/fixtures { ada, adding, counting, cy, maps, teach }
+import ../rules/lesson { Share }
+import ../visits { midterm_troupe, open_with, saved_book }
+
+with test_tabs
+
+fn cy_at_work() -> Daybook {
+  var book = midterm_troupe()
+  teach(edit book, 10, maps, understood: [cy], minutes: 40, share: Share {
+    subject: :maths,
+    minutes: 15,
+  })
+
+  teach(edit book, 6, counting, came: [cy], minutes: 20)
+  teach(edit book, 6, counting, came: [cy], minutes: 15)
+  teach(edit book, 7, adding, came: [ada])
+  book
+}
+
+test "a child's subjects add up to their hours" {
+  tab = open_with(cy_at_work(), "/children")
+  tab.click(css("a[href='/children/3']"))
+  expect tab.is_visible("1 h 15 min of 1 h") and tab.is_visible("Target met")
+  expect tab.texts(css(".bars :is(.subject-tag, .number)"))
+    == ["Maths", "50 min", "Geography", "25 min"]
+  expect tab.attribute(css("[data-subject=geography] .bar"), "style") == "width: 50%;"
+}
+
+test "the chart climbs on the days of the lessons, and runs on to today" {
+  tab = open_with(cy_at_work(), "/children/3")
+  expect tab.attribute(css(".plot svg"), "viewBox") == "0 0 112 75"
+  expect tab.attribute(css(".climb"), "points") == "0,0 2,0 3,35 6,35 7,75 57,75"
+  expect tab.attribute(css(".pace"), "y2") == "60"
+}
+
+test "each topic says what has happened, and what's in the way" {
+  tab = open_with(cy_at_work(), "/children/3")
+  expect tab.texts(css(".gaps :is(b, small)")) == [
+    "Counting",
+    "unsure on Jan 6 · a step toward the list",
+    "Adding",
+    "missed it Jan 7 · needs Counting first · a step toward the list",
+  ]
+  expect tab.texts(css(".to-come :is(b, small)")) == ["Fractions", "new to it · needs Adding first"]
+  expect tab.texts(css(".grasped :is(b, small)")) == ["Maps", "grasped it Jan 10"]
+}
+
+test "an edit keeps whatever wasn't touched" {
+  tab = open_with(cy_at_work(), "/children/2")
+  expect tab.is_visible("No lessons yet this term.")
+  tab.click("Edit details and list")
+  tab.type("Hours this term", "0")
+  tab.click("Save")
+  expect tab.is_visible("0 min of 0 h")
+  expect saved_book(tab).children[ChildId(2)]
+    == Child { ..cy_at_work().children[ChildId(2)], target_hours: 0 }
+}
+
+test "a child who is removed comes back with all their lessons" {
+  tab = open_with(cy_at_work(), "/children/3")
+  tab.click("Edit details and list")
+  tab.click("Remove")
+  expect tab.texts(css("tbody b")) == ["Ada", "Bo"]
+  tab.back()
+  expect tab.is_visible("That child isn't in the daybook.")
+  tab.click("Undo")
+  expect saved_book(tab) == cy_at_work() and tab.is_visible("1 h 15 min of 1 h")
+}
