@@ -27,7 +27,13 @@ pub view HoursChart(id: ChildId, child: Child) {
         aria-label="{words.duration(@earned)} so far, of {child.target_hours} h"
       >
         <polygon class="area" points="{@steps} {@now},0"/>
-        <line class="pace" x1="0" y1="0" x2={@term.days()} y2={@target}/>
+        <line
+          class="pace"
+          x1={@term.days_before(child.part_of(@term).first)}
+          y1="0"
+          x2={@term.days()}
+          y2={@target}
+        />
         <polyline class="climb" points={@steps}/>
       </svg>
       <span class="goal" style.bottom="{percent(@target, @top)}%">

@@ -7,7 +7,7 @@ import ../words
 // A bar of the minutes earned, with a tick where an even pace would have reached.
 pub view HoursMeter(child: Child, minutes: Int) {
   live target = child.target_hours * 60
-  live due = hours.minutes_due(child.target_hours, store.book.term, store.today)
+  live due = hours.minutes_due(child.target_hours, child.part_of(store.book.term), store.today)
 
   <span class="meter" aria-hidden="true">
     <span class="earned" style.width="{percent(minutes, @target)}%"></span>
@@ -21,7 +21,8 @@ pub fn percent(part: Int, whole: Int) -> Int {
 }
 
 pub view Pace(child: Child, minutes: Int) {
-  live behind = hours.minutes_due(child.target_hours, store.book.term, store.today) - minutes
+  live behind =
+    hours.minutes_due(child.target_hours, child.part_of(store.book.term), store.today) - minutes
 
   if minutes >= child.target_hours * 60 {
     <span class="badge success">"Target met"</span>

@@ -1,6 +1,7 @@
 import json { Json }
 import time { Date }
 import ./ids { TopicId }
+import ./term { Term }
 
 pub const max_target_hours = 9999
 
@@ -24,3 +25,10 @@ pub data Child {
 Child is Json
 
 pub fn Child.had_joined_by(self, day: Date) -> Bool { (@joined else day) <= day }
+
+// The part of the term in which the child can earn their hours. It's at least the last day.
+pub fn Child.part_of(self, term: Term) -> Term {
+  joined = @joined else return term
+  if joined <= term.first { return term }
+  Term { ..term, first: if joined <= term.last { joined } else { term.last } }
+}

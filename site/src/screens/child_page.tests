@@ -1,4 +1,5 @@
 import test_tabs { css }
+import time { Date }
 import ../rules/fixtures { ada, adding, counting, cy, maps, teach }
 import ../rules/lesson { Share }
 import ../visits { midterm_troupe, open_with, saved_book }
@@ -66,4 +67,11 @@ test "a child who is removed comes back with all their lessons" {
   expect tab.is_visible("That child isn't in the daybook.")
   tab.click("Undo")
   expect saved_book(tab) == cy_at_work() and tab.is_visible("1 h 15 min of 1 h")
+}
+
+test "a child who joined halfway through the term starts their pace from then" {
+  var book = midterm_troupe()
+  book.set_child(ada, Child { ..book.children[ada], joined: Date { year: 2027, month: 3, day: 1 } })
+  tab = open_with(book, "/children/1")
+  expect tab.is_visible("On pace") and tab.attribute(css(".pace"), "x1") == "56"
 }
