@@ -45,4 +45,4 @@ main.flow > section { border-top: 0; padding-top: 0 }
 .fields :is(input, select) { width: 100%; min-width: 0 }
 
 /* A sheet of paper on the canvas. */
-.panel { --background: var(--paper); padding: 1rem 1.1rem; border: 1px solid var(--rule); border-radius: var(--radius); background: var(--paper) }
+.panel { --background: var(--paper); --row-background: var(--paper); padding: 1rem 1.1rem; border: 1px solid var(--rule); border-radius: var(--radius); background: var(--paper) }

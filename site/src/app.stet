@@ -6,6 +6,7 @@ import ./screens/catch_up
 import ./screens/child_page
 import ./screens/children
 import ./screens/tomorrow
+import ./screens/topics
 
 view NotFound(error: CallError) at else in Frame {
   <title>"Not found · Circus School Daybook"</title>

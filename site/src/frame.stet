@@ -15,6 +15,7 @@ pub view Frame(children: view()) {
         <NavLink to="/" section="" icon={icons.ticket}>"Plan"</NavLink>
         <NavLink to="/lessons" section="lessons" icon={icons.notebook_pen}>"Lessons"</NavLink>
         <NavLink to="/gaps" section="gaps" icon={icons.puzzle}>"Gaps"</NavLink>
+        <NavLink to="/topics" section="topics" icon={icons.waypoints}>"Topics"</NavLink>
         <NavLink to="/children" section="children" icon={icons.users}>"Children"</NavLink>
       </nav>
       <div class="row">

@@ -4,6 +4,7 @@ import time { Date }
 import ./rules/daybook { Daybook }
 import ./rules/ids { ChildId, TopicId }
 import ./rules/progress
+import ./rules/status { Status }
 
 // A view may be drawn once more after its child or topic has gone, so these two don't panic.
 pub fn child_name(book: Daybook, id: ChildId) -> Text { book.children.get(id)?.name else "" }
@@ -42,5 +43,13 @@ pub fn history(book: Daybook, child: ChildId, topic: TopicId) -> Text {
     :unsure => "unsure on {day}"
     :missed => "missed it {day}"
     :untaught => "new to it"
+  }
+}
+
+pub fn describe(book: Daybook, child: ChildId, topic: TopicId, found: Status) -> Text {
+  if found is :grasped | :unsure | :missed {
+    history(book, child, topic)
+  } else {
+    found.label.lower_ascii()
   }
 }

@@ -52,7 +52,7 @@ pub view Coverage() {
         if field.to_int() is some(number) {
           child = ChildId(number)
           found = @statuses.get(child)?.get(topic) else return
-          <Cell child={child} topic={topic} status={found}/>
+          <StatusMark status={found} data-tip={words.describe(store.book, child, topic, found)}/>
         } else if field == "subject" {
           <SubjectOf topic={topic}/>
         } else {
@@ -62,14 +62,4 @@ pub view Coverage() {
     </data_table.Table>
     <Legend/>
   </div>
-}
-
-view Cell(child: ChildId, topic: TopicId, status: Status) {
-  live tip = if status is :grasped | :unsure | :missed {
-    words.history(store.book, child, topic)
-  } else {
-    status.label
-  }
-
-  <StatusMark status={status} data-tip={@tip}/>
 }
