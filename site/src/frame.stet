@@ -6,6 +6,7 @@ import widgets/toasts
 import widgets/tooltips
 import ./forms/child_form { ChildDialog }
 import ./forms/lesson_form { LessonDialog }
+import ./forms/topic_form { TopicDialog }
 
 pub view Frame(children: view()) {
   <div class="shell">
@@ -27,6 +28,7 @@ pub view Frame(children: view()) {
     <main class="flow">children()</main>
     <LessonDialog/>
     <ChildDialog/>
+    <TopicDialog/>
     <dialog.ConfirmDialog/>
     <toasts.ToastList/>
     <tooltips.Tooltips/>

@@ -1,6 +1,7 @@
 // The map of topics, and beside it, where each child stands on the one that's chosen.
 import icons { Icon }
 import ../forms/lesson_form
+import ../forms/topic_form
 import ../frame { Frame }
 import ../parts/marks { Legend, StatusMark }
 import ../parts/tags { SubjectTag }
@@ -28,6 +29,9 @@ view Topics() at "/topics" in Frame {
         <option value="">"The whole troupe"</option>
         for id, pupil in store.book.children { <option value="{Int(id)}">{pupil.name}</option> }
       </select>
+      <button class="primary" on.click={topic_form.add()}>
+        <Icon name={icons.plus}/>"Add a topic"
+      </button>
     </div>
   </header>
   if store.book.curriculum.topics.is_empty() {
@@ -81,6 +85,9 @@ view Details(id: TopicId, topic: Topic, on.close) {
     </ul>
     <div class="row">
       <button on.click={lesson_form.start(id, @ready)}>"Log a lesson on it"</button>
+      <button class="ghost" on.click={topic_form.change(id)}>
+        <Icon name={icons.pencil}/>"Edit"
+      </button>
     </div>
   </aside>
 }

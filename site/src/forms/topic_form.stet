@@ -1,0 +1,132 @@
+// The form that adds a topic or changes one, and says whose lists it's on.
+import unicode
+import ../parts/topic_picker { TopicPicker }
+import ../rules/curriculum { Topic, TopicRefusal }
+import ../rules/daybook { Daybook, Refusal }
+import ../rules/ids { ChildId, TopicId }
+import ../store
+import ../words
+import ./form_dialog { FormDialog, Problem, SubjectOptions }
+
+data TopicDraft { id: TopicId, topic: Topic, listed_for: Set<ChildId> }
+
+fn TopicDraft.save_in(self, edit book: Daybook) {
+  name = unicode.trim(@topic.name)
+  if name.is_empty() { fail Problem { message: "Give the topic a name." } }
+  if (book.curriculum.named(name) else @id) != @id {
+    fail Problem { message: "Another topic has that name." }
+  }
+
+  book.set_topic(@id, Topic { ..@topic, name })
+  for id, child in copy book.children {
+    var changed = child
+    if @listed_for.has(id) {
+      _ = changed.list.push_unique(@id)
+    } else {
+      changed.list.retain(it => it != @id)
+    }
+
+    book.set_child(id, changed)
+  }
+}
+
+var opened: TopicDraft? = none
+
+pub fn add() {
+  @opened = TopicDraft {
+    id: TopicId(store.new_id()),
+    topic: Topic { name: "", subject: :maths },
+    listed_for: Set(),
+  }
+}
+
+pub fn change(id: TopicId) {
+  topic = store.book.curriculum.topics.get(id) else return
+  listed_for = store.book.children.keys().filter(child => store.book.list_of(child).has(id))
+  @opened = TopicDraft { id, topic, listed_for: Set.of(listed_for) }
+}
+
+pub view TopicDialog() {
+  if @opened is some(initial) { <TopicForm key={initial.id} initial={initial}/> }
+}
+
+view TopicForm(initial: TopicDraft) {
+  var draft = initial
+  var problem = ""
+  live is_new = not store.book.curriculum.topics.has(initial.id)
+
+  fn save() {
+    entered = copy @draft
+    store.change("Topic saved.", book => entered.save_in(edit book)) catch e {
+      @problem = match e {
+        Problem(found) => found.message
+        TopicRefusal(:circle) =>
+          "That would make a circle, in which this topic has to be grasped before itself."
+        else => form_dialog.out_of_date
+      }
+
+      return
+    }
+
+    @opened = none
+  }
+
+  fn delete() {
+    id = initial.id
+    store.change("Topic deleted.", book => book.remove_topic(id)) catch e {
+      later = words.topic_names(store.book, store.book.curriculum.built_on(id))
+      @problem = match e {
+        Refusal(_) =>
+          "This topic has been taught. Delete its lessons first, if they were a mistake."
+        TopicRefusal(_) => "This topic leads on to {later}, so it has to stay."
+      }
+
+      return
+    }
+
+    @opened = none
+  }
+
+  <FormDialog
+    title={if @is_new { "Add a topic" } else { "Edit {initial.topic.name}" }}
+    is_changed={@draft != initial}
+    problem={@problem}
+    on.save={save()}
+    on.close={@opened = none}
+  >
+    <div class="fields">
+      <label>"Name" <input value={edit @draft.topic.name}/></label>
+      <label>"Subject" <select value={edit @draft.topic.subject}><SubjectOptions/></select></label>
+    </div>
+    <TopicPicker
+      label="Builds on"
+      hint="A child is only suggested for this topic once they've grasped all of these."
+      chosen={edit @draft.topic.builds_on}
+      except={initial.id}
+    />
+    if not store.book.children.is_empty() { <ListedFor children={edit @draft.listed_for}/> }
+    view buttons() {
+      if not @is_new {
+        <button type="button" class="ghost danger" on.click={delete()}>"Delete"</button>
+      }
+    }
+  </FormDialog>
+}
+
+view ListedFor(edit children: Set<ChildId>) {
+  <fieldset>
+    <legend>"On the list of"</legend>
+    <div class="row">
+      for id, child in store.book.children {
+        <label>
+          <input
+            type="checkbox"
+            checked={@children.has(id)}
+            on.change={if checked { _ = @children.add(id) } else { _ = @children.swap_remove(id) }}
+          />
+          {child.name}
+        </label>
+      }
+    </div>
+  </fieldset>
+}

@@ -1,0 +1,67 @@
+import test_tabs { BrowserTab, css, role }
+import ../rules/fixtures { ada, adding, bo, counting, cy, fractions, maps, teach }
+import ../visits { midterm_troupe, open_with, saved_book }
+
+with test_tabs
+
+fn edit_topic(tab: BrowserTab, name: Str) {
+  tab.click(css(".box", showing: name))
+  tab.click("Edit")
+}
+
+fn build_on(tab: BrowserTab, name: Str) {
+  tab.type("Builds on", name)
+  tab.click(css("[role=option]", showing: name))
+}
+
+test "a new topic is only suggested for a child who has grasped its base" {
+  var book = midterm_troupe()
+  teach(edit book, 4, maps, came: [cy], understood: [ada])
+  tab = open_with(book, "/topics")
+  tab.click("Add a topic")
+  tab.type("Name", "Routes")
+  build_on(tab, "Maps")
+  tab.click(role(:checkbox, "Ada"))
+  tab.click(role(:checkbox, "Cy"))
+  tab.click("Save")
+  tab.click("Plan")
+  expect tab.texts(css(".others :is(h3, p)")) == ["Maps", "Cy", "Routes", "Ada"]
+}
+
+test "a topic can be moved from one child's list to another's" {
+  tab = open_with(midterm_troupe(), "/topics")
+  edit_topic(tab, "Maps")
+  tab.click(role(:checkbox, "Ada"))
+  tab.click(role(:checkbox, "Bo"))
+  tab.click("Save")
+  expect saved_book(tab).children.map((_, child) => child.list)
+    == [[counting, adding], [adding, fractions, maps], [fractions, maps]]
+}
+
+test "a circle or a second topic of the same name is refused" {
+  tab = open_with(midterm_troupe(), "/topics")
+  edit_topic(tab, "Counting")
+  build_on(tab, "Fractions")
+  tab.click("Save")
+  expect tab.has_text(css("form .alert"), "That would make a circle")
+  tab.type("Name", "maps")
+  tab.click("Save")
+  expect tab.is_visible("Another topic has that name.")
+  expect saved_book(tab) == midterm_troupe()
+}
+
+test "a topic can't be deleted if it's been taught or built on" {
+  var book = midterm_troupe()
+  teach(edit book, 4, maps, came: [ada])
+  tab = open_with(book, "/topics")
+  for (name, refusal) in [("Maps", "has been taught"), ("Adding", "leads on to Fractions")] {
+    edit_topic(tab, name)
+    tab.click("Delete")
+    expect tab.has_text(css("form .alert"), refusal)
+    tab.click("Cancel")
+  }
+
+  edit_topic(tab, "Fractions")
+  tab.click("Delete")
+  expect tab.texts(css(".box .name")) == ["Counting", "Adding", "Maps"]
+}
