@@ -46,3 +46,8 @@ main.flow > section { border-top: 0; padding-top: 0 }
 
 /* A sheet of paper on the canvas. */
 .panel { --background: var(--paper); --row-background: var(--paper); padding: 1rem 1.1rem; border: 1px solid var(--rule); border-radius: var(--radius); background: var(--paper) }
+
+@media print {
+  body { background: none }
+  .screen-only { display: none !important }
+}

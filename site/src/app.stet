@@ -5,6 +5,7 @@ import ./screens/lessons
 import ./screens/catch_up
 import ./screens/child_page
 import ./screens/children
+import ./screens/reports
 import ./screens/tomorrow
 import ./screens/topics
 

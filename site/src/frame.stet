@@ -18,6 +18,7 @@ pub view Frame(children: view()) {
         <NavLink to="/gaps" section="gaps" icon={icons.puzzle}>"Gaps"</NavLink>
         <NavLink to="/topics" section="topics" icon={icons.waypoints}>"Topics"</NavLink>
         <NavLink to="/children" section="children" icon={icons.users}>"Children"</NavLink>
+        <NavLink to="/reports" section="reports" icon={icons.mail}>"Reports"</NavLink>
       </nav>
       <div class="row">
         <button class="log" on.click={lesson_form.start()}>

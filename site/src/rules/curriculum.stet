@@ -1,7 +1,7 @@
 // The topics, and what each one builds on.
 import json { Json }
-import unicode
 import ./ids { TopicId }
+import ./names
 import ./subject { Subject }
 
 pub data Topic { name: Text, subject: Subject, builds_on: List<TopicId> = [] }
@@ -82,8 +82,7 @@ pub fn Curriculum.bases_of(self, id: TopicId) -> List<TopicId> {
 
 // Finds a topic by its name, whatever the capitals and spaces.
 pub fn Curriculum.named(self, name: Str) -> TopicId? {
-  wanted = unicode.name_key(name)
-  @topics.keys().first_where(id => unicode.name_key(@topics[id].name) == wanted)
+  @topics.keys().first_where(id => names.is_same(@topics[id].name, name))
 }
 
 // The topics that build directly on this one.

@@ -1,5 +1,6 @@
 // Everything that the teacher has written down. All else is worked out from this.
 import json { Json }
+import time { Date }
 import ./child { Child }
 import ./curriculum { Curriculum, Topic }
 import ./ids { ChildId, LessonId, TopicId }
@@ -49,6 +50,19 @@ pub fn Daybook.lessons_on(self, topic: TopicId) -> List<Lesson> {
   }
 
   found
+}
+
+// The daybook as it stood at the end of a day.
+pub fn Daybook.until(self, day: Date) -> Daybook {
+  claim every child: ChildId {
+    every topic: TopicId {
+      if result.has_grasped(child, topic) { @has_grasped(child, topic) }
+    }
+  }
+
+  var earlier = copy self
+  earlier.lessons.retain((_, lesson) => lesson.date <= day)
+  earlier
 }
 
 // Logs a lesson, or corrects the one that has this id.

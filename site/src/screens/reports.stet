@@ -1,0 +1,83 @@
+// A letter to each home school, to print or to download.
+import browser
+import icons { Icon }
+import widgets/tabs
+import ../forms/child_form
+import ../frame { Frame }
+import ../letter { Letter, Part }
+import ../rules/report
+import ../store
+
+view Reports(edit school: Text = "") at "/reports" in Frame {
+  live schools = report.schools(store.book)
+  live shown = if @schools.has(@school) { some(@school) } else { @schools.first() }
+
+  <title>"Term report for {@shown else "each school"}"</title>
+  <header class="screen-only">
+    <hgroup>
+      <h1>"Reports"</h1>
+      <p>"A letter for each home school, about its own children."</p>
+    </hgroup>
+  </header>
+  if @shown is some(name) {
+    <tabs.Tabs
+      id="schools"
+      class="screen-only"
+      aria-label="Schools"
+      items={@schools}
+      selected={name}
+      on.select={@school = value}
+    >
+      view label(tab) { {tab} }
+    </tabs.Tabs>
+    <tabs.Panel id="schools">
+      <Desk letter={letter.letter_to(store.book, name, store.today)}/>
+    </tabs.Panel>
+  } else {
+    <div class="empty">
+      <Icon name={icons.mail}/>
+      <p>"Once you've added a child, their school's report will be here."</p>
+    </div>
+  }
+}
+
+view Desk(letter: Letter) {
+  <div class="desk">
+    <div class="actions screen-only">
+      <button class="primary" on.click={Window.print()}>
+        <Icon name={icons.printer}/>"Print or save as PDF"
+      </button>
+      <button on.click={Files.download(File([letter.plain_text()], "{letter.title}.txt"))}>
+        <Icon name={icons.download}/>"Download as text"
+      </button>
+    </div>
+    <article class="letter light">
+      <div class="letterhead">
+        <img src="/tent.svg" alt=""/>
+        <h2>{letter.title}</h2>
+        <p>{letter.dates}</p>
+      </div>
+      <p class="opening">{letter.opening}</p>
+      for part in letter.parts { <Pupil part={part}/> }
+      <p class="signature">{letter.signature}</p>
+    </article>
+  </div>
+}
+
+view Pupil(part: Part) {
+  <section>
+    <h3>{part.heading}</h3>
+    <p class="summary">{part.summary}</p>
+    <dl>
+      for fact in part.facts { <dt>{fact.label}</dt><dd>{fact.text}</dd> }
+    </dl>
+    if not part.remark.is_empty() { <p class="remark">{part.remark}</p> }
+    <button
+      class="link screen-only"
+      aria-label="Write a remark on {part.heading}"
+      on.click={child_form.change(part.child)}
+    >
+      "Write a remark"
+    </button>
+  </section>
+}

@@ -1,0 +1,70 @@
+import test_tabs { css }
+import ../rules/daybook { Daybook }
+import ../rules/fixtures { ada, adding, bo, counting, cy, january, maps, teach }
+import ../rules/lesson { Share }
+import ../visits { midterm_troupe, open_with }
+
+with test_tabs
+
+fn taught_troupe() -> Daybook {
+  var book = midterm_troupe()
+  teach(edit book, 4, counting, understood: [ada, cy], minutes: 25)
+  share = Share { subject: :maths, minutes: 15 }
+  teach(edit book, 5, maps, came: [cy], understood: [bo], minutes: 50, share: share)
+  teach(edit book, 6, adding, came: [ada], minutes: 20)
+  book
+}
+
+test "a school's letter has its own children's hours and topics" {
+  tab = open_with(taught_troupe(), "/reports")
+  expect tab.texts(css(".summary")) == [
+    "Ada came to 2 lessons, for 45 min in all. That is 1 h 15 min short of your target of 2 h. Of the 3 topics on your list, Ada has grasped 1.",
+    "Bo came to 1 lesson, for 50 min in all. That is 3 h 10 min short of your target of 4 h. Of the 2 topics on your list, Bo has grasped 0.",
+  ]
+  expect tab.texts(css("section:first-of-type dl > *")) == [
+    "Time by subject", "Maths 45 min", "Grasped", "Counting",
+    "Attended, not yet grasped", "Adding", "Missed, to be made up", "Maps",
+  ]
+  expect tab.texts(css("section:last-of-type dl > *")) == [
+    "Time by subject", "Maths 15 min; Geography 35 min", "Missed, to be made up", "Adding",
+    "Not yet taught", "Fractions", "Grasped beyond your list", "Maps",
+  ]
+}
+
+test "the download is the chosen school's letter, with the teacher's remark" {
+  tab = open_with(taught_troupe(), "/reports")
+  tab.click("Lake School")
+  tab.click("Write a remark on Cy")
+  tab.type("Your remark, for the term report", "Cy asks good questions.")
+  tab.click("Save")
+  expect tab.texts(css(".remark")) == ["Cy asks good questions."]
+  tab.click("Download as text")
+  [file] = tab.downloads() else panic("there isn't just one download")
+  expect file.name == "Term report for Lake School.txt"
+  expect file.text() == """
+    Term report for Lake School
+    Winter term, January 4, 2027 to April 25, 2027
+
+    This is the record of Cy so far this term, up to March 1, 2027. A topic counts as grasped only once I judge it understood, and never for attendance alone. A lesson in two subjects has its minutes divided between them.
+
+    Cy
+    Cy came to 2 lessons, for 1 h 15 min in all. That meets your target of 1 h. Of the 2 topics on your list, Cy has grasped 0.
+    - Time by subject: Maths 40 min; Geography 35 min
+    - Attended, not yet grasped: Maps
+    - Not yet taught: Fractions
+    - Grasped beyond your list: Counting
+
+    Cy asks good questions.
+
+    The traveling teacher
+
+    """
+}
+
+test "a printout has the letter, and not the names of the other schools" {
+  tab = open_with(taught_troupe(), "/reports")
+  expect tab.is_visible("Lake School")
+  tab.set_printing(true)
+  expect tab.is_visible("Term report for Hill School")
+  expect not tab.is_visible("Lake School") and not tab.is_visible("Download as text")
+}
