@@ -6,7 +6,9 @@ import widgets/toasts
 import widgets/tooltips
 import ./forms/child_form { ChildDialog }
 import ./forms/lesson_form { LessonDialog }
+import ./forms/term_form { TermDialog }
 import ./forms/topic_form { TopicDialog }
+import ./parts/banners { Banners }
 
 pub view Frame(children: view()) {
   <div class="shell">
@@ -26,10 +28,14 @@ pub view Frame(children: view()) {
         </button>
       </div>
     </header>
-    <main class="flow">children()</main>
+    <main class="flow">
+      <Banners/>
+      children()
+    </main>
     <LessonDialog/>
     <ChildDialog/>
     <TopicDialog/>
+    <TermDialog/>
     <dialog.ConfirmDialog/>
     <toasts.ToastList/>
     <tooltips.Tooltips/>

@@ -31,6 +31,10 @@ fn names_only(child: Child, topics: Map<TopicId, Topic>) -> Bool {
 
 pub fn Daybook.new(term: Term) -> Daybook { Daybook { term } }
 
+pub fn Daybook.with_only_topics(self) -> Daybook {
+  Daybook { term: @term, curriculum: copy @curriculum }
+}
+
 // A topic is grasped once the teacher says so, at any one lesson or before the daybook began.
 pub fn Daybook.has_grasped(self, child: ChildId, topic: TopicId) -> Bool {
   @knew(child, topic)

@@ -2,7 +2,9 @@
 import icons { Icon }
 import storage
 import time { Date }
+import ../forms/child_form
 import ../forms/lesson_form
+import ../forms/topic_form
 import ../frame { Frame }
 import ../parts/tags { ChildTag, SubjectOf }
 import ../rules/daybook { Daybook }
@@ -44,7 +46,7 @@ view Tomorrow() at "/" in Frame {
       <button aria-pressed={not @is_for_today} on.click={@is_for_today = false}>"Tomorrow"</button>
     </div>
   </header>
-  <Availability day={@day} away={@away}/>
+  if not store.book.children.is_empty() { <Availability day={@day} away={@away}/> }
   if @bill.first() is some(best) {
     <div class="bill">
       <Poster lesson={best}/>
@@ -131,7 +133,20 @@ view Lessons(title: Str, lessons: [Suggestion], ...section) {
 view NothingToTeach(away: [ChildId]) {
   <div class="empty">
     <Icon name={icons.tent}/>
-    if store.book.children.all((id, _) => away.has(id)) {
+    if store.book.children.is_empty() {
+      <p>
+        "The ring is empty. Add each child, with the list and the hours that their school has set."
+      </p>
+      <button class="primary" on.click={child_form.add()}>"Add a child"</button>
+    } else if store.book.children.all((_, child) => child.list.is_empty()) {
+      <p>
+        "Nobody has a list yet. Add a topic and tick whose list it's on, or fill in a child's list."
+      </p>
+      <div class="row">
+        <button class="primary" on.click={topic_form.add()}>"Add a topic"</button>
+        <a class="button" href="/children">"See the children"</a>
+      </div>
+    } else if store.book.children.all((id, _) => away.has(id)) {
       <p>"Everyone is rehearsing, so there's nobody to teach."</p>
     } else {
       <p>"Everyone who is free has grasped all that's on their list."</p>

@@ -1,0 +1,20 @@
+// What the teacher should know about the daybook as a whole, on whichever screen she is.
+import ../forms/term_form
+import ../store
+import ../words
+
+pub view Banners() {
+  if store.book.is_sample {
+    <Banner text="You're looking at a made-up troupe. Try anything you like.">
+      <button class="small" on.click={term_form.start_over()}>"Start my own daybook"</button>
+    </Banner>
+  } else if store.today > store.book.term.last {
+    <Banner text="The term ended on {words.short_date(store.book.term.last)}. Send its reports, and then set the next one's dates.">
+      <button class="small" on.click={term_form.change()}>"Set the dates"</button>
+    </Banner>
+  }
+}
+
+view Banner(text: Str, children: view()) {
+  <div class="banner screen-only"><p>{text}</p>children()</div>
+}
