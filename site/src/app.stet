@@ -6,6 +6,7 @@ import ./screens/catch_up
 import ./screens/child_page
 import ./screens/children
 import ./screens/reports
+import ./screens/settings
 import ./screens/tomorrow
 import ./screens/topics
 

@@ -27,6 +27,9 @@ nav a[aria-current] { color: var(--gold); background: #ffffff14 }
 nav a :global(svg) { color: inherit }
 nav { background: var(--night) }
 
+.button.icon { color: var(--cream) }
+.button.icon:hover { background: #ffffff14 }
+.button.icon :global(svg) { color: inherit }
 .log { color: var(--night); background: var(--gold); border-color: transparent; font-weight: 600 }
 .log:hover { background: #f6cd78 }
 .log :global(svg) { color: inherit }

@@ -23,6 +23,14 @@ pub view Frame(children: view()) {
         <NavLink to="/reports" section="reports" icon={icons.mail}>"Reports"</NavLink>
       </nav>
       <div class="row">
+        <a
+          class="button ghost icon"
+          href="/settings"
+          aria-label="Term and backups"
+          data-tip="Term and backups"
+        >
+          <Icon name={icons.settings}/>
+        </a>
         <button class="log" on.click={lesson_form.start()}>
           <Icon name={icons.plus}/>"Log a lesson"
         </button>

@@ -6,23 +6,30 @@ import widgets/toasts
 import ./rules/daybook { Daybook }
 import ./sample
 
+const storage_key = "daybook"
+
 pub var today = local_today()
 
 // An Undo would erase what another tab has done since, so the offer ends when one saves.
 live saved = storage.slot(
-  "daybook",
+  storage_key,
   sample.daybook(@today),
   area: :unsent,
   on.outside_change: offer_undo.stop(),
 )
 
 pub live book: Daybook = @saved.value
+pub live is_unreadable = @saved.is_unreadable
+pub live has_save_failed = @saved.has_failed
+
+// What's in the browser, even if it can't be read as a daybook.
+pub fn saved_text() -> Text { Storage.get(:unsent, storage_key) else "" }
 
 // Every change to the daybook goes through here, and can be undone until the next one.
 pub fn change<E>(message: Str, make_change: pure fn(edit Daybook) fails E) fails E {
   before = copy @book
   @saved.change(make_change)
-  offer_undo(message, before)
+  if @saved.has_failed { offer_undo.stop() } else { offer_undo(message, before) }
 }
 
 action offer_undo(message: Text, before: Daybook) {

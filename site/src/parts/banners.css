@@ -12,4 +12,4 @@
 }
 
 p { margin: 0; max-width: none; font-size: 0.92rem }
-button { color: var(--night); background: var(--gold) }
+button, .button { color: var(--night); background: var(--gold) }

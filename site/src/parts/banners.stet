@@ -1,10 +1,24 @@
 // What the teacher should know about the daybook as a whole, on whichever screen she is.
+import browser
 import ../forms/term_form
 import ../store
 import ../words
 
 pub view Banners() {
-  if store.book.is_sample {
+  if store.has_save_failed {
+    <Banner text="This browser couldn't keep your latest changes. Download a backup before you close the page.">
+      <a class="button small" href="/settings">"Go to backups"</a>
+    </Banner>
+  } else if store.is_unreadable {
+    <Banner text="Your saved daybook couldn't be read, so this is the sample. Keep a copy of yours before you change anything.">
+      <button
+        class="small"
+        on.click={Files.download(File([store.saved_text()], "unreadable-daybook.json"))}
+      >
+        "Download what was saved"
+      </button>
+    </Banner>
+  } else if store.book.is_sample {
     <Banner text="You're looking at a made-up troupe. Try anything you like.">
       <button class="small" on.click={term_form.start_over()}>"Start my own daybook"</button>
     </Banner>

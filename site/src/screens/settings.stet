@@ -1,0 +1,93 @@
+// The term, backups, and starting over.
+import browser
+import icons { Icon }
+import json
+import locale
+import uploads { FileButton }
+import widgets/dialog
+import ../forms/term_form
+import ../frame { Frame }
+import ../rules/daybook { Daybook }
+import ../sample
+import ../store
+import ../words
+
+view Settings() at "/settings" in Frame {
+  var problem = ""
+  live term = store.book.term
+
+  action restore(file: File) {
+    skip if running
+
+    text = await Files.read_text(file) else ""
+    backup = json.try_decode<Daybook>(text)
+    @problem = if backup is none {
+      "That file isn't a daybook's backup, so nothing has changed."
+    } else {
+      ""
+    }
+
+    if backup is some(found) { await replace_with(found, "this backup") }
+  }
+
+  <title>"Term and backups · Circus School Daybook"</title>
+  <h1>"Term and backups"</h1>
+  <div class="settings">
+    <section class="panel">
+      <h2>{@term.name}</h2>
+      <p>
+        "From {locale.date(@term.first, :long)} to {locale.date(@term.last, :long)}. The hours and the reports go by these dates."
+      </p>
+      <div class="row">
+        <button on.click={term_form.change()}>
+          <Icon name={icons.calendar}/>"Change the term"
+        </button>
+      </div>
+    </section>
+    <section class="panel">
+      <h2>"Backups"</h2>
+      <p>
+        "The daybook is kept in this browser and nowhere else. Download a backup before each move, or to carry it to another device."
+      </p>
+      if not @problem.is_empty() { <p class="alert danger" role="alert">{@problem}</p> }
+      <div class="row">
+        <button class="primary" on.click={download_backup()}>
+          <Icon name={icons.download}/>"Download a backup"
+        </button>
+        <FileButton accept=".json" multiple={false} on.files={for file in value { restore(file) }}>
+          <Icon name={icons.upload}/>"Restore one"
+        </FileButton>
+      </div>
+    </section>
+    <section class="panel">
+      <h2>"Start over"</h2>
+      <p>"Either of these takes the place of the daybook that's here now."</p>
+      <div class="row">
+        <button on.click={term_form.start_over()}>"Start a new daybook"</button>
+        <button on.click={await replace_with(sample.daybook(store.today), "the sample")}>
+          "Load the sample"
+        </button>
+      </div>
+    </section>
+  </div>
+}
+
+fn download_backup() {
+  Files.download(File([json.encode(store.book)], "daybook-{store.today}.json"))
+}
+
+fn replace_with(other: Daybook, name: Str) {
+  detail = "It has {contents(other)}. The daybook that's here now has {contents(store.book)}."
+  if await dialog.confirm(
+    "Replace the daybook with {name}?",
+    detail,
+    accept: "Replace",
+    is_destructive: true,
+  ) {
+    store.change("The daybook has been replaced.", book => book = copy other)
+  }
+}
+
+fn contents(book: Daybook) -> Text {
+  "{words.children(book.children.size)} and {book.lessons.size.with_noun("lesson", "lessons")}"
+}

@@ -1,0 +1,70 @@
+import test_tabs { BrowserTab, css, open_tab }
+import ../rules/fixtures { ada, counting, teach }
+import ../visits { midterm_troupe, open_with, saved_book }
+
+with test_tabs
+
+fn restore(tab: BrowserTab, contents: [u8]) {
+  tab.add_file("backup.json", "application/json", contents)
+  tab.click("Restore one")
+  tab.type(css("input[type=file]"), "backup.json")
+}
+
+test "a backup carries the daybook to another device" {
+  var book = midterm_troupe()
+  teach(edit book, 4, counting, understood: [ada])
+  laptop = open_with(book, "/settings")
+  laptop.click("Download a backup")
+  [file] = laptop.downloads() else panic("there isn't just one download")
+  expect file.name == "daybook-2027-03-01.json"
+
+  phone = open_tab("/settings", browser: "phone")
+  restore(phone, file.body)
+  expect phone.has_text(css("dialog"), "It has 3 children and 1 lesson.")
+  phone.click("Replace")
+  expect saved_book(phone) == book
+}
+
+test "a file that isn't a backup changes nothing" {
+  tab = open_with(midterm_troupe(), "/settings")
+  restore(tab, each("", "hello", `{"term":1}`))
+  expect tab.is_visible("That file isn't a daybook's backup, so nothing has changed.")
+  expect saved_book(tab) == midterm_troupe()
+}
+
+test "the sample only replaces a daybook after a yes, and that can be undone" {
+  tab = open_with(midterm_troupe(), "/settings")
+  tab.click("Load the sample")
+  tab.click("Cancel")
+  expect saved_book(tab) == midterm_troupe()
+  tab.click("Load the sample")
+  tab.click("Replace")
+  expect saved_book(tab).is_sample
+  tab.click("Undo")
+  expect saved_book(tab) == midterm_troupe()
+}
+
+test "a saved daybook that can't be read is reported, and can be rescued" {
+  tab = open_tab("/")
+  tab.store(:unsent, "daybook", "half a daybook")
+  tab.reload()
+  tab.click("Download what was saved")
+  expect tab.downloads().map(file => file.text()) == ["half a daybook"]
+}
+
+test "a lesson that the browser has no room for isn't called saved" {
+  tab = open_with(midterm_troupe())
+  tab.set_storage_full(true)
+  tab.click("Log this lesson")
+  tab.click("Save")
+  expect not tab.is_visible("Lesson saved.")
+  tab.click("Go to backups")
+  tab.click("Download a backup")
+  expect json.decode<Daybook>(tab.downloads()[0].text()).lessons.size == 1
+
+  tab.set_storage_full(false)
+  tab.click("Plan")
+  tab.click("Log this lesson")
+  tab.click("Save")
+  expect tab.is_visible("Lesson saved.") and saved_book(tab).lessons.size == 2
+}
