@@ -35,23 +35,26 @@ const topics: List<(Subject, Text, Text)> = [
   (:maths, "Measuring", "Place value"),
   (:maths, "Times tables", "Adding up"),
   (:maths, "Angles", "Measuring"),
+  (:maths, "Area", "Measuring, Times tables"),
   (:maths, "Fractions", "Times tables"),
   (:maths, "Percentages", "Fractions"),
-  (:maths, "Ratio and scale", "Fractions"),
+  (:maths, "Ratios", "Fractions"),
   (:english, "Letter sounds", ""),
   (:english, "Sentences", "Letter sounds"),
   (:english, "Paragraphs", "Sentences"),
   (:english, "Poems", "Sentences"),
   (:english, "Writing a letter", "Paragraphs"),
   (:english, "Persuasion", "Writing a letter"),
-  (:science, "Pushes and pulls", ""),
-  (:science, "Balance", "Pushes and pulls"),
-  (:science, "Gravity", "Pushes and pulls"),
+  (:science, "Forces", ""),
+  (:science, "Balance", "Forces"),
+  (:science, "Gravity", "Forces"),
+  (:science, "Sound", ""),
   (:science, "Levers", "Balance"),
   (:science, "Pendulums", "Gravity, Measuring"),
   (:geography, "Compass points", ""),
   (:geography, "Reading a map", "Compass points"),
   (:geography, "Planning a route", "Reading a map, Angles"),
+  (:geography, "Rivers", "Reading a map"),
   (:history, "Timelines", ""),
   (:history, "The Romans", "Timelines"),
   (:languages, "French greetings", ""),
@@ -73,60 +76,60 @@ const pupils: List<Pupil> = [
     name: "Pip",
     age: 6,
     school: "Millbrook Primary",
-    hours: 12,
+    hours: 14,
     knew: "",
-    list: "Place value, Adding up, Measuring, Letter sounds, Sentences, Pushes and pulls, Compass points",
+    list: "Place value, Adding up, Measuring, Letter sounds, Sentences, Forces, Sound, Compass points",
     remark: "Pip now reads the names on the trailers aloud, whether or not anyone has asked.",
   },
   Pupil {
     name: "Yara",
     age: 7,
     school: "Scuola San Marco",
-    hours: 14,
+    hours: 18,
     knew: "Letter sounds",
-    list: "Adding up, Measuring, Times tables, Sentences, Poems, Balance, Reading a map, French greetings",
+    list: "Adding up, Measuring, Times tables, Sentences, Poems, Balance, Reading a map, Rivers, French greetings",
   },
   Pupil {
     name: "Mateo",
     age: 9,
     school: "Millbrook Primary",
-    hours: 18,
+    hours: 20,
     knew: "Place value, Adding up, Letter sounds, Sentences",
-    list: "Measuring, Times tables, Fractions, Paragraphs, Poems, Balance, Gravity, Reading a map, The Romans",
+    list: "Measuring, Times tables, Fractions, Area, Paragraphs, Poems, Balance, Gravity, Sound, Reading a map, The Romans",
     remark: "Mateo learns fastest with something in his hands. Extra trapeze calls cost him a week.",
   },
   Pupil {
     name: "Lina",
     age: 10,
     school: "Scuola San Marco",
-    hours: 18,
-    knew: "Place value, Adding up, Measuring, Letter sounds, Sentences, Pushes and pulls",
-    list: "Times tables, Fractions, Angles, Paragraphs, Writing a letter, Balance, Gravity, Reading a map, French shopping",
+    hours: 24,
+    knew: "Place value, Adding up, Measuring, Letter sounds, Sentences, Forces",
+    list: "Times tables, Fractions, Angles, Paragraphs, Writing a letter, Balance, Gravity, Pendulums, Reading a map, Rivers, French shopping",
   },
   Pupil {
     name: "Otto",
     age: 11,
     school: "Millbrook Primary",
-    hours: 20,
-    knew: "Place value, Adding up, Times tables, Letter sounds, Sentences, Pushes and pulls, Compass points",
-    list: "Fractions, Percentages, Angles, Paragraphs, Writing a letter, Gravity, Levers, Reading a map, The Romans",
+    hours: 26,
+    knew: "Place value, Adding up, Times tables, Letter sounds, Sentences, Forces, Compass points",
+    list: "Fractions, Percentages, Angles, Area, Paragraphs, Writing a letter, Gravity, Levers, Reading a map, The Romans",
   },
   Pupil {
     name: "Suki",
     age: 12,
     school: "Harbour Academy",
-    hours: 20,
-    knew: "Place value, Adding up, Measuring, Times tables, Letter sounds, Sentences, Paragraphs, Pushes and pulls, Compass points, Timelines",
-    list: "Fractions, Percentages, Ratio and scale, Angles, Persuasion, Levers, Pendulums, Planning a route, French shopping",
+    hours: 26,
+    knew: "Place value, Adding up, Measuring, Times tables, Letter sounds, Sentences, Paragraphs, Forces, Compass points, Timelines",
+    list: "Fractions, Percentages, Ratios, Angles, Persuasion, Levers, Pendulums, Planning a route, French shopping",
     remark: "Suki explains things to the younger ones, and understands them better for it.",
   },
   Pupil {
     name: "Remy",
     age: 14,
     school: "Harbour Academy",
-    hours: 22,
-    knew: "Place value, Adding up, Measuring, Times tables, Fractions, Letter sounds, Sentences, Paragraphs, Pushes and pulls, Compass points, Timelines, French greetings",
-    list: "Percentages, Ratio and scale, Angles, Persuasion, Levers, Pendulums, Planning a route, The Romans",
+    hours: 26,
+    knew: "Place value, Adding up, Measuring, Times tables, Fractions, Letter sounds, Sentences, Paragraphs, Forces, Compass points, Timelines, French greetings",
+    list: "Percentages, Ratios, Angles, Persuasion, Levers, Pendulums, Planning a route, The Romans",
   },
 ]
 
@@ -161,7 +164,7 @@ fn with_some(subject: Subject, minutes: Minutes) -> Share { Share { subject, min
 const entries: List<Entry> = [
   entry(0, "Place value", 30, "Pip Yara!", "Bundled the raffle tickets into tens."),
   entry(0, "Times tables", 40, "Mateo Lina! Otto!"),
-  entry(1, "Pushes and pulls", 40, "Pip! Yara! Mateo! Lina Otto", "Watched the king poles go up."),
+  entry(1, "Forces", 40, "Pip! Yara! Mateo! Lina Otto", "Watched the king poles go up."),
   entry(2, "Letter sounds", 25, "Pip Yara"),
   entry(
     3,
