@@ -48,6 +48,6 @@ main.flow > section { border-top: 0; padding-top: 0 }
 .panel { --background: var(--paper); --row-background: var(--paper); padding: 1rem 1.1rem; border: 1px solid var(--rule); border-radius: var(--radius); background: var(--paper) }
 
 @media print {
-  body { background: none }
-  .screen-only { display: none !important }
+  :root, body { background: white }
+  .screen-only, .toasts { display: none !important }
 }

@@ -1,4 +1,6 @@
 import test_tabs { css, open_tab }
+import ./rules/daybook { Daybook }
+import ./visits { midterm_troupe, open_with }
 
 with test_tabs
 
@@ -11,4 +13,37 @@ test "an unknown address leads back to the plan" {
   tab = open_tab("/nowhere")
   tab.click("Back to the plan")
   expect tab.is_visible("Tomorrow's bill")
+}
+
+const screens: List<Text> = [
+  "/", "/lessons", "/gaps", "/gaps?part=chart", "/topics", "/children", "/children/3", "/reports",
+  "/settings",
+]
+
+test "every screen fits a phone and a tablet" {
+  set_time_limit(2m)
+
+  tab = open_tab("/")
+  tab.resize(each(360, 820), 800)
+  for address in screens {
+    tab.visit(address)
+    expect not tab.overflows_horizontally(css("html"))
+  }
+}
+
+test "every screen copes with a daybook that has nothing in it" {
+  set_time_limit(2m)
+
+  tab = open_with(Daybook(midterm_troupe().term))
+  for address in screens {
+    tab.visit(address)
+    expect tab.count(css("h1, .empty")) > 0
+  }
+}
+
+test "clicking and typing at random breaks nothing" {
+  set_time_limit(2m)
+
+  tab = open_with(midterm_troupe(), each("/", "/topics", "/children/1"))
+  tab.run_random_steps(80)
 }

@@ -36,6 +36,22 @@ nav { background: var(--night) }
 
 main { padding-top: 2.5rem }
 
+@media (max-width: 1100px) {
+  .brand { max-width: 10.5rem; font-size: 1rem; line-height: 1.05; white-space: normal }
+  main { padding-top: 2rem }
+}
+
+/* A small phone has no room for the name. Nor has a tablet, whose links are in the top bar. */
+@media (width < 375px), (48rem < width <= 1040px) {
+  .brand { flex: none }
+  .brand span { position: absolute; width: 1px; height: 1px; overflow: hidden; clip-path: inset(50%) }
+  .shell > header { padding-inline: 1rem }
+}
+
+@media (48rem < width <= 900px) {
+  nav a :global(svg) { display: none }
+}
+
 @media print {
   .shell > header { display: none }
   .shell { background: none }

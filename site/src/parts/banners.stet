@@ -19,7 +19,7 @@ pub view Banners() {
       </button>
     </Banner>
   } else if store.book.is_sample {
-    <Banner text="You're looking at a made-up troupe. Try anything you like.">
+    <Banner text="This troupe is made up.">
       <button class="small" on.click={term_form.start_over()}>"Start my own daybook"</button>
     </Banner>
   } else if store.today > store.book.term.last {

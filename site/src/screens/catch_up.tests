@@ -15,7 +15,7 @@ fn with_gaps() -> Daybook {
 // The marks in one row of the chart, for Ada, Bo and Cy.
 fn marks_in(tab: BrowserTab, topic: Str) -> List<Text> {
   tab.type(css("input[type=search]"), topic)
-  [3, 4, 5].map(column => tab.name_of(css("tbody :nth-child({column}) > .mark")))
+  [2, 3, 4].map(column => tab.name_of(css("tbody :nth-child({column}) > .mark")))
 }
 
 test "children who share a gap are grouped, and one who isn't ready is told apart" {
@@ -40,7 +40,7 @@ test "a catch-up is for those who are ready, and closes the gaps of those who un
 test "the chart has each child's status on each topic" {
   tab = open_with(with_gaps(), "/gaps")
   tab.click("Who has covered what")
-  expect tab.texts(css("thead th")) == ["Topic", "Subject", "Ada", "Bo", "Cy"]
+  expect tab.texts(css("thead th")) == ["Topic", "Ada", "Bo", "Cy", "Subject"]
   expect marks_in(tab, "Counting") == ["Grasped", "Grasped", "Missed"]
   expect marks_in(tab, "Adding") == ["Missed", "Came, but unsure", "Missed"]
   expect marks_in(tab, "Fractions") == ["Not needed", "Comes later", "Comes later"]

@@ -22,13 +22,11 @@ fn rows_of(book: Daybook) -> List<Row> {
 
 // A child's column is named by their id.
 fn columns_of(book: Daybook) -> List<data_table.Column> {
-  [
-    data_table.column("topic", "Topic", width: 160),
-    data_table.column("subject", "Subject", filter: true, width: 140),
-  ]
-    + book.children.map(
-      (id, child) => data_table.column("{Int(id)}", child.name, width: 84, has_data: false)
-    )
+  children = book.children.map(
+    (id, child) => data_table.column("{Int(id)}", child.name, width: 72, has_data: false)
+  )
+  subject = data_table.column("subject", "Subject", filter: true, width: 140)
+  [data_table.column("topic", "Topic", width: 140)] + children + [subject]
 }
 
 pub view Coverage() {

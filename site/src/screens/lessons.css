@@ -30,5 +30,6 @@ input[type=search] { flex: 0 1 17rem }
 
 @media (max-width: 640px) {
   .day { grid-template-columns: minmax(0, 1fr) }
+  input[type=search] { flex-basis: 100% }
   .day h2 small { display: inline; margin-left: 0.5rem }
 }

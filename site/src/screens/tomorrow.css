@@ -95,4 +95,6 @@
 @media (max-width: 800px) {
   .bill { grid-template-columns: minmax(0, 1fr) }
   .poster { padding: 2.5rem 1.75rem }
+  .availability button { padding: 0.25rem 0.8rem }
+  .availability :global(:is(.avatar, small)) { display: none }
 }

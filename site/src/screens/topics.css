@@ -14,5 +14,5 @@ aside small { margin-left: auto; text-align: end; color: var(--muted-foreground)
 
 @media (max-width: 800px) {
   .atlas { display: block }
-  aside { top: auto; bottom: 4.5rem; max-height: 50dvh; margin-top: 1rem; overflow-y: auto; box-shadow: 0 4px 24px #0005 }
+  aside { position: fixed; inset: auto 0.5rem 4.25rem; z-index: 1; max-height: 60dvh; overflow-y: auto; box-shadow: 0 4px 24px #0005 }
 }
