@@ -1,6 +1,6 @@
 import test_tabs { css, open_tab }
 import ./rules/daybook { Daybook }
-import ./visits { midterm_troupe, open_with }
+import ./visits { large_troupe, midterm_troupe, open_with }
 
 with test_tabs
 
@@ -46,4 +46,14 @@ test "clicking and typing at random breaks nothing" {
 
   tab = open_with(midterm_troupe(), each("/", "/topics", "/children/1"))
   tab.run_random_steps(80)
+}
+
+test "a daybook of 1,500 lessons can still be planned from and added to" {
+  set_time_limit(2m)
+
+  tab = open_with(large_troupe())
+  tab.click("Log this lesson")
+  tab.click("Save")
+  tab.click("Lessons")
+  expect tab.is_visible("1,501 lessons this term, 750 h 30 min in all")
 }

@@ -13,7 +13,9 @@ import ./parts/banners { Banners }
 pub view Frame(children: view()) {
   <div class="shell">
     <header>
-      <a class="brand" href="/"><img src="/tent.svg" alt=""/><span>"Circus School Daybook"</span></a>
+      <a class="brand" href="/">
+        <img src="/tent.svg" alt=""/><span>"Circus School Daybook"</span>
+      </a>
       <nav>
         <NavLink to="/" section="" icon={icons.ticket}>"Plan"</NavLink>
         <NavLink to="/lessons" section="lessons" icon={icons.notebook_pen}>"Lessons"</NavLink>
