@@ -77,6 +77,8 @@ fn find_levels(topics: Map<TopicId, Topic>) -> Map<TopicId, Size> {
 }
 
 pub fn Curriculum.bases_of(self, id: TopicId) -> List<TopicId> {
+  claim if @topics.has(id) { result == @topics[id].builds_on }
+
   @topics.get(id)?.builds_on else []
 }
 

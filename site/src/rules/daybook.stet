@@ -37,6 +37,13 @@ pub fn Daybook.with_only_topics(self) -> Daybook {
 
 // A topic is grasped once the teacher says so, at any one lesson or before the daybook began.
 pub fn Daybook.has_grasped(self, child: ChildId, topic: TopicId) -> Bool {
+  spec was_known = @children.has(child) and @children[child].knew.has(topic)
+  spec was_marked = any _, lesson in @lessons {
+    lesson.topic == topic and lesson.marks.get(child) == some(:understood)
+  }
+
+  claim result == (was_known or was_marked)
+
   @knew(child, topic)
     or @lessons.any((_, lesson) => lesson.topic == topic and lesson.was_understood_by(child))
 }

@@ -10,9 +10,14 @@ pub data CatchUp { key topic: TopicId, ready: List<ChildId>, waiting: List<Child
 // The topics that the child still needs although they've been taught, with or without the child.
 pub fn gaps_of(book: Daybook, child: ChildId) -> List<TopicId> {
   claim every topic in result { not book.has_grasped(child, topic) }
+  claim every topic in book.list_of(child) {
+    if progress.standing(book, child, topic) is :missed | :unsure { result.has(topic) }
+  }
 
   needed = progress.needs(book, child)
-  book.curriculum.in_teaching_order().filter(topic => {
+  topics = book.curriculum.in_teaching_order()
+  prove every topic in book.list_of(child) { topics.has(topic) }
+  topics.filter(topic => {
     needed.has(topic) and progress.standing(book, child, topic) is :missed | :unsure
   })
 }

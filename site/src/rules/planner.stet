@@ -18,9 +18,50 @@ pub fn next_topics(book: Daybook, child: ChildId) -> List<TopicId> {
     if may_suggest(book, child, topic) { result.has(topic) }
   }
 
+  // However the list was written, a child who hasn't finished it is never left with nothing to do.
+  claim if has_work_left(book, child) { not result.is_empty() }
+
   needed = progress.needs(book, child)
+  prove every topic in book.list_of(child) {
+    if needed.has(topic) { has_a_start(book, child, needed) }
+  } by {
+    if needed.has(topic) { bases_lead_to_a_start(book, child, needed, topic) }
+  }
+
   book.curriculum.in_teaching_order()
-    .filter(topic => { needed.has(topic) and progress.is_ready(book, child, topic) })
+    .filter(topic => needed.has(topic) and progress.is_ready(book, child, topic))
+}
+
+spec fn has_work_left(book: Daybook, child: ChildId) -> Bool {
+  any topic in book.list_of(child) { not book.has_grasped(child, topic) }
+}
+
+spec fn has_a_start(book: Daybook, child: ChildId, needed: Set<TopicId>) -> Bool {
+  any topic in needed {
+    book.curriculum.topics.has(topic) and may_suggest(book, child, topic)
+  }
+}
+
+// If a needed topic can't be started, one of its bases is needed too, and that has a lower level.
+proof fn bases_lead_to_a_start(
+  book: Daybook,
+  child: ChildId,
+  needed: Set<TopicId>,
+  topic: TopicId,
+) {
+  require needed.has(topic) and book.curriculum.topics.has(topic)
+  require every it in needed { not book.has_grasped(child, it) }
+  require every it in needed {
+    every base in book.curriculum.bases_of(it) { book.has_grasped(child, base) or needed.has(base) }
+  }
+
+  decreases book.curriculum.levels.get(topic) else 0
+  claim has_a_start(book, child, needed)
+
+  if book.curriculum.bases_of(topic).first_where(base => not book.has_grasped(child, base))
+      is some(base) {
+    bases_lead_to_a_start(book, child, needed, base)
+  }
 }
 
 // Every lesson that would help a child who isn't away, with the one that helps the most first.
@@ -117,9 +158,16 @@ fn tie_breaker(book: Daybook, lesson: Suggestion) -> (Int, Int) {
 // The best lesson, then the best one for the children whom that leaves out, and so on.
 pub fn running_order(book: Daybook, away: [ChildId]) -> List<Suggestion> {
   claim every lesson in result { is_sound(book, away, lesson) }
+  claim result.first() == suggestions(book, away).first()
 
   var order = List<Suggestion>(), busy: List<ChildId> = copy away
   while suggestions(book, busy).first() is some(best) {
+    invariant if order.is_empty() {
+      busy == away
+    } else {
+      order.first() == suggestions(book, away).first()
+    }
+
     busy.extend(best.children)
     order.push(best)
   }

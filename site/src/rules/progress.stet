@@ -3,15 +3,18 @@ import time { Date }
 import ./daybook { Daybook }
 import ./ids { ChildId, TopicId }
 
-pub table Standing | label: Str {
-  grasped          | "Grasped"
-  unsure           | "Came, not yet grasped"
-  missed           | "Missed"
-  untaught         | "Not yet taught"
-}
+// A child is `unsure` of a topic if they came to a lesson on it, but haven't grasped it.
+pub type Standing = grasped | unsure | missed | untaught
 
 pub fn standing(book: Daybook, child: ChildId, topic: TopicId) -> Standing {
   claim (result == :grasped) == book.has_grasped(child, topic)
+
+  // An absence always shows, until the child has come to a lesson on that topic or knew it anyway.
+  claim if result == :untaught and book.children.get(child) is some(found) {
+    every _, lesson in book.lessons {
+      if lesson.topic == topic { lesson.date < (found.joined else lesson.date) }
+    }
+  }
 
   // A child is never said to have missed a topic if they came to any lesson on it.
   claim if result == :missed {
