@@ -95,6 +95,7 @@ pub fn Curriculum.built_on(self, base: TopicId) -> List<TopicId> {
 // The topics by subject, and within a subject from the first to be taught to the last.
 pub fn Curriculum.in_teaching_order(self) -> List<TopicId> {
   claim is_permutation(result, @topics.keys())
+  claim every id: TopicId { result.has(id) == @topics.has(id) }
 
   @topics.keys().sorted_by(id => (Int(@topics[id].subject), @levels[id]))
 }

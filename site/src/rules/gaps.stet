@@ -1,8 +1,7 @@
 // The gaps that children have been left with, and who could close one together.
 import ./daybook { Daybook }
 import ./ids { ChildId, TopicId }
-import ./planner { may_suggest }
-import ./progress
+import ./progress { may_suggest }
 
 // The children who share a gap. Those who are `waiting` have to grasp an earlier topic first.
 pub data CatchUp { key topic: TopicId, ready: List<ChildId>, waiting: List<ChildId> }

@@ -1,15 +1,9 @@
 // Which lesson to teach next, and to whom.
 import ./daybook { Daybook }
 import ./ids { ChildId, TopicId }
-import ./progress
+import ./progress { may_suggest }
 
 pub data Suggestion { topic: TopicId, children: List<ChildId> }
-
-// The brief's rule, along with the plain sense that nobody is taught what they've grasped.
-pub spec fn may_suggest(book: Daybook, child: ChildId, topic: TopicId) -> Bool {
-  not book.has_grasped(child, topic)
-    and (every base in book.curriculum.bases_of(topic) { book.has_grasped(child, base) })
-}
 
 // The topics that the child needs and is ready for.
 pub fn next_topics(book: Daybook, child: ChildId) -> List<TopicId> {
@@ -28,8 +22,9 @@ pub fn next_topics(book: Daybook, child: ChildId) -> List<TopicId> {
     if needed.has(topic) { bases_lead_to_a_start(book, child, needed, topic) }
   }
 
-  book.curriculum.in_teaching_order()
-    .filter(topic => needed.has(topic) and progress.is_ready(book, child, topic))
+  topics = book.curriculum.in_teaching_order()
+  prove every topic in book.list_of(child) { topics.has(topic) }
+  topics.filter(topic => needed.has(topic) and progress.is_ready(book, child, topic))
 }
 
 spec fn has_work_left(book: Daybook, child: ChildId) -> Bool {

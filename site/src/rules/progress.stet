@@ -55,8 +55,16 @@ pub fn waits_for(book: Daybook, child: ChildId, topic: TopicId) -> List<TopicId>
   book.curriculum.bases_of(topic).filter(base => not book.has_grasped(child, base))
 }
 
+// The brief's rule, along with the plain sense that nobody is taught what they've grasped.
+pub spec fn may_suggest(book: Daybook, child: ChildId, topic: TopicId) -> Bool {
+  not book.has_grasped(child, topic)
+    and (every base in book.curriculum.bases_of(topic) { book.has_grasped(child, base) })
+}
+
 // Whether the topic is one that the child could learn next.
 pub fn is_ready(book: Daybook, child: ChildId, topic: TopicId) -> Bool {
+  claim result == may_suggest(book, child, topic)
+
   not book.has_grasped(child, topic) and waits_for(book, child, topic).is_empty()
 }
 

@@ -1,8 +1,7 @@
 // A child's standing on a topic, together with whether they need it and can start it.
 import ./daybook { Daybook }
 import ./ids { ChildId, TopicId }
-import ./planner { may_suggest }
-import ./progress
+import ./progress { may_suggest }
 
 pub table Status | label: Str {
   grasped        | "Grasped"
