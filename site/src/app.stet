@@ -1,5 +1,6 @@
 // A traveling teacher's log of lessons. The rules are in rules/, and the state is in store.stet.
 import calls { CallError }
+import site
 import ./frame { Frame }
 import ./screens/lessons
 import ./screens/catch_up
@@ -9,6 +10,9 @@ import ./screens/reports
 import ./screens/settings
 import ./screens/tomorrow
 import ./screens/topics
+
+// A circus is often parked where there's no signal.
+const config = site.Config { offline: site.Offline { files: ["tent.svg"] } }
 
 view NotFound(error: CallError) at else in Frame {
   <title>"Not found · Circus School Daybook"</title>
