@@ -119,3 +119,35 @@ test "two tabs that log at once keep both lessons, and neither can undo the othe
   expect not first.is_visible("Undo")
   expect saved_book(first).lessons.values().map(it => it.topic) == [counting, maps]
 }
+
+test "the roll warns of a child who isn't ready, or doesn't need the topic" {
+  tab = open_with(midterm_troupe())
+  tab.click("Log Adding")
+  expect tab.texts(css(".pupil small"))
+    == ["hasn't grasped Counting", "needs it, and is ready", "hasn't grasped Counting"]
+  tab.type("Topic", "Maps")
+  expect tab.texts(css(".pupil small"))[1] == "not on their list"
+}
+
+test "the town carries over from the latest lesson, and not from one that was logged late" {
+  tab = open_with(midterm_troupe())
+  for (date, town) in [("2027-02-20", "Whitby"), ("2027-02-10", "Ripon")] {
+    tab.click("Log this lesson")
+    tab.type("Date", date)
+    tab.type("Town", town)
+    tab.click("Save")
+  }
+
+  tab.click("Log a lesson")
+  expect tab.value("Town") == "Whitby"
+}
+
+test "a lesson can still be saved if one of its children is removed in another tab" {
+  first = open_with(midterm_troupe())
+  first.click("Log this lesson")
+  second = open_tab("/children/1")
+  second.click("Edit details and list")
+  second.click("Remove")
+  first.click("Save")
+  expect only_lesson(first).marks.keys() == [cy]
+}

@@ -33,6 +33,8 @@ test "the chart climbs on the days of the lessons, and runs on to today" {
   expect tab.attribute(css(".plot svg"), "viewBox") == "0 0 112 75"
   expect tab.attribute(css(".climb"), "points") == "0,0 2,0 3,35 6,35 7,75 57,75"
   expect tab.attribute(css(".pace"), "y2") == "60"
+  expect tab.attribute(css(".now"), "style") is some(style) and style.contains("bottom: 100%")
+  expect tab.attribute(css(".goal"), "style") == "bottom: 80%;"
 }
 
 test "each topic says what has happened, and what's in the way" {

@@ -48,6 +48,16 @@ test "a correction changes what was corrected, and adds no lesson" {
   expect tab.texts(css(".town")) == ["Ripon"]
 }
 
+test "the search finds a town or a note" {
+  tab = open_with(three_lessons(), "/lessons")
+  tab.click("Correct Maps on Jan 8")
+  tab.type("Town", "Ripon")
+  tab.type("Note", "In the lorry")
+  tab.click("Save")
+  tab.type("Search", each("ripon", "lorry"))
+  expect tab.texts(css("h3")) == ["Maps"]
+}
+
 test "a deleted lesson can be brought back" {
   tab = open_with(three_lessons(), "/lessons")
   tab.click("Correct Maps on Jan 8")

@@ -68,3 +68,11 @@ test "a printout has the letter, and not the names of the other schools" {
   expect tab.is_visible("Term report for Hill School")
   expect not tab.is_visible("Lake School") and not tab.is_visible("Download as text")
 }
+
+test "once the term is over, the letter is about the whole of it" {
+  var book = taught_troupe()
+  book.term.last = january(5)
+  tab = open_with(book, "/reports")
+  expect tab.texts(css(".opening"))[0].starts_with("This is the record of Ada and Bo this term. ")
+  expect tab.texts(css(".summary"))[0].starts_with("Ada came to 1 lesson, for 25 min in all.")
+}

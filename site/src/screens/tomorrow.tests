@@ -49,3 +49,12 @@ test "an empty bill says why it's empty" {
   tab.click("Bo is free")
   expect tab.texts(css(".poster h2")) == ["Adding"]
 }
+
+test "several children can be rehearsing today, and none of them is offered another lesson" {
+  tab = open_with(midterm_troupe())
+  tab.click("Today")
+  tab.click("Ada is free")
+  tab.click("Bo is free")
+  expect tab.texts(css(".cast b")) == ["Cy"]
+  expect tab.texts(css(".ticket :is(h3, p)")) == ["Maps", "Cy"]
+}
