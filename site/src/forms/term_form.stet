@@ -94,7 +94,7 @@ view TermForm(initial: TermDraft) {
       <p class="alert warning">"Saving clears all the children and lessons that are here now."</p>
     } else {
       <p class="muted">
-        "Only lessons between these days count toward the hours. Every lesson is kept, and what a child has grasped carries over."
+        "Only lessons between these days count toward the hours. Lessons, lists, targets and remarks are all kept, and what a child has grasped carries over."
       </p>
     }
   </FormDialog>

@@ -37,6 +37,7 @@ pub view Coverage() {
 
   <div class="panel stack">
     <data_table.Toolbar table={@table}/>
+    <Legend/>
     <data_table.Table
       table={@table}
       label="Who has covered what"
@@ -58,6 +59,5 @@ pub view Coverage() {
         }
       }
     </data_table.Table>
-    <Legend/>
   </div>
 }

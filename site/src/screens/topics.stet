@@ -22,7 +22,9 @@ view Topics() at "/topics" in Frame {
   <header>
     <hgroup>
       <h1>"Topics"</h1>
-      <p>"Each builds on those that lead into it. Choose one to see who has grasped it."</p>
+      <p>
+        "Each builds on those that lead into it, and counts who has grasped it. Choose one for more."
+      </p>
     </hgroup>
     <div class="row">
       <select aria-label="Whose progress" value={edit @child_number}>
