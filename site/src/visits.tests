@@ -1,6 +1,6 @@
 // Opens the page on a daybook of the test's own. The page's clock starts on March 1, 2027.
 import json
-import test_tabs { BrowserTab, open_tab }
+import test_tabs { BrowserTab, css, open_tab }
 import time { Date }
 import ./rules/daybook { Daybook }
 import ./rules/child { Child }
@@ -26,6 +26,9 @@ pub fn open_with(book: Daybook, address: Str = "/") -> BrowserTab {
 pub fn saved_book(tab: BrowserTab) -> Daybook {
   json.decode<Daybook>(tab.stored(:unsent, "daybook") else panic("nothing has been saved"))
 }
+
+// Each child's mark in the lesson form that's open.
+pub fn roll(tab: BrowserTab) -> List<Text> { tab.texts(css(".pupil [aria-pressed=true]")) }
 
 // A large troupe after a year or two: 20 children, 150 topics in chains of ten, and 1,500 lessons.
 pub fn large_troupe() -> Daybook {

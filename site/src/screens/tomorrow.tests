@@ -1,6 +1,6 @@
 import test_tabs { css, wait }
 import ../rules/fixtures { ada, adding, bo, counting, cy, fractions, maps, teach }
-import ../visits { midterm_troupe, open_with }
+import ../visits { midterm_troupe, open_with, roll }
 
 with test_tabs
 
@@ -57,4 +57,27 @@ test "several children can be rehearsing today, and none of them is offered anot
   tab.click("Bo is free")
   expect tab.texts(css(".cast b")) == ["Cy"]
   expect tab.texts(css(".ticket :is(h3, p)")) == ["Maps", "Cy"]
+}
+
+test "each lesson on the bill is logged for its own children, and not for one who is rehearsing" {
+  tab = open_with(midterm_troupe())
+  tab.click("Today")
+  tab.click("Ada is free")
+
+  // Ada is ready for Counting and Maps. Cy isn't ready for Adding, and Bo needs nothing else yet.
+  for (button, topic, marks) in [
+    ("Log this lesson", "Counting", "Away Away Came"),
+    ("Log Adding", "Adding", "Away Came Away"),
+    ("Log Maps", "Maps", "Away Away Came"),
+  ] {
+    tab.click(button)
+    expect tab.value("Topic") == topic and roll(tab).join(" ") == marks
+    tab.click("Cancel")
+  }
+}
+
+test "a lesson that's logged from the header starts with nobody marked" {
+  tab = open_with(midterm_troupe())
+  tab.click("Log a lesson")
+  expect roll(tab) == ["Away", "Away", "Away"]
 }

@@ -1,6 +1,6 @@
 import test_tabs { css }
 import ../rules/fixtures { ada, adding, bo, counting, cy, fractions, teach }
-import ../visits { midterm_troupe, open_with }
+import ../visits { midterm_troupe, open_with, roll }
 import ../rules/daybook { Daybook }
 
 with test_tabs
@@ -50,4 +50,21 @@ test "a chosen topic shows each child, and its lesson is for those who are ready
   expect tab.texts(css("aside small")) == ["ready to start", "ready to start", "comes later"]
   tab.click("Log a lesson on it")
   expect tab.texts(css(".pupil [aria-pressed=true]")) == ["Came", "Came", "Away"]
+}
+
+test "a topic's lesson leaves out whoever isn't ready, has grasped it or doesn't need it" {
+  tab = open_with(after_counting(), "/topics")
+  for (topic, marks) in [
+    // It's on Bo's list and Cy's, but neither has grasped Adding.
+    ("Fractions", "Away Away Away"),
+    // It's on Ada's list, but she has grasped it. For Cy it's a step toward the list.
+    ("Counting", "Away Away Came"),
+    // Bo could start it, but doesn't need it.
+    ("Maps", "Came Away Came"),
+  ] {
+    tab.click(css(".box", showing: topic))
+    tab.click("Log a lesson on it")
+    expect tab.value("Topic") == topic and roll(tab).join(" ") == marks
+    tab.click("Cancel")
+  }
 }
