@@ -55,6 +55,16 @@ pub fn Daybook.knew(self, child: ChildId, topic: TopicId) -> Bool {
 pub fn Daybook.list_of(self, child: ChildId) -> List<TopicId> { @children.get(child)?.list else [] }
 
 pub fn Daybook.lessons_on(self, topic: TopicId) -> List<Lesson> {
+  claim every found in result {
+    any _, lesson in @lessons { lesson.topic == topic and identical(lesson, found) }
+  }
+
+  claim every _, lesson in @lessons {
+    if lesson.topic == topic {
+      any found in result { identical(lesson, found) }
+    }
+  }
+
   var found = List<Lesson>()
   for _, lesson in @lessons {
     if lesson.topic == topic { found.push(lesson) }

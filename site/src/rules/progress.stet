@@ -2,12 +2,17 @@
 import time { Date }
 import ./daybook { Daybook }
 import ./ids { ChildId, TopicId }
+import ./lesson { Lesson }
 
 // A child is `unsure` of a topic if they came to a lesson on it, but haven't grasped it.
 pub type Standing = grasped | unsure | missed | untaught
 
 pub fn standing(book: Daybook, child: ChildId, topic: TopicId) -> Standing {
   claim (result == :grasped) == book.has_grasped(child, topic)
+  claim if result != :grasped { (result == :unsure) == came_to(book, child, topic) }
+  claim if result is :missed | :untaught {
+    (result == :missed) == was_taught_since_joining(book, child, topic)
+  }
 
   // An absence always shows, until the child has come to a lesson on that topic or knew it anyway.
   claim if result == :untaught and book.children.get(child) is some(found) {
@@ -33,6 +38,17 @@ pub fn standing(book: Daybook, child: ChildId, topic: TopicId) -> Standing {
   if was_taught { :missed } else { :untaught }
 }
 
+spec fn came_to(book: Daybook, child: ChildId, topic: TopicId) -> Bool {
+  any _, lesson in book.lessons { lesson.topic == topic and lesson.marks.has(child) }
+}
+
+spec fn was_taught_since_joining(book: Daybook, child: ChildId, topic: TopicId) -> Bool {
+  found = book.children.get(child) else return false
+  any _, lesson in book.lessons {
+    lesson.topic == topic and (found.joined else lesson.date) <= lesson.date
+  }
+}
+
 fn had_joined(book: Daybook, child: ChildId, day: Date) -> Bool {
   book.children.get(child) is some(found) and found.had_joined_by(day)
 }
@@ -40,14 +56,42 @@ fn had_joined(book: Daybook, child: ChildId, day: Date) -> Bool {
 // The day when the child first grasped the topic, or else when they last came to it or missed it.
 // It's none if they knew it already, or if it hasn't been taught.
 pub fn standing_date(book: Daybook, child: ChildId, topic: TopicId) -> Date? {
+  claim (result is none) == (book.knew(child, topic) or standing(book, child, topic) == :untaught)
+  claim if result is some(day) and book.has_grasped(child, topic) {
+    first_understood_on(book, child, topic, day)
+  }
+
   if book.knew(child, topic) { return none }
   lessons = book.lessons_on(topic)
   match standing(book, child, topic) {
-    :grasped => lessons.filter(it => it.was_understood_by(child)).map(it => it.date).min()
+    :grasped => first_understood(lessons, child)
     :unsure => lessons.filter(it => it.was_attended_by(child)).map(it => it.date).max()
     :missed => lessons.map(it => it.date).max()
     :untaught => none
   }
+}
+
+fn first_understood(lessons: [Lesson], child: ChildId) -> Date? {
+  claim if result is some(day) {
+    any lesson in lessons { lesson.was_understood_by(child) and lesson.date == day }
+  }
+
+  claim every lesson in lessons {
+    if lesson.was_understood_by(child) { result is some(day) and day <= lesson.date }
+  }
+
+  lessons.filter(it => it.was_understood_by(child)).map(it => it.date).min()
+}
+
+pub spec fn first_understood_on(book: Daybook, child: ChildId, topic: TopicId, day: Date) -> Bool {
+  (any _, lesson in book.lessons {
+    lesson.topic == topic and lesson.marks.get(child) == some(:understood) and lesson.date == day
+  })
+    and (every _, lesson in book.lessons {
+      if lesson.topic == topic and lesson.marks.get(child) == some(:understood) {
+        day <= lesson.date
+      }
+    })
 }
 
 // What the topic builds on that the child hasn't grasped.
