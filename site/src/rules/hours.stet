@@ -7,9 +7,15 @@ import ./lesson { Lesson }
 import ./subject { Subject }
 import ./term { Term }
 
+// Whether the child came to the lesson, and it was in the term.
+pub spec fn counts_for(book: Daybook, child: ChildId, lesson: Lesson) -> Bool {
+  book.term.first <= lesson.date and lesson.date <= book.term.last and lesson.marks.has(child)
+}
+
 // This term's lessons that the child came to, whether or not they understood them.
 pub fn attended(book: Daybook, child: ChildId) -> List<Lesson> {
   claim every lesson in result { book.curriculum.topics.has(lesson.topic) }
+  claim identical(result, book.lessons.values().filter(lesson => counts_for(book, child, lesson)))
 
   book.lessons.values()
     .filter(lesson => book.term.has(lesson.date) and lesson.was_attended_by(child))
@@ -29,7 +35,26 @@ pub type Tally { by_subject: [Int; Subject.all.size] = [0; Subject.all.size] }
 
 pub fn Tally.minutes_in(self, subject: Subject) -> Int { @by_subject[Int(subject)] }
 
+// The part of a lesson that belongs to a subject: its share if that's its second subject, and the
+// rest if that's its topic's.
+pub spec fn part_in(book: Daybook, lesson: Lesson, subject: Subject) -> Int {
+  is_main = book.curriculum.topics.get(lesson.topic)?.subject == subject
+  share = lesson.share else return if is_main { lesson.minutes } else { 0 }
+  (if is_main { lesson.minutes - share.minutes } else { 0 })
+    + (if share.subject == subject { share.minutes } else { 0 })
+}
+
+pub spec fn earned_in(book: Daybook, child: ChildId, subject: Subject) -> Int {
+  book.lessons.values()
+    .filter(lesson => counts_for(book, child, lesson))
+    .sum(lesson => part_in(book, lesson, subject))
+}
+
 pub fn tally(book: Daybook, child: ChildId) -> Tally {
+  claim every subject: Subject {
+    result.minutes_in(subject) == earned_in(book, child, subject)
+  }
+
   claim Subject.all.sum(subject => result.minutes_in(subject)) == minutes(book, child)
 
   lessons = attended(book, child)
@@ -37,6 +62,9 @@ pub fn tally(book: Daybook, child: ChildId) -> Tally {
   for at, lesson in lessons {
     invariant Subject.all.sum(subject => found.minutes_in(subject))
       == lessons[..at].sum(done => Int(done.minutes))
+    invariant every subject: Subject {
+      found.minutes_in(subject) == lessons[..at].sum(done => part_in(book, done, subject))
+    }
 
     found.add(lesson, book.curriculum.topics[lesson.topic].subject)
   }

@@ -1,3 +1,4 @@
+import ./curriculum { Topic }
 import ./fixtures { ada, bo, counting, cy, january, maps, teach, troupe }
 import ./lesson { Share }
 
@@ -29,4 +30,12 @@ test "the minutes that are due grow evenly over the term's twenty days" {
   term = troupe().term
   expect [1, 4, 5, 14, 23, 24].map(day => minutes_due(2, term, january(day)))
     == [0, 0, 6, 60, 114, 120]
+}
+
+test "a topic that's moved to another subject takes its minutes with it, and doubles none" {
+  var book = troupe()
+  teach(edit book, 5, maps, came: [ada], minutes: 45, share: Share { subject: :maths, minutes: 15 })
+  book.set_topic(maps, Topic { name: "Maps", subject: :maths })
+  found = tally(book, ada)
+  expect Subject.all.map(subject => found.minutes_in(subject)) == [45, 0, 0, 0, 0, 0, 0, 0]
 }
