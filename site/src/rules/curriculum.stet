@@ -96,6 +96,7 @@ pub fn Curriculum.built_on(self, base: TopicId) -> List<TopicId> {
 pub fn Curriculum.in_teaching_order(self) -> List<TopicId> {
   claim is_permutation(result, @topics.keys())
   claim every id: TopicId { result.has(id) == @topics.has(id) }
+  claim result.all_distinct(id => id)
 
   @topics.keys().sorted_by(id => (Int(@topics[id].subject), @levels[id]))
 }

@@ -75,6 +75,7 @@ pub fn Daybook.lessons_on(self, topic: TopicId) -> List<Lesson> {
 
 // The daybook as it stood at the end of a day.
 pub fn Daybook.until(self, day: Date) -> Daybook {
+  claim is_as_of(result, self, day)
   claim every child: ChildId {
     every topic: TopicId {
       if result.has_grasped(child, topic) { @has_grasped(child, topic) }
@@ -84,6 +85,19 @@ pub fn Daybook.until(self, day: Date) -> Daybook {
   var earlier = copy self
   earlier.lessons.retain((_, lesson) => lesson.date <= day)
   earlier
+}
+
+// Whether `earlier` has every lesson up to that day and none after it, and the rest of the daybook.
+pub spec fn is_as_of(earlier: Daybook, book: Daybook, day: Date) -> Bool {
+  (every id, lesson in earlier.lessons {
+    lesson.date <= day and book.lessons.has(id) and identical(book.lessons[id], lesson)
+  })
+    and (every id, lesson in book.lessons {
+      lesson.date > day or (earlier.lessons.has(id) and identical(earlier.lessons[id], lesson))
+    })
+    and identical(earlier.children, book.children)
+    and identical(earlier.curriculum, book.curriculum)
+    and identical(earlier.term, book.term)
 }
 
 // Logs a lesson, or corrects the one that has this id.
