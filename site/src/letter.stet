@@ -15,6 +15,9 @@ pub data Part { key child: ChildId, heading: Text, summary: Text, facts: List<Fa
 pub data Fact { key label: Text, text: Text }
 
 pub fn letter_to(book: Daybook, school: Str, today: Date) -> Letter {
+  // A school reads about all of its own children, and nobody else's.
+  claim result.parts.map(part => part.child) == report.pupils_of(book, school)
+
   term = book.term
   pupils = report.pupils_of(book, school)
   when = if today > term.last {
@@ -39,6 +42,8 @@ pub fn letter_to(book: Daybook, school: Str, today: Date) -> Letter {
 }
 
 fn part_on(book: Daybook, id: ChildId, child: Child) -> Part {
+  claim result.child == id
+
   found = report.report_on(book, id)
   facts: List<Fact> = [
     Fact { label: "Time by subject", text: by_subject(found) },

@@ -9,11 +9,25 @@ import ./subject { Subject }
 // "Hill School" and "hill school" are one school, which is spelled as its first child has it.
 pub fn schools(book: Daybook) -> List<Text> {
   claim every _, child in book.children { result.any(name => names.is_same(name, child.school)) }
+  claim every name in result { book.children.any((_, child) => child.school == name) }
+
+  // No child is written about to two schools.
+  claim every _, child in book.children {
+    every i in 0..result.size {
+      every j in 0..i {
+        not (names.is_same(result[i], child.school) and names.is_same(result[j], child.school))
+      }
+    }
+  }
 
   var found = List<Text>()
   for _, child in book.children {
     invariant every id, done in book.children {
       _rest.has(id) or found.any(name => names.is_same(name, done.school))
+    }
+
+    invariant every i in 0..found.size {
+      every j in 0..i { not names.is_same(found[j], found[i]) }
     }
 
     if not found.any(name => names.is_same(name, child.school)) { found.push(child.school) }
@@ -25,6 +39,7 @@ pub fn schools(book: Daybook) -> List<Text> {
 pub fn pupils_of(book: Daybook, school: Str) -> List<ChildId> {
   claim every id, child in book.children { result.has(id) == names.is_same(school, child.school) }
   claim every id in result { book.children.has(id) }
+  claim result.all_distinct(id => id)
 
   book.children.keys().filter(id => names.is_same(school, book.children[id].school))
 }
