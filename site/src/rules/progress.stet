@@ -112,9 +112,26 @@ pub fn is_ready(book: Daybook, child: ChildId, topic: TopicId) -> Bool {
   not book.has_grasped(child, topic) and waits_for(book, child, topic).is_empty()
 }
 
-// The topics on the child's list that they haven't grasped, and those that they have to grasp on
-// the way there. Without the second kind, a list that skips a step could never be finished.
+// A child needs the topics on their list that they haven't grasped, and those that they have to
+// grasp on the way there. Without the second kind, a list that skips a step could never be
+// finished.
+pub spec fn is_needed(book: Daybook, child: ChildId, topic: TopicId) -> Bool {
+  decreases height(book, topic)
+
+  not book.has_grasped(child, topic)
+    and (book.list_of(child).has(topic)
+      or (any id, later in book.curriculum.topics {
+        later.builds_on.has(topic) and is_needed(book, child, id)
+      }))
+}
+
+// This falls from a topic to those that build on it, so the recursions that go that way end.
+spec fn height(book: Daybook, topic: TopicId) -> Int {
+  Int.max_value() - (book.curriculum.levels.get(topic) else 0)
+}
+
 pub fn needs(book: Daybook, child: ChildId) -> Set<TopicId> {
+  claim every topic: TopicId { result.has(topic) == is_needed(book, child, topic) }
   claim every topic in result { not book.has_grasped(child, topic) }
   claim every topic in book.list_of(child) { book.has_grasped(child, topic) or result.has(topic) }
   claim every topic in result {
@@ -135,10 +152,37 @@ pub fn needs(book: Daybook, child: ChildId) -> Set<TopicId> {
       }
     }
 
+    invariant every needed in found { is_needed(book, child, needed) }
+    invariant every next in waiting {
+      book.has_grasped(child, next) or is_needed(book, child, next)
+    }
+
     if found.has(topic) or book.has_grasped(child, topic) { continue }
     found.add(topic)
     waiting.extend(book.curriculum.bases_of(topic))
   }
 
+  prove every topic: TopicId {
+    if is_needed(book, child, topic) { found.has(topic) }
+  } by {
+    every_need_is_reached(book, child, found, topic)
+  }
+
   found
+}
+
+proof fn every_need_is_reached(book: Daybook, child: ChildId, found: Set<TopicId>, topic: TopicId) {
+  require every it in book.list_of(child) { book.has_grasped(child, it) or found.has(it) }
+  require every it in found {
+    every base in book.curriculum.bases_of(it) { book.has_grasped(child, base) or found.has(base) }
+  }
+
+  decreases height(book, topic)
+  claim if is_needed(book, child, topic) { found.has(topic) }
+
+  prove every id, later in book.curriculum.topics {
+    if later.builds_on.has(topic) and is_needed(book, child, id) { found.has(id) }
+  } by {
+    every_need_is_reached(book, child, found, id)
+  }
 }
