@@ -1,13 +1,19 @@
 // The gaps that children have been left with, and who could close one together.
 import ./daybook { Daybook }
 import ./ids { ChildId, TopicId }
-import ./progress { may_suggest }
+import ./progress { is_needed, may_suggest }
 
 // The children who share a gap. Those who are `waiting` have to grasp an earlier topic first.
 pub data CatchUp { key topic: TopicId, ready: List<ChildId>, waiting: List<ChildId> }
 
-// The topics that the child still needs although they've been taught, with or without the child.
+// A gap is a topic that the child still needs although it's been taught, with or without the child.
+spec fn is_gap(book: Daybook, child: ChildId, topic: TopicId) -> Bool {
+  is_needed(book, child, topic) and progress.standing(book, child, topic) is :missed | :unsure
+}
+
 pub fn gaps_of(book: Daybook, child: ChildId) -> List<TopicId> {
+  claim every topic: TopicId { result.has(topic) == is_gap(book, child, topic) }
+  claim result.all_distinct(topic => topic)
   claim every topic in result { not book.has_grasped(child, topic) }
   claim every topic in book.list_of(child) {
     if progress.standing(book, child, topic) is :missed | :unsure { result.has(topic) }
@@ -27,18 +33,73 @@ pub fn catch_ups(book: Daybook) -> List<CatchUp> {
     every child in group.ready { may_suggest(book, child, group.topic) }
   }
 
-  gaps = Map.of(book.children.keys(), child => (child, gaps_of(book, child)))
+  claim every group in result { is_whole(book, group) }
+  claim result.all_distinct(group => group.topic)
+  claim every group in result { group.ready.size <= result[0].ready.size }
+
+  // No gap goes unmentioned.
+  claim every child, _ in book.children {
+    every topic: TopicId {
+      if is_gap(book, child, topic) {
+        any group in result { group.topic == topic }
+      }
+    }
+  }
+
+  gaps = gaps_by_child(book)
+  topics = book.curriculum.in_teaching_order()
   var groups = List<CatchUp>()
-  for topic in book.curriculum.in_teaching_order() {
+  for at, topic in topics {
+    invariant every group in groups { is_whole(book, group) and topics[..at].has(group.topic) }
+    invariant groups.all_distinct(group => group.topic)
+    invariant every child, _ in book.children {
+      every done in topics[..at] {
+        if is_gap(book, child, done) {
+          any group in groups { group.topic == done }
+        }
+      }
+    }
+
     behind = gaps.keys().filter(child => gaps[child].has(topic))
+    prove are_behind(book, topic, behind)
     if not behind.is_empty() { groups.push(split_by_readiness(book, topic, behind)) }
   }
 
   groups.sorted_by(group => (-group.ready.size, -group.waiting.size))
 }
 
+fn gaps_by_child(book: Daybook) -> Map<ChildId, List<TopicId>> {
+  claim every child: ChildId { result.has(child) == book.children.has(child) }
+  claim every child, gaps in result {
+    every topic: TopicId { gaps.has(topic) == is_gap(book, child, topic) }
+  }
+
+  Map.of(book.children.keys(), child => (child, gaps_of(book, child)))
+}
+
+spec fn are_behind(book: Daybook, topic: TopicId, children: [ChildId]) -> Bool {
+  children.all_distinct(child => child)
+    and (every child: ChildId {
+      children.has(child) == (book.children.has(child) and is_gap(book, child, topic))
+    })
+}
+
+// Whether the group has just those who have its gap, once each, and on the right side.
+spec fn is_whole(book: Daybook, group: CatchUp) -> Bool {
+  group.ready.all_distinct(child => child)
+    and group.waiting.all_distinct(child => child)
+    and group.ready.size + group.waiting.size > 0
+    and (every child: ChildId {
+      has_gap = book.children.has(child) and is_gap(book, child, group.topic)
+      is_ready = may_suggest(book, child, group.topic)
+      group.ready.has(child) == (has_gap and is_ready)
+        and group.waiting.has(child) == (has_gap and not is_ready)
+    })
+}
+
 fn split_by_readiness(book: Daybook, topic: TopicId, children: [ChildId]) -> CatchUp {
-  claim result.topic == topic
+  proved require are_behind(book, topic, children) and not children.is_empty()
+  claim result.topic == topic and is_whole(book, result)
   claim every child in children { result.ready.has(child) != result.waiting.has(child) }
   claim every child in result.ready { may_suggest(book, child, topic) }
 

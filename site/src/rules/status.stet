@@ -13,13 +13,34 @@ pub table Status | label: Str {
 }
 
 pub fn statuses(book: Daybook, child: ChildId) -> Map<TopicId, Status> {
+  claim every topic, _ in book.curriculum.topics { result.has(topic) }
+  claim every topic, found in result { is_true_of(book, child, topic, found) }
+
   needed = progress.needs(book, child)
   Map.of(book.curriculum.in_teaching_order(), topic => {
     (topic, status(book, child, topic, needed.has(topic)))
   })
 }
 
+// What each status tells the teacher. No two can be true at once.
+spec fn is_true_of(book: Daybook, child: ChildId, topic: TopicId, found: Status) -> Bool {
+  (needed, standing) =
+    (progress.is_needed(book, child, topic), progress.standing(book, child, topic))
+  match found {
+    :grasped => book.has_grasped(child, topic)
+    :unsure => needed and standing == :unsure
+    :missed => needed and standing == :missed
+    :ready => needed and standing == :untaught and may_suggest(book, child, topic)
+    :later => needed and standing == :untaught and not may_suggest(book, child, topic)
+    :not_needed => not needed and not book.has_grasped(child, topic)
+  }
+}
+
 fn status(book: Daybook, child: ChildId, topic: TopicId, is_needed: Bool) -> Status {
+  claim if is_needed == progress.is_needed(book, child, topic) {
+    is_true_of(book, child, topic, result)
+  }
+
   claim (result == :grasped) == book.has_grasped(child, topic)
   claim if result == :ready { may_suggest(book, child, topic) }
 
