@@ -1,12 +1,18 @@
 // Which lesson to teach next, and to whom.
 import ./daybook { Daybook }
 import ./ids { ChildId, TopicId }
-import ./progress { may_suggest }
+import ./progress { is_needed, may_suggest }
 
 pub data Suggestion { topic: TopicId, children: List<ChildId> }
 
+// A lesson helps a child who is free, needs its topic and is ready for it.
+spec fn helps(book: Daybook, away: [ChildId], child: ChildId, topic: TopicId) -> Bool {
+  not away.has(child) and is_needed(book, child, topic) and may_suggest(book, child, topic)
+}
+
 // The topics that the child needs and is ready for.
 pub fn next_topics(book: Daybook, child: ChildId) -> List<TopicId> {
+  claim every topic: TopicId { result.has(topic) == helps(book, [], child, topic) }
   claim every topic in result { may_suggest(book, child, topic) }
   claim every topic in book.list_of(child) {
     if may_suggest(book, child, topic) { result.has(topic) }
@@ -25,6 +31,15 @@ pub fn next_topics(book: Daybook, child: ChildId) -> List<TopicId> {
   topics = book.curriculum.in_teaching_order()
   prove every topic in book.list_of(child) { topics.has(topic) }
   topics.filter(topic => needed.has(topic) and progress.is_ready(book, child, topic))
+}
+
+// The children who need the topic and are ready for it.
+pub fn ready_for(book: Daybook, topic: TopicId) -> List<ChildId> {
+  claim every child: ChildId {
+    result.has(child) == (book.children.has(child) and helps(book, [], child, topic))
+  }
+
+  book.children.keys().filter(child => next_topics(book, child).has(topic))
 }
 
 spec fn has_work_left(book: Daybook, child: ChildId) -> Bool {
@@ -64,9 +79,65 @@ pub fn suggestions(book: Daybook, away: [ChildId]) -> List<Suggestion> {
   claim every lesson in result { is_sound(book, away, lesson) }
   claim leaves_nobody_out(book, away, result)
   claim every lesson in result { lesson.children.size <= result[0].children.size }
+  claim every lesson in result { is_whole(book, away, lesson) }
+  claim has_every_topic(book, away, result)
+  claim result.all_distinct(lesson => lesson.topic)
+  claim if result.first() is some(best) { is_best(book, away, best) }
 
   lessons = group_by_topic(book, away)
-  lessons.sorted_by(lesson => (-lesson.children.size, tie_breaker(book, lesson)))
+  ranked = lessons.sorted_by(lesson => (-lesson.children.size, tie_breaker(book, lesson)))
+  prove if ranked.first() is some(best) { is_best(book, away, best) } by {
+    the_largest_is_best(book, away, ranked)
+  }
+
+  ranked
+}
+
+// Whether the suggestion has all the children whom its topic helps, once each, and nobody else.
+spec fn is_whole(book: Daybook, away: [ChildId], lesson: Suggestion) -> Bool {
+  not lesson.children.is_empty()
+    and lesson.children.all_distinct(child => child)
+    and (every child: ChildId {
+      lesson.children.has(child)
+        == (book.children.has(child) and helps(book, away, child, lesson.topic))
+    })
+}
+
+spec fn has_every_topic(book: Daybook, away: [ChildId], lessons: [Suggestion]) -> Bool {
+  every child, _ in book.children {
+    every topic: TopicId {
+      if helps(book, away, child, topic) {
+        any lesson in lessons { lesson.topic == topic }
+      }
+    }
+  }
+}
+
+// Whether no topic at all would help more children than this suggestion has.
+spec fn is_best(book: Daybook, away: [ChildId], lesson: Suggestion) -> Bool {
+  every topic: TopicId {
+    book.children.keys().count(child => helps(book, away, child, topic)) <= lesson.children.size
+  }
+}
+
+proof fn the_largest_is_best(book: Daybook, away: [ChildId], lessons: [Suggestion]) {
+  require not lessons.is_empty() and has_every_topic(book, away, lessons)
+  require every lesson in lessons {
+    is_whole(book, away, lesson) and lesson.children.size <= lessons[0].children.size
+  }
+
+  claim is_best(book, away, lessons[0])
+
+  prove every topic: TopicId {
+    book.children.keys().count(child => helps(book, away, child, topic)) <= lessons[0].children.size
+  } by {
+    helped = book.children.keys().filter(child => helps(book, away, child, topic))
+    if lessons.first_where(lesson => lesson.topic == topic) is some(lesson) {
+      pigeonhole(helped, child => child, lesson.children)
+    } else {
+      count_range(book.children.keys(), child => helps(book, away, child, topic))
+    }
+  }
 }
 
 spec fn is_sound(book: Daybook, away: [ChildId], lesson: Suggestion) -> Bool {
@@ -88,6 +159,9 @@ spec fn leaves_nobody_out(book: Daybook, away: [ChildId], lessons: [Suggestion])
 fn group_by_topic(book: Daybook, away: [ChildId]) -> List<Suggestion> {
   claim every lesson in result { is_sound(book, away, lesson) }
   claim leaves_nobody_out(book, away, result)
+  claim every lesson in result { is_whole(book, away, lesson) }
+  claim has_every_topic(book, away, result)
+  claim result.all_distinct(lesson => lesson.topic)
 
   next = next_topics_by_child(book, away)
   topics = book.curriculum.in_teaching_order()
@@ -101,6 +175,9 @@ fn group_by_topic(book: Daybook, away: [ChildId]) -> List<Suggestion> {
       }
     }
 
+    invariant every it in lessons { is_whole(book, away, it) and topics[..at].has(it.topic) }
+    invariant lessons.all_distinct(it => it.topic)
+
     lesson = group_for(topic, next)
     if not lesson.children.is_empty() { lessons.push(lesson) }
   }
@@ -113,7 +190,7 @@ fn group_by_topic(book: Daybook, away: [ChildId]) -> List<Suggestion> {
 }
 
 fn group_for(topic: TopicId, next: Map<ChildId, List<TopicId>>) -> Suggestion {
-  claim result.topic == topic
+  claim result.topic == topic and result.children.all_distinct(child => child)
   claim every child in result.children { next.has(child) and next[child].has(topic) }
   claim every child, topics in next {
     if topics.has(topic) { result.children.has(child) }
@@ -123,6 +200,14 @@ fn group_for(topic: TopicId, next: Map<ChildId, List<TopicId>>) -> Suggestion {
 }
 
 fn next_topics_by_child(book: Daybook, away: [ChildId]) -> Map<ChildId, List<TopicId>> {
+  claim every child: ChildId {
+    result.has(child) == (book.children.has(child) and not away.has(child))
+  }
+
+  claim every child, topics in result {
+    every topic: TopicId { topics.has(topic) == helps(book, away, child, topic) }
+  }
+
   claim every child, topics in result {
     not away.has(child) and (every topic in topics { may_suggest(book, child, topic) })
   }

@@ -26,6 +26,17 @@ test "a tie goes to the lesson that mends a gap" {
   expect suggestions(book, [])[0].topic == maps
 }
 
+test "with as many gaps, a tie goes to the lesson that leads on to more" {
+  var book = troupe()
+  for (id, name) in [(5, "Routes"), (6, "Rivers")] {
+    book.set_topic(TopicId(id), Topic { name, subject: :geography, builds_on: [maps] })
+  }
+
+  expect suggestions(book, []).map(it => it.topic) == [maps, counting, adding]
+  teach(edit book, 4, counting, came: [bo])
+  expect suggestions(book, []).map(it => it.topic) == [counting, maps, adding]
+}
+
 test "the running order gives each child one lesson" {
   expect plain(running_order(troupe(), [])) == [(counting, [ada, cy]), (adding, [bo])]
   expect plain(running_order(troupe(), [bo])) == [(counting, [ada, cy])]

@@ -58,8 +58,7 @@ view Topics() at "/topics" in Frame {
 
 view Details(id: TopicId, topic: Topic, on.close) {
   live later = store.book.curriculum.built_on(id)
-  live ready =
-    store.book.children.keys().filter(child => planner.next_topics(store.book, child).has(id))
+  live ready = planner.ready_for(store.book, id)
 
   <aside class="panel" aria-label={topic.name}>
     <div class="row">
