@@ -22,12 +22,7 @@ pub fn next_topics(book: Daybook, child: ChildId) -> List<TopicId> {
   claim if has_work_left(book, child) { not result.is_empty() }
 
   needed = progress.needs(book, child)
-  prove every topic in book.list_of(child) {
-    if needed.has(topic) { has_a_start(book, child, needed) }
-  } by {
-    if needed.has(topic) { bases_lead_to_a_start(book, child, needed, topic) }
-  }
-
+  proof work_left_has_a_start(book, child)
   topics = book.curriculum.in_teaching_order()
   prove every topic in book.list_of(child) { topics.has(topic) }
   topics.filter(topic => needed.has(topic) and progress.is_ready(book, child, topic))
@@ -46,31 +41,29 @@ spec fn has_work_left(book: Daybook, child: ChildId) -> Bool {
   any topic in book.list_of(child) { not book.has_grasped(child, topic) }
 }
 
-spec fn has_a_start(book: Daybook, child: ChildId, needed: Set<TopicId>) -> Bool {
-  any topic in needed {
-    book.curriculum.topics.has(topic) and may_suggest(book, child, topic)
+spec fn has_a_start(book: Daybook, child: ChildId) -> Bool {
+  any topic, _ in book.curriculum.topics {
+    is_needed(book, child, topic) and may_suggest(book, child, topic)
+  }
+}
+
+proof fn work_left_has_a_start(book: Daybook, child: ChildId) {
+  claim if has_work_left(book, child) { has_a_start(book, child) }
+
+  if book.list_of(child).first_where(topic => not book.has_grasped(child, topic)) is some(topic) {
+    bases_lead_to_a_start(book, child, topic)
   }
 }
 
 // If a needed topic can't be started, one of its bases is needed too, and that has a lower level.
-proof fn bases_lead_to_a_start(
-  book: Daybook,
-  child: ChildId,
-  needed: Set<TopicId>,
-  topic: TopicId,
-) {
-  require needed.has(topic) and book.curriculum.topics.has(topic)
-  require every it in needed { not book.has_grasped(child, it) }
-  require every it in needed {
-    every base in book.curriculum.bases_of(it) { book.has_grasped(child, base) or needed.has(base) }
-  }
-
+proof fn bases_lead_to_a_start(book: Daybook, child: ChildId, topic: TopicId) {
+  require is_needed(book, child, topic) and book.curriculum.topics.has(topic)
   decreases book.curriculum.levels.get(topic) else 0
-  claim has_a_start(book, child, needed)
+  claim has_a_start(book, child)
 
   if book.curriculum.bases_of(topic).first_where(base => not book.has_grasped(child, base))
       is some(base) {
-    bases_lead_to_a_start(book, child, needed, base)
+    bases_lead_to_a_start(book, child, base)
   }
 }
 
@@ -83,6 +76,9 @@ pub fn suggestions(book: Daybook, away: [ChildId]) -> List<Suggestion> {
   claim has_every_topic(book, away, result)
   claim result.all_distinct(lesson => lesson.topic)
   claim if result.first() is some(best) { is_best(book, away, best) }
+  claim if result.is_empty() {
+    every child, _ in book.children { away.has(child) or not has_work_left(book, child) }
+  }
 
   lessons = group_by_topic(book, away)
   ranked = lessons.sorted_by(lesson => (-lesson.children.size, tie_breaker(book, lesson)))
@@ -90,6 +86,13 @@ pub fn suggestions(book: Daybook, away: [ChildId]) -> List<Suggestion> {
     the_largest_is_best(book, away, ranked)
   }
 
+  prove every child, _ in book.children {
+    if has_work_left(book, child) { has_a_start(book, child) }
+  } by {
+    work_left_has_a_start(book, child)
+  }
+
+  proof whole_lessons_leave_nobody_out(book, away, ranked)
   ranked
 }
 
@@ -156,9 +159,19 @@ spec fn leaves_nobody_out(book: Daybook, away: [ChildId], lessons: [Suggestion])
   }
 }
 
+proof fn whole_lessons_leave_nobody_out(book: Daybook, away: [ChildId], lessons: [Suggestion]) {
+  require has_every_topic(book, away, lessons)
+  require every lesson in lessons { is_whole(book, away, lesson) }
+  claim leaves_nobody_out(book, away, lessons)
+
+  prove every id, child in book.children {
+    every topic in child.list {
+      if may_suggest(book, id, topic) and not away.has(id) { helps(book, away, id, topic) }
+    }
+  }
+}
+
 fn group_by_topic(book: Daybook, away: [ChildId]) -> List<Suggestion> {
-  claim every lesson in result { is_sound(book, away, lesson) }
-  claim leaves_nobody_out(book, away, result)
   claim every lesson in result { is_whole(book, away, lesson) }
   claim has_every_topic(book, away, result)
   claim result.all_distinct(lesson => lesson.topic)
@@ -167,10 +180,10 @@ fn group_by_topic(book: Daybook, away: [ChildId]) -> List<Suggestion> {
   topics = book.curriculum.in_teaching_order()
   var lessons = List<Suggestion>()
   for at, topic in topics {
-    invariant every child, ready_for in next {
+    invariant every _, ready in next {
       every done in topics[..at] {
-        if ready_for.has(done) {
-          any it in lessons { it.topic == done and it.children.has(child) }
+        if ready.has(done) {
+          any it in lessons { it.topic == done }
         }
       }
     }
@@ -180,10 +193,6 @@ fn group_by_topic(book: Daybook, away: [ChildId]) -> List<Suggestion> {
 
     lesson = group_for(topic, next)
     if not lesson.children.is_empty() { lessons.push(lesson) }
-  }
-
-  prove every _, child in book.children {
-    every topic in child.list { topics.has(topic) }
   }
 
   lessons
@@ -208,18 +217,6 @@ fn next_topics_by_child(book: Daybook, away: [ChildId]) -> Map<ChildId, List<Top
     every topic: TopicId { topics.has(topic) == helps(book, away, child, topic) }
   }
 
-  claim every child, topics in result {
-    not away.has(child) and (every topic in topics { may_suggest(book, child, topic) })
-  }
-
-  claim every child, _ in book.children {
-    away.has(child)
-      or (result.has(child)
-        and (every topic in book.list_of(child) {
-          if may_suggest(book, child, topic) { result[child].has(topic) }
-        }))
-  }
-
   var next = Map<ChildId, List<TopicId>>()
   for child, _ in book.children {
     if not away.has(child) { next[child] = next_topics(book, child) }
@@ -239,6 +236,20 @@ fn tie_breaker(book: Daybook, lesson: Suggestion) -> (Int, Int) {
 pub fn running_order(book: Daybook, away: [ChildId]) -> List<Suggestion> {
   claim every lesson in result { is_sound(book, away, lesson) }
   claim result.first() == suggestions(book, away).first()
+  claim every at, lesson in result { is_next(book, away, result[..at], lesson) }
+
+  // Nobody is in two lessons, and no free child with something left on their list is in none.
+  claim every at, lesson in result {
+    every earlier in result[..at] {
+      every child in lesson.children { not earlier.children.has(child) }
+    }
+  }
+
+  claim every child, _ in book.children {
+    if has_work_left(book, child) and not away.has(child) {
+      any lesson in result { lesson.children.has(child) }
+    }
+  }
 
   var order = List<Suggestion>(), busy: List<ChildId> = copy away
   while suggestions(book, busy).first() is some(best) {
@@ -248,9 +259,18 @@ pub fn running_order(book: Daybook, away: [ChildId]) -> List<Suggestion> {
       order.first() == suggestions(book, away).first()
     }
 
+    invariant identical(busy, away + order.flat_map(lesson => lesson.children))
+    invariant every at, lesson in order { is_next(book, away, order[..at], lesson) }
+
     busy.extend(best.children)
     order.push(best)
   }
 
   order
+}
+
+// Whether the lesson is the best one for those who are free and in none of the earlier ones.
+spec fn is_next(book: Daybook, away: [ChildId], earlier: [Suggestion], lesson: Suggestion) -> Bool {
+  busy = away + earlier.flat_map(it => it.children)
+  is_whole(book, busy, lesson) and is_best(book, busy, lesson)
 }
