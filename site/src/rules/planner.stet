@@ -235,6 +235,7 @@ fn tie_breaker(book: Daybook, lesson: Suggestion) -> (Int, Int) {
 // The best lesson, then the best one for the children whom that leaves out, and so on.
 pub fn running_order(book: Daybook, away: [ChildId]) -> List<Suggestion> {
   claim every lesson in result { is_sound(book, away, lesson) }
+  claim terminates
   claim result.first() == suggestions(book, away).first()
   claim every at, lesson in result { is_next(book, away, result[..at], lesson) }
 
@@ -253,6 +254,7 @@ pub fn running_order(book: Daybook, away: [ChildId]) -> List<Suggestion> {
 
   var order = List<Suggestion>(), busy: List<ChildId> = copy away
   while suggestions(book, busy).first() is some(best) {
+    decreases count_free(book.children.keys(), busy)
     invariant if order.is_empty() {
       busy == away
     } else {
@@ -262,6 +264,7 @@ pub fn running_order(book: Daybook, away: [ChildId]) -> List<Suggestion> {
     invariant identical(busy, away + order.flat_map(lesson => lesson.children))
     invariant every at, lesson in order { is_next(book, away, order[..at], lesson) }
 
+    proof fewer_are_free(book.children.keys(), busy, best.children)
     busy.extend(best.children)
     order.push(best)
   }
@@ -273,4 +276,17 @@ pub fn running_order(book: Daybook, away: [ChildId]) -> List<Suggestion> {
 spec fn is_next(book: Daybook, away: [ChildId], earlier: [Suggestion], lesson: Suggestion) -> Bool {
   busy = away + earlier.flat_map(it => it.children)
   is_whole(book, busy, lesson) and is_best(book, busy, lesson)
+}
+
+spec fn count_free(children: [ChildId], busy: [ChildId]) -> Int {
+  children.count(child => not busy.has(child))
+}
+
+proof fn fewer_are_free(children: [ChildId], busy: [ChildId], taught: [ChildId]) {
+  claim count_free(children, busy + taught) <= count_free(children, busy)
+  claim if taught.first() is some(child) and children.has(child) and not busy.has(child) {
+    count_free(children, busy + taught) < count_free(children, busy)
+  }
+
+  if not children.is_empty() { fewer_are_free(children[..children.size - 1], busy, taught) }
 }

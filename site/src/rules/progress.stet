@@ -131,6 +131,7 @@ spec fn height(book: Daybook, topic: TopicId) -> Int {
 }
 
 pub fn needs(book: Daybook, child: ChildId) -> Set<TopicId> {
+  claim terminates
   claim every topic: TopicId { result.has(topic) == is_needed(book, child, topic) }
   claim every topic in result { not book.has_grasped(child, topic) }
   claim every topic in book.list_of(child) { book.has_grasped(child, topic) or result.has(topic) }
@@ -142,6 +143,8 @@ pub fn needs(book: Daybook, child: ChildId) -> Set<TopicId> {
 
   var found = Set<TopicId>(), waiting = book.list_of(child)
   while waiting.pop() is some(topic) {
+    decreases (book.curriculum.topics.keys().count(it => not found.has(it)), waiting.size)
+    invariant every next in waiting { book.curriculum.topics.has(next) }
     invariant every wanted in book.list_of(child) {
       book.has_grasped(child, wanted) or found.has(wanted) or waiting.has(wanted)
     }
