@@ -24,6 +24,14 @@ pub data Child {
 
 Child is Json
 
+pub fn Child.without(self, gone: TopicId) -> Child {
+  Child {
+    ..self,
+    list: @list.filter(topic => topic != gone),
+    knew: @knew.filter(topic => topic != gone),
+  }
+}
+
 pub fn Child.had_joined_by(self, day: Date) -> Bool { (@joined else day) <= day }
 
 // The part of the term in which the child can earn their hours. It's at least the last day.

@@ -3,8 +3,10 @@ import json { Json }
 import time { Date }
 import ./child { Child }
 import ./curriculum { Curriculum, Topic }
+import ./hours
 import ./ids { ChildId, LessonId, TopicId }
 import ./lesson { Lesson }
+import ./subject { Subject }
 import ./term { Term }
 
 pub type Refusal = unknown_topic | unknown_child | topic_was_taught
@@ -32,6 +34,9 @@ fn names_only(child: Child, topics: Map<TopicId, Topic>) -> Bool {
 pub fn Daybook.new(term: Term) -> Daybook { Daybook { term } }
 
 pub fn Daybook.with_only_topics(self) -> Daybook {
+  claim identical(result.curriculum, @curriculum)
+  claim result.children.is_empty() and result.lessons.is_empty()
+
   Daybook { term: @term, curriculum: copy @curriculum }
 }
 
@@ -100,6 +105,20 @@ pub spec fn is_as_of(earlier: Daybook, book: Daybook, day: Date) -> Bool {
     and identical(earlier.term, book.term)
 }
 
+// Whether a change has left the child with the same topics grasped.
+pub spec fn keeps_grasp(before: Daybook, after: Daybook, child: ChildId) -> Bool {
+  every topic: TopicId {
+    after.has_grasped(child, topic) == before.has_grasped(child, topic)
+  }
+}
+
+// Whether a change has left the child with the same minutes in every subject.
+pub spec fn keeps_minutes(before: Daybook, after: Daybook, child: ChildId) -> Bool {
+  every subject: Subject {
+    hours.earned_in(after, child, subject) == hours.earned_in(before, child, subject)
+  }
+}
+
 // Logs a lesson, or corrects the one that has this id.
 pub fn Daybook.set_lesson(edit self, id: LessonId, lesson: Lesson) {
   claim succeeds
@@ -109,6 +128,8 @@ pub fn Daybook.set_lesson(edit self, id: LessonId, lesson: Lesson) {
   claim every other: LessonId {
     other == id or @lessons.get(other) == (old @lessons).get(other)
   }
+
+  claim identical(self, Daybook { ..old self, lessons: @lessons })
 
   // Nobody gains a topic by attending, but only by being marked as having understood it.
   claim every child: ChildId {
@@ -124,33 +145,138 @@ pub fn Daybook.set_lesson(edit self, id: LessonId, lesson: Lesson) {
   @lessons[id] = lesson
 }
 
-pub fn Daybook.remove_lesson(edit self, id: LessonId) { @lessons.retain((other, _) => other != id) }
+pub fn Daybook.remove_lesson(edit self, id: LessonId) {
+  claim not @lessons.has(id) and identical(self, Daybook { ..old self, lessons: @lessons })
+  claim every other: LessonId {
+    other == id or @lessons.get(other) == (old @lessons).get(other)
+  }
+
+  // Whoever wasn't at the lesson loses nothing.
+  claim every child: ChildId {
+    if not was_at(old self, id, child) {
+      keeps_grasp(old self, self, child) and keeps_minutes(old self, self, child)
+    }
+  }
+
+  @lessons.retain((other, _) => other != id)
+}
+
+spec fn was_at(book: Daybook, id: LessonId, child: ChildId) -> Bool {
+  book.lessons.get(id) is some(lesson) and lesson.marks.has(child)
+}
 
 pub fn Daybook.set_child(edit self, id: ChildId, child: Child) {
+  claim succeeds == names_only(child, @curriculum.topics)
+  claim if fails { identical(self, old self) } else { @children.get(id) == child }
+  claim identical(self, Daybook { ..old self, children: @children })
+  claim every other: ChildId {
+    other == id or @children.get(other) == (old @children).get(other)
+  }
+
+  // Nobody's minutes change, and nobody else's grasp.
+  claim every other: ChildId { keeps_minutes(old self, self, other) }
+  claim every other: ChildId { other == id or keeps_grasp(old self, self, other) }
+
   if not names_only(child, @curriculum.topics) { fail Refusal.unknown_topic }
   @children[id] = child
 }
 
 // The child's lessons stay in the daybook, since others may have come to them.
 pub fn Daybook.remove_child(edit self, id: ChildId) {
+  claim not @children.has(id)
+  claim identical(self, Daybook { ..old self, children: @children, lessons: @lessons })
+  claim every other: ChildId {
+    other == id or @children.get(other) == (old @children).get(other)
+  }
+
+  claim differ_only_in(old @lessons, @lessons, id)
+
+  // The others lose nothing.
+  claim every other: ChildId { other == id or keeps_grasp(old self, self, other) }
+  claim every other: ChildId { other == id or keeps_minutes(old self, self, other) }
+
   for _, edit lesson in @lessons { lesson.marks.retain((child, _) => child != id) }
   @children.retain((child, _) => child != id)
+  prove differ_only_in(old @lessons, @lessons, id)
+  proof others_lose_nothing(old self, self, id)
 }
 
-pub fn Daybook.set_topic(edit self, id: TopicId, topic: Topic) { @curriculum.set(id, topic) }
+proof fn others_lose_nothing(before: Daybook, after: Daybook, gone: ChildId) {
+  require differ_only_in(before.lessons, after.lessons, gone)
+  require identical(after.term, before.term) and identical(after.curriculum, before.curriculum)
+  require every other: ChildId {
+    other == gone or after.children.get(other) == before.children.get(other)
+  }
+
+  claim every other: ChildId { other == gone or keeps_grasp(before, after, other) }
+  claim every other: ChildId { other == gone or keeps_minutes(before, after, other) }
+
+  prove every at, id in before.lessons.keys() {
+    identical(before.lessons.values()[at], before.lessons[id])
+      and identical(after.lessons.values()[at], after.lessons[id])
+  }
+
+  prove every other: ChildId { other == gone or keeps_minutes(before, after, other) } by {
+    if other != gone { hours.like_lessons_earn_alike(before, after, other) }
+  }
+}
+
+// Whether these are the same lessons in the same order, but for one child's marks.
+spec fn differ_only_in(
+  before: Map<LessonId, Lesson>,
+  after: Map<LessonId, Lesson>,
+  child: ChildId,
+) -> Bool {
+  after.keys() == before.keys()
+    and (every id, lesson in before {
+      after.has(id)
+        and identical(after[id], Lesson { ..lesson, marks: after[id].marks })
+        and (every other: ChildId {
+          other == child or after[id].marks.get(other) == lesson.marks.get(other)
+        })
+    })
+}
+
+pub fn Daybook.set_topic(edit self, id: TopicId, topic: Topic) {
+  claim if fails { identical(self, old self) } else { @curriculum.topics.get(id) == topic }
+  claim identical(self, Daybook { ..old self, curriculum: @curriculum })
+  claim every other: TopicId {
+    other == id or @curriculum.topics.get(other) == (old @curriculum).topics.get(other)
+  }
+
+  @curriculum.set(id, topic)
+}
 
 // A topic that has been taught has to stay, or the children would lose the minutes spent on it.
 pub fn Daybook.remove_topic(edit self, id: TopicId) {
   claim identical(@lessons, old @lessons)
-  claim if fails { identical(self, old self) }
+  claim if fails { identical(self, old self) } else { not @curriculum.topics.has(id) }
+  claim fails
+    == ((old @lessons).any((_, lesson) => lesson.topic == id)
+      or (old @curriculum).topics.any((_, topic) => topic.builds_on.has(id)))
+
+  // Every other topic stays on its lists, and stays grasped.
+  claim every child: ChildId {
+    every other: TopicId {
+      other == id
+        or (@list_of(child).has(other) == (old self).list_of(child).has(other)
+          and @has_grasped(child, other) == (old self).has_grasped(child, other))
+    }
+  }
+
+  claim every child: ChildId { keeps_minutes(old self, self, child) }
 
   if @lessons.any((_, lesson) => lesson.topic == id) { fail Refusal.topic_was_taught }
   @curriculum.remove(id)
-  for _, edit child in @children {
-    child = Child {
-      ..child,
-      list: child.list.filter(topic => @curriculum.topics.has(topic)),
-      knew: child.knew.filter(topic => @curriculum.topics.has(topic)),
-    }
+  drop_from_lists(edit @children, id)
+  prove every child: ChildId { keeps_minutes(old self, self, child) } by {
+    hours.like_lessons_earn_alike(old self, self, child)
   }
+}
+
+fn drop_from_lists(edit children: Map<ChildId, Child>, gone: TopicId) {
+  claim every id: ChildId { children.has(id) == (old children).has(id) }
+  claim every id, child in children { identical(child, (old children)[id].without(gone)) }
+
+  for _, edit child in children { child = child.without(gone) }
 }
