@@ -1,6 +1,8 @@
+import json
 import test_tabs { css, open_tab }
 import ./rules/daybook { Daybook }
-import ./visits { large_troupe, midterm_troupe, open_with }
+import ./rules/fixtures { bo }
+import ./visits { large_troupe, midterm_troupe, open_with, saved_book }
 
 with test_tabs
 
@@ -56,4 +58,21 @@ test "a daybook of 1,500 lessons can still be planned from and added to" {
   tab.click("Save")
   tab.click("Lessons")
   expect tab.is_visible("1,501 lessons this term, 750 h 30 min in all")
+}
+
+test "a daybook that was saved with repeats still opens, and can be mended" {
+  tab = open_tab("/")
+  saved = json.encode(midterm_troupe()).replace(`"Bo"`, `"Ada"`).replace(`[2,3]`, `[2,3,2]`)
+  tab.store(:unsent, "daybook", saved)
+  tab.visit("/topics")
+  tab.click(css(".box", showing: "Maps"))
+  tab.click("Edit")
+  tab.click("Save")
+  expect tab.is_visible("Topic saved.") and saved_book(tab).list_of(bo).size == 3
+
+  tab.visit("/children/2")
+  tab.click("Edit details and list")
+  tab.type("Name", "Bo")
+  tab.click("Save")
+  expect saved_book(tab) == midterm_troupe()
 }

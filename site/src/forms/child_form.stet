@@ -8,7 +8,6 @@ import ../parts/topic_picker { TopicPicker }
 import ../rules/child { Child, Hours, max_target_hours }
 import ../rules/daybook { Daybook }
 import ../rules/ids { ChildId, TopicId }
-import ../rules/names
 import ../store
 import ./form_dialog { FormDialog, Problem }
 
@@ -27,7 +26,7 @@ data ChildDraft {
 fn ChildDraft.child(self, book: Daybook) -> Child {
   (name, school) = (unicode.trim(@name), unicode.trim(@school))
   if name.is_empty() { fail Problem { message: "Give the child's name." } }
-  if book.children.any((id, other) => id != @id and names.is_same(other.name, name)) {
+  if book.has_other_child_named(@id, name) {
     fail Problem { message: "Another child has that name. Add an initial to tell them apart." }
   }
 

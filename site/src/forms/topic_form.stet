@@ -13,21 +13,8 @@ data TopicDraft { id: TopicId, topic: Topic, listed_for: Set<ChildId> }
 fn TopicDraft.save_in(self, edit book: Daybook) {
   name = unicode.trim(@topic.name)
   if name.is_empty() { fail Problem { message: "Give the topic a name." } }
-  if (book.curriculum.named(name) else @id) != @id {
-    fail Problem { message: "Another topic has that name." }
-  }
-
   book.set_topic(@id, Topic { ..@topic, name })
-  for id, child in copy book.children {
-    var changed = child
-    if @listed_for.has(id) {
-      _ = changed.list.push_unique(@id)
-    } else {
-      changed.list.retain(it => it != @id)
-    }
-
-    book.set_child(id, changed)
-  }
+  book.list_for(@id, @listed_for)
 }
 
 var opened: TopicDraft? = none
@@ -60,6 +47,7 @@ view TopicForm(initial: TopicDraft) {
     store.change("Topic saved.", book => entered.save_in(edit book)) catch e {
       @problem = match e {
         Problem(found) => found.message
+        Refusal(:name_is_taken) => "Another topic has that name."
         TopicRefusal(:circle) =>
           "That would make a circle, in which this topic has to be grasped before itself."
         else => form_dialog.out_of_date

@@ -32,6 +32,22 @@ pub fn Child.without(self, gone: TopicId) -> Child {
   }
 }
 
+pub fn Child.with_listed(take self, topic: TopicId, is_listed: Bool) -> Child {
+  claim is_relisted(old self, result, topic, is_listed)
+
+  if is_listed == @list.has(topic) { return self }
+  Child { ..self, list: if is_listed { @list + [topic] } else { @list.filter(it => it != topic) } }
+}
+
+// Whether the topic has been put on the child's list or taken off it, and nothing else has changed.
+pub spec fn is_relisted(before: Child, after: Child, topic: TopicId, is_listed: Bool) -> Bool {
+  identical(after, Child { ..before, list: after.list })
+    and (every it: TopicId {
+      after.list.has(it) == (if it == topic { is_listed } else { before.list.has(it) })
+    })
+    and (after.list.all_distinct(it => it) or not before.list.all_distinct(it => it))
+}
+
 pub fn Child.had_joined_by(self, day: Date) -> Bool { (@joined else day) <= day }
 
 // The part of the term in which the child can earn their hours. It's at least the last day.

@@ -1,15 +1,16 @@
 // Everything that the teacher has written down. All else is worked out from this.
 import json { Json }
 import time { Date }
-import ./child { Child }
+import ./child { Child, is_relisted }
 import ./curriculum { Curriculum, Topic }
 import ./hours
 import ./ids { ChildId, LessonId, TopicId }
 import ./lesson { Lesson }
+import ./names
 import ./subject { Subject }
 import ./term { Term }
 
-pub type Refusal = unknown_topic | unknown_child | topic_was_taught
+pub type Refusal = unknown_topic | unknown_child | topic_was_taught | name_is_taken
 
 // No lesson or list names a topic or a child that has gone.
 pub type Daybook {
@@ -24,18 +25,57 @@ pub type Daybook {
   claim every _, lesson in @lessons { lesson.marks.all((child, _) => @children.has(child)) }
   // allow(slow-guard): The inner loop is over one child's lists, so each entry is visited once.
   claim every _, child in @children { names_only(child, @curriculum.topics) }
+  // No change makes a repeat. A daybook that was saved with one, from a backup that an earlier
+  // version accepted, has to stay readable, so these aren't claimed of every daybook.
+  claim every method {
+    if children_differ(old @children) { children_differ(@children) }
+  }
+  claim every method {
+    if topics_differ((old @curriculum).topics) { topics_differ(@curriculum.topics) }
+  }
+  claim every method {
+    if lists_topics_once(old @children) { lists_topics_once(@children) }
+  }
 
 pub Daybook is Json
+
+// No two children or topics share a name, and no list has a topic twice.
+pub spec fn has_no_repeats(book: Daybook) -> Bool {
+  children_differ(book.children)
+    and topics_differ(book.curriculum.topics)
+    and lists_topics_once(book.children)
+}
+
+pub spec fn children_differ(children: Map<ChildId, Child>) -> Bool {
+  every i, a in children {
+    every j, b in children { i == j or not names.is_same(a.name, b.name) }
+  }
+}
+
+pub spec fn topics_differ(topics: Map<TopicId, Topic>) -> Bool {
+  every i, a in topics {
+    every j, b in topics { i == j or not names.is_same(a.name, b.name) }
+  }
+}
+
+pub spec fn lists_topics_once(children: Map<ChildId, Child>) -> Bool {
+  every _, child in children { child.list.all_distinct(topic => topic) }
+}
 
 fn names_only(child: Child, topics: Map<TopicId, Topic>) -> Bool {
   child.list.all(topic => topics.has(topic)) and child.knew.all(topic => topics.has(topic))
 }
 
-pub fn Daybook.new(term: Term) -> Daybook { Daybook { term } }
+pub fn Daybook.new(term: Term) -> Daybook {
+  claim has_no_repeats(result)
+
+  Daybook { term }
+}
 
 pub fn Daybook.with_only_topics(self) -> Daybook {
   claim identical(result.curriculum, @curriculum)
   claim result.children.is_empty() and result.lessons.is_empty()
+  claim if has_no_repeats(self) { has_no_repeats(result) }
 
   Daybook { term: @term, curriculum: copy @curriculum }
 }
@@ -58,6 +98,14 @@ pub fn Daybook.knew(self, child: ChildId, topic: TopicId) -> Bool {
 }
 
 pub fn Daybook.list_of(self, child: ChildId) -> List<TopicId> { @children.get(child)?.list else [] }
+
+pub fn Daybook.has_other_child_named(self, id: ChildId, name: Str) -> Bool {
+  @children.any((other, child) => other != id and names.is_same(child.name, name))
+}
+
+pub fn Daybook.has_other_topic_named(self, id: TopicId, name: Str) -> Bool {
+  @curriculum.topics.any((other, topic) => other != id and names.is_same(topic.name, name))
+}
 
 pub fn Daybook.lessons_on(self, topic: TopicId) -> List<Lesson> {
   claim every found in result {
@@ -165,9 +213,21 @@ spec fn was_at(book: Daybook, id: LessonId, child: ChildId) -> Bool {
   book.lessons.get(id) is some(lesson) and lesson.marks.has(child)
 }
 
+// A topic that's on the child's list twice is kept once.
 pub fn Daybook.set_child(edit self, id: ChildId, child: Child) {
-  claim succeeds == names_only(child, @curriculum.topics)
-  claim if fails { identical(self, old self) } else { @children.get(id) == child }
+  claim succeeds
+    == (names_only(child, @curriculum.topics)
+      and not (old self).has_other_child_named(id, child.name))
+  claim if fails {
+    identical(self, old self)
+  } else {
+    @children.get(id) == Child { ..child, list: @list_of(id) }
+  }
+
+  claim if succeeds {
+    every topic: TopicId { @list_of(id).has(topic) == child.list.has(topic) }
+  }
+
   claim identical(self, Daybook { ..old self, children: @children })
   claim every other: ChildId {
     other == id or @children.get(other) == (old @children).get(other)
@@ -178,7 +238,44 @@ pub fn Daybook.set_child(edit self, id: ChildId, child: Child) {
   claim every other: ChildId { other == id or keeps_grasp(old self, self, other) }
 
   if not names_only(child, @curriculum.topics) { fail Refusal.unknown_topic }
-  @children[id] = child
+  if @has_other_child_named(id, child.name) { fail Refusal.name_is_taken }
+  @children[id] = Child { ..child, list: once_each(child.list) }
+}
+
+fn once_each(topics: [TopicId]) -> List<TopicId> {
+  claim result.all_distinct(topic => topic)
+  claim every topic: TopicId { result.has(topic) == topics.has(topic) }
+
+  var found = List<TopicId>()
+  for topic in topics {
+    if not found.has(topic) { found.push(topic) }
+  }
+
+  found
+}
+
+// Puts a topic on these children's lists, and takes it off everyone else's.
+pub fn Daybook.list_for(edit self, topic: TopicId, chosen: Set<ChildId>) {
+  claim succeeds == @curriculum.topics.has(topic)
+  claim identical(self, Daybook { ..old self, children: @children })
+  claim every id: ChildId { @children.has(id) == (old @children).has(id) }
+  claim if succeeds {
+    every id, child in @children {
+      is_relisted((old @children)[id], child, topic, chosen.has(id))
+    }
+  }
+
+  if not @curriculum.topics.has(topic) { fail Refusal.unknown_topic }
+  relist(edit @children, topic, chosen)
+}
+
+fn relist(edit children: Map<ChildId, Child>, topic: TopicId, chosen: Set<ChildId>) {
+  claim every id: ChildId { children.has(id) == (old children).has(id) }
+  claim every id, child in children {
+    is_relisted((old children)[id], child, topic, chosen.has(id))
+  }
+
+  for id, edit child in children { child = child.with_listed(topic, chosen.has(id)) }
 }
 
 // The child's lessons stay in the daybook, since others may have come to them.
@@ -244,6 +341,7 @@ pub fn Daybook.set_topic(edit self, id: TopicId, topic: Topic) {
     other == id or @curriculum.topics.get(other) == (old @curriculum).topics.get(other)
   }
 
+  if @has_other_topic_named(id, topic.name) { fail Refusal.name_is_taken }
   @curriculum.set(id, topic)
 }
 
@@ -277,6 +375,8 @@ pub fn Daybook.remove_topic(edit self, id: TopicId) {
 fn drop_from_lists(edit children: Map<ChildId, Child>, gone: TopicId) {
   claim every id: ChildId { children.has(id) == (old children).has(id) }
   claim every id, child in children { identical(child, (old children)[id].without(gone)) }
+  claim if children_differ(old children) { children_differ(children) }
+  claim if lists_topics_once(old children) { lists_topics_once(children) }
 
   for _, edit child in children { child = child.without(gone) }
 }

@@ -50,3 +50,23 @@ test "a daybook reads back as it was saved, but not with a lesson on an unknown 
   expect json.try_decode<Daybook>(saved) == book
   expect json.try_decode<Daybook>(saved.replace(`"topic":4`, `"topic":9`)) is none
 }
+
+test "a name that's taken is refused, in any capitals, unless it's the record's own" {
+  var book = troupe()
+  expect book.set_child(cy, Child { ..book.children[cy], name: " ADA" }) fails Refusal.name_is_taken
+  expect book.set_topic(TopicId(5), Topic {
+    name: "maps",
+    subject: :arts,
+  }) fails Refusal.name_is_taken
+
+  book.set_child(cy, Child { ..book.children[cy], name: "CY" })
+  book.set_topic(maps, Topic { name: "maps", subject: :arts })
+}
+
+test "a topic goes on a list once, however often it's put there" {
+  var book = troupe()
+  book.set_child(cy, Child { ..book.children[cy], list: [maps, counting, maps] })
+  book.list_for(maps, Set.of([bo, cy]))
+  expect [ada, bo, cy].map(child => book.list_of(child))
+    == [[counting, adding], [adding, fractions, maps], [maps, counting]]
+}

@@ -1,4 +1,4 @@
-import test_tabs { BrowserTab, css, role }
+import test_tabs { BrowserTab, css, open_tab, role }
 import ../rules/child { Child }
 import ../rules/fixtures { ada, adding, bo, counting, cy, maps, teach }
 import ../visits { midterm_troupe, open_with, saved_book }
@@ -66,4 +66,18 @@ test "a child needs a name of their own, a school and a target" {
   }
 
   expect saved_book(tab) == midterm_troupe()
+}
+
+test "two tabs can't each add a child of the same name" {
+  tabs = [open_with(midterm_troupe(), "/children"), open_tab("/children")]
+  for tab in tabs {
+    tab.click("Add a child")
+    tab.type("Name", "Di")
+    tab.type("Hours this term", "10")
+    tab.type("Home school", "Dale School")
+  }
+
+  for tab in tabs { tab.click("Save") }
+  expect tabs[1].has_text(css("form .alert"), "Another child has that name.")
+  expect saved_book(tabs[1]).children.map((_, child) => child.name) == ["Ada", "Bo", "Cy", "Di"]
 }
