@@ -1,3 +1,5 @@
+import json
+import ./rules/backup
 import ./rules/gaps
 
 const today = Date { year: 2027, month: 1, day: 8 }
@@ -12,4 +14,8 @@ test "the sample has a group to catch up, and a child who has to wait" {
   groups = gaps.catch_ups(daybook(today))
   expect groups.any(group => group.ready.size >= 3)
   expect groups.any(group => not group.waiting.is_empty())
+}
+
+test "a backup of the sample can be restored" {
+  expect backup.read(json.encode(daybook(today)), today) == daybook(today)
 }

@@ -7,6 +7,7 @@ import uploads { FileButton }
 import widgets/dialog
 import ../forms/term_form
 import ../frame { Frame }
+import ../rules/backup { Fault }
 import ../rules/daybook { Daybook }
 import ../sample
 import ../store
@@ -20,14 +21,13 @@ view Settings() at "/settings" in Frame {
     skip if running
 
     text = await Files.read_text(file) else ""
-    backup = json.try_decode<Daybook>(text)
-    @problem = if backup is none {
-      "That file isn't a daybook's backup, so nothing has changed."
-    } else {
-      ""
+    found = backup.read(text, store.today) catch fault {
+      @problem = explain(fault)
+      return
     }
 
-    if backup is some(found) { await replace_with(found, "this backup") }
+    @problem = ""
+    await replace_with(found, "this backup")
   }
 
   <title>"Term and backups · Circus School Daybook"</title>
@@ -70,6 +70,18 @@ view Settings() at "/settings" in Frame {
       </div>
     </section>
   </div>
+}
+
+fn explain(fault: Fault) -> Text {
+  reason = match fault {
+    :unreadable => "That file isn't a daybook's backup"
+    :two_children(name) => "That backup has two children called {name}"
+    :two_topics(name) => "That backup has two topics called {name}"
+    :listed_twice(child) => "That backup has a topic twice on {child}'s list"
+    :future_lesson(day) => "That backup has a lesson on {locale.date(day, :long)}, which by this device's date hasn't come yet"
+  }
+
+  "{reason}, so nothing has changed."
 }
 
 fn download_backup() {

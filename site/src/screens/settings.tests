@@ -1,5 +1,6 @@
 import test_tabs { BrowserTab, css, open_tab }
 import ../rules/fixtures { ada, counting, teach }
+import ../rules/lesson { Share }
 import ../visits { midterm_troupe, open_with, saved_book }
 
 with test_tabs
@@ -30,6 +31,34 @@ test "a file that isn't a backup changes nothing" {
   restore(tab, each("", "hello", `{"term":1}`))
   expect tab.is_visible("That file isn't a daybook's backup, so nothing has changed.")
   expect saved_book(tab) == midterm_troupe()
+}
+
+test "a backup that's well formed but breaks a rule is refused, and changes nothing" {
+  var book = midterm_troupe()
+  teach(edit book, 4, counting, came: [ada], share: Share { subject: :arts, minutes: 10 })
+  text = json.encode(book)
+  tab = open_with(midterm_troupe(), "/settings")
+  for (from, to, reason) in [
+    (`"Cy"`, `"ada"`, "That backup has two children called Ada"),
+    (`"builds_on":[1]`, `"builds_on":[3]`, "That file isn't a daybook's backup"),
+    (`"Maps"`, `"Adding"`, "That backup has two topics called Adding"),
+    (`[1,"came"]`, `[9,"came"]`, "That file isn't a daybook's backup"),
+    (`"list":[2,3]`, `"list":[2,3,2]`, "That backup has a topic twice on Bo's list"),
+    (`"minutes":10`, `"minutes":30`, "That file isn't a daybook's backup"),
+    (
+      `"date":"2027-01-04"`,
+      `"date":"2027-03-02"`,
+      "That backup has a lesson on March 2, 2027, which by this device's date hasn't come yet",
+    ),
+  ] {
+    restore(tab, text.replace(from, to))
+    expect tab.texts(css(".settings .alert")) == ["{reason}, so nothing has changed."]
+    expect not tab.is_visible("Replace") and saved_book(tab) == midterm_troupe()
+  }
+
+  restore(tab, text)
+  tab.click("Replace")
+  expect tab.count(css(".settings .alert")) == 0 and saved_book(tab) == book
 }
 
 test "the sample only replaces a daybook after a yes, and that can be undone" {
