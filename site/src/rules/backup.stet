@@ -15,7 +15,8 @@ pub type Fault =
 pub fn read(text: Str, today: Date) -> Daybook {
   claim if succeeds { is_acceptable(result, today) }
 
-  book = json.try_decode<Daybook>(text) else fail Fault.unreadable
+  var book = json.try_decode<Daybook>(text) else fail Fault.unreadable
+  book.lower_levels()
   if fault_in(book, today) is some(fault) { fail fault }
   book
 }

@@ -20,6 +20,12 @@ test "a backup is read even if a lesson's children have all left" {
   expect read(json.encode(book), january(8)) == book
 }
 
+test "a level that would put a topic far off the map is worked out again" {
+  text = json.encode(taught_troupe()).replace("[3,2]]", "[3,70000000000000000]]")
+  expect json.decode<Daybook>(text) != taught_troupe()
+  expect read(text, january(8)) == taught_troupe()
+}
+
 // What's wrong with the backup once `from` has been changed to `to` in it.
 fn fault_after(from: Str, to: Str) -> Fault? {
   text = json.encode(taught_troupe())

@@ -55,6 +55,15 @@ pub fn Curriculum.remove(edit self, id: TopicId) {
   @levels.retain((other, _) => other != id)
 }
 
+// A file may have any levels that are in order, but the map of topics needs the lowest.
+pub fn Curriculum.lower_levels(edit self) {
+  claim identical(@topics, old @topics)
+
+  levels = find_levels(@topics)
+  if not @topics.all((id, _) => levels.has(id)) { panic("a curriculum has a circle") }
+  @levels = levels
+}
+
 // Gives each topic the lowest level that's above all of its bases. One that's in a circle, or that
 // builds on a circle, gets none.
 fn find_levels(topics: Map<TopicId, Topic>) -> Map<TopicId, Size> {

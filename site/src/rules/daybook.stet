@@ -345,6 +345,8 @@ pub fn Daybook.set_topic(edit self, id: TopicId, topic: Topic) {
   @curriculum.set(id, topic)
 }
 
+pub fn Daybook.lower_levels(edit self) { @curriculum.lower_levels() }
+
 // A topic that has been taught has to stay, or the children would lose the minutes spent on it.
 pub fn Daybook.remove_topic(edit self, id: TopicId) {
   claim identical(@lessons, old @lessons)
