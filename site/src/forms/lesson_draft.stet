@@ -1,5 +1,7 @@
 // What the lesson form holds, which may not be a lesson yet.
 import time { Date }
+import unicode
+import ../rules/curriculum { Topic }
 import ../rules/daybook { Daybook }
 import ../rules/ids { ChildId, LessonId, TopicId }
 import ../rules/lesson { Lesson, Mark, Minutes, Share }
@@ -22,7 +24,22 @@ pub data LessonDraft {
   note: Text = "",
 }
 
+// Those who were expected start out as having come. Only the teacher can say that they understood.
+pub fn first_marks(expected: [ChildId]) -> Map<ChildId, Mark> {
+  claim every child: ChildId {
+    result.get(child) == (if expected.has(child) { some(Mark.came) } else { none })
+  }
+
+  Map.of(expected, child => (child, Mark.came))
+}
+
 pub fn LessonDraft.of(book: Daybook, id: LessonId, lesson: Lesson) -> LessonDraft {
+  claim result.id == id and result.date == lesson.date and result.minutes == lesson.minutes
+  claim identical(result.marks, lesson.marks)
+  claim every main: Subject {
+    lesson.share?.subject == main or result.share(main) == lesson.share
+  }
+
   LessonDraft {
     id,
     date: lesson.date,
@@ -37,6 +54,11 @@ pub fn LessonDraft.of(book: Daybook, id: LessonId, lesson: Lesson) -> LessonDraf
 }
 
 pub fn LessonDraft.main_subject(self, book: Daybook) -> Subject {
+  claim match book.curriculum.named(@topic_name) {
+    some(topic) => result == book.curriculum.topics[topic].subject
+    none => result == @new_subject
+  }
+
   topic = book.curriculum.named(@topic_name) else return @new_subject
   book.curriculum.topics[topic].subject
 }
@@ -44,17 +66,26 @@ pub fn LessonDraft.main_subject(self, book: Daybook) -> Subject {
 // It's none unless there are two different subjects, and at least a minute for each.
 pub fn LessonDraft.share(self, main: Subject) -> Share? {
   claim if result is some(share) { share.minutes < (@minutes else 0) and share.subject != main }
+  claim (result is not none)
+    == ((@second_subject else main) != main and 2 <= (@minutes else 0) <= lesson.max_minutes)
+  claim if result is some(share) and @minutes is some(whole) {
+    asked = @second_minutes else (whole / 2)
+    share.subject == @second_subject and share.minutes == max(1, min(asked, whole - 1))
+  }
 
   (subject, minutes) = (try @second_subject, try Minutes.of(try @minutes))
   if subject == main or minutes < 2 { return none }
   Share { subject, minutes: (@second_minutes else (minutes / 2)).clamp(1, minutes - 1) }
 }
 
-pub fn LessonDraft.lesson(self, book: Daybook, topic: TopicId, today: Date) -> Lesson {
+fn LessonDraft.lesson(self, book: Daybook, topic: TopicId, today: Date) -> Lesson {
   // The form never marks anyone by itself, and never logs a lesson that hasn't happened.
   claim if succeeds {
     result.date <= today and (every child, mark in result.marks { @marks.get(child) == mark })
   }
+
+  claim succeeds == @is_complete(book, today)
+  claim if succeeds { result.topic == topic and @is_logged_as(result, book) }
 
   if @topic_name.is_blank() { fail Problem { message: "Say what the topic was." } }
   date = @date else fail Problem { message: "Give the lesson a date." }
@@ -79,4 +110,51 @@ pub fn LessonDraft.lesson(self, book: Daybook, topic: TopicId, today: Date) -> L
   }
 
   Lesson { date, topic, minutes, marks, share, town: @town.trim(), note: @note.trim() }
+}
+
+spec fn LessonDraft.is_complete(self, book: Daybook, today: Date) -> Bool {
+  main = @main_subject(book)
+  shortest = if (@second_subject else main) == main { 1 } else { 2 }
+  not @topic_name.is_blank()
+    and @date is some(date)
+    and date <= today
+    and shortest <= (@minutes else 0) <= lesson.max_minutes
+    and (any child, _ in @marks { book.children.has(child) })
+}
+
+// Whether the lesson has the form's date, minutes and division, and its mark for every child.
+spec fn LessonDraft.is_logged_as(self, logged: Lesson, book: Daybook) -> Bool {
+  logged.date == @date
+    and logged.minutes == @minutes
+    and logged.share == @share(@main_subject(book))
+    and (every child: ChildId {
+      logged.marks.get(child) == (if book.children.has(child) { @marks.get(child) } else { none })
+    })
+}
+
+// Logs the lesson. If no topic has its name yet, it makes one with the id `spare`.
+pub fn LessonDraft.save_in(self, edit book: Daybook, spare: TopicId, today: Date) {
+  spec known = (old book).curriculum.named(@topic_name)
+  claim if fails { identical(book, old book) }
+  claim if known is not none { succeeds == @is_complete(old book, today) }
+  claim if succeeds {
+    book.lessons.get(@id) is some(logged)
+      and @is_logged_as(logged, old book)
+      and logged.date <= today
+      and logged.topic == (known else spare)
+      and book.curriculum.topics.get(logged.topic)?.subject == @main_subject(old book)
+  }
+
+  claim identical(book.children, (old book).children)
+  claim every other: LessonId {
+    other == @id or book.lessons.get(other) == (old book).lessons.get(other)
+  }
+
+  topic = book.curriculum.named(@topic_name)
+  taught = @lesson(book, topic else spare, today)
+  if topic is none {
+    book.set_topic(spare, Topic { name: unicode.trim(@topic_name), subject: @new_subject })
+  }
+
+  book.set_lesson(@id, taught)
 }

@@ -1,9 +1,7 @@
 // The form that logs a lesson, or corrects one. Any screen can open it.
 import text_search
-import unicode
 import widgets/combobox { Combobox }
 import ../parts/tags { ChildTag, SubjectOf, SubjectTag }
-import ../rules/curriculum { Topic }
 import ../rules/daybook { Daybook }
 import ../rules/ids { ChildId, LessonId, TopicId }
 import ../rules/lesson { Mark }
@@ -15,13 +13,12 @@ import ./lesson_draft { LessonDraft }
 
 var opened: LessonDraft? = none
 
-// Those who were expected start out as having come. Only the teacher can say that they understood.
 pub fn start(topic: TopicId? = none, expected: [ChildId] = []) {
   @opened = LessonDraft {
     id: LessonId(store.new_id()),
     date: store.today,
     topic_name: topic.map(id => words.topic_name(store.book, id)) else "",
-    marks: Map.of(expected, child => (child, Mark.came)),
+    marks: lesson_draft.first_marks(expected),
     town: store.book.lessons.values().sorted_by(it => it.date).last()?.town else "",
   }
 }
@@ -46,21 +43,13 @@ view LessonForm(initial: LessonDraft) {
   live topic = store.book.curriculum.named(@draft.topic_name)
 
   fn save() {
-    (id, subject, name) = (@draft.id, @draft.new_subject, unicode.trim(@draft.topic_name))
-    topic_id = @topic else TopicId(store.new_id())
-    taught = @draft.lesson(store.book, topic_id, store.today) catch Problem(found) {
-      @problem = found.message
-      return
-    }
-
-    store.change("Lesson saved.", book => {
-      if not book.curriculum.topics.has(topic_id) {
-        book.set_topic(topic_id, Topic { name, subject })
+    (entered, spare, today) = (copy @draft, TopicId(store.new_id()), store.today)
+    store.change("Lesson saved.", book => entered.save_in(edit book, spare, today)) catch e {
+      @problem = match e {
+        Problem(found) => found.message
+        else => form_dialog.out_of_date
       }
 
-      book.set_lesson(id, taught)
-    }) catch _ {
-      @problem = form_dialog.out_of_date
       return
     }
 

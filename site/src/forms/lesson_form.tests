@@ -1,4 +1,5 @@
 import test_tabs { BrowserTab, css, open_tab, role }
+import ../rules/curriculum { Topic }
 import ../rules/fixtures { ada, bo, counting, cy, january, maps }
 import ../rules/lesson { Lesson, Share }
 import ../visits { midterm_troupe, open_with, saved_book }

@@ -93,6 +93,11 @@ pub fn Curriculum.bases_of(self, id: TopicId) -> List<TopicId> {
 
 // Finds a topic by its name, whatever the capitals and spaces.
 pub fn Curriculum.named(self, name: Str) -> TopicId? {
+  claim match result {
+    some(id) => @topics.has(id) and names.is_same(@topics[id].name, name)
+    none => every _, topic in @topics { not names.is_same(topic.name, name) }
+  }
+
   @topics.keys().first_where(id => names.is_same(@topics[id].name, name))
 }
 
