@@ -2,7 +2,7 @@ import test_tabs { BrowserTab, css, open_tab, role }
 import ../rules/curriculum { Topic }
 import ../rules/fixtures { ada, bo, counting, cy, january, maps }
 import ../rules/lesson { Lesson, Share }
-import ../visits { midterm_troupe, open_with, saved_book }
+import ../visits { midterm_troupe, open_with, roll, saved_book }
 
 with test_tabs
 
@@ -35,6 +35,17 @@ test "those who understood move on, and Undo takes the lesson back" {
   expect tab.texts(css(".poster h2")) == ["Adding"] and tab.texts(css(".cast b")) == ["Ada", "Bo"]
   tab.click("Undo")
   expect saved_book(tab) == midterm_troupe() and tab.texts(css(".poster h2")) == ["Counting"]
+}
+
+test "marking one child leaves the others' marks alone" {
+  tab = open_with(midterm_troupe())
+  tab.click("Log this lesson")
+  tab.click("Bo: Understood")
+  tab.click("Cy: Away")
+  expect roll(tab) == ["Came", "Understood", "Away"]
+  tab.click("Save")
+  expect only_lesson(tab).marks.map((child, mark) => (child, mark))
+    == [(ada, Mark.came), (bo, Mark.understood)]
 }
 
 test "a second subject takes half, until the slider moves, and never all" {

@@ -53,3 +53,15 @@ test "the next term starts the hours again, and keeps what was grasped" {
   expect tab.is_visible("0 min of 2 h") and tab.texts(css(".grasped b")) == ["Counting"]
   expect not tab.is_visible("Set the dates")
 }
+
+test "renaming the term changes nothing else" {
+  var book = troupe()
+  book.teacher = "Ines"
+  teach(edit book, 4, counting, understood: [ada])
+  tab = open_with(book, "/settings")
+  tab.click("Change the term")
+  tab.type("Term", "Spring term")
+  tab.click("Save")
+  book.term.name = "Spring term"
+  expect saved_book(tab) == book
+}

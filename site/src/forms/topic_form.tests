@@ -38,6 +38,17 @@ test "a topic can be moved from one child's list to another's" {
     == [[counting, adding], [adding, fractions, maps], [fractions, maps]]
 }
 
+test "a topic that's renamed keeps its subject, its bases and its place on the lists" {
+  var book = midterm_troupe()
+  book.set_topic(maps, Topic { name: "Maps", subject: :geography, builds_on: [counting, adding] })
+  tab = open_with(book, "/topics")
+  edit_topic(tab, "Maps")
+  tab.type("Name", "Charts")
+  tab.click("Save")
+  book.set_topic(maps, Topic { name: "Charts", subject: :geography, builds_on: [counting, adding] })
+  expect saved_book(tab) == book
+}
+
 test "a circle or a second topic of the same name is refused" {
   tab = open_with(midterm_troupe(), "/topics")
   edit_topic(tab, "Counting")

@@ -1,6 +1,6 @@
 import test_tabs { css }
 import time { Date }
-import ../rules/fixtures { ada, adding, counting, cy, maps, teach }
+import ../rules/fixtures { ada, adding, bo, counting, cy, january, maps, teach }
 import ../rules/lesson { Share }
 import ../visits { midterm_troupe, open_with, saved_book }
 
@@ -58,6 +58,41 @@ test "an edit keeps whatever wasn't touched" {
   expect tab.is_visible("0 min of 0 h")
   expect saved_book(tab).children[ChildId(2)]
     == Child { ..cy_at_work().children[ChildId(2)], target_hours: 0 }
+}
+
+test "a child's age, first day and remark are saved, and outlast the next edit" {
+  tab = open_with(cy_at_work(), "/children/2")
+  for (field, entry) in [
+    ("Age (optional)", "9"),
+    ("Joined (optional)", "2027-01-08"),
+    ("Your remark, for the term report", "Bo juggles."),
+    ("Hours this term", "5"),
+  ] {
+    tab.click("Edit details and list")
+    tab.type(field, entry)
+    tab.click("Save")
+  }
+
+  expect saved_book(tab).children[bo] == Child {
+    ..cy_at_work().children[bo],
+    age: 9,
+    joined: january(8),
+    remark: "Bo juggles.",
+    target_hours: 5,
+  }
+
+  // Adding was taught on the 7th, so it's no longer something that Bo missed.
+  expect tab.texts(css(".to-come b")) == ["Adding", "Fractions"]
+}
+
+test "a child who is removed takes none of the others' hours with them" {
+  var book = cy_at_work()
+  teach(edit book, 11, maps, came: [cy], understood: [ada], minutes: 20)
+  tab = open_with(book, "/children/3")
+  tab.click("Edit details and list")
+  tab.click("Remove")
+  expect tab.texts(css("tbody .hours")) == ["50 min of 2 h", "0 min of 4 h"]
+  expect saved_book(tab).has_grasped(ada, maps) and saved_book(tab).lessons.size == 5
 }
 
 test "a child who is removed comes back with all their lessons" {
