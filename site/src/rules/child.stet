@@ -52,6 +52,13 @@ pub fn Child.had_joined_by(self, day: Date) -> Bool { (@joined else day) <= day 
 
 // The part of the term in which the child can earn their hours. It's at least the last day.
 pub fn Child.part_of(self, term: Term) -> Term {
+  claim result.last == term.last
+  claim if @joined is some(joined) and joined > term.first {
+    result.first == (if joined < term.last { joined } else { term.last })
+  } else {
+    result.first == term.first
+  }
+
   joined = @joined else return term
   if joined <= term.first { return term }
   Term { ..term, first: if joined <= term.last { joined } else { term.last } }

@@ -23,6 +23,12 @@ test "each child's hours are set against their own target, halfway through the t
   expect tab.attribute(css("tbody tr:has([href$='/2']) .due"), "style") == "left: 50%;"
 }
 
+test "a listed topic that a child already knew counts as grasped" {
+  var book = midterm_troupe()
+  book.set_child(ada, Child { ..book.children[ada], knew: [maps] })
+  expect column_of(open_with(book, "/children"), 6) == ["1 of 3", "0 of 2", "0 of 2"]
+}
+
 test "a child is added with a list, and what they already knew" {
   tab = open_with(midterm_troupe(), "/children")
   tab.click("Add a child")

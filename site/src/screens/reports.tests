@@ -1,6 +1,8 @@
 import test_tabs { css }
+import time { Date }
+import ../rules/child { Child }
 import ../rules/daybook { Daybook }
-import ../rules/fixtures { ada, adding, bo, counting, cy, january, maps, teach }
+import ../rules/fixtures { ada, adding, bo, counting, cy, fractions, january, maps, teach }
 import ../rules/lesson { Share }
 import ../visits { midterm_troupe, open_with }
 
@@ -28,6 +30,28 @@ test "a school's letter has its own children's hours and topics" {
   expect tab.texts(css("section:last-of-type dl > *")) == [
     "Time by subject", "Maths 15 min; Geography 35 min", "Missed, to be made up", "Adding",
     "Not yet taught", "Fractions", "Grasped beyond your list", "Maps",
+  ]
+}
+
+test "a letter names every topic in each part, and counts what a child already knew" {
+  var book = midterm_troupe()
+  book.set_child(cy, Child { ..book.children[cy], knew: [fractions] })
+  for topic in [maps, adding, counting] {
+    teach(edit book, 4, topic, understood: [cy], minutes: 20)
+  }
+
+  tab = open_with(book, "/reports")
+  expect tab.texts(css("section:first-of-type dl > *"))
+    == ["Missed, to be made up", "Counting; Adding; Maps"]
+
+  // Cy has reached the target to the minute.
+  tab.click("Lake School")
+  expect tab.texts(css(".summary")) == [
+    "Cy came to 3 lessons, for 1 h in all. That meets your target of 1 h. Of the 2 topics on your list, Cy has grasped 2.",
+  ]
+  expect tab.texts(css("dl > *")) == [
+    "Time by subject", "Maths 40 min; Geography 20 min", "Grasped", "Fractions; Maps",
+    "Grasped beyond your list", "Counting; Adding",
   ]
 }
 
@@ -75,4 +99,25 @@ test "once the term is over, the letter is about the whole of it" {
   tab = open_with(book, "/reports")
   expect tab.texts(css(".opening"))[0].starts_with("This is the record of Ada and Bo this term. ")
   expect tab.texts(css(".summary"))[0].starts_with("Ada came to 1 lesson, for 25 min in all.")
+}
+
+test "on the term's last day, the letter still says that there may be more to come" {
+  var book = taught_troupe()
+  book.term.last = Date { year: 2027, month: 3, day: 1 }
+  tab = open_with(book, "/reports")
+  expect tab.has_text(css(".opening"), "so far this term, up to March 1, 2027.")
+}
+
+test "a letter about an earlier term leaves out what has happened since" {
+  var book = taught_troupe()
+  teach(edit book, 7, maps, understood: [cy])
+  teach(edit book, 7, adding, understood: [cy])
+  teach(edit book, 7, fractions, came: [bo])
+  book.term.last = january(6)
+  tab = open_with(book, "/reports")
+  tab.click("Lake School")
+  expect tab.texts(css("dl > *")) == [
+    "Time by subject", "Maths 40 min; Geography 35 min", "Attended, not yet grasped", "Maps",
+    "Not yet taught", "Fractions", "Grasped beyond your list", "Counting",
+  ]
 }
