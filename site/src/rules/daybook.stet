@@ -94,10 +94,16 @@ pub fn Daybook.has_grasped(self, child: ChildId, topic: TopicId) -> Bool {
 }
 
 pub fn Daybook.knew(self, child: ChildId, topic: TopicId) -> Bool {
+  claim result == (@children.has(child) and @children[child].knew.has(topic))
+
   @children.get(child) is some(found) and found.knew.has(topic)
 }
 
-pub fn Daybook.list_of(self, child: ChildId) -> List<TopicId> { @children.get(child)?.list else [] }
+pub fn Daybook.list_of(self, child: ChildId) -> List<TopicId> {
+  claim if @children.has(child) { result == @children[child].list } else { result.is_empty() }
+
+  @children.get(child)?.list else []
+}
 
 pub fn Daybook.has_other_child_named(self, id: ChildId, name: Str) -> Bool {
   @children.any((other, child) => other != id and names.is_same(child.name, name))
@@ -369,6 +375,16 @@ pub fn Daybook.remove_topic(edit self, id: TopicId) {
   if @lessons.any((_, lesson) => lesson.topic == id) { fail Refusal.topic_was_taught }
   @curriculum.remove(id)
   drop_from_lists(edit @children, id)
+
+  // These steady the proof of the daybook's own claims.
+  prove every _, child in @children {
+    every topic in child.list { topic != id and (old @curriculum).topics.has(topic) }
+  }
+
+  prove every _, child in @children {
+    every topic in child.knew { topic != id and (old @curriculum).topics.has(topic) }
+  }
+
   prove every child: ChildId { keeps_minutes(old self, self, child) } by {
     hours.like_lessons_earn_alike(old self, self, child)
   }

@@ -127,6 +127,9 @@ fn Tally.add(edit self, lesson: Lesson, main: Subject) {
     @minutes_in(subject) == (old self).minutes_in(subject) + lesson.minutes_in(subject, main)
   }
 
+  claim Subject.all.sum(subject => @minutes_in(subject))
+    == Subject.all.sum(subject => (old self).minutes_in(subject)) + lesson.minutes
+
   for subject in Subject.all {
     @by_subject[Int(subject)] += lesson.minutes_in(subject, main)
   }
