@@ -10,6 +10,8 @@ import ./names
 import ./subject { Subject }
 import ./term { Term }
 
+part proofs/daybook
+
 pub type Refusal = unknown_topic | unknown_child | topic_was_taught | name_is_taken
 
 // No lesson or list names a topic or a child that has gone.
@@ -302,26 +304,6 @@ pub fn Daybook.remove_child(edit self, id: ChildId) {
   @children.retain((child, _) => child != id)
   prove differ_only_in(old @lessons, @lessons, id)
   proof others_lose_nothing(old self, self, id)
-}
-
-proof fn others_lose_nothing(before: Daybook, after: Daybook, gone: ChildId) {
-  require differ_only_in(before.lessons, after.lessons, gone)
-  require identical(after.term, before.term) and identical(after.curriculum, before.curriculum)
-  require every other: ChildId {
-    other == gone or after.children.get(other) == before.children.get(other)
-  }
-
-  claim every other: ChildId { other == gone or keeps_grasp(before, after, other) }
-  claim every other: ChildId { other == gone or keeps_minutes(before, after, other) }
-
-  prove every at, id in before.lessons.keys() {
-    identical(before.lessons.values()[at], before.lessons[id])
-      and identical(after.lessons.values()[at], after.lessons[id])
-  }
-
-  prove every other: ChildId { other == gone or keeps_minutes(before, after, other) } by {
-    if other != gone { hours.like_lessons_earn_alike(before, after, other) }
-  }
 }
 
 // Whether these are the same lessons in the same order, but for one child's marks.
