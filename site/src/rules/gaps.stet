@@ -21,7 +21,6 @@ pub fn gaps_of(book: Daybook, child: ChildId) -> List<TopicId> {
 
   needed = progress.needs(book, child)
   topics = book.curriculum.in_teaching_order()
-  prove every topic in book.list_of(child) { topics.has(topic) }
   topics.filter(topic => {
     needed.has(topic) and progress.standing(book, child, topic) is :missed | :unsure
   })

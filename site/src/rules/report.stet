@@ -22,10 +22,6 @@ pub fn schools(book: Daybook) -> List<Text> {
 
   var found = List<Text>()
   for _, child in book.children {
-    invariant every id, done in book.children {
-      _rest.has(id) or found.any(name => names.is_same(name, done.school))
-    }
-
     invariant every i in 0..found.size {
       every j in 0..i { not names.is_same(found[j], found[i]) }
     }

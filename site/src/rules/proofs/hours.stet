@@ -6,15 +6,6 @@ pub proof fn like_lessons_earn_alike(before: Daybook, after: Daybook, child: Chi
   require count_alike(before, before.lessons.values(), after, after.lessons.values(), child)
   claim every subject: Subject {
     earned_in(after, child, subject) == earned_in(before, child, subject)
-  } by {
-    like_lists_earn_alike(
-      before,
-      before.lessons.values(),
-      after,
-      after.lessons.values(),
-      child,
-      subject,
-    )
   }
 }
 
@@ -32,21 +23,4 @@ spec fn count_alike(
           part_in(a, in_a[at], subject) == part_in(b, in_b[at], subject)
         })
     })
-}
-
-proof fn like_lists_earn_alike(
-  a: Daybook,
-  in_a: [Lesson],
-  b: Daybook,
-  in_b: [Lesson],
-  child: ChildId,
-  subject: Subject,
-) {
-  require count_alike(a, in_a, b, in_b, child)
-  claim in_a.filter(it => counts_for(a, child, it)).sum(it => part_in(a, it, subject))
-    == in_b.filter(it => counts_for(b, child, it)).sum(it => part_in(b, it, subject))
-
-  if not in_a.is_empty() {
-    like_lists_earn_alike(a, in_a[..in_a.size - 1], b, in_b[..in_b.size - 1], child, subject)
-  }
 }

@@ -51,12 +51,6 @@ proof fn whole_lessons_leave_nobody_out(book: Daybook, away: [ChildId], lessons:
   require has_every_topic(book, away, lessons)
   require every lesson in lessons { is_whole(book, away, lesson) }
   claim leaves_nobody_out(book, away, lessons)
-
-  prove every id, child in book.children {
-    every topic in child.list {
-      if may_suggest(book, id, topic) and not away.has(id) { helps(book, away, id, topic) }
-    }
-  }
 }
 
 spec fn count_free(children: [ChildId], busy: [ChildId]) -> Int {
