@@ -2,7 +2,7 @@ import json
 import test_tabs { css, open_tab }
 import ./rules/daybook { Daybook }
 import ./rules/fixtures { bo }
-import ./visits { large_troupe, midterm_troupe, open_with, saved_book }
+import ./visits { large_troupe, midterm_troupe, open_with, restore, saved_book }
 
 with test_tabs
 
@@ -75,4 +75,14 @@ test "a daybook that was saved with repeats still opens, and can be mended" {
   tab.type("Name", "Bo")
   tab.click("Save")
   expect saved_book(tab) == midterm_troupe()
+}
+
+test "a backup of 1,500 lessons can be restored" {
+  set_time_limit(2m)
+
+  book = large_troupe()
+  tab = open_tab("/settings")
+  restore(tab, json.encode(book))
+  tab.click("Replace")
+  expect saved_book(tab) == book
 }

@@ -27,6 +27,12 @@ pub fn saved_book(tab: BrowserTab) -> Daybook {
   json.decode<Daybook>(tab.stored(:unsent, "daybook") else panic("nothing has been saved"))
 }
 
+pub fn restore(tab: BrowserTab, contents: [u8]) {
+  tab.add_file("backup.json", "application/json", contents)
+  tab.click("Restore one")
+  tab.type(css("input[type=file]"), "backup.json")
+}
+
 // Each child's mark in the lesson form that's open.
 pub fn roll(tab: BrowserTab) -> List<Text> { tab.texts(css(".pupil [aria-pressed=true]")) }
 

@@ -1,15 +1,9 @@
-import test_tabs { BrowserTab, css, open_tab }
+import test_tabs { css, open_tab }
 import ../rules/fixtures { ada, counting, teach }
 import ../rules/lesson { Share }
-import ../visits { midterm_troupe, open_with, saved_book }
+import ../visits { midterm_troupe, open_with, restore, saved_book }
 
 with test_tabs
-
-fn restore(tab: BrowserTab, contents: [u8]) {
-  tab.add_file("backup.json", "application/json", contents)
-  tab.click("Restore one")
-  tab.type(css("input[type=file]"), "backup.json")
-}
 
 test "a backup carries the daybook to another device" {
   var book = midterm_troupe()
