@@ -31,35 +31,43 @@ The cog has the term's dates and the backups. The latest change can be undone fr
 - **Does "what it builds on" go all the way down?** Here it means a topic's own bases. A child who has grasped Fractions is ready for Percentages, even if nobody has marked them for Counting.
 - **What is an absence?** A child has missed a topic if they need it, it was taught after they joined, and they've come to no lesson on it. The page doesn't ask whether they were expected that day.
 - **Can a topic be forgotten?** No. One "Understood" lasts until that lesson is corrected, and coming to a later lesson doesn't take it away.
+- **What if a backup has a lesson in the future?** It's refused, with the lesson's date, since a report would count hours that haven't happened. A backup from a device whose date is ahead can be restored once that day has come.
 
 ## The rules, and what's proved
 
-These are proved for every daybook, mostly in site/src/rules. A proof is about a call that finishes, and it isn't proved that every call does.
+These are proved for every daybook, mostly in site/src/rules. A proof is about a call that finishes. Working out the bill is proved never to loop forever, but it isn't proved that nothing panics.
 
-- **A child is suggested for a topic only after grasping what it builds on,** and never for one that they've grasped. That holds for the bill and for the ready children in a catch-up group. Nobody who is rehearsing is on the bill.
+- **A child is suggested for a topic only after grasping what it builds on,** and never for one that they've grasped. That holds for the bill, for the ready children in a catch-up group, and for those whom a topic's own lesson is for. Nobody who is rehearsing is on the bill.
 - **Attending earns minutes, but never marks a topic as understood.** A topic is grasped just when the teacher has marked it Understood, or entered it under "Already knew". A child's minutes are exactly those of the term's lessons that they came to.
-- **A lesson in two subjects divides its minutes without doubling any.** Its subjects add up to its length, and a child's subjects add up to their total.
-- **No suggestion has more children than the one at the top of the bill.** Every free child who is ready for a topic on their list is in that topic's suggestion.
-- **A child whose list is unfinished always has a topic that they can start.** If the list skips a step, that step is needed too. That such a step reaches the bill, and that nothing unneeded does, is only tested, against a slow model.
-- **Topics never build on one another in a circle,** and no lesson or list names a topic or a child that has gone. That a change is refused only when it would make a circle is tested.
-- **A topic on a child's list is a gap if it's been taught since they joined and they haven't grasped it.** They're never said to have missed one that they came to. Sorting the gaps into groups is only tested.
-- **Every child's school has a report, whose pupils are just the children with that school's name.** A report's minutes are the child's own, and it never calls a topic grasped that wasn't. Comparing the names, and the letter's wording, are only tested.
+- **A lesson in two subjects divides its minutes without doubling any.** Its second subject gets its share, and its topic's subject gets the rest. A child's minutes in each subject are the sum of those parts, and add up to their total.
+- **No topic would help more children than the one at the top of the bill.** A topic has one suggestion, which names each free child who needs it and is ready, once, and nobody else. Each later lesson on the bill is the best for those who are left, and nobody is in two. The order of tied lessons is only tested.
+- **A free child whose list is unfinished is always on the bill.** A child needs what they haven't grasped of their list and of the steps toward it, and nothing else.
+- **A child is "unsure" of a topic just if they came to it and haven't grasped it.** They've "missed" it just if they haven't grasped it, never came, and it's been taught since they joined. The chart's marks follow from that. Of the dates beside them, only the day that a topic was grasped is proved.
+- **Every gap is in one catch-up group,** which has just the children with that gap, each as ready or as waiting. A gap is a needed topic that the child missed or is unsure of. The first group has the most who are ready, and the order of the rest is only tested.
+- **Each child is in one school's letter, and no other.** Which spellings count as the same name is only tested.
+- **A report shows how things stood on the term's last day.** Each topic on the list is in exactly one of its four parts, and "beyond your list" has just the others that were first grasped in the term. Its count of lessons, its minutes and its subjects are the child's own. Putting those into the letter's words is only tested.
+- **A lesson is saved with the date, minutes, division and marks that are in its form,** less the mark of any child who has since been removed. Its date is never in the future. A complete form for a topic that exists is always accepted, and for a new topic that's only tested.
+- **A change costs nobody else anything.** Editing or removing a child leaves the others' minutes and grasp as they were, and so does deleting a lesson for those who weren't at it. Deleting a topic changes nobody's minutes, and nothing about the other topics on a list.
+- **Topics never build on one another in a circle,** and no lesson or list names a topic or a child that has gone. That a topic is refused only for a circle, a missing base or a taken name is tested.
+- **No change gives two children or two topics one name, or puts a topic twice on a list.** A backup that can be decoded is refused just if it has such a repeat, or a lesson in the future.
 
-Everything on the screen is only tested: the forms, the figures and drawings, saving, Undo, backups and two tabs at once. So are the order of tied lessons and the rest of the bill giving each child one lesson. The page opens without a network after its first visit, which was tried by hand in Chromium and has no test.
+Two things are checked at run time. Whenever a backup or the saved daybook is read, it's checked for a circle, for a child or topic that isn't there, and for a share that takes a whole lesson. The saved daybook isn't checked for repeats or dates, so that it still opens if it came from a backup that an earlier version accepted, or if the device's date goes back.
+
+Everything on the screen is only tested: which children each button passes to the lesson form, the child, topic and term forms, the figures and drawings, a child's pace, saving, Undo, restoring and two tabs at once. The page opens without a network after its first visit, which was tried by hand in Chromium and has no test.
 
 ## Other rules that you'd notice
 
 - Of two lessons that help as many children, the one that closes more gaps comes first, and then the one that leads on to more topics.
-- A lesson has one topic, at least one child, and a date that isn't in the future. A new name in its form makes a new topic. The eight subjects are fixed.
+- A lesson is logged with one topic, at least one child, and a date that isn't in the future. It stays in the log even if its children are all removed later, since others may have missed it. A new name in its form makes a new topic. The eight subjects are fixed.
 - There's one term at a time. Hours count between its dates, and a report shows how things stood on its last day. For an earlier term's report, set the dates back, though it will have today's lists, targets and remarks.
 - A child's pace is an even line to their target, from the term's first day or the day that they joined.
-- Names are compared without their capitals or extra spaces. No two children or topics can share one.
+- Names are compared without their capitals or extra spaces. No two children or topics can share one, and a list has each topic once.
 - A topic can't be deleted once it's been taught, or while another builds on it.
 - If two tabs edit the same child, topic or lesson, the later save wins.
 
 ## The code
 
-In site/src, rules/ has the types and plain functions, store.stet has the saved daybook, and screens/, forms/ and parts/ have the views. letter.stet words the reports. Tests and styles sit beside the file that they're for.
+In site/src, rules/ has the types and plain functions, with the longer lemmas in rules/proofs/. store.stet has the saved daybook, and screens/, forms/ and parts/ have the views. letter.stet words the reports. Tests and styles sit beside the file that they're for.
 
 It uses Stet's look, data_table, dialog, toasts, tabs, tooltips, combobox, uploads, avatar and icons. These parts might have fitted, and were left:
 
