@@ -8,6 +8,13 @@ test "a school is one school however it's capitalized" {
   expect pupils_of(book, "Hill School") == [ada, bo] and pupils_of(book, "Lake School") == [cy]
 }
 
+test "a school is one school whichever spaces its name was pasted with" {
+  var book = troupe()
+  space = each("\u{a0}", " \u{a0}", "\u{202f}", "\u{3000}")
+  book.set_child(bo, Child { ..book.children[bo], school: "Hill{space}School" })
+  expect schools(book) == ["Hill School", "Lake School"]
+}
+
 test "a report counts what was grasped before the term, and nothing after it" {
   var book = troupe()
   teach(edit book, 2, counting, understood: [ada, cy])
