@@ -28,6 +28,14 @@ test "a new topic is only suggested for a child who has grasped its base" {
   expect tab.texts(css(".others :is(h3, p)")) == ["Maps", "Cy", "Routes", "Ada"]
 }
 
+test "a base whose name is typed in full is saved, though it wasn't picked from the list" {
+  tab = open_with(midterm_troupe(), "/topics")
+  edit_topic(tab, "Maps")
+  tab.type("Builds on", "Counting")
+  tab.click("Save")
+  expect saved_book(tab).curriculum.bases_of(maps) == [counting]
+}
+
 test "a topic can be moved from one child's list to another's" {
   tab = open_with(midterm_troupe(), "/topics")
   edit_topic(tab, "Maps")
