@@ -7,9 +7,10 @@ import widgets/combobox { Combobox }
 import ../parts/topic_picker { TopicPicker }
 import ../rules/child { Child, Hours, max_target_hours }
 import ../rules/daybook { Daybook }
-import ../rules/ids { ChildId, TopicId }
+import ../rules/ids { ChildId }
 import ../store
 import ./form_dialog { FormDialog, Problem }
+import ./picks { Picks }
 
 data ChildDraft {
   id: ChildId,
@@ -18,8 +19,8 @@ data ChildDraft {
   school: Text = "",
   target_hours: Int? = none,
   joined: Date? = none,
-  list: List<TopicId> = [],
-  knew: List<TopicId> = [],
+  list: Picks = Picks {},
+  knew: Picks = Picks {},
   remark: Text = "",
 }
 
@@ -44,8 +45,8 @@ fn ChildDraft.child(self, book: Daybook) -> Child {
     target_hours,
     age: @age,
     joined: @joined,
-    list: @list,
-    knew: @knew,
+    list: @list.topics(book.curriculum),
+    knew: @knew.topics(book.curriculum),
     remark: @remark.trim(),
   }
 }
@@ -66,7 +67,17 @@ pub fn add() { @opened = ChildDraft { id: ChildId(store.new_id()) } }
 pub fn change(id: ChildId) {
   Child { name, age, school, target_hours, joined, list, knew, remark } =
     store.book.children.get(id) else return
-  @opened = ChildDraft { id, name, age, school, target_hours, joined, list, knew, remark }
+  @opened = ChildDraft {
+    id,
+    name,
+    age,
+    school,
+    target_hours,
+    joined,
+    list: Picks { chosen: list },
+    knew: Picks { chosen: knew },
+    remark,
+  }
 }
 
 fn remove(id: ChildId, name: Str) {
@@ -129,12 +140,12 @@ view ChildForm(initial: ChildDraft) {
     <TopicPicker
       label="The school's list"
       hint="Anything that these build on will be suggested too."
-      chosen={edit @draft.list}
+      picks={edit @draft.list}
     />
     <TopicPicker
       label="Already knew"
       hint="Topics that were grasped before this daybook began."
-      chosen={edit @draft.knew}
+      picks={edit @draft.knew}
     />
     <label>
       "Your remark, for the term report" <textarea value={edit @draft.remark}></textarea>

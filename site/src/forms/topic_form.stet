@@ -4,33 +4,42 @@ import ../parts/topic_picker { TopicPicker }
 import ../rules/curriculum { Topic, TopicRefusal }
 import ../rules/daybook { Daybook, Refusal }
 import ../rules/ids { ChildId, TopicId }
+import ../rules/subject { Subject }
 import ../store
 import ../words
 import ./form_dialog { FormDialog, Problem, SubjectOptions }
+import ./picks { Picks }
 
-data TopicDraft { id: TopicId, topic: Topic, listed_for: Set<ChildId> }
+data TopicDraft {
+  id: TopicId,
+  name: Text = "",
+  subject: Subject = :maths,
+  bases: Picks = Picks {},
+  listed_for: Set<ChildId> = Set(),
+}
 
 fn TopicDraft.save_in(self, edit book: Daybook) {
-  name = unicode.trim(@topic.name)
+  name = unicode.trim(@name)
   if name.is_empty() { fail Problem { message: "Give the topic a name." } }
-  book.set_topic(@id, Topic { ..@topic, name })
+  builds_on = @bases.topics(book.curriculum)
+  book.set_topic(@id, Topic { name, subject: @subject, builds_on })
   book.list_for(@id, @listed_for)
 }
 
 var opened: TopicDraft? = none
 
-pub fn add() {
-  @opened = TopicDraft {
-    id: TopicId(store.new_id()),
-    topic: Topic { name: "", subject: :maths },
-    listed_for: Set(),
-  }
-}
+pub fn add() { @opened = TopicDraft { id: TopicId(store.new_id()) } }
 
 pub fn change(id: TopicId) {
-  topic = store.book.curriculum.topics.get(id) else return
+  Topic { name, subject, builds_on } = store.book.curriculum.topics.get(id) else return
   listed_for = store.book.children.keys().filter(child => store.book.list_of(child).has(id))
-  @opened = TopicDraft { id, topic, listed_for: Set.of(listed_for) }
+  @opened = TopicDraft {
+    id,
+    name,
+    subject,
+    bases: Picks { chosen: builds_on },
+    listed_for: Set.of(listed_for),
+  }
 }
 
 pub view TopicDialog() {
@@ -76,20 +85,20 @@ view TopicForm(initial: TopicDraft) {
   }
 
   <FormDialog
-    title={if @is_new { "Add a topic" } else { "Edit {initial.topic.name}" }}
+    title={if @is_new { "Add a topic" } else { "Edit {initial.name}" }}
     is_changed={@draft != initial}
     problem={@problem}
     on.save={save()}
     on.close={@opened = none}
   >
     <div class="fields">
-      <label>"Name" <input value={edit @draft.topic.name}/></label>
-      <label>"Subject" <select value={edit @draft.topic.subject}><SubjectOptions/></select></label>
+      <label>"Name" <input value={edit @draft.name}/></label>
+      <label>"Subject" <select value={edit @draft.subject}><SubjectOptions/></select></label>
     </div>
     <TopicPicker
       label="Builds on"
       hint="A child is only suggested for this topic once they've grasped all of these."
-      chosen={edit @draft.topic.builds_on}
+      picks={edit @draft.bases}
       except={initial.id}
     />
     if not store.book.children.is_empty() { <ListedFor children={edit @draft.listed_for}/> }

@@ -1,15 +1,15 @@
 // A field for choosing several topics.
 import text_search
 import widgets/combobox { MultiSelect, Option }
+import ../forms/picks { Picks }
 import ../rules/ids { TopicId }
 import ../store
 import ../words
 import ./tags { SubjectOf }
 
-pub view TopicPicker(label: Str, hint: Str, edit chosen: List<TopicId>, except: TopicId? = none) {
-  var search = ""
+pub view TopicPicker(label: Str, hint: Str, edit picks: Picks, except: TopicId? = none) {
   live offered = store.book.curriculum.in_teaching_order().filter(id => {
-    id != except and text_search.contains(words.topic_name(store.book, id), @search)
+    id != except and text_search.contains(words.topic_name(store.book, id), @picks.typed)
   })
 
   <div class="picker">
@@ -17,10 +17,10 @@ pub view TopicPicker(label: Str, hint: Str, edit chosen: List<TopicId>, except: 
     <MultiSelect
       aria-label={label}
       no_options="No topic has that name."
-      chosen={options_for(@chosen)}
+      chosen={options_for(@picks.chosen)}
       options={options_for(@offered)}
-      on.search={@search = value}
-      on.change={@chosen = value.filter_map(id_of)}
+      on.search={@picks.typed = value}
+      on.change={@picks.chosen = value.filter_map(id_of)}
     >
       view row(option) {
         <span>{option.label}</span>
