@@ -1,4 +1,5 @@
 import test_tabs { css, wait }
+import ../rules/child { Child }
 import ../rules/fixtures { ada, adding, bo, counting, cy, fractions, maps, teach }
 import ../visits { midterm_troupe, open_with, roll }
 
@@ -80,4 +81,19 @@ test "a lesson that's logged from the header starts with nobody marked" {
   tab = open_with(midterm_troupe())
   tab.click("Log a lesson")
   expect roll(tab) == ["Away", "Away", "Away"]
+}
+
+test "children who join next month don't decide tomorrow's lesson" {
+  var book = midterm_troupe()
+  joined = Date { year: 2027, month: 4, day: 1 }
+  for id in [ada, cy] { book.set_child(id, Child { ..book.children[id], joined }) }
+  tab = open_with(book)
+  expect tab.texts(css(".poster h2")) == ["Adding"] and tab.texts(css(".cast b")) == ["Bo"]
+  expect tab.texts(css(".availability small")) == ["joins Apr 1", "free", "joins Apr 1"]
+}
+
+test "a child who is rehearsing today earns no minutes by being on tomorrow's bill" {
+  tab = open_with(midterm_troupe())
+  for button in ["Today", "Ada is free", "Tomorrow", "Log this lesson"] { tab.click(button) }
+  expect tab.value("Date") == "2027-03-01" and roll(tab) == ["Away", "Away", "Came"]
 }
