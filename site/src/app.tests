@@ -1,8 +1,10 @@
 import json
 import test_tabs { css, open_tab }
+import time { Date }
+import ./rules/child { Child }
 import ./rules/daybook { Daybook }
-import ./rules/fixtures { bo }
-import ./visits { large_troupe, midterm_troupe, open_with, restore, saved_book }
+import ./rules/fixtures { bo, counting, cy, teach }
+import ./visits { large_troupe, midterm_troupe, open_with, restore, roll, saved_book }
 
 with test_tabs
 
@@ -85,4 +87,40 @@ test "a backup of 1,500 lessons can be restored" {
   restore(tab, json.encode(book))
   tab.click("Replace")
   expect saved_book(tab) == book
+}
+
+test "a child is planned for, and starts as Came, just on the days when they can be there" {
+  set_time_limit(2m)
+
+  // The days are in March, and today is the 1st. Cy is ready for Counting and for Maps.
+  (joins, rehearses) = (each(1..=3), each(none, some(1), some(2)))
+  var book = midterm_troupe()
+  teach(edit book, 4, counting, came: [cy])
+  book.set_child(cy, Child { ..book.children[cy], joined: Date.of(2027, 3, joins) })
+  mark = if joins == 1 and rehearses != 1 { "Came" } else { "Away" }
+
+  tab = open_with(book)
+  for (day, label) in [(1, "Today"), (2, "Tomorrow")] {
+    tab.click(label)
+    if rehearses == day and joins <= day { tab.click("Cy is free") }
+    is_there = joins <= day and rehearses != day
+    expect tab.texts(css(".cast b")).has("Cy") == is_there
+    expect tab.has_text(css(".others"), "Cy") == is_there
+    for button in ["Log this lesson", "Log Maps"] {
+      tab.click(button)
+      expect roll(tab) == ["Came", "Away", mark]
+      tab.click("Cancel")
+    }
+  }
+
+  for (screen, button) in [
+    ("Gaps", "Log a catch-up on Counting"),
+    ("Topics", "Log a lesson on it"),
+  ] {
+    tab.click(screen)
+    if screen == "Topics" { tab.click(css(".box", showing: "Counting")) }
+    tab.click(button)
+    expect roll(tab) == ["Came", "Away", mark]
+    tab.click("Cancel")
+  }
 }
