@@ -108,7 +108,7 @@ test "a child is planned for, and starts as Came, just on the days when they can
     expect tab.has_text(css(".others"), "Cy") == is_there
     for button in ["Log this lesson", "Log Maps"] {
       tab.click(button)
-      expect roll(tab) == ["Came", "Away", mark]
+      expect roll(tab) == ["Came", "Away", if is_there { mark } else { "Away" }]
       tab.click("Cancel")
     }
   }

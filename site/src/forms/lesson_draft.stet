@@ -24,13 +24,15 @@ pub data LessonDraft {
   note: Text = "",
 }
 
-// Those who were expected start out as having come. Only the teacher can say that they understood.
-pub fn first_marks(expected: [ChildId]) -> Map<ChildId, Mark> {
+// Those who were expected start out as having come, unless they're known to be away. Only the
+// teacher can say that they understood.
+pub fn first_marks(expected: [ChildId], away: [ChildId]) -> Map<ChildId, Mark> {
   claim every child: ChildId {
-    result.get(child) == (if expected.has(child) { some(Mark.came) } else { none })
+    result.get(child)
+      == (if expected.has(child) and not away.has(child) { some(Mark.came) } else { none })
   }
 
-  Map.of(expected, child => (child, Mark.came))
+  Map.of(expected.filter(child => not away.has(child)), child => (child, Mark.came))
 }
 
 pub fn LessonDraft.of(book: Daybook, id: LessonId, lesson: Lesson) -> LessonDraft {

@@ -2,6 +2,7 @@
 import text_search
 import widgets/combobox { Combobox }
 import ../parts/tags { ChildTag, SubjectOf, SubjectTag }
+import ../rehearsals
 import ../rules/daybook { Daybook }
 import ../rules/ids { ChildId, LessonId, TopicId }
 import ../rules/lesson { Mark }
@@ -18,7 +19,7 @@ pub fn start(topic: TopicId? = none, expected: [ChildId] = []) {
     id: LessonId(store.new_id()),
     date: store.today,
     topic_name: topic.map(id => words.topic_name(store.book, id)) else "",
-    marks: lesson_draft.first_marks(expected),
+    marks: lesson_draft.first_marks(expected, rehearsals.away_on(store.today)),
     town: store.book.lessons.values().sorted_by(it => it.date).last()?.town else "",
   }
 }

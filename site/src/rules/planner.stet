@@ -1,4 +1,5 @@
 // Which lesson to teach next, and to whom.
+import time { Date }
 import ./daybook { Daybook }
 import ./ids { ChildId, TopicId }
 import ./progress { is_needed, may_suggest }
@@ -6,6 +7,16 @@ import ./progress { is_needed, may_suggest }
 part proofs/planner
 
 pub data Suggestion { topic: TopicId, children: List<ChildId> }
+
+// A child is away on a day if they're rehearsing then, or haven't joined the troupe yet.
+pub fn away_on(book: Daybook, rehearsals: [(Date, ChildId)], day: Date) -> List<ChildId> {
+  claim every id, child in book.children {
+    result.has(id) == (rehearsals.has((day, id)) or (child.joined is some(joined) and day < joined))
+  }
+
+  book.children.keys()
+    .filter(id => rehearsals.has((day, id)) or not book.children[id].had_joined_by(day))
+}
 
 // A lesson helps a child who is free, needs its topic and is ready for it.
 spec fn helps(book: Daybook, away: [ChildId], child: ChildId, topic: TopicId) -> Bool {

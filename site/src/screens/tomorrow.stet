@@ -1,35 +1,22 @@
 // The first screen: what to teach next, set out as a playbill.
 import icons { Icon }
-import storage
 import time { Date }
 import ../forms/child_form
 import ../forms/lesson_form
 import ../forms/topic_form
 import ../frame { Frame }
 import ../parts/tags { ChildTag, SubjectOf }
-import ../rules/daybook { Daybook }
+import ../rehearsals
 import ../rules/ids { ChildId, TopicId }
 import ../rules/planner { Suggestion }
 import ../rules/progress
 import ../store
 import ../words
 
-// Who is at rehearsal is noted by date, so that it's forgotten once the day has passed.
-live rehearsals = storage.slot("rehearsals", List<(Date, ChildId)>())
-
-fn toggle_rehearsal(day: Date, child: ChildId) {
-  today = store.today
-  @rehearsals.change(all => {
-    was_away = all.has((day, child))
-    all.retain(it => it.0 >= today and it != (day, child))
-    if not was_away { all.push((day, child)) }
-  })
-}
-
 view Tomorrow() at "/" in Frame {
   var is_for_today = false
   live day = if @is_for_today { store.today } else { store.today.plus_days(1) else store.today }
-  live away = @rehearsals.value.filter(it => it.0 == @day).map(it => it.1)
+  live away = rehearsals.away_on(@day)
   live bill = planner.running_order(store.book, @away)
   live others = planner.suggestions(store.book, @away).filter(it => not @bill.has(it))
 
@@ -56,7 +43,7 @@ view Tomorrow() at "/" in Frame {
       </div>
     </div>
   } else {
-    <NothingToTeach away={@away}/>
+    <NothingToTeach day={@day} away={@away}/>
   }
 }
 
@@ -64,13 +51,22 @@ view Availability(day: Date, away: [ChildId]) {
   <div class="availability" role="group" aria-label="Who is free">
     <p class="muted">"Who is free? Tap anyone who will be rehearsing."</p>
     for id, child in store.book.children {
+      detail = if child.joined is some(joined) and day < joined {
+        "joins {words.short_date(joined)}"
+      } else if away.has(id) {
+        "rehearsing"
+      } else {
+        "free"
+      }
+
       <button
         class="plain"
         aria-label="{child.name} is free"
         aria-pressed={not away.has(id)}
-        on.click={toggle_rehearsal(day, id)}
+        disabled={not child.had_joined_by(day)}
+        on.click={rehearsals.toggle(day, id)}
       >
-        <ChildTag id={id} detail={if away.has(id) { "rehearsing" } else { "free" }}/>
+        <ChildTag id={id} detail={detail}/>
       </button>
     }
   </div>
@@ -130,7 +126,7 @@ view Lessons(title: Str, lessons: [Suggestion], ...section) {
   </section>
 }
 
-view NothingToTeach(away: [ChildId]) {
+view NothingToTeach(day: Date, away: [ChildId]) {
   <div class="empty">
     <Icon name={icons.tent}/>
     if store.book.children.is_empty() {
@@ -146,6 +142,8 @@ view NothingToTeach(away: [ChildId]) {
         <button class="primary" on.click={topic_form.add()}>"Add a topic"</button>
         <a class="button" href="/children">"See the children"</a>
       </div>
+    } else if not store.book.children.any((_, child) => child.had_joined_by(day)) {
+      <p>"None of the children has joined yet."</p>
     } else if store.book.children.all((id, _) => away.has(id)) {
       <p>"Everyone is rehearsing, so there's nobody to teach."</p>
     } else {

@@ -90,6 +90,9 @@ test "children who join next month don't decide tomorrow's lesson" {
   tab = open_with(book)
   expect tab.texts(css(".poster h2")) == ["Adding"] and tab.texts(css(".cast b")) == ["Bo"]
   expect tab.texts(css(".availability small")) == ["joins Apr 1", "free", "joins Apr 1"]
+
+  book.remove_child(bo)
+  expect open_with(book).is_visible("None of the children has joined yet.")
 }
 
 test "a child who is rehearsing today earns no minutes by being on tomorrow's bill" {
