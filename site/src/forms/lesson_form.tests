@@ -163,3 +163,24 @@ test "a lesson can still be saved if one of its children is removed in another t
   first.click("Save")
   expect only_lesson(first).marks.keys() == [cy]
 }
+
+test "a lesson stays with its topic if that's renamed in another tab" {
+  first = open_with(midterm_troupe())
+  way = each("from the bill", "typed", "picked")
+  first.click(if way == "from the bill" { "Log this lesson" } else { "Log a lesson" })
+  if way == "typed" { first.type("Topic", "counting") }
+  if way == "picked" {
+    first.type("Topic", "cou")
+    first.click(css("[role=option]", showing: "Counting"))
+  }
+
+  first.press_in("Ada: Understood", "enter")
+  second = open_tab("/topics")
+  second.click(css(".box", showing: "Counting"))
+  second.click("Edit")
+  second.type("Name", "Numbers")
+  second.click("Save")
+  first.click("Save")
+  expect saved_book(first).has_grasped(ada, counting)
+  expect saved_book(first).curriculum.topics.size == 4
+}

@@ -1,4 +1,4 @@
-import test_tabs { BrowserTab, css, role }
+import test_tabs { BrowserTab, css, open_tab, role }
 import ../rules/fixtures { ada, adding, bo, counting, cy, fractions, maps, teach }
 import ../visits { midterm_troupe, open_with, saved_book }
 
@@ -83,4 +83,16 @@ test "a topic can't be deleted if it's been taught or built on" {
   edit_topic(tab, "Fractions")
   tab.click("Delete")
   expect tab.texts(css(".box .name")) == ["Counting", "Adding", "Maps"]
+}
+
+test "renaming a topic doesn't take it off a list that it has just been put on" {
+  first = open_with(midterm_troupe(), "/topics")
+  edit_topic(first, "Maps")
+  first.type("Name", "Charts")
+  second = open_tab("/children/2")
+  second.click("Edit details and list")
+  second.type("The school's list", "Maps")
+  second.click("Save")
+  first.click("Save")
+  expect saved_book(first).list_of(bo) == [adding, fractions, maps]
 }
