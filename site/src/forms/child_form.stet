@@ -10,6 +10,7 @@ import ../rules/daybook { Daybook }
 import ../rules/ids { ChildId }
 import ../store
 import ./form_dialog { FormDialog, Problem }
+import ./merge
 import ./picks { Picks }
 
 data ChildDraft {
@@ -22,6 +23,36 @@ data ChildDraft {
   list: Picks = Picks {},
   knew: Picks = Picks {},
   remark: Text = "",
+}
+
+fn ChildDraft.of(book: Daybook, id: ChildId) -> ChildDraft? {
+  Child { name, age, school, target_hours, joined, list, knew, remark } = try book.children.get(id)
+  ChildDraft {
+    id,
+    name,
+    age,
+    school,
+    target_hours,
+    joined,
+    list: Picks { chosen: list },
+    knew: Picks { chosen: knew },
+    remark,
+  }
+}
+
+fn ChildDraft.merged(self, opened: ChildDraft, book: Daybook) -> ChildDraft {
+  latest = ChildDraft.of(book, @id) else return self
+  ChildDraft {
+    id: @id,
+    name: merge.field(opened.name, @name, latest.name),
+    age: merge.field(opened.age, @age, latest.age),
+    school: merge.field(opened.school, @school, latest.school),
+    target_hours: merge.field(opened.target_hours, @target_hours, latest.target_hours),
+    joined: merge.field(opened.joined, @joined, latest.joined),
+    list: @list.merged(opened.list, latest.list),
+    knew: @knew.merged(opened.knew, latest.knew),
+    remark: merge.field(opened.remark, @remark, latest.remark),
+  }
 }
 
 fn ChildDraft.child(self, book: Daybook) -> Child {
@@ -64,21 +95,7 @@ var opened: ChildDraft? = none
 
 pub fn add() { @opened = ChildDraft { id: ChildId(store.new_id()) } }
 
-pub fn change(id: ChildId) {
-  Child { name, age, school, target_hours, joined, list, knew, remark } =
-    store.book.children.get(id) else return
-  @opened = ChildDraft {
-    id,
-    name,
-    age,
-    school,
-    target_hours,
-    joined,
-    list: Picks { chosen: list },
-    knew: Picks { chosen: knew },
-    remark,
-  }
-}
+pub fn change(id: ChildId) { @opened = ChildDraft.of(store.book, id) }
 
 fn remove(id: ChildId, name: Str) {
   store.change("{name} has been removed.", book => book.remove_child(id))
@@ -97,14 +114,16 @@ view ChildForm(initial: ChildDraft) {
   live schools = schools_like(store.book, @draft.school)
 
   fn save() {
-    id = @draft.id
-    child = @draft.child(store.book) catch Problem(found) {
-      @problem = found.message
-      return
-    }
+    (entered, at_first) = (copy @draft, copy initial)
+    store.change("{unicode.trim(entered.name)} has been saved.", book => {
+      child = entered.merged(at_first, book).child(book)
+      book.set_child(entered.id, child)
+    }) catch e {
+      @problem = match e {
+        Problem(found) => found.message
+        else => form_dialog.out_of_date
+      }
 
-    store.change("{child.name} has been saved.", book => book.set_child(id, child)) catch _ {
-      @problem = form_dialog.out_of_date
       return
     }
 

@@ -8,11 +8,14 @@ import ../rules/lesson { Lesson, Mark, Minutes, Share }
 import ../rules/subject { Subject }
 import ../words
 import ./form_dialog { Problem }
+import ./merge
 
 pub data LessonDraft {
   id: LessonId,
   date: Date?,
   topic_name: Text = "",
+  // The topic that had that name when it was entered, and may have been renamed since.
+  named: TopicId? = none,
   // This is only used if no topic has that name yet.
   new_subject: Subject = :maths,
   minutes: Int? = 30,
@@ -46,6 +49,7 @@ pub fn LessonDraft.of(book: Daybook, id: LessonId, lesson: Lesson) -> LessonDraf
     id,
     date: lesson.date,
     topic_name: words.topic_name(book, lesson.topic),
+    named: lesson.topic,
     minutes: lesson.minutes,
     second_subject: lesson.share?.subject,
     second_minutes: lesson.share.map(it => Int(it.minutes)),
@@ -55,13 +59,59 @@ pub fn LessonDraft.of(book: Daybook, id: LessonId, lesson: Lesson) -> LessonDraf
   }
 }
 
+pub fn LessonDraft.merged(self, opened: LessonDraft, book: Daybook) -> LessonDraft {
+  claim if not book.lessons.has(@id) { identical(result, self) }
+
+  latest = LessonDraft.of(book, @id, book.lessons.get(@id) else return self)
+  var marks = Map<ChildId, Mark>()
+  for child, _ in book.children {
+    mark = merge.field(opened.mark_of(child), @mark_of(child), latest.mark_of(child))
+    if mark is some(given) { marks[child] = given }
+  }
+
+  (topic_name, named) = merge.field(
+    (opened.topic_name, opened.named),
+    (@topic_name, @named),
+    (latest.topic_name, latest.named),
+  )
+
+  LessonDraft {
+    id: @id,
+    topic_name,
+    named,
+    new_subject: @new_subject,
+    marks,
+    date: merge.field(opened.date, @date, latest.date),
+    minutes: merge.field(opened.minutes, @minutes, latest.minutes),
+    second_subject: merge.field(opened.second_subject, @second_subject, latest.second_subject),
+    second_minutes: merge.field(opened.second_minutes, @second_minutes, latest.second_minutes),
+    town: merge.field(opened.town, @town, latest.town),
+    note: merge.field(opened.note, @note, latest.note),
+  }
+}
+
+fn LessonDraft.mark_of(self, child: ChildId) -> Mark? { @marks.get(child) }
+
+pub fn LessonDraft.name_topic(edit self, book: Daybook, name: Str) {
+  @topic_name = name
+  @named = book.curriculum.named(name)
+}
+
+// It's none if the topic is a new one.
+pub fn LessonDraft.topic(self, book: Daybook) -> TopicId? {
+  claim if result is some(topic) { book.curriculum.topics.has(topic) }
+
+  if @named is some(topic) and book.curriculum.topics.has(topic) { return topic }
+  book.curriculum.named(@topic_name)
+}
+
 pub fn LessonDraft.main_subject(self, book: Daybook) -> Subject {
-  claim match book.curriculum.named(@topic_name) {
+  claim match @topic(book) {
     some(topic) => result == book.curriculum.topics[topic].subject
     none => result == @new_subject
   }
 
-  topic = book.curriculum.named(@topic_name) else return @new_subject
+  topic = @topic(book) else return @new_subject
   book.curriculum.topics[topic].subject
 }
 
@@ -134,9 +184,9 @@ spec fn LessonDraft.is_logged_as(self, logged: Lesson, book: Daybook) -> Bool {
     })
 }
 
-// Logs the lesson. If no topic has its name yet, it makes one with the id `spare`.
+// Logs the lesson. If its topic is new, it makes one with the id `spare`.
 pub fn LessonDraft.save_in(self, edit book: Daybook, spare: TopicId, today: Date) {
-  spec known = (old book).curriculum.named(@topic_name)
+  spec known = @topic(old book)
   claim if fails { identical(book, old book) }
   claim if known is not none { succeeds == @is_complete(old book, today) }
   claim if succeeds {
@@ -152,7 +202,7 @@ pub fn LessonDraft.save_in(self, edit book: Daybook, spare: TopicId, today: Date
     other == @id or book.lessons.get(other) == (old book).lessons.get(other)
   }
 
-  topic = book.curriculum.named(@topic_name)
+  topic = @topic(book)
   taught = @lesson(book, topic else spare, today)
   if topic is none {
     book.set_topic(spare, Topic { name: unicode.trim(@topic_name), subject: @new_subject })

@@ -19,6 +19,7 @@ pub fn start(topic: TopicId? = none, expected: [ChildId] = []) {
     id: LessonId(store.new_id()),
     date: store.today,
     topic_name: topic.map(id => words.topic_name(store.book, id)) else "",
+    named: topic,
     marks: lesson_draft.first_marks(expected, rehearsals.away_on(store.today)),
     town: store.book.lessons.values().sorted_by(it => it.date).last()?.town else "",
   }
@@ -41,11 +42,14 @@ view LessonForm(initial: LessonDraft) {
   var draft = initial
   var problem = ""
   live is_logged = store.book.lessons.has(initial.id)
-  live topic = store.book.curriculum.named(@draft.topic_name)
+  live topic = @draft.topic(store.book)
 
   fn save() {
-    (entered, spare, today) = (copy @draft, TopicId(store.new_id()), store.today)
-    store.change("Lesson saved.", book => entered.save_in(edit book, spare, today)) catch e {
+    (entered, at_first) = (copy @draft, copy initial)
+    (spare, today) = (TopicId(store.new_id()), store.today)
+    store.change("Lesson saved.", book => {
+      entered.merged(at_first, book).save_in(edit book, spare, today)
+    }) catch e {
       @problem = match e {
         Problem(found) => found.message
         else => form_dialog.out_of_date
@@ -100,8 +104,8 @@ view TopicField(edit draft: LessonDraft, topic: TopicId?) {
       placeholder="Choose a topic, or name a new one"
       text={@draft.topic_name}
       options={@matches}
-      on.input={@draft.topic_name = value}
-      on.pick={@draft.topic_name = words.topic_name(store.book, value)}
+      on.input={@draft.name_topic(store.book, value)}
+      on.pick={@draft.name_topic(store.book, words.topic_name(store.book, value))}
     >
       view row(id) {
         <span>{words.topic_name(store.book, id)}</span> <SubjectOf topic={id}/>

@@ -3,6 +3,7 @@ import unicode
 import ../rules/curriculum { Curriculum }
 import ../rules/ids { TopicId }
 import ./form_dialog { Problem }
+import ./merge
 
 // `typed` is whatever is still in the field, beside the topics that have been chosen.
 pub data Picks { chosen: List<TopicId> = [], typed: Text = "" }
@@ -21,4 +22,8 @@ pub fn Picks.topics(self, curriculum: Curriculum) -> List<TopicId> {
   }
 
   if @chosen.has(topic) { @chosen } else { @chosen + [topic] }
+}
+
+pub fn Picks.merged(self, opened: Picks, latest: Picks) -> Picks {
+  Picks { ..self, chosen: merge.items(opened.chosen, @chosen, latest.chosen) }
 }

@@ -5,6 +5,7 @@ import ../rules/daybook { Daybook }
 import ../rules/term { Term }
 import ../store
 import ./form_dialog { FormDialog, Problem }
+import ./merge
 
 data TermDraft {
   name: Text,
@@ -13,6 +14,22 @@ data TermDraft {
   teacher: Text = "",
   starts_over: Bool = false,
   keeps_topics: Bool = true,
+}
+
+fn TermDraft.of(book: Daybook) -> TermDraft {
+  Term { name, first, last } = book.term
+  TermDraft { name, first, last, teacher: book.teacher }
+}
+
+fn TermDraft.merged(self, opened: TermDraft, book: Daybook) -> TermDraft {
+  if @starts_over { return self }
+  latest = TermDraft.of(book)
+  TermDraft {
+    name: merge.field(opened.name, @name, latest.name),
+    first: merge.field(opened.first, @first, latest.first),
+    last: merge.field(opened.last, @last, latest.last),
+    teacher: merge.field(opened.teacher, @teacher, latest.teacher),
+  }
 }
 
 fn TermDraft.save_in(self, edit book: Daybook) {
@@ -34,15 +51,7 @@ fn TermDraft.save_in(self, edit book: Daybook) {
 
 var opened: TermDraft? = none
 
-pub fn change() {
-  term = store.book.term
-  @opened = TermDraft {
-    name: term.name,
-    first: term.first,
-    last: term.last,
-    teacher: store.book.teacher,
-  }
-}
+pub fn change() { @opened = TermDraft.of(store.book) }
 
 pub fn start_over() {
   twelve_weeks_on = store.today.plus_days(12 * 7 - 1)
@@ -63,9 +72,9 @@ view TermForm(initial: TermDraft) {
   var problem = ""
 
   fn save() {
-    entered = copy @draft
+    (entered, at_first) = (copy @draft, copy initial)
     message = if entered.starts_over { "Your daybook is ready." } else { "Term saved." }
-    store.change(message, book => entered.save_in(edit book)) catch found {
+    store.change(message, book => entered.merged(at_first, book).save_in(edit book)) catch found {
       @problem = found.message
       return
     }

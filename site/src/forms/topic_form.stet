@@ -8,6 +8,7 @@ import ../rules/subject { Subject }
 import ../store
 import ../words
 import ./form_dialog { FormDialog, Problem, SubjectOptions }
+import ./merge
 import ./picks { Picks }
 
 data TopicDraft {
@@ -16,6 +17,27 @@ data TopicDraft {
   subject: Subject = :maths,
   bases: Picks = Picks {},
   listed_for: Set<ChildId> = Set(),
+}
+
+fn TopicDraft.of(book: Daybook, id: TopicId) -> TopicDraft? {
+  Topic { name, subject, builds_on } = try book.curriculum.topics.get(id)
+  listed_for = Set.of(book.children.keys().filter(child => book.list_of(child).has(id)))
+  TopicDraft { id, name, subject, bases: Picks { chosen: builds_on }, listed_for }
+}
+
+fn TopicDraft.merged(self, opened: TopicDraft, book: Daybook) -> TopicDraft {
+  latest = TopicDraft.of(book, @id) else return self
+  children = book.children.keys().filter(child => {
+    merge.field(opened.listed_for.has(child), @listed_for.has(child), latest.listed_for.has(child))
+  })
+
+  TopicDraft {
+    id: @id,
+    name: merge.field(opened.name, @name, latest.name),
+    subject: merge.field(opened.subject, @subject, latest.subject),
+    bases: @bases.merged(opened.bases, latest.bases),
+    listed_for: Set.of(children),
+  }
 }
 
 fn TopicDraft.save_in(self, edit book: Daybook) {
@@ -30,17 +52,7 @@ var opened: TopicDraft? = none
 
 pub fn add() { @opened = TopicDraft { id: TopicId(store.new_id()) } }
 
-pub fn change(id: TopicId) {
-  Topic { name, subject, builds_on } = store.book.curriculum.topics.get(id) else return
-  listed_for = store.book.children.keys().filter(child => store.book.list_of(child).has(id))
-  @opened = TopicDraft {
-    id,
-    name,
-    subject,
-    bases: Picks { chosen: builds_on },
-    listed_for: Set.of(listed_for),
-  }
-}
+pub fn change(id: TopicId) { @opened = TopicDraft.of(store.book, id) }
 
 pub view TopicDialog() {
   if @opened is some(initial) { <TopicForm key={initial.id} initial={initial}/> }
@@ -52,8 +64,11 @@ view TopicForm(initial: TopicDraft) {
   live is_new = not store.book.curriculum.topics.has(initial.id)
 
   fn save() {
-    entered = copy @draft
-    store.change("Topic saved.", book => entered.save_in(edit book)) catch e {
+    (entered, at_first) = (copy @draft, copy initial)
+    store.change(
+      "Topic saved.",
+      book => entered.merged(at_first, book).save_in(edit book),
+    ) catch e {
       @problem = match e {
         Problem(found) => found.message
         Refusal(:name_is_taken) => "Another topic has that name."

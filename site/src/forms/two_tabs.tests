@@ -1,4 +1,4 @@
-import test_tabs { BrowserTab, css, open_tab }
+import test_tabs { BrowserTab, css, open_blank_tab }
 import time { Date }
 import ../rules/child { Child }
 import ../rules/curriculum { Topic }
@@ -11,8 +11,8 @@ import ../visits { midterm_troupe, open_with, saved_book }
 
 with test_tabs
 
-// The forms for Bo, for Maps, for the only lesson and for the term.
-type Form = child | topic | lesson | term
+// The forms for Maps, for Bo, for the only lesson and for the term.
+type Form = topic | child | lesson | term
 
 // An edit types its text in the target, or clicks the target if it has none.
 const edits: List<(Form, Text, Text?)> = [
@@ -84,40 +84,40 @@ fn after_the_edits() -> Daybook {
   book
 }
 
-fn open_form(tab: BrowserTab, form: Form) {
-  steps: List<Text> = match form {
-    :child => ["Children", css("a[href='/children/2']"), "Edit details and list"]
-    :topic => ["Topics", css(".box", showing: "Maps"), "Edit"]
-    :lesson => ["Lessons", css(".lesson button")]
-    :term => ["Term and backups", "Change the term"]
+fn fill_in(tab: BrowserTab, form: Form, chosen: [(Form, Text, Text?)]) {
+  (address, button) = match form {
+    :child => ("/children/2", "Edit details and list")
+    :topic => ("/topics", "Edit")
+    :lesson => ("/lessons", css(".lesson button"))
+    :term => ("/settings", "Change the term")
   }
 
-  for step in steps { tab.click(step) }
+  tab.visit(address)
+  if form == :topic { tab.click(css(".box", showing: "Maps")) }
+  tab.click(button)
+  for (_, target, text) in chosen.filter(it => it.0 == form) {
+    if text is some(typed) { tab.type(target, typed) } else { tab.click(target) }
+    tab.focus("Save")
+  }
 }
 
-fn enter(tab: BrowserTab, target: Str, text: Text?) {
-  if text is some(typed) { tab.type(target, typed) } else { tab.click(target) }
-  tab.focus("Save")
-}
+test "half of the edits wait in open forms while the rest are saved, and none is lost" {
+  set_time_limit(4m)
 
-test "any edit can wait in one tab while all the others are saved, and none is lost" {
-  set_time_limit(2m)
+  half = each(0, 1)
+  waiting = edits.chunks(2).filter_map(pair => pair.get(half))
+  busy_tab = open_with(before_the_edits())
+  waiting_tabs = Form.all.map(form => {
+    tab = open_blank_tab()
+    fill_in(tab, form, waiting)
+    tab
+  })
 
-  waiting = edits[each(0..edits.size)]
-  first = open_with(before_the_edits())
-  open_form(first, waiting.0)
-  enter(first, waiting.1, waiting.2)
-
-  second = open_tab("/")
   for form in Form.all {
-    open_form(second, form)
-    for (_, target, text) in edits.filter(it => it.0 == form and it != waiting) {
-      enter(second, target, text)
-    }
-
-    second.click("Save")
+    fill_in(busy_tab, form, edits.filter(it => not waiting.has(it)))
+    busy_tab.click("Save")
   }
 
-  first.click("Save")
-  expect saved_book(first) == after_the_edits()
+  for tab in waiting_tabs { tab.click("Save") }
+  expect saved_book(busy_tab) == after_the_edits()
 }
