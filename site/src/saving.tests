@@ -1,5 +1,6 @@
 import json
-import test_tabs { css }
+import test_tabs { BrowserTab, css }
+import ./rules/daybook { Daybook }
 import ./rules/fixtures { ada, maps, teach }
 import ./visits { midterm_troupe, open_with, saved_book }
 
@@ -19,4 +20,38 @@ test "a child who is removed by mistake can be brought back, even while saving f
   tab.set_storage_full(true)
   for button in ["Edit details and list", "Remove", "Undo"] { tab.click(button) }
   expect tab.texts(css("tbody b")) == ["Ada", "Bo", "Cy"]
+}
+
+type OtherSave = no_other | earlier | later
+
+test "Undo takes back this tab's change or nothing, whenever another tab saves" {
+  set_time_limit(2m)
+
+  (other, is_heard) = (OtherSave.all[each(0..OtherSave.all.size)], each(true, false))
+  (address, open, finish) = each(
+    ("/", "Log this lesson", "Save"),
+    ("/children/2", "Edit details and list", "Remove"),
+    ("/settings", "Start a new daybook", "Save"),
+    ("/settings", "Load the sample", "Replace"),
+  )
+
+  tab = open_with(midterm_troupe(), address)
+  var expected = midterm_troupe()
+  if other == :earlier { expected = save_in_another_tab(tab, is_heard) }
+  tab.click(open)
+  tab.click(finish)
+  if other == :later { expected = save_in_another_tab(tab, is_heard) }
+
+  expect tab.is_visible("Undo") != (other == :later and is_heard)
+  if tab.is_visible("Undo") { tab.click("Undo") }
+  expect saved_book(tab) == expected
+  expect tab.is_visible("That can't be undone, since the daybook has changed in another tab.")
+    == (other == :later and not is_heard)
+}
+
+fn save_in_another_tab(tab: BrowserTab, is_heard: Bool) -> Daybook {
+  var book = saved_book(tab)
+  book.teacher = "Ines"
+  tab.store(:unsent, "daybook", json.encode(book), is_heard: is_heard)
+  book
 }
