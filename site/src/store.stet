@@ -27,15 +27,30 @@ pub fn saved_text() -> Text { Storage.get(:unsent, storage_key) else "" }
 
 // Every change to the daybook goes through here, and can be undone until the next one.
 pub fn change<E>(message: Str, make_change: pure fn(edit Daybook) fails E) fails E {
-  before = copy @book
-  @saved.change(make_change)
-  if @saved.has_failed { offer_undo.stop() } else { offer_undo(message, before) }
+  (before, after) = @saved.change(latest => {
+    earlier = copy latest
+    make_change(edit latest)
+    (earlier, copy latest)
+  })
+
+  offer_undo(if @saved.has_failed { "Changed, but not saved." } else { message }, before, after)
 }
 
-action offer_undo(message: Text, before: Daybook) {
+action offer_undo(message: Text, before: Daybook, after: Daybook) {
   restart if running
 
-  if await toasts.show_with_button(message, "Undo") { @saved.set(before) }
+  if not await toasts.show_with_button(message, "Undo") { return }
+
+  // A tab that has been frozen may not have heard of another's save.
+  is_undone = @saved.change(latest => {
+    if latest != after { return false }
+    latest = copy before
+    true
+  })
+
+  if not is_undone {
+    toasts.show("That can't be undone, since the daybook has changed in another tab.", kind: :warning)
+  }
 }
 
 // Ids are drawn at random, so that two tabs can each add a record without agreeing on a number.
