@@ -55,3 +55,12 @@ fn save_in_another_tab(tab: BrowserTab, is_heard: Bool) -> Daybook {
   tab.store(:unsent, "daybook", json.encode(book), is_heard: is_heard)
   book
 }
+
+test "the browser asks before a lesson that couldn't be saved is lost" {
+  tab = open_with(midterm_troupe())
+  tab.set_storage_full(true)
+  for button in ["Log this lesson", "Save", "Lessons", "Go to backups"] { tab.click(button) }
+  expect tab.address() == "/settings" and tab.browser_messages().is_empty()
+  tab.reload()
+  expect tab.browser_messages() == ["Leave site?"]
+}
