@@ -64,3 +64,30 @@ test "the browser asks before a lesson that couldn't be saved is lost" {
   tab.reload()
   expect tab.browser_messages() == ["Leave site?"]
 }
+
+test "the browser asks before a reload just if a form has something unsaved" {
+  set_time_limit(2m)
+
+  (address, open, field) = each(
+    ("/", "Log this lesson", "Note"),
+    ("/reports", "Write a remark on Ada", "Your remark, for the term report"),
+    ("/topics", "Add a topic", "Name"),
+    ("/settings", "Change the term", "Term"),
+  )
+
+  stage = each("opened", "typed in", "saved")
+  tab = open_with(midterm_troupe(), address)
+  tab.click(open)
+  if stage != "opened" { tab.type(field, "Knots") }
+  if stage == "saved" { tab.click("Save") }
+  tab.reload()
+  expect tab.browser_messages().has("Leave site?") == (stage == "typed in")
+}
+
+test "Back leaves a form open, with what's in it" {
+  tab = open_with(midterm_troupe())
+  for button in ["Lessons", "Log a lesson"] { tab.click(button) }
+  tab.type("Note", "In the rain")
+  tab.back()
+  expect tab.address() == "/" and tab.value("Note") == "In the rain"
+}
