@@ -1,5 +1,6 @@
 // The dialog around each form. It asks before it throws away anything that has been entered.
 import widgets/dialog
+import ../parts/unsaved_work { UnsavedWork }
 import ../rules/subject { Subject }
 
 // Why a form can't be saved, in a sentence for the teacher.
@@ -24,6 +25,7 @@ pub view FormDialog(
     await on.close()
   }
 
+  if is_changed { <UnsavedWork/> }
   <dialog.AlertDialog role="dialog" class="form-dialog" aria-label={title} on.close={close()}>
     <form on.submit={on.save()}>
       <h2>{title}</h2>

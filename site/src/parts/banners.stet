@@ -3,9 +3,11 @@ import browser
 import ../forms/term_form
 import ../store
 import ../words
+import ./unsaved_work { UnsavedWork }
 
 pub view Banners() {
   if store.has_save_failed {
+    <UnsavedWork/>
     <Banner text="This browser couldn't keep your latest changes. Download a backup before you close the page.">
       <a class="button small" href="/settings">"Go to backups"</a>
     </Banner>
