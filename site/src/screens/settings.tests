@@ -75,6 +75,17 @@ test "a saved daybook that can't be read is reported, and can be rescued" {
   expect tab.downloads().map(file => file.text()) == ["half a daybook"]
 }
 
+test "a daybook that can't be read can still be rescued after a lesson is logged" {
+  tab = open_tab("/")
+  tab.store(:unsent, "daybook", "half a daybook")
+  tab.reload()
+  for button in ["Log this lesson", "Save", "Term and backups", "Download the unreadable one"] {
+    tab.click(button)
+  }
+
+  expect tab.downloads().map(file => file.text()) == ["half a daybook"]
+}
+
 test "a lesson that the browser has no room for isn't called saved" {
   tab = open_with(midterm_troupe())
   tab.set_storage_full(true)
