@@ -86,6 +86,27 @@ test "a daybook that can't be read can still be rescued after a lesson is logged
   expect tab.downloads().map(file => file.text()) == ["half a daybook"]
 }
 
+test "whatever takes the place of an unreadable daybook, it can be rescued then or later" {
+  tab = open_tab("/settings")
+  expect not tab.is_visible("Download the unreadable one")
+  text = each("half a daybook", json.encode(midterm_troupe()).replace("[2,3]", "[2,9]"))
+  tab.store(:unsent, "daybook", text)
+  tab.reload()
+  steps = each("Change the term,Save", "Start a new daybook,Save", "Load the sample,Replace,Undo")
+  for button in steps.split(',') {
+    if button == "Save" { tab.type("Term", "Spring term") }
+    tab.click(button)
+  }
+
+  for _ in 0..2 {
+    is_replaced = tab.stored(:unsent, "daybook") != text
+    tab.click(if is_replaced { "Download the unreadable one" } else { "Download what was saved" })
+    tab.reload()
+  }
+
+  expect tab.downloads().map(file => file.text()) == [text, text]
+}
+
 test "a lesson that the browser has no room for isn't called saved" {
   tab = open_with(midterm_troupe())
   tab.set_storage_full(true)
