@@ -25,6 +25,12 @@ pub live has_save_failed = @saved.has_failed
 // What's in the browser, even if it can't be read as a daybook.
 pub fn saved_text() -> Text { Storage.get(:unsent, storage_key) else "" }
 
+// When a save replaces text that couldn't be read, the slot keeps that text under this key.
+live set_aside = storage.slot<Text>("{storage_key}.unread", "", from_text: as_is, area: :unsent)
+pub live unreadable_text: Text? = @set_aside.found
+
+fn as_is(text: Str) -> Text? { text }
+
 // Every change to the daybook goes through here, and can be undone until the next one.
 pub fn change<E>(message: Str, make_change: pure fn(edit Daybook) fails E) fails E {
   (before, after) = @saved.change(latest => {

@@ -58,6 +58,14 @@ view Settings() at "/settings" in Frame {
           <Icon name={icons.upload}/>"Restore one"
         </FileButton>
       </div>
+      if store.unreadable_text is some(text) {
+        <p>"An earlier daybook that couldn't be read has been set aside."</p>
+        <div class="row">
+          <button on.click={Files.download(File([text], "unreadable-daybook.json"))}>
+            "Download the unreadable one"
+          </button>
+        </div>
+      }
     </section>
     <section class="panel">
       <h2>"Start over"</h2>

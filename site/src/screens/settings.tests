@@ -99,6 +99,7 @@ test "whatever takes the place of an unreadable daybook, it can be rescued then 
   }
 
   for _ in 0..2 {
+    tab.click("Term and backups")
     is_replaced = tab.stored(:unsent, "daybook") != text
     tab.click(if is_replaced { "Download the unreadable one" } else { "Download what was saved" })
     tab.reload()
