@@ -124,3 +124,13 @@ test "a lesson that the browser has no room for isn't called saved" {
   tab.click("Save")
   expect tab.is_visible("Lesson saved.") and saved_book(tab).lessons.size == 2
 }
+
+test "the teacher is told if the backup that she's about to download would be refused" {
+  var book = midterm_troupe()
+  teach(edit book, 4, counting, came: [ada])
+  tab = open_tab("/settings")
+  tab.store(:unsent, "daybook", json.encode(book).replace(`"date":"2027`, `"date":"2037`))
+  expect tab.texts(css(".settings .alert")) == [
+    "This daybook has a lesson on January 4, 2037, which by this device's date hasn't come yet. Correct that first, or its backup can't be restored.",
+  ]
+}
