@@ -25,7 +25,7 @@ spec fn is_acceptable(book: Daybook, today: Date) -> Bool {
   has_no_repeats(book) and (every _, lesson in book.lessons { lesson.date <= today })
 }
 
-fn fault_in(book: Daybook, today: Date) -> Fault? {
+pub fn fault_in(book: Daybook, today: Date) -> Fault? {
   claim (result is none) == is_acceptable(book, today)
 
   for id, child in book.children {

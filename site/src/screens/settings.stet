@@ -22,7 +22,7 @@ view Settings() at "/settings" in Frame {
 
     text = await Files.read_text(file) else ""
     found = backup.read(text, store.today) catch fault {
-      @problem = explain(fault)
+      @problem = "{explain(fault, "That backup")}, so nothing has changed."
       return
     }
 
@@ -49,6 +49,11 @@ view Settings() at "/settings" in Frame {
       <p>
         "The daybook is kept in this browser and nowhere else. Download a backup before each move, or to carry it to another device."
       </p>
+      if backup.fault_in(store.book, store.today) is some(fault) {
+        <p class="alert warning">
+          "{explain(fault, "This daybook")}. Correct that first, or its backup can't be restored."
+        </p>
+      }
       if not @problem.is_empty() { <p class="alert danger" role="alert">{@problem}</p> }
       <div class="row">
         <button class="primary" on.click={download_backup()}>
@@ -80,16 +85,14 @@ view Settings() at "/settings" in Frame {
   </div>
 }
 
-fn explain(fault: Fault) -> Text {
-  reason = match fault {
+fn explain(fault: Fault, holder: Str) -> Text {
+  match fault {
     :unreadable => "That file isn't a daybook's backup"
-    :two_children(name) => "That backup has two children called {name}"
-    :two_topics(name) => "That backup has two topics called {name}"
-    :listed_twice(child) => "That backup has a topic twice on {child}'s list"
-    :future_lesson(day) => "That backup has a lesson on {locale.date(day, :long)}, which by this device's date hasn't come yet"
+    :two_children(name) => "{holder} has two children called {name}"
+    :two_topics(name) => "{holder} has two topics called {name}"
+    :listed_twice(child) => "{holder} has a topic twice on {child}'s list"
+    :future_lesson(day) => "{holder} has a lesson on {locale.date(day, :long)}, which by this device's date hasn't come yet"
   }
-
-  "{reason}, so nothing has changed."
 }
 
 fn download_backup() {
