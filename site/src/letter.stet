@@ -18,6 +18,8 @@ pub fn letter_to(book: Daybook, school: Str, today: Date) -> Letter {
   // A school reads about all of its own children, and nobody else's.
   claim result.parts.map(part => part.child) == report.pupils_of(book, school)
 
+  // A lesson may have been logged while the device's date was ahead.
+  so_far = book.until(today)
   term = book.term
   pupils = report.pupils_of(book, school)
   when = if today > term.last {
@@ -32,7 +34,7 @@ pub fn letter_to(book: Daybook, school: Str, today: Date) -> Letter {
     opening: "This is the record of {words.child_names(book, pupils)} {when}. "
       + "A topic counts as grasped only once I judge it understood, and never for attendance alone. "
       + "A lesson in two subjects has its minutes divided between them.",
-    parts: pupils.map(id => part_on(book, id, book.children[id])),
+    parts: pupils.map(id => part_on(so_far, id, book.children[id])),
     signature: if book.teacher.is_empty() {
       "The traveling teacher"
     } else {
