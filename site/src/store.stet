@@ -55,7 +55,10 @@ action offer_undo(message: Text, before: Daybook, after: Daybook) {
   })
 
   if not is_undone {
-    toasts.show("That can't be undone, since the daybook has changed in another tab.", kind: :warning)
+    toasts.show(
+      "That can't be undone, since the daybook has changed in another tab.",
+      kind: :warning,
+    )
   }
 }
 
