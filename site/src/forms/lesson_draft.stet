@@ -40,6 +40,7 @@ pub fn first_marks(expected: [ChildId], away: [ChildId]) -> Map<ChildId, Mark> {
 
 pub fn LessonDraft.of(book: Daybook, id: LessonId, lesson: Lesson) -> LessonDraft {
   claim result.id == id and result.date == lesson.date and result.minutes == lesson.minutes
+  claim result.named == lesson.topic and result.town == lesson.town and result.note == lesson.note
   claim identical(result.marks, lesson.marks)
   claim every main: Subject {
     lesson.share?.subject == main or result.share(main) == lesson.share
@@ -61,6 +62,11 @@ pub fn LessonDraft.of(book: Daybook, id: LessonId, lesson: Lesson) -> LessonDraf
 
 pub fn LessonDraft.merged(self, opened: LessonDraft, book: Daybook) -> LessonDraft {
   claim if not book.lessons.has(@id) { identical(result, self) }
+
+  // A correction never makes up a mark. Each is in the form, or is saved already.
+  claim every child, mark in result.marks {
+    @marks.get(child) == mark or book.lessons.get(@id)?.marks.get(child) == mark
+  }
 
   latest = LessonDraft.of(book, @id, book.lessons.get(@id) else return self)
   var marks = Map<ChildId, Mark>()
@@ -174,10 +180,12 @@ spec fn LessonDraft.is_complete(self, book: Daybook, today: Date) -> Bool {
     and (any child, _ in @marks { book.children.has(child) })
 }
 
-// Whether the lesson has the form's date, minutes and division, and its mark for every child.
+// Whether the lesson has the form's date, minutes, division and words, and each child's mark.
 spec fn LessonDraft.is_logged_as(self, logged: Lesson, book: Daybook) -> Bool {
   logged.date == @date
     and logged.minutes == @minutes
+    and logged.town == @town.trim()
+    and logged.note == @note.trim()
     and logged.share == @share(@main_subject(book))
     and (every child: ChildId {
       logged.marks.get(child) == (if book.children.has(child) { @marks.get(child) } else { none })
@@ -198,6 +206,11 @@ pub fn LessonDraft.save_in(self, edit book: Daybook, spare: TopicId, today: Date
   }
 
   claim identical(book.children, (old book).children)
+  claim book.term == (old book).term and book.teacher == (old book).teacher
+  claim every id, topic in (old book).curriculum.topics {
+    id == spare or book.curriculum.topics.get(id) == topic
+  }
+
   claim every other: LessonId {
     other == @id or book.lessons.get(other) == (old book).lessons.get(other)
   }

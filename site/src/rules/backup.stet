@@ -13,7 +13,12 @@ pub type Fault =
 
 // Decoding tests the claims on the daybook's types. The rest of its rules are tested here.
 pub fn read(text: Str, today: Date) -> Daybook {
+  spec decoded = json.try_decode<Daybook>(text)
+  claim succeeds == (decoded is some(found) and is_acceptable(found, today))
   claim if succeeds { is_acceptable(result, today) }
+  claim if succeeds {
+    decoded is some(found) and daybook.differ_only_in_levels(found, result)
+  }
 
   var book = json.try_decode<Daybook>(text) else fail Fault.unreadable
   book.lower_levels()

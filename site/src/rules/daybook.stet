@@ -333,7 +333,16 @@ pub fn Daybook.set_topic(edit self, id: TopicId, topic: Topic) {
   @curriculum.set(id, topic)
 }
 
-pub fn Daybook.lower_levels(edit self) { @curriculum.lower_levels() }
+pub fn Daybook.lower_levels(edit self) {
+  claim differ_only_in_levels(old self, self)
+
+  @curriculum.lower_levels()
+}
+
+pub spec fn differ_only_in_levels(before: Daybook, after: Daybook) -> Bool {
+  identical(after, Daybook { ..before, curriculum: after.curriculum })
+    and identical(after.curriculum.topics, before.curriculum.topics)
+}
 
 // A topic that has been taught has to stay, or the children would lose the minutes spent on it.
 pub fn Daybook.remove_topic(edit self, id: TopicId) {
@@ -342,6 +351,16 @@ pub fn Daybook.remove_topic(edit self, id: TopicId) {
   claim fails
     == ((old @lessons).any((_, lesson) => lesson.topic == id)
       or (old @curriculum).topics.any((_, topic) => topic.builds_on.has(id)))
+
+  claim identical(self, Daybook { ..old self, curriculum: @curriculum, children: @children })
+  claim every other: TopicId {
+    other == id or @curriculum.topics.get(other) == (old @curriculum).topics.get(other)
+  }
+
+  claim every child, before in old @children {
+    @children.get(child) is some(after)
+      and identical(after, Child { ..before, list: after.list, knew: after.knew })
+  }
 
   // Every other topic stays on its lists, and stays grasped.
   claim every child: ChildId {

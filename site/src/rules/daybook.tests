@@ -70,3 +70,27 @@ test "a topic goes on a list once, however often it's put there" {
   expect [ada, bo, cy].map(child => book.list_of(child))
     == [[counting, adding], [adding, fractions, maps], [maps, counting]]
 }
+
+type Few = Int where 0 <= it < 6
+
+test "a topic is refused just for a taken name, a missing base or a circle" (
+  id: Few,
+  name: Few,
+  bases: List<Few>,
+) {
+  var book = troupe()
+  topic = Topic {
+    name: ["Ada", "Counting", "Adding", "Fractions", "Maps", "Knots"][name],
+    subject: :arts,
+    builds_on: bases.map(base => TopicId(base)),
+  }
+
+  // The troupe has topics 1 to 4, and the first three are a chain.
+  is_taken = 1 <= name <= 4 and name != id
+  has_bad_base = bases.any(base => base is 0 | 5 or base == id or 1 <= id < base <= 3)
+  if is_taken or has_bad_base {
+    expect book.set_topic(TopicId(id), topic) fails _
+  } else {
+    book.set_topic(TopicId(id), topic)
+  }
+}
