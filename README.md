@@ -31,13 +31,15 @@ The cog has the term's dates and the backups. The latest change can be undone fr
 - **Does "what it builds on" go all the way down?** Here it means a topic's own bases. A child who has grasped Fractions is ready for Percentages, even if nobody has marked them for Counting.
 - **What is an absence?** A child has missed a topic if they need it, it was taught after they joined, and they've come to no lesson on it. The page doesn't ask whether they were expected that day.
 - **Can a topic be forgotten?** No. One "Understood" lasts until that lesson is corrected, and coming to a later lesson doesn't take it away.
-- **What if a backup has a lesson in the future?** It's refused, with the lesson's date, since a report would count hours that haven't happened. A backup from a device whose date is ahead can be restored once that day has come.
+- **What if a backup has a lesson in the future?** It's refused, with the lesson's date, since a report would count hours that haven't happened. A backup from a device whose date is ahead can be restored once that day has come. The page warns beside Download if its own backup would be refused, but it can't tell while its date is still wrong.
+- **What about a child who leaves mid-term?** Removing them erases their marks and their report, and keeping them leaves them on the bill. So send their report first.
+- **Should a form outlast the page?** It doesn't. The browser asks before unsaved work is closed or reloaded, but a phone may discard a tab without asking.
 
 ## The rules, and what's proved
 
 These are proved for every daybook, mostly in site/src/rules. A proof is about a call that finishes. Working out the bill is proved never to loop forever, but it isn't proved that nothing panics.
 
-- **A child is suggested for a topic only after grasping what it builds on,** and never for one that they've grasped. That holds for the bill, for the ready children in a catch-up group, and for those whom a topic's own lesson is for. Nobody who is rehearsing is on the bill.
+- **A child is suggested for a topic only after grasping what it builds on,** and never for one that they've grasped. That holds for the bill, for the ready children in a catch-up group, and for those whom a topic's own lesson is for. Nobody who is away is on the bill, and a child is away just if they're rehearsing that day or haven't joined yet. That the screen asks about the right day is only tested.
 - **Attending earns minutes, but never marks a topic as understood.** A topic is grasped just when the teacher has marked it Understood, or entered it under "Already knew". A child's minutes are exactly those of the term's lessons that they came to.
 - **A lesson in two subjects divides its minutes without doubling any.** Its second subject gets its share, and its topic's subject gets the rest. A child's minutes in each subject are the sum of those parts, and add up to their total.
 - **No topic would help more children than the one at the top of the bill.** A topic has one suggestion, which names each free child who needs it and is ready, once, and nobody else. Each later lesson on the bill is the best for those who are left, and nobody is in two. The order of tied lessons is only tested.
@@ -45,11 +47,11 @@ These are proved for every daybook, mostly in site/src/rules. A proof is about a
 - **A child is "unsure" of a topic just if they came to it and haven't grasped it.** They've "missed" it just if they haven't grasped it, never came, and it's been taught since they joined. The chart's marks follow from that. Of the dates beside them, only the day that a topic was grasped is proved.
 - **Every gap is in one catch-up group,** which has just the children with that gap, each as ready or as waiting. A gap is a needed topic that the child missed or is unsure of. The first group has the most who are ready, and the order of the rest is only tested.
 - **Each child is in one school's letter, and no other.** Which spellings count as the same name is only tested.
-- **A report shows how things stood on the term's last day.** Each topic on the list is in exactly one of its four parts, and "beyond your list" has just the others that were first grasped in the term. Its count of lessons, its minutes and its subjects are the child's own. Putting those into the letter's words is only tested.
-- **A lesson is saved with the date, minutes, division and marks that are in its form,** less the mark of any child who has since been removed. Its date is never in the future. A complete form for a topic that exists is always accepted, and for a new topic that's only tested.
-- **A change costs nobody else anything.** Editing or removing a child leaves the others' minutes and grasp as they were, and so does deleting a lesson for those who weren't at it. Deleting a topic changes nobody's minutes, and nothing about the other topics on a list.
+- **A report shows how things stood on the term's last day.** Each topic on the list is in exactly one of its four parts, and "beyond your list" has just the others that were first grasped in the term. Its count of lessons, its minutes and its subjects are the child's own. Putting those into the letter's words is only tested, and so is leaving out any lesson that's dated after today.
+- **A lesson is saved with the date, minutes, division, town, note and marks that are in its form,** less the mark of any child who has since been removed. Its date is never in the future. A complete form for a topic that exists is always accepted, and for a new topic that's only tested. So is finding which topic the form means. A correction is first merged with what's been saved since it opened. That's proved to make up no mark, and is otherwise only tested.
+- **A change costs nobody else anything.** Editing or removing a child leaves the others' minutes and grasp as they were, and so does deleting a lesson for those who weren't at it. Deleting a topic changes nobody's minutes or details, and nothing about the other topics.
 - **Topics never build on one another in a circle,** and no lesson or list names a topic or a child that has gone. That a topic is refused only for a circle, a missing base or a taken name is tested.
-- **No change gives two children or two topics one name, or puts a topic twice on a list.** A backup that can be decoded is refused just if it has such a repeat, or a lesson in the future.
+- **No change gives two children or two topics one name, or puts a topic twice on a list.** A backup that can be decoded is refused just if it has such a repeat, or a lesson in the future. Otherwise it's read with all its children, topics and lessons as they were.
 
 Two things are checked at run time. Whenever a backup or the saved daybook is read, it's checked for a circle, for a child or topic that isn't there, and for a share that takes a whole lesson. The saved daybook isn't checked for repeats or dates, so that it still opens if it came from a backup that an earlier version accepted, or if the device's date goes back.
 
@@ -58,16 +60,19 @@ Everything on the screen is only tested: which children each button passes to th
 ## Other rules that you'd notice
 
 - Of two lessons that help as many children, the one that closes more gaps comes first, and then the one that leads on to more topics.
-- A lesson is logged with one topic, at least one child, and a date that isn't in the future. It stays in the log even if its children are all removed later, since others may have missed it. A new name in its form makes a new topic. The eight subjects are fixed.
+- A lesson is logged with one topic, at least one child, and a date that isn't in the future. It stays in the log even if its children are all removed later, since others may have missed it, and can then only be corrected by marking someone. A new name in its form makes a new topic. The eight subjects are fixed.
 - There's one term at a time. Hours count between its dates, and a report shows how things stood on its last day. For an earlier term's report, set the dates back, though it will have today's lists, targets and remarks.
 - A child's pace is an even line to their target, from the term's first day or the day that they joined.
 - Names are compared without their capitals or extra spaces. No two children or topics can share one, and a list has each topic once.
 - A topic can't be deleted once it's been taught, or while another builds on it.
-- If two tabs edit the same child, topic or lesson, the later save wins.
+- A lesson's form starts with its suggested children as Came, except for any who are away today.
+- In a field for picking topics, a whole name counts as picked. Any other words that are left there stop the form.
+- A form saves only what was changed in it. If two tabs change the same field, the later save wins, and saving something that the other tab has deleted adds it again. Undo is refused once another tab has saved.
+- A saved daybook that can't be read is set aside at the next change, and can be downloaded under Backups.
 
 ## The code
 
-In site/src, rules/ has the types and plain functions, with the longer lemmas in rules/proofs/. store.stet has the saved daybook, and screens/, forms/ and parts/ have the views. letter.stet words the reports. Tests and styles sit beside the file that they're for.
+In site/src, rules/ has the types and plain functions, with the longer lemmas in rules/proofs/. store.stet has the saved daybook, rehearsals.stet has who is away, and screens/, forms/ and parts/ have the views. letter.stet words the reports. Tests and styles sit beside the file that they're for.
 
 It uses Stet's look, data_table, dialog, toasts, tabs, tooltips, combobox, uploads, avatar and icons. These parts might have fitted, and were left:
 
