@@ -26,6 +26,16 @@ test "a tie goes to the lesson that mends a gap" {
   expect suggestions(book, [])[0].topic == maps
 }
 
+test "a lesson that came before a child was ready for it doesn't win a tie" {
+  var book = troupe()
+  teach(edit book, 4, adding, understood: [bo])
+  teach(edit book, 5, counting, understood: [ada])
+  teach(edit book, 6, maps, understood: [cy])
+
+  // Ada could start Adding, which leads on to more, but it's Maps that she missed.
+  expect suggestions(book, [bo, cy]).map(it => it.topic) == [maps, adding]
+}
+
 test "with as many gaps, a tie goes to the lesson that leads on to more" {
   var book = troupe()
   for (id, name) in [(5, "Routes"), (6, "Rivers")] {
