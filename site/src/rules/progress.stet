@@ -11,15 +11,18 @@ pub fn standing(book: Daybook, child: ChildId, topic: TopicId) -> Standing {
   claim (result == :grasped) == book.has_grasped(child, topic)
   claim if result != :grasped { (result == :unsure) == came_to(book, child, topic) }
   claim if result is :missed | :untaught {
-    (result == :missed) == was_taught_since_joining(book, child, topic)
+    (result == :missed) == was_taught_when_ready(book, child, topic)
   }
 
   // An absence always shows, until the child has come to a lesson on that topic or knew it anyway.
-  claim if result == :untaught and book.children.get(child) is some(found) {
+  claim if result == :untaught {
     every _, lesson in book.lessons {
-      if lesson.topic == topic { lesson.date < (found.joined else lesson.date) }
+      if lesson.topic == topic { not was_ready_on(book, child, topic, lesson.date) }
     }
   }
+
+  // A child is never asked to make up a topic that they couldn't be suggested for.
+  claim if result == :missed { may_suggest(book, child, topic) }
 
   // A child is never said to have missed a topic if they came to any lesson on it.
   claim if result == :missed {
@@ -42,11 +45,22 @@ spec fn came_to(book: Daybook, child: ChildId, topic: TopicId) -> Bool {
   any _, lesson in book.lessons { lesson.topic == topic and lesson.marks.has(child) }
 }
 
-spec fn was_taught_since_joining(book: Daybook, child: ChildId, topic: TopicId) -> Bool {
-  found = book.children.get(child) else return false
+spec fn was_taught_when_ready(book: Daybook, child: ChildId, topic: TopicId) -> Bool {
   any _, lesson in book.lessons {
-    lesson.topic == topic and (found.joined else lesson.date) <= lesson.date
+    lesson.topic == topic and was_ready_on(book, child, topic, lesson.date)
   }
+}
+
+// Whether the child had joined by that day, and began it with each of the topic's bases grasped.
+pub spec fn was_ready_on(book: Daybook, child: ChildId, topic: TopicId, day: Date) -> Bool {
+  found = book.children.get(child) else return false
+  (found.joined else day) <= day
+    and (every base in book.curriculum.bases_of(topic) {
+      found.knew.has(base)
+        or (any _, it in book.lessons {
+          it.topic == base and it.date < day and it.marks.get(child) == some(:understood)
+        })
+    })
 }
 
 fn had_joined(book: Daybook, child: ChildId, day: Date) -> Bool {

@@ -1,4 +1,5 @@
 import ./child { Child }
+import ./curriculum { Topic }
 import ./fixtures { ada, adding, bo, counting, cy, fractions, january, maps, teach, troupe }
 
 test "one lesson leaves one child sure, one unsure and one with a gap" {
@@ -36,4 +37,52 @@ test "a child needs the steps that their list skips, down to what they've graspe
   teach(edit book, 5, adding, understood: [cy])
   expect needs(book, cy) == Set.of([fractions, maps])
   expect waits_for(book, cy, fractions) == []
+}
+
+type Day = Int where 4 <= it <= 8
+type TopicNumber = Int where 1 <= it <= 4
+type Presence = away | came | understood
+type Taught { day: Day, topic: TopicNumber, presence: Presence }
+
+// The lessons are logged in any order. This goes through them a day at a time, and each morning
+// notes what Cy could have been asked to.
+test "a child has missed just the lessons that they could have been asked to that morning" (
+  lessons: List<Taught>,
+  knew: List<TopicNumber>,
+  joined: Day?,
+) {
+  var book = troupe()
+  book.set_topic(fractions, Topic { name: "Fractions", subject: :maths, builds_on: [adding, maps] })
+  book.set_child(cy, Child {
+    ..book.children[cy],
+    knew: knew[..min(knew.size, 2)].map(number => TopicId(number)),
+    joined: joined.map(day => january(day)),
+  })
+
+  var grasped = Set.of(book.children[cy].knew), attended = Set<TopicId>()
+  var last_missed = Map<TopicId, Date>()
+  for day in 4..=8 {
+    at_dawn = copy grasped
+    for lesson in lessons.filter(it => it.day == day) {
+      topic = TopicId(lesson.topic)
+      if lesson.presence == :understood { grasped.add(topic) }
+      if lesson.presence != :away { attended.add(topic) }
+      bases = book.curriculum.topics[topic].builds_on
+      if day >= (joined else 0) and bases.all(base => at_dawn.has(base)) {
+        last_missed[topic] = january(day)
+      }
+    }
+  }
+
+  for lesson in lessons {
+    came: List<ChildId> = if lesson.presence == :away { [] } else { [cy] }
+    understood: List<ChildId> = if lesson.presence == :understood { [bo, cy] } else { [bo] }
+    teach(edit book, lesson.day, TopicId(lesson.topic), came, understood)
+  }
+
+  for topic in [counting, adding, fractions, maps] {
+    is_missed = last_missed.has(topic) and not grasped.has(topic) and not attended.has(topic)
+    expect (standing(book, cy, topic) == :missed) == is_missed
+    if is_missed { expect standing_date(book, cy, topic) == last_missed[topic] }
+  }
 }

@@ -123,7 +123,9 @@ spec fn final_standing(book: Daybook, child: ChildId, topic: TopicId) -> Standin
   }
 
   was_taught = any _, it in book.lessons {
-    it.topic == topic and it.date <= book.term.last and (found.joined else it.date) <= it.date
+    it.topic == topic
+      and it.date <= book.term.last
+      and progress.was_ready_on(book, child, topic, it.date)
   }
 
   if understood or found.knew.has(topic) { return :grasped }
