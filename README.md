@@ -29,7 +29,6 @@ The cog has the term's dates and the backups. The latest change can be undone fr
 ## Questions that the brief leaves open
 
 - **Does "what it builds on" go all the way down?** Here it means a topic's own bases. A child who has grasped Fractions is ready for Percentages, even if nobody has marked them for Counting.
-- **What is an absence?** A child has missed a topic if they need it, it was taught after they joined, and they've come to no lesson on it. The page doesn't ask whether they were expected that day.
 - **Can a topic be forgotten?** No. One "Understood" lasts until that lesson is corrected, and coming to a later lesson doesn't take it away.
 - **What if a backup has a lesson in the future?** It's refused, with the lesson's date, since a report would count hours that haven't happened. A backup from a device whose date is ahead can be restored once that day has come. The page warns beside Download if its own backup would be refused, but it can't tell while its date is still wrong.
 - **What about a child who leaves mid-term?** Removing them erases their marks and their report, and keeping them leaves them on the bill. So send their report first.
@@ -44,7 +43,7 @@ These are proved for every daybook, mostly in site/src/rules. A proof is about a
 - **A lesson in two subjects divides its minutes without doubling any.** Its second subject gets its share, and its topic's subject gets the rest. A child's minutes in each subject are the sum of those parts, and add up to their total.
 - **No topic would help more children than the one at the top of the bill.** A topic has one suggestion, which names each free child who needs it and is ready, once, and nobody else. Each later lesson on the bill is the best for those who are left, and nobody is in two. The order of tied lessons is only tested.
 - **A free child whose list is unfinished is always on the bill.** A child needs what they haven't grasped of their list and of the steps toward it, and nothing else.
-- **A child is "unsure" of a topic just if they came to it and haven't grasped it.** They've "missed" it just if they haven't grasped it, never came, and it's been taught since they joined. The chart's marks follow from that. Of the dates beside them, only the day that a topic was grasped is proved.
+- **A child is "unsure" of a topic just if they came to it and haven't grasped it.** They've "missed" it just if they haven't grasped it, never came, and it was taught on a day when they had joined and were ready for it. So nobody is asked to make up a topic that they couldn't be suggested for. The chart's marks follow from that, except that a topic which the child doesn't need is marked "Not needed". Of the dates beside them, the day that a topic was grasped is proved, and so is that "missed it" names a lesson that the child was ready for. The rest is only tested.
 - **Every gap is in one catch-up group,** which has just the children with that gap, each as ready or as waiting. A gap is a needed topic that the child missed or is unsure of. The first group has the most who are ready, and the order of the rest is only tested.
 - **Each child is in one school's letter, and no other.** Which spellings count as the same name is only tested.
 - **A report shows how things stood on the term's last day.** Each topic on the list is in exactly one of its four parts, and "beyond your list" has just the others that were first grasped in the term. Its count of lessons, its minutes and its subjects are the child's own. Putting those into the letter's words is only tested, and so is leaving out any lesson that's dated after today.
@@ -59,6 +58,7 @@ Everything on the screen is only tested: which children each button passes to th
 
 ## Other rules that you'd notice
 
+- Absence is inferred. A child was ready for a lesson if each topic that it builds on is under "Already knew", or was understood at a lesson on an earlier day. So grasping a base later never makes an old lesson missed: that topic is "Not yet taught", and is still needed. The limit is that lessons have no time of day, so a base that's understood in the morning doesn't count for that afternoon, and the page can't know who was expected.
 - Of two lessons that help as many children, the one that closes more gaps comes first, and then the one that leads on to more topics.
 - A lesson is logged with one topic, at least one child, and a date that isn't in the future. It stays in the log even if its children are all removed later, since others may have missed it, and can then only be corrected by marking someone. A new name in its form makes a new topic. The eight subjects are fixed.
 - There's one term at a time. Hours count between its dates, and a report shows how things stood on its last day. For an earlier term's report, set the dates back, though it will have today's lists, targets and remarks.

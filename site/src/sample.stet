@@ -233,7 +233,7 @@ const entries: List<Entry> = [
     "Walked along the wall before the matinee.",
     with_some(:geography, 20),
   ),
-  entry(29, "Percentages", 40, "Suki Remy!", "How full was Saturday's house?"),
+  entry(29, "Percentages", 40, "Otto Suki Remy!", "How full was Saturday's house?"),
   entry(30, "Writing a letter", 40, "Lina! Otto! Suki"),
   entry(31, "Sentences", 25, "Pip! Yara"),
   entry(

@@ -95,6 +95,12 @@ pub fn Daybook.has_grasped(self, child: ChildId, topic: TopicId) -> Bool {
     or @lessons.any((_, lesson) => lesson.topic == topic and lesson.was_understood_by(child))
 }
 
+// Lessons have no time of day, so one on the day itself doesn't count.
+pub fn Daybook.had_grasped_before(self, child: ChildId, topic: TopicId, day: Date) -> Bool {
+  @knew(child, topic)
+    or @lessons.any((_, it) => it.topic == topic and it.date < day and it.was_understood_by(child))
+}
+
 pub fn Daybook.knew(self, child: ChildId, topic: TopicId) -> Bool {
   claim result == (@children.has(child) and @children[child].knew.has(topic))
 

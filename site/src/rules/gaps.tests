@@ -15,7 +15,7 @@ test "a child who missed a lesson can catch up with one who didn't grasp it" {
 test "a child who lacks an earlier topic waits, and the largest ready group comes first" {
   var book = troupe()
   teach(edit book, 4, counting, understood: [ada])
-  teach(edit book, 5, adding, came: [bo])
+  teach(edit book, 5, adding, came: [bo, cy])
   expect catch_ups(book) == [
     CatchUp { topic: adding, ready: [ada, bo], waiting: [cy] },
     CatchUp { topic: counting, ready: [cy], waiting: [] },

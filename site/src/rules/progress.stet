@@ -34,11 +34,9 @@ pub fn standing(book: Daybook, child: ChildId, topic: TopicId) -> Standing {
     return :unsure
   }
 
-  was_taught = book.lessons.any((_, lesson) => {
-    lesson.topic == topic and had_joined(book, child, lesson.date)
-  })
-
-  if was_taught { :missed } else { :untaught }
+  // A child who is ready stays ready, so if they missed any lesson on it, they missed the last.
+  day = last_taught(book, topic) else return :untaught
+  if could_come(book, child, topic, day) { :missed } else { :untaught }
 }
 
 spec fn came_to(book: Daybook, child: ChildId, topic: TopicId) -> Bool {
@@ -63,8 +61,24 @@ pub spec fn was_ready_on(book: Daybook, child: ChildId, topic: TopicId, day: Dat
     })
 }
 
-fn had_joined(book: Daybook, child: ChildId, day: Date) -> Bool {
-  book.children.get(child) is some(found) and found.had_joined_by(day)
+fn could_come(book: Daybook, child: ChildId, topic: TopicId, day: Date) -> Bool {
+  claim result == was_ready_on(book, child, topic, day)
+
+  found = book.children.get(child) else return false
+  found.had_joined_by(day)
+    and book.curriculum.bases_of(topic).all(base => book.had_grasped_before(child, base, day))
+}
+
+fn last_taught(book: Daybook, topic: TopicId) -> Date? {
+  claim if result is some(day) {
+    any _, lesson in book.lessons { lesson.topic == topic and lesson.date == day }
+  }
+
+  claim every _, lesson in book.lessons {
+    if lesson.topic == topic { result is some(day) and lesson.date <= day }
+  }
+
+  book.lessons_on(topic).map(it => it.date).max()
 }
 
 // The day when the child first grasped the topic, or else when they last came to it or missed it.
@@ -75,12 +89,17 @@ pub fn standing_date(book: Daybook, child: ChildId, topic: TopicId) -> Date? {
     first_understood_on(book, child, topic, day)
   }
 
+  claim if result is some(day) and standing(book, child, topic) == :missed {
+    was_ready_on(book, child, topic, day)
+      and (any _, lesson in book.lessons { lesson.topic == topic and lesson.date == day })
+  }
+
   if book.knew(child, topic) { return none }
   lessons = book.lessons_on(topic)
   match standing(book, child, topic) {
     :grasped => first_understood(lessons, child)
     :unsure => lessons.filter(it => it.was_attended_by(child)).map(it => it.date).max()
-    :missed => lessons.map(it => it.date).max()
+    :missed => last_taught(book, topic)
     :untaught => none
   }
 }

@@ -1,5 +1,5 @@
 import test_tabs { BrowserTab, css }
-import ../rules/fixtures { ada, adding, bo, counting, maps, teach }
+import ../rules/fixtures { ada, adding, bo, counting, cy, maps, teach }
 import ../visits { midterm_troupe, open_with }
 import ../rules/daybook { Daybook }
 
@@ -8,7 +8,7 @@ with test_tabs
 fn with_gaps() -> Daybook {
   var book = midterm_troupe()
   teach(edit book, 4, counting, understood: [ada])
-  teach(edit book, 5, adding, came: [bo])
+  teach(edit book, 5, adding, came: [bo, cy])
   book
 }
 
@@ -42,7 +42,7 @@ test "the chart has each child's status on each topic" {
   tab.click("Who has covered what")
   expect tab.texts(css("thead th")) == ["Topic", "Ada", "Bo", "Cy", "Subject"]
   expect marks_in(tab, "Counting") == ["Grasped", "Grasped", "Missed"]
-  expect marks_in(tab, "Adding") == ["Missed", "Came, but unsure", "Missed"]
+  expect marks_in(tab, "Adding") == ["Missed", "Came, but unsure", "Came, but unsure"]
   expect marks_in(tab, "Fractions") == ["Not needed", "Comes later", "Comes later"]
   expect marks_in(tab, "Maps") == ["Ready to start", "Not needed", "Ready to start"]
 }

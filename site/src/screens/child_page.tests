@@ -39,14 +39,18 @@ test "the chart climbs on the days of the lessons, and runs on to today" {
 
 test "each topic says what has happened, and what's in the way" {
   tab = open_with(cy_at_work(), "/children/3")
-  expect tab.texts(css(".gaps :is(b, small)")) == [
-    "Counting",
-    "unsure on Jan 6 · a step toward the list",
+  expect tab.texts(css(".gaps :is(b, small)"))
+    == ["Counting", "unsure on Jan 6 · a step toward the list"]
+  expect tab.texts(css(".to-come :is(b, small)")) == [
     "Adding",
-    "missed it Jan 7 · needs Counting first · a step toward the list",
+    "new to it · needs Counting first · a step toward the list",
+    "Fractions",
+    "new to it · needs Adding first",
   ]
-  expect tab.texts(css(".to-come :is(b, small)")) == ["Fractions", "new to it · needs Adding first"]
   expect tab.texts(css(".grasped :is(b, small)")) == ["Maps", "grasped it Jan 10"]
+
+  tab.visit("/children/2")
+  expect tab.texts(css(".gaps :is(b, small)")) == ["Adding", "missed it Jan 7"]
 }
 
 test "an edit keeps whatever wasn't touched" {

@@ -18,7 +18,7 @@ test "each child's hours are set against their own target, halfway through the t
   expect column_of(tab, 4) == ["1 h of 2 h", "45 min of 4 h", "1 h of 1 h"]
   expect column_of(tab, 5) == ["On pace", "1 h 15 min behind", "Target met"]
   expect column_of(tab, 6) == ["1 of 3", "0 of 2", "0 of 2"]
-  expect column_of(tab, 7) == ["2", "1", "3"]
+  expect column_of(tab, 7) == ["2", "1", "2"]
   expect tab.attribute(css("tbody tr:has([href$='/2']) .earned"), "style") == "width: 18%;"
   expect tab.attribute(css("tbody tr:has([href$='/2']) .due"), "style") == "left: 50%;"
 }

@@ -42,7 +42,7 @@ test "a letter names every topic in each part, and counts what a child already k
 
   tab = open_with(book, "/reports")
   expect tab.texts(css("section:first-of-type dl > *"))
-    == ["Missed, to be made up", "Counting; Adding; Maps"]
+    == ["Missed, to be made up", "Counting; Maps", "Not yet taught", "Adding"]
 
   // Cy has reached the target to the minute.
   tab.click("Lake School")
