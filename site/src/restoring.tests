@@ -1,6 +1,6 @@
 // Restoring a backup that has something to correct, and working with the daybook afterward.
 import json
-import test_tabs { BrowserTab, css }
+import test_tabs { BrowserTab, css, open_tab }
 import ./rules/child { Child }
 import ./rules/fixtures { ada, adding, bo, counting, cy, fractions, maps, teach }
 import ./visits { midterm_troupe, open_with, restore, saved_book }
@@ -75,4 +75,53 @@ test "a backup with two children of one name is restored after a warning, and on
   restore(tab, text.replace(`"maths","builds_on":[]`, `"maths","builds_on":[3]`))
   expect warnings(tab) == ["That file isn't a daybook's backup, so nothing has changed."]
   expect not tab.is_visible("Replace") and saved_book(tab) == midterm_troupe()
+}
+
+test "any backup comes back whole on another device, and both are told what's wrong with it" {
+  set_time_limit(2m)
+
+  // Each kind of trouble that the daybook has, it has twice. Today is March 1.
+  (date, in_words) =
+    each(("2027-03-01", ""), ("2027-03-02", "March 2, 2027"), ("9999-12-31", "December 31, 9999"))
+
+  (has_namesakes, has_like_topics) = (each(false, true), each(false, true))
+  var book = midterm_troupe()
+  teach(edit book, 5, counting, came: [ada], understood: [cy])
+  teach(edit book, 5, maps, came: [bo])
+  var text = json.encode(book).replace("2027-01-05", date), examples = List<Text>()
+  if has_namesakes {
+    text = text.replace(`"Bo"`, `"ADA"`).replace(`"Cy"`, `"ada"`)
+    examples.push("two children called Ada")
+  }
+
+  if has_like_topics {
+    text = text.replace(`"Fractions"`, `"adding"`).replace(`"Maps"`, `"Adding"`)
+    examples.push("two topics called Adding")
+  }
+
+  if not in_words.is_empty() {
+    examples.push("a lesson on {in_words}, which by this device's date hasn't come yet")
+  }
+
+  with_repeats = text
+    .replace(`"list":[2,3]`, `"list":[2,3,2]`)
+    .replace(`"knew":[1]`, `"knew":[1,1]`)
+    .replace(`"builds_on":[2]`, `"builds_on":[2,2,2]`)
+
+  laptop = open_tab("/settings")
+  laptop.store(:unsent, "daybook", each(text, with_repeats))
+  laptop.click("Download a backup")
+  phone = open_tab("/settings", browser: "phone")
+  restore(phone, laptop.downloads()[0].body)
+  asked = question(phone)
+  phone.click("Replace")
+  expect json.encode(saved_book(phone)) == text
+
+  expect asked.contains("The backup has") != examples.is_empty()
+  expect warnings(laptop).is_empty() == examples.is_empty()
+  expect warnings(phone) == warnings(laptop)
+  for said in [asked, warnings(phone).join(" ")] {
+    expect examples.all(example => said.contains(example))
+    expect said.words().list().count(word => word == "called" or word == "hasn't") == examples.size
+  }
 }

@@ -14,10 +14,12 @@ pub type Fault =
 // Decoding tests the claims on the daybook's types. The rest of its rules are tested here.
 pub fn read(text: Str, today: Date) -> Daybook {
   spec decoded = json.try_decode<Daybook>(text)
-  claim succeeds == (decoded is some(found) and is_acceptable(found, today))
-  claim if succeeds { is_acceptable(result, today) }
-  claim if succeeds {
-    decoded is some(found) and daybook.differ_only_in_levels(found, result)
+  claim succeeds == (decoded is not none)
+  claim if succeeds { decoded is some(found) and daybook.is_tidy_copy(found, result) }
+
+  // Whatever daybook a backup was made from, all of it comes back.
+  claim every book: Daybook {
+    if json.spells(text, book) { succeeds and daybook.is_tidy_copy(book, result) }
   }
 
   var book = json.try_decode<Daybook>(text) else fail Fault.unreadable

@@ -7,6 +7,7 @@ import ./hours
 import ./ids { ChildId, LessonId, TopicId }
 import ./lesson { Lesson }
 import ./names
+import ./repeats { keeps_once }
 import ./subject { Subject }
 import ./term { Term }
 
@@ -348,6 +349,28 @@ pub fn Daybook.lower_levels(edit self) {
 pub spec fn differ_only_in_levels(before: Daybook, after: Daybook) -> Bool {
   identical(after, Daybook { ..before, curriculum: after.curriculum })
     and identical(after.curriculum.topics, before.curriculum.topics)
+}
+
+// Whether `after` has all that `before` has, with each topic once wherever topics are listed.
+pub spec fn is_tidy_copy(before: Daybook, after: Daybook) -> Bool {
+  after.term == before.term
+    and after.teacher == before.teacher
+    and after.is_sample == before.is_sample
+    and after.lessons.keys() == before.lessons.keys()
+    and after.lessons == before.lessons
+    and after.children.keys() == before.children.keys()
+    and (every id, child in before.children {
+      after.children.get(id) is some(kept)
+        and kept == Child { ..child, list: kept.list, knew: kept.knew }
+        and keeps_once(child.list, kept.list)
+        and keeps_once(child.knew, kept.knew)
+    })
+    and after.curriculum.topics.keys() == before.curriculum.topics.keys()
+    and (every id, topic in before.curriculum.topics {
+      after.curriculum.topics.get(id) is some(kept)
+        and kept == Topic { ..topic, builds_on: kept.builds_on }
+        and keeps_once(topic.builds_on, kept.builds_on)
+    })
 }
 
 // A topic that has been taught has to stay, or the children would lose the minutes spent on it.

@@ -134,24 +134,3 @@ test "the teacher is told if the backup that she's about to download would be re
     "This daybook has a lesson on January 4, 2037, which by this device's date hasn't come yet. Correct that first, or its backup can't be restored.",
   ]
 }
-
-test "a backup can be restored on another device just if it came with no warning" {
-  var book = midterm_troupe()
-  teach(edit book, 5, counting, came: [ada])
-  (from, to) = each(
-    ("2027-01-05", "2027-03-01"),
-    ("2027-01-05", "2027-03-02"),
-    (`"Cy"`, `"Di"`),
-    (`"Cy"`, `"ada"`),
-    (`"Maps"`, `"Adding"`),
-    (`"list":[2,3]`, `"list":[2,3,2]`),
-    (`"knew":[1]`, `"knew":[1,1]`),
-  )
-
-  laptop = open_tab("/settings")
-  laptop.store(:unsent, "daybook", json.encode(book).replace(from, to))
-  laptop.click("Download a backup")
-  phone = open_tab("/settings", browser: "phone")
-  restore(phone, laptop.downloads()[0].body)
-  expect phone.is_visible("Replace") == (laptop.count(css(".settings .alert")) == 0)
-}
