@@ -30,7 +30,6 @@ The cog has the term's dates and the backups. The latest change can be undone fr
 
 - **Does "what it builds on" go all the way down?** Here it means a topic's own bases. A child who has grasped Fractions is ready for Percentages, even if nobody has marked them for Counting.
 - **Can a topic be forgotten?** No. One "Understood" lasts until that lesson is corrected, and coming to a later lesson doesn't take it away.
-- **What if a backup has a lesson in the future?** It's refused, with the lesson's date, since a report would count hours that haven't happened. A backup from a device whose date is ahead can be restored once that day has come. The page warns beside Download if its own backup would be refused, but it can't tell while its date is still wrong.
 - **What about a child who leaves mid-term?** Removing them erases their marks and their report, and keeping them leaves them on the bill. So send their report first.
 - **Should a form outlast the page?** It doesn't. The browser asks before unsaved work is closed or reloaded, but a phone may discard a tab without asking.
 
@@ -50,9 +49,11 @@ These are proved for every daybook, mostly in site/src/rules. A proof is about a
 - **A lesson is saved with the date, minutes, division, town, note and marks that are in its form,** less the mark of any child who has since been removed. Its date is never in the future. A complete form for a topic that exists is always accepted, and for a new topic that's only tested. So is finding which topic the form means. A correction is first merged with what's been saved since it opened. That's proved to make up no mark, and is otherwise only tested.
 - **A change costs nobody else anything.** Editing or removing a child leaves the others' minutes and grasp as they were, and so does deleting a lesson for those who weren't at it. Deleting a topic changes nobody's minutes or details, and nothing about the other topics.
 - **Topics never build on one another in a circle,** and no lesson or list names a topic or a child that has gone. That a topic is refused only for a circle, a missing base or a taken name is tested.
-- **No change gives two children or two topics one name, or puts a topic twice on a list.** A backup that can be decoded is refused just if it has such a repeat, or a lesson in the future. Otherwise it's read with all its children, topics and lessons as they were.
+- **No edit gives two children or two topics one name, or puts a topic twice on a list.** Restoring a backup can bring in a shared name.
+- **The backup of any daybook can be read back, with every child, topic, lesson and mark,** and its dates and names as they are. A topic that it repeats on a list, under "Already knew" or under "Builds on" is kept once. A file is refused just if it can't be decoded as a daybook. That the buttons download and restore that text is only tested.
+- **A true example is found of each kind of trouble that a daybook has:** two children of one name, two topics of one name, and a lesson after today. Putting those into the question and the warning is only tested.
 
-Two things are checked at run time. Whenever a backup or the saved daybook is read, it's checked for a circle, for a child or topic that isn't there, and for a share that takes a whole lesson. The saved daybook isn't checked for repeats or dates, so that it still opens if it came from a backup that an earlier version accepted, or if the device's date goes back.
+Whenever a backup or the saved daybook is read, it's checked at run time, and refused if it has a circle, a child or topic that isn't there, or a share that takes a whole lesson.
 
 Everything on the screen is only tested: which children each button passes to the lesson form, the child, topic and term forms, the figures and drawings, a child's pace, saving, Undo, restoring and two tabs at once. The page opens without a network after its first visit, which was tried by hand in Chromium and has no test.
 
@@ -63,7 +64,8 @@ Everything on the screen is only tested: which children each button passes to th
 - A lesson is logged with one topic, at least one child, and a date that isn't in the future. It stays in the log even if its children are all removed later, since others may have missed it, and can then only be corrected by marking someone. A new name in its form makes a new topic. The eight subjects are fixed.
 - There's one term at a time. Hours count between its dates, and a report shows how things stood on its last day. For an earlier term's report, set the dates back, though it will have today's lists, targets and remarks.
 - A child's pace is an even line to their target, from the term's first day or the day that they joined.
-- Names are compared without their capitals or extra spaces. No two children or topics can share one, and a list has each topic once.
+- Names are compared without their capitals or extra spaces. The forms refuse one that another child or topic has, and a list has each topic once.
+- A backup with a shared name, or a lesson after today, is restored as it is, once the question before replacing has said so. A warning stays beside Download until that's corrected. Meanwhile a letter leaves out the lesson until its day, though the other screens count it.
 - A topic can't be deleted once it's been taught, or while another builds on it.
 - A lesson's form starts with its suggested children as Came, except for any who are away today.
 - In a field for picking topics, a whole name counts as picked. Any other words that are left there stop the form.

@@ -17,5 +17,6 @@ test "the sample has a group to catch up, and a child who has to wait" {
 }
 
 test "a backup of the sample can be restored" {
-  expect backup.read(json.encode(daybook(today)), today) == daybook(today)
+  expect backup.read(json.encode(daybook(today))) == daybook(today)
+  expect backup.faults_in(daybook(today), today) == backup.Faults {}
 }

@@ -1,62 +1,79 @@
 // Reading a backup, which may have been edited by hand, or made on a device with another date.
 import json
 import time { Date }
-import ./daybook { Daybook, has_no_repeats }
-import ./ids { TopicId }
+import ./daybook { Daybook, children_differ, is_tidy_copy, topics_differ }
 
-pub type Fault =
-  | unreadable
-  | two_children(name: Text)
-  | two_topics(name: Text)
-  | listed_twice(child: Text)
-  | future_lesson(Date)
-
-// Decoding tests the claims on the daybook's types. The rest of its rules are tested here.
-pub fn read(text: Str, today: Date) -> Daybook {
-  spec decoded = json.try_decode<Daybook>(text)
-  claim succeeds == (decoded is not none)
-  claim if succeeds { decoded is some(found) and daybook.is_tidy_copy(found, result) }
+// It's none unless the text is a daybook. Decoding tests the claims on the daybook's types.
+pub fn read(text: Str) -> Daybook? {
+  claim match json.try_decode<Daybook>(text) {
+    some(decoded) => result is some(found) and is_tidy_copy(decoded, found)
+    none => result is none
+  }
 
   // Whatever daybook a backup was made from, all of it comes back.
   claim every book: Daybook {
-    if json.spells(text, book) { succeeds and daybook.is_tidy_copy(book, result) }
+    if json.spells(text, book) { result is some(found) and is_tidy_copy(book, found) }
   }
 
-  var book = json.try_decode<Daybook>(text) else fail Fault.unreadable
-  book.lower_levels()
-  if fault_in(book, today) is some(fault) { fail fault }
+  var book = try json.try_decode<Daybook>(text)
+  book.tidy()
   book
 }
 
-spec fn is_acceptable(book: Daybook, today: Date) -> Bool {
-  has_no_repeats(book) and (every _, lesson in book.lessons { lesson.date <= today })
+// An example of each thing that the forms would refuse, and only the teacher can correct.
+pub data Faults {
+  shared_child_name: Text? = none,
+  shared_topic_name: Text? = none,
+  future_day: Date? = none,
 }
 
-pub fn fault_in(book: Daybook, today: Date) -> Fault? {
-  claim (result is none) == is_acceptable(book, today)
+pub fn faults_in(book: Daybook, today: Date) -> Faults {
+  claim match result.shared_child_name {
+    some(name) => any id, child in book.children {
+      child.name == name and book.has_other_child_named(id, name)
+    }
+    none => children_differ(book.children)
+  }
 
+  claim match result.shared_topic_name {
+    some(name) => any id, topic in book.curriculum.topics {
+      topic.name == name and book.has_other_topic_named(id, name)
+    }
+    none => topics_differ(book.curriculum.topics)
+  }
+
+  claim match result.future_day {
+    some(day) => day > today and (any _, lesson in book.lessons { lesson.date == day })
+    none => every _, lesson in book.lessons { lesson.date <= today }
+  }
+
+  Faults {
+    shared_child_name: shared_child_name(book),
+    shared_topic_name: shared_topic_name(book),
+    future_day: future_day(book, today),
+  }
+}
+
+fn shared_child_name(book: Daybook) -> Text? {
   for id, child in book.children {
-    if book.has_other_child_named(id, child.name) { return :two_children(child.name) }
-    if has_repeat(child.list) { return :listed_twice(child.name) }
-  }
-
-  for id, topic in book.curriculum.topics {
-    if book.has_other_topic_named(id, topic.name) { return :two_topics(topic.name) }
-  }
-
-  for _, lesson in book.lessons {
-    if lesson.date > today { return :future_lesson(lesson.date) }
+    if book.has_other_child_named(id, child.name) { return child.name }
   }
 
   none
 }
 
-fn has_repeat(topics: [TopicId]) -> Bool {
-  claim result != topics.all_distinct(topic => topic)
-
-  for at, topic in topics {
-    if topics[..at].has(topic) { return true }
+fn shared_topic_name(book: Daybook) -> Text? {
+  for id, topic in book.curriculum.topics {
+    if book.has_other_topic_named(id, topic.name) { return topic.name }
   }
 
-  false
+  none
+}
+
+fn future_day(book: Daybook, today: Date) -> Date? {
+  for _, lesson in book.lessons {
+    if lesson.date > today { return lesson.date }
+  }
+
+  none
 }

@@ -8,53 +8,62 @@ fn taught_troupe() -> Daybook {
   book
 }
 
-test "a backup is read on the day of its last lesson, and not before" {
-  text = json.encode(taught_troupe())
-  expect read(text, january(8)) == taught_troupe()
-  expect read(text, january(7)) fails Fault.future_lesson(_)
+test "a lesson is a fault until its day" {
+  expect read(json.encode(taught_troupe())) == taught_troupe()
+  expect faults_in(taught_troupe(), january(8)) == Faults {}
+  expect faults_in(taught_troupe(), january(7)) == Faults { future_day: january(8) }
 }
 
 test "a backup is read even if a lesson's children have all left" {
   var book = taught_troupe()
   for child in [ada, cy] { book.remove_child(child) }
-  expect read(json.encode(book), january(8)) == book
+  expect read(json.encode(book)) == book
 }
 
 test "a level that would put a topic far off the map is worked out again" {
   text = json.encode(taught_troupe()).replace("[3,2]]", "[3,70000000000000000]]")
   expect json.decode<Daybook>(text) != taught_troupe()
-  expect read(text, january(8)) == taught_troupe()
+  expect read(text) == taught_troupe()
 }
 
-// What's wrong with the backup once `from` has been changed to `to` in it.
-fn fault_after(from: Str, to: Str) -> Fault? {
+test "a topic that's repeated is kept in its first place" {
+  text = json.encode(taught_troupe())
+    .replace(`"list":[1,2,4]`, `"list":[1,2,1,4,2]`)
+    .replace(`"knew":[1]`, `"knew":[1,1]`)
+    .replace(`"builds_on":[2]`, `"builds_on":[2,2]`)
+  expect read(text) == taught_troupe()
+}
+
+// The shared names and the future year that the backup has, once `from` has been changed to `to` in
+// it. It's none if the backup is refused.
+fn faults_after(from: Str, to: Str) -> (Text?, Text?, Int?)? {
   text = json.encode(taught_troupe())
   expect text.contains(from)
-  _ = read(text.replace(from, to), january(8)) catch fault { return fault }
-  none
+  faults = faults_in(try read(text.replace(from, to)), january(8))
+  (faults.shared_child_name, faults.shared_topic_name, faults.future_day.map(day => Int(day.year)))
 }
 
-test fault_after {
+test faults_after {
   // These changes break no rule.
-  `"builds_on":[2]`, `"builds_on":[1]` => none
-  `[1,"came"]`, `[2,"came"]`           => none
-  `"minutes":10`, `"minutes":24`       => none
-  `"list":[2,3]`, `"list":[2,3,4]`     => none
+  `"builds_on":[2]`, `"builds_on":[1]` => some((none, none, none))
+  `[1,"came"]`, `[2,"came"]`           => some((none, none, none))
+  `"minutes":10`, `"minutes":24`       => some((none, none, none))
+  `"list":[2,3]`, `"list":[2,3,4]`     => some((none, none, none))
+  `"list":[2,3]`, `"list":[2,3,2]`     => some((none, none, none))
 
   // A circle, a second subject that takes the whole lesson, and a term that ends before it begins.
-  `"builds_on":[1]`, `"builds_on":[3]` => :unreadable
-  `"minutes":10`, `"minutes":25`       => :unreadable
-  `"2027-01-23"`, `"2027-01-03"`       => :unreadable
+  `"builds_on":[1]`, `"builds_on":[3]` => none
+  `"minutes":10`, `"minutes":25`       => none
+  `"2027-01-23"`, `"2027-01-03"`       => none
 
   // Each of these names a child or a topic that isn't there.
-  `[1,"came"]`, `[9,"came"]`           => :unreadable
-  `"topic":4`, `"topic":9`             => :unreadable
-  `"list":[2,3]`, `"list":[2,9]`       => :unreadable
-  `"knew":[1]`, `"knew":[9]`           => :unreadable
-  `"builds_on":[2]`, `"builds_on":[9]` => :unreadable
+  `[1,"came"]`, `[9,"came"]`           => none
+  `"topic":4`, `"topic":9`             => none
+  `"list":[2,3]`, `"list":[2,9]`       => none
+  `"knew":[1]`, `"knew":[9]`           => none
+  `"builds_on":[2]`, `"builds_on":[9]` => none
 
-  `"Cy"`, `" ADA"`                     => :two_children("Ada")
-  `"Maps"`, `"adding"`                 => :two_topics("Adding")
-  `"list":[2,3]`, `"list":[2,3,2]`     => :listed_twice("Bo")
-  `"2027-01-08"`, `"9999-01-08"`       => :future_lesson(Date { year: 9999, month: 1, day: 8 })
+  `"Cy"`, `" ADA"`                     => some((some("Ada"), none, none))
+  `"Maps"`, `"adding"`                 => some((none, some("Adding"), none))
+  `"2027-01-08"`, `"9999-01-08"`       => some((none, none, some(9999)))
 }

@@ -2,6 +2,7 @@
 import json { Json }
 import ./ids { TopicId }
 import ./names
+import ./repeats { keeps_once, once_each }
 import ./subject { Subject }
 
 pub data Topic { name: Text, subject: Subject, builds_on: List<TopicId> = [] }
@@ -53,6 +54,17 @@ pub fn Curriculum.remove(edit self, id: TopicId) {
   if @topics.any((_, topic) => topic.builds_on.has(id)) { fail TopicRefusal.is_built_on }
   @topics.retain((other, _) => other != id)
   @levels.retain((other, _) => other != id)
+}
+
+pub fn Curriculum.drop_repeats(edit self) {
+  claim @topics.keys() == (old @topics).keys()
+  claim every id, topic in old @topics {
+    @topics.get(id) is some(kept)
+      and kept == Topic { ..topic, builds_on: kept.builds_on }
+      and keeps_once(topic.builds_on, kept.builds_on)
+  }
+
+  for _, edit topic in @topics { topic.builds_on = once_each(topic.builds_on) }
 }
 
 // A file may have any levels that are in order, but the map of topics needs the lowest.

@@ -7,7 +7,7 @@ import ./hours
 import ./ids { ChildId, LessonId, TopicId }
 import ./lesson { Lesson }
 import ./names
-import ./repeats { keeps_once }
+import ./repeats { keeps_once, once_each }
 import ./subject { Subject }
 import ./term { Term }
 
@@ -28,8 +28,8 @@ pub type Daybook {
   claim every _, lesson in @lessons { lesson.marks.all((child, _) => @children.has(child)) }
   // allow(slow-guard): The inner loop is over one child's lists, so each entry is visited once.
   claim every _, child in @children { names_only(child, @curriculum.topics) }
-  // No change makes a repeat. A daybook that was saved with one, from a backup that an earlier
-  // version accepted, has to stay readable, so these aren't claimed of every daybook.
+  // No change makes a repeat. But a backup or a saved daybook that has one has to be readable, so
+  // these aren't claimed of every daybook.
   claim every method {
     if children_differ(old @children) { children_differ(@children) }
   }
@@ -257,18 +257,6 @@ pub fn Daybook.set_child(edit self, id: ChildId, child: Child) {
   @children[id] = Child { ..child, list: once_each(child.list) }
 }
 
-fn once_each(topics: [TopicId]) -> List<TopicId> {
-  claim result.all_distinct(topic => topic)
-  claim every topic: TopicId { result.has(topic) == topics.has(topic) }
-
-  var found = List<TopicId>()
-  for topic in topics {
-    if not found.has(topic) { found.push(topic) }
-  }
-
-  found
-}
-
 // Puts a topic on these children's lists, and takes it off everyone else's.
 pub fn Daybook.list_for(edit self, topic: TopicId, chosen: Set<ChildId>) {
   claim succeeds == @curriculum.topics.has(topic)
@@ -340,15 +328,15 @@ pub fn Daybook.set_topic(edit self, id: TopicId, topic: Topic) {
   @curriculum.set(id, topic)
 }
 
-pub fn Daybook.lower_levels(edit self) {
-  claim differ_only_in_levels(old self, self)
+// Mends what a file may have that needs no word from the teacher: repeated topics, and high levels.
+pub fn Daybook.tidy(edit self) {
+  claim is_tidy_copy(old self, self)
 
+  @curriculum.drop_repeats()
   @curriculum.lower_levels()
-}
-
-pub spec fn differ_only_in_levels(before: Daybook, after: Daybook) -> Bool {
-  identical(after, Daybook { ..before, curriculum: after.curriculum })
-    and identical(after.curriculum.topics, before.curriculum.topics)
+  for _, edit child in @children {
+    child = Child { ..child, list: once_each(child.list), knew: once_each(child.knew) }
+  }
 }
 
 // Whether `after` has all that `before` has, with each topic once wherever topics are listed.

@@ -3,11 +3,12 @@ import browser
 import icons { Icon }
 import json
 import locale
+import time { Date }
 import uploads { FileButton }
 import widgets/dialog
 import ../forms/term_form
 import ../frame { Frame }
-import ../rules/backup { Fault }
+import ../rules/backup
 import ../rules/daybook { Daybook }
 import ../sample
 import ../store
@@ -21,8 +22,8 @@ view Settings() at "/settings" in Frame {
     skip if running
 
     text = await Files.read_text(file) else ""
-    found = backup.read(text, store.today) catch fault {
-      @problem = "{explain(fault, "That backup")}, so nothing has changed."
+    found = backup.read(text) else {
+      @problem = "That file isn't a daybook's backup, so nothing has changed."
       return
     }
 
@@ -49,10 +50,8 @@ view Settings() at "/settings" in Frame {
       <p>
         "The daybook is kept in this browser and nowhere else. Download a backup before each move, or to carry it to another device."
       </p>
-      if backup.fault_in(store.book, store.today) is some(fault) {
-        <p class="alert warning">
-          "{explain(fault, "This daybook")}. Correct that first, or its backup can't be restored."
-        </p>
+      if describe_faults(store.book, store.today) is some(faults) {
+        <p class="alert warning">"This daybook has {faults}. Correct that when you can."</p>
       }
       if not @problem.is_empty() { <p class="alert danger" role="alert">{@problem}</p> }
       <div class="row">
@@ -85,14 +84,19 @@ view Settings() at "/settings" in Frame {
   </div>
 }
 
-fn explain(fault: Fault, holder: Str) -> Text {
-  match fault {
-    :unreadable => "That file isn't a daybook's backup"
-    :two_children(name) => "{holder} has two children called {name}"
-    :two_topics(name) => "{holder} has two topics called {name}"
-    :listed_twice(child) => "{holder} has a topic twice on {child}'s list"
-    :future_lesson(day) => "{holder} has a lesson on {locale.date(day, :long)}, which by this device's date hasn't come yet"
+// What the daybook has that needs correcting, as the end of a sentence.
+fn describe_faults(book: Daybook, today: Date) -> Text? {
+  faults = backup.faults_in(book, today)
+  var examples = List<Text>()
+  if faults.shared_child_name is some(name) { examples.push("two children called {name}") }
+  if faults.shared_topic_name is some(name) { examples.push("two topics called {name}") }
+  if faults.future_day is some(day) {
+    examples.push(
+      "a lesson on {locale.date(day, :long)}, which by this device's date hasn't come yet"
+    )
   }
+
+  if examples.is_empty() { none } else { locale.list(examples) }
 }
 
 fn download_backup() {
@@ -100,7 +104,11 @@ fn download_backup() {
 }
 
 fn replace_with(other: Daybook, name: Str) {
-  detail = "It has {contents(other)}. The daybook that's here now has {contents(store.book)}."
+  var detail = "It has {contents(other)}. The daybook that's here now has {contents(store.book)}."
+  if describe_faults(other, store.today) is some(faults) {
+    detail.add(" The backup has {faults}. You can correct that once it's restored.")
+  }
+
   if await dialog.confirm(
     "Replace the daybook with {name}?",
     detail,

@@ -32,21 +32,14 @@ test "a backup that's well formed but breaks a rule is refused, and changes noth
   teach(edit book, 4, counting, came: [ada], share: Share { subject: :arts, minutes: 10 })
   text = json.encode(book)
   tab = open_with(midterm_troupe(), "/settings")
-  for (from, to, reason) in [
-    (`"Cy"`, `"ada"`, "That backup has two children called Ada"),
-    (`"builds_on":[1]`, `"builds_on":[3]`, "That file isn't a daybook's backup"),
-    (`"Maps"`, `"Adding"`, "That backup has two topics called Adding"),
-    (`[1,"came"]`, `[9,"came"]`, "That file isn't a daybook's backup"),
-    (`"list":[2,3]`, `"list":[2,3,2]`, "That backup has a topic twice on Bo's list"),
-    (`"minutes":10`, `"minutes":30`, "That file isn't a daybook's backup"),
-    (
-      `"date":"2027-01-04"`,
-      `"date":"2027-03-02"`,
-      "That backup has a lesson on March 2, 2027, which by this device's date hasn't come yet",
-    ),
+  for (from, to) in [
+    (`"builds_on":[1]`, `"builds_on":[3]`),
+    (`[1,"came"]`, `[9,"came"]`),
+    (`"minutes":10`, `"minutes":30`),
   ] {
     restore(tab, text.replace(from, to))
-    expect tab.texts(css(".settings .alert")) == ["{reason}, so nothing has changed."]
+    expect tab.texts(css(".settings .alert"))
+      == ["That file isn't a daybook's backup, so nothing has changed."]
     expect not tab.is_visible("Replace") and saved_book(tab) == midterm_troupe()
   }
 
@@ -125,12 +118,12 @@ test "a lesson that the browser has no room for isn't called saved" {
   expect tab.is_visible("Lesson saved.") and saved_book(tab).lessons.size == 2
 }
 
-test "the teacher is told if the backup that she's about to download would be refused" {
+test "the teacher is told if the backup that she's about to download has something to correct" {
   var book = midterm_troupe()
   teach(edit book, 4, counting, came: [ada])
   tab = open_tab("/settings")
   tab.store(:unsent, "daybook", json.encode(book).replace(`"date":"2027`, `"date":"2037`))
   expect tab.texts(css(".settings .alert")) == [
-    "This daybook has a lesson on January 4, 2037, which by this device's date hasn't come yet. Correct that first, or its backup can't be restored.",
+    "This daybook has a lesson on January 4, 2037, which by this device's date hasn't come yet. Correct that when you can.",
   ]
 }
