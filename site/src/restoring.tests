@@ -125,3 +125,13 @@ test "any backup comes back whole on another device, and both are told what's wr
     expect said.words().list().count(word => word == "called" or word == "hasn't") == examples.size
   }
 }
+
+test "a lesson is logged on the topic that was picked, though another has its name" {
+  tab = open_with(midterm_troupe(), "/settings")
+  restore(tab, json.encode(midterm_troupe()).replace(`"Maps"`, `"Counting"`))
+  for button in ["Replace", "Log a lesson", "Ada: Understood"] { tab.click(button) }
+  tab.type("Topic", "cou")
+  tab.click(css("[role=option]", showing: "Geography"))
+  tab.click("Save")
+  expect saved_book(tab).lessons.values().map(lesson => lesson.topic) == [maps]
+}
