@@ -135,3 +135,63 @@ test "a lesson is logged on the topic that was picked, though another has its na
   tab.click("Save")
   expect saved_book(tab).lessons.values().map(lesson => lesson.topic) == [maps]
 }
+
+fn pick_counting(tab: BrowserTab, field: Str, subject: Str) {
+  tab.type(field, "cou")
+  tab.click(css("[role=option]", showing: subject))
+}
+
+type Way = map | gaps | picked | corrected | list | knew | bases
+
+test "however a topic is chosen, it isn't mistaken for another of its name" {
+  set_time_limit(2m)
+
+  // Counting and Maps are both called Counting, and only their subjects tell them apart.
+  (topic, subject) = each((counting, "Maths"), (maps, "Geography"))
+  way = Way.all[each(0..Way.all.size)]
+  var book = midterm_troupe()
+  teach(edit book, 5, topic, came: [ada])
+  tab = open_with(midterm_troupe(), "/settings")
+  restore(tab, json.encode(book).replace(`"Maps"`, `"Counting"`))
+  tab.click("Replace")
+
+  match way {
+    :map => {
+      tab.click("Topics")
+      tab.click(css(".box[data-subject={subject.lower_ascii()}]", showing: "Counting"))
+      tab.click("Log a lesson on it")
+    }
+    :gaps => for button in ["Gaps", "Log a catch-up on Counting"] { tab.click(button) }
+    :picked => {
+      for button in ["Log a lesson", "Cy: Came"] { tab.click(button) }
+      pick_counting(tab, "Topic", subject)
+    }
+    :corrected => for button in ["Lessons", "Correct Counting on Jan 5", "Cy: Came"] {
+      tab.click(button)
+    }
+    :list | :knew => {
+      for button in ["Children", "Add a child"] { tab.click(button) }
+      for (field, entry) in [("Name", "Di"), ("Home school", "Dale"), ("Hours this term", "1")] {
+        tab.type(field, entry)
+      }
+
+      pick_counting(tab, if way == :list { "The school's list" } else { "Already knew" }, subject)
+    }
+    :bases => {
+      for button in ["Topics", "Add a topic"] { tab.click(button) }
+      tab.type("Name", "Knots")
+      pick_counting(tab, "Builds on", subject)
+    }
+  }
+
+  tab.click("Save")
+  saved = saved_book(tab)
+  chosen = match way {
+    :list => saved.children.values()[3].list
+    :knew => saved.children.values()[3].knew
+    :bases => saved.curriculum.topics.values()[4].builds_on
+    else => saved.lessons.values().filter(it => it.was_attended_by(cy)).map(it => it.topic)
+  }
+
+  expect chosen == [topic]
+}
