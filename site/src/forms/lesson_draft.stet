@@ -103,6 +103,14 @@ pub fn LessonDraft.name_topic(edit self, book: Daybook, name: Str) {
   @named = book.curriculum.named(name)
 }
 
+// A restored daybook may have two topics of one name, so a pick goes by its id.
+pub fn LessonDraft.pick_topic(edit self, book: Daybook, id: TopicId) {
+  claim if book.curriculum.topics.has(id) { @topic(book) == id }
+
+  @topic_name = words.topic_name(book, id)
+  @named = id
+}
+
 // It's none if the topic is a new one.
 pub fn LessonDraft.topic(self, book: Daybook) -> TopicId? {
   claim if result is some(topic) { book.curriculum.topics.has(topic) }

@@ -105,7 +105,7 @@ view TopicField(edit draft: LessonDraft, topic: TopicId?) {
       text={@draft.topic_name}
       options={@matches}
       on.input={@draft.name_topic(store.book, value)}
-      on.pick={@draft.name_topic(store.book, words.topic_name(store.book, value))}
+      on.pick={@draft.pick_topic(store.book, value)}
     >
       view row(id) {
         <span>{words.topic_name(store.book, id)}</span> <SubjectOf topic={id}/>
