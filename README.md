@@ -55,7 +55,7 @@ These are proved for every daybook, mostly in site/src/rules. A proof is about a
 
 Whenever a backup or the saved daybook is read, it's checked at run time, and refused if it has a circle, a child or topic that isn't there, or a share that takes a whole lesson.
 
-Everything on the screen is only tested: which children each button passes to the lesson form, the child, topic and term forms, the figures and drawings, a child's pace, saving, Undo, restoring and two tabs at once. The page opens without a network after its first visit, which was tried by hand in Chromium and has no test.
+Everything on the screen is only tested: which children each button passes to the lesson form, the child, topic and term forms, the figures and drawings, a child's pace, marking who rehearses, saving, Undo, restoring and two tabs at once. So is opening the page without a network after its first visit. That test checks the page's `offline` setting, since a test's browser has no service worker. The released site's own worker was tried by hand in Chromium, with the server stopped.
 
 ## Other rules that you'd notice
 

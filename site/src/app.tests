@@ -24,6 +24,19 @@ const screens: List<Text> = [
   "/settings",
 ]
 
+// A test's browser has no service worker, and goes by the page's setting instead.
+test "after one visit, the page opens without a network" {
+  first = open_tab("/")
+  first.set_network(:offline)
+  first.close()
+  tab = open_tab("/")
+  expect tab.is_visible("Tomorrow's bill") and tab.texts(css(".poster h2")) == ["Fractions"]
+  for address in screens {
+    tab.visit(address)
+    expect tab.count(css("h1")) == 1
+  }
+}
+
 test "every screen fits a phone and a tablet" {
   set_time_limit(2m)
 
