@@ -2,6 +2,7 @@
 import json
 import time { Date }
 import ./daybook { Daybook, children_differ, is_tidy_copy, topics_differ }
+import ./names
 
 // It's none unless the text is a daybook. Decoding tests the claims on the daybook's types.
 pub fn read(text: Str) -> Daybook? {
@@ -29,15 +30,17 @@ pub data Faults {
 
 pub fn faults_in(book: Daybook, today: Date) -> Faults {
   claim match result.shared_child_name {
-    some(name) => any id, child in book.children {
-      child.name == name and book.has_other_child_named(id, name)
+    some(name) => any i, a in book.children {
+      any j, b in book.children { i != j and a.name == name and names.is_same(b.name, name) }
     }
     none => children_differ(book.children)
   }
 
   claim match result.shared_topic_name {
-    some(name) => any id, topic in book.curriculum.topics {
-      topic.name == name and book.has_other_topic_named(id, name)
+    some(name) => any i, a in book.curriculum.topics {
+      any j, b in book.curriculum.topics {
+        i != j and a.name == name and names.is_same(b.name, name)
+      }
     }
     none => topics_differ(book.curriculum.topics)
   }
