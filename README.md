@@ -28,10 +28,8 @@ The cog has the term's dates and the backups. The latest change can be undone fr
 
 ## Questions that the brief leaves open
 
-- **Does "what it builds on" go all the way down?** Here it means a topic's own bases. A child who has grasped Fractions is ready for Percentages, even if nobody has marked them for Counting.
-- **Can a topic be forgotten?** No. One "Understood" lasts until that lesson is corrected, and coming to a later lesson doesn't take it away.
 - **What about a child who leaves mid-term?** Removing them erases their marks and their report, and keeping them leaves them on the bill. So send their report first.
-- **Should a form outlast the page?** It doesn't. The browser asks before unsaved work is closed or reloaded, but a phone may discard a tab without asking.
+- **Should a missed topic show if the child doesn't need it?** It doesn't. The chart and the map say "Not needed", and it shows as missed once it's on their list, or is a step toward it.
 
 ## The rules, and what's proved
 
@@ -42,7 +40,7 @@ These are proved for every daybook, mostly in site/src/rules. A proof is about a
 - **A lesson in two subjects divides its minutes without doubling any.** Its second subject gets its share, and its topic's subject gets the rest. A child's minutes in each subject are the sum of those parts, and add up to their total.
 - **No topic would help more children than the one at the top of the bill.** A topic has one suggestion, which names each free child who needs it and is ready, once, and nobody else. Each later lesson on the bill is the best for those who are left, and nobody is in two. The order of tied lessons is only tested.
 - **A free child whose list is unfinished is always on the bill.** A child needs what they haven't grasped of their list and of the steps toward it, and nothing else.
-- **A child is "unsure" of a topic just if they came to it and haven't grasped it.** They've "missed" it just if they haven't grasped it, never came, and it was taught on a day when they had joined and were ready for it. So nobody is asked to make up a topic that they couldn't be suggested for. The chart's marks follow from that, except that a topic which the child doesn't need is marked "Not needed". Of the dates beside them, the day that a topic was grasped is proved, and so is that "missed it" names a lesson that the child was ready for. The rest is only tested.
+- **A child is "unsure" of a topic just if they came to it and haven't grasped it.** They've "missed" it just if they haven't grasped it, never came, and it was taught on a day when they had joined and were ready for it. So nobody has missed a topic that they couldn't be suggested for. The chart's marks follow from that, except that either is shown as "Not needed" if the child doesn't need the topic. Of the dates beside them, the day that a topic was grasped is proved, and so is that "missed it" names a lesson that the child was ready for. The rest is only tested.
 - **Every gap is in one catch-up group,** which has just the children with that gap, each as ready or as waiting. A gap is a needed topic that the child missed or is unsure of. The first group has the most who are ready, and the order of the rest is only tested.
 - **Each child is in one school's letter, and no other.** Which spellings count as the same name is only tested.
 - **A report shows how things stood on the term's last day.** Each topic on the list is in exactly one of its four parts, and "beyond your list" has just the others that were first grasped in the term. Its count of lessons, its minutes and its subjects are the child's own. Putting those into the letter's words is only tested, and so is leaving out any lesson that's dated after today.
@@ -59,7 +57,9 @@ Everything on the screen is only tested: which children each button passes to th
 
 ## Other rules that you'd notice
 
-- Absence is inferred. A child was ready for a lesson if each topic that it builds on is under "Already knew", or was understood at a lesson on an earlier day. So grasping a base later never makes an old lesson missed: that topic is "Not yet taught", and is still needed. The limit is that lessons have no time of day, so a base that's understood in the morning doesn't count for that afternoon, and the page can't know who was expected.
+- "Builds on" means a topic's own bases. A child who has grasped Fractions is ready for Percentages, even if nobody has marked them for Counting.
+- One "Understood" lasts until that lesson is corrected. Coming to a later lesson doesn't take it away.
+- Absence is inferred. A child was ready for a lesson if each topic that it builds on is under "Already knew", or was understood at a lesson on an earlier day. So grasping a base later never makes an old lesson missed: that topic is "Not yet taught", and is still needed. The limit is that lessons have no time of day, so a base that's understood in the morning doesn't count for that afternoon, and the page can't know who was expected. It also goes by what a topic builds on now, so changing that can change what was missed.
 - Of two lessons that help as many children, the one that closes more gaps comes first, and then the one that leads on to more topics.
 - A lesson is logged with one topic, at least one child, and a date that isn't in the future. It stays in the log even if its children are all removed later, since others may have missed it, and can then only be corrected by marking someone. A new name in its form makes a new topic. The eight subjects are fixed.
 - There's one term at a time. Hours count between its dates, and a report shows how things stood on its last day. For an earlier term's report, set the dates back, though it will have today's lists, targets and remarks.
@@ -70,11 +70,12 @@ Everything on the screen is only tested: which children each button passes to th
 - A lesson's form starts with its suggested children as Came, except for any who are away today.
 - In a field for picking topics, a whole name counts as picked. Any other words that are left there stop the form. While two topics share a name, typing it means the older one, so pick the other from the list.
 - A form saves only what was changed in it. If two tabs change the same field, the later save wins, and saving something that the other tab has deleted adds it again. Undo is refused once another tab has saved.
+- Forms aren't kept as drafts. The browser asks before unsaved work is closed or reloaded, but a phone may discard a tab without asking.
 - A saved daybook that can't be read is set aside at the next change, and can be downloaded under Backups.
 
 ## The code
 
-In site/src, rules/ has the types and plain functions, with the longer lemmas in rules/proofs/. store.stet has the saved daybook, rehearsals.stet has who is away, and screens/, forms/ and parts/ have the views. letter.stet words the reports. Tests and styles sit beside the file that they're for.
+In site/src, rules/ has the types and plain functions, with the longer lemmas in rules/proofs/. store.stet has the saved daybook, rehearsals.stet has who is away, and screens/, forms/ and parts/ have the views. letter.stet words the reports. Tests and styles sit beside the file that they're for, and the tests of absences, restoring and saving, which cross several screens, are at the top.
 
 It uses Stet's look, data_table, dialog, toasts, tabs, tooltips, combobox, uploads, avatar and icons. These parts might have fitted, and were left:
 
