@@ -17,6 +17,8 @@ test "the sample has a group to catch up, and a child who has to wait" {
 }
 
 test "a backup of the sample can be restored" {
-  expect backup.read(json.encode(daybook(today))) == daybook(today)
-  expect backup.faults_in(daybook(today), today) == backup.Faults {}
+  book = daybook(today)
+  expect backup.read(json.encode(book)) == book
+  expect backup.shared_child_name(book) is none and backup.shared_topic_name(book) is none
+  expect backup.future_day(book, today) is none
 }

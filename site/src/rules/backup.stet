@@ -21,43 +21,16 @@ pub fn read(text: Str) -> Daybook? {
   book
 }
 
-// An example of each thing that the forms would refuse, and only the teacher can correct.
-pub data Faults {
-  shared_child_name: Text? = none,
-  shared_topic_name: Text? = none,
-  future_day: Date? = none,
-}
-
-pub fn faults_in(book: Daybook, today: Date) -> Faults {
-  claim match result.shared_child_name {
-    some(name) => any i, a in book.children {
-      any j, b in book.children { i != j and a.name == name and names.is_same(b.name, name) }
+// These three each find an example of what the forms would refuse, for the teacher to correct.
+pub fn shared_child_name(book: Daybook) -> Text? {
+  spec children = book.children
+  claim (result is none) == children_differ(children)
+  claim if result is some(name) {
+    any i, a in children {
+      a.name == name and (any j, b in children { i != j and names.is_same(b.name, a.name) })
     }
-    none => children_differ(book.children)
   }
 
-  claim match result.shared_topic_name {
-    some(name) => any i, a in book.curriculum.topics {
-      any j, b in book.curriculum.topics {
-        i != j and a.name == name and names.is_same(b.name, name)
-      }
-    }
-    none => topics_differ(book.curriculum.topics)
-  }
-
-  claim match result.future_day {
-    some(day) => day > today and (any _, lesson in book.lessons { lesson.date == day })
-    none => every _, lesson in book.lessons { lesson.date <= today }
-  }
-
-  Faults {
-    shared_child_name: shared_child_name(book),
-    shared_topic_name: shared_topic_name(book),
-    future_day: future_day(book, today),
-  }
-}
-
-fn shared_child_name(book: Daybook) -> Text? {
   for id, child in book.children {
     if book.has_other_child_named(id, child.name) { return child.name }
   }
@@ -65,7 +38,15 @@ fn shared_child_name(book: Daybook) -> Text? {
   none
 }
 
-fn shared_topic_name(book: Daybook) -> Text? {
+pub fn shared_topic_name(book: Daybook) -> Text? {
+  spec topics = book.curriculum.topics
+  claim (result is none) == topics_differ(topics)
+  claim if result is some(name) {
+    any i, a in topics {
+      a.name == name and (any j, b in topics { i != j and names.is_same(b.name, a.name) })
+    }
+  }
+
   for id, topic in book.curriculum.topics {
     if book.has_other_topic_named(id, topic.name) { return topic.name }
   }
@@ -73,7 +54,12 @@ fn shared_topic_name(book: Daybook) -> Text? {
   none
 }
 
-fn future_day(book: Daybook, today: Date) -> Date? {
+pub fn future_day(book: Daybook, today: Date) -> Date? {
+  claim match result {
+    some(day) => day > today and (any _, lesson in book.lessons { lesson.date == day })
+    none => every _, lesson in book.lessons { lesson.date <= today }
+  }
+
   for _, lesson in book.lessons {
     if lesson.date > today { return lesson.date }
   }

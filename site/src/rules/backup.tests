@@ -10,8 +10,8 @@ fn taught_troupe() -> Daybook {
 
 test "a lesson is a fault until its day" {
   expect read(json.encode(taught_troupe())) == taught_troupe()
-  expect faults_in(taught_troupe(), january(8)) == Faults {}
-  expect faults_in(taught_troupe(), january(7)) == Faults { future_day: january(8) }
+  expect future_day(taught_troupe(), january(8)) is none
+  expect future_day(taught_troupe(), january(7)) == january(8)
 }
 
 test "a backup is read even if a lesson's children have all left" {
@@ -39,8 +39,9 @@ test "a topic that's repeated is kept in its first place" {
 fn faults_after(from: Str, to: Str) -> (Text?, Text?, Int?)? {
   text = json.encode(taught_troupe())
   expect text.contains(from)
-  faults = faults_in(try read(text.replace(from, to)), january(8))
-  (faults.shared_child_name, faults.shared_topic_name, faults.future_day.map(day => Int(day.year)))
+  book = try read(text.replace(from, to))
+  year = future_day(book, january(8)).map(day => Int(day.year))
+  (shared_child_name(book), shared_topic_name(book), year)
 }
 
 test faults_after {

@@ -86,11 +86,10 @@ view Settings() at "/settings" in Frame {
 
 // What the daybook has that needs correcting, as the end of a sentence.
 fn describe_faults(book: Daybook, today: Date) -> Text? {
-  faults = backup.faults_in(book, today)
   var examples = List<Text>()
-  if faults.shared_child_name is some(name) { examples.push("two children called {name}") }
-  if faults.shared_topic_name is some(name) { examples.push("two topics called {name}") }
-  if faults.future_day is some(day) {
+  if backup.shared_child_name(book) is some(name) { examples.push("two children called {name}") }
+  if backup.shared_topic_name(book) is some(name) { examples.push("two topics called {name}") }
+  if backup.future_day(book, today) is some(day) {
     examples.push(
       "a lesson on {locale.date(day, :long)}, which by this device's date hasn't come yet"
     )
