@@ -22,14 +22,28 @@ A first visit opens on a made-up troupe. When you've looked around, press **Star
 | Gaps | Who can catch up together, and a chart of every child against every topic. |
 | Topics | A map of what builds on what, for the troupe or for one child. |
 | Children | Each child's hours against their target, and where they stand on their list. |
-| Reports | A letter to each school, to print or download. |
+| Reports | A letter to each school for any term, to print or download. |
 
-The cog has the term's dates and the backups. The latest change can be undone from its notice.
+The cog has the terms and the backups. The latest change can be undone from its notice.
 
-## Questions that the brief leaves open
+## Terms
 
-- **What about a child who leaves mid-term?** Removing them erases their marks and their report, and keeping them leaves them on the bill. So send their report first.
-- **Should a missed topic show if the child doesn't need it?** It doesn't. The chart and the map say "Not needed", and it shows as missed once it's on their list, or is a step toward it.
+- **Start the next term** is under the cog, and on the banner once a term has ended. It's refused until the current term's last day has come. Each child keeps their school, age and target, and their remark starts blank. Their list starts as those of its topics that they hadn't grasped by the old term's last day, and later corrections don't work it out again.
+- Lessons, grasp and gaps carry on. A lesson earns minutes in the term that has its date. One between terms earns none, but its marks count.
+- Any term's name and dates can be corrected under the cog, but terms never overlap or change order.
+- Reports has a choice of term, and the other screens go by the newest. Before its first day, a term's letter says that it hasn't begun.
+- An earlier term keeps its own children, and the school, age, target, list and remark that each had. **Write a remark**, in its letter, corrects those five for that term alone. Its letters follow corrections to lessons up to its last day, and to names, topics, "Already knew", Joined and Left.
+- An edit saves to the term that its form was opened for, and so do the ticks in a topic's form. It's refused if that term has gone, or if it's an earlier one and the child has been removed. A new child only ever goes in the newest term.
+- A topic on an earlier term's list can't be deleted. Remove erases a child from every term, so it asks first if they're in an earlier one.
+- A daybook or a backup from before there were several terms opens with one.
+
+## A child who leaves
+
+- **Left**, in a child's form, is their last day with the troupe. It may be in the future, but not before Joined or before a lesson that they came to.
+- For any later day they aren't on Plan, can't be marked at a lesson, and miss nothing.
+- Once that day has passed, they're out of Gaps, the map's counts and every suggestion. Children lists them apart, and their page still opens.
+- A term's letters have only its children who were with the troupe on some day of it, going by Joined and Left. A school with none gets no letter. If Left falls within the term, the letter gives it.
+- Their list and target carry into each new term like anyone's, so clearing the date brings them back.
 
 ## The rules, and what's proved
 
@@ -62,8 +76,8 @@ Everything on the screen is only tested: which children each button passes to th
 - Absence is inferred. A child was ready for a lesson if each topic that it builds on is under "Already knew", or was understood at a lesson on an earlier day. So grasping a base later never makes an old lesson missed: that topic is "Not yet taught", and is still needed. The limit is that lessons have no time of day, so a base that's understood in the morning doesn't count for that afternoon, and the page can't know who was expected. It also goes by what a topic builds on now, so changing that can change what was missed.
 - Of two lessons that help as many children, the one that closes more gaps comes first, and then the one that leads on to more topics.
 - A lesson is logged with one topic, at least one child, and a date that isn't in the future. It stays in the log even if its children are all removed later, since others may have missed it, and can then only be corrected by marking someone. A new name in its form makes a new topic. The eight subjects are fixed.
-- There's one term at a time. Hours count between its dates, and a report shows how things stood on its last day. For an earlier term's report, set the dates back, though it will have today's lists, targets and remarks.
-- A child's pace is an even line to their target, from the term's first day or the day that they joined.
+- A missed topic that the child doesn't need shows as "Not needed". It shows as missed once it's on their list, or is a step toward it.
+- A child's pace is an even line to their target, from the term's first day or the day that they joined, to its last day or the day that they leave. A child who left before the term has none.
 - Names are compared without their capitals or extra spaces. The forms refuse one that another child or topic has, and a list has each topic once.
 - A backup with a shared name, or a lesson after today, is restored as it is, once the question before replacing has said so. A warning stays beside Download until that's corrected. Meanwhile a letter leaves out the lesson until its day, though the other screens count it.
 - A topic can't be deleted once it's been taught, or while another builds on it.
