@@ -33,6 +33,21 @@ pub fn restore(tab: BrowserTab, contents: [u8]) {
   tab.type(css("input[type=file]"), "backup.json")
 }
 
+// Opens a child's form from their page, types in its fields, and saves it.
+pub fn edit_child(tab: BrowserTab, child: ChildId, entries: [(Str, Str)]) {
+  tab.visit("/children/{Int(child)}")
+  tab.click("Edit details and list")
+  fill_and_save(tab, entries)
+}
+
+pub fn fill_and_save(tab: BrowserTab, entries: [(Str, Str)]) {
+  for (field, entry) in entries { tab.type(field, entry) }
+  tab.click("Save")
+}
+
+// Why the open form wasn't saved.
+pub fn refusal(tab: BrowserTab) -> Text { tab.texts(css("form [role=alert]")).join(" ") }
+
 // Each child's mark in the lesson form that's open.
 pub fn roll(tab: BrowserTab) -> List<Text> { tab.texts(css(".pupil [aria-pressed=true]")) }
 

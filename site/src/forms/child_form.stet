@@ -1,11 +1,12 @@
 // The form that adds a child, or changes their details and their list.
+import locale
 import router
 import text_search
 import time { Date }
 import unicode
 import widgets/combobox { Combobox }
 import ../parts/topic_picker { TopicPicker }
-import ../rules/child { Child, Hours, max_target_hours }
+import ../rules/child { Child, Hours, are_in_order, max_target_hours }
 import ../rules/daybook { Daybook }
 import ../rules/ids { ChildId }
 import ../store
@@ -20,13 +21,15 @@ data ChildDraft {
   school: Text = "",
   target_hours: Int? = none,
   joined: Date? = none,
+  left: Date? = none,
   list: Picks = Picks {},
   knew: Picks = Picks {},
   remark: Text = "",
 }
 
 fn ChildDraft.of(book: Daybook, id: ChildId) -> ChildDraft? {
-  Child { name, age, school, target_hours, joined, list, knew, remark } = try book.children.get(id)
+  Child { name, age, school, target_hours, joined, left, list, knew, remark } =
+    try book.children.get(id)
   ChildDraft {
     id,
     name,
@@ -34,6 +37,7 @@ fn ChildDraft.of(book: Daybook, id: ChildId) -> ChildDraft? {
     school,
     target_hours,
     joined,
+    left,
     list: Picks { chosen: list },
     knew: Picks { chosen: knew },
     remark,
@@ -49,6 +53,7 @@ fn ChildDraft.merged(self, opened: ChildDraft, book: Daybook) -> ChildDraft {
     school: merge.field(opened.school, @school, latest.school),
     target_hours: merge.field(opened.target_hours, @target_hours, latest.target_hours),
     joined: merge.field(opened.joined, @joined, latest.joined),
+    left: merge.field(opened.left, @left, latest.left),
     list: @list.merged(opened.list, latest.list),
     knew: @knew.merged(opened.knew, latest.knew),
     remark: merge.field(opened.remark, @remark, latest.remark),
@@ -60,6 +65,16 @@ fn ChildDraft.child(self, book: Daybook) -> Child {
   if name.is_empty() { fail Problem { message: "Give the child's name." } }
   if book.has_other_child_named(@id, name) {
     fail Problem { message: "Another child has that name. Add an initial to tell them apart." }
+  }
+
+  if not are_in_order(@joined, @left) {
+    fail Problem { message: "A child can't leave before they've joined." }
+  }
+
+  if @left is some(left) and book.last_came(@id) is some(day) and left < day {
+    fail Problem {
+      message: "{name} came to a lesson on {locale.date(day, :long)}, so can't have left before that.",
+    }
   }
 
   if school.is_empty() {
@@ -76,6 +91,7 @@ fn ChildDraft.child(self, book: Daybook) -> Child {
     target_hours,
     age: @age,
     joined: @joined,
+    left: @left,
     list: @list.topics(book.curriculum),
     knew: @knew.topics(book.curriculum),
     remark: @remark.trim(),
@@ -140,7 +156,10 @@ view ChildForm(initial: ChildDraft) {
     <div class="fields">
       <label>"Name" <input value={edit @draft.name}/></label>
       <label>"Age (optional)" <input inputmode="numeric" value={edit @draft.age}/></label>
+    </div>
+    <div class="fields">
       <label>"Joined (optional)" <input type="date" value={edit @draft.joined}/></label>
+      <label>"Left (optional)" <input type="date" value={edit @draft.left}/></label>
     </div>
     <div class="fields">
       <label>

@@ -175,6 +175,12 @@ fn LessonDraft.lesson(self, book: Daybook, topic: TopicId, today: Date) -> Lesso
     fail Problem { message: "Mark at least one child who came." }
   }
 
+  if marks.keys().first_where(child => book.had_left_before(child, date)) is some(child) {
+    fail Problem {
+      message: "{words.child_name(book, child)} had left the troupe by that day, so can't be marked.",
+    }
+  }
+
   Lesson { date, topic, minutes, marks, share, town: @town.trim(), note: @note.trim() }
 }
 
@@ -186,6 +192,7 @@ spec fn LessonDraft.is_complete(self, book: Daybook, today: Date) -> Bool {
     and date <= today
     and shortest <= (@minutes else 0) <= lesson.max_minutes
     and (any child, _ in @marks { book.children.has(child) })
+    and (every child, _ in @marks { not book.had_left_before(child, date) })
 }
 
 // Whether the lesson has the form's date, minutes, division and words, and each child's mark.

@@ -1,5 +1,6 @@
 // The form that logs a lesson, or corrects one. Any screen can open it.
 import text_search
+import time { Date }
 import widgets/combobox { Combobox }
 import ../parts/tags { ChildTag, SubjectOf, SubjectTag }
 import ../rehearsals
@@ -79,7 +80,7 @@ view LessonForm(initial: LessonDraft) {
         "That day is outside the term, so it won't count toward this term's hours."
       </p>
     }
-    <Roll marks={edit @draft.marks} topic={@topic}/>
+    <Roll marks={edit @draft.marks} topic={@topic} day={@draft.date else store.today}/>
     <SplitFields draft={edit @draft}/>
     <label>
       "Note"
@@ -120,7 +121,7 @@ view TopicField(edit draft: LessonDraft, topic: TopicId?) {
   }
 }
 
-view Roll(edit marks: Map<ChildId, Mark>, topic: TopicId?) {
+view Roll(edit marks: Map<ChildId, Mark>, topic: TopicId?, day: Date) {
   fn set_mark(child: ChildId, mark: Mark?) {
     if mark is some(given) { @marks[child] = given } else { @marks.retain((id, _) => id != child) }
   }
@@ -133,8 +134,16 @@ view Roll(edit marks: Map<ChildId, Mark>, topic: TopicId?) {
       </span>
     </p>
     for id, child in store.book.children {
+      // A child who had left is only here if their mark has to be taken off.
+      has_left = child.had_left_before(day)
+      if has_left and not @marks.has(id) { continue }
+      detail = if has_left {
+        "had left by then"
+      } else {
+        topic.map(it => hint(store.book, id, it)) else ""
+      }
       <div class="pupil">
-        <ChildTag id={id} detail={topic.map(it => hint(store.book, id, it)) else ""}/>
+        <ChildTag id={id} detail={detail}/>
         <div class="segmented">
           for (label, mark) in choices key label {
             <button
@@ -142,6 +151,7 @@ view Roll(edit marks: Map<ChildId, Mark>, topic: TopicId?) {
               data-mark={mark?.name}
               aria-label="{child.name}: {label}"
               aria-pressed={@marks.get(id) == mark}
+              disabled={has_left and mark is not none}
               on.click={set_mark(id, mark)}
             >
               {label}

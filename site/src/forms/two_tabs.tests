@@ -19,6 +19,7 @@ const edits: List<(Form, Text, Text?)> = [
   (:child, "Name", "Bob"),
   (:child, "Age (optional)", "9"),
   (:child, "Joined (optional)", "2027-01-02"),
+  (:child, "Left (optional)", "2027-01-30"),
   (:child, "Home school", "Dale School"),
   (:child, "Hours this term", "7"),
   (:child, "Remove: Adding", none),
@@ -65,6 +66,7 @@ fn after_the_edits() -> Daybook {
     name: "Bob",
     age: 9,
     joined: january(2),
+    left: january(30),
     school: "Dale School",
     target_hours: 7,
     list: [fractions, maps],

@@ -46,25 +46,31 @@ fn faults_after(from: Str, to: Str) -> (Text?, Text?, Int?)? {
 
 test faults_after {
   // These changes break no rule.
-  `"builds_on":[2]`, `"builds_on":[1]` => some((none, none, none))
-  `[1,"came"]`, `[2,"came"]`           => some((none, none, none))
-  `"minutes":10`, `"minutes":24`       => some((none, none, none))
-  `"list":[2,3]`, `"list":[2,3,4]`     => some((none, none, none))
-  `"list":[2,3]`, `"list":[2,3,2]`     => some((none, none, none))
+  `"builds_on":[2]`, `"builds_on":[1]`                     => some((none, none, none))
+  `[1,"came"]`, `[2,"came"]`                               => some((none, none, none))
+  `"minutes":10`, `"minutes":24`                           => some((none, none, none))
+  `"list":[2,3]`, `"list":[2,3,4]`                         => some((none, none, none))
+  `"list":[2,3]`, `"list":[2,3,2]`                         => some((none, none, none))
 
   // A circle, a second subject that takes the whole lesson, and a term that ends before it begins.
-  `"builds_on":[1]`, `"builds_on":[3]` => none
-  `"minutes":10`, `"minutes":25`       => none
-  `"2027-01-23"`, `"2027-01-03"`       => none
+  `"builds_on":[1]`, `"builds_on":[3]`                     => none
+  `"minutes":10`, `"minutes":25`                           => none
+  `"2027-01-23"`, `"2027-01-03"`                           => none
+
+  // Bo may leave on any day, but not before joining, and Ada came to a lesson on the 8th.
+  `"Bo"`, `"Bo","left":"2027-01-07"`                       => some((none, none, none))
+  `"Bo"`, `"Bo","left":"2027-01-07","joined":"2027-01-08"` => none
+  `"Ada"`, `"Ada","left":"2027-01-08"`                     => some((none, none, none))
+  `"Ada"`, `"Ada","left":"2027-01-07"`                     => none
 
   // Each of these names a child or a topic that isn't there.
-  `[1,"came"]`, `[9,"came"]`           => none
-  `"topic":4`, `"topic":9`             => none
-  `"list":[2,3]`, `"list":[2,9]`       => none
-  `"knew":[1]`, `"knew":[9]`           => none
-  `"builds_on":[2]`, `"builds_on":[9]` => none
+  `[1,"came"]`, `[9,"came"]`                               => none
+  `"topic":4`, `"topic":9`                                 => none
+  `"list":[2,3]`, `"list":[2,9]`                           => none
+  `"knew":[1]`, `"knew":[9]`                               => none
+  `"builds_on":[2]`, `"builds_on":[9]`                     => none
 
-  `"Cy"`, `" ADA"`                     => some((some("Ada"), none, none))
-  `"Maps"`, `"adding"`                 => some((none, some("Adding"), none))
-  `"2027-01-08"`, `"9999-01-08"`       => some((none, none, some(9999)))
+  `"Cy"`, `" ADA"`                                         => some((some("Ada"), none, none))
+  `"Maps"`, `"adding"`                                     => some((none, some("Adding"), none))
+  `"2027-01-08"`, `"9999-01-08"`                           => some((none, none, some(9999)))
 }

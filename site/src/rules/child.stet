@@ -18,11 +18,18 @@ pub data Child {
   age: u8? = none,
   // A lesson before this day isn't one that the child missed.
   joined: Date? = none,
+  // The child's last day with the troupe.
+  left: Date? = none,
   // The teacher's own words, for the term report.
   remark: Text = "",
-}
+} where are_in_order(joined, left)
 
 Child is Json
+
+pub fn are_in_order(joined: Date?, left: Date?) -> Bool {
+  (some(first), some(last)) = (joined, left) else return true
+  first <= last
+}
 
 pub fn Child.without(self, gone: TopicId) -> Child {
   Child {
@@ -49,6 +56,13 @@ pub spec fn is_relisted(before: Child, after: Child, topic: TopicId, is_listed: 
 }
 
 pub fn Child.had_joined_by(self, day: Date) -> Bool { (@joined else day) <= day }
+
+// A child is still with the troupe on their last day.
+pub fn Child.had_left_before(self, day: Date) -> Bool {
+  claim result == (@left is some(last) and last < day)
+
+  (@left else day) < day
+}
 
 // The part of the term in which the child can earn their hours. It's at least the last day.
 pub fn Child.part_of(self, term: Term) -> Term {

@@ -13,7 +13,12 @@ import ./term { Term }
 
 part proofs/daybook
 
-pub type Refusal = unknown_topic | unknown_child | topic_was_taught | name_is_taken
+pub type Refusal =
+  | unknown_topic
+  | unknown_child
+  | topic_was_taught
+  | name_is_taken
+  | came_after_leaving
 
 // No lesson or list names a topic or a child that has gone.
 pub type Daybook {
@@ -26,6 +31,9 @@ pub type Daybook {
 }
   claim every _, lesson in @lessons { @curriculum.topics.has(lesson.topic) }
   claim every _, lesson in @lessons { lesson.marks.all((child, _) => @children.has(child)) }
+  // Nobody is marked at a lesson after their last day.
+  // allow(slow-guard): The inner loop is over one lesson's marks, so each is visited once.
+  claim every _, lesson in @lessons { has_nobody_who_left(lesson, @children) }
   // allow(slow-guard): The inner loop is over one child's lists, so each entry is visited once.
   claim every _, child in @children { names_only(child, @curriculum.topics) }
   // No change makes a repeat. But a backup or a saved daybook that has one has to be readable, so
@@ -69,6 +77,12 @@ fn names_only(child: Child, topics: Map<TopicId, Topic>) -> Bool {
   child.list.all(topic => topics.has(topic)) and child.knew.all(topic => topics.has(topic))
 }
 
+fn has_nobody_who_left(lesson: Lesson, children: Map<ChildId, Child>) -> Bool {
+  lesson.marks.all((id, _) => {
+    not (children.get(id) is some(child) and child.had_left_before(lesson.date))
+  })
+}
+
 pub fn Daybook.new(term: Term) -> Daybook {
   claim has_no_repeats(result)
 
@@ -106,6 +120,32 @@ pub fn Daybook.knew(self, child: ChildId, topic: TopicId) -> Bool {
   claim result == (@children.has(child) and @children[child].knew.has(topic))
 
   @children.get(child) is some(found) and found.knew.has(topic)
+}
+
+pub fn Daybook.had_left_before(self, child: ChildId, day: Date) -> Bool {
+  claim result == (@children.get(child)?.left is some(last) and last < day)
+
+  @children.get(child) is some(found) and found.had_left_before(day)
+}
+
+// The day of the last lesson that the child came to.
+pub fn Daybook.last_came(self, child: ChildId) -> Date? {
+  claim if result is some(day) {
+    any _, lesson in @lessons { lesson.marks.has(child) and lesson.date == day }
+  }
+
+  claim every _, lesson in @lessons {
+    if lesson.marks.has(child) { result is some(day) and lesson.date <= day }
+  }
+
+  var last: Date? = none
+  for _, lesson in @lessons {
+    if lesson.was_attended_by(child) and (last else lesson.date) <= lesson.date {
+      last = lesson.date
+    }
+  }
+
+  last
 }
 
 pub fn Daybook.list_of(self, child: ChildId) -> List<TopicId> {
@@ -186,7 +226,10 @@ pub spec fn keeps_minutes(before: Daybook, after: Daybook, child: ChildId) -> Bo
 pub fn Daybook.set_lesson(edit self, id: LessonId, lesson: Lesson) {
   claim succeeds
     == (@curriculum.topics.has(lesson.topic)
-      and (every child, _ in lesson.marks { @children.has(child) }))
+      and (every child, _ in lesson.marks {
+        @children.has(child) and not @had_left_before(child, lesson.date)
+      }))
+
   claim if fails { identical(self, old self) } else { @lessons.get(id) == lesson }
   claim every other: LessonId {
     other == id or @lessons.get(other) == (old @lessons).get(other)
@@ -205,6 +248,7 @@ pub fn Daybook.set_lesson(edit self, id: LessonId, lesson: Lesson) {
 
   if not @curriculum.topics.has(lesson.topic) { fail Refusal.unknown_topic }
   if not lesson.marks.all((child, _) => @children.has(child)) { fail Refusal.unknown_child }
+  if not has_nobody_who_left(lesson, @children) { fail Refusal.came_after_leaving }
   @lessons[id] = lesson
 }
 
@@ -232,7 +276,11 @@ spec fn was_at(book: Daybook, id: LessonId, child: ChildId) -> Bool {
 pub fn Daybook.set_child(edit self, id: ChildId, child: Child) {
   claim succeeds
     == (names_only(child, @curriculum.topics)
-      and not (old self).has_other_child_named(id, child.name))
+      and not (old self).has_other_child_named(id, child.name)
+      and (every _, lesson in @lessons {
+        not (lesson.marks.has(id) and child.had_left_before(lesson.date))
+      }))
+
   claim if fails {
     identical(self, old self)
   } else {
@@ -254,6 +302,7 @@ pub fn Daybook.set_child(edit self, id: ChildId, child: Child) {
 
   if not names_only(child, @curriculum.topics) { fail Refusal.unknown_topic }
   if @has_other_child_named(id, child.name) { fail Refusal.name_is_taken }
+  if @last_came(id) is some(day) and child.had_left_before(day) { fail Refusal.came_after_leaving }
   @children[id] = Child { ..child, list: once_each(child.list) }
 }
 

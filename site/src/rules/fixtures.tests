@@ -18,6 +18,10 @@ pub const maps = TopicId(4)
 
 pub fn january(day: Int) -> Date { Date.of(2027, 1, day) else panic("January has no such day") }
 
+pub fn february(day: Int) -> Date { Date.of(2027, 2, day) else panic("February has no such day") }
+
+pub fn march(day: Int) -> Date { Date.of(2027, 3, day) else panic("March has no such day") }
+
 // Fractions builds on Adding, which builds on Counting. No lesson has been taught.
 pub fn troupe() -> Daybook {
   var book = Daybook(Term { name: "Winter term", first: january(4), last: january(23) })
@@ -50,7 +54,22 @@ pub fn troupe() -> Daybook {
   book
 }
 
-// Logs a lesson on a day in January. The lessons' ids count up from 1.
+// The troupe after a term that ended on February 26. Ada has one gap, and Cy has two.
+pub fn after_winter() -> Daybook {
+  var book = troupe()
+  book.term.last = february(26)
+  book.set_child(ada, Child { ..book.children[ada], age: 7, remark: "A fine winter." })
+  teach(edit book, 5, counting, understood: [ada])
+  teach(edit book, 12, adding, came: [ada], understood: [bo])
+  teach_on(edit book, february(16), maps, understood: [ada])
+  book
+}
+
+pub fn leave(edit book: Daybook, child: ChildId, last_day: Date) {
+  book.set_child(child, Child { ..book.children[child], left: last_day })
+}
+
+// Logs a lesson on a day in January.
 pub fn teach(
   edit book: Daybook,
   day: Int,
@@ -60,8 +79,21 @@ pub fn teach(
   minutes: Minutes = 30,
   share: Share? = none,
 ) {
+  teach_on(edit book, january(day), topic, came, understood, minutes, share)
+}
+
+// The lessons' ids count up from 1.
+pub fn teach_on(
+  edit book: Daybook,
+  date: Date,
+  topic: TopicId,
+  came: [ChildId] = [],
+  understood: [ChildId] = [],
+  minutes: Minutes = 30,
+  share: Share? = none,
+) {
   var marks = Map.of(came, child => (child, Mark.came))
   for child in understood { marks[child] = :understood }
-  lesson = Lesson { date: january(day), topic, minutes, marks, share }
+  lesson = Lesson { date, topic, minutes, marks, share }
   book.set_lesson(LessonId(book.lessons.size + 1), lesson)
 }
