@@ -1,8 +1,9 @@
 // A child who leaves the troupe, on each screen that it changes. Today is March 1.
-import test_tabs { css, open_tab }
-import ./rules/fixtures { ada, after_winter, cy, february, leave }
+import test_tabs { css, open_tab, wait }
+import ./rules/child { Child }
+import ./rules/fixtures { ada, after_winter, bo, cy, february, leave, march }
 import ./rules/ids { LessonId }
-import ./visits { edit_child, fill_and_save, open_with, refusal, saved_book }
+import ./visits { edit_child, fill_and_save, gap_count, open_with, refusal, roll, saved_book }
 
 with test_tabs
 
@@ -64,4 +65,58 @@ test "if one tab marks a child and another has them leave earlier, the later sav
   tabs[1 - first].click("Save")
   expect refusal(tabs[1 - first]).starts_with("Cy ")
   expect saved != after_winter() and saved_book(lesson) == saved
+}
+
+test "a child who has left is out of the plan, the gaps and the map's counts, until it's cleared" {
+  tab = open_with(after_winter())
+  expect gap_count(tab) == "3 gaps"
+  edit_child(tab, cy, [("Left (optional)", "2027-02-10")])
+  expect tab.texts(css(".gaps b")) == ["Counting"]
+  expect gap_count(tab) == "1 gap" and tab.texts(css(".group :is(h3, b)")) == ["Adding", "Ada"]
+  tab.click("Who has covered what")
+  expect tab.has_text(css("thead"), "Bo") and not tab.has_text(css("thead"), "Cy")
+
+  tab.click("Plan")
+  for day in ["Today", "Tomorrow"] {
+    tab.click(day)
+    expect tab.texts(css(".poster :is(h2, b), .ticket :is(h3, p)"))
+      == ["Adding", "Ada", "Fractions", "Bo"]
+    expect not tab.has_text(css("main"), "Cy")
+  }
+
+  tab.click("Topics")
+  expect tab.texts(css(".box small")) == ["2/2", "1/2", "0/2", "1/2"]
+  tab.click(css(".box", showing: "Counting"))
+  expect tab.texts(css("aside b")) == ["Ada", "Bo"]
+
+  edit_child(tab, cy, [("Left (optional)", "")])
+  expect gap_count(tab) == "3 gaps" and saved_book(tab) == after_winter()
+}
+
+test "a child whose last day is today is on today's bill, and not on tomorrow's" {
+  tab = open_with(after_winter())
+  edit_child(tab, bo, [("Left (optional)", "2027-03-01")])
+  tab.click("Plan")
+  expect not tab.has_text(css("main"), "Bo")
+  tab.click("Today")
+  expect tab.texts(css(".rest :is(h3, p)")) == ["Adding", "Ada", "Fractions", "Bo"]
+  tab.click("Log Fractions")
+  expect roll(tab) == ["Away", "Came", "Away"]
+}
+
+test "a child's gaps are shown until their last day has passed" {
+  var book = after_winter()
+  leave(edit book, cy, march(1))
+  tab = open_with(book)
+  expect gap_count(tab) == "3 gaps"
+  wait(24h)
+  expect gap_count(tab) == "1 gap"
+}
+
+test "an empty bill doesn't say that those who have left are rehearsing" {
+  var book = after_winter()
+  for child in [ada, bo, cy] { leave(edit book, child, february(20)) }
+  expect open_with(book).has_text(css(".empty"), "The ring is empty.")
+  book.set_child(cy, Child { ..book.children[cy], joined: march(9), left: none })
+  expect open_with(book).is_visible("None of the children has joined yet.")
 }

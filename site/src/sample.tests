@@ -11,7 +11,7 @@ test "the sample's lessons are all in its term, and in the past" {
 }
 
 test "the sample has a group to catch up, and a child who has to wait" {
-  groups = gaps.catch_ups(daybook(today))
+  groups = gaps.catch_ups(daybook(today), today)
   expect groups.any(group => group.ready.size >= 3)
   expect groups.any(group => not group.waiting.is_empty())
 }

@@ -19,6 +19,9 @@ live saved = storage.slot(
 )
 
 pub live book: Daybook = @saved.value
+
+// The children whose last day hasn't passed.
+pub live remaining = @book.remaining_on(@today)
 pub live is_unreadable = @saved.is_unreadable
 pub live has_save_failed = @saved.has_failed
 

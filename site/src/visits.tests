@@ -48,6 +48,11 @@ pub fn fill_and_save(tab: BrowserTab, entries: [(Str, Str)]) {
 // Why the open form wasn't saved.
 pub fn refusal(tab: BrowserTab) -> Text { tab.texts(css("form [role=alert]")).join(" ") }
 
+pub fn gap_count(tab: BrowserTab) -> Text {
+  tab.click("Gaps")
+  tab.texts(css("hgroup p"))[0].cut(',').0
+}
+
 // Each child's mark in the lesson form that's open.
 pub fn roll(tab: BrowserTab) -> List<Text> { tab.texts(css(".pupil [aria-pressed=true]")) }
 

@@ -78,8 +78,8 @@ pub view TopicMap(selected: TopicId?, child: ChildId?, on.select: TopicId) {
 }
 
 view Score(topic: TopicId) {
-  live children = store.book.children
-  live grasped = @children.count((id, _) => store.book.has_grasped(id, topic))
+  live children = store.remaining
+  live grasped = @children.count(id => store.book.has_grasped(id, topic))
 
   if not @children.is_empty() { <small>"{@grasped}/{@children.size}"</small> }
 }

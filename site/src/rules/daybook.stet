@@ -128,6 +128,17 @@ pub fn Daybook.had_left_before(self, child: ChildId, day: Date) -> Bool {
   @children.get(child) is some(found) and found.had_left_before(day)
 }
 
+// The children who haven't left before that day, even if they have yet to join.
+pub fn Daybook.remaining_on(self, day: Date) -> List<ChildId> {
+  claim every id: ChildId {
+    result.has(id) == (@children.has(id) and not @had_left_before(id, day))
+  }
+
+  claim result.all_distinct(id => id)
+
+  @children.keys().filter(id => not @had_left_before(id, day))
+}
+
 // The day of the last lesson that the child came to.
 pub fn Daybook.last_came(self, child: ChildId) -> Date? {
   claim if result is some(day) {

@@ -8,14 +8,35 @@ part proofs/planner
 
 pub data Suggestion { topic: TopicId, children: List<ChildId> }
 
-// A child is away on a day if they're rehearsing then, or haven't joined the troupe yet.
+// A child is away on a day if they're rehearsing then, haven't joined the troupe yet, or have left.
 pub fn away_on(book: Daybook, rehearsals: [(Date, ChildId)], day: Date) -> List<ChildId> {
   claim every id, child in book.children {
-    result.has(id) == (rehearsals.has((day, id)) or (child.joined is some(joined) and day < joined))
+    result.has(id)
+      == (rehearsals.has((day, id))
+        or (child.joined is some(joined) and day < joined)
+        or (child.left is some(left) and left < day))
   }
 
-  book.children.keys()
-    .filter(id => rehearsals.has((day, id)) or not book.children[id].had_joined_by(day))
+  book.children.keys().filter(id => {
+    child = book.children[id]
+    rehearsals.has((day, id)) or not child.had_joined_by(day) or child.had_left_before(day)
+  })
+}
+
+// A child who has left is never suggested for a later day, on the bill or beside it.
+pub proof fn nobody_is_suggested_after_leaving(
+  book: Daybook,
+  rehearsals: [(Date, ChildId)],
+  day: Date,
+) {
+  spec away = away_on(book, rehearsals, day)
+  claim every lesson in suggestions(book, away) {
+    every child in lesson.children { not book.had_left_before(child, day) }
+  }
+
+  claim every lesson in running_order(book, away) {
+    every child in lesson.children { not book.had_left_before(child, day) }
+  }
 }
 
 // A lesson helps a child who is free, needs its topic and is ready for it.
@@ -41,13 +62,16 @@ pub fn next_topics(book: Daybook, child: ChildId) -> List<TopicId> {
   topics.filter(topic => needed.has(topic) and progress.is_ready(book, child, topic))
 }
 
-// The children who need the topic and are ready for it.
-pub fn ready_for(book: Daybook, topic: TopicId) -> List<ChildId> {
+// The children who haven't left, need the topic and are ready for it.
+pub fn ready_for(book: Daybook, topic: TopicId, today: Date) -> List<ChildId> {
   claim every child: ChildId {
-    result.has(child) == (book.children.has(child) and helps(book, [], child, topic))
+    result.has(child)
+      == (book.children.has(child)
+        and not book.had_left_before(child, today)
+        and helps(book, [], child, topic))
   }
 
-  book.children.keys().filter(child => next_topics(book, child).has(topic))
+  book.remaining_on(today).filter(child => next_topics(book, child).has(topic))
 }
 
 spec fn has_work_left(book: Daybook, child: ChildId) -> Bool {

@@ -29,13 +29,19 @@ pub fn standing(book: Daybook, child: ChildId, topic: TopicId) -> Standing {
     every _, lesson in book.lessons { not (lesson.topic == topic and lesson.marks.has(child)) }
   }
 
+  // A child who has left never misses a later lesson.
+  claim if result == :missed and book.children.get(child)?.left is some(left) {
+    any _, lesson in book.lessons { lesson.topic == topic and lesson.date <= left }
+  }
+
   if book.has_grasped(child, topic) { return :grasped }
   if book.lessons.any((_, lesson) => lesson.topic == topic and lesson.was_attended_by(child)) {
     return :unsure
   }
 
-  // A child who is ready stays ready, so if they missed any lesson on it, they missed the last.
-  day = last_taught(book, topic) else return :untaught
+  // A child who is ready stays ready, so if they missed any lesson on it, they missed the last
+  // one before they left.
+  day = last_taught(book, child, topic) else return :untaught
   if could_come(book, child, topic, day) { :missed } else { :untaught }
 }
 
@@ -49,10 +55,12 @@ spec fn was_taught_when_ready(book: Daybook, child: ChildId, topic: TopicId) -> 
   }
 }
 
-// Whether the child had joined by that day, and began it with each of the topic's bases grasped.
+// Whether the child was with the troupe that day, and began it with each of the topic's bases
+// grasped.
 pub spec fn was_ready_on(book: Daybook, child: ChildId, topic: TopicId, day: Date) -> Bool {
   found = book.children.get(child) else return false
   (found.joined else day) <= day
+    and day <= (found.left else day)
     and (every base in book.curriculum.bases_of(topic) {
       found.knew.has(base)
         or (any _, it in book.lessons {
@@ -66,19 +74,27 @@ fn could_come(book: Daybook, child: ChildId, topic: TopicId, day: Date) -> Bool 
 
   found = book.children.get(child) else return false
   found.had_joined_by(day)
+    and not found.had_left_before(day)
     and book.curriculum.bases_of(topic).all(base => book.had_grasped_before(child, base, day))
 }
 
-fn last_taught(book: Daybook, topic: TopicId) -> Date? {
+// The day of the last lesson on the topic, leaving out any after the child had left.
+fn last_taught(book: Daybook, child: ChildId, topic: TopicId) -> Date? {
   claim if result is some(day) {
-    any _, lesson in book.lessons { lesson.topic == topic and lesson.date == day }
+    not book.had_left_before(child, day)
+      and (any _, lesson in book.lessons { lesson.topic == topic and lesson.date == day })
   }
 
   claim every _, lesson in book.lessons {
-    if lesson.topic == topic { result is some(day) and lesson.date <= day }
+    if lesson.topic == topic and not book.had_left_before(child, lesson.date) {
+      result is some(day) and lesson.date <= day
+    }
   }
 
-  book.lessons_on(topic).map(it => it.date).max()
+  book.lessons_on(topic)
+    .map(it => it.date)
+    .filter(day => not book.had_left_before(child, day))
+    .max()
 }
 
 // The day when the child first grasped the topic, or else when they last came to it or missed it.
@@ -99,7 +115,7 @@ pub fn standing_date(book: Daybook, child: ChildId, topic: TopicId) -> Date? {
   match standing(book, child, topic) {
     :grasped => first_understood(lessons, child)
     :unsure => lessons.filter(it => it.was_attended_by(child)).map(it => it.date).max()
-    :missed => last_taught(book, topic)
+    :missed => last_taught(book, child, topic)
     :untaught => none
   }
 }

@@ -40,6 +40,7 @@ test "a child needs the steps that their list skips, down to what they've graspe
 }
 
 type Day = Int where 4 <= it <= 8
+type Stay = Int where 0 <= it <= 4
 type TopicNumber = Int where 1 <= it <= 4
 type Presence = away | came | understood
 type Taught { day: Day, topic: TopicNumber, presence: Presence }
@@ -47,16 +48,22 @@ type Taught { day: Day, topic: TopicNumber, presence: Presence }
 // The lessons are logged in any order. This goes through them a day at a time, and each morning
 // notes what Cy could have been asked to.
 test "a child has missed just the lessons that they could have been asked to that morning" (
-  lessons: List<Taught>,
+  drawn: List<Taught>,
   knew: List<TopicNumber>,
   joined: Day?,
+  stays: Stay?,
 ) {
+  // The forms refuse a last day before Joined, and a mark after it.
+  left = stays.map(days => (joined else 3) + days)
+  lessons =
+    drawn.map(it => if it.day > (left else 8) { Taught { ..it, presence: :away } } else { it })
   var book = troupe()
   book.set_topic(fractions, Topic { name: "Fractions", subject: :maths, builds_on: [adding, maps] })
   book.set_child(cy, Child {
     ..book.children[cy],
     knew: knew[..min(knew.size, 2)].map(number => TopicId(number)),
     joined: joined.map(day => january(day)),
+    left: left.map(day => january(day)),
   })
 
   var grasped = Set.of(book.children[cy].knew), attended = Set<TopicId>()
@@ -68,7 +75,7 @@ test "a child has missed just the lessons that they could have been asked to tha
       if lesson.presence == :understood { grasped.add(topic) }
       if lesson.presence != :away { attended.add(topic) }
       bases = book.curriculum.topics[topic].builds_on
-      if day >= (joined else 0) and bases.all(base => at_dawn.has(base)) {
+      if (joined else 0) <= day <= (left else 8) and bases.all(base => at_dawn.has(base)) {
         last_missed[topic] = january(day)
       }
     }

@@ -16,7 +16,7 @@ table Part | label: Str {
 }
 
 view Gaps(edit part: Part = :groups) at "/gaps" in Frame {
-  live groups = gaps.catch_ups(store.book)
+  live groups = gaps.catch_ups(store.book, store.today)
   live gap_count = @groups.sum(group => group.ready.size + group.waiting.size)
 
   <title>"Gaps · Circus School Daybook"</title>

@@ -21,18 +21,18 @@ fn rows_of(book: Daybook) -> List<Row> {
 }
 
 // A child's column is named by their id.
-fn columns_of(book: Daybook) -> List<data_table.Column> {
-  children = book.children.map(
-    (id, child) => data_table.column("{Int(id)}", child.name, width: 72, has_data: false)
+fn columns_of(book: Daybook, shown: [ChildId]) -> List<data_table.Column> {
+  children = shown.map(
+    id => data_table.column("{Int(id)}", words.child_name(book, id), width: 72, has_data: false)
   )
   subject = data_table.column("subject", "Subject", filter: true, width: 140)
   [data_table.column("topic", "Topic", width: 140)] + children + [subject]
 }
 
 pub view Coverage() {
-  live statuses = Map.of(store.book.children.keys(), id => (id, status.statuses(store.book, id)))
+  live statuses = Map.of(store.remaining, id => (id, status.statuses(store.book, id)))
   live rows = rows_of(store.book)
-  live columns = columns_of(store.book)
+  live columns = columns_of(store.book, store.remaining)
   live table = data_table.table(@rows, row => "{row.id}", @columns, is_paged: false)
 
   <div class="panel stack">

@@ -33,7 +33,7 @@ view Tomorrow() at "/" in Frame {
       <button aria-pressed={not @is_for_today} on.click={@is_for_today = false}>"Tomorrow"</button>
     </div>
   </header>
-  if not store.book.children.is_empty() { <Availability day={@day} away={@away}/> }
+  if not store.book.remaining_on(@day).is_empty() { <Availability day={@day} away={@away}/> }
   if @bill.first() is some(best) {
     <div class="bill">
       <Poster lesson={best}/>
@@ -51,6 +51,7 @@ view Availability(day: Date, away: [ChildId]) {
   <div class="availability" role="group" aria-label="Who is free">
     <p class="muted">"Who is free? Tap anyone who will be rehearsing."</p>
     for id, child in store.book.children {
+      if child.had_left_before(day) { continue }
       detail = if child.joined is some(joined) and day < joined {
         "joins {words.short_date(joined)}"
       } else if away.has(id) {
@@ -127,14 +128,16 @@ view Lessons(title: Str, lessons: [Suggestion], ...section) {
 }
 
 view NothingToTeach(day: Date, away: [ChildId]) {
+  live remaining = store.book.children.values().filter(child => not child.had_left_before(day))
+
   <div class="empty">
     <Icon name={icons.tent}/>
-    if store.book.children.is_empty() {
+    if @remaining.is_empty() {
       <p>
         "The ring is empty. Add each child, with the list and the hours that their school has set."
       </p>
       <button class="primary" on.click={child_form.add()}>"Add a child"</button>
-    } else if store.book.children.all((_, child) => child.list.is_empty()) {
+    } else if @remaining.all(child => child.list.is_empty()) {
       <p>
         "Nobody has a list yet. Add a topic and tick whose list it's on, or fill in a child's list."
       </p>
@@ -142,7 +145,7 @@ view NothingToTeach(day: Date, away: [ChildId]) {
         <button class="primary" on.click={topic_form.add()}>"Add a topic"</button>
         <a class="button" href="/children">"See the children"</a>
       </div>
-    } else if not store.book.children.any((_, child) => child.had_joined_by(day)) {
+    } else if not @remaining.any(child => child.had_joined_by(day)) {
       <p>"None of the children has joined yet."</p>
     } else if store.book.children.all((id, _) => away.has(id)) {
       <p>"Everyone is rehearsing, so there's nobody to teach."</p>

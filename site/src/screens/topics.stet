@@ -58,7 +58,7 @@ view Topics() at "/topics" in Frame {
 
 view Details(id: TopicId, topic: Topic, on.close) {
   live later = store.book.curriculum.built_on(id)
-  live ready = planner.ready_for(store.book, id)
+  live ready = planner.ready_for(store.book, id, store.today)
 
   <aside class="panel" aria-label={topic.name}>
     <div class="row">
@@ -75,11 +75,11 @@ view Details(id: TopicId, topic: Topic, on.close) {
       <p>"Leads on to {words.topic_names(store.book, @later)}."</p>
     }
     <ul>
-      for child, pupil in store.book.children {
+      for child in store.remaining {
         found = status.statuses(store.book, child).get(id) else continue
         <li>
           <StatusMark status={found} aria-hidden="true"/>
-          <b>{pupil.name}</b>
+          <b>{words.child_name(store.book, child)}</b>
           <small>{words.describe(store.book, child, id, found)}</small>
         </li>
       }
