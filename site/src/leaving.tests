@@ -1,9 +1,11 @@
 // A child who leaves the troupe, on each screen that it changes. Today is March 1.
 import test_tabs { css, open_tab, wait }
 import ./rules/child { Child }
-import ./rules/fixtures { ada, after_winter, bo, cy, february, leave, march }
+import ./rules/fixtures { ada, after_winter, bo, cy, february, january, leave, march }
 import ./rules/ids { LessonId }
-import ./visits { edit_child, fill_and_save, gap_count, open_with, refusal, roll, saved_book }
+import ./visits {
+  edit_child, fill_and_save, gap_count, midterm_troupe, open_with, refusal, roll, saved_book,
+}
 
 with test_tabs
 
@@ -119,4 +121,30 @@ test "an empty bill doesn't say that those who have left are rehearsing" {
   expect open_with(book).has_text(css(".empty"), "The ring is empty.")
   book.set_child(cy, Child { ..book.children[cy], joined: march(9), left: none })
   expect open_with(book).is_visible("None of the children has joined yet.")
+}
+
+test "Children lists those who have left apart, and their page still opens" {
+  var book = after_winter()
+  leave(edit book, bo, march(1))
+  leave(edit book, cy, february(10))
+  tab = open_with(book, "/children")
+  expect tab.texts(css("main > .panel tbody b")) == ["Ada", "Bo"]
+  expect tab.texts(css(".gone tbody b")) == ["Cy"]
+  expect tab.texts(css(".gone tbody tr > :nth-child(n + 4)"))
+    == ["0 min of 1 h", "1 h behind", "0 of 2", "Feb 10, 2027"]
+  tab.click(css(".gone a"))
+  expect tab.texts(css("hgroup > *")) == ["Cy", "Lake School · Last day February 10, 2027"]
+}
+
+test "a child's pace runs to their last day, and there's none if that was before the term" {
+  // Bo's 4 h are spread over 80 days, of which 56 are over.
+  var book = midterm_troupe()
+  leave(edit book, bo, march(24))
+  leave(edit book, cy, january(3))
+  tab = open_with(book, "/children/2")
+  expect tab.is_visible("0 min of 4 h") and tab.is_visible("2 h 48 min behind")
+  expect tab.attribute(css(".pace"), "x2") == "80" and tab.attribute(css(".pace"), "y2") == "240"
+  tab.visit("/children/3")
+  expect tab.is_visible("0 min of 1 h") and tab.is_visible("Left before this term")
+  expect tab.count(css(".pace")) == 0
 }

@@ -27,13 +27,15 @@ pub view HoursChart(id: ChildId, child: Child) {
         aria-label="{words.duration(@earned)} so far, of {child.target_hours} h"
       >
         <polygon class="area" points="{@steps} {@now},0"/>
-        <line
-          class="pace"
-          x1={@term.days_before(child.part_of(@term).first)}
-          y1="0"
-          x2={@term.days()}
-          y2={@target}
-        />
+        if child.part_of(@term) is some(part) {
+          <line
+            class="pace"
+            x1={@term.days_before(part.first)}
+            y1="0"
+            x2={end_of(@term, part.last)}
+            y2={@target}
+          />
+        }
         <polyline class="climb" points={@steps}/>
       </svg>
       <span class="goal" style.bottom="{percent(@target, @top)}%">
@@ -47,7 +49,7 @@ pub view HoursChart(id: ChildId, child: Child) {
     </div>
     <figcaption>
       <span>{words.short_date(@term.first)}</span>
-      <span>"The dashed line is an even pace."</span>
+      if child.part_of(@term) is not none { <span>"The dashed line is an even pace."</span> }
       <span>{words.short_date(@term.last)}</span>
     </figcaption>
   </figure>

@@ -7,12 +7,18 @@ import ../words
 // A bar of the minutes earned, with a tick where an even pace would have reached.
 pub view HoursMeter(child: Child, minutes: Int) {
   live target = child.target_hours * 60
-  live due = hours.minutes_due(child.target_hours, child.part_of(store.book.term), store.today)
 
   <span class="meter" aria-hidden="true">
     <span class="earned" style.width="{percent(minutes, @target)}%"></span>
-    <span class="due" style.left="{percent(@due, @target)}%"></span>
+    if due_today(child) is some(due) {
+      <span class="due" style.left="{percent(due, @target)}%"></span>
+    }
   </span>
+}
+
+// A child who left before the term has no pace.
+fn due_today(child: Child) -> Int? {
+  hours.minutes_due(child.target_hours, try child.part_of(store.book.term), store.today)
 }
 
 // It's at most 100, and nothing of nothing counts as all of it.
@@ -21,10 +27,12 @@ pub fn percent(part: Int, whole: Int) -> Int {
 }
 
 pub view Pace(child: Child, minutes: Int) {
-  live behind =
-    hours.minutes_due(child.target_hours, child.part_of(store.book.term), store.today) - minutes
+  live due = due_today(child)
+  live behind = (@due else 0) - minutes
 
-  if minutes >= child.target_hours * 60 {
+  if @due is none {
+    <span class="badge">"Left before this term"</span>
+  } else if minutes >= child.target_hours * 60 {
     <span class="badge success">"Target met"</span>
   } else if @behind > 0 {
     <span class="badge warning">"{words.duration(@behind)} behind"</span>

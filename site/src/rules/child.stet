@@ -64,16 +64,24 @@ pub fn Child.had_left_before(self, day: Date) -> Bool {
   (@left else day) < day
 }
 
-// The part of the term in which the child can earn their hours. It's at least the last day.
-pub fn Child.part_of(self, term: Term) -> Term {
-  claim result.last == term.last
-  claim if @joined is some(joined) and joined > term.first {
-    result.first == (if joined < term.last { joined } else { term.last })
-  } else {
-    result.first == term.first
+// The part of the term in which the child can earn their hours. It's none if they left before it,
+// and just its last day if they join after it.
+pub fn Child.part_of(self, term: Term) -> Term? {
+  claim (result is none) == @had_left_before(term.first)
+  claim if result is some(part) {
+    part.last == (if @left is some(left) and left < term.last { left } else { term.last })
   }
 
-  joined = @joined else return term
-  if joined <= term.first { return term }
-  Term { ..term, first: if joined <= term.last { joined } else { term.last } }
+  claim if result is some(part) {
+    if @joined is some(joined) and joined > term.first {
+      part.first == (if joined < term.last { joined } else { term.last })
+    } else {
+      part.first == term.first
+    }
+  }
+
+  if @had_left_before(term.first) { return none }
+  last = if @left is some(left) and left < term.last { left } else { term.last }
+  first = if @joined is some(joined) and joined > term.first { joined } else { term.first }
+  Term { ..term, first: if first <= last { first } else { last }, last }
 }

@@ -1,5 +1,6 @@
 // One child: their hours, and where they stand on each topic.
 import icons { Icon }
+import locale
 import ../forms/child_form
 import ../frame { Frame }
 import ../parts/hours_chart { HoursChart }
@@ -39,6 +40,7 @@ view Profile(id: ChildId, child: Child) {
       <p>
         if child.age is some(age) { "Age {age} · " }
         {child.school}
+        if child.left is some(left) { " · Last day {locale.date(left, :long)}" }
       </p>
     </hgroup>
     <button on.click={child_form.change(id)}>
