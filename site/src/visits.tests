@@ -5,14 +5,14 @@ import time { Date }
 import ./rules/daybook { Daybook }
 import ./rules/child { Child }
 import ./rules/curriculum { Topic }
-import ./rules/fixtures { teach, troupe }
+import ./rules/fixtures { end_on, teach, troupe }
 import ./rules/ids { ChildId, TopicId }
 import ./rules/subject { Subject }
 
 // The fixtures' troupe, in a term of 112 days that's exactly half over.
 pub fn midterm_troupe() -> Daybook {
   var book = troupe()
-  book.term.last = Date { year: 2027, month: 4, day: 25 }
+  end_on(edit book, Date { year: 2027, month: 4, day: 25 })
   book
 }
 

@@ -45,7 +45,10 @@ fn TermDraft.save_in(self, edit book: Daybook) {
     book = if @keeps_topics { book.with_only_topics() } else { Daybook(term) }
   }
 
-  book.term = term
+  book.set_term(book.term_id, term) catch _ {
+    fail Problem { message: "Terms can't overlap or change order." }
+  }
+
   book.teacher = @teacher.trim()
 }
 

@@ -62,6 +62,6 @@ test "renaming the term changes nothing else" {
   tab.click("Change the term")
   tab.type("Term", "Spring term")
   tab.click("Save")
-  book.term.name = "Spring term"
+  book.set_term(book.term_id, Term { ..book.term, name: "Spring term" })
   expect saved_book(tab) == book
 }

@@ -88,6 +88,8 @@ view TopicForm(initial: TopicDraft) {
     store.change("Topic deleted.", book => book.remove_topic(id)) catch e {
       later = words.topic_names(store.book, store.book.curriculum.built_on(id))
       @problem = match e {
+        Refusal(:topic_was_listed) =>
+          "This topic is on a list from an earlier term, so it has to stay."
         Refusal(_) =>
           "This topic has been taught. Delete its lessons first, if they were a mistake."
         TopicRefusal(_) => "This topic leads on to {later}, so it has to stay."

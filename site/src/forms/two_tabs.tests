@@ -54,11 +54,11 @@ fn before_the_edits() -> Daybook {
 fn after_the_edits() -> Daybook {
   var book = midterm_troupe()
   book.teacher = "Ines"
-  book.term = Term {
+  book.set_term(book.term_id, Term {
     name: "Spring term",
     first: january(1),
     last: Date { year: 2027, month: 5, day: 1 },
-  }
+  })
 
   book.set_topic(maps, Topic { name: "Maps and charts", subject: :history, builds_on: [adding] })
   book.set_child(cy, Child { ..book.children[cy], list: [fractions] })

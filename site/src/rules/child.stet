@@ -26,6 +26,27 @@ pub data Child {
 
 Child is Json
 
+// The part of a child's details that belongs to one term.
+pub data Enrollment {
+  school: Text,
+  target_hours: Hours,
+  list: List<TopicId> = [],
+  age: u8? = none,
+  remark: Text = "",
+}
+
+Enrollment is Json
+
+pub fn Child.enrollment(self) -> Enrollment {
+  Enrollment {
+    school: @school,
+    target_hours: @target_hours,
+    list: @list,
+    age: @age,
+    remark: @remark,
+  }
+}
+
 pub fn are_in_order(joined: Date?, left: Date?) -> Bool {
   (some(first), some(last)) = (joined, left) else return true
   first <= last

@@ -1,16 +1,17 @@
 // Everything that the teacher has written down. All else is worked out from this.
 import json { Json }
 import time { Date }
-import ./child { Child, is_relisted }
+import ./child { Child, Enrollment, is_relisted }
 import ./curriculum { Curriculum, Topic }
 import ./hours
-import ./ids { ChildId, LessonId, TopicId }
+import ./ids { ChildId, LessonId, TermId, TopicId }
 import ./lesson { Lesson }
 import ./names
 import ./repeats { keeps_once, once_each }
 import ./subject { Subject }
 import ./term { Term }
 
+part terms
 part proofs/daybook
 
 pub type Refusal =
@@ -19,10 +20,22 @@ pub type Refusal =
   | topic_was_taught
   | name_is_taken
   | came_after_leaving
+  | topic_was_listed
 
-// No lesson or list names a topic or a child that has gone.
+// Every daybook's first term has this id, even if it was saved before terms had any.
+const first_term = TermId(0)
+
+// A term that another has followed, with the children who were in it.
+pub data EarlierTerm { term: Term, enrolled: Map<ChildId, Enrollment> }
+
+EarlierTerm is Json
+
+// No lesson, list or term names a topic or a child that has gone.
 pub type Daybook {
-  pub term: Term,
+  // The newest term. Every child is in it, and `children` has their details for it.
+  pub readonly term: Term,
+  pub readonly term_id: TermId = first_term,
+  pub readonly earlier: Map<TermId, EarlierTerm> = Map(),
   pub teacher: Text = "",
   pub is_sample: Bool = false,
   pub readonly curriculum: Curriculum = Curriculum(),
@@ -36,6 +49,16 @@ pub type Daybook {
   claim every _, lesson in @lessons { has_nobody_who_left(lesson, @children) }
   // allow(slow-guard): The inner loop is over one child's lists, so each entry is visited once.
   claim every _, child in @children { names_only(child, @curriculum.topics) }
+  // allow(slow-guard): The inner loops are over one term's lists, so each entry is visited once.
+  claim every _, past in @earlier { enrolls_only(past, @children, @curriculum.topics) }
+  // Terms never overlap.
+  claim every id, past in @earlier { id != @term_id and past.term.is_before(@term) }
+  // allow(slow-guard): There are only a few terms to a year.
+  claim every i, a in @earlier {
+    every j, b in @earlier {
+      i == j or a.term.is_before(b.term) or b.term.is_before(a.term)
+    }
+  }
   // No change makes a repeat. But a backup or a saved daybook that has one has to be readable, so
   // these aren't claimed of every daybook.
   claim every method {
@@ -47,6 +70,11 @@ pub type Daybook {
   claim every method {
     if lists_topics_once(old @children) { lists_topics_once(@children) }
   }
+  claim every method {
+    if listed_topics_once(old @earlier) and lists_topics_once(old @children) {
+      listed_topics_once(@earlier)
+    }
+  }
 
 pub Daybook is Json
 
@@ -55,6 +83,7 @@ pub spec fn has_no_repeats(book: Daybook) -> Bool {
   children_differ(book.children)
     and topics_differ(book.curriculum.topics)
     and lists_topics_once(book.children)
+    and listed_topics_once(book.earlier)
 }
 
 pub spec fn children_differ(children: Map<ChildId, Child>) -> Bool {
@@ -71,6 +100,20 @@ pub spec fn topics_differ(topics: Map<TopicId, Topic>) -> Bool {
 
 pub spec fn lists_topics_once(children: Map<ChildId, Child>) -> Bool {
   every _, child in children { child.list.all_distinct(topic => topic) }
+}
+
+spec fn listed_topics_once(earlier: Map<TermId, EarlierTerm>) -> Bool {
+  every _, past in earlier {
+    every _, enrollment in past.enrolled { enrollment.list.all_distinct(topic => topic) }
+  }
+}
+
+fn enrolls_only(
+  past: EarlierTerm,
+  children: Map<ChildId, Child>,
+  topics: Map<TopicId, Topic>,
+) -> Bool {
+  past.enrolled.all((id, it) => children.has(id) and it.list.all(topic => topics.has(topic)))
 }
 
 fn names_only(child: Child, topics: Map<TopicId, Topic>) -> Bool {
@@ -91,10 +134,10 @@ pub fn Daybook.new(term: Term) -> Daybook {
 
 pub fn Daybook.with_only_topics(self) -> Daybook {
   claim identical(result.curriculum, @curriculum)
-  claim result.children.is_empty() and result.lessons.is_empty()
+  claim result.children.is_empty() and result.lessons.is_empty() and result.earlier.is_empty()
   claim if has_no_repeats(self) { has_no_repeats(result) }
 
-  Daybook { term: @term, curriculum: copy @curriculum }
+  Daybook { term: @term, term_id: first_term, earlier: Map(), curriculum: copy @curriculum }
 }
 
 // A topic is grasped once the teacher says so, at any one lesson or before the daybook began.
@@ -341,10 +384,17 @@ fn relist(edit children: Map<ChildId, Child>, topic: TopicId, chosen: Set<ChildI
   for id, edit child in children { child = child.with_listed(topic, chosen.has(id)) }
 }
 
-// The child's lessons stay in the daybook, since others may have come to them.
+// The child goes from every term. Their lessons stay, since others may have come to them.
 pub fn Daybook.remove_child(edit self, id: ChildId) {
   claim not @children.has(id)
-  claim identical(self, Daybook { ..old self, children: @children, lessons: @lessons })
+  claim identical(self, Daybook {
+    ..old self,
+    children: @children,
+    lessons: @lessons,
+    earlier: @earlier,
+  })
+
+  claim lacks_only(old @earlier, @earlier, id)
   claim every other: ChildId {
     other == id or @children.get(other) == (old @children).get(other)
   }
@@ -356,6 +406,7 @@ pub fn Daybook.remove_child(edit self, id: ChildId) {
   claim every other: ChildId { other == id or keeps_minutes(old self, self, other) }
 
   for _, edit lesson in @lessons { lesson.marks.retain((child, _) => child != id) }
+  unenroll(edit @earlier, id)
   @children.retain((child, _) => child != id)
   prove differ_only_in(old @lessons, @lessons, id)
   proof others_lose_nothing(old self, self, id)
@@ -397,11 +448,15 @@ pub fn Daybook.tidy(edit self) {
   for _, edit child in @children {
     child = Child { ..child, list: once_each(child.list), knew: once_each(child.knew) }
   }
+
+  tidy_lists(edit @earlier)
 }
 
 // Whether `after` has all that `before` has, with each topic once wherever topics are listed.
 pub spec fn is_tidy_copy(before: Daybook, after: Daybook) -> Bool {
   after.term == before.term
+    and after.term_id == before.term_id
+    and are_tidy_copies(before.earlier, after.earlier)
     and after.teacher == before.teacher
     and after.is_sample == before.is_sample
     and after.lessons.keys() == before.lessons.keys()
@@ -422,12 +477,16 @@ pub spec fn is_tidy_copy(before: Daybook, after: Daybook) -> Bool {
 }
 
 // A topic that has been taught has to stay, or the children would lose the minutes spent on it.
+// So does one on an earlier term's list, or that term's letter would change.
 pub fn Daybook.remove_topic(edit self, id: TopicId) {
   claim identical(@lessons, old @lessons)
   claim if fails { identical(self, old self) } else { not @curriculum.topics.has(id) }
   claim fails
     == ((old @lessons).any((_, lesson) => lesson.topic == id)
-      or (old @curriculum).topics.any((_, topic) => topic.builds_on.has(id)))
+      or (old @curriculum).topics.any((_, topic) => topic.builds_on.has(id))
+      or (any _, past in @earlier {
+        any _, enrollment in past.enrolled { enrollment.list.has(id) }
+      }))
 
   claim identical(self, Daybook { ..old self, curriculum: @curriculum, children: @children })
   claim every other: TopicId {
@@ -449,6 +508,10 @@ pub fn Daybook.remove_topic(edit self, id: TopicId) {
   }
 
   claim every child: ChildId { keeps_minutes(old self, self, child) }
+
+  if @earlier.any((_, past) => past.enrolled.any((_, it) => it.list.has(id))) {
+    fail Refusal.topic_was_listed
+  }
 
   if @lessons.any((_, lesson) => lesson.topic == id) { fail Refusal.topic_was_taught }
   @curriculum.remove(id)

@@ -3,7 +3,7 @@ import time { Date }
 import ./child { Child }
 import ./curriculum { Topic }
 import ./daybook { Daybook }
-import ./ids { ChildId, LessonId, TopicId }
+import ./ids { ChildId, LessonId, TermId, TopicId }
 import ./lesson { Lesson, Mark, Minutes, Share }
 import ./term { Term }
 
@@ -15,6 +15,9 @@ pub const counting = TopicId(1)
 pub const adding = TopicId(2)
 pub const fractions = TopicId(3)
 pub const maps = TopicId(4)
+
+pub const winter = TermId(0)
+pub const spring = TermId(1)
 
 pub fn january(day: Int) -> Date { Date.of(2027, 1, day) else panic("January has no such day") }
 
@@ -57,12 +60,26 @@ pub fn troupe() -> Daybook {
 // The troupe after a term that ended on February 26. Ada has one gap, and Cy has two.
 pub fn after_winter() -> Daybook {
   var book = troupe()
-  book.term.last = february(26)
+  end_on(edit book, february(26))
   book.set_child(ada, Child { ..book.children[ada], age: 7, remark: "A fine winter." })
   teach(edit book, 5, counting, understood: [ada])
   teach(edit book, 12, adding, came: [ada], understood: [bo])
   teach_on(edit book, february(16), maps, understood: [ada])
   book
+}
+
+pub fn spring_term() -> Term {
+  Term { name: "Spring term", first: march(1), last: Date { year: 2027, month: 5, day: 23 } }
+}
+
+pub fn in_spring() -> Daybook {
+  var book = after_winter()
+  book.start_term(spring, spring_term(), march(1))
+  book
+}
+
+pub fn end_on(edit book: Daybook, last: Date) {
+  book.set_term(book.term_id, Term { ..book.term, last })
 }
 
 pub fn leave(edit book: Daybook, child: ChildId, last_day: Date) {

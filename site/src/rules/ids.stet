@@ -4,7 +4,9 @@ import json { Json }
 pub type ChildId = distinct Int
 pub type TopicId = distinct Int
 pub type LessonId = distinct Int
+pub type TermId = distinct Int
 
 ChildId is Json
 TopicId is Json
 LessonId is Json
+TermId is Json

@@ -8,6 +8,8 @@ Term is Json
 
 pub fn Term.has(self, day: Date) -> Bool { @first <= day <= @last }
 
+pub fn Term.is_before(self, other: Term) -> Bool { @last < other.first }
+
 pub fn Term.days(self) -> Int { time.days_between(@first, @last) + 1 }
 
 // How many of the term's days are over when `day` begins.

@@ -2,7 +2,7 @@ import test_tabs { css }
 import time { Date }
 import ../rules/child { Child }
 import ../rules/daybook { Daybook }
-import ../rules/fixtures { ada, adding, bo, counting, cy, fractions, january, maps, teach }
+import ../rules/fixtures { ada, adding, bo, counting, cy, end_on, fractions, january, maps, teach }
 import ../rules/lesson { Share }
 import ../visits { midterm_troupe, open_with }
 
@@ -95,7 +95,7 @@ test "a printout has the letter, and not the names of the other schools" {
 
 test "once the term is over, the letter is about the whole of it" {
   var book = taught_troupe()
-  book.term.last = january(5)
+  end_on(edit book, january(5))
   tab = open_with(book, "/reports")
   expect tab.texts(css(".opening"))[0].starts_with("This is the record of Ada and Bo this term. ")
   expect tab.texts(css(".summary"))[0].starts_with("Ada came to 1 lesson, for 25 min in all.")
@@ -103,7 +103,7 @@ test "once the term is over, the letter is about the whole of it" {
 
 test "on the term's last day, the letter still says that there may be more to come" {
   var book = taught_troupe()
-  book.term.last = Date { year: 2027, month: 3, day: 1 }
+  end_on(edit book, Date { year: 2027, month: 3, day: 1 })
   tab = open_with(book, "/reports")
   expect tab.has_text(css(".opening"), "so far this term, up to March 1, 2027.")
 }
@@ -113,7 +113,7 @@ test "a letter about an earlier term leaves out what has happened since" {
   teach(edit book, 7, maps, understood: [cy])
   teach(edit book, 7, adding, understood: [cy])
   teach(edit book, 7, fractions, came: [bo])
-  book.term.last = january(6)
+  end_on(edit book, january(6))
   tab = open_with(book, "/reports")
   tab.click("Lake School")
   expect tab.texts(css("dl > *")) == [

@@ -1,0 +1,191 @@
+// Starting a term, and the record that's kept of each earlier one.
+part of daybook
+
+pub type TermRefusal = unknown_term | id_is_taken | too_soon | out_of_order
+
+pub fn Daybook.find_term(self, id: TermId) -> Term? {
+  if id == @term_id { @term } else { @earlier.get(id)?.term }
+}
+
+pub fn Daybook.terms_from_newest(self) -> List<(TermId, Term)> {
+  [(@term_id, @term)]
+    + @earlier.map((id, past) => (id, past.term)).sorted_by(it => it.1.first).reversed()
+}
+
+// It's none unless the child is in that term.
+pub fn Daybook.enrollment(self, term: TermId, child: ChildId) -> Enrollment? {
+  if term == @term_id { return (try @children.get(child)).enrollment() }
+  (try @earlier.get(term)).enrolled.get(child)
+}
+
+// Whether every term is still there, and still comes before those that it came before.
+spec fn keeps_order(before: Daybook, after: Daybook) -> Bool {
+  every a: TermId {
+    every b: TermId {
+      if before.find_term(a) is some(first)
+          and before.find_term(b) is some(second)
+          and first.is_before(second) {
+        after.find_term(a) is some(now_first)
+          and after.find_term(b) is some(now_second)
+          and now_first.is_before(now_second)
+      }
+    }
+  }
+}
+
+pub fn Daybook.start_term(edit self, id: TermId, term: Term, today: Date) {
+  spec ended = old @term
+  claim succeeds
+    == ((old self).find_term(id) is none and ended.last <= today and ended.last < term.first)
+  claim if fails { identical(self, old self) } else { @term_id == id and @term == term }
+  claim identical(self, Daybook {
+    ..old self,
+    term: @term,
+    term_id: @term_id,
+    earlier: @earlier,
+    children: @children,
+  })
+
+  // Every term that there was keeps its dates, its children and their details.
+  claim every other: TermId {
+    other == id or @find_term(other) == (old self).find_term(other)
+  }
+
+  claim every other: TermId {
+    every child: ChildId {
+      other == id or @enrollment(other, child) == (old self).enrollment(other, child)
+    }
+  }
+
+  // Each child starts with no remark, and with what they hadn't grasped of their list.
+  claim @children.keys() == (old @children).keys()
+  claim if succeeds {
+    every child, before in old @children {
+      @children.get(child) is some(after)
+        and after == Child { ..before, list: after.list, remark: "" }
+        and (every topic: TopicId {
+          after.list.has(topic)
+            == (before.list.has(topic) and not had_grasped_by(old self, child, topic, ended.last))
+        })
+    }
+  }
+
+  if @find_term(id) is not none { fail TermRefusal.id_is_taken }
+  if today < @term.last { fail TermRefusal.too_soon }
+  if not @term.is_before(term) { fail TermRefusal.out_of_order }
+  at_end = @until(@term.last)
+  @earlier[@term_id] = EarlierTerm { term: @term, enrolled: enrollments(@children) }
+  carry_over(edit @children, at_end)
+  @term = term
+  @term_id = id
+}
+
+spec fn had_grasped_by(book: Daybook, child: ChildId, topic: TopicId, day: Date) -> Bool {
+  book.knew(child, topic)
+    or (any _, it in book.lessons {
+      it.topic == topic and it.date <= day and it.marks.get(child) == some(:understood)
+    })
+}
+
+fn enrollments(children: Map<ChildId, Child>) -> Map<ChildId, Enrollment> {
+  Map.of(children.keys(), id => (id, children[id].enrollment()))
+}
+
+fn carry_over(edit children: Map<ChildId, Child>, at_end: Daybook) {
+  for id, edit child in children {
+    child = Child {
+      ..child,
+      list: child.list.filter(topic => not at_end.has_grasped(id, topic)),
+      remark: "",
+    }
+  }
+}
+
+// Corrects a term's name and dates.
+pub fn Daybook.set_term(edit self, id: TermId, term: Term) {
+  claim succeeds
+    == ((old self).find_term(id) is some(was)
+      and (every other: TermId {
+        other == id
+          or (if (old self).find_term(other) is some(it) {
+            keeps_side(was, term, it)
+          } else {
+            true
+          })
+      }))
+
+  claim if fails { identical(self, old self) } else { @find_term(id) == term }
+  claim identical(self, Daybook { ..old self, term: @term, earlier: @earlier })
+  claim keeps_order(old self, self)
+  claim every other: TermId {
+    other == id or @find_term(other) == (old self).find_term(other)
+  }
+
+  claim every any_term: TermId {
+    every child: ChildId {
+      @enrollment(any_term, child) == (old self).enrollment(any_term, child)
+    }
+  }
+
+  was = @find_term(id) else fail TermRefusal.unknown_term
+  if not @earlier.all((other, past) => other == id or keeps_side(was, term, past.term)) {
+    fail TermRefusal.out_of_order
+  }
+
+  if id == @term_id {
+    @term = term
+  } else {
+    if not term.is_before(@term) { fail TermRefusal.out_of_order }
+    @earlier[id].term = term
+  }
+}
+
+// Whether a term is wholly on the same side of another as it was.
+fn keeps_side(was: Term, now: Term, other: Term) -> Bool {
+  if was.is_before(other) { now.is_before(other) } else { other.is_before(now) }
+}
+
+fn unenroll(edit earlier: Map<TermId, EarlierTerm>, gone: ChildId) {
+  claim lacks_only(old earlier, earlier, gone)
+
+  for _, edit past in earlier { past.enrolled.retain((child, _) => child != gone) }
+}
+
+// Whether these are the same terms, with one child gone from each and the others as they were.
+spec fn lacks_only(
+  before: Map<TermId, EarlierTerm>,
+  after: Map<TermId, EarlierTerm>,
+  gone: ChildId,
+) -> Bool {
+  (every id: TermId { after.has(id) == before.has(id) })
+    and (every id, past in after {
+      past.term == before[id].term
+        and not past.enrolled.has(gone)
+        and (every other: ChildId {
+          other == gone or past.enrolled.get(other) == before[id].enrolled.get(other)
+        })
+    })
+}
+
+fn tidy_lists(edit earlier: Map<TermId, EarlierTerm>) {
+  claim are_tidy_copies(old earlier, earlier)
+
+  for _, edit past in earlier {
+    for _, edit enrollment in past.enrolled { enrollment.list = once_each(enrollment.list) }
+  }
+}
+
+spec fn are_tidy_copies(before: Map<TermId, EarlierTerm>, after: Map<TermId, EarlierTerm>) -> Bool {
+  after.keys() == before.keys()
+    and (every id, past in before { after.get(id) is some(kept) and is_tidy_term(past, kept) })
+}
+
+spec fn is_tidy_term(before: EarlierTerm, after: EarlierTerm) -> Bool {
+  after.term == before.term
+    and after.enrolled.keys() == before.enrolled.keys()
+    and (every child, enrollment in before.enrolled {
+      after.enrolled.get(child) is some(kept)
+        and kept == Enrollment { ..enrollment, list: kept.list }
+        and keeps_once(enrollment.list, kept.list)
+    })
+}
