@@ -30,7 +30,7 @@ pub fn letter_to(book: Daybook, school: Str, today: Date) -> Letter {
 
   Letter {
     title: "Term report for {school}",
-    dates: "{term.name}, {locale.date(term.first, :long)} to {locale.date(term.last, :long)}",
+    dates: "{term.name}, {words.dates_of(term)}",
     opening: "This is the record of {words.child_names(book, pupils)} {when}. "
       + "A topic counts as grasped only once I judge it understood, and never for attendance alone. "
       + "A lesson in two subjects has its minutes divided between them.",

@@ -45,11 +45,23 @@ pub fn fill_and_save(tab: BrowserTab, entries: [(Str, Str)]) {
   tab.click("Save")
 }
 
+pub fn open_next_term(tab: BrowserTab) {
+  tab.click("Term and backups")
+  tab.click(css(".settings button", text: "Start the next term"))
+}
+
+pub fn start_spring(tab: BrowserTab) {
+  open_next_term(tab)
+  fill_and_save(tab, [
+    ("Term", "Spring term"), ("First day", "2027-03-01"), ("Last day", "2027-05-23"),
+  ])
+}
+
 // Why the open form wasn't saved.
 pub fn refusal(tab: BrowserTab) -> Text { tab.texts(css("form [role=alert]")).join(" ") }
 
 pub fn gap_count(tab: BrowserTab) -> Text {
-  tab.click("Gaps")
+  tab.click(css("nav a", text: "Gaps"))
   tab.texts(css("hgroup p"))[0].cut(',').0
 }
 

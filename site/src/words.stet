@@ -5,6 +5,7 @@ import ./rules/daybook { Daybook }
 import ./rules/ids { ChildId, TopicId }
 import ./rules/progress
 import ./rules/status { Status }
+import ./rules/term { Term }
 
 // A view may be drawn once more after its child or topic has gone, so these two don't panic.
 pub fn child_name(book: Daybook, id: ChildId) -> Text { book.children.get(id)?.name else "" }
@@ -33,6 +34,10 @@ expect [0, 59, 60, 135].map(duration) == ["0 min", "59 min", "1 h", "2 h 15 min"
 pub fn short_date(day: Date) -> Text { locale.date(day, :month_and_day) }
 
 pub fn weekday_and_date(day: Date) -> Text { "{locale.date(day, :weekday)}, {short_date(day)}" }
+
+pub fn dates_of(term: Term) -> Text {
+  "{locale.date(term.first, :long)} to {locale.date(term.last, :long)}"
+}
 
 // What has happened between a child and a topic, in a few words.
 pub fn history(book: Daybook, child: ChildId, topic: TopicId) -> Text {

@@ -1,30 +1,42 @@
-// The form that sets the term's dates. It also begins a new daybook, which needs a term first.
+// The form that corrects a term or starts the next. It also begins a new daybook, which needs a
+// term first.
+import locale
 import router
 import time { Date }
-import ../rules/daybook { Daybook }
+import ../rules/daybook { Daybook, TermRefusal }
+import ../rules/ids { TermId }
 import ../rules/term { Term }
 import ../store
 import ./form_dialog { FormDialog, Problem }
 import ./merge
 
+table Purpose | title: Str            | when_saved: Str {
+  correct     | "The term"            | "Term saved."
+  start_next  | "Start the next term" | "The next term is ready."
+  start_over  | "Start a new daybook" | "Your daybook is ready."
+}
+
 data TermDraft {
-  name: Text,
+  purpose: Purpose,
+  // The term that the form was opened for, which is the one to correct or to follow.
+  id: TermId,
+  name: Text = "",
   first: Date?,
-  last: Date?,
+  last: Date? = none,
   teacher: Text = "",
-  starts_over: Bool = false,
   keeps_topics: Bool = true,
 }
 
-fn TermDraft.of(book: Daybook) -> TermDraft {
-  Term { name, first, last } = book.term
-  TermDraft { name, first, last, teacher: book.teacher }
+fn TermDraft.of(book: Daybook, id: TermId) -> TermDraft? {
+  Term { name, first, last } = try book.find_term(id)
+  TermDraft { purpose: :correct, id, name, first, last, teacher: book.teacher }
 }
 
 fn TermDraft.merged(self, opened: TermDraft, book: Daybook) -> TermDraft {
-  if @starts_over { return self }
-  latest = TermDraft.of(book)
+  if @purpose != :correct { return self }
+  latest = TermDraft.of(book, @id) else return self
   TermDraft {
+    ..self,
     name: merge.field(opened.name, @name, latest.name),
     first: merge.field(opened.first, @first, latest.first),
     last: merge.field(opened.last, @last, latest.last),
@@ -32,7 +44,7 @@ fn TermDraft.merged(self, opened: TermDraft, book: Daybook) -> TermDraft {
   }
 }
 
-fn TermDraft.save_in(self, edit book: Daybook) {
+fn TermDraft.term(self) -> Term {
   if @name.is_blank() { fail Problem { message: "Give the term a name." } }
   (some(first), some(last)) = (@first, @last)
     else fail Problem { message: "Give both of the term's dates." }
@@ -40,29 +52,78 @@ fn TermDraft.save_in(self, edit book: Daybook) {
     fail Problem { message: "The term can't end before it begins." }
   }
 
-  term = Term { name: @name.trim(), first, last }
-  if @starts_over {
-    book = if @keeps_topics { book.with_only_topics() } else { Daybook(term) }
-  }
+  Term { name: @name.trim(), first, last }
+}
 
-  book.set_term(book.term_id, term) catch _ {
-    fail Problem { message: "Terms can't overlap or change order." }
+// A term that's started gets the id `spare`.
+fn TermDraft.save_in(self, edit book: Daybook, spare: TermId, today: Date) {
+  term = @term()
+  match @purpose {
+    :correct => book.set_term(@id, term)
+    :start_next => {
+      if book.term_id != @id {
+        fail Problem {
+          message: "The terms have changed since this form was opened. Cancel, and look at them.",
+        }
+      }
+
+      return book.start_term(spare, term, today)
+    }
+    :start_over => {
+      book = if @keeps_topics { book.with_only_topics() } else { Daybook(term) }
+      book.set_term(book.term_id, term)
+    }
   }
 
   book.teacher = @teacher.trim()
 }
 
+fn too_soon(current: Term) -> Text {
+  "The next term can't be started until the last day of {current.name}, {locale.date(current.last, :long)}."
+}
+
+// Says where the terms on either side end and begin.
+fn out_of_order(book: Daybook, draft: TermDraft) -> Text {
+  own = book.find_term(draft.id) else return form_dialog.out_of_date
+  terms = book.terms_from_newest().map(it => it.1)
+  previous = if draft.purpose == :start_next {
+    some(own)
+  } else {
+    terms.first_where(it => it.is_before(own))
+  }
+
+  var text = "Terms can't overlap or change order."
+  if previous is some(it) {
+    text.add(" This one has to begin after {locale.date(it.last, :long)}.")
+  }
+
+  if terms.last_where(it => own.is_before(it)) is some(next) {
+    text.add(" It has to end before {locale.date(next.first, :long)}.")
+  }
+
+  text
+}
+
 var opened: TermDraft? = none
 
-pub fn change() { @opened = TermDraft.of(store.book) }
+pub fn change(id: TermId) { @opened = TermDraft.of(store.book, id) }
+
+pub fn start_next() {
+  @opened = TermDraft {
+    purpose: :start_next,
+    id: store.book.term_id,
+    first: store.book.term.last.plus_days(1),
+  }
+}
 
 pub fn start_over() {
   twelve_weeks_on = store.today.plus_days(12 * 7 - 1)
   @opened = TermDraft {
+    purpose: :start_over,
+    id: store.book.term_id,
     name: "First term",
     first: store.today,
     last: twelve_weeks_on,
-    starts_over: true,
   }
 }
 
@@ -76,38 +137,56 @@ view TermForm(initial: TermDraft) {
 
   fn save() {
     (entered, at_first) = (copy @draft, copy initial)
-    message = if entered.starts_over { "Your daybook is ready." } else { "Term saved." }
-    store.change(message, book => entered.merged(at_first, book).save_in(edit book)) catch found {
-      @problem = found.message
+    (spare, today) = (TermId(store.new_id()), store.today)
+    store.change(entered.purpose.when_saved, book => {
+      entered.merged(at_first, book).save_in(edit book, spare, today)
+    }) catch e {
+      @problem = match e {
+        Problem(found) => found.message
+        TermRefusal(:too_soon) => too_soon(store.book.term)
+        TermRefusal(:out_of_order) => out_of_order(store.book, entered)
+        else => form_dialog.out_of_date
+      }
+
       return
     }
 
     @opened = none
-    if entered.starts_over { router.push("/") }
+    if entered.purpose == :start_over { router.push("/") }
   }
 
   <FormDialog
-    title={if initial.starts_over { "Start a new daybook" } else { "The term" }}
+    title={initial.purpose.title}
     is_changed={@draft != initial}
     problem={@problem}
     on.save={save()}
     on.close={@opened = none}
   >
-    <label>"Your name, to sign the reports" <input value={edit @draft.teacher}/></label>
+    if initial.purpose != :start_next {
+      <label>"Your name, to sign the reports" <input value={edit @draft.teacher}/></label>
+    } else if store.today < store.book.term.last and @problem.is_empty() {
+      <p class="alert warning">{too_soon(store.book.term)}</p>
+    }
     <div class="fields">
       <label>"Term" <input value={edit @draft.name}/></label>
       <label>"First day" <input type="date" value={edit @draft.first}/></label>
       <label>"Last day" <input type="date" value={edit @draft.last}/></label>
     </div>
-    if initial.starts_over {
-      <label>
-        <input type="checkbox" checked={edit @draft.keeps_topics}/>"Keep the topics, as a start"
-      </label>
-      <p class="alert warning">"Saving clears all the children and lessons that are here now."</p>
-    } else {
-      <p class="muted">
-        "Only lessons between these days count toward the hours. Lessons, lists, targets and remarks are all kept, and what a child has grasped carries over."
+    match initial.purpose {
+      :correct => <p class="muted">
+        "Only lessons between these days count toward this term's hours. Correcting them changes no list, target or remark."
       </p>
+      :start_next => <p class="muted">
+        "Each child keeps their school, age and target, and their remark starts blank. Their list starts as those of its topics that they hadn't grasped by the old term's last day. Lessons, grasp and gaps carry on, and the old letters stay under Reports."
+      </p>
+      :start_over => {
+        <label>
+          <input type="checkbox" checked={edit @draft.keeps_topics}/>"Keep the topics, as a start"
+        </label>
+        <p class="alert warning">
+          "Saving clears all the children, lessons and terms that are here now."
+        </p>
+      }
     }
   </FormDialog>
 }

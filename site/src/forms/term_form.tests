@@ -1,6 +1,11 @@
 import test_tabs { css, open_tab, role }
-import ../rules/fixtures { ada, counting, teach, troupe }
-import ../visits { open_with, saved_book }
+import ../rules/fixtures {
+  ada, adding, after_winter, counting, end_on, february, fractions, in_spring, maps, march,
+  spring_term, teach, troupe, winter,
+}
+import ../visits {
+  fill_and_save, gap_count, open_next_term, open_with, refusal, saved_book, start_spring,
+}
 
 with test_tabs
 
@@ -44,14 +49,16 @@ test "the next term starts the hours again, and keeps what was grasped" {
   teach(edit book, 4, counting, understood: [ada])
   tab = open_with(book, "/children/1")
   expect tab.is_visible("30 min of 2 h")
-  tab.click("Set the dates")
+  tab.click("Start the next term")
+  tab.type("Term", "Spring term")
   tab.type("First day", "2027-02-01")
+  tab.type("Last day", "2027-01-23")
   tab.click("Save")
   expect tab.is_visible("The term can't end before it begins.")
   tab.type("Last day", "2027-03-01")
   tab.click("Save")
   expect tab.is_visible("0 min of 2 h") and tab.texts(css(".grasped b")) == ["Counting"]
-  expect not tab.is_visible("Set the dates")
+  expect not tab.is_visible("Start the next term")
 }
 
 test "renaming the term changes nothing else" {
@@ -64,4 +71,90 @@ test "renaming the term changes nothing else" {
   tab.click("Save")
   book.set_term(book.term_id, Term { ..book.term, name: "Spring term" })
   expect saved_book(tab) == book
+}
+
+test "the next term offers the day after this one, says what it will do, and can be undone" {
+  tab = open_with(after_winter())
+  open_next_term(tab)
+  expect tab.value("First day") == "2027-02-27"
+  expect tab.has_text(
+    css("form"),
+    "keeps their school, age and target, and their remark starts blank",
+  )
+  expect tab.has_text(css("form"), "topics that they hadn't grasped by the old term's last day")
+  fill_and_save(tab, [
+    ("Term", "Spring term"), ("First day", "2027-02-26"), ("Last day", "2027-05-23"),
+  ])
+  expect refusal(tab)
+    == "Terms can't overlap or change order. This one has to begin after February 26, 2027."
+  expect saved_book(tab) == after_winter()
+
+  fill_and_save(tab, [("First day", "2027-03-01")])
+  expect saved_book(tab).term == spring_term()
+  expect saved_book(tab).children.map((_, child) => child.list)
+    == [[adding], [fractions], [fractions, maps]]
+  tab.click("Children")
+  expect tab.texts(css("tbody .hours")) == ["0 min of 2 h", "0 min of 4 h", "0 min of 1 h"]
+  expect gap_count(tab) == "3 gaps"
+  tab.click("Undo")
+  expect saved_book(tab) == after_winter()
+}
+
+test "the next term is refused until this one's last day has come" {
+  last = each(1, 2)
+  var book = after_winter()
+  book.teacher = "Ines"
+  end_on(edit book, march(last))
+  tab = open_with(book)
+  open_next_term(tab)
+  expect tab.value("First day") == "{march(last + 1)}"
+  fill_and_save(tab, [("Term", "Spring term"), ("Last day", "2027-05-23")])
+  if last == 1 {
+    expect saved_book(tab).term.first == march(2) and saved_book(tab).teacher == "Ines"
+  } else {
+    expect refusal(tab)
+      == "The next term can't be started until the last day of Winter term, March 2, 2027."
+    expect saved_book(tab) == book
+  }
+}
+
+test "an earlier term can be corrected, up to the day before the next" {
+  tab = open_with(in_spring(), "/settings")
+  tab.click("Change Winter term")
+  fill_and_save(tab, [("Term", "Deep winter"), ("Last day", "2027-03-01")])
+  expect refusal(tab) == "Terms can't overlap or change order. It has to end before March 1, 2027."
+  fill_and_save(tab, [("Last day", "2027-02-28")])
+  expect tab.texts(css(".list div")).map(it => it.ends_with("January 4, 2027 to February 28, 2027"))
+    == [true]
+  var book = in_spring()
+  book.set_term(winter, Term { ..after_winter().term, name: "Deep winter", last: february(28) })
+  expect saved_book(tab) == book
+
+  tab.click("Change the term")
+  fill_and_save(tab, [("First day", "2026-09-01"), ("Last day", "2026-12-18")])
+  expect refusal(tab)
+    == "Terms can't overlap or change order. This one has to begin after February 28, 2027."
+}
+
+test "a term's form saves to its own term, and two tabs can't both start the next" {
+  correcting = open_with(after_winter(), "/settings")
+  correcting.click("Change the term")
+  starting = open_tab("/")
+  open_next_term(starting)
+  start_spring(open_tab("/"))
+
+  fill_and_save(correcting, [("Term", "Deep winter")])
+  fill_and_save(starting, [
+    ("Term", "Summer term"), ("First day", "2027-06-01"), ("Last day", "2027-07-01"),
+  ])
+  expect refusal(starting).starts_with("The terms have changed since this form was opened.")
+  expect saved_book(starting).terms_from_newest().map(it => it.1.name)
+    == ["Spring term", "Deep winter"]
+}
+
+test "a new daybook has none of the old one's terms" {
+  tab = open_with(in_spring(), "/settings")
+  tab.click("Start a new daybook")
+  fill_and_save(tab, [("First day", "2027-01-01")])
+  expect saved_book(tab).terms_from_newest().map(it => it.1.name) == ["First term"]
 }

@@ -25,8 +25,8 @@ pub view Banners() {
       <button class="small" on.click={term_form.start_over()}>"Start my own daybook"</button>
     </Banner>
   } else if store.today > store.book.term.last {
-    <Banner text="The term ended on {words.short_date(store.book.term.last)}. Send its reports, and then set the next one's dates.">
-      <button class="small" on.click={term_form.change()}>"Set the dates"</button>
+    <Banner text="The term ended on {words.short_date(store.book.term.last)}. Send its reports, and start the next one.">
+      <button class="small" on.click={term_form.start_next()}>"Start the next term"</button>
     </Banner>
   }
 }

@@ -1,4 +1,4 @@
-// The term, backups, and starting over.
+// The terms, backups, and starting over.
 import browser
 import icons { Icon }
 import json
@@ -16,7 +16,6 @@ import ../words
 
 view Settings() at "/settings" in Frame {
   var problem = ""
-  live term = store.book.term
 
   action restore(file: File) {
     skip if running
@@ -34,17 +33,7 @@ view Settings() at "/settings" in Frame {
   <title>"Term and backups · Circus School Daybook"</title>
   <h1>"Term and backups"</h1>
   <div class="settings">
-    <section class="panel">
-      <h2>{@term.name}</h2>
-      <p>
-        "From {locale.date(@term.first, :long)} to {locale.date(@term.last, :long)}. The hours and the reports go by these dates."
-      </p>
-      <div class="row">
-        <button on.click={term_form.change()}>
-          <Icon name={icons.calendar}/>"Change the term"
-        </button>
-      </div>
-    </section>
+    <Terms/>
     <section class="panel">
       <h2>"Backups"</h2>
       <p>
@@ -84,6 +73,38 @@ view Settings() at "/settings" in Frame {
   </div>
 }
 
+view Terms() {
+  live term = store.book.term
+
+  <section class="panel">
+    <h2>{@term.name}</h2>
+    <p>"From {words.dates_of(@term)}. The hours and the reports go by these dates."</p>
+    <div class="row">
+      <button on.click={term_form.change(store.book.term_id)}>
+        <Icon name={icons.calendar}/>"Change the term"
+      </button>
+      <button on.click={term_form.start_next()}>
+        <Icon name={icons.calendar_plus}/>"Start the next term"
+      </button>
+    </div>
+  </section>
+  if not store.book.earlier.is_empty() {
+    <section class="panel">
+      <h2>"Earlier terms"</h2>
+      <ul class="list">
+        for (id, past) in store.book.terms_from_newest()[1..] key id {
+          <li>
+            <div>{past.name}<small>{words.dates_of(past)}</small></div>
+            <button class="small" aria-label="Change {past.name}" on.click={term_form.change(id)}>
+              "Change"
+            </button>
+          </li>
+        }
+      </ul>
+    </section>
+  }
+}
+
 // What the daybook has that needs correcting, as the end of a sentence.
 fn describe_faults(book: Daybook, today: Date) -> Text? {
   var examples = List<Text>()
@@ -119,5 +140,6 @@ fn replace_with(other: Daybook, name: Str) {
 }
 
 fn contents(book: Daybook) -> Text {
-  "{words.children(book.children.size)} and {book.lessons.size.with_noun("lesson", "lessons")}"
+  terms = if book.earlier.is_empty() { "" } else { ", in {book.earlier.size + 1} terms" }
+  "{words.children(book.children.size)} and {book.lessons.size.with_noun("lesson", "lessons")}{terms}"
 }
