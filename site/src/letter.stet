@@ -14,6 +14,7 @@ pub data Letter { title: Text, dates: Text, opening: Text, parts: List<Part>, si
 pub data Part { key child: ChildId, heading: Text, summary: Text, facts: List<Fact>, remark: Text }
 pub data Fact { key label: Text, text: Text }
 
+// The daybook is one term's record, as `Daybook.record_of` gives it.
 pub fn letter_to(book: Daybook, school: Str, today: Date) -> Letter {
   // A school reads about all of its own children, and nobody else's.
   claim result.parts.map(part => part.child) == report.pupils_of(book, school)
@@ -24,6 +25,8 @@ pub fn letter_to(book: Daybook, school: Str, today: Date) -> Letter {
   pupils = report.pupils_of(book, school)
   when = if today > term.last {
     "this term"
+  } else if today < term.first {
+    "up to {locale.date(today, :long)}. The term hasn't begun"
   } else {
     "so far this term, up to {locale.date(today, :long)}"
   }
@@ -47,7 +50,9 @@ fn part_on(book: Daybook, id: ChildId, child: Child) -> Part {
   claim result.child == id
 
   found = report.report_on(book, id)
+  left = if child.left is some(day) and book.term.has(day) { locale.date(day, :long) } else { "" }
   facts: List<Fact> = [
+    Fact { label: "Last day with the troupe", text: left },
     Fact { label: "Time by subject", text: by_subject(found) },
     Fact { label: "Grasped", text: topic_list(book, found.grasped) },
     Fact { label: "Attended, not yet grasped", text: topic_list(book, found.unsure) },

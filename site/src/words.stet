@@ -2,16 +2,23 @@
 import locale
 import time { Date }
 import ./rules/daybook { Daybook }
-import ./rules/ids { ChildId, TopicId }
+import ./rules/ids { ChildId, TermId, TopicId }
 import ./rules/progress
 import ./rules/status { Status }
 import ./rules/term { Term }
 
-// A view may be drawn once more after its child or topic has gone, so these two don't panic.
+// A view may be drawn once more after its child or topic has gone, so these don't panic.
 pub fn child_name(book: Daybook, id: ChildId) -> Text { book.children.get(id)?.name else "" }
 
 pub fn topic_name(book: Daybook, id: TopicId) -> Text {
   book.curriculum.topics.get(id)?.name else ""
+}
+
+// A name such as "Winter term" may come round each year.
+pub fn term_name(book: Daybook, id: TermId) -> Text {
+  term = book.find_term(id) else return ""
+  is_shared = book.terms_from_newest().any(it => it.0 != id and it.1.name == term.name)
+  if is_shared { "{term.name}, from {locale.date(term.first, :medium)}" } else { term.name }
 }
 
 pub fn child_names(book: Daybook, ids: [ChildId]) -> Text {

@@ -47,6 +47,17 @@ pub fn Child.enrollment(self) -> Enrollment {
   }
 }
 
+pub fn Child.enrolled_as(self, enrollment: Enrollment) -> Child {
+  claim identical(result.enrollment(), enrollment)
+  claim result.name == @name
+    and result.knew == @knew
+    and result.joined == @joined
+    and result.left == @left
+
+  Enrollment { school, target_hours, list, age, remark } = enrollment
+  Child { ..self, school, target_hours, list, age, remark }
+}
+
 pub fn are_in_order(joined: Date?, left: Date?) -> Bool {
   (some(first), some(last)) = (joined, left) else return true
   first <= last
@@ -83,6 +94,14 @@ pub fn Child.had_left_before(self, day: Date) -> Bool {
   claim result == (@left is some(last) and last < day)
 
   (@left else day) < day
+}
+
+pub fn Child.was_with_troupe_in(self, term: Term) -> Bool {
+  claim result == (any day: Date {
+    term.has(day) and @had_joined_by(day) and not @had_left_before(day)
+  })
+
+  @had_joined_by(term.last) and not @had_left_before(term.first)
 }
 
 // The part of the term in which the child can earn their hours. It's none if they left before it,

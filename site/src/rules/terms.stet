@@ -18,6 +18,77 @@ pub fn Daybook.enrollment(self, term: TermId, child: ChildId) -> Enrollment? {
   (try @earlier.get(term)).enrolled.get(child)
 }
 
+// All that a term's letters are written from, as a daybook of that one term: its children who were
+// with the troupe in it, with the details that they had, and the lessons up to its last day.
+pub fn Daybook.record_of(self, id: TermId) -> Daybook? {
+  claim (result is none) == (@find_term(id) is none)
+  claim if result is some(record) { is_record_of(record, self, id) }
+
+  term = try @find_term(id)
+  children = @pupils_in(id, term)
+  lessons = lessons_until(@lessons, term.last, children)
+  Daybook { ..self, term, term_id: id, earlier: Map(), children, lessons }
+}
+
+pub spec fn is_record_of(record: Daybook, book: Daybook, id: TermId) -> Bool {
+  book.find_term(id) == record.term
+    and record.term_id == id
+    and record.earlier.is_empty()
+    and record.teacher == book.teacher
+    and record.is_sample == book.is_sample
+    and identical(record.curriculum, book.curriculum)
+    and (every child: ChildId {
+      record.children.get(child) == book.pupil_in(id, record.term, child)
+    })
+    and are_lessons_until(book.lessons, record.lessons, record.term.last, record.children)
+}
+
+fn Daybook.pupil_in(self, id: TermId, term: Term, child: ChildId) -> Child? {
+  found = try @children.get(child)
+  if not found.was_with_troupe_in(term) { return none }
+  found.enrolled_as(try @enrollment(id, child))
+}
+
+fn Daybook.pupils_in(self, id: TermId, term: Term) -> Map<ChildId, Child> {
+  claim every child: ChildId { result.get(child) == @pupil_in(id, term, child) }
+
+  var pupils = Map<ChildId, Child>()
+  for child, _ in @children {
+    if @pupil_in(id, term, child) is some(pupil) { pupils[child] = pupil }
+  }
+
+  pupils
+}
+
+fn lessons_until(
+  take lessons: Map<LessonId, Lesson>,
+  last: Date,
+  children: Map<ChildId, Child>,
+) -> Map<LessonId, Lesson> {
+  claim are_lessons_until(old lessons, result, last, children)
+
+  lessons.retain((_, lesson) => lesson.date <= last)
+  for _, edit lesson in lessons { lesson.marks.retain((child, _) => children.has(child)) }
+  lessons
+}
+
+// Whether `kept` has just the lessons up to that day, each with just these children's marks.
+spec fn are_lessons_until(
+  all: Map<LessonId, Lesson>,
+  kept: Map<LessonId, Lesson>,
+  last: Date,
+  children: Map<ChildId, Child>,
+) -> Bool {
+  (every id: LessonId { kept.has(id) == (all.has(id) and all[id].date <= last) })
+    and (every id, lesson in kept {
+      identical(lesson, Lesson { ..all[id], marks: lesson.marks })
+        and (every child: ChildId {
+          lesson.marks.get(child)
+            == (if children.has(child) { all[id].marks.get(child) } else { none })
+        })
+    })
+}
+
 // Whether every term is still there, and still comes before those that it came before.
 spec fn keeps_order(before: Daybook, after: Daybook) -> Bool {
   every a: TermId {

@@ -5,11 +5,20 @@ import widgets/tabs
 import ../forms/child_form
 import ../frame { Frame }
 import ../letter { Letter, Part }
+import ../rules/ids { TermId }
 import ../rules/report
 import ../store
+import ../words
 
-view Reports(edit school: Text = "") at "/reports" in Frame {
-  live schools = report.schools(store.book)
+view Reports(edit term: Int? = none, edit school: Text = "") at "/reports" in Frame {
+  live id = if @term is some(number) and store.book.earlier.has(TermId(number)) {
+    TermId(number)
+  } else {
+    store.book.term_id
+  }
+
+  live record = store.book.record_of(@id) else panic("the chosen term isn't there")
+  live schools = report.schools(@record)
   live shown = if @schools.has(@school) { some(@school) } else { @schools.first() }
 
   <title>"Term report for {@shown else "each school"}"</title>
@@ -18,6 +27,11 @@ view Reports(edit school: Text = "") at "/reports" in Frame {
       <h1>"Reports"</h1>
       <p>"A letter for each home school, about its own children."</p>
     </hgroup>
+    <select aria-label="Term to report on" value={Int(@id)} on.change={@term = value}>
+      for (choice, _) in store.book.terms_from_newest() key choice {
+        <option value="{Int(choice)}">{words.term_name(store.book, choice)}</option>
+      }
+    </select>
   </header>
   if @shown is some(name) {
     <tabs.Tabs
@@ -31,12 +45,16 @@ view Reports(edit school: Text = "") at "/reports" in Frame {
       view label(tab) { {tab} }
     </tabs.Tabs>
     <tabs.Panel id="schools">
-      <Desk letter={letter.letter_to(store.book, name, store.today)}/>
+      <Desk letter={letter.letter_to(@record, name, store.today)}/>
     </tabs.Panel>
   } else {
     <div class="empty">
       <Icon name={icons.mail}/>
-      <p>"Once you've added a child, their school's report will be here."</p>
+      if @id == store.book.term_id and store.book.children.is_empty() {
+        <p>"Once you've added a child, their school's report will be here."</p>
+      } else {
+        <p>"No child was with the troupe in this term, so it has no letters."</p>
+      }
     </div>
   }
 }

@@ -95,7 +95,11 @@ view Terms() {
         for (id, past) in store.book.terms_from_newest()[1..] key id {
           <li>
             <div>{past.name}<small>{words.dates_of(past)}</small></div>
-            <button class="small" aria-label="Change {past.name}" on.click={term_form.change(id)}>
+            <button
+              class="small"
+              aria-label="Change {words.term_name(store.book, id)}"
+              on.click={term_form.change(id)}
+            >
               "Change"
             </button>
           </li>
