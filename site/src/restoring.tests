@@ -1,7 +1,6 @@
 // Restoring a backup that has something to correct, and working with the daybook afterward.
 import json
 import test_tabs { BrowserTab, css, open_tab }
-import ./rules/child { Child }
 import ./rules/fixtures { ada, adding, bo, counting, cy, fractions, maps, teach }
 import ./visits { midterm_troupe, open_with, restore, saved_book }
 

@@ -1,16 +1,17 @@
 // Each term's letters, as later terms are started and worked on. Today is March 1.
 import json
-import test_tabs { BrowserTab, css, open_tab }
+import test_tabs { BrowserTab, css, open_tab, role }
 import time { Date }
 import ./rules/child { Child }
-import ./rules/daybook { Daybook }
 import ./rules/fixtures {
   ada, adding, after_winter, bo, cy, february, fractions, in_spring, leave, maps, march, teach_on,
+  winter,
 }
 import ./rules/term { Term }
 import ./visits {
   edit_child, fill_and_save, gap_count, open_with, refusal, restore, saved_book, start_spring,
 }
+import ./rules/ids { ChildId }
 
 with test_tabs
 
@@ -180,4 +181,120 @@ test "two terms of one name are told apart by their first days" {
   book.set_term(book.term_id, Term { ..book.term, name: "Winter term" })
   expect open_with(book, "/reports").texts(css("option"))
     == ["Winter term, from Mar 1, 2027", "Winter term, from Jan 4, 2027"]
+}
+
+const remark = "Your remark, for the term report"
+
+test "an earlier letter corrects a child's school, age, target, list and remark for that term alone" {
+  tab = open_with(in_spring())
+  spring_letters = letters(tab, "Spring")
+  show(tab, "Winter", "Lake")
+  tab.click("Write a remark on Cy")
+  expect tab.has_text(css("form"), "are for Winter term alone.")
+  expect not tab.is_visible("Name") and not tab.is_visible("Remove")
+  tab.click("Remove: Fractions")
+  fill_and_save(tab, [
+    ("Home school", "Dale School"),
+    ("Age (optional)", "9"),
+    ("Hours this term", "3"),
+    (remark, "Often away."),
+  ])
+  expect lines(tab, "Winter", "Dale") == [
+    "Cy, age 9",
+    "Cy came to 0 lessons, for 0 min in all. That is 3 h short of your target of 3 h. Of the 1 topic on your list, Cy has grasped 0.",
+    "Missed, to be made up",
+    "Maps",
+    "Often away.",
+  ]
+  expect letters(tab, "Spring") == spring_letters
+    and saved_book(tab).children == in_spring().children
+}
+
+test "an earlier letter follows a child's name, what they already knew, and a topic's name" {
+  tab = open_with(in_spring())
+  edit_child(tab, cy, [("Already knew", "Maps"), ("Name", "Cyrus")])
+  edit_topic(tab, "Fractions")
+  fill_and_save(tab, [("Name", "Halves")])
+  found = lines(tab, "Winter", "Lake")
+  expect found[0] == "Cyrus" and found[2..] == ["Grasped", "Maps", "Not yet taught", "Halves"]
+}
+
+fn edit_topic(tab: BrowserTab, name: Str) {
+  tab.click("Topics")
+  tab.click(css(".box", showing: name))
+  tab.click("Edit")
+}
+
+test "a child's form saves to the term that it was opened for, though another has been started" {
+  tab = open_with(after_winter(), "/children/1")
+  tab.click("Edit details and list")
+  tab.type(remark, "Well done.")
+  tab.type("Joined (optional)", "2027-01-02")
+  other = open_tab("/")
+  start_spring(other)
+  edit_child(other, ada, [("Hours this term", "5")])
+  tab.click("Save")
+  expect lines(tab, "Winter", "Hill").has("Well done.")
+  book = saved_book(tab)
+  expect book.enrollment(winter, ada)
+    == Child { ..after_winter().children[ada], remark: "Well done." }.enrollment()
+  expect book.children[ada]
+    == Child { ..in_spring().children[ada], target_hours: 5, joined: Date.of(2027, 1, 2) }
+}
+
+test "so does a topic's form, but a new child only goes in the newest term" {
+  (topic, child) = (open_with(after_winter()), open_tab("/children"))
+  edit_topic(topic, "Maps")
+  for name in ["Bo", "Cy"] { topic.click(role(:checkbox, name)) }
+  child.click("Add a child")
+  start_spring(open_tab("/"))
+  fill_and_save(child, [("Name", "Di"), ("Home school", "Dale School"), ("Hours this term", "1")])
+  expect not topic.is_visible(role(:checkbox, "Di"))
+  topic.click("Save")
+
+  book = saved_book(topic)
+  expect book.earlier[winter].enrolled.map((_, it) => it.list.has(maps)) == [true, true, false]
+  expect book.children.map((_, it) => it.list) == [[adding], [fractions], [fractions, maps], []]
+}
+
+test "a form for a term that has been undone saves nothing" {
+  other = open_with(after_winter())
+  start_spring(other)
+  (child, topic, term) = (open_tab("/children/1"), open_tab("/"), open_tab("/settings"))
+  child.click("Edit details and list")
+  edit_topic(topic, "Maps")
+  topic.click(role(:checkbox, "Bo"))
+  term.click("Change the term")
+  other.click("Undo")
+  if each(false, true) { start_spring(other) }
+
+  before = saved_book(other)
+  fill_and_save(child, [(remark, "Flying.")])
+  fill_and_save(term, [("Term", "Early summer")])
+  topic.click("Save")
+  for tab in [child, topic, term] { expect refusal(tab).contains("no longer in the daybook") }
+  expect saved_book(other) == before
+}
+
+test "removing a child asks first just if they're in an earlier term" {
+  var book = in_spring()
+  book.set_child(ChildId(4), Child { name: "Di", school: "Dale School", target_hours: 1 })
+  tab = open_with(book, "/children/1")
+  for button in ["Edit details and list", "Remove"] { tab.click(button) }
+  expect tab.is_visible("Remove Ada from every term?")
+  tab.click(css("[role=alertdialog] button", text: "Cancel"))
+  expect saved_book(tab) == book
+  for button in ["Remove", "Remove from every term"] { tab.click(button) }
+  for term in ["Winter", "Spring"] { expect lines(tab, term, "Hill")[0] == "Bo" }
+
+  tab.visit("/children/4")
+  for button in ["Edit details and list", "Remove"] { tab.click(button) }
+  expect saved_book(tab).children.keys() == [bo, cy]
+}
+
+test "removing a child asks even if this tab hasn't heard that a term was started" {
+  tab = open_with(after_winter(), "/children/1")
+  tab.store(:unsent, "daybook", json.encode(in_spring()), is_heard: false)
+  for button in ["Edit details and list", "Remove"] { tab.click(button) }
+  expect tab.is_visible("Remove Ada from every term?") and saved_book(tab) == in_spring()
 }

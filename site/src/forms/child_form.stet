@@ -5,17 +5,24 @@ import text_search
 import time { Date }
 import unicode
 import widgets/combobox { Combobox }
+import widgets/dialog
 import ../parts/topic_picker { TopicPicker }
-import ../rules/child { Child, Hours, are_in_order, max_target_hours }
+import ../rules/child { Child, Enrollment, Hours, are_in_order, max_target_hours }
 import ../rules/daybook { Daybook }
-import ../rules/ids { ChildId }
+import ../rules/ids { ChildId, TermId }
 import ../store
-import ./form_dialog { FormDialog, Problem }
+import ./form_dialog { EarlierTermNote, FormDialog, Problem }
 import ./merge
 import ./picks { Picks }
 
+// The form for an earlier term only has the child's details for that term.
+type Scope = new_child | whole | enrollment
+
 data ChildDraft {
   id: ChildId,
+  // The term that the form was opened for. Another may have been started since.
+  term: TermId,
+  scope: Scope,
   name: Text = "",
   age: u8? = none,
   school: Text = "",
@@ -27,11 +34,13 @@ data ChildDraft {
   remark: Text = "",
 }
 
-fn ChildDraft.of(book: Daybook, id: ChildId) -> ChildDraft? {
-  Child { name, age, school, target_hours, joined, left, list, knew, remark } =
-    try book.children.get(id)
+fn ChildDraft.of(book: Daybook, term: TermId, id: ChildId) -> ChildDraft? {
+  Child { name, joined, left, knew, .. } = try book.children.get(id)
+  Enrollment { age, school, target_hours, list, remark } = try book.enrollment(term, id)
   ChildDraft {
     id,
+    term,
+    scope: if term == book.term_id { :whole } else { :enrollment },
     name,
     age,
     school,
@@ -45,9 +54,9 @@ fn ChildDraft.of(book: Daybook, id: ChildId) -> ChildDraft? {
 }
 
 fn ChildDraft.merged(self, opened: ChildDraft, book: Daybook) -> ChildDraft {
-  latest = ChildDraft.of(book, @id) else return self
+  latest = ChildDraft.of(book, @term, @id) else return self
   ChildDraft {
-    id: @id,
+    ..self,
     name: merge.field(opened.name, @name, latest.name),
     age: merge.field(opened.age, @age, latest.age),
     school: merge.field(opened.school, @school, latest.school),
@@ -61,7 +70,7 @@ fn ChildDraft.merged(self, opened: ChildDraft, book: Daybook) -> ChildDraft {
 }
 
 fn ChildDraft.child(self, book: Daybook) -> Child {
-  (name, school) = (unicode.trim(@name), unicode.trim(@school))
+  name = unicode.trim(@name)
   if name.is_empty() { fail Problem { message: "Give the child's name." } }
   if book.has_other_child_named(@id, name) {
     fail Problem { message: "Another child has that name. Add an initial to tell them apart." }
@@ -77,6 +86,22 @@ fn ChildDraft.child(self, book: Daybook) -> Child {
     }
   }
 
+  Enrollment { age, school, target_hours, list, remark } = @enrollment(book)
+  Child {
+    name,
+    school,
+    target_hours,
+    age,
+    joined: @joined,
+    left: @left,
+    list,
+    knew: @knew.topics(book.curriculum),
+    remark,
+  }
+}
+
+fn ChildDraft.enrollment(self, book: Daybook) -> Enrollment {
+  school = unicode.trim(@school)
   if school.is_empty() {
     fail Problem { message: "Name the home school that gets the report." }
   }
@@ -85,16 +110,27 @@ fn ChildDraft.child(self, book: Daybook) -> Child {
     message: "Give the hours that the school asks for this term, from 0 to {max_target_hours}.",
   }
 
-  Child {
-    name,
+  Enrollment {
     school,
     target_hours,
     age: @age,
-    joined: @joined,
-    left: @left,
     list: @list.topics(book.curriculum),
-    knew: @knew.topics(book.curriculum),
     remark: @remark.trim(),
+  }
+}
+
+fn ChildDraft.save_in(self, edit book: Daybook) {
+  if book.find_term(@term) is none { fail Problem { message: form_dialog.out_of_date } }
+  match @scope {
+    // A child who's added is never in an earlier term.
+    :new_child => book.set_child(@id, @child(book))
+    :whole if @term == book.term_id => book.set_child(@id, @child(book))
+    :whole => {
+      child = @child(book)
+      book.set_enrollment(@term, @id, child.enrollment())
+      book.set_child(@id, child.enrolled_as(book.children[@id].enrollment()))
+    }
+    :enrollment => book.set_enrollment(@term, @id, @enrollment(book))
   }
 }
 
@@ -109,12 +145,35 @@ fn schools_like(book: Daybook, typed: Str) -> List<Text> {
 
 var opened: ChildDraft? = none
 
-pub fn add() { @opened = ChildDraft { id: ChildId(store.new_id()) } }
+pub fn add() {
+  @opened = ChildDraft { id: ChildId(store.new_id()), term: store.book.term_id, scope: :new_child }
+}
 
-pub fn change(id: ChildId) { @opened = ChildDraft.of(store.book, id) }
+pub fn change(term: TermId, id: ChildId) { @opened = ChildDraft.of(store.book, term, id) }
 
-fn remove(id: ChildId, name: Str) {
-  store.change("{name} has been removed.", book => book.remove_child(id))
+data NeedsAsking {}
+
+action remove(id: ChildId, name: Text) {
+  skip if running
+
+  // The saved daybook decides whether to ask, since this tab may not have heard of a new term.
+  message = "{name} has been removed."
+  store.change(message, book => {
+    if book.is_in_earlier_term(id) { fail NeedsAsking {} }
+    book.remove_child(id)
+  }) catch _ {
+    if not await dialog.confirm(
+      "Remove {name} from every term?",
+      "That erases {name} from earlier terms' letters too. If they've left the troupe, give their last day under Left instead.",
+      accept: "Remove from every term",
+      is_destructive: true,
+    ) {
+      return
+    }
+
+    store.change(message, book => book.remove_child(id))
+  }
+
   @opened = none
   router.push("/children")
 }
@@ -127,13 +186,13 @@ view ChildForm(initial: ChildDraft) {
   var draft = initial
   var problem = ""
   live is_new = not store.book.children.has(initial.id)
+  live is_whole = initial.scope != :enrollment
   live schools = schools_like(store.book, @draft.school)
 
   fn save() {
     (entered, at_first) = (copy @draft, copy initial)
     store.change("{unicode.trim(entered.name)} has been saved.", book => {
-      child = entered.merged(at_first, book).child(book)
-      book.set_child(entered.id, child)
+      entered.merged(at_first, book).save_in(edit book)
     }) catch e {
       @problem = match e {
         Problem(found) => found.message
@@ -147,20 +206,25 @@ view ChildForm(initial: ChildDraft) {
   }
 
   <FormDialog
-    title={if @is_new { "Add a child" } else { "Edit {initial.name}" }}
+    title={if @is_new and @is_whole { "Add a child" } else { "Edit {initial.name}" }}
     is_changed={@draft != initial}
     problem={@problem}
     on.save={save()}
     on.close={@opened = none}
   >
+    if initial.scope != :new_child {
+      <EarlierTermNote term={initial.term} what="The age, school, hours, list and remark"/>
+    }
     <div class="fields">
-      <label>"Name" <input value={edit @draft.name}/></label>
+      if @is_whole { <label>"Name" <input value={edit @draft.name}/></label> }
       <label>"Age (optional)" <input inputmode="numeric" value={edit @draft.age}/></label>
     </div>
-    <div class="fields">
-      <label>"Joined (optional)" <input type="date" value={edit @draft.joined}/></label>
-      <label>"Left (optional)" <input type="date" value={edit @draft.left}/></label>
-    </div>
+    if @is_whole {
+      <div class="fields">
+        <label>"Joined (optional)" <input type="date" value={edit @draft.joined}/></label>
+        <label>"Left (optional)" <input type="date" value={edit @draft.left}/></label>
+      </div>
+    }
     <div class="fields">
       <label>
         "Home school"
@@ -180,16 +244,18 @@ view ChildForm(initial: ChildDraft) {
       hint="Anything that these build on will be suggested too."
       picks={edit @draft.list}
     />
-    <TopicPicker
-      label="Already knew"
-      hint="Topics that were grasped before this daybook began."
-      picks={edit @draft.knew}
-    />
+    if @is_whole {
+      <TopicPicker
+        label="Already knew"
+        hint="Topics that were grasped before this daybook began."
+        picks={edit @draft.knew}
+      />
+    }
     <label>
       "Your remark, for the term report" <textarea value={edit @draft.remark}></textarea>
     </label>
     view buttons() {
-      if not @is_new {
+      if @is_whole and not @is_new {
         <button type="button" class="ghost danger" on.click={remove(initial.id, initial.name)}>
           "Remove"
         </button>

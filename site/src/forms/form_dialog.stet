@@ -1,7 +1,10 @@
 // The dialog around each form. It asks before it throws away anything that has been entered.
 import widgets/dialog
 import ../parts/unsaved_work { UnsavedWork }
+import ../rules/ids { TermId }
 import ../rules/subject { Subject }
+import ../store
+import ../words
 
 // Why a form can't be saved, in a sentence for the teacher.
 pub data Problem { message: Text }
@@ -49,6 +52,12 @@ fn confirm_discard() -> Bool {
     decline: "Keep editing",
     is_destructive: true,
   )
+}
+
+pub view EarlierTermNote(term: TermId, what: Str) {
+  if store.book.earlier.has(term) {
+    <p class="alert">"{what} here are for {words.term_name(store.book, term)} alone."</p>
+  }
 }
 
 pub view SubjectOptions() {

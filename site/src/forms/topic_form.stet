@@ -1,38 +1,45 @@
 // The form that adds a topic or changes one, and says whose lists it's on.
 import unicode
 import ../parts/topic_picker { TopicPicker }
+import ../rules/child { Enrollment, relisted }
 import ../rules/curriculum { Topic, TopicRefusal }
 import ../rules/daybook { Daybook, Refusal }
-import ../rules/ids { ChildId, TopicId }
+import ../rules/ids { ChildId, TermId, TopicId }
 import ../rules/subject { Subject }
 import ../store
 import ../words
-import ./form_dialog { FormDialog, Problem, SubjectOptions }
+import ./form_dialog { EarlierTermNote, FormDialog, Problem, SubjectOptions }
 import ./merge
 import ./picks { Picks }
 
 data TopicDraft {
   id: TopicId,
+  // The term whose lists the form was opened for. Another may have been started since.
+  term: TermId,
   name: Text = "",
   subject: Subject = :maths,
   bases: Picks = Picks {},
   listed_for: Set<ChildId> = Set(),
 }
 
-fn TopicDraft.of(book: Daybook, id: TopicId) -> TopicDraft? {
+fn TopicDraft.of(book: Daybook, term: TermId, id: TopicId) -> TopicDraft? {
   Topic { name, subject, builds_on } = try book.curriculum.topics.get(id)
-  listed_for = Set.of(book.children.keys().filter(child => book.list_of(child).has(id)))
-  TopicDraft { id, name, subject, bases: Picks { chosen: builds_on }, listed_for }
+  listed_for = Set.of(
+    book.children.keys()
+      .filter(child => book.enrollment(term, child) is some(it) and it.list.has(id))
+  )
+  TopicDraft { id, term, name, subject, bases: Picks { chosen: builds_on }, listed_for }
 }
 
 fn TopicDraft.merged(self, opened: TopicDraft, book: Daybook) -> TopicDraft {
-  latest = TopicDraft.of(book, @id) else return self
+  latest = TopicDraft.of(book, @term, @id) else return self
   children = book.children.keys().filter(child => {
     merge.field(opened.listed_for.has(child), @listed_for.has(child), latest.listed_for.has(child))
   })
 
   TopicDraft {
     id: @id,
+    term: @term,
     name: merge.field(opened.name, @name, latest.name),
     subject: merge.field(opened.subject, @subject, latest.subject),
     bases: @bases.merged(opened.bases, latest.bases),
@@ -41,18 +48,26 @@ fn TopicDraft.merged(self, opened: TopicDraft, book: Daybook) -> TopicDraft {
 }
 
 fn TopicDraft.save_in(self, edit book: Daybook) {
+  if book.find_term(@term) is none { fail Problem { message: form_dialog.out_of_date } }
   name = unicode.trim(@name)
   if name.is_empty() { fail Problem { message: "Give the topic a name." } }
   builds_on = @bases.topics(book.curriculum)
   book.set_topic(@id, Topic { name, subject: @subject, builds_on })
-  book.list_for(@id, @listed_for)
+  if @term == book.term_id { return book.list_for(@id, @listed_for) }
+  for child in book.children.keys() {
+    enrollment = book.enrollment(@term, child) else continue
+    list = relisted(enrollment.list, @id, @listed_for.has(child))
+    book.set_enrollment(@term, child, Enrollment { ..enrollment, list })
+  }
 }
 
 var opened: TopicDraft? = none
 
-pub fn add() { @opened = TopicDraft { id: TopicId(store.new_id()) } }
+pub fn add() {
+  @opened = TopicDraft { id: TopicId(store.new_id()), term: store.book.term_id }
+}
 
-pub fn change(id: TopicId) { @opened = TopicDraft.of(store.book, id) }
+pub fn change(id: TopicId) { @opened = TopicDraft.of(store.book, store.book.term_id, id) }
 
 pub view TopicDialog() {
   if @opened is some(initial) { <TopicForm key={initial.id} initial={initial}/> }
@@ -118,7 +133,9 @@ view TopicForm(initial: TopicDraft) {
       picks={edit @draft.bases}
       except={initial.id}
     />
-    if not store.book.children.is_empty() { <ListedFor children={edit @draft.listed_for}/> }
+    if not store.book.children.is_empty() {
+      <ListedFor term={initial.term} children={edit @draft.listed_for}/>
+    }
     view buttons() {
       if not @is_new {
         <button type="button" class="ghost danger" on.click={delete()}>"Delete"</button>
@@ -127,11 +144,13 @@ view TopicForm(initial: TopicDraft) {
   </FormDialog>
 }
 
-view ListedFor(edit children: Set<ChildId>) {
+view ListedFor(term: TermId, edit children: Set<ChildId>) {
+  <EarlierTermNote term={term} what="The lists"/>
   <fieldset>
     <legend>"On the list of"</legend>
     <div class="row">
       for id, child in store.book.children {
+        if store.book.enrollment(term, id) is none { continue }
         <label>
           <input
             type="checkbox"

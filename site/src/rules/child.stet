@@ -74,8 +74,12 @@ pub fn Child.without(self, gone: TopicId) -> Child {
 pub fn Child.with_listed(take self, topic: TopicId, is_listed: Bool) -> Child {
   claim is_relisted(old self, result, topic, is_listed)
 
-  if is_listed == @list.has(topic) { return self }
-  Child { ..self, list: if is_listed { @list + [topic] } else { @list.filter(it => it != topic) } }
+  Child { ..self, list: relisted(@list, topic, is_listed) }
+}
+
+pub fn relisted(list: [TopicId], topic: TopicId, is_listed: Bool) -> List<TopicId> {
+  if is_listed == list.has(topic) { return list }
+  if is_listed { list + [topic] } else { list.filter(it => it != topic) }
 }
 
 // Whether the topic has been put on the child's list or taken off it, and nothing else has changed.

@@ -18,6 +18,12 @@ pub fn Daybook.enrollment(self, term: TermId, child: ChildId) -> Enrollment? {
   (try @earlier.get(term)).enrolled.get(child)
 }
 
+pub fn Daybook.is_in_earlier_term(self, child: ChildId) -> Bool {
+  claim result == (any term: TermId { term != @term_id and @enrollment(term, child) is not none })
+
+  @earlier.any((_, past) => past.enrolled.has(child))
+}
+
 // All that a term's letters are written from, as a daybook of that one term: its children who were
 // with the troupe in it, with the details that they had, and the lessons up to its last day.
 pub fn Daybook.record_of(self, id: TermId) -> Daybook? {
@@ -214,6 +220,45 @@ pub fn Daybook.set_term(edit self, id: TermId, term: Term) {
 // Whether a term is wholly on the same side of another as it was.
 fn keeps_side(was: Term, now: Term, other: Term) -> Bool {
   if was.is_before(other) { now.is_before(other) } else { other.is_before(now) }
+}
+
+// Corrects a child's details for one term. A topic that's on the list twice is kept once.
+pub fn Daybook.set_enrollment(edit self, term: TermId, child: ChildId, enrollment: Enrollment) {
+  claim succeeds
+    == ((old self).enrollment(term, child) is not none
+      and (every topic in enrollment.list { @curriculum.topics.has(topic) }))
+  claim if fails {
+    identical(self, old self)
+  } else {
+    @enrollment(term, child) is some(saved)
+      and saved == Enrollment { ..enrollment, list: saved.list }
+      and keeps_once(enrollment.list, saved.list)
+  }
+
+  // No other term changes, and no other child.
+  claim identical(self, Daybook { ..old self, children: @children, earlier: @earlier })
+  claim if term == @term_id {
+    identical(@earlier, old @earlier)
+  } else {
+    identical(@children, old @children)
+  }
+
+  claim every other: TermId { @find_term(other) == (old self).find_term(other) }
+  claim every other: TermId {
+    every pupil: ChildId {
+      (other == term and pupil == child)
+        or @enrollment(other, pupil) == (old self).enrollment(other, pupil)
+    }
+  }
+
+  if @enrollment(term, child) is none { fail Refusal.unknown_child }
+  if not enrollment.list.all(topic => @curriculum.topics.has(topic)) { fail Refusal.unknown_topic }
+  tidied = Enrollment { ..enrollment, list: once_each(enrollment.list) }
+  if term == @term_id {
+    @children[child] = @children[child].enrolled_as(tidied)
+  } else {
+    @earlier[term].enrolled[child] = tidied
+  }
 }
 
 fn unenroll(edit earlier: Map<TermId, EarlierTerm>, gone: ChildId) {

@@ -43,7 +43,7 @@ view Profile(id: ChildId, child: Child) {
         if child.left is some(left) { " · Last day {locale.date(left, :long)}" }
       </p>
     </hgroup>
-    <button on.click={child_form.change(id)}>
+    <button on.click={child_form.change(store.book.term_id, id)}>
       <Icon name={icons.pencil}/>"Edit details and list"
     </button>
   </header>

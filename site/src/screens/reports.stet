@@ -34,6 +34,11 @@ view Reports(edit term: Int? = none, edit school: Text = "") at "/reports" in Fr
     </select>
   </header>
   if @shown is some(name) {
+    if @id != store.book.term_id {
+      <p class="muted screen-only">
+        "This is an earlier term. “Write a remark” also corrects a child's school, age, target and list for it."
+      </p>
+    }
     <tabs.Tabs
       id="schools"
       class="screen-only"
@@ -45,7 +50,7 @@ view Reports(edit term: Int? = none, edit school: Text = "") at "/reports" in Fr
       view label(tab) { {tab} }
     </tabs.Tabs>
     <tabs.Panel id="schools">
-      <Desk letter={letter.letter_to(@record, name, store.today)}/>
+      <Desk term={@id} letter={letter.letter_to(@record, name, store.today)}/>
     </tabs.Panel>
   } else {
     <div class="empty">
@@ -59,7 +64,7 @@ view Reports(edit term: Int? = none, edit school: Text = "") at "/reports" in Fr
   }
 }
 
-view Desk(letter: Letter) {
+view Desk(term: TermId, letter: Letter) {
   <div class="desk">
     <div class="actions screen-only">
       <button class="primary" on.click={Window.print()}>
@@ -76,13 +81,13 @@ view Desk(letter: Letter) {
         <p>{letter.dates}</p>
       </div>
       <p class="opening">{letter.opening}</p>
-      for part in letter.parts { <Pupil part={part}/> }
+      for part in letter.parts { <Pupil term={term} part={part}/> }
       <p class="signature">{letter.signature}</p>
     </article>
   </div>
 }
 
-view Pupil(part: Part) {
+view Pupil(term: TermId, part: Part) {
   <section>
     <h3>{part.heading}</h3>
     <p class="summary">{part.summary}</p>
@@ -93,7 +98,7 @@ view Pupil(part: Part) {
     <button
       class="link screen-only"
       aria-label="Write a remark on {part.heading}"
-      on.click={child_form.change(part.child)}
+      on.click={child_form.change(term, part.child)}
     >
       "Write a remark"
     </button>
