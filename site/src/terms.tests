@@ -3,15 +3,16 @@ import json
 import test_tabs { BrowserTab, css, open_tab, role }
 import time { Date }
 import ./rules/child { Child }
+import ./rules/curriculum { Topic }
 import ./rules/fixtures {
   ada, adding, after_winter, bo, cy, february, fractions, in_spring, leave, maps, march, teach_on,
   winter,
 }
+import ./rules/ids { ChildId, TopicId }
 import ./rules/term { Term }
 import ./visits {
   edit_child, fill_and_save, gap_count, open_with, refusal, restore, saved_book, start_spring,
 }
-import ./rules/ids { ChildId }
 
 with test_tabs
 
@@ -297,4 +298,83 @@ test "removing a child asks even if this tab hasn't heard that a term was starte
   tab.store(:unsent, "daybook", json.encode(in_spring()), is_heard: false)
   for button in ["Edit details and list", "Remove"] { tab.click(button) }
   expect tab.is_visible("Remove Ada from every term?") and saved_book(tab) == in_spring()
+}
+
+fn work_on_spring(tab: BrowserTab) {
+  start_spring(tab)
+  edit_child(tab, ada, [
+    ("Age (optional)", "8"),
+    ("Home school", "Lake School"),
+    ("Hours this term", "5"),
+    ("The school's list", "Fractions"),
+    (remark, "Flying."),
+  ])
+  log(tab, "2027-03-01", "Adding", "Ada: Understood")
+  for button in ["Children", "Add a child"] { tab.click(button) }
+  fill_and_save(tab, [("Name", "Di"), ("Home school", "Dale School"), ("Hours this term", "1")])
+}
+
+test "work on a later term changes its own letters, and no earlier one" {
+  set_time_limit(2m)
+
+  tab = open_with(after_winter())
+  before = letters(tab, "Winter")
+  work_on_spring(tab)
+  expect letters(tab, "Winter") == before and before[0].contains("Ada, age 7")
+  expect schools_in(tab, "Spring") == ["Lake School", "Hill School", "Dale School"]
+  show(tab, "Spring", "Hill")
+  expect tab.texts(css(".letter h3")) == ["Bo"]
+  expect lines(tab, "Spring", "Lake")[..10] == [
+    "Ada, age 8",
+    "Ada came to 1 lesson, for 30 min in all. That is 4 h 30 min short of your target of 5 h. Of the 2 topics on your list, Ada has grasped 1.",
+    "Time by subject",
+    "Maths 30 min",
+    "Grasped",
+    "Adding",
+    "Not yet taught",
+    "Fractions",
+    "Flying.",
+    "Cy",
+  ]
+
+  edit_topic(tab, "Fractions")
+  for name in ["Ada", "Bo", "Cy"] { tab.click(role(:checkbox, name)) }
+  tab.click("Save")
+  expect saved_book(tab).children.all((_, child) => not child.list.has(fractions))
+  for button in ["Edit", "Delete"] { tab.click(button) }
+  expect refusal(tab) == "This topic is on a list from an earlier term, so it has to stay."
+  tab.click("Cancel")
+  expect letters(tab, "Winter") == before
+}
+
+test "a backup carries every letter of every term to another device" {
+  set_time_limit(2m)
+
+  laptop = open_with(after_winter())
+  work_on_spring(laptop)
+  edit_child(laptop, bo, [("Left (optional)", "2027-03-01")])
+  for button in ["Term and backups", "Download a backup"] { laptop.click(button) }
+  phone = open_tab("/settings", browser: "phone")
+  restore(phone, laptop.downloads()[0].body)
+  expect phone.has_text(css("dialog"), "It has 4 children and 4 lessons, in 2 terms.")
+  phone.click("Replace")
+  for term in ["Winter", "Spring"] { expect letters(phone, term) == letters(laptop, term) }
+  expect lines(phone, "Spring", "Hill")[2..4] == ["Last day with the troupe", "March 1, 2027"]
+  expect not lines(phone, "Winter", "Hill").has("Last day with the troupe")
+}
+
+test "a form that's refused saves none of its fields, in either term" {
+  var book = after_winter()
+  book.set_topic(TopicId(5), Topic { name: "Knots", subject: :arts })
+  tab = open_with(book, "/children/1")
+  tab.click("Edit details and list")
+  tab.type("Already knew", "kno")
+  tab.click(css("[role=option]", showing: "Knots"))
+  other = open_tab("/")
+  start_spring(other)
+  edit_topic(other, "Knots")
+  other.click("Delete")
+  before = saved_book(other)
+  fill_and_save(tab, [(remark, "Well done.")])
+  expect refusal(tab).contains("no longer in the daybook") and saved_book(tab) == before
 }
