@@ -46,11 +46,19 @@ pub type Daybook {
   claim every _, lesson in @lessons { lesson.marks.all((child, _) => @children.has(child)) }
   // Nobody is marked at a lesson after their last day.
   // allow(slow-guard): The inner loop is over one lesson's marks, so each is visited once.
-  claim every _, lesson in @lessons { has_nobody_who_left(lesson, @children) }
+  claim every _, lesson in @lessons {
+    every id, _ in lesson.marks {
+      not (@children.has(id) and @children[id].had_left_before(lesson.date))
+    }
+  }
   // allow(slow-guard): The inner loop is over one child's lists, so each entry is visited once.
   claim every _, child in @children { names_only(child, @curriculum.topics) }
   // allow(slow-guard): The inner loops are over one term's lists, so each entry is visited once.
-  claim every _, past in @earlier { enrolls_only(past, @children, @curriculum.topics) }
+  claim every _, past in @earlier {
+    every id, enrollment in past.enrolled {
+      @children.has(id) and are_topics(enrollment.list, @curriculum.topics)
+    }
+  }
   // Terms never overlap.
   claim every id, past in @earlier { id != @term_id and past.term.is_before(@term) }
   // allow(slow-guard): There are only a few terms to a year.
@@ -108,22 +116,12 @@ spec fn listed_topics_once(earlier: Map<TermId, EarlierTerm>) -> Bool {
   }
 }
 
-fn enrolls_only(
-  past: EarlierTerm,
-  children: Map<ChildId, Child>,
-  topics: Map<TopicId, Topic>,
-) -> Bool {
-  past.enrolled.all((id, it) => children.has(id) and it.list.all(topic => topics.has(topic)))
+fn are_topics(list: [TopicId], topics: Map<TopicId, Topic>) -> Bool {
+  list.all(topic => topics.has(topic))
 }
 
 fn names_only(child: Child, topics: Map<TopicId, Topic>) -> Bool {
   child.list.all(topic => topics.has(topic)) and child.knew.all(topic => topics.has(topic))
-}
-
-fn has_nobody_who_left(lesson: Lesson, children: Map<ChildId, Child>) -> Bool {
-  lesson.marks.all((id, _) => {
-    not (children.get(id) is some(child) and child.had_left_before(lesson.date))
-  })
 }
 
 pub fn Daybook.new(term: Term) -> Daybook {
@@ -302,7 +300,10 @@ pub fn Daybook.set_lesson(edit self, id: LessonId, lesson: Lesson) {
 
   if not @curriculum.topics.has(lesson.topic) { fail Refusal.unknown_topic }
   if not lesson.marks.all((child, _) => @children.has(child)) { fail Refusal.unknown_child }
-  if not has_nobody_who_left(lesson, @children) { fail Refusal.came_after_leaving }
+  if lesson.marks.any((child, _) => @had_left_before(child, lesson.date)) {
+    fail Refusal.came_after_leaving
+  }
+
   @lessons[id] = lesson
 }
 
@@ -405,11 +406,22 @@ pub fn Daybook.remove_child(edit self, id: ChildId) {
   claim every other: ChildId { other == id or keeps_grasp(old self, self, other) }
   claim every other: ChildId { other == id or keeps_minutes(old self, self, other) }
 
-  for _, edit lesson in @lessons { lesson.marks.retain((child, _) => child != id) }
+  unmark(edit @lessons, id)
   unenroll(edit @earlier, id)
   @children.retain((child, _) => child != id)
-  prove differ_only_in(old @lessons, @lessons, id)
   proof others_lose_nothing(old self, self, id)
+}
+
+fn unmark(edit lessons: Map<LessonId, Lesson>, gone: ChildId) {
+  claim differ_only_in(old lessons, lessons, gone)
+  claim every id, lesson in lessons {
+    (old lessons).has(id)
+      and lesson.date == (old lessons)[id].date
+      and lesson.topic == (old lessons)[id].topic
+      and (every child, _ in lesson.marks { child != gone and (old lessons)[id].marks.has(child) })
+  }
+
+  for _, edit lesson in lessons { lesson.marks.retain((child, _) => child != gone) }
 }
 
 // Whether these are the same lessons in the same order, but for one child's marks.
@@ -524,6 +536,14 @@ pub fn Daybook.remove_topic(edit self, id: TopicId) {
 
   prove every _, child in @children {
     every topic in child.knew { topic != id and (old @curriculum).topics.has(topic) }
+  }
+
+  prove every child: ChildId {
+    every other: TopicId {
+      other == id
+        or (@list_of(child).has(other) == (old self).list_of(child).has(other)
+          and @knew(child, other) == (old self).knew(child, other))
+    }
   }
 
   prove every child: ChildId { keeps_minutes(old self, self, child) } by {

@@ -151,6 +151,12 @@ pub fn Daybook.start_term(edit self, id: TermId, term: Term, today: Date) {
   if today < @term.last { fail TermRefusal.too_soon }
   if not @term.is_before(term) { fail TermRefusal.out_of_order }
   at_end = @until(@term.last)
+  prove every child: ChildId {
+    every topic: TopicId {
+      at_end.has_grasped(child, topic) == had_grasped_by(self, child, topic, ended.last)
+    }
+  }
+
   @earlier[@term_id] = EarlierTerm { term: @term, enrolled: enrollments(@children) }
   carry_over(edit @children, at_end)
   @term = term
@@ -165,17 +171,34 @@ spec fn had_grasped_by(book: Daybook, child: ChildId, topic: TopicId, day: Date)
 }
 
 fn enrollments(children: Map<ChildId, Child>) -> Map<ChildId, Enrollment> {
+  claim every id: ChildId { result.has(id) == children.has(id) }
+  claim every id, enrollment in result { identical(enrollment, children[id].enrollment()) }
+
   Map.of(children.keys(), id => (id, children[id].enrollment()))
 }
 
 fn carry_over(edit children: Map<ChildId, Child>, at_end: Daybook) {
-  for id, edit child in children {
-    child = Child {
-      ..child,
-      list: child.list.filter(topic => not at_end.has_grasped(id, topic)),
-      remark: "",
-    }
-  }
+  claim children.keys() == (old children).keys()
+  claim every id: ChildId { children.has(id) == (old children).has(id) }
+  claim every id, child in children { is_carried_over((old children)[id], child, at_end, id) }
+  claim if children_differ(old children) { children_differ(children) }
+  claim if lists_topics_once(old children) { lists_topics_once(children) }
+
+  for id, edit child in children { child = carried_over(child, at_end, id) }
+}
+
+fn carried_over(take child: Child, at_end: Daybook, id: ChildId) -> Child {
+  claim is_carried_over(old child, result, at_end, id)
+
+  Child { ..child, list: child.list.filter(topic => not at_end.has_grasped(id, topic)), remark: "" }
+}
+
+spec fn is_carried_over(before: Child, after: Child, at_end: Daybook, id: ChildId) -> Bool {
+  identical(after, Child { ..before, list: after.list, remark: "" })
+    and (every topic: TopicId {
+      after.list.has(topic) == (before.list.has(topic) and not at_end.has_grasped(id, topic))
+    })
+    and (after.list.all_distinct(it => it) or not before.list.all_distinct(it => it))
 }
 
 // Corrects a term's name and dates.
@@ -212,6 +235,7 @@ pub fn Daybook.set_term(edit self, id: TermId, term: Term) {
   if id == @term_id {
     @term = term
   } else {
+    prove @find_term(@term_id) == @term and was.is_before(@term)
     if not term.is_before(@term) { fail TermRefusal.out_of_order }
     @earlier[id].term = term
   }
@@ -276,7 +300,9 @@ spec fn lacks_only(
   (every id: TermId { after.has(id) == before.has(id) })
     and (every id, past in after {
       past.term == before[id].term
-        and not past.enrolled.has(gone)
+        and (every child: ChildId {
+          past.enrolled.has(child) == (child != gone and before[id].enrolled.has(child))
+        })
         and (every other: ChildId {
           other == gone or past.enrolled.get(other) == before[id].enrolled.get(other)
         })
@@ -286,9 +312,13 @@ spec fn lacks_only(
 fn tidy_lists(edit earlier: Map<TermId, EarlierTerm>) {
   claim are_tidy_copies(old earlier, earlier)
 
-  for _, edit past in earlier {
-    for _, edit enrollment in past.enrolled { enrollment.list = once_each(enrollment.list) }
-  }
+  for _, edit past in earlier { past.tidy() }
+}
+
+fn EarlierTerm.tidy(edit self) {
+  claim is_tidy_term(old self, self)
+
+  for _, edit enrollment in @enrolled { enrollment.list = once_each(enrollment.list) }
 }
 
 spec fn are_tidy_copies(before: Map<TermId, EarlierTerm>, after: Map<TermId, EarlierTerm>) -> Bool {
