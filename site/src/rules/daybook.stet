@@ -289,6 +289,13 @@ pub fn Daybook.set_lesson(edit self, id: LessonId, lesson: Lesson) {
 
   claim identical(self, Daybook { ..old self, lessons: @lessons })
 
+  // A later lesson changes no term's letters.
+  claim every term: TermId {
+    if is_later(old self, id, term) and is_later(self, id, term) {
+      keeps_record(old self, self, term)
+    }
+  }
+
   // Nobody gains a topic by attending, but only by being marked as having understood it.
   claim every child: ChildId {
     every topic: TopicId {
@@ -311,6 +318,10 @@ pub fn Daybook.remove_lesson(edit self, id: LessonId) {
   claim not @lessons.has(id) and identical(self, Daybook { ..old self, lessons: @lessons })
   claim every other: LessonId {
     other == id or @lessons.get(other) == (old @lessons).get(other)
+  }
+
+  claim every term: TermId {
+    if is_later(old self, id, term) { keeps_record(old self, self, term) }
   }
 
   // Whoever wasn't at the lesson loses nothing.
@@ -351,6 +362,12 @@ pub fn Daybook.set_child(edit self, id: ChildId, child: Child) {
     other == id or @children.get(other) == (old @children).get(other)
   }
 
+  // A new child changes no earlier letter, and nor does a school, age, target, list or remark.
+  claim if not ((old @children).get(id) is some(was)
+      and was.enrolled_as(child.enrollment()) != child) {
+    every term, _ in @earlier { keeps_record(old self, self, term) }
+  }
+
   // Nobody's minutes change, and nobody else's grasp.
   claim every other: ChildId { keeps_minutes(old self, self, other) }
   claim every other: ChildId { other == id or keeps_grasp(old self, self, other) }
@@ -371,6 +388,8 @@ pub fn Daybook.list_for(edit self, topic: TopicId, chosen: Set<ChildId>) {
       is_relisted((old @children)[id], child, topic, chosen.has(id))
     }
   }
+
+  claim every term, _ in @earlier { keeps_record(old self, self, term) }
 
   if not @curriculum.topics.has(topic) { fail Refusal.unknown_topic }
   relist(edit @children, topic, chosen)
@@ -536,6 +555,14 @@ pub fn Daybook.remove_topic(edit self, id: TopicId) {
 
   prove every _, child in @children {
     every topic in child.knew { topic != id and (old @curriculum).topics.has(topic) }
+  }
+
+  prove every _, past in @earlier {
+    every child, enrollment in past.enrolled {
+      (old @children).has(child)
+        and not enrollment.list.has(id)
+        and are_topics(enrollment.list, (old @curriculum).topics)
+    }
   }
 
   prove every child: ChildId {

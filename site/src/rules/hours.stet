@@ -1,8 +1,8 @@
 // The minutes that each child has earned this term, which come from attending and nothing else.
 import time { Date }
 import ./child { Hours }
-import ./daybook { Daybook }
-import ./ids { ChildId }
+import ./daybook { Daybook, is_record_of }
+import ./ids { ChildId, TermId }
 import ./lesson { Lesson }
 import ./subject { Subject }
 import ./term { Term }
@@ -12,6 +12,31 @@ part proofs/hours
 // Whether the child came to the lesson, and it was in the term.
 pub spec fn counts_for(book: Daybook, child: ChildId, lesson: Lesson) -> Bool {
   book.term.first <= lesson.date and lesson.date <= book.term.last and lesson.marks.has(child)
+}
+
+// A lesson earns minutes in the term that has its date, and never in two.
+pub proof fn no_minute_counts_in_two_terms(
+  book: Daybook,
+  a: TermId,
+  in_a: Daybook,
+  b: TermId,
+  in_b: Daybook,
+) {
+  require a != b and is_record_of(in_a, book, a) and is_record_of(in_b, book, b)
+  claim every id, lesson in book.lessons {
+    every child, _ in in_a.children {
+      (in_a.lessons.has(id) and counts_for(in_a, child, in_a.lessons[id]))
+        == (lesson.marks.has(child) and in_a.term.has(lesson.date))
+    }
+  }
+
+  claim every id, lesson in in_a.lessons {
+    every child: ChildId {
+      not (counts_for(in_a, child, lesson)
+        and in_b.lessons.has(id)
+        and counts_for(in_b, child, in_b.lessons[id]))
+    }
+  }
 }
 
 // This term's lessons that the child came to, whether or not they understood them.

@@ -49,7 +49,27 @@ pub spec fn is_record_of(record: Daybook, book: Daybook, id: TermId) -> Bool {
     and are_lessons_until(book.lessons, record.lessons, record.term.last, record.children)
 }
 
+// Whether a change has left alone all that the term's letters are written from.
+spec fn keeps_record(before: Daybook, after: Daybook, id: TermId) -> Bool {
+  every record: Daybook {
+    if is_record_of(record, before, id) { is_record_of(record, after, id) }
+  }
+}
+
+// Whether the lesson with that id, if there is one, is after the term.
+spec fn is_later(book: Daybook, lesson: LessonId, id: TermId) -> Bool {
+  book.find_term(id) is some(term)
+    and (not book.lessons.has(lesson) or term.last < book.lessons[lesson].date)
+}
+
 fn Daybook.pupil_in(self, id: TermId, term: Term, child: ChildId) -> Child? {
+  claim (result is not none)
+    == (@enrollment(id, child) is not none and @children[child].was_with_troupe_in(term))
+  claim if result is some(pupil) {
+    pupil.enrollment() == @enrollment(id, child)
+      and pupil.enrolled_as(@children[child].enrollment()) == @children[child]
+  }
+
   found = try @children.get(child)
   if not found.was_with_troupe_in(term) { return none }
   found.enrolled_as(try @enrollment(id, child))
@@ -134,6 +154,8 @@ pub fn Daybook.start_term(edit self, id: TermId, term: Term, today: Date) {
     }
   }
 
+  claim every other: TermId { keeps_record(old self, self, other) }
+
   // Each child starts with no remark, and with what they hadn't grasped of their list.
   claim @children.keys() == (old @children).keys()
   claim if succeeds {
@@ -217,6 +239,7 @@ pub fn Daybook.set_term(edit self, id: TermId, term: Term) {
   claim if fails { identical(self, old self) } else { @find_term(id) == term }
   claim identical(self, Daybook { ..old self, term: @term, earlier: @earlier })
   claim keeps_order(old self, self)
+  claim every other: TermId { other == id or keeps_record(old self, self, other) }
   claim every other: TermId {
     other == id or @find_term(other) == (old self).find_term(other)
   }
@@ -260,6 +283,7 @@ pub fn Daybook.set_enrollment(edit self, term: TermId, child: ChildId, enrollmen
   }
 
   // No other term changes, and no other child.
+  claim every other: TermId { other == term or keeps_record(old self, self, other) }
   claim identical(self, Daybook { ..old self, children: @children, earlier: @earlier })
   claim if term == @term_id {
     identical(@earlier, old @earlier)
