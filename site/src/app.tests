@@ -3,7 +3,8 @@ import test_tabs { css, open_tab }
 import time { Date }
 import ./rules/child { Child }
 import ./rules/daybook { Daybook }
-import ./rules/fixtures { bo, counting, cy, teach }
+import ./rules/fixtures { bo, counting, cy, february, in_spring, leave, teach }
+import ./rules/term { Term }
 import ./visits { large_troupe, midterm_troupe, open_with, restore, roll, saved_book }
 
 with test_tabs
@@ -45,6 +46,24 @@ test "every screen fits a phone and a tablet" {
   for address in screens {
     tab.visit(address)
     expect not tab.overflows_horizontally(css("html"))
+  }
+}
+
+test "every screen fits a phone, with an earlier term and a child who has left" {
+  set_time_limit(2m)
+
+  var book = in_spring()
+  leave(edit book, cy, february(10))
+  book.set_term(book.term_id, Term {
+    ..book.term,
+    name: "The long spring tour of the northern towns and the islands",
+  })
+
+  tab = open_with(book)
+  tab.resize(360, 800)
+  for address in screens + ["/reports?term=0"] {
+    tab.visit(address)
+    expect tab.count(css("h1")) == 1 and not tab.overflows_horizontally(css("html"))
   }
 }
 

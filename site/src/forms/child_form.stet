@@ -241,7 +241,13 @@ view ChildForm(initial: ChildDraft) {
     </div>
     <TopicPicker
       label="The school's list"
-      hint="Anything that these build on will be suggested too."
+      hint={
+        if @is_whole {
+          "Anything that these build on will be suggested too."
+        } else {
+          "Later terms keep their own lists."
+        }
+      }
       picks={edit @draft.list}
     />
     if @is_whole {
