@@ -35,13 +35,13 @@ The cog has the terms and the backups. The latest change can be undone from its 
 - An earlier term keeps its own children, and the school, age, target, list and remark that each had. **Write a remark**, in its letter, corrects those five for that term alone. Its letters follow corrections to lessons up to its last day, and to names, topics, "Already knew", Joined and Left.
 - An edit saves to the term that its form was opened for, and so do the ticks in a topic's form. It's refused if that term has gone, or if it's an earlier one and the child has been removed. A new child only ever goes in the newest term.
 - A topic on an earlier term's list can't be deleted. Remove erases a child from every term, so it asks first if they're in an earlier one.
-- A daybook or a backup from before there were several terms opens with one.
+- A daybook or a backup from before there were several terms opens with one. That older page doesn't know of earlier terms or Left, and drops them if it saves, so reload any tab that still has it.
 
 ## A child who leaves
 
 - **Left**, in a child's form, is their last day with the troupe. It may be in the future, but not before Joined or before a lesson that they came to.
 - For any later day they aren't on Plan, can't be marked at a lesson, and miss nothing.
-- Once that day has passed, they're out of Gaps, the map's counts and every suggestion. Children lists them apart, and their page still opens.
+- Once that day has passed, they're out of Gaps, the map's counts and every suggestion. Children lists them apart, and their page and their own map still open, with what they missed before leaving.
 - A term's letters have only its children who were with the troupe on some day of it, going by Joined and Left. A school with none gets no letter. If Left falls within the term, the letter gives it.
 - Their list and target carry into each new term like anyone's, so clearing the date brings them back.
 
@@ -49,25 +49,28 @@ The cog has the terms and the backups. The latest change can be undone from its 
 
 These are proved for every daybook, mostly in site/src/rules. A proof is about a call that finishes. Working out the bill is proved never to loop forever, but it isn't proved that nothing panics.
 
-- **A child is suggested for a topic only after grasping what it builds on,** and never for one that they've grasped. That holds for the bill, for the ready children in a catch-up group, and for those whom a topic's own lesson is for. Nobody who is away is on the bill, and a child is away just if they're rehearsing that day or haven't joined yet. That the screen asks about the right day is only tested.
+- **A child is suggested for a topic only after grasping what it builds on,** and never for one that they've grasped. That holds for the bill, for the ready children in a catch-up group, and for those whom a topic's own lesson is for. Nobody who is away is on the bill, and a child is away just if they're rehearsing that day, haven't joined yet or have left. That the screen asks about the right day is only tested.
 - **Attending earns minutes, but never marks a topic as understood.** A topic is grasped just when the teacher has marked it Understood, or entered it under "Already knew". A child's minutes are exactly those of the term's lessons that they came to.
 - **A lesson in two subjects divides its minutes without doubling any.** Its second subject gets its share, and its topic's subject gets the rest. A child's minutes in each subject are the sum of those parts, and add up to their total.
 - **No topic would help more children than the one at the top of the bill.** A topic has one suggestion, which names each free child who needs it and is ready, once, and nobody else. Each later lesson on the bill is the best for those who are left, and nobody is in two. The order of tied lessons is only tested.
+- **A child who has left is never suggested for a later day, and never misses a later lesson.** Nor are they ever marked at one, and Left is never before Joined. That the chart, the map and Plan's row of children leave them out is only tested.
 - **A free child whose list is unfinished is always on the bill.** A child needs what they haven't grasped of their list and of the steps toward it, and nothing else.
-- **A child is "unsure" of a topic just if they came to it and haven't grasped it.** They've "missed" it just if they haven't grasped it, never came, and it was taught on a day when they had joined and were ready for it. So nobody has missed a topic that they couldn't be suggested for. The chart's marks follow from that, except that either is shown as "Not needed" if the child doesn't need the topic. Of the dates beside them, the day that a topic was grasped is proved, and so is that "missed it" names a lesson that the child was ready for. The rest is only tested.
-- **Every gap is in one catch-up group,** which has just the children with that gap, each as ready or as waiting. A gap is a needed topic that the child missed or is unsure of. The first group has the most who are ready, and the order of the rest is only tested.
-- **Each child is in one school's letter, and no other.** Which spellings count as the same name is only tested.
+- **A child is "unsure" of a topic just if they came to it and haven't grasped it.** They've "missed" it just if they haven't grasped it, never came, and it was taught on a day when they were with the troupe and ready for it. So nobody has missed a topic that they couldn't be suggested for. The chart's marks follow from that, except that either is shown as "Not needed" if the child doesn't need the topic. Of the dates beside them, the day that a topic was grasped is proved, and so is that "missed it" names a lesson that the child was ready for. The rest is only tested.
+- **Every gap is in one catch-up group,** which has just the children with that gap, each as ready or as waiting. A gap is a needed topic that the child missed or is unsure of, unless their last day has passed. The first group has the most who are ready, and the order of the rest is only tested.
+- **Terms never overlap or change order, and no minute counts in two.** A term can be started just if the current one's last day has come and it begins after that. Each child then has their details as they were, no remark, and just the topics on their list that they hadn't grasped by that day. That gaps carry on is only tested.
+- **Starting a term, and work on a later one, change nothing that an earlier term's letters are written from.** That's its name and dates, its children with their details, the topics, and the lessons up to its last day. The work is logging, correcting or deleting a later lesson, adding a child, correcting another term, and changing a school, age, target, list or remark. That the letters then read word for word the same is only tested, as is the order of their children, and a later lesson that makes a new topic.
+- **A term's record has just its children who were with the troupe on some day of it, and each is in one school's letter.** That Reports uses the chosen term's record is only tested. So is which spellings count as the same name.
 - **A report shows how things stood on the term's last day.** Each topic on the list is in exactly one of its four parts, and "beyond your list" has just the others that were first grasped in the term. Its count of lessons, its minutes and its subjects are the child's own. Putting those into the letter's words is only tested, and so is leaving out any lesson that's dated after today.
-- **A lesson is saved with the date, minutes, division, town, note and marks that are in its form,** less the mark of any child who has since been removed. Its date is never in the future. A complete form for a topic that exists is always accepted, and for a new topic that's only tested. So is finding which topic the form means. A correction is first merged with what's been saved since it opened. That's proved to make up no mark, and is otherwise only tested.
+- **A lesson is saved with the date, minutes, division, town, note and marks that are in its form,** less the mark of any child who has since been removed. Its date is never in the future. A complete form for a topic that exists is accepted unless it marks a child who had left, and for a new topic that's only tested. So is finding which topic the form means. A correction is first merged with what's been saved since it opened. That's proved to make up no mark, and is otherwise only tested.
 - **A change costs nobody else anything.** Editing or removing a child leaves the others' minutes and grasp as they were, and so does deleting a lesson for those who weren't at it. Deleting a topic changes nobody's minutes or details, and nothing about the other topics.
-- **Topics never build on one another in a circle,** and no lesson or list names a topic or a child that has gone. That a topic is refused only for a circle, a missing base or a taken name is tested.
+- **Topics never build on one another in a circle,** and no lesson, list or term names a topic or a child that has gone. A topic is never deleted while it's on an earlier term's list. That a topic is refused only for a circle, a missing base or a taken name is tested.
 - **No edit gives two children or two topics one name, or puts a topic twice on a list.** Restoring a backup can bring in a shared name.
-- **The backup of any daybook can be read back, with every child, topic, lesson and mark,** and its dates and names as they are. A topic that it repeats on a list, under "Already knew" or under "Builds on" is kept once. A file is refused just if it can't be decoded as a daybook. That the buttons download and restore that text is only tested.
+- **The backup of any daybook can be read back, with every term, child, topic, lesson and mark,** and its dates and names as they are. A topic that it repeats on a list, under "Already knew" or under "Builds on" is kept once. A file is refused just if it can't be decoded as a daybook. That the buttons download and restore that text is only tested.
 - **A true example is found of each kind of trouble that a daybook has:** two children of one name, two topics of one name, and a lesson after today. Putting those into the question and the warning is only tested.
 
-Whenever a backup or the saved daybook is read, it's checked at run time, and refused if it has a circle, a child or topic that isn't there, or a share that takes a whole lesson.
+Whenever a backup or the saved daybook is read, it's checked at run time, and refused if it has a circle, a child or topic that isn't there, a share that takes a whole lesson, terms that overlap, or a Left that's before Joined or before a lesson that the child came to.
 
-Everything on the screen is only tested: which children each button passes to the lesson form, the child, topic and term forms, the figures and drawings, a child's pace, marking who rehearses, saving, Undo, restoring and two tabs at once. So is opening the page without a network after its first visit. That test checks the page's `offline` setting, since a test's browser has no service worker. The released site's own worker was tried by hand in Chromium, with the server stopped.
+Everything on the screen is only tested: which children each button passes to the lesson form, the child, topic and term forms and which term they save to, the figures and drawings, a child's pace, marking who rehearses, saving, Undo, restoring and two tabs at once. So is opening the page without a network after its first visit. That test checks the page's `offline` setting, since a test's browser has no service worker. The released site's own worker was tried by hand in Chromium, with the server stopped.
 
 ## Other rules that you'd notice
 
@@ -83,13 +86,13 @@ Everything on the screen is only tested: which children each button passes to th
 - A topic can't be deleted once it's been taught, or while another builds on it.
 - A lesson's form starts with its suggested children as Came, except for any who are away today.
 - In a field for picking topics, a whole name counts as picked. Any other words that are left there stop the form. While two topics share a name, typing it means the older one, so pick the other from the list.
-- A form saves only what was changed in it. If two tabs change the same field, the later save wins, and saving something that the other tab has deleted adds it again. Undo is refused once another tab has saved.
+- A form saves only what was changed in it. If two tabs change the same field, the later save wins, and saving something that the other tab has deleted adds it again, except as under Terms. Undo is refused once another tab has saved.
 - Forms aren't kept as drafts. The browser asks before unsaved work is closed or reloaded, but a phone may discard a tab without asking.
 - A saved daybook that can't be read is set aside at the next change, and can be downloaded under Backups.
 
 ## The code
 
-In site/src, rules/ has the types and plain functions, with the longer lemmas in rules/proofs/. store.stet has the saved daybook, rehearsals.stet has who is away, and screens/, forms/ and parts/ have the views. letter.stet words the reports. Tests and styles sit beside the file that they're for, and the tests of absences, restoring and saving, which cross several screens, are at the top.
+In site/src, rules/ has the types and plain functions, with the longer lemmas in rules/proofs/. The daybook holds the newest term's details in its children, and rules/terms.stet has the earlier terms. store.stet has the saved daybook, rehearsals.stet has who is away, and screens/, forms/ and parts/ have the views. letter.stet words the reports. Tests and styles sit beside the file that they're for, and the tests of absences, leaving, terms, older data, restoring and saving, which cross several screens, are at the top.
 
 It uses Stet's look, data_table, dialog, toasts, tabs, tooltips, combobox, uploads, avatar and icons. These parts might have fitted, and were left:
 
