@@ -565,6 +565,12 @@ pub fn Daybook.remove_topic(edit self, id: TopicId) {
     }
   }
 
+  prove every _, past in @earlier {
+    every _, enrollment in past.enrolled {
+      every topic in enrollment.list { topic != id and @curriculum.topics.has(topic) }
+    }
+  }
+
   prove every child: ChildId {
     every other: TopicId {
       other == id
