@@ -26,6 +26,15 @@ A first visit opens on a made-up troupe. When you've looked around, press **Star
 
 The cog has the terms and the backups. The latest change can be undone from its notice.
 
+## A child who stays for part of a lesson
+
+- The lesson's form has a box for the minutes of each child who is marked Came or Understood. Blank means the whole lesson. Anything else has to be a whole number from 1 to the lesson's length, or the form is refused with the child's name. So a lesson can't be shortened to less than a child's minutes.
+- Saving the lesson's own length is the same as leaving the box blank, even if it's the lesson that was shortened to match. A blank follows a later correction of the length, and a number stays as it is. Changing between Came and Understood keeps the number, and Away drops it.
+- The child earns just those minutes, and it still counts as one lesson that they came to. Lessons shows them after the child's name. The lesson's length and the total taught don't change, and nor does what anyone has grasped, has missed or is suggested for.
+- **In a lesson with two subjects, the child's minutes are divided in the lesson's own proportions,** since the page can't know which part they were there for. The second subject's part is rounded down, and the topic's subject gets the rest. So 15 minutes of a lesson with 30 of Geography and 10 of Maths earn 12 and 3.
+- With two tabs, a child's mark and their minutes are saved as separate fields. Giving minutes never brings back a child whom the other tab has marked Away. Changing their mark does, with the minutes that the form shows.
+- An older daybook or backup opens with everyone there for the whole of each lesson. That older page drops the minutes if it saves, so reload any tab that still has it.
+
 ## Terms
 
 - **Start the next term** is under the cog, and on the banner once a term has ended. It's refused until the current term's last day has come. Each child keeps their school, age and target, and their remark starts blank. Their list starts as those of its topics that they hadn't grasped by the old term's last day, and later corrections don't work it out again.
