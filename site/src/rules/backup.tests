@@ -1,10 +1,11 @@
-import ./fixtures { ada, cy, january, maps, teach, troupe }
+import ./fixtures { ada, cy, january, maps, stay, teach, troupe }
 import ./lesson { Share }
 
 fn taught_troupe() -> Daybook {
   var book = troupe()
   share = Share { subject: :maths, minutes: 10 }
   teach(edit book, 8, maps, came: [ada], understood: [cy], minutes: 25, share: share)
+  stay(edit book, cy, 15)
   book
 }
 
@@ -62,6 +63,13 @@ test faults_after {
   `"Bo"`, `"Bo","left":"2027-01-07","joined":"2027-01-08"` => none
   `"Ada"`, `"Ada","left":"2027-01-08"`                     => some((none, none, none))
   `"Ada"`, `"Ada","left":"2027-01-07"`                     => none
+
+  // Cy may stay for any part of the 25 minutes, but Bo was away.
+  `[3,15]`, `[3,24]`                                       => some((none, none, none))
+  `[3,15]`, `[3,25]`                                       => none
+  `[3,15]`, `[3,26]`                                       => none
+  `[3,15]`, `[3,0]`                                        => none
+  `[3,15]`, `[2,15]`                                       => none
 
   // Each of these names a child or a topic that isn't there.
   `[1,"came"]`, `[9,"came"]`                               => none

@@ -440,10 +440,13 @@ fn unmark(edit lessons: Map<LessonId, Lesson>, gone: ChildId) {
       and (every child, _ in lesson.marks { child != gone and (old lessons)[id].marks.has(child) })
   }
 
-  for _, edit lesson in lessons { lesson.marks.retain((child, _) => child != gone) }
+  for _, edit lesson in lessons {
+    lesson.stays.retain((child, _) => child != gone)
+    lesson.marks.retain((child, _) => child != gone)
+  }
 }
 
-// Whether these are the same lessons in the same order, but for one child's marks.
+// Whether these are the same lessons in the same order, but for one child's marks and minutes.
 spec fn differ_only_in(
   before: Map<LessonId, Lesson>,
   after: Map<LessonId, Lesson>,
@@ -452,9 +455,15 @@ spec fn differ_only_in(
   after.keys() == before.keys()
     and (every id, lesson in before {
       after.has(id)
-        and identical(after[id], Lesson { ..lesson, marks: after[id].marks })
+        and identical(after[id], Lesson {
+          ..lesson,
+          marks: after[id].marks,
+          stays: after[id].stays,
+        })
         and (every other: ChildId {
-          other == child or after[id].marks.get(other) == lesson.marks.get(other)
+          other == child
+            or (after[id].marks.get(other) == lesson.marks.get(other)
+              and after[id].stays.get(other) == lesson.stays.get(other))
         })
     })
 }

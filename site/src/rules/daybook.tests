@@ -1,6 +1,6 @@
 import json
 import ./curriculum { TopicRefusal }
-import ./fixtures { ada, adding, bo, counting, cy, fractions, maps, teach, troupe }
+import ./fixtures { ada, adding, bo, counting, cy, fractions, maps, stay, teach, troupe }
 
 test "coming to a lesson, however often, isn't grasping it" {
   var book = troupe()
@@ -31,6 +31,15 @@ test "a child who leaves is taken off the lessons, and the others stay on them" 
   book.remove_child(ada)
   expect book.lessons[LessonId(1)].marks.keys() == [cy]
   expect teach(edit book, 5, maps, came: [ada]) fails Refusal.unknown_child
+}
+
+test "a child who is removed takes their own minutes with them, and nobody else's" {
+  var book = troupe()
+  teach(edit book, 4, maps, came: [ada, cy])
+  stay(edit book, ada, 25)
+  stay(edit book, cy, 15)
+  book.remove_child(cy)
+  expect book.lessons[LessonId(1)].stays.keys() == [ada] and hours.minutes(book, ada) == 25
 }
 
 test "a topic goes from every list, unless it's been taught or built on" {

@@ -114,3 +114,11 @@ pub fn teach_on(
   lesson = Lesson { date, topic, minutes, marks, share }
   book.set_lesson(LessonId(book.lessons.size + 1), lesson)
 }
+
+// Gives the minutes that a child was there, at the latest lesson to be logged.
+pub fn stay(edit book: Daybook, child: ChildId, minutes: Minutes) {
+  id = LessonId(book.lessons.size)
+  var lesson = copy book.lessons[id]
+  lesson.stays[child] = minutes
+  book.set_lesson(id, lesson)
+}

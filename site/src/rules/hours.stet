@@ -14,6 +14,11 @@ pub spec fn counts_for(book: Daybook, child: ChildId, lesson: Lesson) -> Bool {
   book.term.first <= lesson.date and lesson.date <= book.term.last and lesson.marks.has(child)
 }
 
+// How long a child who came was there: the minutes that were given, or else the whole lesson.
+spec fn stay_of(lesson: Lesson, child: ChildId) -> Int {
+  lesson.stays.get(child) else lesson.minutes
+}
+
 // A lesson earns minutes in the term that has its date, and never in two.
 pub proof fn no_minute_counts_in_two_terms(
   book: Daybook,
@@ -51,10 +56,10 @@ pub fn attended(book: Daybook, child: ChildId) -> List<Lesson> {
 pub fn minutes(book: Daybook, child: ChildId) -> Int {
   claim result == book.lessons.values().sum(lesson => {
     is_in_term = book.term.first <= lesson.date and lesson.date <= book.term.last
-    if is_in_term and lesson.marks.has(child) { Int(lesson.minutes) } else { 0 }
+    if is_in_term and lesson.marks.has(child) { stay_of(lesson, child) } else { 0 }
   })
 
-  attended(book, child).sum(lesson => Int(lesson.minutes))
+  attended(book, child).sum(lesson => lesson.minutes_of(child))
 }
 
 // A child's minutes in each subject.
@@ -62,19 +67,20 @@ pub type Tally { by_subject: [Int; Subject.all.size] = [0; Subject.all.size] }
 
 pub fn Tally.minutes_in(self, subject: Subject) -> Int { @by_subject[Int(subject)] }
 
-// The part of a lesson that belongs to a subject: its share if that's its second subject, and the
-// rest if that's its topic's.
-pub spec fn part_in(book: Daybook, lesson: Lesson, subject: Subject) -> Int {
+// The part of a child's stay that belongs to a subject. The second subject has the same fraction of
+// it as of the lesson, rounded down, and the topic's subject has the rest.
+pub spec fn part_in(book: Daybook, lesson: Lesson, child: ChildId, subject: Subject) -> Int {
+  stayed = stay_of(lesson, child)
   is_main = book.curriculum.topics.get(lesson.topic)?.subject == subject
-  share = lesson.share else return if is_main { lesson.minutes } else { 0 }
-  (if is_main { lesson.minutes - share.minutes } else { 0 })
-    + (if share.subject == subject { share.minutes } else { 0 })
+  share = lesson.share else return if is_main { stayed } else { 0 }
+  second = share.minutes * stayed / lesson.minutes
+  (if is_main { stayed - second } else { 0 }) + (if share.subject == subject { second } else { 0 })
 }
 
 pub spec fn earned_in(book: Daybook, child: ChildId, subject: Subject) -> Int {
   book.lessons.values()
     .filter(lesson => counts_for(book, child, lesson))
-    .sum(lesson => part_in(book, lesson, subject))
+    .sum(lesson => part_in(book, lesson, child, subject))
 }
 
 pub fn tally(book: Daybook, child: ChildId) -> Tally {
@@ -88,27 +94,29 @@ pub fn tally(book: Daybook, child: ChildId) -> Tally {
   var found = Tally {}
   for at, lesson in lessons {
     invariant Subject.all.sum(subject => found.minutes_in(subject))
-      == lessons[..at].sum(done => Int(done.minutes))
+      == lessons[..at].sum(done => done.minutes_of(child))
     invariant every subject: Subject {
-      found.minutes_in(subject) == lessons[..at].sum(done => part_in(book, done, subject))
+      found.minutes_in(subject) == lessons[..at].sum(done => part_in(book, done, child, subject))
     }
 
-    found.add(lesson, book.curriculum.topics[lesson.topic].subject)
+    found.add(lesson, child, book.curriculum.topics[lesson.topic].subject)
   }
 
   found
 }
 
-fn Tally.add(edit self, lesson: Lesson, main: Subject) {
+fn Tally.add(edit self, lesson: Lesson, child: ChildId, main: Subject) {
   claim every subject: Subject {
-    @minutes_in(subject) == (old self).minutes_in(subject) + lesson.minutes_in(subject, main)
+    @minutes_in(subject)
+      == (old self).minutes_in(subject) + lesson.part_of(lesson.minutes_of(child), subject, main)
   }
 
   claim Subject.all.sum(subject => @minutes_in(subject))
-    == Subject.all.sum(subject => (old self).minutes_in(subject)) + lesson.minutes
+    == Subject.all.sum(subject => (old self).minutes_in(subject)) + lesson.minutes_of(child)
 
+  stayed = lesson.minutes_of(child)
   for subject in Subject.all {
-    @by_subject[Int(subject)] += lesson.minutes_in(subject, main)
+    @by_subject[Int(subject)] += lesson.part_of(stayed, subject, main)
   }
 }
 
@@ -125,7 +133,7 @@ pub fn minutes_due(target: Hours, term: Term, day: Date) -> Int {
 pub fn running_totals(book: Daybook, child: ChildId) -> List<(Date, Int)> {
   var totals = Map<Date, Int>(), total = 0
   for lesson in attended(book, child).sorted_by(it => it.date) {
-    total += lesson.minutes
+    total += lesson.minutes_of(child)
     totals[lesson.date] = total
   }
 

@@ -1,6 +1,6 @@
 import ./curriculum { Topic }
-import ./fixtures { ada, bo, counting, cy, january, maps, teach, troupe }
-import ./lesson { Share }
+import ./fixtures { ada, bo, counting, cy, january, maps, stay, teach, troupe }
+import ./lesson { Minutes, Share }
 
 test "attending earns the same minutes as understanding, and being away earns none" {
   var book = troupe()
@@ -38,4 +38,31 @@ test "a topic that's moved to another subject takes its minutes with it, and dou
   book.set_topic(maps, Topic { name: "Maps", subject: :maths })
   found = tally(book, ada)
   expect Subject.all.map(subject => found.minutes_in(subject)) == [45, 0, 0, 0, 0, 0, 0, 0]
+}
+
+test "a child earns just the minutes that they stayed, in their total and day by day" {
+  var book = troupe()
+  teach(edit book, 6, maps, came: [cy], understood: [ada], minutes: 40)
+  stay(edit book, cy, 15)
+  teach(edit book, 5, counting, came: [ada, cy], minutes: 20)
+  stay(edit book, ada, 1)
+  expect [ada, bo, cy].map(child => minutes(book, child)) == [41, 0, 35]
+  expect running_totals(book, cy) == [(january(5), 20), (january(6), 35)]
+}
+
+// A child's minutes of Geography and of Maths, from a lesson that had 30 and 10.
+fn divided(stayed: Minutes) -> (Int, Int) {
+  var book = troupe()
+  teach(edit book, 5, maps, came: [cy], minutes: 40, share: Share { subject: :maths, minutes: 10 })
+  stay(edit book, cy, stayed)
+  found = tally(book, cy)
+  (found.minutes_in(:geography), found.minutes_in(:maths))
+}
+
+test divided {
+  1  => (1, 0)
+  4  => (3, 1)
+  15 => (12, 3)
+  20 => (15, 5)
+  39 => (30, 9)
 }

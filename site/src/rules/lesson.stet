@@ -19,10 +19,14 @@ pub data Lesson {
   topic: TopicId,
   minutes: Minutes,
   marks: Map<ChildId, Mark>,
+  // The minutes of each child who came for less than the whole lesson.
+  stays: Map<ChildId, Minutes> = Map(),
   share: Share? = none,
   town: Text = "",
   note: Text = "",
-} where (share?.minutes else 0) < minutes
+}
+  where (share?.minutes else 0) < minutes
+    and stays.all((child, stayed) => marks.has(child) and stayed < minutes)
 
 Mark is Json
 Share is Json
@@ -34,6 +38,18 @@ pub fn Lesson.was_understood_by(self, child: ChildId) -> Bool {
   @marks.get(child) is some(:understood)
 }
 
+// The minutes that the child was there.
+pub fn Lesson.minutes_of(self, child: ChildId) -> Int {
+  claim if @stays.get(child) is some(stayed) { result == stayed }
+  claim if @marks.has(child) and not @stays.has(child) { result == @minutes }
+
+  // A child never earns more than the lesson lasted, and earns none just if they were away.
+  claim 0 <= result <= @minutes
+  claim (result == 0) == not @marks.has(child)
+
+  if @was_attended_by(child) { @stays.get(child) else @minutes } else { 0 }
+}
+
 // The minutes that count toward `subject`, given that the lesson's topic belongs to `main`.
 pub fn Lesson.minutes_in(self, subject: Subject, main: Subject) -> Int {
   claim 0 <= result <= @minutes
@@ -42,8 +58,16 @@ pub fn Lesson.minutes_in(self, subject: Subject, main: Subject) -> Int {
     result == share.minutes
   }
 
-  shared = @share?.minutes else 0
-  as_main = if subject == main { @minutes - shared } else { 0 }
+  @part_of(@minutes, subject, main)
+}
+
+// The part of a stay that counts toward `subject`. Nothing says when the child came or went, so
+// their minutes are divided in the lesson's own proportions.
+pub fn Lesson.part_of(self, stayed: Int, subject: Subject, main: Subject) -> Int {
+  require 0 <= stayed <= @minutes
+
+  shared = Int(@share?.minutes else 0) * stayed / @minutes
+  as_main = if subject == main { stayed - shared } else { 0 }
   as_second = if @share?.subject == subject { shared } else { 0 }
   as_main + as_second
 }

@@ -94,11 +94,16 @@ fn lessons_until(
   claim are_lessons_until(old lessons, result, last, children)
 
   lessons.retain((_, lesson) => lesson.date <= last)
-  for _, edit lesson in lessons { lesson.marks.retain((child, _) => children.has(child)) }
+  for _, edit lesson in lessons {
+    lesson.stays.retain((child, _) => children.has(child))
+    lesson.marks.retain((child, _) => children.has(child))
+  }
+
   lessons
 }
 
-// Whether `kept` has just the lessons up to that day, each with just these children's marks.
+// Whether `kept` has just the lessons up to that day, each with just these children's marks and
+// minutes.
 spec fn are_lessons_until(
   all: Map<LessonId, Lesson>,
   kept: Map<LessonId, Lesson>,
@@ -107,10 +112,12 @@ spec fn are_lessons_until(
 ) -> Bool {
   (every id: LessonId { kept.has(id) == (all.has(id) and all[id].date <= last) })
     and (every id, lesson in kept {
-      identical(lesson, Lesson { ..all[id], marks: lesson.marks })
+      identical(lesson, Lesson { ..all[id], marks: lesson.marks, stays: lesson.stays })
         and (every child: ChildId {
           lesson.marks.get(child)
-            == (if children.has(child) { all[id].marks.get(child) } else { none })
+              == (if children.has(child) { all[id].marks.get(child) } else { none })
+            and lesson.stays.get(child)
+              == (if children.has(child) { all[id].stays.get(child) } else { none })
         })
     })
 }

@@ -2,7 +2,7 @@ import json
 import ./backup
 import ./fixtures {
   ada, adding, after_winter, bo, counting, cy, february, fractions, in_spring, january, maps, march,
-  spring, spring_term, teach_on, winter,
+  spring, spring_term, leave, stay, teach_on, winter,
 }
 
 test "a new term's lists have what wasn't grasped by the old one's last day" {
@@ -83,4 +83,14 @@ test "a backup has every term, and is refused if they overlap or name what isn't
   ] {
     expect backup.read(text.replace(from, to)) is none
   }
+}
+
+test "a term's record has the minutes of its own children, and not of one who had left" {
+  var book = in_spring()
+  teach_on(edit book, february(20), maps, came: [ada, cy])
+  stay(edit book, ada, 25)
+  stay(edit book, cy, 15)
+  leave(edit book, cy, february(20))
+  expect [winter, spring].map(term => book.record_of(term)?.lessons[LessonId(4)].stays.keys())
+    == [some([ada, cy]), some([ada])]
 }

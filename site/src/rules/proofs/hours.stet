@@ -20,7 +20,7 @@ spec fn count_alike(
     and (every at in 0..in_a.size {
       counts_for(a, child, in_a[at]) == counts_for(b, child, in_b[at])
         and (every subject: Subject {
-          part_in(a, in_a[at], subject) == part_in(b, in_b[at], subject)
+          part_in(a, in_a[at], child, subject) == part_in(b, in_b[at], child, subject)
         })
     })
 }
