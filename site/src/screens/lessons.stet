@@ -7,7 +7,7 @@ import ../forms/lesson_form
 import ../frame { Frame }
 import ../parts/tags { SubjectTag }
 import ../rules/daybook { Daybook }
-import ../rules/ids { LessonId }
+import ../rules/ids { ChildId, LessonId }
 import ../rules/lesson { Lesson, Mark }
 import ../rules/subject { Subject }
 import ../store
@@ -124,7 +124,14 @@ view LessonCard(id: LessonId, lesson: Lesson) {
 
 view Marked(lesson: Lesson, mark: Mark, label: Str, icon: icons.Drawing) {
   children = store.book.children.keys().filter(child => lesson.marks.get(child) == mark)
+  names = children.map(child => name_and_stay(store.book, lesson, child))
 
   if children.is_empty() { return }
-  <p class={mark.name}><Icon name={icon}/>"{label}: {words.child_names(store.book, children)}"</p>
+  <p class={mark.name}><Icon name={icon}/>"{label}: {locale.list(names)}"</p>
+}
+
+fn name_and_stay(book: Daybook, lesson: Lesson, child: ChildId) -> Text {
+  name = words.child_name(book, child)
+  stayed = lesson.stays.get(child) else return name
+  "{name} ({words.duration(stayed)})"
 }
