@@ -2,9 +2,12 @@
 import test_tabs { BrowserTab, css }
 import ./rules/daybook { Daybook }
 import ./rules/fixtures { ada, cy, february, maps, stay, teach_on }
-import ./visits { midterm_troupe, open_with }
+import ./visits { fill_and_save, midterm_troupe, open_with, refusal, saved_book }
 
 with test_tabs
+
+const adas_minutes = "Ada: Minutes there"
+const cys_minutes = "Cy: Minutes there"
 
 // The only lesson is 40 minutes of Maps. Ada understood, Bo was away, and Cy came for 15 minutes.
 fn called_away() -> Daybook {
@@ -30,6 +33,33 @@ fn lake_letter(tab: BrowserTab) -> List<Text> {
   tab.texts(css(".letter :is(.summary, dt, dd)"))
 }
 
+fn correct(tab: BrowserTab, marks: [Str] = []) {
+  tab.click(css("nav a", text: "Lessons"))
+  tab.click("Correct Maps on Feb 16")
+  for mark in marks { tab.click(mark) }
+}
+
+fn correct_to(tab: BrowserTab, entries: [(Str, Str)]) {
+  correct(tab)
+  fill_and_save(tab, entries)
+}
+
+test "each child who is marked has a box for their minutes, which starts blank" {
+  tab = open_with(midterm_troupe())
+  tab.click("Log a lesson")
+  expect tab.count(css(".pupil input")) == 0
+  for mark in ["Cy: Came", "Ada: Understood"] { tab.click(mark) }
+  expect tab.count(css(".pupil input")) == 2
+  expect tab.value(adas_minutes) == "" and tab.value(cys_minutes) == ""
+  fill_and_save(tab, [
+    ("Topic", "Maps"),
+    ("Date", "2027-02-16"),
+    ("Minutes", "40"),
+    (cys_minutes, "15"),
+  ])
+  expect saved_book(tab).lessons.values() == called_away().lessons.values()
+}
+
 test "a child's own minutes are in their hours, pace, chart and letter, and after their name" {
   tab = open_with(called_away())
   expect earned(tab) == ["40 min", "0 min", "15 min"]
@@ -52,4 +82,90 @@ test "a child's own minutes are in their hours, pace, chart and letter, and afte
 
   expect card(tab) == ["Understood: Ada", "Came: Cy (15 min)"]
   expect tab.is_visible("1 lesson this term, 40 min in all") and tab.is_visible("Geography 40 min")
+}
+
+test "Came and Understood keep a child's minutes, and Away drops them" {
+  tab = open_with(called_away())
+  correct(tab, ["Cy: Understood", "Save"])
+  expect saved_book(tab).has_grasped(cy, maps) and earned(tab) == ["40 min", "0 min", "15 min"]
+  expect card(tab) == ["Understood: Ada and Cy (15 min)"]
+
+  correct(tab, ["Cy: Away", "Save"])
+  expect lake_letter(tab)[0].starts_with("Cy came to 0 lessons, for 0 min in all.")
+  expect lake_letter(tab)[1..3] == ["Missed, to be made up", "Maps"]
+
+  correct(tab, ["Cy: Came"])
+  expect tab.value(cys_minutes) == ""
+  tab.click("Save")
+  expect earned(tab) == ["40 min", "0 min", "40 min"]
+}
+
+test "Away drops the minutes at once, even ones that would be refused" {
+  tab = open_with(called_away())
+  correct(tab)
+  tab.type(cys_minutes, each("15", "lots"))
+  for mark in ["Cy: Away", "Cy: Came"] { tab.click(mark) }
+  expect tab.value(cys_minutes) == ""
+  tab.click("Save")
+  expect card(tab) == ["Understood: Ada", "Came: Cy"]
+}
+
+test "minutes are refused, by the child's name, unless they're a whole number within the lesson" {
+  tab = open_with(called_away())
+  correct(tab)
+  for typed in ["0", "41", "7.5", "-5", "1e1", "1 5", "ten", "99999999999999999999"] {
+    fill_and_save(tab, [(cys_minutes, typed)])
+    expect refusal(tab)
+      == "Cy's minutes have to be a whole number from 1 to the lesson's 40, not “{typed}”."
+    expect saved_book(tab) == called_away()
+  }
+
+  fill_and_save(tab, [(cys_minutes, each("1", " 1 "))])
+  expect earned(tab) == ["40 min", "0 min", "1 min"]
+}
+
+test "the lesson's own length is saved as a blank, which follows a later correction" {
+  tab = open_with(called_away())
+  correct_to(tab, [
+    each((cys_minutes, "40"), (cys_minutes, ""), (cys_minutes, " "), ("Minutes", "15")),
+  ])
+  expect card(tab) == ["Understood: Ada", "Came: Cy"]
+  correct_to(tab, [("Minutes", "50")])
+  expect earned(tab) == ["50 min", "0 min", "50 min"]
+}
+
+test "a number stays as the length is corrected, so the lesson can't be made shorter than that" {
+  tab = open_with(called_away())
+  correct_to(tab, [("Minutes", "60")])
+  expect earned(tab) == ["1 h", "0 min", "15 min"]
+  correct_to(tab, [("Minutes", "10")])
+  expect refusal(tab)
+    == "Cy's minutes have to be a whole number from 1 to the lesson's 10, not “15”."
+  fill_and_save(tab, [(cys_minutes, "5")])
+  expect earned(tab) == ["10 min", "0 min", "5 min"]
+  tab.click("Undo")
+  expect earned(tab) == ["1 h", "0 min", "15 min"]
+}
+
+test "a change to the minutes is asked about before it's discarded, unless it's been taken back" {
+  tab = open_with(called_away())
+  correct(tab)
+  tab.type(adas_minutes, "25")
+  for button in ["Cancel", "Keep editing"] { tab.click(button) }
+  tab.type(adas_minutes, "")
+  tab.click("Cancel")
+  expect tab.count(css("dialog")) == 0
+}
+
+test "the roll fits a phone, and marking a child moves no button" {
+  set_time_limit(2m)
+
+  tab = open_with(called_away())
+  tab.resize(each(320, 360, 500), 1000)
+  correct(tab)
+  places = ["Bo: Came", "Cy: Came"].map(button => tab.bounding_box(button))
+  tab.click("Bo: Came")
+  expect ["Bo: Came", "Cy: Came"].map(button => tab.bounding_box(button)) == places
+  expect not tab.overflows_horizontally(css("dialog"))
+    and not tab.overflows_horizontally(css(".roll"))
 }

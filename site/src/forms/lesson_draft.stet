@@ -23,6 +23,8 @@ pub data LessonDraft {
   // The minutes are halved until the teacher chooses otherwise.
   second_minutes: Int? = none,
   marks: Map<ChildId, Mark> = Map(),
+  // Each child's minutes as they were typed, so that a refusal can say whose are wrong.
+  stays: Map<ChildId, Text> = Map(),
   town: Text = "",
   note: Text = "",
 }
@@ -42,6 +44,7 @@ pub fn LessonDraft.of(book: Daybook, id: LessonId, lesson: Lesson) -> LessonDraf
   claim result.id == id and result.date == lesson.date and result.minutes == lesson.minutes
   claim result.named == lesson.topic and result.town == lesson.town and result.note == lesson.note
   claim identical(result.marks, lesson.marks)
+  claim every child, _ in lesson.marks { result.minutes_of(child) == lesson.minutes_of(child) }
   claim every main: Subject {
     lesson.share?.subject == main or result.share(main) == lesson.share
   }
@@ -55,6 +58,7 @@ pub fn LessonDraft.of(book: Daybook, id: LessonId, lesson: Lesson) -> LessonDraf
     second_subject: lesson.share?.subject,
     second_minutes: lesson.share.map(it => Int(it.minutes)),
     marks: lesson.marks,
+    stays: Map.of(lesson.stays.keys(), child => (child, "{lesson.stays[child]}")),
     town: lesson.town,
     note: lesson.note,
   }
@@ -87,6 +91,9 @@ pub fn LessonDraft.merged(self, opened: LessonDraft, book: Daybook) -> LessonDra
     named,
     new_subject: @new_subject,
     marks,
+    stays: Map.of(marks.keys(), child => {
+      (child, merge.field(opened.stay_of(child), @stay_of(child), latest.stay_of(child)))
+    }),
     date: merge.field(opened.date, @date, latest.date),
     minutes: merge.field(opened.minutes, @minutes, latest.minutes),
     second_subject: merge.field(opened.second_subject, @second_subject, latest.second_subject),
@@ -97,6 +104,29 @@ pub fn LessonDraft.merged(self, opened: LessonDraft, book: Daybook) -> LessonDra
 }
 
 fn LessonDraft.mark_of(self, child: ChildId) -> Mark? { @marks.get(child) }
+
+pub fn LessonDraft.stay_of(self, child: ChildId) -> Text { @stays.get(child) else "" }
+
+// A blank means the whole lesson. It's none unless it's a whole number.
+fn LessonDraft.minutes_of(self, child: ChildId) -> Int? {
+  typed = @stay_of(child)
+  if typed.is_blank() { @minutes } else { typed.trim().to_int() }
+}
+
+// A child who is marked Away loses their minutes.
+pub fn LessonDraft.set_mark(edit self, child: ChildId, mark: Mark?) {
+  if mark is some(given) {
+    @marks[child] = given
+  } else {
+    @marks.retain((id, _) => id != child)
+    @set_stay(child, "")
+  }
+}
+
+// An empty box is left out, so that typing in one and clearing it isn't a change.
+pub fn LessonDraft.set_stay(edit self, child: ChildId, typed: Str) {
+  if typed.is_empty() { @stays.retain((id, _) => id != child) } else { @stays[child] = typed }
+}
 
 pub fn LessonDraft.name_topic(edit self, book: Daybook, name: Str) {
   @topic_name = name
@@ -181,7 +211,24 @@ fn LessonDraft.lesson(self, book: Daybook, topic: TopicId, today: Date) -> Lesso
     }
   }
 
-  Lesson { date, topic, minutes, marks, share, town: @town.trim(), note: @note.trim() }
+  stays = @short_stays(book, marks, minutes)
+  Lesson { date, topic, minutes, marks, stays, share, town: @town.trim(), note: @note.trim() }
+}
+
+// The minutes of those who came for less than the lesson's length.
+fn LessonDraft.short_stays(self, book: Daybook, marks: Map<ChildId, Mark>, length: Minutes) -> Map<ChildId, Minutes> {
+  var stays = Map<ChildId, Minutes>()
+  for child, _ in marks {
+    if @minutes_of(child) is some(stayed) and 1 <= stayed <= length {
+      if stayed < length { stays[child] = stayed }
+    } else {
+      fail Problem {
+        message: "{words.child_name(book, child)}'s minutes have to be a whole number from 1 to the lesson's {length}, not “{@stay_of(child).trim()}”.",
+      }
+    }
+  }
+
+  stays
 }
 
 spec fn LessonDraft.is_complete(self, book: Daybook, today: Date) -> Bool {
@@ -193,9 +240,13 @@ spec fn LessonDraft.is_complete(self, book: Daybook, today: Date) -> Bool {
     and shortest <= (@minutes else 0) <= lesson.max_minutes
     and (any child, _ in @marks { book.children.has(child) })
     and (every child, _ in @marks { not book.had_left_before(child, date) })
+    and (every child, _ in @marks {
+      if book.children.has(child) { 1 <= (@minutes_of(child) else 0) <= (@minutes else 0) }
+    })
 }
 
-// Whether the lesson has the form's date, minutes, division and words, and each child's mark.
+// Whether the lesson has the form's date, minutes, division and words, and each child's mark and
+// minutes.
 spec fn LessonDraft.is_logged_as(self, logged: Lesson, book: Daybook) -> Bool {
   logged.date == @date
     and logged.minutes == @minutes
@@ -205,6 +256,7 @@ spec fn LessonDraft.is_logged_as(self, logged: Lesson, book: Daybook) -> Bool {
     and (every child: ChildId {
       logged.marks.get(child) == (if book.children.has(child) { @marks.get(child) } else { none })
     })
+    and (every child, _ in logged.marks { @minutes_of(child) == logged.minutes_of(child) })
 }
 
 // Logs the lesson. If its topic is new, it makes one with the id `spare`.

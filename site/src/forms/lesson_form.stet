@@ -80,7 +80,7 @@ view LessonForm(initial: LessonDraft) {
         "That day is outside the term, so it won't count toward this term's hours."
       </p>
     }
-    <Roll marks={edit @draft.marks} topic={@topic} day={@draft.date else store.today}/>
+    <Roll draft={edit @draft} topic={@topic} day={@draft.date else store.today}/>
     <SplitFields draft={edit @draft}/>
     <label>
       "Note"
@@ -121,22 +121,19 @@ view TopicField(edit draft: LessonDraft, topic: TopicId?) {
   }
 }
 
-view Roll(edit marks: Map<ChildId, Mark>, topic: TopicId?, day: Date) {
-  fn set_mark(child: ChildId, mark: Mark?) {
-    if mark is some(given) { @marks[child] = given } else { @marks.retain((id, _) => id != child) }
-  }
-
+view Roll(edit draft: LessonDraft, topic: TopicId?, day: Date) {
   <div class="roll" role="group" aria-label="Who came">
     <p>
       <b>"Who came? "</b>
       <span class="muted">
-        "Coming earns minutes. Only “Understood” marks the topic as grasped."
+        "Coming earns minutes. Only “Understood” marks the topic as grasped. "
+        "Leave a child's minutes blank if they were there for all of it."
       </span>
     </p>
     for id, child in store.book.children {
       // A child who had left is only here if their mark has to be taken off.
       has_left = child.had_left_before(day)
-      if has_left and not @marks.has(id) { continue }
+      if has_left and not @draft.marks.has(id) { continue }
       detail = if has_left {
         "had left by then"
       } else {
@@ -150,14 +147,23 @@ view Roll(edit marks: Map<ChildId, Mark>, topic: TopicId?, day: Date) {
               type="button"
               data-mark={mark?.name}
               aria-label="{child.name}: {label}"
-              aria-pressed={@marks.get(id) == mark}
+              aria-pressed={@draft.marks.get(id) == mark}
               disabled={has_left and mark is not none}
-              on.click={set_mark(id, mark)}
+              on.click={@draft.set_mark(id, mark)}
             >
               {label}
             </button>
           }
         </div>
+        if @draft.marks.has(id) {
+          <input
+            inputmode="numeric"
+            aria-label="{child.name}: Minutes there"
+            placeholder="min"
+            value={@draft.stay_of(id)}
+            on.input={@draft.set_stay(id, value)}
+          />
+        }
       </div>
     }
   </div>
