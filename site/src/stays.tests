@@ -1,5 +1,5 @@
 // A child who stays for part of a lesson, on each screen that it changes. Today is March 1.
-import test_tabs { BrowserTab, css }
+import test_tabs { BrowserTab, css, open_tab }
 import ./rules/daybook { Daybook }
 import ./rules/fixtures { ada, cy, february, maps, stay, teach_on }
 import ./visits { fill_and_save, midterm_troupe, open_with, refusal, saved_book }
@@ -168,4 +168,77 @@ test "the roll fits a phone, and marking a child moves no button" {
   expect ["Bo: Came", "Cy: Came"].map(button => tab.bounding_box(button)) == places
   expect not tab.overflows_horizontally(css("dialog"))
     and not tab.overflows_horizontally(css(".roll"))
+}
+
+// Two tabs that each have the lesson's form open.
+fn two_forms() -> (BrowserTab, BrowserTab) {
+  (first, second) = (open_with(called_away()), open_tab("/"))
+  correct(first)
+  correct(second)
+  (first, second)
+}
+
+test "a note from one tab and a child's minutes from another are both kept" {
+  (first, second) = two_forms()
+  first.type("Note", "In the lorry")
+  fill_and_save(second, [(adas_minutes, "25")])
+  first.click("Save")
+  expect first.texts(css(".note")) == ["In the lorry"]
+  expect earned(first) == ["25 min", "0 min", "15 min"]
+}
+
+// Makes a change such as "Minutes=20" or "Cy: Away", and saves it.
+fn save_change(tab: BrowserTab, change: Str) {
+  (target, typed) = change.cut('=')
+  if typed is some(text) { tab.type(target, text) } else { tab.click(target) }
+  tab.click("Save")
+}
+
+fn card_after_two_saves(earlier: Str, later: Str) -> Text {
+  (first, second) = two_forms()
+  save_change(first, earlier)
+  save_change(second, later)
+  expect refusal(second) == ""
+  card(second).join("; ")
+}
+
+test card_after_two_saves {
+  "{adas_minutes}=25", "{cys_minutes}=20" => "Understood: Ada (25 min); Came: Cy (20 min)"
+  "{cys_minutes}=25", "{cys_minutes}=20"  => "Understood: Ada; Came: Cy (20 min)"
+  "{cys_minutes}=", "Town="               => "Understood: Ada; Came: Cy"
+  "{cys_minutes}=20", "Cy: Understood"    => "Understood: Ada and Cy (20 min)"
+  "Cy: Understood", "{cys_minutes}=20"    => "Understood: Ada and Cy (20 min)"
+
+  // Minutes never undo an Away, and a mark that does brings its form's minutes.
+  "{cys_minutes}=20", "Cy: Away"          => "Understood: Ada"
+  "Cy: Away", "{cys_minutes}=20"          => "Understood: Ada"
+  "Cy: Away", "Cy: Understood"            => "Understood: Ada and Cy (15 min)"
+
+  // The 40 was the lesson's own length where it was typed.
+  "Minutes=50", "{cys_minutes}=40"        => "Understood: Ada; Came: Cy"
+  "Minutes=30", "{cys_minutes}=40"        => "Understood: Ada; Came: Cy"
+  "{cys_minutes}=10", "Minutes=15"        => "Understood: Ada; Came: Cy (10 min)"
+}
+
+test "if one tab shortens a lesson and another gives longer minutes, the later save is refused" {
+  (first, second) = two_forms()
+  (earlier, later) = each(("Minutes=20", "{adas_minutes}=25"), ("{adas_minutes}=25", "Minutes=20"))
+  save_change(first, earlier)
+  before = saved_book(first)
+  save_change(second, later)
+  expect refusal(second)
+    == "Ada's minutes have to be a whole number from 1 to the lesson's 20, not “25”."
+  expect saved_book(second) == before
+  fill_and_save(second, [(adas_minutes, "20")])
+  expect earned(second) == ["20 min", "0 min", "15 min"]
+}
+
+test "the minutes of a child who is removed in another tab don't stop the form" {
+  first = open_with(called_away())
+  correct(first)
+  first.type(cys_minutes, "99")
+  second = open_tab("/children/3")
+  for button in ["Edit details and list", "Remove"] { second.click(button) }
+  fill_and_save(first, [(adas_minutes, "25")])
+  expect card(first) == ["Understood: Ada (25 min)"]
 }

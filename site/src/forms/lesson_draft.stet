@@ -91,9 +91,7 @@ pub fn LessonDraft.merged(self, opened: LessonDraft, book: Daybook) -> LessonDra
     named,
     new_subject: @new_subject,
     marks,
-    stays: Map.of(marks.keys(), child => {
-      (child, merge.field(opened.stay_of(child), @stay_of(child), latest.stay_of(child)))
-    }),
+    stays: Map.of(marks.keys(), child => (child, @merged_stay(opened, latest, child))),
     date: merge.field(opened.date, @date, latest.date),
     minutes: merge.field(opened.minutes, @minutes, latest.minutes),
     second_subject: merge.field(opened.second_subject, @second_subject, latest.second_subject),
@@ -101,6 +99,16 @@ pub fn LessonDraft.merged(self, opened: LessonDraft, book: Daybook) -> LessonDra
     town: merge.field(opened.town, @town, latest.town),
     note: merge.field(opened.note, @note, latest.note),
   }
+}
+
+fn LessonDraft.merged_stay(self, opened: LessonDraft, latest: LessonDraft, child: ChildId) -> Text {
+  // If the child has been marked Away since, this form is bringing them back, with its own minutes.
+  if @stay_of(child) == opened.stay_of(child) and latest.marks.has(child) {
+    return latest.stay_of(child)
+  }
+
+  // The length in this form means the whole lesson, even if another tab has corrected it.
+  if @minutes_of(child) == @minutes { "" } else { @stay_of(child) }
 }
 
 fn LessonDraft.mark_of(self, child: ChildId) -> Mark? { @marks.get(child) }
