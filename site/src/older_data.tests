@@ -1,10 +1,24 @@
-// What the page saved and wrote before it had several terms, taken from that version.
-import test_tabs { css, open_tab }
+// What the page saved and wrote in earlier versions, taken from those versions.
+import test_tabs { BrowserTab, css, open_tab }
 import ./rules/fixtures { after_winter }
 import ./visits { restore, saved_book }
 
 with test_tabs
 
+fn open_older(text: Str, is_restored: Bool) -> BrowserTab {
+  tab = open_tab("/settings")
+  if is_restored {
+    restore(tab, text)
+    tab.click("Replace")
+  } else {
+    tab.store(:unsent, "daybook", text)
+    tab.reload()
+  }
+
+  tab
+}
+
+// This is from before there were several terms.
 const backup: List<Text> = [
   `{"term":{"name":"Winter term","first":"2027-01-04","last":"2027-02-26"},"teacher":"","is_sample":false,`,
   `"curriculum":{"topics":[[1,{"name":"Counting","subject":"maths","builds_on":[]}],`,
@@ -60,15 +74,7 @@ const lake_letter = """
   """
 
 test "an older backup or saved daybook opens with one term, loses nothing, and has the same letters" {
-  tab = open_tab("/settings")
-  if each(true, false) {
-    restore(tab, backup.join(""))
-    tab.click("Replace")
-  } else {
-    tab.store(:unsent, "daybook", backup.join(""))
-    tab.reload()
-  }
-
+  tab = open_older(backup.join(""), is_restored: each(true, false))
   expect saved_book(tab) == after_winter()
   for button in ["Reports", "Download as text", "Lake School", "Download as text"] {
     tab.click(button)
@@ -76,4 +82,24 @@ test "an older backup or saved daybook opens with one term, loses nothing, and h
 
   expect tab.texts(css("option")) == ["Winter term"]
   expect tab.downloads().map(file => file.text()) == [hill_letter, lake_letter]
+}
+
+// This is from before a child could stay for part of a lesson.
+const backup_of_whole_lessons: List<Text> = [
+  `{"term":{"name":"Winter term","first":"2027-01-04","last":"2027-04-25"},"term_id":0,"earlier":[],"teacher":"","is_sample":false,`,
+  `"curriculum":{"topics":[[1,{"name":"Counting","subject":"maths","builds_on":[]}],`,
+  `[2,{"name":"Adding","subject":"maths","builds_on":[1]}],`,
+  `[3,{"name":"Fractions","subject":"maths","builds_on":[2]}],`,
+  `[4,{"name":"Maps","subject":"geography","builds_on":[]}]],`,
+  `"levels":[[1,0],[4,0],[2,1],[3,2]]},`,
+  `"children":[[1,{"name":"Ada","school":"Hill School","target_hours":2,"list":[1,2,4],"knew":[],"remark":""}],`,
+  `[2,{"name":"Bo","school":"Hill School","target_hours":4,"list":[2,3],"knew":[1],"remark":""}],`,
+  `[3,{"name":"Cy","school":"Lake School","target_hours":1,"list":[3,4],"knew":[],"remark":""}]],`,
+  `"lessons":[[1,{"date":"2027-02-16","topic":4,"minutes":40,"marks":[[3,"came"],[1,"understood"]],"town":"","note":""}]]}`,
+]
+
+test "an older backup or saved daybook has everyone there for the whole of each lesson" {
+  tab = open_older(backup_of_whole_lessons.join(""), is_restored: each(true, false))
+  tab.click("Children")
+  expect tab.texts(css("tbody .hours")) == ["40 min of 2 h", "0 min of 4 h", "40 min of 1 h"]
 }

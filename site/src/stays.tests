@@ -2,7 +2,9 @@
 import test_tabs { BrowserTab, css, open_tab }
 import ./rules/daybook { Daybook }
 import ./rules/fixtures { ada, cy, february, maps, stay, teach_on }
-import ./visits { fill_and_save, midterm_troupe, open_with, refusal, saved_book }
+import ./visits {
+  fill_and_save, midterm_troupe, open_with, refusal, restore, saved_book, start_spring,
+}
 
 with test_tabs
 
@@ -241,4 +243,43 @@ test "the minutes of a child who is removed in another tab don't stop the form" 
   for button in ["Edit details and list", "Remove"] { second.click(button) }
   fill_and_save(first, [(adas_minutes, "25")])
   expect card(first) == ["Understood: Ada (25 min)"]
+}
+
+// The text of Hill School's letters for Winter and Spring, and then of Lake School's.
+fn letters(tab: BrowserTab) -> List<Text> {
+  tab.click("Reports")
+  ["Hill School", "Lake School"].flat_map(school => {
+    ["Winter term", "Spring term"].map(term => {
+      tab.type("Term to report on", term)
+      tab.click(school)
+      tab.texts(css(".letter"))[0]
+    })
+  })
+}
+
+test "correcting a child's minutes in an earlier term changes that one letter" {
+  tab = open_with(called_away(), "/settings")
+  tab.click("Change the term")
+  fill_and_save(tab, [("Last day", "2027-02-26")])
+  start_spring(tab)
+  before = letters(tab)
+  correct_to(tab, [(cys_minutes, "20")])
+  after = letters(tab)
+  expect after[2].contains("Cy came to 1 lesson, for 20 min in all.")
+  expect after[3].contains("Cy came to 0 lessons, for 0 min in all.")
+  expect after[..2] == before[..2] and after[0].contains("Ada came to 1 lesson, for 40 min in all.")
+}
+
+test "a backup keeps the minutes, and removing the child leaves the others theirs" {
+  laptop = open_with(called_away(), "/settings")
+  laptop.click("Download a backup")
+  phone = open_tab("/settings", browser: "phone")
+  restore(phone, laptop.downloads()[0].body)
+  phone.click("Replace")
+  expect earned(phone) == ["40 min", "0 min", "15 min"]
+
+  phone.visit("/children/3")
+  for button in ["Edit details and list", "Remove"] { phone.click(button) }
+  phone.reload()
+  expect earned(phone) == ["40 min", "0 min"] and card(phone) == ["Understood: Ada"]
 }
