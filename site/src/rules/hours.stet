@@ -49,8 +49,13 @@ pub fn attended(book: Daybook, child: ChildId) -> List<Lesson> {
   claim every lesson in result { book.curriculum.topics.has(lesson.topic) }
   claim identical(result, book.lessons.values().filter(lesson => counts_for(book, child, lesson)))
 
-  book.lessons.values()
-    .filter(lesson => book.term.has(lesson.date) and lesson.was_attended_by(child))
+  // Filtering `values()` would first copy every lesson, for each child.
+  var found = List<Lesson>()
+  for _, lesson in book.lessons {
+    if book.term.has(lesson.date) and lesson.was_attended_by(child) { found.push(lesson) }
+  }
+
+  found
 }
 
 pub fn minutes(book: Daybook, child: ChildId) -> Int {
