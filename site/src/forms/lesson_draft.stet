@@ -49,6 +49,12 @@ pub fn LessonDraft.of(book: Daybook, id: LessonId, lesson: Lesson) -> LessonDraf
     lesson.share?.subject == main or result.share(main) == lesson.share
   }
 
+  prove every _, stayed in lesson.stays {
+    not "{stayed}".is_blank() and "{stayed}".trim().to_int() == Int(stayed)
+  } by {
+    reads_back(stayed)
+  }
+
   LessonDraft {
     id,
     date: lesson.date,
@@ -58,10 +64,25 @@ pub fn LessonDraft.of(book: Daybook, id: LessonId, lesson: Lesson) -> LessonDraf
     second_subject: lesson.share?.subject,
     second_minutes: lesson.share.map(it => Int(it.minutes)),
     marks: lesson.marks,
-    stays: Map.of(lesson.stays.keys(), child => (child, "{lesson.stays[child]}")),
+    stays: as_typed(lesson.stays),
     town: lesson.town,
     note: lesson.note,
   }
+}
+
+fn as_typed(stays: Map<ChildId, Minutes>) -> Map<ChildId, Text> {
+  claim every child: ChildId { result.has(child) == stays.has(child) }
+  claim every child, typed in result { typed == "{stays[child]}" }
+
+  var typed = Map<ChildId, Text>()
+  for child, stayed in stays { typed[child] = "{stayed}" }
+  typed
+}
+
+proof fn reads_back(minutes: Minutes) {
+  claim not "{minutes}".is_blank()
+  claim "{minutes}".trim() == "{minutes}"
+  claim "{minutes}".trim().to_int() == Int(minutes)
 }
 
 pub fn LessonDraft.merged(self, opened: LessonDraft, book: Daybook) -> LessonDraft {
@@ -123,6 +144,14 @@ fn LessonDraft.minutes_of(self, child: ChildId) -> Int? {
 
 // A child who is marked Away loses their minutes.
 pub fn LessonDraft.set_mark(edit self, child: ChildId, mark: Mark?) {
+  claim @marks.get(child) == mark
+  claim @stay_of(child) == (if mark is none { "" } else { (old self).stay_of(child) })
+  claim every other: ChildId {
+    other == child
+      or (@marks.get(other) == (old @marks).get(other)
+        and @stays.get(other) == (old @stays).get(other))
+  }
+
   if mark is some(given) {
     @marks[child] = given
   } else {
@@ -133,6 +162,11 @@ pub fn LessonDraft.set_mark(edit self, child: ChildId, mark: Mark?) {
 
 // An empty box is left out, so that typing in one and clearing it isn't a change.
 pub fn LessonDraft.set_stay(edit self, child: ChildId, typed: Str) {
+  claim @stay_of(child) == typed and identical(self, LessonDraft { ..old self, stays: @stays })
+  claim every other: ChildId {
+    other == child or @stays.get(other) == (old @stays).get(other)
+  }
+
   if typed.is_empty() { @stays.retain((id, _) => id != child) } else { @stays[child] = typed }
 }
 
@@ -224,9 +258,25 @@ fn LessonDraft.lesson(self, book: Daybook, topic: TopicId, today: Date) -> Lesso
 }
 
 // The minutes of those who came for less than the lesson's length.
-fn LessonDraft.short_stays(self, book: Daybook, marks: Map<ChildId, Mark>, length: Minutes) -> Map<ChildId, Minutes> {
+fn LessonDraft.short_stays(
+  self,
+  book: Daybook,
+  marks: Map<ChildId, Mark>,
+  length: Minutes,
+) -> Map<ChildId, Minutes> {
+  claim succeeds == (every child, _ in marks { 1 <= (@minutes_of(child) else 0) <= length })
+  claim if succeeds {
+    (every child, stayed in result { marks.has(child) and stayed < length })
+      and (every child, _ in marks { @minutes_of(child) == Int(result.get(child) else length) })
+  }
+
   var stays = Map<ChildId, Minutes>()
   for child, _ in marks {
+    invariant every done, _ in stays { not _rest.has(done) }
+    invariant every done, _ in marks {
+      _rest.has(done) or @minutes_of(done) == Int(stays.get(done) else length)
+    }
+
     if @minutes_of(child) is some(stayed) and 1 <= stayed <= length {
       if stayed < length { stays[child] = stayed }
     } else {

@@ -455,11 +455,7 @@ spec fn differ_only_in(
   after.keys() == before.keys()
     and (every id, lesson in before {
       after.has(id)
-        and identical(after[id], Lesson {
-          ..lesson,
-          marks: after[id].marks,
-          stays: after[id].stays,
-        })
+        and identical(after[id].without_roll(), lesson.without_roll())
         and (every other: ChildId {
           other == child
             or (after[id].marks.get(other) == lesson.marks.get(other)

@@ -64,6 +64,11 @@ pub fn minutes(book: Daybook, child: ChildId) -> Int {
     if is_in_term and lesson.marks.has(child) { stay_of(lesson, child) } else { 0 }
   })
 
+  // A school is never told of more minutes than were taught at the lessons that its child came to.
+  claim result <= book.lessons.values().sum(lesson => {
+    if lesson.marks.has(child) { Int(lesson.minutes) } else { 0 }
+  })
+
   attended(book, child).sum(lesson => lesson.minutes_of(child))
 }
 

@@ -38,6 +38,9 @@ pub fn Lesson.was_understood_by(self, child: ChildId) -> Bool {
   @marks.get(child) is some(:understood)
 }
 
+// All that the lesson says, apart from who was there and for how long.
+pub spec fn Lesson.without_roll(self) -> Lesson { Lesson { ..self, marks: Map(), stays: Map() } }
+
 // The minutes that the child was there.
 pub fn Lesson.minutes_of(self, child: ChildId) -> Int {
   claim if @stays.get(child) is some(stayed) { result == stayed }
@@ -75,4 +78,13 @@ pub fn Lesson.part_of(self, stayed: Int, subject: Subject, main: Subject) -> Int
 // This holds even if the topic has since been moved into the lesson's second subject.
 pub proof fn no_minute_is_doubled_or_lost(lesson: Lesson, main: Subject) {
   claim Subject.all.sum(subject => lesson.minutes_in(subject, main)) == lesson.minutes
+}
+
+// A child's parts add up to their stay, and no subject gives them more than was taught in it.
+pub proof fn a_stay_is_divided_fairly(lesson: Lesson, child: ChildId, main: Subject) {
+  spec stayed = lesson.minutes_of(child)
+  claim Subject.all.sum(subject => lesson.part_of(stayed, subject, main)) == stayed
+  claim every subject: Subject {
+    0 <= lesson.part_of(stayed, subject, main) <= lesson.minutes_in(subject, main)
+  }
 }

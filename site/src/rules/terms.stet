@@ -112,7 +112,7 @@ spec fn are_lessons_until(
 ) -> Bool {
   (every id: LessonId { kept.has(id) == (all.has(id) and all[id].date <= last) })
     and (every id, lesson in kept {
-      identical(lesson, Lesson { ..all[id], marks: lesson.marks, stays: lesson.stays })
+      identical(lesson.without_roll(), all[id].without_roll())
         and (every child: ChildId {
           lesson.marks.get(child)
               == (if children.has(child) { all[id].marks.get(child) } else { none })
