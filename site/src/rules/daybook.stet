@@ -7,6 +7,7 @@ import ./hours
 import ./ids { ChildId, LessonId, TermId, TopicId }
 import ./lesson { Lesson }
 import ./names
+import ./progress
 import ./repeats { keeps_once, once_each }
 import ./subject { Subject }
 import ./term { Term }
@@ -274,6 +275,17 @@ pub spec fn keeps_minutes(before: Daybook, after: Daybook, child: ChildId) -> Bo
   }
 }
 
+// Whether a change has left alone what the child has grasped and missed, and all that a suggestion
+// goes by: what they need, and what they're ready for.
+pub spec fn keeps_progress(before: Daybook, after: Daybook, child: ChildId) -> Bool {
+  keeps_grasp(before, after, child)
+    and (every topic: TopicId {
+      progress.standing(after, child, topic) == progress.standing(before, child, topic)
+        and progress.is_needed(after, child, topic) == progress.is_needed(before, child, topic)
+        and progress.may_suggest(after, child, topic) == progress.may_suggest(before, child, topic)
+    })
+}
+
 // Logs a lesson, or corrects the one that has this id.
 pub fn Daybook.set_lesson(edit self, id: LessonId, lesson: Lesson) {
   claim succeeds
@@ -305,6 +317,15 @@ pub fn Daybook.set_lesson(edit self, id: LessonId, lesson: Lesson) {
     }
   }
 
+  // Giving a child's minutes changes nobody else's hours, and nobody's progress.
+  claim if succeeds and (old @lessons).get(id) is some(was) and differ_only_in_stays(was, lesson) {
+    every child: ChildId {
+      keeps_progress(old self, self, child)
+        and (lesson.stays.get(child) != was.stays.get(child)
+          or keeps_minutes(old self, self, child))
+    }
+  }
+
   if not @curriculum.topics.has(lesson.topic) { fail Refusal.unknown_topic }
   if not lesson.marks.all((child, _) => @children.has(child)) { fail Refusal.unknown_child }
   if lesson.marks.any((child, _) => @had_left_before(child, lesson.date)) {
@@ -312,6 +333,13 @@ pub fn Daybook.set_lesson(edit self, id: LessonId, lesson: Lesson) {
   }
 
   @lessons[id] = lesson
+  proof if (old @lessons).get(id) is some(was) and differ_only_in_stays(was, lesson) {
+    stays_change_nothing_else(old self, self, id)
+  }
+}
+
+spec fn differ_only_in_stays(a: Lesson, b: Lesson) -> Bool {
+  a.without_roll() == b.without_roll() and a.marks == b.marks
 }
 
 pub fn Daybook.remove_lesson(edit self, id: LessonId) {

@@ -4,6 +4,8 @@ import ./daybook { Daybook }
 import ./ids { ChildId, TopicId }
 import ./lesson { Lesson }
 
+part proofs/progress
+
 // A child is `unsure` of a topic if they came to a lesson on it, but haven't grasped it.
 pub type Standing = grasped | unsure | missed | untaught
 
