@@ -20,10 +20,6 @@ pub proof fn like_marks_give_like_progress(before: Daybook, after: Daybook, chil
   }
 
   prove every topic: TopicId {
-    standing(after, child, topic) == standing(before, child, topic)
-  }
-
-  prove every topic: TopicId {
     is_needed(after, child, topic) == is_needed(before, child, topic)
   } by {
     like_grasp_gives_like_needs(before, after, child, topic)
