@@ -13,7 +13,7 @@ Those need Node 22.15 or later. A host has to serve the site at its top, and ans
 
 ## Using it
 
-A first visit opens on a made-up troupe. When you've looked around, press **Start my own daybook**, add the children, and put topics on their lists. After each lesson, press **Log a lesson**, and mark each child as Away, Came or Understood.
+A first visit opens on a made-up troupe. When you've looked around, press **Start my own daybook**, add the children, and put topics on their lists. After each lesson, press **Log a lesson**, and mark each child as Away, Came or Understood. If one was there for only part of it, give their minutes too.
 
 | Screen | What it's for |
 |-|-|
@@ -59,8 +59,10 @@ The cog has the terms and the backups. The latest change can be undone from its 
 These are proved for every daybook, mostly in site/src/rules. A proof is about a call that finishes. Working out the bill is proved never to loop forever, but it isn't proved that nothing panics.
 
 - **A child is suggested for a topic only after grasping what it builds on,** and never for one that they've grasped. That holds for the bill, for the ready children in a catch-up group, and for those whom a topic's own lesson is for. Nobody who is away is on the bill, and a child is away just if they're rehearsing that day, haven't joined yet or have left. That the screen asks about the right day is only tested.
-- **Attending earns minutes, but never marks a topic as understood.** A topic is grasped just when the teacher has marked it Understood, or entered it under "Already knew". A child's minutes are exactly those of the term's lessons that they came to.
-- **A lesson in two subjects divides its minutes without doubling any.** Its second subject gets its share, and its topic's subject gets the rest. A child's minutes in each subject are the sum of those parts, and add up to their total.
+- **Attending earns minutes, but never marks a topic as understood.** A topic is grasped just when the teacher has marked it Understood, or entered it under "Already knew". A child's minutes are exactly those that they stayed at the term's lessons: the number that was given, or else the whole lesson.
+- **A child never earns more minutes than a lesson lasted, and earns none at one that they were away from.** Their chart, their pace and the minutes on a lesson's card are only tested.
+- **Giving a child's minutes changes nobody else's hours,** and nothing about what anyone has grasped, has missed, needs or is ready for, which is all that decides who is suggested for a topic. That's proved of a correction that changes only children's minutes. That the form then changes nothing else in the lesson is only tested.
+- **A lesson in two subjects divides its minutes without doubling any.** Its second subject gets its share, and its topic's subject gets the rest. A shorter stay is divided in the same proportions, and never earns more in a subject than was taught in it. A child's minutes in each subject are the sum of those parts, and add up to their total.
 - **No topic would help more children than the one at the top of the bill.** A topic has one suggestion, which names each free child who needs it and is ready, once, and nobody else. Each later lesson on the bill is the best for those who are left, and nobody is in two. The order of tied lessons is only tested.
 - **A child who has left is never suggested for a later day, and never misses a later lesson.** Nor are they ever marked at one, and Left is never before Joined. That the chart, the map and Plan's row of children leave them out is only tested.
 - **A free child whose list is unfinished is always on the bill.** A child needs what they haven't grasped of their list and of the steps toward it, and nothing else.
@@ -70,14 +72,14 @@ These are proved for every daybook, mostly in site/src/rules. A proof is about a
 - **Starting a term, and work on a later one, change nothing that an earlier term's letters are written from.** That's its name and dates, its children with their details, the topics, and the lessons up to its last day. The work is logging, correcting or deleting a later lesson, adding a child, correcting another term, and changing a school, age, target, list or remark. That the letters then read word for word the same is only tested, as is the order of their children, and a later lesson that makes a new topic.
 - **A term's record has just its children who were with the troupe on some day of it, and each is in one school's letter.** That Reports uses the chosen term's record is only tested. So is which spellings count as the same name.
 - **A report shows how things stood on the term's last day.** Each topic on the list is in exactly one of its four parts, and "beyond your list" has just the others that were first grasped in the term. Its count of lessons, its minutes and its subjects are the child's own. Putting those into the letter's words is only tested, and so is leaving out any lesson that's dated after today.
-- **A lesson is saved with the date, minutes, division, town, note and marks that are in its form,** less the mark of any child who has since been removed. Its date is never in the future. A complete form for a topic that exists is accepted unless it marks a child who had left, and for a new topic that's only tested. So is finding which topic the form means. A correction is first merged with what's been saved since it opened. That's proved to make up no mark, and is otherwise only tested.
+- **A lesson is saved with the date, minutes, division, town, note, marks and children's minutes that are in its form,** less those of any child who has since been removed. Its date is never in the future, and a child's minutes are refused unless they're blank or a whole number from 1 to its length. The form opens with each child's saved minutes, and only Away drops them when their mark is changed. A complete form for a topic that exists is accepted unless it marks a child who had left, and for a new topic that's only tested. So is finding which topic the form means. A correction is first merged with what's been saved since it opened. That's proved to make up no mark, and is otherwise only tested.
 - **A change costs nobody else anything.** Editing or removing a child leaves the others' minutes and grasp as they were, and so does deleting a lesson for those who weren't at it. Deleting a topic changes nobody's minutes or details, and nothing about the other topics.
 - **Topics never build on one another in a circle,** and no lesson, list or term names a topic or a child that has gone. A topic is never deleted while it's on an earlier term's list. That a topic is refused only for a circle, a missing base or a taken name is tested.
 - **No edit gives two children or two topics one name, or puts a topic twice on a list.** Restoring a backup can bring in a shared name.
-- **The backup of any daybook can be read back, with every term, child, topic, lesson and mark,** and its dates and names as they are. A topic that it repeats on a list, under "Already knew" or under "Builds on" is kept once. A file is refused just if it can't be decoded as a daybook. That the buttons download and restore that text is only tested.
+- **The backup of any daybook can be read back, with every term, child, topic, lesson, mark and child's minutes,** and its dates and names as they are. A topic that it repeats on a list, under "Already knew" or under "Builds on" is kept once. A file is refused just if it can't be decoded as a daybook. That the buttons download and restore that text is only tested.
 - **A true example is found of each kind of trouble that a daybook has:** two children of one name, two topics of one name, and a lesson after today. Putting those into the question and the warning is only tested.
 
-Whenever a backup or the saved daybook is read, it's checked at run time, and refused if it has a circle, a child or topic that isn't there, a share that takes a whole lesson, terms that overlap, or a Left that's before Joined or before a lesson that the child came to.
+Whenever a backup or the saved daybook is read, it's checked at run time, and refused if it has a circle, a child or topic that isn't there, a share that takes a whole lesson, minutes for a child who was away or that aren't less than the lesson's, terms that overlap, or a Left that's before Joined or before a lesson that the child came to.
 
 Everything on the screen is only tested: which children each button passes to the lesson form, the child, topic and term forms and which term they save to, the figures and drawings, a child's pace, marking who rehearses, saving, Undo, restoring and two tabs at once. So is opening the page without a network after its first visit. That test checks the page's `offline` setting, since a test's browser has no service worker. The released site's own worker was tried by hand in Chromium, with the server stopped.
 
@@ -101,7 +103,7 @@ Everything on the screen is only tested: which children each button passes to th
 
 ## The code
 
-In site/src, rules/ has the types and plain functions, with the longer lemmas in rules/proofs/. The daybook holds the newest term's details in its children, and rules/terms.stet has the earlier terms. store.stet has the saved daybook, rehearsals.stet has who is away, and screens/, forms/ and parts/ have the views. letter.stet words the reports. Tests and styles sit beside the file that they're for, and the tests of absences, leaving, terms, older data, restoring and saving, which cross several screens, are at the top.
+In site/src, rules/ has the types and plain functions, with the longer lemmas in rules/proofs/. The daybook holds the newest term's details in its children, and rules/terms.stet has the earlier terms. store.stet has the saved daybook, rehearsals.stet has who is away, and screens/, forms/ and parts/ have the views. letter.stet words the reports. Tests and styles sit beside the file that they're for, and the tests of absences, stays, leaving, terms, older data, restoring and saving, which cross several screens, are at the top.
 
 It uses Stet's look, data_table, dialog, toasts, tabs, tooltips, combobox, uploads, avatar and icons. These parts might have fitted, and were left:
 
