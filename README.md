@@ -56,28 +56,43 @@ The cog has the terms and the backups. The latest change can be undone from its 
 
 ## The rules, and what's proved
 
-These are proved for every daybook, mostly in site/src/rules. A proof is about a call that finishes. Working out the bill is proved never to loop forever, but it isn't proved that nothing panics.
+The rules in bold are proved for every daybook, mostly in site/src/rules, and each says which part of it is only tested. They all take today's date from the page, and nothing proves that it's the right one. A proof is about a call that finishes. Working out the bill, which is Plan's list of lessons, is proved never to loop forever, but it isn't proved that nothing panics.
 
-- **A child is suggested for a topic only after grasping what it builds on,** and never for one that they've grasped. That holds for the bill, for the ready children in a catch-up group, and for those whom a topic's own lesson is for. Nobody who is away is on the bill, and a child is away just if they're rehearsing that day, haven't joined yet or have left. That the screen asks about the right day is only tested.
-- **Attending earns minutes, but never marks a topic as understood.** A topic is grasped just when the teacher has marked it Understood, or entered it under "Already knew". A child's minutes are exactly those that they stayed at the term's lessons: the number that was given, or else the whole lesson.
+### Minutes
+
+- **Attending earns minutes, but never marks a topic as understood.** A topic is grasped just when the teacher has marked it Understood, or entered it under "Already knew". At each of the term's lessons that they came to, a child earns the minutes that were given for them, or else the whole lesson.
 - **A child never earns more minutes than a lesson lasted, and earns none at one that they were away from.** Their chart, their pace and the minutes on a lesson's card are only tested.
-- **Giving a child's minutes changes nobody else's hours,** and nothing about what anyone has grasped, has missed, needs or is ready for, which is all that decides who is suggested for a topic. That's proved of a correction that changes only children's minutes. That the form then changes nothing else in the lesson is only tested.
-- **A lesson in two subjects divides its minutes without doubling any.** Its second subject gets its share, and its topic's subject gets the rest. A shorter stay is divided in the same proportions, and never earns more in a subject than was taught in it. A child's minutes in each subject are the sum of those parts, and add up to their total.
-- **No topic would help more children than the one at the top of the bill.** A topic has one suggestion, which names each free child who needs it and is ready, once, and nobody else. Each later lesson on the bill is the best for those who are left, and nobody is in two. The order of tied lessons is only tested.
-- **A child who has left is never suggested for a later day, and never misses a later lesson.** Nor are they ever marked at one, and Left is never before Joined. That the chart, the map and Plan's row of children leave them out is only tested.
+- **Giving a child's minutes changes nobody else's hours,** and nothing about what anyone has grasped, has missed, needs or is ready for. That's proved of a correction that changes only children's minutes, and not of the form that makes it.
+- **A lesson in two subjects divides its minutes without doubling any.** Its second subject gets its share, and its topic's subject gets the rest. A shorter stay is divided in the same proportions, and never earns more in a subject than was taught in it. A child's minutes in each subject add up to their total.
+
+### Suggestions and gaps
+
+- **A child is suggested for a topic only after grasping what it builds on,** and never for one that they've grasped. That holds on the bill, for the ready children in a catch-up group, and for a lesson that's logged from the map.
+- **Nobody who is away is on the bill.** A child is away just if they're rehearsing that day, haven't joined yet or have left. That Plan asks about the right day is only tested.
 - **A free child whose list is unfinished is always on the bill.** A child needs what they haven't grasped of their list and of the steps toward it, and nothing else.
-- **A child is "unsure" of a topic just if they came to it and haven't grasped it.** They've "missed" it just if they haven't grasped it, never came, and it was taught on a day when they were with the troupe and ready for it. So nobody has missed a topic that they couldn't be suggested for. The chart's marks follow from that, except that either is shown as "Not needed" if the child doesn't need the topic. Of the dates beside them, the day that a topic was grasped is proved, and so is that "missed it" names a lesson that the child was ready for. The rest is only tested.
+- **No topic would help more children than the one at the top of the bill.** That lesson names every free child who needs it and is ready, and nobody else. Each later lesson is the best for the children who remain, and nobody is in two. The order of tied lessons is only tested.
+- **A child is "unsure" of a topic just if they came to it and haven't grasped it.** They've "missed" it just if they haven't grasped it, never came, and it was taught on a day when they were with the troupe and ready for it. The chart's marks follow from that, but say "Not needed" if the child doesn't need the topic. The date beside "grasped it" is the first day that they understood it, and the date beside "missed it" is that of a lesson that they were ready for. The date beside "unsure" is only tested.
 - **Every gap is in one catch-up group,** which has just the children with that gap, each as ready or as waiting. A gap is a needed topic that the child missed or is unsure of, unless their last day has passed. The first group has the most who are ready, and the order of the rest is only tested.
-- **Terms never overlap or change order, and no minute counts in two.** A term can be started just if the current one's last day has come and it begins after that. Each child then has their details as they were, no remark, and just the topics on their list that they hadn't grasped by that day. That gaps carry on is only tested.
-- **Starting a term, and work on a later one, change nothing that an earlier term's letters are written from.** That's its name and dates, its children with their details, the topics, and the lessons up to its last day. The work is logging, correcting or deleting a later lesson, adding a child, correcting another term, and changing a school, age, target, list or remark. That the letters then read word for word the same is only tested, as is the order of their children, and a later lesson that makes a new topic.
-- **A term's record has just its children who were with the troupe on some day of it, and each is in one school's letter.** That Reports uses the chosen term's record is only tested. So is which spellings count as the same name.
-- **A report shows how things stood on the term's last day.** Each topic on the list is in exactly one of its four parts, and "beyond your list" has just the others that were first grasped in the term. Its count of lessons, its minutes and its subjects are the child's own. Putting those into the letter's words is only tested, and so is leaving out any lesson that's dated after today.
-- **A lesson is saved with the date, minutes, division, town, note, marks and children's minutes that are in its form,** less those of any child who has since been removed. Its date is never in the future, and a child's minutes are refused unless they're blank or a whole number from 1 to its length. The form opens with each child's saved minutes, and only Away drops them when their mark is changed. A complete form for a topic that exists is accepted unless it marks a child who had left, and for a new topic that's only tested. So is finding which topic the form means. A correction is first merged with what's been saved since it opened. That's proved to make up no mark, and is otherwise only tested.
-- **A change costs nobody else anything.** Editing or removing a child leaves the others' minutes and grasp as they were, and so does deleting a lesson for those who weren't at it. Deleting a topic changes nobody's minutes or details, and nothing about the other topics.
-- **Topics never build on one another in a circle,** and no lesson, list or term names a topic or a child that has gone. A topic is never deleted while it's on an earlier term's list. That a topic is refused only for a circle, a missing base or a taken name is tested.
-- **No edit gives two children or two topics one name, or puts a topic twice on a list.** Restoring a backup can bring in a shared name.
-- **The backup of any daybook can be read back, with every term, child, topic, lesson, mark and child's minutes,** and its dates and names as they are. A topic that it repeats on a list, under "Already knew" or under "Builds on" is kept once. A file is refused just if it can't be decoded as a daybook. That the buttons download and restore that text is only tested.
-- **A true example is found of each kind of trouble that a daybook has:** two children of one name, two topics of one name, and a lesson after today. Putting those into the question and the warning is only tested.
+- **After a child's last day, they're never on the bill, never marked at a lesson, and miss nothing.** That the chart, the map and Plan's row of children leave them out is only tested.
+
+### Terms and letters
+
+- **Terms never overlap or change order, and no minute counts in two.** The next term has to begin after the current one, and can be started once the current one's last day has come. Each child then keeps their details, with a blank remark, and their list loses just the topics that they had grasped by that day. That gaps carry on is only tested.
+- **These change none of the facts in an earlier term's letters:** starting a term, logging, correcting or deleting a later lesson, adding a child, correcting another term, and changing a school, age, target, list or remark in another term. Other edits do reach those letters, as Terms says above. That the letters keep their very words and their order of children is only tested, and so is a later lesson that makes a new topic.
+- **Each child who is in a term, and was with the troupe on some day of it, is in just one school's letter.** Nobody else is in any, so a child has no letter for a term before the one that they were added in. That Reports shows the chosen term is only tested.
+- **A letter shows how things stood on the term's last day.** Each topic on the child's list is in exactly one of its four parts, and "beyond your list" has just the others that they first grasped in the term. Its count of lessons, its minutes and its subjects are the child's own. Putting those into words is only tested, and so is leaving out any lesson that's dated after today.
+
+### Edits and backups
+
+- **A lesson is saved with the date, minutes, division, town, note, marks and children's minutes that are in its form,** less those of any child who has since been removed. Its date is never in the future, and a child's minutes are from 1 to its length. A complete form for an existing topic is accepted, unless it marks a child who had left. Reading the minutes that are typed for a child, finding which topic is meant, and accepting a new topic are only tested.
+- **A correction opens with the lesson's saved marks and minutes,** and changing a child's mark drops their minutes only if it's to Away. It opens with the saved division too, unless the topic has since been moved into the second subject. Saving then loses the division (see REVIEWS.md). Merging a correction with another tab's is proved to make up no mark, and is otherwise only tested.
+- **Editing or removing a child leaves the others' minutes and grasp as they were.** So does deleting a lesson, for those who weren't at it, though it can change what they've missed. Deleting a topic takes it off the newest term's lists and off "Already knew", and changes nobody's minutes and no other topic.
+- **Topics never build on one another in a circle,** and no lesson, list or term names a topic or a child that has gone. A topic is never deleted while it's on an earlier term's list. That saving a topic is refused only for a circle, a missing base or a taken name is only tested.
+- **No edit gives two children or two topics one name, or puts a topic twice on a list.** Restoring a backup can bring in a shared name. Which spellings count as the same name, for a school too, is only tested.
+- **The backup of any daybook can be read back, with every term, child, topic, lesson, mark and child's minutes.** A topic that it repeats on a list, under "Already knew" or under "Builds on" is kept once. That the buttons download and restore that text is only tested.
+- **If two children or two topics share a name, or a lesson is dated after today, the check on backups finds it,** and it raises no false alarm. Showing its warning is only tested.
+
+### Checked or tested, but not proved
 
 Whenever a backup or the saved daybook is read, it's checked at run time, and refused if it has a circle, a child or topic that isn't there, a share that takes a whole lesson, minutes for a child who was away or that aren't less than the lesson's, terms that overlap, or a Left that's before Joined or before a lesson that the child came to.
 
