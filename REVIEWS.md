@@ -40,3 +40,40 @@ I tried each of these. They may be deliberate, but each could mislead a school o
 - **A topic that's taught on the same day as its base is never missed.** Ada understood Counting, and was away for Adding later that day. Her letter has Adding as "Not yet taught".
 - **Remove doesn't ask during a child's first term.** One press erases the child and all their marks, and Undo goes after about 10 seconds.
 - **A straight and a curly apostrophe make two schools.** "St Mary's" and "St Mary’s" each get a letter. Phones often type the curly one.
+
+## January 9, 2027, second review, at df99259
+
+I looked where the review above didn't, by driving the released site in Chromium with keys, mouse and emulated touch. The code hasn't changed since, so its three bugs are still open.
+
+- A lesson survived killing the browser a second after Save, three times out of three. With the server down, five screens opened by their own addresses.
+- Nothing went wrong with a double tap on a button that opens a form, odd ages and years, mangled addresses, or markup and control characters in a topic, note or search. Pressing Escape six times lost nothing in a form.
+- A backup with a byte-order mark or Windows line ends is accepted. One that's doubled, in Latin-1 or has a child's id twice is refused.
+- A letter's print layout is readable in dark mode, and a long one downloads with a slash and quotes in the school's name.
+- With 1,000 topics, in chains of up to 250, and 30 children and 3,000 lessons, the slowest screen took about a second.
+
+The cases use the same troupe and date as above, and the bugs' numbers carry on.
+
+### Bugs, worst first
+
+**4. Typing a topic's whole name and pressing Enter can pick a different topic.**
+
+- Input: have two more topics, "Reading" in English and "Reading a clock" in Maths. In Cy's form, type `Reading` under **Already knew**, press Enter, and save.
+- Right answer: Cy already knew Reading. README.md says that in a field for picking topics "a whole name counts as picked", and the same typing without Enter does save Reading.
+- What it did: Cy is recorded as knowing "Reading a clock", and not Reading. The longer name was the highlighted option, and its chip shows before saving, but nothing else warns of it.
+- **The school's list** does it too. With "Adding fractions" as a topic, typing `Adding` and Enter for Ada, whose list has Adding already, put "Adding fractions" on her list.
+
+**5. A second unreadable daybook is set aside where it can't be downloaded.** This should be rare, since it takes two damaged saves in one browser.
+
+- Input: by hand, replace the saved daybook in the browser's local storage with `{first`. Reload, and log a lesson. Do the same with `{second`. Then press **Download the unreadable one**, under Backups.
+- Right answer: the second can be downloaded, as well as the first. README.md says that a daybook that can't be read "is set aside at the next change, and can be downloaded under Backups", and the second has the teacher's latest work.
+- What it did: there's one button, and its file has `{first`. The second is still in the browser's storage, but nothing on the page reaches it.
+
+### For the owner to decide
+
+I tried each of these. README.md allows the first four, but each could mislead a school or hide a gap.
+
+- **Correcting a mark after the next term has started leaves a gap that no screen offers to close.** Cy was marked Understood for Maps on February 16, and Spring was started. I then corrected Cy to Away. The Winter letter says "Missed, to be made up: Maps", but Gaps says "Nobody has anything to catch up on", and Maps is on neither Plan nor Cy's Spring letter. Nothing says to put it back on the list.
+- **Giving a topic a base rewrites an earlier term's letter.** Cy missed Maps in Winter. Making Maps build on Counting, in Spring, changed the Winter letter from "Missed, to be made up" to "Not yet taught", with no warning.
+- **Rewording the topic while correcting a lesson moves the lesson to a new Maths topic.** I changed "Maps" to "Maps of Spain" in a lesson that Cy understood. The form shows "Subject of this new topic", but starts it on Maths. The letter then had "Maths 30 min", and Maps as "Not yet taught".
+- **A topic that's grasped between terms is in no letter, unless it's on the child's list.** Winter ended on February 19, Bo understood Maps on February 24, and Spring began on March 1. Neither letter has it under "Grasped beyond your list".
+- **One lesson's "Lesson saved." can cover the next form's Save.** For 10 seconds, on a tablet or a phone held sideways (1024 × 768, 844 × 390), a tap on the middle of Save lands on that notice and saves nothing. The form stays open, so nothing is lost.
