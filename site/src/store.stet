@@ -1,14 +1,14 @@
 // The page's state: the daybook, which is kept in the browser, and today's date.
-import locale
 import storage
 import time { Date }
 import widgets/toasts
+import ./calendar { Calendar }
 import ./rules/daybook { Daybook }
 import ./sample
 
 const storage_key = "daybook"
 
-pub var today = local_today()
+pub var today = Calendar.today()
 
 // An Undo would erase what another tab has done since, so the offer ends when one saves.
 live saved = storage.slot(
@@ -68,12 +68,10 @@ action offer_undo(message: Text, before: Daybook, after: Daybook) {
 // Ids are drawn at random, so that two tabs can each add a record without agreeing on a number.
 pub fn new_id() -> Int { Random.below(1_000_000_000_000) }
 
-fn local_today() -> Date { locale.local_date(Clock.now()) else time.date(Clock.now()) }
-
 // The page may be left open overnight.
 task follow_the_date {
   loop {
     await sleep(1m)
-    @today = local_today()
+    @today = Calendar.today()
   }
 }
