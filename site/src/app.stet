@@ -2,7 +2,9 @@
 import calls { CallError }
 import site
 import ./calendar { Calendar, DeviceCalendar }
+import ./forms/lesson_draft { LessonDraft }
 import ./frame { Frame }
+import ./rules/daybook { Daybook }
 import ./screens/lessons
 import ./screens/catch_up
 import ./screens/child_page
@@ -13,6 +15,10 @@ import ./screens/tomorrow
 import ./screens/topics
 
 with Calendar = DeviceCalendar {}
+
+// Whatever is refused for being too early is judged by the date that the device has just given.
+claim before LessonDraft.save_in(today: day) { DeviceCalendar.today returned day }
+claim before Daybook.start_term(today: day) { DeviceCalendar.today returned day }
 
 // A circus is often parked where there's no signal.
 const config = site.Config { offline: site.Offline { files: ["tent.svg"] } }

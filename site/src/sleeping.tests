@@ -1,10 +1,13 @@
 // The device sleeps with the page open, so its date moves on while none of the page's timers run.
-import test_tabs { BrowserTab }
+import json
+import test_tabs { BrowserTab, css, open_tab }
 import time { Date }
 import ./calendar { Calendar }
 import ./rules/daybook { Daybook }
-import ./rules/fixtures { end_on, march }
-import ./visits { fill_and_save, midterm_troupe, open_next_term, open_with, refusal, saved_book }
+import ./rules/fixtures { ada, bo, counting, cy, end_on, leave, maps, march, teach, teach_on }
+import ./visits {
+  fill_and_save, midterm_troupe, open_next_term, open_with, refusal, restore, saved_book,
+}
 
 shared type FakeCalendar { day: Date }
 
@@ -65,4 +68,71 @@ test "the next term can be started on waking, if that's this one's last day" {
   open_next_term(tab)
   fill_and_save(tab, [("Term", "Spring term"), ("Last day", "2027-05-23")])
   expect refusal(tab) == "" and saved_book(tab).term.first == march(3)
+}
+
+// Overnight its term ends, Cy leaves, and its last lesson stops being in the future.
+fn changing_overnight() -> Daybook {
+  var book = midterm_troupe()
+  end_on(edit book, march(1))
+  teach(edit book, 4, counting, came: [ada, cy])
+  teach_on(edit book, march(2), maps, came: [bo])
+  leave(edit book, cy, march(1))
+  book
+}
+
+fn open_on_another_device(address: Str) -> BrowserTab {
+  tab = open_tab("/", browser: "other")
+  tab.store(:unsent, "daybook", json.encode(changing_overnight()))
+  tab.visit(address)
+  tab
+}
+
+// All that the tab shows and has downloaded, and the dates in its form.
+fn outcome(tab: BrowserTab) -> List<Text> {
+  [tab.screen()]
+    + ["Date", "First day", "Last day"].filter(it => tab.is_visible(it)).map(it => tab.value(it))
+    + tab.downloads().flat_map(file => [file.name, file.text()])
+}
+
+test "whatever is pressed first on waking does what it does on a page that's just been opened" {
+  set_time_limit(2m)
+
+  (address, buttons) = each(
+    ("/", "Log a lesson"),
+    ("/", "Log this lesson"),
+    ("/gaps", "Log a catch-up on Counting"),
+    ("/reports", "Download as text"),
+    ("/reports", "Print or save as PDF"),
+    ("/settings", "Download a backup"),
+    ("/settings", "Restore one"),
+    ("/settings", "Start a new daybook"),
+    ("/settings", "Load the sample,Replace"),
+  )
+
+  slept = open_with(changing_overnight(), address)
+  sleep_until_morning()
+  fresh = open_on_another_device(address)
+  for tab in [slept, fresh] {
+    if buttons == "Restore one" {
+      restore(tab, json.encode(changing_overnight()))
+    } else {
+      for button in buttons.split(',') { tab.click(button) }
+    }
+  }
+
+  expect outcome(slept) == outcome(fresh)
+}
+
+test "every screen moves to the new day when it's shown, or is used without having been hidden" {
+  set_time_limit(2m)
+
+  address = each("/", "/gaps", "/children", "/children/1", "/reports", "/settings")
+  was_hidden = each(true, false)
+  slept = open_with(changing_overnight(), address)
+  evening = slept.screen()
+  if was_hidden { slept.hide() }
+  sleep_until_morning()
+  if was_hidden { slept.show() } else { slept.click(css("h1")) }
+  morning = slept.screen()
+  expect morning != evening and morning == open_on_another_device(address).screen()
 }

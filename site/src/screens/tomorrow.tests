@@ -1,3 +1,4 @@
+import clock { FakeClock }
 import test_tabs { css, wait }
 import ../rules/child { Child }
 import ../rules/fixtures { ada, adding, bo, counting, cy, fractions, maps, teach }
@@ -99,4 +100,14 @@ test "a child who is rehearsing today earns no minutes by being on tomorrow's bi
   tab = open_with(midterm_troupe())
   for button in ["Today", "Ada is free", "Tomorrow", "Log this lesson"] { tab.click(button) }
   expect tab.value("Date") == "2027-03-01" and roll(tab) == ["Away", "Away", "Came"]
+}
+
+test "an open page moves to the new day at midnight" with Clock = FakeClock.new() {
+  Clock.ms += (14h + 58m + 30s).ms()  // That's 90 seconds before midnight.
+  tab = open_with(midterm_troupe())
+  tab.click("Today")
+  wait(88s)
+  expect tab.is_visible("Monday, Mar 1")
+  wait(3s)
+  expect tab.is_visible("Tuesday, Mar 2")
 }
