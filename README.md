@@ -56,7 +56,7 @@ The cog has the terms and the backups. The latest change can be undone from its 
 
 ## The rules, and what's proved
 
-The rules in bold are proved for every daybook, mostly in site/src/rules, and each says which part of it is only tested. They all take today's date from the page, and nothing proves that it's the right one. A proof is about a call that finishes. Working out the bill, which is Plan's list of lessons, is proved never to loop forever, but it isn't proved that nothing panics.
+The rules in bold are proved for every daybook, mostly in site/src/rules, and each says which part of it is only tested. They all take today's date from the page. A proof is about a call that finishes. Working out the bill, which is Plan's list of lessons, is proved never to loop forever, but it isn't proved that nothing panics.
 
 ### Minutes
 
@@ -85,6 +85,7 @@ The rules in bold are proved for every daybook, mostly in site/src/rules, and ea
 ### Edits and backups
 
 - **A lesson is saved with the date, minutes, division, town, note, marks and children's minutes that are in its form,** less those of any child who has since been removed. Its date is never in the future, and a child's minutes are from 1 to its length. A complete form for an existing topic is accepted, unless it marks a child who had left. Reading the minutes that are typed for a child, finding which topic is meant, and accepting a new topic are only tested.
+- **A lesson or the next term is only ever saved by the date that the device gives as Save is pressed.** The date that a new form starts on, and the date on the screens, are only tested.
 - **A correction opens with the lesson's saved marks and minutes,** and changing a child's mark drops their minutes only if it's to Away. It opens with the saved division too, unless the topic has since been moved into the second subject. Saving then loses the division (see REVIEWS.md). Merging a correction with another tab's is proved to make up no mark, and is otherwise only tested.
 - **Editing or removing a child leaves the others' minutes and grasp as they were.** So does deleting a lesson, for those who weren't at it, though it can change what they've missed. Deleting a topic takes it off the newest term's lists and off "Already knew", and changes nobody's minutes and no other topic.
 - **Topics never build on one another in a circle,** and no lesson, list or term names a topic or a child that has gone. A topic is never deleted while it's on an earlier term's list. That saving a topic is refused only for a circle, a missing base or a taken name is only tested.
@@ -100,6 +101,7 @@ Everything on the screen is only tested: which children each button passes to th
 
 ## Other rules that you'd notice
 
+- Today is the device's date. A new form starts on it, and one that's already open keeps its own. The screens move to a new day at midnight, or as soon as the page is shown again. If the device slept without hiding the page, they move at the first click, or within a minute.
 - "Builds on" means a topic's own bases. A child who has grasped Fractions is ready for Percentages, even if nobody has marked them for Counting.
 - One "Understood" lasts until that lesson is corrected. Coming to a later lesson doesn't take it away.
 - Absence is inferred. A child was ready for a lesson if each topic that it builds on is under "Already knew", or was understood at a lesson on an earlier day. So grasping a base later never makes an old lesson missed: that topic is "Not yet taught", and is still needed. The limit is that lessons have no time of day, so a base that's understood in the morning doesn't count for that afternoon, and the page can't know who was expected. It also goes by what a topic builds on now, so changing that can change what was missed.
@@ -118,7 +120,7 @@ Everything on the screen is only tested: which children each button passes to th
 
 ## The code
 
-In site/src, rules/ has the types and plain functions, with the longer lemmas in rules/proofs/. The daybook holds the newest term's details in its children, and rules/terms.stet has the earlier terms. store.stet has the saved daybook, rehearsals.stet has who is away, and screens/, forms/ and parts/ have the views. letter.stet words the reports. Tests and styles sit beside the file that they're for, and the tests of absences, stays, leaving, terms, older data, restoring and saving, which cross several screens, are at the top.
+In site/src, rules/ has the types and plain functions, with the longer lemmas in rules/proofs/. The daybook holds the newest term's details in its children, and rules/terms.stet has the earlier terms. store.stet has the saved daybook, calendar.stet has the device's date, rehearsals.stet has who is away, and screens/, forms/ and parts/ have the views. letter.stet words the reports. Tests and styles sit beside the file that they're for, and the tests of absences, stays, leaving, terms, older data, restoring, saving and sleeping, which cross several screens, are at the top.
 
 It uses Stet's look, data_table, dialog, toasts, tabs, tooltips, combobox, uploads, avatar and icons. These parts might have fitted, and were left:
 

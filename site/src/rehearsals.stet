@@ -9,7 +9,7 @@ import ./store
 live noted = storage.slot("rehearsals", List<(Date, ChildId)>())
 
 pub fn toggle(day: Date, child: ChildId) {
-  today = store.today
+  today = store.read_today()
   @noted.change(all => {
     was_away = all.has((day, child))
     all.retain(it => it.0 >= today and it != (day, child))

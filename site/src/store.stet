@@ -8,6 +8,7 @@ import ./sample
 
 const storage_key = "daybook"
 
+// This is for drawing, and may be behind just after the device wakes. A handler calls `read_today`.
 pub var today = Calendar.today()
 
 // An Undo would erase what another tab has done since, so the offer ends when one saves.
@@ -68,10 +69,26 @@ action offer_undo(message: Text, before: Daybook, after: Daybook) {
 // Ids are drawn at random, so that two tabs can each add a record without agreeing on a number.
 pub fn new_id() -> Int { Random.below(1_000_000_000_000) }
 
-// The page may be left open overnight.
+// The device's date at this moment. The screens move to it too.
+pub fn read_today() -> Date {
+  day = Calendar.today()
+  @today = day
+  day
+}
+
+// The page may be left open overnight. In every time zone, a day begins on the minute.
 task follow_the_date {
   loop {
-    await sleep(1m)
+    await sleep(1m - Duration.from_ms(Clock.now().ms().floor_mod(1m.ms())))
+    @today = Calendar.today()
+  }
+}
+
+// No timer runs while the device sleeps, and some devices sleep without hiding the page.
+task notice_waking {
+  loop {
+    await Window.wait_for(["visibilitychange", "pageshow", "focus", "click"])
+    if not Window.is_visible() { continue }
     @today = Calendar.today()
   }
 }

@@ -16,12 +16,13 @@ import ./lesson_draft { LessonDraft }
 var opened: LessonDraft? = none
 
 pub fn start(topic: TopicId? = none, expected: [ChildId] = []) {
+  today = store.read_today()
   @opened = LessonDraft {
     id: LessonId(store.new_id()),
-    date: store.today,
+    date: today,
     topic_name: topic.map(id => words.topic_name(store.book, id)) else "",
     named: topic,
-    marks: lesson_draft.first_marks(expected, rehearsals.away_on(store.today)),
+    marks: lesson_draft.first_marks(expected, rehearsals.away_on(today)),
     town: store.book.lessons.values().sorted_by(it => it.date).last()?.town else "",
   }
 }
@@ -47,7 +48,7 @@ view LessonForm(initial: LessonDraft) {
 
   fn save() {
     (entered, at_first) = (copy @draft, copy initial)
-    (spare, today) = (TopicId(store.new_id()), store.today)
+    (spare, today) = (TopicId(store.new_id()), store.read_today())
     store.change("Lesson saved.", book => {
       entered.merged(at_first, book).save_in(edit book, spare, today)
     }) catch e {

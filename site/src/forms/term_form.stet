@@ -117,12 +117,13 @@ pub fn start_next() {
 }
 
 pub fn start_over() {
-  twelve_weeks_on = store.today.plus_days(12 * 7 - 1)
+  today = store.read_today()
+  twelve_weeks_on = today.plus_days(12 * 7 - 1)
   @opened = TermDraft {
     purpose: :start_over,
     id: store.book.term_id,
     name: "First term",
-    first: store.today,
+    first: today,
     last: twelve_weeks_on,
   }
 }
@@ -137,7 +138,7 @@ view TermForm(initial: TermDraft) {
 
   fn save() {
     (entered, at_first) = (copy @draft, copy initial)
-    (spare, today) = (TermId(store.new_id()), store.today)
+    (spare, today) = (TermId(store.new_id()), store.read_today())
     store.change(entered.purpose.when_saved, book => {
       entered.merged(at_first, book).save_in(edit book, spare, today)
     }) catch e {

@@ -4,7 +4,8 @@ import icons { Icon }
 import widgets/tabs
 import ../forms/child_form
 import ../frame { Frame }
-import ../letter { Letter, Part }
+import ../letter { Part, letter_to }
+import ../rules/daybook { Daybook }
 import ../rules/ids { TermId }
 import ../rules/report
 import ../store
@@ -50,7 +51,7 @@ view Reports(edit term: Int? = none, edit school: Text = "") at "/reports" in Fr
       view label(tab) { {tab} }
     </tabs.Tabs>
     <tabs.Panel id="schools">
-      <Desk term={@id} letter={letter.letter_to(@record, name, store.today)}/>
+      <Desk record={@record} school={name}/>
     </tabs.Panel>
   } else {
     <div class="empty">
@@ -64,25 +65,37 @@ view Reports(edit term: Int? = none, edit school: Text = "") at "/reports" in Fr
   }
 }
 
-view Desk(term: TermId, letter: Letter) {
+view Desk(record: Daybook, school: Str) {
+  live letter = letter_to(record, school, store.today)
+
+  fn print() {
+    _ = store.read_today()
+    Window.print()
+  }
+
+  fn download() {
+    latest = letter_to(record, school, store.read_today())
+    Files.download(File([latest.plain_text()], "{latest.title}.txt"))
+  }
+
   <div class="desk">
     <div class="actions screen-only">
-      <button class="primary" on.click={Window.print()}>
+      <button class="primary" on.click={print()}>
         <Icon name={icons.printer}/>"Print or save as PDF"
       </button>
-      <button on.click={Files.download(File([letter.plain_text()], "{letter.title}.txt"))}>
+      <button on.click={download()}>
         <Icon name={icons.download}/>"Download as text"
       </button>
     </div>
     <article class="letter light">
       <div class="letterhead">
         <img src="/tent.svg" alt=""/>
-        <h2>{letter.title}</h2>
-        <p>{letter.dates}</p>
+        <h2>{@letter.title}</h2>
+        <p>{@letter.dates}</p>
       </div>
-      <p class="opening">{letter.opening}</p>
-      for part in letter.parts { <Pupil term={term} part={part}/> }
-      <p class="signature">{letter.signature}</p>
+      <p class="opening">{@letter.opening}</p>
+      for part in @letter.parts { <Pupil term={record.term_id} part={part}/> }
+      <p class="signature">{@letter.signature}</p>
     </article>
   </div>
 }

@@ -65,7 +65,7 @@ view Settings() at "/settings" in Frame {
       <p>"Either of these takes the place of the daybook that's here now."</p>
       <div class="row">
         <button on.click={term_form.start_over()}>"Start a new daybook"</button>
-        <button on.click={await replace_with(sample.daybook(store.today), "the sample")}>
+        <button on.click={await replace_with(sample.daybook(store.read_today()), "the sample")}>
           "Load the sample"
         </button>
       </div>
@@ -124,12 +124,12 @@ fn describe_faults(book: Daybook, today: Date) -> Text? {
 }
 
 fn download_backup() {
-  Files.download(File([json.encode(store.book)], "daybook-{store.today}.json"))
+  Files.download(File([json.encode(store.book)], "daybook-{store.read_today()}.json"))
 }
 
 fn replace_with(other: Daybook, name: Str) {
   var detail = "It has {contents(other)}. The daybook that's here now has {contents(store.book)}."
-  if describe_faults(other, store.today) is some(faults) {
+  if describe_faults(other, store.read_today()) is some(faults) {
     detail.add(" The backup has {faults}. You can correct that once it's restored.")
   }
 
