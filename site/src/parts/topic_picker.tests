@@ -1,4 +1,5 @@
 import test_tabs { BrowserTab, css }
+import ../rules/curriculum { Topic }
 import ../rules/daybook { Daybook }
 import ../rules/fixtures { counting, cy, maps }
 import ../visits { midterm_troupe, open_with, saved_book }
@@ -11,11 +12,17 @@ table Picker | label: Str {
   knew       | "Already knew"
 }
 
-// Opens the form for Maps or for Cy, and types in the picker without choosing anything.
-fn Picker.after_typing(self, text: Str) -> BrowserTab {
-  tab = open_with(midterm_troupe(), if self == :bases { "/topics" } else { "/children/3" })
+// Opens the form for Maps or for Cy.
+fn Picker.open(self, book: Daybook) -> BrowserTab {
+  tab = open_with(book, if self == :bases { "/topics" } else { "/children/3" })
   if self == :bases { tab.click(css(".box", showing: "Maps")) }
   tab.click(if self == :bases { "Edit" } else { "Edit details and list" })
+  tab
+}
+
+// Types in the picker without choosing anything.
+fn Picker.after_typing(self, text: Str) -> BrowserTab {
+  tab = @open(midterm_troupe())
   tab.type(@label, text)
   tab.focus("Name")
   tab
@@ -56,4 +63,55 @@ test "words that are left in any picker aren't discarded without a question" {
   tab = Picker.all[each(0..Picker.all.size)].after_typing("Counting")
   tab.click("Cancel")
   expect tab.is_visible("Discard")
+}
+
+const reading = TopicId(5)
+const reading_a_clock = TopicId(6)
+
+fn with_reading() -> Daybook {
+  var book = midterm_troupe()
+  book.set_topic(reading, Topic { name: "Reading", subject: :english })
+  book.set_topic(reading_a_clock, Topic { name: "Reading a clock", subject: :maths })
+  book.set_topic(TopicId(7), Topic { name: "Adding fractions", subject: :maths })
+  book
+}
+
+test "a whole name and Enter picks that topic, and not a longer one" {
+  set_time_limit(2m)
+
+  picker = Picker.all[each(0..Picker.all.size)]
+  tab = picker.open(with_reading())
+  tab.type(picker.label, each("Reading", " reading "))
+  tab.press("enter")
+  tab.click("Save")
+  expect picker.topics_in(saved_book(tab)) == picker.topics_in(with_reading()) + [reading]
+}
+
+test "the longer one is picked by the arrow keys, by a tap or by part of its name" {
+  way = each("arrows", "tap", "part")
+  tab = Picker.knew.open(with_reading())
+  tab.type("Already knew", if way == "part" { "Reading a" } else { "Reading" })
+  if way == "arrows" { tab.press("down") }
+  if way == "tap" { tab.click(css("[role=option]", showing: "clock")) } else { tab.press("enter") }
+  tab.click("Save")
+  expect saved_book(tab).children[cy].knew == [reading_a_clock]
+}
+
+test "the whole name of a topic that's picked already leaves the list as it was" {
+  tab = open_with(with_reading(), "/children/1")
+  tab.click("Edit details and list")
+  tab.type("The school's list", "Adding")
+  tab.press("enter")
+  tab.click("Save")
+  expect tab.is_visible("Ada has been saved.") and saved_book(tab) == with_reading()
+}
+
+test "a topic's own name gives it no base" {
+  tab = open_with(with_reading(), "/topics")
+  tab.click(css(".box[data-subject=english]"))
+  tab.click("Edit")
+  tab.type("Builds on", "Reading")
+  tab.press("enter")
+  tab.click("Save")
+  expect tab.is_visible("Topic saved.") and saved_book(tab) == with_reading()
 }
