@@ -1,7 +1,10 @@
+import json
 import test_tabs { BrowserTab, css }
+import unicode
 import ../rules/curriculum { Topic }
 import ../rules/daybook { Daybook }
 import ../rules/fixtures { counting, cy, maps }
+import ../rules/subject { Subject }
 import ../visits { midterm_troupe, open_with, saved_book }
 
 with test_tabs
@@ -114,4 +117,59 @@ test "a topic's own name gives it no base" {
   tab.press("enter")
   tab.click("Save")
   expect tab.is_visible("Topic saved.") and saved_book(tab) == with_reading()
+}
+
+// Each of these could be taken for a later one, which is listed above it in a picker.
+const like_names: List<(Text, Subject)> = [
+  ("Reading", :health), ("Reading a clock", :arts), ("Map reading", :maths), ("Resume", :arts),
+  ("Résumé", :english), ("Knots", :arts), ("Twin", :english), ("Tying knots", :maths),
+]
+
+// Their ids count up from 5. Twin is renamed, as a backup might have it, so two are called Knots.
+fn with_like_names() -> Daybook {
+  var book = midterm_troupe()
+  for at, (name, subject) in like_names { book.set_topic(TopicId(5 + at), Topic { name, subject }) }
+  json.decode<Daybook>(json.encode(book).replace("Twin", "Knots"))
+}
+
+// Each topic's name in turn, with the oldest topic that has it.
+fn names_and_topics(book: Daybook) -> List<(Text, TopicId)> {
+  topics = book.curriculum.topics
+  topics.map((_, it) => (it.name, topics.keys().filter(id => topics[id].name == it.name)[0]))
+}
+
+fn respelled(name: Str) -> Text { " {unicode.upper(name).replace(" ", "  ")} " }
+
+test "in any picker, any whole name and Enter adds its oldest topic or nothing, and no other" {
+  set_time_limit(2m)
+
+  picker = Picker.all[each(0..Picker.all.size)]
+  is_respelled = each(false, true)
+  book = with_like_names()
+  tab = picker.open(book)
+  chips = css(".picker:has([aria-label=\"{picker.label}\"]) .chip")
+  var expected = picker.topics_in(book)
+  for (name, topic) in names_and_topics(book) + names_and_topics(book) {
+    tab.type(picker.label, if is_respelled { respelled(name) } else { name })
+    tab.press("enter")
+    if picker != :bases or topic != maps { _ = expected.push_unique(topic) }
+    expect tab.count(chips) == expected.size and tab.value(picker.label) == ""
+  }
+
+  tab.click("Save")
+  expect picker.topics_in(saved_book(tab)) == expected
+}
+
+test "in a lesson's form, any whole name and Enter logs its oldest topic" {
+  set_time_limit(2m)
+
+  is_respelled = each(false, true)
+  book = with_like_names()
+  tab = open_with(book)
+  for (name, topic) in names_and_topics(book) {
+    for button in ["Log a lesson", "Cy: Came"] { tab.click(button) }
+    tab.type("Topic", if is_respelled { respelled(name) } else { name })
+    tab.press("enter")
+    expect saved_book(tab).lessons.values().last()?.topic == topic
+  }
 }
