@@ -113,7 +113,7 @@ Everything on the screen is only tested: which children each button passes to th
 - A backup with a shared name, or a lesson after today, is restored as it is, once the question before replacing has said so. A warning stays beside Download until that's corrected. Meanwhile a letter leaves out the lesson until its day, though the other screens count it.
 - A topic can't be deleted once it's been taught, or while another builds on it.
 - A lesson's form starts with its suggested children as Came, except for any who are away today.
-- In a field for picking topics, a whole name counts as picked. Any other words that are left there stop the form. While two topics share a name, typing it means the older one, so pick the other from the list.
+- In a field for picking topics, a whole name counts as picked. Enter after a whole name picks just that topic, or adds nothing if it's picked already or would build on itself. The arrow keys or a tap pick another. Any other words that are left there stop the form. While two topics share a name, typing it means the older one, so pick the other from the list.
 - A form saves only what was changed in it. If two tabs change the same field, the later save wins, and saving something that the other tab has deleted adds it again, except as under Terms. Undo is refused once another tab has saved.
 - Forms aren't kept as drafts. The browser asks before unsaved work is closed or reloaded, but a phone may discard a tab without asking.
 - A saved daybook that can't be read is set aside at the next change, and can be downloaded under Backups.

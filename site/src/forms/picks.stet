@@ -8,6 +8,11 @@ import ./merge
 // `typed` is whatever is still in the field, beside the topics that have been chosen.
 pub data Picks { chosen: List<TopicId> = [], typed: Text = "" }
 
+// The topic whose whole name is in the field.
+pub fn Picks.named(self, curriculum: Curriculum) -> TopicId? {
+  if @typed.is_blank() { none } else { curriculum.named(@typed) }
+}
+
 // A topic's whole name counts as choosing it. Any other words are a problem.
 pub fn Picks.topics(self, curriculum: Curriculum) -> List<TopicId> {
   spec named = if @typed.is_blank() { none } else { curriculum.named(@typed) }

@@ -8,9 +8,20 @@ import ../words
 import ./tags { SubjectOf }
 
 pub view TopicPicker(label: Str, hint: Str, edit picks: Picks, except: TopicId? = none) {
-  live offered = store.book.curriculum.in_teaching_order().filter(id => {
-    id != except and text_search.contains(words.topic_name(store.book, id), @picks.typed)
+  live named = @picks.named(store.book.curriculum)
+  live others = store.book.curriculum.in_teaching_order().filter(id => {
+    id != except
+      and id != @named
+      and text_search.contains(words.topic_name(store.book, id), @picks.typed)
   })
+
+  // Enter picks the first option, so a whole name comes first, even if it can't be added.
+  live first: List<Option> = match @named {
+    some(id) if id == except => [idle_option(id, "can't build on itself")]
+    some(id) if @picks.chosen.has(id) => [idle_option(id, "is picked already")]
+    some(id) => options_for([id])
+    none => []
+  }
 
   <div class="picker">
     <span aria-hidden="true">{label}</span>
@@ -18,7 +29,7 @@ pub view TopicPicker(label: Str, hint: Str, edit picks: Picks, except: TopicId? 
       aria-label={label}
       no_options="No topic has that name."
       chosen={options_for(@picks.chosen)}
-      options={options_for(@offered)}
+      options={@first + options_for(@others)}
       on.search={@picks.typed = value}
       on.change={@picks.chosen = value.filter_map(id_of)}
     >
@@ -33,6 +44,11 @@ pub view TopicPicker(label: Str, hint: Str, edit picks: Picks, except: TopicId? 
 
 fn options_for(ids: [TopicId]) -> List<Option> {
   ids.map(id => Option { value: "{Int(id)}", label: words.topic_name(store.book, id) })
+}
+
+// Picking this only clears the field, since its value isn't an id.
+fn idle_option(id: TopicId, reason: Str) -> Option {
+  Option { value: "none", label: "{words.topic_name(store.book, id)} {reason}" }
 }
 
 fn id_of(option: Option) -> TopicId? { TopicId(try option.value.to_int()) }
