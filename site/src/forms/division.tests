@@ -1,0 +1,88 @@
+// What a correction does to a lesson that's divided between two subjects.
+import test_tabs { BrowserTab, css, open_tab }
+import ../rules/daybook { Daybook }
+import ../rules/fixtures { ada, maps, teach }
+import ../rules/lesson { Share }
+import ../visits { fill_and_save, midterm_troupe, open_with, refusal, saved_book }
+
+with test_tabs
+
+// Ada came to 40 minutes of Maps, which is Geography, and 10 of them were Maths.
+fn with_lesson() -> Daybook {
+  var book = midterm_troupe()
+  teach(edit book, 5, maps, came: [ada], minutes: 40, share: Share { subject: :maths, minutes: 10 })
+  book
+}
+
+fn open_correction(tab: BrowserTab) {
+  tab.click("Lessons")
+  tab.click(css(".lesson button"))
+}
+
+fn correct(tab: BrowserTab, entries: [(Str, Str)]) {
+  open_correction(tab)
+  fill_and_save(tab, entries)
+}
+
+fn time_by_subject(tab: BrowserTab) -> Text {
+  tab.click("Reports")
+  tab.texts(css(".letter dd"))[0]
+}
+
+fn division(tab: BrowserTab) -> List<Text> { tab.texts(css(".division .subject-tag")) }
+
+test "a halved lesson stays halved when it's shortened, and when it's lengthened" {
+  tab = open_with(midterm_troupe())
+  tab.click("Log Maps")
+  fill_and_save(tab, [("Minutes", "60"), ("Second subject", "maths")])
+  correct(tab, [("Minutes", "30")])
+  expect time_by_subject(tab) == "Maths 15 min; Geography 15 min"
+  correct(tab, [("Minutes", "60")])
+  expect time_by_subject(tab) == "Maths 30 min; Geography 30 min"
+}
+
+test "the second subject's part of a new length is rounded down, but is at least a minute" {
+  (length, maths, geography) = each(("60", 15, 45), ("15", 3, 12), ("2", 1, 1))
+  tab = open_with(with_lesson())
+  correct(tab, [("Minutes", length)])
+  expect time_by_subject(tab) == "Maths {maths} min; Geography {geography} min"
+}
+
+test "one minute is refused, and the lengths that are typed on the way change nothing" {
+  tab = open_with(with_lesson())
+  correct(tab, [("Minutes", "1")])
+  expect refusal(tab) == "One minute can't be divided between two subjects."
+  fill_and_save(tab, [("Minutes", "3"), ("Minutes", "40")])
+  expect tab.is_visible("Lesson saved.") and saved_book(tab) == with_lesson()
+}
+
+test "a new lesson keeps the proportions that its slider was set to, and the slider follows" {
+  tab = open_with(midterm_troupe())
+  tab.click("Log Maps")
+  for (field, entry) in [
+    ("Minutes", "40"), ("Second subject", "maths"), ("Minutes for Maths", "10"), ("Minutes", "20"),
+  ] {
+    tab.type(field, entry)
+  }
+
+  expect division(tab) == ["Maths 5 min", "Geography 15 min"]
+  tab.type("Minutes", "200")
+  expect tab.value("Minutes for Maths") == "50"
+}
+
+test "one tab's length and another's slider are both kept, whichever is saved first" {
+  (shortening, sliding) = (open_with(with_lesson()), open_tab("/"))
+  for tab in [shortening, sliding] { open_correction(tab) }
+  shortening.type("Minutes", "20")
+  sliding.type("Minutes for Maths", "20")
+  for tab in each([shortening, sliding], [sliding, shortening]) { tab.click("Save") }
+  expect time_by_subject(sliding) == "Maths 10 min; Geography 10 min"
+}
+
+test "a correction that brings back a division which another tab took off has its form's proportions" {
+  tab = open_with(with_lesson())
+  open_correction(tab)
+  correct(open_tab("/"), [("Second subject", "")])
+  fill_and_save(tab, [("Second subject", "english")])
+  expect time_by_subject(tab) == "English 10 min; Geography 30 min"
+}
