@@ -93,6 +93,15 @@ pub fn LessonDraft.merged(self, opened: LessonDraft, book: Daybook) -> LessonDra
     @marks.get(child) == mark or book.lessons.get(@id)?.marks.get(child) == mark
   }
 
+  // Unless its slider is moved, a correction has the proportions that were last saved, by any tab.
+  claim if @second_minutes == opened.second_minutes
+      and book.lessons.get(@id) is some(saved)
+      and saved.share is some(was)
+      and result.minutes is some(length)
+      and result.share(result.main_subject(book)) is some(now) {
+    is_in_proportion(now.minutes, length, was.minutes, saved.minutes)
+  }
+
   latest = LessonDraft.of(book, @id, book.lessons.get(@id) else return self)
   var marks = Map<ChildId, Mark>()
   for child, _ in book.children {
@@ -120,6 +129,11 @@ pub fn LessonDraft.merged(self, opened: LessonDraft, book: Daybook) -> LessonDra
     town: merge.field(opened.town, @town, latest.town),
     note: merge.field(opened.note, @note, latest.note),
   }
+}
+
+// Whether `now` is to `length` as `part` is to `whole`, rounded down but to no less than a minute.
+spec fn is_in_proportion(now: Int, length: Int, part: Int, whole: Int) -> Bool {
+  now >= 1 and (now == 1 or now * whole <= part * length) and part * length < (now + 1) * whole
 }
 
 fn LessonDraft.merged_stay(self, opened: LessonDraft, latest: LessonDraft, child: ChildId) -> Text {
