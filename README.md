@@ -26,6 +26,12 @@ A first visit opens on a made-up troupe. When you've looked around, press **Star
 
 The cog has the terms and the backups. The latest change can be undone from its notice.
 
+## A lesson in two subjects
+
+- A new division starts as halves, and the slider moves it.
+- Changing the length, either way, keeps the proportions that were last saved or last set with the slider. The second subject's part is rounded down, but is at least 1 minute, and the topic's subject gets the rest. So 10 minutes of 40 become 3 of 15. Once that's saved, the proportions are 3 in 15. A lesson of one minute can't be divided.
+- With two tabs, the length and the proportions are saved as separate fields.
+
 ## A child who stays for part of a lesson
 
 - The lesson's form has a box for the minutes of each child who is marked Came or Understood. Blank means the whole lesson. Anything else has to be a whole number from 1 to the lesson's length, or the form is refused with the child's name. So a lesson can't be shortened to less than a child's minutes.

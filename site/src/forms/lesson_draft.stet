@@ -10,6 +10,11 @@ import ../words
 import ./form_dialog { Problem }
 import ./merge
 
+// The second subject has `part` of every `whole` minutes.
+pub data Proportion { part: Minutes, whole: Minutes } where part < whole
+
+const halves = Proportion { part: 1, whole: 2 }
+
 pub data LessonDraft {
   id: LessonId,
   date: Date?,
@@ -20,8 +25,8 @@ pub data LessonDraft {
   new_subject: Subject = :maths,
   minutes: Int? = 30,
   second_subject: Subject? = none,
-  // The minutes are halved until the teacher chooses otherwise.
-  second_minutes: Int? = none,
+  // This is as it was last saved or set with the slider, whatever length has been typed since.
+  proportion: Proportion = halves,
   marks: Map<ChildId, Mark> = Map(),
   // Each child's minutes as they were typed, so that a refusal can say whose are wrong.
   stays: Map<ChildId, Text> = Map(),
@@ -62,7 +67,10 @@ pub fn LessonDraft.of(book: Daybook, id: LessonId, lesson: Lesson) -> LessonDraf
     named: lesson.topic,
     minutes: lesson.minutes,
     second_subject: lesson.share?.subject,
-    second_minutes: lesson.share.map(it => Int(it.minutes)),
+    proportion: match lesson.share {
+      some(share) => Proportion { part: share.minutes, whole: lesson.minutes }
+      none => halves
+    },
     marks: lesson.marks,
     stays: as_typed(lesson.stays),
     town: lesson.town,
@@ -94,7 +102,7 @@ pub fn LessonDraft.merged(self, opened: LessonDraft, book: Daybook) -> LessonDra
   }
 
   // Unless its slider is moved, a correction has the proportions that were last saved, by any tab.
-  claim if @second_minutes == opened.second_minutes
+  claim if @proportion == opened.proportion
       and book.lessons.get(@id) is some(saved)
       and saved.share is some(was)
       and result.minutes is some(length)
@@ -115,6 +123,13 @@ pub fn LessonDraft.merged(self, opened: LessonDraft, book: Daybook) -> LessonDra
     (latest.topic_name, latest.named),
   )
 
+  // If the division has been taken off since, any that this form brings back is its own.
+  proportion = if latest.second_subject is none {
+    @proportion
+  } else {
+    merge.field(opened.proportion, @proportion, latest.proportion)
+  }
+
   LessonDraft {
     id: @id,
     topic_name,
@@ -125,7 +140,7 @@ pub fn LessonDraft.merged(self, opened: LessonDraft, book: Daybook) -> LessonDra
     date: merge.field(opened.date, @date, latest.date),
     minutes: merge.field(opened.minutes, @minutes, latest.minutes),
     second_subject: merge.field(opened.second_subject, @second_subject, latest.second_subject),
-    second_minutes: merge.field(opened.second_minutes, @second_minutes, latest.second_minutes),
+    proportion,
     town: merge.field(opened.town, @town, latest.town),
     note: merge.field(opened.note, @note, latest.note),
   }
@@ -221,13 +236,13 @@ pub fn LessonDraft.share(self, main: Subject) -> Share? {
   claim (result is not none)
     == ((@second_subject else main) != main and 2 <= (@minutes else 0) <= lesson.max_minutes)
   claim if result is some(share) and @minutes is some(whole) {
-    asked = @second_minutes else (whole / 2)
-    share.subject == @second_subject and share.minutes == max(1, min(asked, whole - 1))
+    share.subject == @second_subject
+      and is_in_proportion(share.minutes, whole, @proportion.part, @proportion.whole)
   }
 
   (subject, minutes) = (try @second_subject, try Minutes.of(try @minutes))
   if subject == main or minutes < 2 { return none }
-  Share { subject, minutes: (@second_minutes else (minutes / 2)).clamp(1, minutes - 1) }
+  Share { subject, minutes: max(1, @proportion.part * minutes / @proportion.whole) }
 }
 
 fn LessonDraft.lesson(self, book: Daybook, topic: TopicId, today: Date) -> Lesson {

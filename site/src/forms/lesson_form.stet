@@ -11,7 +11,7 @@ import ../rules/progress
 import ../store
 import ../words
 import ./form_dialog { FormDialog, Problem, SubjectOptions }
-import ./lesson_draft { LessonDraft }
+import ./lesson_draft { LessonDraft, Proportion }
 
 var opened: LessonDraft? = none
 
@@ -202,7 +202,7 @@ view SplitFields(edit draft: LessonDraft) {
         min="1"
         max={minutes - 1}
         value={Int(share.minutes)}
-        on.input={@draft.second_minutes = value}
+        on.input={@draft.proportion = Proportion { part: value, whole: minutes }}
       />
       <SubjectTag subject={@main} detail={words.duration(minutes - share.minutes)}/>
     </div>

@@ -57,9 +57,9 @@ test "a second subject takes half, until the slider moves, and never all" {
   tab.type("Minutes for Maths", "40")
   expect tab.texts(css(".division .subject-tag")) == ["Maths 40 min", "Geography 5 min"]
   tab.type("Minutes", "20")
-  expect tab.texts(css(".division .subject-tag")) == ["Maths 19 min", "Geography 1 min"]
+  expect tab.texts(css(".division .subject-tag")) == ["Maths 17 min", "Geography 3 min"]
   tab.click("Save")
-  expect only_lesson(tab).share == Share { subject: :maths, minutes: 19 }
+  expect only_lesson(tab).share == Share { subject: :maths, minutes: 17 }
 }
 
 test "a second subject that's the topic's own divides nothing" {

@@ -78,7 +78,7 @@ fn after_the_edits() -> Daybook {
     topic: fractions,
     minutes: 50,
     marks: Map.of([ada], child => (child, Mark.understood)),
-    share: Share { subject: :arts, minutes: 10 },
+    share: Share { subject: :arts, minutes: 16 },
     town: "Ripon",
     note: "In the lorry",
   })
