@@ -86,3 +86,46 @@ test "a correction that brings back a division which another tab took off has it
   fill_and_save(tab, [("Second subject", "english")])
   expect time_by_subject(tab) == "English 10 min; Geography 30 min"
 }
+
+fn move_maps_to(tab: BrowserTab, subject: Str) {
+  tab.visit("/topics")
+  tab.click(css(".box", showing: "Maps"))
+  tab.click("Edit")
+  fill_and_save(tab, [("Subject", subject)])
+}
+
+test "a correction keeps the division while both subjects are the same, unless it takes it off" {
+  set_time_limit(2m)
+
+  (field, entry, meanwhile, afterward) = each(
+    ("Note", "In the cab", "Maths 40 min", "Maths 10 min; Geography 30 min"),
+    ("Minutes", "20", "Maths 20 min", "Maths 5 min; Geography 15 min"),
+    ("Second subject", "", "Maths 40 min", "Geography 40 min"),
+  )
+
+  tab = open_with(with_lesson())
+  move_maps_to(tab, "maths")
+  expect time_by_subject(tab) == "Maths 40 min"
+  open_correction(tab)
+  expect tab.is_visible("That's the topic's own subject, so it gets all the minutes.")
+  fill_and_save(tab, [(field, entry)])
+  expect time_by_subject(tab) == meanwhile
+  move_maps_to(tab, "geography")
+  expect time_by_subject(tab) == afterward
+}
+
+test "the division is kept if another tab moves the topic while the correction is open" {
+  tab = open_with(with_lesson())
+  open_correction(tab)
+  move_maps_to(open_tab("/"), "maths")
+  fill_and_save(tab, [("Minutes", "1")])
+  expect refusal(tab) == "One minute can't be divided between two subjects."
+  fill_and_save(tab, [("Minutes", "40")])
+  expect tab.is_visible("Lesson saved.") and saved_book(tab).lessons == with_lesson().lessons
+}
+
+test "a correction that makes the two subjects the same divides nothing" {
+  tab = open_with(with_lesson())
+  correct(tab, [each(("Topic", "Counting"), ("Second subject", "geography"))])
+  expect saved_book(tab).lessons.values().map(it => it.share) == [none]
+}
