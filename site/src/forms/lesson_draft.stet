@@ -50,8 +50,8 @@ pub fn LessonDraft.of(book: Daybook, id: LessonId, lesson: Lesson) -> LessonDraf
   claim result.named == lesson.topic and result.town == lesson.town and result.note == lesson.note
   claim identical(result.marks, lesson.marks)
   claim every child, _ in lesson.marks { result.minutes_of(child) == lesson.minutes_of(child) }
-  claim every main: Subject {
-    lesson.share?.subject == main or result.share(main) == lesson.share
+  claim if book.curriculum.topics.has(lesson.topic) {
+    result.share(result.main_subject(book)) == lesson.share
   }
 
   prove every _, stayed in lesson.stays {
@@ -99,6 +99,14 @@ pub fn LessonDraft.merged(self, opened: LessonDraft, book: Daybook) -> LessonDra
   // A correction never makes up a mark. Each is in the form, or is saved already.
   claim every child, mark in result.marks {
     @marks.get(child) == mark or book.lessons.get(@id)?.marks.get(child) == mark
+  }
+
+  // A correction that leaves the topic and the second subject alone never loses the division.
+  claim if (@topic_name, @named) == (opened.topic_name, opened.named)
+      and @second_subject == opened.second_subject
+      and book.lessons.get(@id)?.share is some(was)
+      and 2 <= (result.minutes else 0) <= lesson.max_minutes {
+    result.share(result.main_subject(book))?.subject == was.subject
   }
 
   // Unless its slider is moved, a correction has the proportions that were last saved, by any tab.
