@@ -30,6 +30,7 @@ The cog has the terms and the backups. The latest change can be undone from its 
 
 - A new division starts as halves, and the slider moves it.
 - Changing the length, either way, keeps the proportions that were last saved or last set with the slider. The second subject's part is rounded down, but is at least 1 minute, and the topic's subject gets the rest. So 10 minutes of 40 become 3 of 15. Once that's saved, the proportions are 3 in 15. A lesson of one minute can't be divided.
+- If the topic is later moved into the second subject, that subject gets all the minutes, once. The division is kept meanwhile, through any correction that leaves the topic and the second subject alone, so it still can't be cut to one minute. Choosing a topic and a second subject that are the same divides nothing.
 - With two tabs, the length and the proportions are saved as separate fields.
 
 ## A child who stays for part of a lesson
@@ -92,7 +93,8 @@ The rules in bold are proved for every daybook, mostly in site/src/rules, and ea
 
 - **A lesson is saved with the date, minutes, division, town, note, marks and children's minutes that are in its form,** less those of any child who has since been removed. Its date is never in the future, and a child's minutes are from 1 to its length. A complete form for an existing topic is accepted, unless it marks a child who had left. Reading the minutes that are typed for a child, finding which topic is meant, and accepting a new topic are only tested.
 - **A lesson or the next term is only ever saved by the date that the device gives as Save is pressed.** The date that a new form starts on, and the date on the screens, are only tested.
-- **A correction opens with the lesson's saved marks and minutes,** and changing a child's mark drops their minutes only if it's to Away. It opens with the saved division too, unless the topic has since been moved into the second subject. Saving then loses the division (see REVIEWS.md). Merging a correction with another tab's is proved to make up no mark, and is otherwise only tested.
+- **A correction opens with the lesson's saved marks, minutes and division,** and changing a child's mark drops their minutes only if it's to Away. Merging a correction with another tab's is proved to make up no mark, and to keep the division as below, and is otherwise only tested.
+- **A correction that leaves the topic and the second subject alone keeps the lesson's division. Unless its slider is moved, it keeps the proportions that were last saved,** apart from rounding, at any length and whatever another tab has saved. That the slider sets the proportions that it shows is only tested.
 - **Editing or removing a child leaves the others' minutes and grasp as they were.** So does deleting a lesson, for those who weren't at it, though it can change what they've missed. Deleting a topic takes it off the newest term's lists and off "Already knew", and changes nobody's minutes and no other topic.
 - **Topics never build on one another in a circle,** and no lesson, list or term names a topic or a child that has gone. A topic is never deleted while it's on an earlier term's list. That saving a topic is refused only for a circle, a missing base or a taken name is only tested.
 - **No edit gives two children or two topics one name, or puts a topic twice on a list.** Restoring a backup can bring in a shared name. Which spellings count as the same name, for a school too, is only tested.

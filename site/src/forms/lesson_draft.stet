@@ -27,6 +27,8 @@ pub data LessonDraft {
   second_subject: Subject? = none,
   // This is as it was last saved or set with the slider, whatever length has been typed since.
   proportion: Proportion = halves,
+  // The topic and the second subject that the lesson was last saved with, if it was divided.
+  saved_division: (TopicId, Subject)? = none,
   marks: Map<ChildId, Mark> = Map(),
   // Each child's minutes as they were typed, so that a refusal can say whose are wrong.
   stays: Map<ChildId, Text> = Map(),
@@ -51,7 +53,7 @@ pub fn LessonDraft.of(book: Daybook, id: LessonId, lesson: Lesson) -> LessonDraf
   claim identical(result.marks, lesson.marks)
   claim every child, _ in lesson.marks { result.minutes_of(child) == lesson.minutes_of(child) }
   claim if book.curriculum.topics.has(lesson.topic) {
-    result.share(result.main_subject(book)) == lesson.share
+    result.share(book) == lesson.share
   }
 
   prove every _, stayed in lesson.stays {
@@ -71,6 +73,7 @@ pub fn LessonDraft.of(book: Daybook, id: LessonId, lesson: Lesson) -> LessonDraf
       some(share) => Proportion { part: share.minutes, whole: lesson.minutes }
       none => halves
     },
+    saved_division: lesson.share.map(it => (lesson.topic, it.subject)),
     marks: lesson.marks,
     stays: as_typed(lesson.stays),
     town: lesson.town,
@@ -106,7 +109,7 @@ pub fn LessonDraft.merged(self, opened: LessonDraft, book: Daybook) -> LessonDra
       and @second_subject == opened.second_subject
       and book.lessons.get(@id)?.share is some(was)
       and 2 <= (result.minutes else 0) <= lesson.max_minutes {
-    result.share(result.main_subject(book))?.subject == was.subject
+    result.share(book)?.subject == was.subject
   }
 
   // Unless its slider is moved, a correction has the proportions that were last saved, by any tab.
@@ -114,7 +117,7 @@ pub fn LessonDraft.merged(self, opened: LessonDraft, book: Daybook) -> LessonDra
       and book.lessons.get(@id) is some(saved)
       and saved.share is some(was)
       and result.minutes is some(length)
-      and result.share(result.main_subject(book)) is some(now) {
+      and result.share(book) is some(now) {
     is_in_proportion(now.minutes, length, was.minutes, saved.minutes)
   }
 
@@ -149,6 +152,7 @@ pub fn LessonDraft.merged(self, opened: LessonDraft, book: Daybook) -> LessonDra
     minutes: merge.field(opened.minutes, @minutes, latest.minutes),
     second_subject: merge.field(opened.second_subject, @second_subject, latest.second_subject),
     proportion,
+    saved_division: latest.saved_division,
     town: merge.field(opened.town, @town, latest.town),
     note: merge.field(opened.note, @note, latest.note),
   }
@@ -238,18 +242,28 @@ pub fn LessonDraft.main_subject(self, book: Daybook) -> Subject {
   book.curriculum.topics[topic].subject
 }
 
-// It's none unless there are two different subjects, and at least a minute for each.
-pub fn LessonDraft.share(self, main: Subject) -> Share? {
-  claim if result is some(share) { share.minutes < (@minutes else 0) and share.subject != main }
-  claim (result is not none)
-    == ((@second_subject else main) != main and 2 <= (@minutes else 0) <= lesson.max_minutes)
+// Choosing the topic's own subject divides nothing. But if it's the topic that has been moved into
+// a saved second subject, the division stays, since the topic may be moved out again.
+fn LessonDraft.is_divided(self, book: Daybook) -> Bool {
+  claim if @saved_division is none {
+    result == (@second_subject is some(it) and it != @main_subject(book))
+  }
+
+  second = @second_subject else return false
+  second != @main_subject(book) or (@topic(book) is some(topic) and @saved_division == (topic, second))
+}
+
+// It's none unless the lesson is divided, and has at least a minute for each subject.
+pub fn LessonDraft.share(self, book: Daybook) -> Share? {
+  claim (result is not none) == (@is_divided(book) and 2 <= (@minutes else 0) <= lesson.max_minutes)
   claim if result is some(share) and @minutes is some(whole) {
     share.subject == @second_subject
+      and share.minutes < whole
       and is_in_proportion(share.minutes, whole, @proportion.part, @proportion.whole)
   }
 
   (subject, minutes) = (try @second_subject, try Minutes.of(try @minutes))
-  if subject == main or minutes < 2 { return none }
+  if not @is_divided(book) or minutes < 2 { return none }
   Share { subject, minutes: max(1, @proportion.part * minutes / @proportion.whole) }
 }
 
@@ -271,9 +285,8 @@ fn LessonDraft.lesson(self, book: Daybook, topic: TopicId, today: Date) -> Lesso
   minutes = Minutes.of(@minutes else 0)
     else fail Problem { message: "A lesson lasts from 1 to {lesson.max_minutes} minutes." }
 
-  main = @main_subject(book)
-  share = @share(main)
-  if share is none and (@second_subject else main) != main {
+  share = @share(book)
+  if share is none and @is_divided(book) {
     fail Problem { message: "One minute can't be divided between two subjects." }
   }
 
@@ -327,8 +340,7 @@ fn LessonDraft.short_stays(
 }
 
 spec fn LessonDraft.is_complete(self, book: Daybook, today: Date) -> Bool {
-  main = @main_subject(book)
-  shortest = if (@second_subject else main) == main { 1 } else { 2 }
+  shortest = if @is_divided(book) { 2 } else { 1 }
   not @topic_name.is_blank()
     and @date is some(date)
     and date <= today
@@ -347,7 +359,7 @@ spec fn LessonDraft.is_logged_as(self, logged: Lesson, book: Daybook) -> Bool {
     and logged.minutes == @minutes
     and logged.town == @town.trim()
     and logged.note == @note.trim()
-    and logged.share == @share(@main_subject(book))
+    and logged.share == @share(book)
     and (every child: ChildId {
       logged.marks.get(child) == (if book.children.has(child) { @marks.get(child) } else { none })
     })

@@ -193,7 +193,9 @@ view SplitFields(edit draft: LessonDraft) {
       <SubjectOptions/>
     </select>
   </label>
-  if @draft.share(@main) is some(share) and @draft.minutes is some(minutes) {
+  if @draft.second_subject == @main {
+    <p class="muted">"That's the topic's own subject, so it gets all the minutes."</p>
+  } else if @draft.share(store.book) is some(share) and @draft.minutes is some(minutes) {
     <div class="division">
       <SubjectTag subject={share.subject} detail={words.duration(share.minutes)}/>
       <input
@@ -206,7 +208,5 @@ view SplitFields(edit draft: LessonDraft) {
       />
       <SubjectTag subject={@main} detail={words.duration(minutes - share.minutes)}/>
     </div>
-  } else if @draft.second_subject == @main {
-    <p class="muted">"That's the topic's own subject, so it gets all the minutes."</p>
   }
 }
