@@ -3,7 +3,7 @@ import test_tabs { css, open_tab }
 import time { Date }
 import ./rules/child { Child }
 import ./rules/daybook { Daybook }
-import ./rules/fixtures { bo, counting, cy, february, in_spring, leave, teach }
+import ./rules/fixtures { bo, counting, cy, february, in_spring, leave, teach, winter }
 import ./rules/term { Term }
 import ./visits { large_troupe, midterm_troupe, open_with, restore, roll, saved_book }
 
@@ -70,7 +70,7 @@ test "every screen fits a phone, with an earlier term and a child who has left" 
 test "every screen copes with a daybook that has nothing in it" {
   set_time_limit(2m)
 
-  tab = open_with(Daybook(midterm_troupe().term))
+  tab = open_with(Daybook(winter, midterm_troupe().term))
   for address in screens {
     tab.visit(address)
     expect tab.count(css("h1, .empty")) > 0

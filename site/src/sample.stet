@@ -3,15 +3,15 @@ import time { Date }
 import ./rules/child { Child, Hours }
 import ./rules/curriculum { Topic }
 import ./rules/daybook { Daybook }
-import ./rules/ids { ChildId, LessonId, TopicId }
+import ./rules/ids { ChildId, LessonId, TermId, TopicId }
 import ./rules/lesson { Lesson, Mark, Minutes, Share }
 import ./rules/subject { Subject }
 import ./rules/term { Term }
 
-pub fn daybook(today: Date) -> Daybook {
+pub fn daybook(term_id: TermId, today: Date) -> Daybook {
   first = today.plus_days(-35) else today
   last = today.plus_days(48) else today
-  var book = Daybook(Term { name: "The northern tour", first, last })
+  var book = Daybook(term_id, Term { name: "The northern tour", first, last })
   book.teacher = "Marguerite Vale"
   book.is_sample = true
   _ = fill(edit book) catch _ { panic("the sample breaks one of the daybook's rules") }

@@ -4,6 +4,7 @@ import time { Date }
 import widgets/toasts
 import ./calendar { Calendar }
 import ./rules/daybook { Daybook }
+import ./rules/ids { TermId }
 import ./sample
 
 const storage_key = "daybook"
@@ -11,10 +12,21 @@ const storage_key = "daybook"
 // This is for drawing, and may be behind just after the device wakes. A handler calls `read_today`.
 pub var today = Calendar.today()
 
+// The sample that a first visit opens on isn't saved until it's changed. Its term's id is, so that
+// it's one daybook in all of this browser's tabs, and another in any other browser.
+var sample_term = TermId(kept_id("sample-term"))
+
+fn kept_id(key: Str) -> Int {
+  if Storage.get(:local, key)?.to_int() is some(kept) { return kept }
+  id = new_id()
+  _ = Storage.set(:local, key, "{id}")
+  id
+}
+
 // An Undo would erase what another tab has done since, so the offer ends when one saves.
 live saved = storage.slot(
   storage_key,
-  sample.daybook(@today),
+  sample.daybook(@sample_term, @today),
   area: :unsent,
   on.outside_change: offer_undo.stop(),
 )

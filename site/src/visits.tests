@@ -5,7 +5,7 @@ import time { Date }
 import ./rules/daybook { Daybook }
 import ./rules/child { Child }
 import ./rules/curriculum { Topic }
-import ./rules/fixtures { end_on, teach, troupe }
+import ./rules/fixtures { end_on, teach, troupe, winter }
 import ./rules/ids { ChildId, TopicId }
 import ./rules/subject { Subject }
 
@@ -70,7 +70,7 @@ pub fn roll(tab: BrowserTab) -> List<Text> { tab.texts(css(".pupil [aria-pressed
 
 // A large troupe after a year or two: 20 children, 150 topics in chains of ten, and 1,500 lessons.
 pub fn large_troupe() -> Daybook {
-  var book = Daybook(midterm_troupe().term)
+  var book = Daybook(winter, midterm_troupe().term)
   for n in 0..150 {
     builds_on: List<TopicId> = if n % 10 == 0 { [] } else { [TopicId(n - 1)] }
     book.set_topic(TopicId(n), Topic {

@@ -52,9 +52,7 @@ pub fn LessonDraft.of(book: Daybook, id: LessonId, lesson: Lesson) -> LessonDraf
   claim result.named == lesson.topic and result.town == lesson.town and result.note == lesson.note
   claim identical(result.marks, lesson.marks)
   claim every child, _ in lesson.marks { result.minutes_of(child) == lesson.minutes_of(child) }
-  claim if book.curriculum.topics.has(lesson.topic) {
-    result.share(book) == lesson.share
-  }
+  claim if book.curriculum.topics.has(lesson.topic) { result.share(book) == lesson.share }
 
   prove every _, stayed in lesson.stays {
     not "{stayed}".is_blank() and "{stayed}".trim().to_int() == Int(stayed)
@@ -250,7 +248,8 @@ fn LessonDraft.is_divided(self, book: Daybook) -> Bool {
   }
 
   second = @second_subject else return false
-  second != @main_subject(book) or (@topic(book) is some(topic) and @saved_division == (topic, second))
+  second != @main_subject(book)
+    or (@topic(book) is some(topic) and @saved_division == (topic, second))
 }
 
 // It's none unless the lesson is divided, and has at least a minute for each subject.

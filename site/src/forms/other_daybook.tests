@@ -1,7 +1,7 @@
 // A form is open while another tab replaces the daybook.
 import json
 import test_tabs { BrowserTab, css, open_tab, role }
-import ../rules/fixtures { ada, in_spring, maps, march }
+import ../rules/fixtures { ada, in_spring, maps, march, winter }
 import ../sample
 import ../visits { midterm_troupe, open_with, refusal, restore, saved_book }
 
@@ -90,7 +90,7 @@ fn bring_in(tab: BrowserTab, source: Source) {
       return
     }
     :loaded_sample => tab.click("Load the sample")
-    :older_sample => restore(tab, json.encode(sample.daybook(march(1))))
+    :older_sample => restore(tab, json.encode(sample.daybook(winter, march(1))))
     :older_backup => restore(tab, json.encode(midterm_troupe()))
     :other_device => restore(tab, download_backup(open_tab("/settings", browser: "phone")))
   }

@@ -70,7 +70,7 @@ fn TermDraft.save_in(self, edit book: Daybook, spare: TermId, today: Date) {
       return book.start_term(spare, term, today)
     }
     :start_over => {
-      book = if @keeps_topics { book.with_only_topics() } else { Daybook(term) }
+      book = if @keeps_topics { book.with_only_topics(spare) } else { Daybook(spare, term) }
       book.set_term(book.term_id, term)
     }
   }

@@ -23,7 +23,8 @@ pub type Refusal =
   | came_after_leaving
   | topic_was_listed
 
-// Every daybook's first term has this id, even if it was saved before terms had any.
+// An older daybook's first term has this id, even if it was saved before terms had any. Every other
+// term's is drawn at random.
 const first_term = TermId(0)
 
 // A term that another has followed, with the children who were in it.
@@ -66,6 +67,12 @@ pub type Daybook {
   claim every i, a in @earlier {
     every j, b in @earlier {
       i == j or a.term.is_before(b.term) or b.term.is_before(a.term)
+    }
+  }
+  // No change removes a term, so a daybook can always be known by its terms.
+  claim every method {
+    every id: TermId {
+      if id == old @term_id or (old @earlier).has(id) { id == @term_id or @earlier.has(id) }
     }
   }
   // No change makes a repeat. But a backup or a saved daybook that has one has to be readable, so
@@ -125,18 +132,25 @@ fn names_only(child: Child, topics: Map<TopicId, Topic>) -> Bool {
   child.list.all(topic => topics.has(topic)) and child.knew.all(topic => topics.has(topic))
 }
 
-pub fn Daybook.new(term: Term) -> Daybook {
+pub fn Daybook.new(term_id: TermId, term: Term) -> Daybook {
   claim has_no_repeats(result)
 
-  Daybook { term }
+  Daybook { term, term_id }
 }
 
-pub fn Daybook.with_only_topics(self) -> Daybook {
+pub fn Daybook.with_only_topics(self, term_id: TermId) -> Daybook {
   claim identical(result.curriculum, @curriculum)
   claim result.children.is_empty() and result.lessons.is_empty() and result.earlier.is_empty()
   claim if has_no_repeats(self) { has_no_repeats(result) }
 
-  Daybook { term: @term, term_id: first_term, earlier: Map(), curriculum: copy @curriculum }
+  Daybook { term: @term, term_id, earlier: Map(), curriculum: copy @curriculum }
+}
+
+// Whether these are one daybook, at any two times. Older ones all share their first term's id, so
+// of those only a sample can be told from the rest.
+pub fn Daybook.is_same_as(self, other: Daybook) -> Bool {
+  @is_sample == other.is_sample
+    and ([@term_id] + @earlier.keys()).any(id => other.find_term(id) is not none)
 }
 
 // A topic is grasped once the teacher says so, at any one lesson or before the daybook began.

@@ -27,7 +27,7 @@ pub fn march(day: Int) -> Date { Date.of(2027, 3, day) else panic("March has no 
 
 // Fractions builds on Adding, which builds on Counting. No lesson has been taught.
 pub fn troupe() -> Daybook {
-  var book = Daybook(Term { name: "Winter term", first: january(4), last: january(23) })
+  var book = Daybook(winter, Term { name: "Winter term", first: january(4), last: january(23) })
   book.set_topic(counting, Topic { name: "Counting", subject: :maths })
   book.set_topic(adding, Topic { name: "Adding", subject: :maths, builds_on: [counting] })
   book.set_topic(fractions, Topic { name: "Fractions", subject: :maths, builds_on: [adding] })

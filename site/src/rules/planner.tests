@@ -1,6 +1,6 @@
 import ./child { Child }
 import ./curriculum { Topic }
-import ./fixtures { ada, adding, bo, counting, cy, fractions, maps, teach, troupe }
+import ./fixtures { ada, adding, bo, counting, cy, fractions, maps, teach, troupe, winter }
 
 fn plain(lessons: [Suggestion]) -> List<(TopicId, List<ChildId>)> {
   lessons.map(lesson => (lesson.topic, lesson.children))
@@ -90,7 +90,7 @@ fn Model.helps(self, child: ChildNumber, topic: TopicNumber) -> Bool {
 }
 
 fn book_of(model: Model) -> Daybook {
-  var book = Daybook(troupe().term)
+  var book = Daybook(winter, troupe().term)
   for topic in 0..6 {
     var builds_on = List<TopicId>()
     for base in 0..6 {

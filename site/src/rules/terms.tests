@@ -35,7 +35,7 @@ test "a term can be started on the last day of the one before, to begin after it
 
 test "a term can be moved anywhere between its neighbors, and nowhere else" {
   // The three terms are March 2 to 3, 5 to 6, and 8 to 9.
-  var book = Daybook(Term { name: "", first: march(2), last: march(3) })
+  var book = Daybook(winter, Term { name: "", first: march(2), last: march(3) })
   for (id, first) in [(7, 5), (3, 8)] {
     book.start_term(
       TermId(id),

@@ -10,6 +10,7 @@ import ../forms/term_form
 import ../frame { Frame }
 import ../rules/backup
 import ../rules/daybook { Daybook }
+import ../rules/ids { TermId }
 import ../sample
 import ../store
 import ../words
@@ -65,9 +66,7 @@ view Settings() at "/settings" in Frame {
       <p>"Either of these takes the place of the daybook that's here now."</p>
       <div class="row">
         <button on.click={term_form.start_over()}>"Start a new daybook"</button>
-        <button on.click={await replace_with(sample.daybook(store.read_today()), "the sample")}>
-          "Load the sample"
-        </button>
+        <button on.click={await load_sample()}>"Load the sample"</button>
       </div>
     </section>
   </div>
@@ -125,6 +124,10 @@ fn describe_faults(book: Daybook, today: Date) -> Text? {
 
 fn download_backup() {
   Files.download(File([json.encode(store.book)], "daybook-{store.read_today()}.json"))
+}
+
+fn load_sample() {
+  await replace_with(sample.daybook(TermId(store.new_id()), store.read_today()), "the sample")
 }
 
 fn replace_with(other: Daybook, name: Str) {
