@@ -53,6 +53,12 @@ The cog has the terms and the backups. The latest change can be undone from its 
 - A topic on an earlier term's list can't be deleted. Remove erases a child from every term, so it asks first if they're in an earlier one.
 - A daybook or a backup from before there were several terms opens with one. That older page doesn't know of earlier terms or Left, and drops them if it saves, so reload any tab that still has it.
 
+## When the daybook is replaced
+
+- A form belongs to the daybook that it was opened on. If another tab starts a new daybook, loads the sample or restores a different daybook's backup, the form's Save, Remove and Delete are refused. It says why, and keeps what was typed. That goes for a lesson's form too, though its roll then shows the other daybook's children.
+- Restoring a backup of the same daybook doesn't stop a form, so long as its term is there. A daybook that's carried to another device is still the same one. Each sample that's loaded is a new one, and so is each browser's first.
+- Two older daybooks can't be told apart in their first terms, unless just one of them is a sample. A daybook is known by its terms' ids, and older pages gave every first term the same one. So a form that's open on such a term still saves after another older daybook's backup is restored, and so does a lesson's form, or Remove or Delete, in any term. That limit stays with a daybook that an older page began, however much it's changed.
+
 ## A child who leaves
 
 - **Left**, in a child's form, is their last day with the troupe. It may be in the future, but not before Joined or before a lesson that they came to.
@@ -95,6 +101,7 @@ The rules in bold are proved for every daybook, mostly in site/src/rules, and ea
 - **A lesson or the next term is only ever saved by the date that the device gives as Save is pressed.** The date that a new form starts on, and the date on the screens, are only tested.
 - **A correction opens with the lesson's saved marks, minutes and division,** and changing a child's mark drops their minutes only if it's to Away. Merging a correction with another tab's is proved to make up no mark, and to keep the division as below, and is otherwise only tested.
 - **A correction that leaves the topic and the second subject alone keeps the lesson's division. Unless its slider is moved, it keeps the proportions that were last saved,** apart from rounding, at any length and whatever another tab has saved. That the slider sets the proportions that it shows is only tested.
+- **No edit removes a term or changes its id, and every change that a form makes goes through one check that the daybook is its own.** That the check refuses the right ones, and that a new daybook's term gets a new id, are only tested.
 - **Editing or removing a child leaves the others' minutes and grasp as they were.** So does deleting a lesson, for those who weren't at it, though it can change what they've missed. Deleting a topic takes it off the newest term's lists and off "Already knew", and changes nobody's minutes and no other topic.
 - **Topics never build on one another in a circle,** and no lesson, list or term names a topic or a child that has gone. A topic is never deleted while it's on an earlier term's list. That saving a topic is refused only for a circle, a missing base or a taken name is only tested.
 - **No edit gives two children or two topics one name, or puts a topic twice on a list.** Restoring a backup can bring in a shared name. Which spellings count as the same name, for a school too, is only tested.
@@ -122,7 +129,7 @@ Everything on the screen is only tested: which children each button passes to th
 - A topic can't be deleted once it's been taught, or while another builds on it.
 - A lesson's form starts with its suggested children as Came, except for any who are away today.
 - In a field for picking topics, a whole name counts as picked. Enter after a whole name picks just that topic, or adds nothing if it's picked already or would build on itself. The arrow keys or a tap pick another. Any other words that are left there stop the form. While two topics share a name, typing it means the older one, so pick the other from the list.
-- A form saves only what was changed in it. If two tabs change the same field, the later save wins, and saving something that the other tab has deleted adds it again, except as under Terms. Undo is refused once another tab has saved.
+- A form saves only what was changed in it. If two tabs change the same field, the later save wins, and saving something that the other tab has deleted adds it again, except as under Terms and When the daybook is replaced. Undo is refused once another tab has saved.
 - Forms aren't kept as drafts. The browser asks before unsaved work is closed or reloaded, but a phone may discard a tab without asking.
 - A saved daybook that can't be read is set aside at the next change, and can be downloaded under Backups.
 

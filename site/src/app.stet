@@ -3,6 +3,7 @@ import calls { CallError }
 import site
 import ./calendar { Calendar, DeviceCalendar }
 import ./forms/lesson_draft { LessonDraft }
+import ./forms/own_daybook
 import ./frame { Frame }
 import ./rules/daybook { Daybook }
 import ./screens/lessons
@@ -13,12 +14,16 @@ import ./screens/reports
 import ./screens/settings
 import ./screens/tomorrow
 import ./screens/topics
+import ./store
 
 with Calendar = DeviceCalendar {}
 
 // Whatever is refused for being too early is judged by the date that the device has just given.
 claim before LessonDraft.save_in(today: day) { DeviceCalendar.today returned day }
 claim before Daybook.start_term(today: day) { DeviceCalendar.today returned day }
+
+// Nothing edits the daybook but a form that was opened on it. Settings only replaces it whole.
+claim never uses store.change except [own_daybook.change_if_same, settings.replace_with]
 
 // A circus is often parked where there's no signal.
 const config = site.Config { offline: site.Offline { files: ["tent.svg"] } }

@@ -13,6 +13,7 @@ import ../rules/ids { ChildId, TermId }
 import ../store
 import ./form_dialog { EarlierTermNote, FormDialog, Problem }
 import ./merge
+import ./own_daybook { own_daybook }
 import ./picks { Picks }
 
 // The form for an earlier term only has the child's details for that term.
@@ -153,15 +154,13 @@ pub fn change(term: TermId, id: ChildId) { @opened = ChildDraft.of(store.book, t
 
 data NeedsAsking {}
 
-action remove(id: ChildId, name: Text) {
-  skip if running
-
+fn ask_and_remove(own: own_daybook, id: ChildId, take name: Text) {
   // The saved daybook decides whether to ask, since this tab may not have heard of a new term.
   message = "{name} has been removed."
-  store.change(message, book => {
+  own.change(message, book => {
     if book.is_in_earlier_term(id) { fail NeedsAsking {} }
     book.remove_child(id)
-  }) catch _ {
+  }) catch NeedsAsking(_) {
     if not await dialog.confirm(
       "Remove {name} from every term?",
       "That erases {name} from earlier terms' letters too. If they've left the troupe, give their last day under Left instead.",
@@ -171,7 +170,7 @@ action remove(id: ChildId, name: Text) {
       return
     }
 
-    store.change(message, book => book.remove_child(id))
+    own.change(message, book => book.remove_child(id))
   }
 
   @opened = none
@@ -185,13 +184,14 @@ pub view ChildDialog() {
 view ChildForm(initial: ChildDraft) {
   var draft = initial
   var problem = ""
-  live is_new = not store.book.children.has(initial.id)
+  live own = own_daybook()
+  live is_new = not @own.book.children.has(initial.id)
   live is_whole = initial.scope != :enrollment
   live schools = schools_like(store.book, @draft.school)
 
   fn save() {
     (entered, at_first) = (copy @draft, copy initial)
-    store.change("{unicode.trim(entered.name)} has been saved.", book => {
+    @own.change("{unicode.trim(entered.name)} has been saved.", book => {
       entered.merged(at_first, book).save_in(edit book)
     }) catch e {
       @problem = match e {
@@ -203,6 +203,12 @@ view ChildForm(initial: ChildDraft) {
     }
 
     @opened = none
+  }
+
+  action remove() {
+    skip if running
+
+    await ask_and_remove(@own, initial.id, initial.name) catch e { @problem = e.message }
   }
 
   <FormDialog
@@ -240,6 +246,7 @@ view ChildForm(initial: ChildDraft) {
       <label>"Hours this term" <input inputmode="numeric" value={edit @draft.target_hours}/></label>
     </div>
     <TopicPicker
+      book={@own.book}
       label="The school's list"
       hint={
         if @is_whole {
@@ -252,6 +259,7 @@ view ChildForm(initial: ChildDraft) {
     />
     if @is_whole {
       <TopicPicker
+        book={@own.book}
         label="Already knew"
         hint="Topics that were grasped before this daybook began."
         picks={edit @draft.knew}
@@ -262,9 +270,7 @@ view ChildForm(initial: ChildDraft) {
     </label>
     view buttons() {
       if @is_whole and not @is_new {
-        <button type="button" class="ghost danger" on.click={remove(initial.id, initial.name)}>
-          "Remove"
-        </button>
+        <button type="button" class="ghost danger" on.click={remove()}>"Remove"</button>
       }
     }
   </FormDialog>

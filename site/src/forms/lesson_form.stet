@@ -12,6 +12,7 @@ import ../store
 import ../words
 import ./form_dialog { FormDialog, Problem, SubjectOptions }
 import ./lesson_draft { LessonDraft, Proportion }
+import ./own_daybook { own_daybook }
 
 var opened: LessonDraft? = none
 
@@ -31,11 +32,6 @@ pub fn correct(id: LessonId) {
   @opened = store.book.lessons.get(id).map(lesson => LessonDraft.of(store.book, id, lesson))
 }
 
-fn delete(id: LessonId) {
-  store.change("Lesson deleted.", book => book.remove_lesson(id))
-  @opened = none
-}
-
 pub view LessonDialog() {
   if @opened is some(initial) { <LessonForm key={initial.id} initial={initial}/> }
 }
@@ -43,13 +39,14 @@ pub view LessonDialog() {
 view LessonForm(initial: LessonDraft) {
   var draft = initial
   var problem = ""
-  live is_logged = store.book.lessons.has(initial.id)
+  live own = own_daybook()
+  live is_logged = @own.book.lessons.has(initial.id)
   live topic = @draft.topic(store.book)
 
   fn save() {
     (entered, at_first) = (copy @draft, copy initial)
     (spare, today) = (TopicId(store.new_id()), store.read_today())
-    store.change("Lesson saved.", book => {
+    @own.change("Lesson saved.", book => {
       entered.merged(at_first, book).save_in(edit book, spare, today)
     }) catch e {
       @problem = match e {
@@ -57,6 +54,16 @@ view LessonForm(initial: LessonDraft) {
         else => form_dialog.out_of_date
       }
 
+      return
+    }
+
+    @opened = none
+  }
+
+  fn delete() {
+    id = initial.id
+    @own.change("Lesson deleted.", book => book.remove_lesson(id)) catch e {
+      @problem = e.message
       return
     }
 
@@ -89,7 +96,7 @@ view LessonForm(initial: LessonDraft) {
     </label>
     view buttons() {
       if @is_logged {
-        <button type="button" class="ghost danger" on.click={delete(initial.id)}>"Delete"</button>
+        <button type="button" class="ghost danger" on.click={delete()}>"Delete"</button>
       }
     }
   </FormDialog>

@@ -159,6 +159,9 @@ test "a form is refused even if its tab hasn't heard that the daybook was replac
   tab.store(:unsent, "daybook", json.encode(saved_book(phone)), is_heard: false)
   tab.click("Save")
   expect refusal(tab) == replaced and saved_book(tab) == saved_book(phone)
+
+  for button in ["Cancel", "Discard", "Change the term"] { tab.click(button) }
+  expect tab.value("Term") == "First term"
 }
 
 test "Remove is refused if the daybook is replaced while it's asking" {

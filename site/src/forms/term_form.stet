@@ -9,6 +9,7 @@ import ../rules/term { Term }
 import ../store
 import ./form_dialog { FormDialog, Problem }
 import ./merge
+import ./own_daybook { own_daybook }
 
 table Purpose | title: Str            | when_saved: Str {
   correct     | "The term"            | "Term saved."
@@ -135,11 +136,12 @@ pub view TermDialog() {
 view TermForm(initial: TermDraft) {
   var draft = initial
   var problem = ""
+  live own = own_daybook()
 
   fn save() {
     (entered, at_first) = (copy @draft, copy initial)
     (spare, today) = (TermId(store.new_id()), store.read_today())
-    store.change(entered.purpose.when_saved, book => {
+    @own.change(entered.purpose.when_saved, book => {
       entered.merged(at_first, book).save_in(edit book, spare, today)
     }) catch e {
       @problem = match e {

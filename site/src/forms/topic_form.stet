@@ -10,6 +10,7 @@ import ../store
 import ../words
 import ./form_dialog { EarlierTermNote, FormDialog, Problem, SubjectOptions }
 import ./merge
+import ./own_daybook { own_daybook }
 import ./picks { Picks }
 
 data TopicDraft {
@@ -76,14 +77,12 @@ pub view TopicDialog() {
 view TopicForm(initial: TopicDraft) {
   var draft = initial
   var problem = ""
-  live is_new = not store.book.curriculum.topics.has(initial.id)
+  live own = own_daybook()
+  live is_new = not @own.book.curriculum.topics.has(initial.id)
 
   fn save() {
     (entered, at_first) = (copy @draft, copy initial)
-    store.change(
-      "Topic saved.",
-      book => entered.merged(at_first, book).save_in(edit book),
-    ) catch e {
+    @own.change("Topic saved.", book => entered.merged(at_first, book).save_in(edit book)) catch e {
       @problem = match e {
         Problem(found) => found.message
         Refusal(:name_is_taken) => "Another topic has that name."
@@ -100,9 +99,10 @@ view TopicForm(initial: TopicDraft) {
 
   fn delete() {
     id = initial.id
-    store.change("Topic deleted.", book => book.remove_topic(id)) catch e {
+    @own.change("Topic deleted.", book => book.remove_topic(id)) catch e {
       later = words.topic_names(store.book, store.book.curriculum.built_on(id))
       @problem = match e {
+        Problem(found) => found.message
         Refusal(:topic_was_listed) =>
           "This topic is on a list from an earlier term, so it has to stay."
         Refusal(_) =>
@@ -128,13 +128,14 @@ view TopicForm(initial: TopicDraft) {
       <label>"Subject" <select value={edit @draft.subject}><SubjectOptions/></select></label>
     </div>
     <TopicPicker
+      book={@own.book}
       label="Builds on"
       hint="A child is only suggested for this topic once they've grasped all of these."
       picks={edit @draft.bases}
       except={initial.id}
     />
-    if not store.book.children.is_empty() {
-      <ListedFor term={initial.term} children={edit @draft.listed_for}/>
+    if not @own.book.children.is_empty() {
+      <ListedFor book={@own.book} term={initial.term} children={edit @draft.listed_for}/>
     }
     view buttons() {
       if not @is_new {
@@ -144,13 +145,13 @@ view TopicForm(initial: TopicDraft) {
   </FormDialog>
 }
 
-view ListedFor(term: TermId, edit children: Set<ChildId>) {
+view ListedFor(book: Daybook, term: TermId, edit children: Set<ChildId>) {
   <EarlierTermNote term={term} what="The lists"/>
   <fieldset>
     <legend>"On the list of"</legend>
     <div class="row">
-      for id, child in store.book.children {
-        if store.book.enrollment(term, id) is none { continue }
+      for id, child in book.children {
+        if book.enrollment(term, id) is none { continue }
         <label>
           <input
             type="checkbox"

@@ -2,24 +2,28 @@
 import text_search
 import widgets/combobox { MultiSelect, Option }
 import ../forms/picks { Picks }
+import ../rules/daybook { Daybook }
 import ../rules/ids { TopicId }
-import ../store
 import ../words
 import ./tags { SubjectOf }
 
-pub view TopicPicker(label: Str, hint: Str, edit picks: Picks, except: TopicId? = none) {
-  live named = @picks.named(store.book.curriculum)
-  live others = store.book.curriculum.in_teaching_order().filter(id => {
-    id != except
-      and id != @named
-      and text_search.contains(words.topic_name(store.book, id), @picks.typed)
+pub view TopicPicker(
+  book: Daybook,
+  label: Str,
+  hint: Str,
+  edit picks: Picks,
+  except: TopicId? = none,
+) {
+  live named = @picks.named(book.curriculum)
+  live others = book.curriculum.in_teaching_order().filter(id => {
+    id != except and id != @named and text_search.contains(words.topic_name(book, id), @picks.typed)
   })
 
   // Enter picks the first option, so a whole name comes first, even if it can't be added.
   live first: List<Option> = match @named {
-    some(id) if id == except => [idle_option(id, "can't build on itself")]
-    some(id) if @picks.chosen.has(id) => [idle_option(id, "is picked already")]
-    some(id) => options_for([id])
+    some(id) if id == except => [idle_option(book, id, "can't build on itself")]
+    some(id) if @picks.chosen.has(id) => [idle_option(book, id, "is picked already")]
+    some(id) => options_for(book, [id])
     none => []
   }
 
@@ -28,8 +32,8 @@ pub view TopicPicker(label: Str, hint: Str, edit picks: Picks, except: TopicId? 
     <MultiSelect
       aria-label={label}
       no_options="No topic has that name."
-      chosen={options_for(@picks.chosen)}
-      options={@first + options_for(@others)}
+      chosen={options_for(book, @picks.chosen)}
+      options={@first + options_for(book, @others)}
       on.search={@picks.typed = value}
       on.change={@picks.chosen = value.filter_map(id_of)}
     >
@@ -42,13 +46,13 @@ pub view TopicPicker(label: Str, hint: Str, edit picks: Picks, except: TopicId? 
   </div>
 }
 
-fn options_for(ids: [TopicId]) -> List<Option> {
-  ids.map(id => Option { value: "{Int(id)}", label: words.topic_name(store.book, id) })
+fn options_for(book: Daybook, ids: [TopicId]) -> List<Option> {
+  ids.map(id => Option { value: "{Int(id)}", label: words.topic_name(book, id) })
 }
 
 // Picking this only clears the field, since its value isn't an id.
-fn idle_option(id: TopicId, reason: Str) -> Option {
-  Option { value: "none", label: "{words.topic_name(store.book, id)} {reason}" }
+fn idle_option(book: Daybook, id: TopicId, reason: Str) -> Option {
+  Option { value: "none", label: "{words.topic_name(book, id)} {reason}" }
 }
 
 fn id_of(option: Option) -> TopicId? { TopicId(try option.value.to_int()) }
