@@ -57,7 +57,7 @@ The cog has the terms and the backups. The latest change can be undone from its 
 
 - A form belongs to the daybook that it was opened on. If another tab starts a new daybook, loads the sample or restores a different daybook's backup, the form's Save, Remove and Delete are refused. It says why, and keeps what was typed. That goes for a lesson's form too, though its roll then shows the other daybook's children.
 - Restoring a backup of the same daybook doesn't stop a form, so long as its term is there. A daybook that's carried to another device is still the same one. Each sample that's loaded is a new one, and so is each browser's first.
-- Two older daybooks can't be told apart in their first terms, unless just one of them is a sample. A daybook is known by its terms' ids, and older pages gave every first term the same one. So a form that's open on such a term still saves after another older daybook's backup is restored, and so does a lesson's form, or Remove or Delete, in any term. That limit stays with a daybook that an older page began, however much it's changed.
+- Two older daybooks can't be told apart, unless just one of them is a sample. A daybook is known by its terms' ids, and older pages gave every first term the same one. So a form that's open on one isn't stopped by restoring the other's backup, unless it saves to a later term. That limit stays with a daybook that an older page began, however much it's changed.
 
 ## A child who leaves
 
@@ -98,9 +98,9 @@ The rules in bold are proved for every daybook, mostly in site/src/rules, and ea
 ### Edits and backups
 
 - **A lesson is saved with the date, minutes, division, town, note, marks and children's minutes that are in its form,** less those of any child who has since been removed. Its date is never in the future, and a child's minutes are from 1 to its length. A complete form for an existing topic is accepted, unless it marks a child who had left. Reading the minutes that are typed for a child, finding which topic is meant, and accepting a new topic are only tested.
-- **A lesson or the next term is only ever saved by the date that the device gives as Save is pressed.** The date that a new form starts on, and the date on the screens, are only tested.
+- **Whether it's too early for a lesson, or for the next term, is judged by the date that the device gives as Save is pressed.** Working that date out from its clock, the date that a new form starts on and the date on the screens are only tested.
 - **A correction opens with the lesson's saved marks, minutes and division,** and changing a child's mark drops their minutes only if it's to Away. Merging a correction with another tab's is proved to make up no mark, and to keep the division as below, and is otherwise only tested.
-- **A correction that leaves the topic and the second subject alone keeps the lesson's division. Unless its slider is moved, it keeps the proportions that were last saved,** apart from rounding, at any length and whatever another tab has saved. That the slider sets the proportions that it shows is only tested.
+- **A correction that leaves the topic and the second subject alone keeps the lesson's division. Unless its slider is moved, it keeps the proportions that were last saved,** apart from rounding, at any length, and whichever tab saved them. That doesn't cover a lesson that another tab has deleted. That the slider sets the proportions that it shows, and that a new division starts as halves, are only tested.
 - **No edit removes a term or changes its id, and every change that a form makes goes through one check that the daybook is its own.** That the check refuses the right ones, and that a new daybook's term gets a new id, are only tested.
 - **Editing or removing a child leaves the others' minutes and grasp as they were.** So does deleting a lesson, for those who weren't at it, though it can change what they've missed. Deleting a topic takes it off the newest term's lists and off "Already knew", and changes nobody's minutes and no other topic.
 - **Topics never build on one another in a circle,** and no lesson, list or term names a topic or a child that has gone. A topic is never deleted while it's on an earlier term's list. That saving a topic is refused only for a circle, a missing base or a taken name is only tested.
