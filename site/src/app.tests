@@ -5,7 +5,8 @@ import ./rules/child { Child }
 import ./rules/daybook { Daybook }
 import ./rules/fixtures { bo, counting, cy, february, in_spring, leave, teach, winter }
 import ./rules/term { Term }
-import ./visits { large_troupe, midterm_troupe, open_with, restore, roll, saved_book }
+import ./steps { restore }
+import ./visits { large_troupe, midterm_troupe, open_with, roll, saved_book }
 
 with test_tabs
 

@@ -3,23 +3,22 @@ import test_tabs { css, open_tab, wait }
 import ./rules/child { Child }
 import ./rules/fixtures { ada, after_winter, bo, cy, february, january, leave, march }
 import ./rules/ids { LessonId }
-import ./visits {
-  edit_child, fill_and_save, gap_count, midterm_troupe, open_with, refusal, roll, saved_book,
-}
+import ./steps { edit_child, perform_and_save }
+import ./visits { gap_count, midterm_troupe, open_with, refusal, roll, saved_book }
 
 with test_tabs
 
 test "a child can't leave before a lesson that they came to, and it can't be moved past that day" {
   tab = open_with(after_winter())
-  edit_child(tab, ada, [("Left (optional)", "2027-02-15")])
+  edit_child(tab, ada, [:fill("Left (optional)", "2027-02-15")])
   expect refusal(tab)
     == "Ada came to a lesson on February 16, 2027, so can't have left before that."
   expect saved_book(tab) == after_winter()
-  fill_and_save(tab, [("Left (optional)", "2027-02-16")])
+  perform_and_save(tab, [:fill("Left (optional)", "2027-02-16")])
   expect saved_book(tab).children[ada].left == february(16)
 
   for button in ["Lessons", "Correct Maps on Feb 16", "Cy: Came"] { tab.click(button) }
-  fill_and_save(tab, [("Date", "2027-02-17")])
+  perform_and_save(tab, [:fill("Date", "2027-02-17")])
   expect refusal(tab) == "Ada had left the troupe by that day, so can't be marked."
   expect tab.is_disabled("Ada: Came") and saved_book(tab).lessons == after_winter().lessons
   for button in ["Ada: Away", "Save"] { tab.click(button) }
@@ -29,10 +28,12 @@ test "a child can't leave before a lesson that they came to, and it can't be mov
 
 test "a child can leave on the day that they join, or in the future, but not before joining" {
   tab = open_with(after_winter())
-  edit_child(tab, cy, [("Joined (optional)", "2027-04-02"), ("Left (optional)", "2027-04-01")])
+  edit_child(tab, cy, [
+    :fill("Joined (optional)", "2027-04-02"), :fill("Left (optional)", "2027-04-01"),
+  ])
   expect refusal(tab) == "A child can't leave before they've joined."
-  fill_and_save(tab, [("Left (optional)", "2027-04-02")])
-  edit_child(tab, cy, [("Joined (optional)", "2027-04-03")])
+  perform_and_save(tab, [:fill("Left (optional)", "2027-04-02")])
+  edit_child(tab, cy, [:fill("Joined (optional)", "2027-04-03")])
   expect refusal(tab) == "A child can't leave before they've joined."
   expect saved_book(tab).children[cy].left == saved_book(tab).children[cy].joined
 }
@@ -48,7 +49,7 @@ test "a lesson's roll has a child up to their last day" {
   }
 
   tab.click("Cy: Came")
-  fill_and_save(tab, [("Topic", "Maps")])
+  perform_and_save(tab, [:fill("Topic", "Maps")])
   expect saved_book(tab).last_came(cy) == february(10)
 }
 
@@ -72,7 +73,7 @@ test "if one tab marks a child and another has them leave earlier, the later sav
 test "a child who has left is out of the plan, the gaps and the map's counts, until it's cleared" {
   tab = open_with(after_winter())
   expect gap_count(tab) == "3 gaps"
-  edit_child(tab, cy, [("Left (optional)", "2027-02-10")])
+  edit_child(tab, cy, [:fill("Left (optional)", "2027-02-10")])
   expect tab.texts(css(".gaps b")) == ["Counting"]
   expect gap_count(tab) == "1 gap" and tab.texts(css(".group :is(h3, b)")) == ["Adding", "Ada"]
   tab.click("Who has covered what")
@@ -91,13 +92,13 @@ test "a child who has left is out of the plan, the gaps and the map's counts, un
   tab.click(css(".box", showing: "Counting"))
   expect tab.texts(css("aside b")) == ["Ada", "Bo"]
 
-  edit_child(tab, cy, [("Left (optional)", "")])
+  edit_child(tab, cy, [:fill("Left (optional)", "")])
   expect gap_count(tab) == "3 gaps" and saved_book(tab) == after_winter()
 }
 
 test "a child whose last day is today is on today's bill, and not on tomorrow's" {
   tab = open_with(after_winter())
-  edit_child(tab, bo, [("Left (optional)", "2027-03-01")])
+  edit_child(tab, bo, [:fill("Left (optional)", "2027-03-01")])
   tab.click("Plan")
   expect not tab.has_text(css("main"), "Bo")
   tab.click("Today")

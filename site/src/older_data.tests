@@ -1,7 +1,8 @@
 // What the page saved and wrote in earlier versions, taken from those versions.
 import test_tabs { BrowserTab, css, open_tab }
 import ./rules/fixtures { after_winter }
-import ./visits { restore, saved_book }
+import ./steps { restore }
+import ./visits { saved_book }
 
 with test_tabs
 

@@ -2,7 +2,8 @@
 import json
 import test_tabs { BrowserTab, css, open_tab }
 import ./rules/fixtures { ada, adding, bo, counting, cy, fractions, maps, teach }
-import ./visits { midterm_troupe, open_with, restore, saved_book }
+import ./steps { perform, restore }
+import ./visits { midterm_troupe, open_with, saved_book }
 
 with test_tabs
 
@@ -170,10 +171,9 @@ test "however a topic is chosen, it isn't mistaken for another of its name" {
     }
     :list | :knew => {
       for button in ["Children", "Add a child"] { tab.click(button) }
-      for (field, entry) in [("Name", "Di"), ("Home school", "Dale"), ("Hours this term", "1")] {
-        tab.type(field, entry)
-      }
-
+      perform(tab, [
+        :fill("Name", "Di"), :fill("Home school", "Dale"), :fill("Hours this term", "1"),
+      ])
       pick_counting(tab, if way == :list { "The school's list" } else { "Already knew" }, subject)
     }
     :bases => {

@@ -5,9 +5,8 @@ import time { Date }
 import ./calendar { Calendar }
 import ./rules/daybook { Daybook }
 import ./rules/fixtures { ada, bo, counting, cy, end_on, leave, maps, march, teach, teach_on }
-import ./visits {
-  fill_and_save, midterm_troupe, open_next_term, open_with, refusal, restore, saved_book,
-}
+import ./steps { open_next_term, perform, perform_and_save, restore }
+import ./visits { midterm_troupe, open_with, refusal, saved_book }
 
 shared type FakeCalendar { day: Date }
 
@@ -30,7 +29,7 @@ test "a lesson that's logged just after waking is on the new day, and the next d
   expect tab.value("Date") == "2027-03-02"
   tab.click("Save")
   tab.click("Log this lesson")
-  fill_and_save(tab, [("Date", "2027-03-03")])
+  perform_and_save(tab, [:fill("Date", "2027-03-03")])
   expect refusal(tab).starts_with("That day hasn't come yet.")
   expect lesson_dates(tab) == ["2027-03-02"]
 }
@@ -43,7 +42,7 @@ test "a form that was open before the sleep keeps its date, and accepts the new 
   sleep_until_morning()
   if is_heard { tab.show() }
   expect tab.value("Date") == "2027-03-01"
-  fill_and_save(tab, [("Date", "2027-03-02")])
+  perform_and_save(tab, [:fill("Date", "2027-03-02")])
   expect lesson_dates(tab) == ["2027-03-02"]
 }
 
@@ -66,7 +65,7 @@ test "the next term can be started on waking, if that's this one's last day" {
   tab = open_with(ending_on_march_2())
   sleep_until_morning()
   open_next_term(tab)
-  fill_and_save(tab, [("Term", "Spring term"), ("Last day", "2027-05-23")])
+  perform_and_save(tab, [:fill("Term", "Spring term"), :fill("Last day", "2027-05-23")])
   expect refusal(tab) == "" and saved_book(tab).term.first == march(3)
 }
 
@@ -97,7 +96,7 @@ fn outcome(tab: BrowserTab) -> List<Text> {
 test "whatever is pressed first on waking does what it does on a page that's just been opened" {
   set_time_limit(2m)
 
-  (address, buttons) = each(
+  (address, button) = each(
     ("/", "Log a lesson"),
     ("/", "Log this lesson"),
     ("/gaps", "Log a catch-up on Counting"),
@@ -106,17 +105,17 @@ test "whatever is pressed first on waking does what it does on a page that's jus
     ("/settings", "Download a backup"),
     ("/settings", "Restore one"),
     ("/settings", "Start a new daybook"),
-    ("/settings", "Load the sample,Replace"),
+    ("/settings", "Load the sample"),
   )
 
   slept = open_with(changing_overnight(), address)
   sleep_until_morning()
   fresh = open_on_another_device(address)
   for tab in [slept, fresh] {
-    if buttons == "Restore one" {
-      restore(tab, json.encode(changing_overnight()))
-    } else {
-      for button in buttons.split(',') { tab.click(button) }
+    match button {
+      "Restore one" => restore(tab, json.encode(changing_overnight()))
+      "Load the sample" => perform(tab, [:click(button), :click("Replace")])
+      else => tab.click(button)
     }
   }
 

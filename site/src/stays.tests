@@ -2,9 +2,8 @@
 import test_tabs { BrowserTab, css, open_tab }
 import ./rules/daybook { Daybook }
 import ./rules/fixtures { ada, cy, february, maps, stay, teach_on }
-import ./visits {
-  fill_and_save, midterm_troupe, open_with, refusal, restore, saved_book, start_spring,
-}
+import ./steps { Step, perform_and_save, restore, start_spring }
+import ./visits { midterm_troupe, open_with, refusal, saved_book }
 
 with test_tabs
 
@@ -41,9 +40,9 @@ fn correct(tab: BrowserTab, marks: [Str] = []) {
   for mark in marks { tab.click(mark) }
 }
 
-fn correct_to(tab: BrowserTab, entries: [(Str, Str)]) {
+fn correct_to(tab: BrowserTab, steps: [Step]) {
   correct(tab)
-  fill_and_save(tab, entries)
+  perform_and_save(tab, steps)
 }
 
 test "each child who is marked has a box for their minutes, which starts blank" {
@@ -53,11 +52,11 @@ test "each child who is marked has a box for their minutes, which starts blank" 
   for mark in ["Cy: Came", "Ada: Understood"] { tab.click(mark) }
   expect tab.count(css(".pupil input")) == 2
   expect tab.value(adas_minutes) == "" and tab.value(cys_minutes) == ""
-  fill_and_save(tab, [
-    ("Topic", "Maps"),
-    ("Date", "2027-02-16"),
-    ("Minutes", "40"),
-    (cys_minutes, "15"),
+  perform_and_save(tab, [
+    :fill("Topic", "Maps"),
+    :fill("Date", "2027-02-16"),
+    :fill("Minutes", "40"),
+    :fill(cys_minutes, "15"),
   ])
   expect saved_book(tab).lessons.values() == called_away().lessons.values()
 }
@@ -116,34 +115,39 @@ test "minutes are refused, by the child's name, unless they're a whole number wi
   tab = open_with(called_away())
   correct(tab)
   for typed in ["0", "41", "7.5", "-5", "1e1", "1 5", "ten", "99999999999999999999"] {
-    fill_and_save(tab, [(cys_minutes, typed)])
+    perform_and_save(tab, [:fill(cys_minutes, typed)])
     expect refusal(tab)
       == "Cy's minutes have to be a whole number from 1 to the lesson's 40, not “{typed}”."
     expect saved_book(tab) == called_away()
   }
 
-  fill_and_save(tab, [(cys_minutes, each("1", " 1 "))])
+  perform_and_save(tab, [:fill(cys_minutes, each("1", " 1 "))])
   expect earned(tab) == ["40 min", "0 min", "1 min"]
 }
 
 test "the lesson's own length is saved as a blank, which follows a later correction" {
   tab = open_with(called_away())
   correct_to(tab, [
-    each((cys_minutes, "40"), (cys_minutes, ""), (cys_minutes, " "), ("Minutes", "15")),
+    each(
+      Step.fill(cys_minutes, "40"),
+      :fill(cys_minutes, ""),
+      :fill(cys_minutes, " "),
+      :fill("Minutes", "15"),
+    ),
   ])
   expect card(tab) == ["Understood: Ada", "Came: Cy"]
-  correct_to(tab, [("Minutes", "50")])
+  correct_to(tab, [:fill("Minutes", "50")])
   expect earned(tab) == ["50 min", "0 min", "50 min"]
 }
 
 test "a number stays as the length is corrected, so the lesson can't be made shorter than that" {
   tab = open_with(called_away())
-  correct_to(tab, [("Minutes", "60")])
+  correct_to(tab, [:fill("Minutes", "60")])
   expect earned(tab) == ["1 h", "0 min", "15 min"]
-  correct_to(tab, [("Minutes", "10")])
+  correct_to(tab, [:fill("Minutes", "10")])
   expect refusal(tab)
     == "Cy's minutes have to be a whole number from 1 to the lesson's 10, not “15”."
-  fill_and_save(tab, [(cys_minutes, "5")])
+  perform_and_save(tab, [:fill(cys_minutes, "5")])
   expect earned(tab) == ["10 min", "0 min", "5 min"]
   tab.click("Undo")
   expect earned(tab) == ["1 h", "0 min", "15 min"]
@@ -183,55 +187,49 @@ fn two_forms() -> (BrowserTab, BrowserTab) {
 test "a note from one tab and a child's minutes from another are both kept" {
   (first, second) = two_forms()
   first.type("Note", "In the lorry")
-  fill_and_save(second, [(adas_minutes, "25")])
+  perform_and_save(second, [:fill(adas_minutes, "25")])
   first.click("Save")
   expect first.texts(css(".note")) == ["In the lorry"]
   expect earned(first) == ["25 min", "0 min", "15 min"]
 }
 
-// Makes a change such as "Minutes=20" or "Cy: Away", and saves it.
-fn save_change(tab: BrowserTab, change: Str) {
-  (target, typed) = change.cut('=')
-  if typed is some(text) { tab.type(target, text) } else { tab.click(target) }
-  tab.click("Save")
-}
-
-fn card_after_two_saves(earlier: Str, later: Str) -> Text {
+fn card_after_two_saves(earlier: Step, later: Step) -> Text {
   (first, second) = two_forms()
-  save_change(first, earlier)
-  save_change(second, later)
+  perform_and_save(first, [earlier])
+  perform_and_save(second, [later])
   expect refusal(second) == ""
   card(second).join("; ")
 }
 
 test card_after_two_saves {
-  "{adas_minutes}=25", "{cys_minutes}=20" => "Understood: Ada (25 min); Came: Cy (20 min)"
-  "{cys_minutes}=25", "{cys_minutes}=20"  => "Understood: Ada; Came: Cy (20 min)"
-  "{cys_minutes}=", "Town="               => "Understood: Ada; Came: Cy"
-  "{cys_minutes}=20", "Cy: Understood"    => "Understood: Ada and Cy (20 min)"
-  "Cy: Understood", "{cys_minutes}=20"    => "Understood: Ada and Cy (20 min)"
+  :fill(adas_minutes, "25"), :fill(cys_minutes, "20") => "Understood: Ada (25 min); Came: Cy (20 min)"
+  :fill(cys_minutes, "25"), :fill(cys_minutes, "20")  => "Understood: Ada; Came: Cy (20 min)"
+  :fill(cys_minutes, ""), :fill("Town", "")           => "Understood: Ada; Came: Cy"
+  :fill(cys_minutes, "20"), :click("Cy: Understood")  => "Understood: Ada and Cy (20 min)"
+  :click("Cy: Understood"), :fill(cys_minutes, "20")  => "Understood: Ada and Cy (20 min)"
 
   // Minutes never undo an Away, and a mark that does brings its form's minutes.
-  "{cys_minutes}=20", "Cy: Away"          => "Understood: Ada"
-  "Cy: Away", "{cys_minutes}=20"          => "Understood: Ada"
-  "Cy: Away", "Cy: Understood"            => "Understood: Ada and Cy (15 min)"
+  :fill(cys_minutes, "20"), :click("Cy: Away")        => "Understood: Ada"
+  :click("Cy: Away"), :fill(cys_minutes, "20")        => "Understood: Ada"
+  :click("Cy: Away"), :click("Cy: Understood")        => "Understood: Ada and Cy (15 min)"
 
   // The 40 was the lesson's own length where it was typed.
-  "Minutes=50", "{cys_minutes}=40"        => "Understood: Ada; Came: Cy"
-  "Minutes=30", "{cys_minutes}=40"        => "Understood: Ada; Came: Cy"
-  "{cys_minutes}=10", "Minutes=15"        => "Understood: Ada; Came: Cy (10 min)"
+  :fill("Minutes", "50"), :fill(cys_minutes, "40")    => "Understood: Ada; Came: Cy"
+  :fill("Minutes", "30"), :fill(cys_minutes, "40")    => "Understood: Ada; Came: Cy"
+  :fill(cys_minutes, "10"), :fill("Minutes", "15")    => "Understood: Ada; Came: Cy (10 min)"
 }
 
 test "if one tab shortens a lesson and another gives longer minutes, the later save is refused" {
   (first, second) = two_forms()
-  (earlier, later) = each(("Minutes=20", "{adas_minutes}=25"), ("{adas_minutes}=25", "Minutes=20"))
-  save_change(first, earlier)
+  (shorten, lengthen) = (Step.fill("Minutes", "20"), Step.fill(adas_minutes, "25"))
+  (earlier, later) = each((shorten, lengthen), (lengthen, shorten))
+  perform_and_save(first, [earlier])
   before = saved_book(first)
-  save_change(second, later)
+  perform_and_save(second, [later])
   expect refusal(second)
     == "Ada's minutes have to be a whole number from 1 to the lesson's 20, not “25”."
   expect saved_book(second) == before
-  fill_and_save(second, [(adas_minutes, "20")])
+  perform_and_save(second, [:fill(adas_minutes, "20")])
   expect earned(second) == ["20 min", "0 min", "15 min"]
 }
 
@@ -241,7 +239,7 @@ test "the minutes of a child who is removed in another tab don't stop the form" 
   first.type(cys_minutes, "99")
   second = open_tab("/children/3")
   for button in ["Edit details and list", "Remove"] { second.click(button) }
-  fill_and_save(first, [(adas_minutes, "25")])
+  perform_and_save(first, [:fill(adas_minutes, "25")])
   expect card(first) == ["Understood: Ada (25 min)"]
 }
 
@@ -260,10 +258,10 @@ fn letters(tab: BrowserTab) -> List<Text> {
 test "correcting a child's minutes in an earlier term changes that one letter" {
   tab = open_with(called_away(), "/settings")
   tab.click("Change the term")
-  fill_and_save(tab, [("Last day", "2027-02-26")])
+  perform_and_save(tab, [:fill("Last day", "2027-02-26")])
   start_spring(tab)
   before = letters(tab)
-  correct_to(tab, [(cys_minutes, "20")])
+  correct_to(tab, [:fill(cys_minutes, "20")])
   after = letters(tab)
   expect after[2].contains("Cy came to 1 lesson, for 20 min in all.")
   expect after[3].contains("Cy came to 0 lessons, for 0 min in all.")

@@ -10,9 +10,8 @@ import ./rules/fixtures {
 }
 import ./rules/ids { ChildId, TopicId }
 import ./rules/term { Term }
-import ./visits {
-  edit_child, fill_and_save, gap_count, open_with, refusal, restore, saved_book, start_spring,
-}
+import ./steps { edit_child, perform_and_save, restore, start_spring }
+import ./visits { gap_count, open_with, refusal, saved_book }
 
 with test_tabs
 
@@ -45,7 +44,7 @@ fn letters(tab: BrowserTab, term: Str) -> List<Text> {
 
 fn log(tab: BrowserTab, date: Str, topic: Str, mark: Str) {
   for button in ["Log a lesson", mark] { tab.click(button) }
-  fill_and_save(tab, [("Topic", topic), ("Date", date)])
+  perform_and_save(tab, [:fill("Topic", topic), :fill("Date", date)])
 }
 
 test "starting a term leaves the old letters word for word, and Reports opens on the new one" {
@@ -89,7 +88,7 @@ test "a lesson earns minutes in the term that has its date, and between terms on
   ]
 
   for button in ["Lessons", "Correct Maps on Feb 26"] { tab.click(button) }
-  fill_and_save(tab, [("Date", "2027-02-27")])
+  perform_and_save(tab, [:fill("Date", "2027-02-27")])
   expect lines(tab, "Winter", "Lake")[1..] == [
     "Cy came to 0 lessons, for 0 min in all. That is 1 h short of your target of 1 h. Of the 2 topics on your list, Cy has grasped 0.",
     "Missed, to be made up",
@@ -125,7 +124,7 @@ test "a lesson from before a term was started counts in it, until its first day 
   ]
 
   for button in ["Term and backups", "Change the term"] { tab.click(button) }
-  fill_and_save(tab, [("First day", "2027-03-08")])
+  perform_and_save(tab, [:fill("First day", "2027-03-08")])
   expect lines(tab, "Spring", "Hill")[1].starts_with("Ada came to 0 lessons")
   for letter in letters(tab, "Spring") {
     expect letter.contains("up to March 1, 2027. The term hasn't begun.")
@@ -142,7 +141,7 @@ test "a child who left has a letter for that term, and for later ones once the d
     == ["Last day with the troupe", "February 10, 2027", "Not yet taught", "Fractions; Maps"]
   expect schools_in(tab, "Spring") == ["Hill School"]
 
-  edit_child(tab, cy, [("Left (optional)", "")])
+  edit_child(tab, cy, [:fill("Left (optional)", "")])
   expect lines(tab, "Spring", "Lake")[1..] == [
     "Cy came to 0 lessons, for 0 min in all. That is 1 h short of your target of 1 h. Of the 2 topics on your list, Cy has grasped 0.",
     "Missed, to be made up",
@@ -194,11 +193,11 @@ test "an earlier letter corrects a child's school, age, target, list and remark 
   expect tab.has_text(css("form"), "are for Winter term alone.")
   expect not tab.is_visible("Name") and not tab.is_visible("Remove")
   tab.click("Remove: Fractions")
-  fill_and_save(tab, [
-    ("Home school", "Dale School"),
-    ("Age (optional)", "9"),
-    ("Hours this term", "3"),
-    (remark, "Often away."),
+  perform_and_save(tab, [
+    :fill("Home school", "Dale School"),
+    :fill("Age (optional)", "9"),
+    :fill("Hours this term", "3"),
+    :fill(remark, "Often away."),
   ])
   expect lines(tab, "Winter", "Dale") == [
     "Cy, age 9",
@@ -213,9 +212,9 @@ test "an earlier letter corrects a child's school, age, target, list and remark 
 
 test "an earlier letter follows a child's name, what they already knew, and a topic's name" {
   tab = open_with(in_spring())
-  edit_child(tab, cy, [("Already knew", "Maps"), ("Name", "Cyrus")])
+  edit_child(tab, cy, [:fill("Already knew", "Maps"), :fill("Name", "Cyrus")])
   edit_topic(tab, "Fractions")
-  fill_and_save(tab, [("Name", "Halves")])
+  perform_and_save(tab, [:fill("Name", "Halves")])
   found = lines(tab, "Winter", "Lake")
   expect found[0] == "Cyrus" and found[2..] == ["Grasped", "Maps", "Not yet taught", "Halves"]
 }
@@ -233,7 +232,7 @@ test "a child's form saves to the term that it was opened for, though another ha
   tab.type("Joined (optional)", "2027-01-02")
   other = open_tab("/")
   start_spring(other)
-  edit_child(other, ada, [("Hours this term", "5")])
+  edit_child(other, ada, [:fill("Hours this term", "5")])
   tab.click("Save")
   expect lines(tab, "Winter", "Hill").has("Well done.")
   book = saved_book(tab)
@@ -249,7 +248,9 @@ test "so does a topic's form, but a new child only goes in the newest term" {
   for name in ["Bo", "Cy"] { topic.click(role(:checkbox, name)) }
   child.click("Add a child")
   start_spring(open_tab("/"))
-  fill_and_save(child, [("Name", "Di"), ("Home school", "Dale School"), ("Hours this term", "1")])
+  perform_and_save(child, [
+    :fill("Name", "Di"), :fill("Home school", "Dale School"), :fill("Hours this term", "1"),
+  ])
   expect not topic.is_visible(role(:checkbox, "Di"))
   topic.click("Save")
 
@@ -270,8 +271,8 @@ test "a form for a term that has been undone saves nothing" {
   if each(false, true) { start_spring(other) }
 
   before = saved_book(other)
-  fill_and_save(child, [(remark, "Flying.")])
-  fill_and_save(term, [("Term", "Early summer")])
+  perform_and_save(child, [:fill(remark, "Flying.")])
+  perform_and_save(term, [:fill("Term", "Early summer")])
   topic.click("Save")
   for tab in [child, topic, term] { expect refusal(tab).contains("no longer in the daybook") }
   expect saved_book(other) == before
@@ -303,15 +304,17 @@ test "removing a child asks even if this tab hasn't heard that a term was starte
 fn work_on_spring(tab: BrowserTab) {
   start_spring(tab)
   edit_child(tab, ada, [
-    ("Age (optional)", "8"),
-    ("Home school", "Lake School"),
-    ("Hours this term", "5"),
-    ("The school's list", "Fractions"),
-    (remark, "Flying."),
+    :fill("Age (optional)", "8"),
+    :fill("Home school", "Lake School"),
+    :fill("Hours this term", "5"),
+    :fill("The school's list", "Fractions"),
+    :fill(remark, "Flying."),
   ])
   log(tab, "2027-03-01", "Adding", "Ada: Understood")
   for button in ["Children", "Add a child"] { tab.click(button) }
-  fill_and_save(tab, [("Name", "Di"), ("Home school", "Dale School"), ("Hours this term", "1")])
+  perform_and_save(tab, [
+    :fill("Name", "Di"), :fill("Home school", "Dale School"), :fill("Hours this term", "1"),
+  ])
 }
 
 test "work on a later term changes its own letters, and no earlier one" {
@@ -352,7 +355,7 @@ test "a backup carries every letter of every term to another device" {
 
   laptop = open_with(after_winter())
   work_on_spring(laptop)
-  edit_child(laptop, bo, [("Left (optional)", "2027-03-01")])
+  edit_child(laptop, bo, [:fill("Left (optional)", "2027-03-01")])
   for button in ["Term and backups", "Download a backup"] { laptop.click(button) }
   phone = open_tab("/settings", browser: "phone")
   restore(phone, laptop.downloads()[0].body)
@@ -375,6 +378,6 @@ test "a form that's refused saves none of its fields, in either term" {
   edit_topic(other, "Knots")
   other.click("Delete")
   before = saved_book(other)
-  fill_and_save(tab, [(remark, "Well done.")])
+  perform_and_save(tab, [:fill(remark, "Well done.")])
   expect refusal(tab).contains("no longer in the daybook") and saved_book(tab) == before
 }

@@ -2,9 +2,9 @@
 import json
 import test_tabs { BrowserTab, css, open_tab }
 import time { Date }
-import ./rules/daybook { Daybook }
 import ./rules/child { Child }
 import ./rules/curriculum { Topic }
+import ./rules/daybook { Daybook }
 import ./rules/fixtures { end_on, teach, troupe, winter }
 import ./rules/ids { ChildId, TopicId }
 import ./rules/subject { Subject }
@@ -25,36 +25,6 @@ pub fn open_with(book: Daybook, address: Str = "/") -> BrowserTab {
 
 pub fn saved_book(tab: BrowserTab) -> Daybook {
   json.decode<Daybook>(tab.stored(:unsent, "daybook") else panic("nothing has been saved"))
-}
-
-pub fn restore(tab: BrowserTab, contents: [u8]) {
-  tab.add_file("backup.json", "application/json", contents)
-  tab.click("Restore one")
-  tab.type(css("input[type=file]"), "backup.json")
-}
-
-// Opens a child's form from their page, types in its fields, and saves it.
-pub fn edit_child(tab: BrowserTab, child: ChildId, entries: [(Str, Str)]) {
-  tab.visit("/children/{Int(child)}")
-  tab.click("Edit details and list")
-  fill_and_save(tab, entries)
-}
-
-pub fn fill_and_save(tab: BrowserTab, entries: [(Str, Str)]) {
-  for (field, entry) in entries { tab.type(field, entry) }
-  tab.click("Save")
-}
-
-pub fn open_next_term(tab: BrowserTab) {
-  tab.click("Term and backups")
-  tab.click(css(".settings button", text: "Start the next term"))
-}
-
-pub fn start_spring(tab: BrowserTab) {
-  open_next_term(tab)
-  fill_and_save(tab, [
-    ("Term", "Spring term"), ("First day", "2027-03-01"), ("Last day", "2027-05-23"),
-  ])
 }
 
 // Why the open form wasn't saved.

@@ -3,7 +3,8 @@ import test_tabs { BrowserTab, css, open_tab }
 import ../rules/daybook { Daybook }
 import ../rules/fixtures { ada, maps, teach }
 import ../rules/lesson { Share }
-import ../visits { fill_and_save, midterm_troupe, open_with, refusal, saved_book }
+import ../steps { Step, perform, perform_and_save }
+import ../visits { midterm_troupe, open_with, refusal, saved_book }
 
 with test_tabs
 
@@ -19,9 +20,9 @@ fn open_correction(tab: BrowserTab) {
   tab.click(css(".lesson button"))
 }
 
-fn correct(tab: BrowserTab, entries: [(Str, Str)]) {
+fn correct(tab: BrowserTab, steps: [Step]) {
   open_correction(tab)
-  fill_and_save(tab, entries)
+  perform_and_save(tab, steps)
 }
 
 fn time_by_subject(tab: BrowserTab) -> Text {
@@ -34,36 +35,35 @@ fn division(tab: BrowserTab) -> List<Text> { tab.texts(css(".division .subject-t
 test "a halved lesson stays halved when it's shortened, and when it's lengthened" {
   tab = open_with(midterm_troupe())
   tab.click("Log Maps")
-  fill_and_save(tab, [("Minutes", "60"), ("Second subject", "maths")])
-  correct(tab, [("Minutes", "30")])
+  perform_and_save(tab, [:fill("Minutes", "60"), :fill("Second subject", "maths")])
+  correct(tab, [:fill("Minutes", "30")])
   expect time_by_subject(tab) == "Maths 15 min; Geography 15 min"
-  correct(tab, [("Minutes", "60")])
+  correct(tab, [:fill("Minutes", "60")])
   expect time_by_subject(tab) == "Maths 30 min; Geography 30 min"
 }
 
 test "the second subject's part of a new length is rounded down, but is at least a minute" {
   (length, maths, geography) = each(("60", 15, 45), ("15", 3, 12), ("2", 1, 1))
   tab = open_with(with_lesson())
-  correct(tab, [("Minutes", length)])
+  correct(tab, [:fill("Minutes", length)])
   expect time_by_subject(tab) == "Maths {maths} min; Geography {geography} min"
 }
 
 test "one minute is refused, and the lengths that are typed on the way change nothing" {
   tab = open_with(with_lesson())
-  correct(tab, [("Minutes", "1")])
+  correct(tab, [:fill("Minutes", "1")])
   expect refusal(tab) == "One minute can't be divided between two subjects."
-  fill_and_save(tab, [("Minutes", "3"), ("Minutes", "40")])
+  perform_and_save(tab, [:fill("Minutes", "3"), :fill("Minutes", "40")])
   expect tab.is_visible("Lesson saved.") and saved_book(tab) == with_lesson()
 }
 
 test "a new lesson keeps the proportions that its slider was set to, and the slider follows" {
   tab = open_with(midterm_troupe())
   tab.click("Log Maps")
-  for (field, entry) in [
-    ("Minutes", "40"), ("Second subject", "maths"), ("Minutes for Maths", "10"), ("Minutes", "20"),
-  ] {
-    tab.type(field, entry)
-  }
+  perform(tab, [
+    :fill("Minutes", "40"), :fill("Second subject", "maths"), :fill("Minutes for Maths", "10"),
+    :fill("Minutes", "20"),
+  ])
 
   expect division(tab) == ["Maths 5 min", "Geography 15 min"]
   tab.type("Minutes", "200")
@@ -82,8 +82,8 @@ test "one tab's length and another's slider are both kept, whichever is saved fi
 test "a correction that brings back a division which another tab took off has its form's proportions" {
   tab = open_with(with_lesson())
   open_correction(tab)
-  correct(open_tab("/"), [("Second subject", "")])
-  fill_and_save(tab, [("Second subject", "english")])
+  correct(open_tab("/"), [:fill("Second subject", "")])
+  perform_and_save(tab, [:fill("Second subject", "english")])
   expect time_by_subject(tab) == "English 10 min; Geography 30 min"
 }
 
@@ -91,7 +91,7 @@ fn move_maps_to(tab: BrowserTab, subject: Str) {
   tab.visit("/topics")
   tab.click(css(".box", showing: "Maps"))
   tab.click("Edit")
-  fill_and_save(tab, [("Subject", subject)])
+  perform_and_save(tab, [:fill("Subject", subject)])
 }
 
 test "a correction keeps the division while both subjects are the same, unless it takes it off" {
@@ -108,7 +108,7 @@ test "a correction keeps the division while both subjects are the same, unless i
   expect time_by_subject(tab) == "Maths 40 min"
   open_correction(tab)
   expect tab.is_visible("That's the topic's own subject, so it gets all the minutes.")
-  fill_and_save(tab, [(field, entry)])
+  perform_and_save(tab, [:fill(field, entry)])
   expect time_by_subject(tab) == meanwhile
   move_maps_to(tab, "geography")
   expect time_by_subject(tab) == afterward
@@ -118,14 +118,14 @@ test "the division is kept if another tab moves the topic while the correction i
   tab = open_with(with_lesson())
   open_correction(tab)
   move_maps_to(open_tab("/"), "maths")
-  fill_and_save(tab, [("Minutes", "1")])
+  perform_and_save(tab, [:fill("Minutes", "1")])
   expect refusal(tab) == "One minute can't be divided between two subjects."
-  fill_and_save(tab, [("Minutes", "40")])
+  perform_and_save(tab, [:fill("Minutes", "40")])
   expect tab.is_visible("Lesson saved.") and saved_book(tab).lessons == with_lesson().lessons
 }
 
 test "a correction that makes the two subjects the same divides nothing" {
   tab = open_with(with_lesson())
-  correct(tab, [each(("Topic", "Counting"), ("Second subject", "geography"))])
+  correct(tab, [each(Step.fill("Topic", "Counting"), :fill("Second subject", "geography"))])
   expect saved_book(tab).lessons.values().map(it => it.share) == [none]
 }

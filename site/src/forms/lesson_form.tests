@@ -1,4 +1,4 @@
-import test_tabs { BrowserTab, css, open_tab, role }
+import test_tabs { BrowserTab, css, open_tab }
 import ../rules/curriculum { Topic }
 import ../rules/fixtures { ada, bo, counting, cy, january, maps }
 import ../rules/lesson { Lesson, Share }

@@ -3,25 +3,33 @@ import json
 import test_tabs { BrowserTab, css, open_tab, role }
 import ../rules/fixtures { ada, in_spring, maps, march, winter }
 import ../sample
-import ../visits { midterm_troupe, open_with, refusal, restore, saved_book }
+import ../steps { Step, perform, restore }
+import ../visits { midterm_troupe, open_with, refusal, saved_book }
 
 with test_tabs
 
 const replaced = "The daybook has been replaced since this form was opened, so nothing has been changed. Copy anything that you need, and cancel."
 const remark = "Your remark, for the term report"
 
-fn open_form(address: Str, buttons: [Text], field: Str, entry: Str) -> BrowserTab {
+fn open_form(address: Str, steps: [Step]) -> BrowserTab {
   tab = open_tab(address)
-  for button in buttons { tab.click(button) }
-  tab.type(field, entry)
+  perform(tab, steps)
   tab
+}
+
+fn open_term_form(name: Str) -> BrowserTab {
+  open_form("/settings", [:click("Change the term"), :fill("Term", name)])
 }
 
 fn open_three_forms() -> List<BrowserTab> {
   [
-    open_form("/settings", ["Change the term"], "Last day", "2027-03-05"),
-    open_form("/reports", ["Write a remark on Ada"], remark, "Flying."),
-    open_form("/topics", [css(".box", showing: "Maps"), "Edit"], "Name", "Charts"),
+    open_form("/settings", [:click("Change the term"), :fill("Last day", "2027-03-05")]),
+    open_form("/reports", [:click("Write a remark on Ada"), :fill(remark, "Flying.")]),
+    open_form("/topics", [
+      :click(css(".box", showing: "Maps")),
+      :click("Edit"),
+      :fill("Name", "Charts"),
+    ]),
   ]
 }
 
@@ -54,30 +62,46 @@ test "they still save after a backup of the same daybook is restored" {
 }
 
 test "a form on a first visit's sample is refused once she has started her own daybook" {
-  tab = open_form("/settings", ["Change the term"], "Term", "The southern tour")
+  tab = open_term_form("The southern tour")
   other = open_tab("/")
   for button in ["Start my own daybook", "Save"] { other.click(button) }
   tab.click("Save")
   expect refusal(tab) == replaced and saved_book(tab).term.name == "First term"
 }
 
-// Each button that changes the daybook, after the steps that open its form on the sample.
-fn every_edit() -> List<(Text, List<Text>, Text, Text)> {
-  (topic, lesson) = (css(".box", showing: "Fractions"), "Correct French shopping on Feb 28")
+// A form, the steps that open it on the sample, a field to type in, and those of its buttons that
+// change the daybook.
+type Form { address: Text, opening: List<Step>, field: Text, buttons: List<Text> }
+
+fn form_at(address: Str, opening: [Step], field: Str, buttons: [Text] = ["Save"]) -> Form {
+  Form { address, opening, field, buttons }
+}
+
+fn every_form() -> List<Form> {
+  topic = Step.click(css(".box", showing: "Fractions"))
   [
-    ("/settings", ["Change the term"], "Term", "Save"),
-    ("/settings", ["Start the next term"], "Term", "Save"),
-    ("/settings", ["Start a new daybook"], "Term", "Save"),
-    ("/children", ["Add a child"], "Name", "Save"),
-    ("/children/1", ["Edit details and list"], "Name", "Save"),
-    ("/children/1", ["Edit details and list"], "Name", "Remove"),
-    ("/topics", ["Add a topic"], "Name", "Save"),
-    ("/topics", [topic, "Edit"], "Name", "Save"),
-    ("/topics", [topic, "Edit"], "Name", "Delete"),
-    ("/", ["Log this lesson"], "Note", "Save"),
-    ("/lessons", [lesson], "Note", "Save"),
-    ("/lessons", [lesson], "Note", "Delete"),
+    form_at("/settings", [:click("Change the term")], "Term"),
+    form_at("/settings", [:click("Start the next term")], "Term"),
+    form_at("/settings", [:click("Start a new daybook")], "Term"),
+    form_at("/children", [:click("Add a child")], "Name"),
+    form_at("/children/1", [:click("Edit details and list")], "Name", ["Save", "Remove"]),
+    form_at("/topics", [:click("Add a topic")], "Name"),
+    form_at("/topics", [topic, :click("Edit")], "Name", ["Save", "Delete"]),
+    form_at("/", [:click("Log this lesson")], "Note"),
+    form_at("/lessons", [:click("Correct French shopping on Feb 28")], "Note", ["Save", "Delete"]),
   ]
+}
+
+// A form that has been typed in, and the button that's to be pressed in it.
+type Waiting { tab: BrowserTab, field: Text, button: Text }
+
+fn open_a_form_for_every_button(entry: Str) -> List<Waiting> {
+  every_form().flat_map(form => {
+    form.buttons.map(button => {
+      tab = open_form(form.address, form.opening + [Step.fill(form.field, entry)])
+      Waiting { tab, field: form.field, button }
+    })
+  })
 }
 
 type Source = first_visit | loaded_sample | older_sample | new_daybook | older_backup | other_device
@@ -111,12 +135,12 @@ test "no button in any form changes a daybook that has replaced its own" {
 
   other = open_tab("/settings")
   bring_in(other, before)
-  tabs = every_edit().map(((address, steps, field, _)) => open_form(address, steps, field, "Knots"))
+  forms = open_a_form_for_every_button("Knots")
   bring_in(other, after)
   book = saved_book(other)
-  for at, (_, _, field, button) in every_edit() {
-    tabs[at].click(button)
-    expect refusal(tabs[at]) == replaced and tabs[at].value(field) == "Knots"
+  for Waiting { tab, field, button } in forms {
+    tab.click(button)
+    expect refusal(tab) == replaced and tab.value(field) == "Knots"
     expect saved_book(other) == book
   }
 }
@@ -128,7 +152,7 @@ test "a form is refused just if the daybook is another, wherever either one came
   bring_in(other, Source.all[each(0..Source.all.size)])
   other.visit("/settings")
   backup = download_backup(other)
-  tab = open_form("/settings", ["Change the term"], "Term", "Knots")
+  tab = open_term_form("Knots")
   for source in [Source.loaded_sample, :new_daybook] {
     bring_in(other, source)
     tab.click("Save")
@@ -143,7 +167,7 @@ test "a form is refused just if the daybook is another, wherever either one came
 }
 
 test "a form on a first visit's sample still saves after another tab has changed that sample" {
-  tab = open_form("/settings", ["Change the term"], "Term", "Knots")
+  tab = open_term_form("Knots")
   other = open_tab("/")
   for button in ["Log this lesson", "Save"] { other.click(button) }
   tab.click("Save")
@@ -178,8 +202,13 @@ test "a refused form still shows the topics that were picked in it, and the chil
   set_time_limit(2m)
 
   other = open_with(midterm_troupe(), "/settings")
-  child = open_form("/children/3", ["Edit details and list"], "Already knew", "Counting")
-  topic = open_form("/topics", [css(".box", showing: "Maps"), "Edit"], "Builds on", "Adding")
+  child =
+    open_form("/children/3", [:click("Edit details and list"), :fill("Already knew", "Counting")])
+  topic = open_form("/topics", [
+    :click(css(".box", showing: "Maps")),
+    :click("Edit"),
+    :fill("Builds on", "Adding"),
+  ])
   for tab in [child, topic] { tab.press("enter") }
   topic.click(role(:checkbox, "Bo"))
   bring_in(other, :loaded_sample)

@@ -3,9 +3,8 @@ import ../rules/fixtures {
   ada, adding, after_winter, counting, end_on, february, fractions, in_spring, maps, march,
   spring_term, teach, troupe, winter,
 }
-import ../visits {
-  fill_and_save, gap_count, open_next_term, open_with, refusal, saved_book, start_spring,
-}
+import ../steps { open_next_term, perform_and_save, start_spring }
+import ../visits { gap_count, open_with, refusal, saved_book }
 
 with test_tabs
 
@@ -82,14 +81,14 @@ test "the next term offers the day after this one, says what it will do, and can
     "keeps their school, age and target, and their remark starts blank",
   )
   expect tab.has_text(css("form"), "topics that they hadn't grasped by the old term's last day")
-  fill_and_save(tab, [
-    ("Term", "Spring term"), ("First day", "2027-02-26"), ("Last day", "2027-05-23"),
+  perform_and_save(tab, [
+    :fill("Term", "Spring term"), :fill("First day", "2027-02-26"), :fill("Last day", "2027-05-23"),
   ])
   expect refusal(tab)
     == "Terms can't overlap or change order. This one has to begin after February 26, 2027."
   expect saved_book(tab) == after_winter()
 
-  fill_and_save(tab, [("First day", "2027-03-01")])
+  perform_and_save(tab, [:fill("First day", "2027-03-01")])
   expect saved_book(tab).term == spring_term()
   expect saved_book(tab).children.map((_, child) => child.list)
     == [[adding], [fractions], [fractions, maps]]
@@ -108,7 +107,7 @@ test "the next term is refused until this one's last day has come" {
   tab = open_with(book)
   open_next_term(tab)
   expect tab.value("First day") == "{march(last + 1)}"
-  fill_and_save(tab, [("Term", "Spring term"), ("Last day", "2027-05-23")])
+  perform_and_save(tab, [:fill("Term", "Spring term"), :fill("Last day", "2027-05-23")])
   if last == 1 {
     expect saved_book(tab).term.first == march(2) and saved_book(tab).teacher == "Ines"
   } else {
@@ -121,9 +120,9 @@ test "the next term is refused until this one's last day has come" {
 test "an earlier term can be corrected, up to the day before the next" {
   tab = open_with(in_spring(), "/settings")
   tab.click("Change Winter term")
-  fill_and_save(tab, [("Term", "Deep winter"), ("Last day", "2027-03-01")])
+  perform_and_save(tab, [:fill("Term", "Deep winter"), :fill("Last day", "2027-03-01")])
   expect refusal(tab) == "Terms can't overlap or change order. It has to end before March 1, 2027."
-  fill_and_save(tab, [("Last day", "2027-02-28")])
+  perform_and_save(tab, [:fill("Last day", "2027-02-28")])
   expect tab.texts(css(".list div")).map(it => it.ends_with("January 4, 2027 to February 28, 2027"))
     == [true]
   var book = in_spring()
@@ -131,7 +130,7 @@ test "an earlier term can be corrected, up to the day before the next" {
   expect saved_book(tab) == book
 
   tab.click("Change the term")
-  fill_and_save(tab, [("First day", "2026-09-01"), ("Last day", "2026-12-18")])
+  perform_and_save(tab, [:fill("First day", "2026-09-01"), :fill("Last day", "2026-12-18")])
   expect refusal(tab)
     == "Terms can't overlap or change order. This one has to begin after February 28, 2027."
 }
@@ -143,9 +142,9 @@ test "a term's form saves to its own term, and two tabs can't both start the nex
   open_next_term(starting)
   start_spring(open_tab("/"))
 
-  fill_and_save(correcting, [("Term", "Deep winter")])
-  fill_and_save(starting, [
-    ("Term", "Summer term"), ("First day", "2027-06-01"), ("Last day", "2027-07-01"),
+  perform_and_save(correcting, [:fill("Term", "Deep winter")])
+  perform_and_save(starting, [
+    :fill("Term", "Summer term"), :fill("First day", "2027-06-01"), :fill("Last day", "2027-07-01"),
   ])
   expect refusal(starting).starts_with("The terms have changed since this form was opened.")
   expect saved_book(starting).terms_from_newest().map(it => it.1.name)
@@ -155,6 +154,6 @@ test "a term's form saves to its own term, and two tabs can't both start the nex
 test "a new daybook has none of the old one's terms" {
   tab = open_with(in_spring(), "/settings")
   tab.click("Start a new daybook")
-  fill_and_save(tab, [("First day", "2027-01-01")])
+  perform_and_save(tab, [:fill("First day", "2027-01-01")])
   expect saved_book(tab).terms_from_newest().map(it => it.1.name) == ["First term"]
 }

@@ -1,6 +1,6 @@
 import test_tabs { BrowserTab, css, open_tab, role }
 import ../rules/fixtures { ada, adding, bo, counting, cy, fractions, maps, teach }
-import ../visits { midterm_troupe, open_with, saved_book }
+import ../visits { midterm_troupe, open_with, refusal, saved_book }
 
 with test_tabs
 

@@ -7,6 +7,7 @@ import ../rules/fixtures { ada, adding, bo, counting, cy, fractions, january, ma
 import ../rules/ids { LessonId }
 import ../rules/lesson { Lesson, Mark, Share }
 import ../rules/term { Term }
+import ../steps { Step, perform }
 import ../visits { midterm_troupe, open_with, saved_book }
 
 with test_tabs
@@ -14,34 +15,33 @@ with test_tabs
 // The forms for Maps, for Bo, for the only lesson and for the term.
 type Form = topic | child | lesson | term
 
-// An edit types its text in the target, or clicks the target if it has none.
-const edits: List<(Form, Text, Text?)> = [
-  (:child, "Name", "Bob"),
-  (:child, "Age (optional)", "9"),
-  (:child, "Joined (optional)", "2027-01-02"),
-  (:child, "Left (optional)", "2027-01-30"),
-  (:child, "Home school", "Dale School"),
-  (:child, "Hours this term", "7"),
-  (:child, "Remove: Adding", none),
-  (:child, "Remove: Counting", none),
-  (:child, "Your remark, for the term report", "Bo juggles."),
-  (:topic, "Name", "Maps and charts"),
-  (:topic, "Subject", "history"),
-  (:topic, "Remove: Counting", none),
-  (:topic, "Bo", none),
-  (:topic, "Cy", none),
-  (:lesson, "Topic", "Fractions"),
-  (:lesson, "Date", "2027-01-09"),
-  (:lesson, "Minutes", "50"),
-  (:lesson, "Second subject", "arts"),
-  (:lesson, "Town", "Ripon"),
-  (:lesson, "Note", "In the lorry"),
-  (:lesson, "Ada: Understood", none),
-  (:lesson, "Cy: Away", none),
-  (:term, "Your name, to sign the reports", "Ines"),
-  (:term, "Term", "Spring term"),
-  (:term, "First day", "2027-01-01"),
-  (:term, "Last day", "2027-05-01"),
+const edits: List<(Form, Step)> = [
+  (:child, :fill("Name", "Bob")),
+  (:child, :fill("Age (optional)", "9")),
+  (:child, :fill("Joined (optional)", "2027-01-02")),
+  (:child, :fill("Left (optional)", "2027-01-30")),
+  (:child, :fill("Home school", "Dale School")),
+  (:child, :fill("Hours this term", "7")),
+  (:child, :click("Remove: Adding")),
+  (:child, :click("Remove: Counting")),
+  (:child, :fill("Your remark, for the term report", "Bo juggles.")),
+  (:topic, :fill("Name", "Maps and charts")),
+  (:topic, :fill("Subject", "history")),
+  (:topic, :click("Remove: Counting")),
+  (:topic, :click("Bo")),
+  (:topic, :click("Cy")),
+  (:lesson, :fill("Topic", "Fractions")),
+  (:lesson, :fill("Date", "2027-01-09")),
+  (:lesson, :fill("Minutes", "50")),
+  (:lesson, :fill("Second subject", "arts")),
+  (:lesson, :fill("Town", "Ripon")),
+  (:lesson, :fill("Note", "In the lorry")),
+  (:lesson, :click("Ada: Understood")),
+  (:lesson, :click("Cy: Away")),
+  (:term, :fill("Your name, to sign the reports", "Ines")),
+  (:term, :fill("Term", "Spring term")),
+  (:term, :fill("First day", "2027-01-01")),
+  (:term, :fill("Last day", "2027-05-01")),
 ]
 
 fn before_the_edits() -> Daybook {
@@ -86,7 +86,7 @@ fn after_the_edits() -> Daybook {
   book
 }
 
-fn fill_in(tab: BrowserTab, form: Form, chosen: [(Form, Text, Text?)]) {
+fn fill_in(tab: BrowserTab, form: Form, chosen: [(Form, Step)]) {
   (address, button) = match form {
     :child => ("/children/2", "Edit details and list")
     :topic => ("/topics", "Edit")
@@ -97,8 +97,8 @@ fn fill_in(tab: BrowserTab, form: Form, chosen: [(Form, Text, Text?)]) {
   tab.visit(address)
   if form == :topic { tab.click(css(".box", showing: "Maps")) }
   tab.click(button)
-  for (_, target, text) in chosen.filter(it => it.0 == form) {
-    if text is some(typed) { tab.type(target, typed) } else { tab.click(target) }
+  for (_, step) in chosen.filter(it => it.0 == form) {
+    perform(tab, [step])
     tab.focus("Save")
   }
 }

@@ -1,7 +1,7 @@
 import test_tabs { BrowserTab, css }
+import ../rules/daybook { Daybook }
 import ../rules/fixtures { ada, adding, bo, counting, cy, maps, teach }
 import ../visits { midterm_troupe, open_with }
-import ../rules/daybook { Daybook }
 
 with test_tabs
 

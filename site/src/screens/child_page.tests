@@ -2,6 +2,7 @@ import test_tabs { css }
 import time { Date }
 import ../rules/fixtures { ada, adding, bo, counting, cy, january, maps, teach }
 import ../rules/lesson { Share }
+import ../steps { Step, perform_and_save }
 import ../visits { midterm_troupe, open_with, saved_book }
 
 with test_tabs
@@ -66,15 +67,14 @@ test "an edit keeps whatever wasn't touched" {
 
 test "a child's age, first day and remark are saved, and outlast the next edit" {
   tab = open_with(cy_at_work(), "/children/2")
-  for (field, entry) in [
-    ("Age (optional)", "9"),
-    ("Joined (optional)", "2027-01-08"),
-    ("Your remark, for the term report", "Bo juggles."),
-    ("Hours this term", "5"),
+  for step in [
+    Step.fill("Age (optional)", "9"),
+    :fill("Joined (optional)", "2027-01-08"),
+    :fill("Your remark, for the term report", "Bo juggles."),
+    :fill("Hours this term", "5"),
   ] {
     tab.click("Edit details and list")
-    tab.type(field, entry)
-    tab.click("Save")
+    perform_and_save(tab, [step])
   }
 
   expect saved_book(tab).children[bo] == Child {

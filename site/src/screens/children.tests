@@ -1,7 +1,7 @@
 import test_tabs { BrowserTab, css, open_tab, role }
 import ../rules/child { Child }
 import ../rules/fixtures { ada, adding, bo, counting, cy, maps, teach }
-import ../visits { midterm_troupe, open_with, saved_book }
+import ../visits { midterm_troupe, open_with, refusal, saved_book }
 
 with test_tabs
 

@@ -1,7 +1,8 @@
 import test_tabs { css, open_tab }
 import ../rules/fixtures { ada, counting, teach }
 import ../rules/lesson { Share }
-import ../visits { midterm_troupe, open_with, restore, saved_book }
+import ../steps { Step, perform, restore }
+import ../visits { midterm_troupe, open_with, saved_book }
 
 with test_tabs
 
@@ -85,12 +86,14 @@ test "whatever takes the place of an unreadable daybook, it can be rescued then 
   text = each("half a daybook", json.encode(midterm_troupe()).replace("[2,3]", "[2,9]"))
   tab.store(:unsent, "daybook", text)
   tab.reload()
-  steps = each("Change the term,Save", "Start a new daybook,Save", "Load the sample,Replace,Undo")
-  for button in steps.split(',') {
-    if button == "Save" { tab.type("Term", "Spring term") }
-    tab.click(button)
-  }
+  rename = Step.fill("Term", "Spring term")
+  ways: List<List<Step>> = [
+    [:click("Change the term"), rename, :click("Save")],
+    [:click("Start a new daybook"), rename, :click("Save")],
+    [:click("Load the sample"), :click("Replace"), :click("Undo")],
+  ]
 
+  perform(tab, ways[each(0..ways.size)])
   for _ in 0..2 {
     tab.click("Term and backups")
     is_replaced = tab.stored(:unsent, "daybook") != text

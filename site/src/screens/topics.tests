@@ -1,7 +1,7 @@
 import test_tabs { css }
+import ../rules/daybook { Daybook }
 import ../rules/fixtures { ada, adding, bo, counting, cy, fractions, teach }
 import ../visits { midterm_troupe, open_with, roll }
-import ../rules/daybook { Daybook }
 
 with test_tabs
 
