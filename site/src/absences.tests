@@ -2,6 +2,7 @@
 import test_tabs { BrowserTab, css }
 import ./rules/daybook { Daybook }
 import ./rules/fixtures { ada, adding, bo, counting, fractions, teach }
+import ./steps { edit_lesson }
 import ./visits { midterm_troupe, open_with }
 
 with test_tabs
@@ -66,10 +67,7 @@ test "a base only makes a child ready from the day after it was understood" {
   tab = open_with(book)
   expect letters(tab)[0].ends_with("Grasped: Counting / Not yet taught: Adding; Maps")
 
-  tab.click("Lessons")
-  tab.click("Correct Counting on Jan 7")
-  tab.type("Date", "2027-01-06")
-  tab.click("Save")
+  edit_lesson(tab, "Counting on Jan 7", [:fill("Date", "2027-01-06")])
   expect letters(tab)[0].ends_with("Missed, to be made up: Adding / Not yet taught: Maps")
 }
 

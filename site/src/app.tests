@@ -5,7 +5,7 @@ import ./rules/child { Child }
 import ./rules/daybook { Daybook }
 import ./rules/fixtures { bo, counting, cy, february, in_spring, leave, teach, winter }
 import ./rules/term { Term }
-import ./steps { restore }
+import ./steps { edit_child, edit_topic, restore }
 import ./visits { large_troupe, midterm_troupe, open_with, roll, saved_book }
 
 with test_tabs
@@ -100,15 +100,10 @@ test "a daybook that was saved with repeats still opens, and can be mended" {
   saved = json.encode(midterm_troupe()).replace(`"Bo"`, `"Ada"`).replace(`[2,3]`, `[2,3,2]`)
   tab.store(:unsent, "daybook", saved)
   tab.visit("/topics")
-  tab.click(css(".box", showing: "Maps"))
-  tab.click("Edit")
-  tab.click("Save")
+  edit_topic(tab, "Maps", [])
   expect tab.is_visible("Topic saved.") and saved_book(tab).list_of(bo).size == 3
 
-  tab.visit("/children/2")
-  tab.click("Edit details and list")
-  tab.type("Name", "Bo")
-  tab.click("Save")
+  edit_child(tab, bo, [:fill("Name", "Bo")])
   expect saved_book(tab) == midterm_troupe()
 }
 

@@ -3,7 +3,7 @@ import test_tabs { css, open_tab, wait }
 import ./rules/child { Child }
 import ./rules/fixtures { ada, after_winter, bo, cy, february, january, leave, march }
 import ./rules/ids { LessonId }
-import ./steps { edit_child, perform_and_save }
+import ./steps { edit_child, edit_lesson, perform_and_save }
 import ./visits { gap_count, midterm_troupe, open_with, refusal, roll, saved_book }
 
 with test_tabs
@@ -17,8 +17,7 @@ test "a child can't leave before a lesson that they came to, and it can't be mov
   perform_and_save(tab, [:fill("Left (optional)", "2027-02-16")])
   expect saved_book(tab).children[ada].left == february(16)
 
-  for button in ["Lessons", "Correct Maps on Feb 16", "Cy: Came"] { tab.click(button) }
-  perform_and_save(tab, [:fill("Date", "2027-02-17")])
+  edit_lesson(tab, "Maps on Feb 16", [:click("Cy: Came"), :fill("Date", "2027-02-17")])
   expect refusal(tab) == "Ada had left the troupe by that day, so can't be marked."
   expect tab.is_disabled("Ada: Came") and saved_book(tab).lessons == after_winter().lessons
   for button in ["Ada: Away", "Save"] { tab.click(button) }

@@ -2,7 +2,7 @@
 import json
 import test_tabs { BrowserTab, css, open_tab }
 import ./rules/fixtures { ada, adding, bo, counting, cy, fractions, maps, teach }
-import ./steps { perform, restore }
+import ./steps { download_backup, perform, pick, restore }
 import ./visits { midterm_troupe, open_with, saved_book }
 
 with test_tabs
@@ -110,9 +110,8 @@ test "any backup comes back whole on another device, and both are told what's wr
 
   laptop = open_tab("/settings")
   laptop.store(:unsent, "daybook", each(text, with_repeats))
-  laptop.click("Download a backup")
   phone = open_tab("/settings", browser: "phone")
-  restore(phone, laptop.downloads()[0].body)
+  restore(phone, download_backup(laptop))
   asked = question(phone)
   phone.click("Replace")
   expect json.encode(saved_book(phone)) == text
@@ -130,15 +129,9 @@ test "a lesson is logged on the topic that was picked, though another has its na
   tab = open_with(midterm_troupe(), "/settings")
   restore(tab, json.encode(midterm_troupe()).replace(`"Maps"`, `"Counting"`))
   for button in ["Replace", "Log a lesson", "Ada: Understood"] { tab.click(button) }
-  tab.type("Topic", "cou")
-  tab.click(css("[role=option]", showing: "Geography"))
+  pick(tab, "Topic", "cou", "Geography")
   tab.click("Save")
   expect saved_book(tab).lessons.values().map(lesson => lesson.topic) == [maps]
-}
-
-fn pick_counting(tab: BrowserTab, field: Str, subject: Str) {
-  tab.type(field, "cou")
-  tab.click(css("[role=option]", showing: subject))
 }
 
 type Way = map | gaps | picked | corrected | list | knew | bases
@@ -164,7 +157,7 @@ test "however a topic is chosen, it isn't mistaken for another of its name" {
     :gaps => for button in ["Gaps", "Log a catch-up on Counting"] { tab.click(button) }
     :picked => {
       for button in ["Log a lesson", "Cy: Came"] { tab.click(button) }
-      pick_counting(tab, "Topic", subject)
+      pick(tab, "Topic", "cou", subject)
     }
     :corrected => for button in ["Lessons", "Correct Counting on Jan 5", "Cy: Came"] {
       tab.click(button)
@@ -174,12 +167,12 @@ test "however a topic is chosen, it isn't mistaken for another of its name" {
       perform(tab, [
         :fill("Name", "Di"), :fill("Home school", "Dale"), :fill("Hours this term", "1"),
       ])
-      pick_counting(tab, if way == :list { "The school's list" } else { "Already knew" }, subject)
+      pick(tab, if way == :list { "The school's list" } else { "Already knew" }, "cou", subject)
     }
     :bases => {
       for button in ["Topics", "Add a topic"] { tab.click(button) }
       tab.type("Name", "Knots")
-      pick_counting(tab, "Builds on", subject)
+      pick(tab, "Builds on", "cou", subject)
     }
   }
 

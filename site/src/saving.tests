@@ -2,6 +2,7 @@ import json
 import test_tabs { BrowserTab, css }
 import ./rules/daybook { Daybook }
 import ./rules/fixtures { ada, maps, teach }
+import ./steps { remark }
 import ./visits { midterm_troupe, open_with, saved_book }
 
 with test_tabs
@@ -70,7 +71,7 @@ test "the browser asks before a reload just if a form has something unsaved" {
 
   (address, open, field) = each(
     ("/", "Log this lesson", "Note"),
-    ("/reports", "Write a remark on Ada", "Your remark, for the term report"),
+    ("/reports", "Write a remark on Ada", remark),
     ("/topics", "Add a topic", "Name"),
     ("/settings", "Change the term", "Term"),
   )

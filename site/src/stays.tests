@@ -2,11 +2,14 @@
 import test_tabs { BrowserTab, css, open_tab }
 import ./rules/daybook { Daybook }
 import ./rules/fixtures { ada, cy, february, maps, stay, teach_on }
-import ./steps { Step, perform_and_save, restore, start_spring }
+import ./steps {
+  Step, download_backup, edit_lesson, open_lesson, perform_and_save, restore, start_spring,
+}
 import ./visits { midterm_troupe, open_with, refusal, saved_book }
 
 with test_tabs
 
+const the_lesson = "Maps on Feb 16"
 const adas_minutes = "Ada: Minutes there"
 const cys_minutes = "Cy: Minutes there"
 
@@ -32,17 +35,6 @@ fn card(tab: BrowserTab) -> List<Text> {
 fn lake_letter(tab: BrowserTab) -> List<Text> {
   for button in ["Reports", "Lake School"] { tab.click(button) }
   tab.texts(css(".letter :is(.summary, dt, dd)"))
-}
-
-fn correct(tab: BrowserTab, marks: [Str] = []) {
-  tab.click(css("nav a", text: "Lessons"))
-  tab.click("Correct Maps on Feb 16")
-  for mark in marks { tab.click(mark) }
-}
-
-fn correct_to(tab: BrowserTab, steps: [Step]) {
-  correct(tab)
-  perform_and_save(tab, steps)
 }
 
 test "each child who is marked has a box for their minutes, which starts blank" {
@@ -87,15 +79,16 @@ test "a child's own minutes are in their hours, pace, chart and letter, and afte
 
 test "Came and Understood keep a child's minutes, and Away drops them" {
   tab = open_with(called_away())
-  correct(tab, ["Cy: Understood", "Save"])
+  edit_lesson(tab, the_lesson, [:click("Cy: Understood")])
   expect saved_book(tab).has_grasped(cy, maps) and earned(tab) == ["40 min", "0 min", "15 min"]
   expect card(tab) == ["Understood: Ada and Cy (15 min)"]
 
-  correct(tab, ["Cy: Away", "Save"])
+  edit_lesson(tab, the_lesson, [:click("Cy: Away")])
   expect lake_letter(tab)[0].starts_with("Cy came to 0 lessons, for 0 min in all.")
   expect lake_letter(tab)[1..3] == ["Missed, to be made up", "Maps"]
 
-  correct(tab, ["Cy: Came"])
+  open_lesson(tab, the_lesson)
+  tab.click("Cy: Came")
   expect tab.value(cys_minutes) == ""
   tab.click("Save")
   expect earned(tab) == ["40 min", "0 min", "40 min"]
@@ -103,7 +96,7 @@ test "Came and Understood keep a child's minutes, and Away drops them" {
 
 test "Away drops the minutes at once, even ones that would be refused" {
   tab = open_with(called_away())
-  correct(tab)
+  open_lesson(tab, the_lesson)
   tab.type(cys_minutes, each("15", "lots"))
   for mark in ["Cy: Away", "Cy: Came"] { tab.click(mark) }
   expect tab.value(cys_minutes) == ""
@@ -113,7 +106,7 @@ test "Away drops the minutes at once, even ones that would be refused" {
 
 test "minutes are refused, by the child's name, unless they're a whole number within the lesson" {
   tab = open_with(called_away())
-  correct(tab)
+  open_lesson(tab, the_lesson)
   for typed in ["0", "41", "7.5", "-5", "1e1", "1 5", "ten", "99999999999999999999"] {
     perform_and_save(tab, [:fill(cys_minutes, typed)])
     expect refusal(tab)
@@ -127,7 +120,7 @@ test "minutes are refused, by the child's name, unless they're a whole number wi
 
 test "the lesson's own length is saved as a blank, which follows a later correction" {
   tab = open_with(called_away())
-  correct_to(tab, [
+  edit_lesson(tab, the_lesson, [
     each(
       Step.fill(cys_minutes, "40"),
       :fill(cys_minutes, ""),
@@ -136,15 +129,15 @@ test "the lesson's own length is saved as a blank, which follows a later correct
     ),
   ])
   expect card(tab) == ["Understood: Ada", "Came: Cy"]
-  correct_to(tab, [:fill("Minutes", "50")])
+  edit_lesson(tab, the_lesson, [:fill("Minutes", "50")])
   expect earned(tab) == ["50 min", "0 min", "50 min"]
 }
 
 test "a number stays as the length is corrected, so the lesson can't be made shorter than that" {
   tab = open_with(called_away())
-  correct_to(tab, [:fill("Minutes", "60")])
+  edit_lesson(tab, the_lesson, [:fill("Minutes", "60")])
   expect earned(tab) == ["1 h", "0 min", "15 min"]
-  correct_to(tab, [:fill("Minutes", "10")])
+  edit_lesson(tab, the_lesson, [:fill("Minutes", "10")])
   expect refusal(tab)
     == "Cy's minutes have to be a whole number from 1 to the lesson's 10, not “15”."
   perform_and_save(tab, [:fill(cys_minutes, "5")])
@@ -155,7 +148,7 @@ test "a number stays as the length is corrected, so the lesson can't be made sho
 
 test "a change to the minutes is asked about before it's discarded, unless it's been taken back" {
   tab = open_with(called_away())
-  correct(tab)
+  open_lesson(tab, the_lesson)
   tab.type(adas_minutes, "25")
   for button in ["Cancel", "Keep editing"] { tab.click(button) }
   tab.type(adas_minutes, "")
@@ -168,7 +161,7 @@ test "the roll fits a phone, and marking a child moves no button" {
 
   tab = open_with(called_away())
   tab.resize(each(320, 360, 500), 1000)
-  correct(tab)
+  open_lesson(tab, the_lesson)
   places = ["Bo: Came", "Cy: Came"].map(button => tab.bounding_box(button))
   tab.click("Bo: Came")
   expect ["Bo: Came", "Cy: Came"].map(button => tab.bounding_box(button)) == places
@@ -179,8 +172,8 @@ test "the roll fits a phone, and marking a child moves no button" {
 // Two tabs that each have the lesson's form open.
 fn two_forms() -> (BrowserTab, BrowserTab) {
   (first, second) = (open_with(called_away()), open_tab("/"))
-  correct(first)
-  correct(second)
+  open_lesson(first, the_lesson)
+  open_lesson(second, the_lesson)
   (first, second)
 }
 
@@ -235,7 +228,7 @@ test "if one tab shortens a lesson and another gives longer minutes, the later s
 
 test "the minutes of a child who is removed in another tab don't stop the form" {
   first = open_with(called_away())
-  correct(first)
+  open_lesson(first, the_lesson)
   first.type(cys_minutes, "99")
   second = open_tab("/children/3")
   for button in ["Edit details and list", "Remove"] { second.click(button) }
@@ -261,7 +254,7 @@ test "correcting a child's minutes in an earlier term changes that one letter" {
   perform_and_save(tab, [:fill("Last day", "2027-02-26")])
   start_spring(tab)
   before = letters(tab)
-  correct_to(tab, [:fill(cys_minutes, "20")])
+  edit_lesson(tab, the_lesson, [:fill(cys_minutes, "20")])
   after = letters(tab)
   expect after[2].contains("Cy came to 1 lesson, for 20 min in all.")
   expect after[3].contains("Cy came to 0 lessons, for 0 min in all.")
@@ -270,9 +263,8 @@ test "correcting a child's minutes in an earlier term changes that one letter" {
 
 test "a backup keeps the minutes, and removing the child leaves the others theirs" {
   laptop = open_with(called_away(), "/settings")
-  laptop.click("Download a backup")
   phone = open_tab("/settings", browser: "phone")
-  restore(phone, laptop.downloads()[0].body)
+  restore(phone, download_backup(laptop))
   phone.click("Replace")
   expect earned(phone) == ["40 min", "0 min", "15 min"]
 

@@ -10,7 +10,10 @@ import ./rules/fixtures {
 }
 import ./rules/ids { ChildId, TopicId }
 import ./rules/term { Term }
-import ./steps { edit_child, perform_and_save, restore, start_spring }
+import ./steps {
+  download_backup, edit_child, edit_lesson, edit_topic, open_topic, perform_and_save, pick, remark,
+  restore, start_spring,
+}
 import ./visits { gap_count, open_with, refusal, saved_book }
 
 with test_tabs
@@ -87,8 +90,7 @@ test "a lesson earns minutes in the term that has its date, and between terms on
     "Fractions",
   ]
 
-  for button in ["Lessons", "Correct Maps on Feb 26"] { tab.click(button) }
-  perform_and_save(tab, [:fill("Date", "2027-02-27")])
+  edit_lesson(tab, "Maps on Feb 26", [:fill("Date", "2027-02-27")])
   expect lines(tab, "Winter", "Lake")[1..] == [
     "Cy came to 0 lessons, for 0 min in all. That is 1 h short of your target of 1 h. Of the 2 topics on your list, Cy has grasped 0.",
     "Missed, to be made up",
@@ -183,8 +185,6 @@ test "two terms of one name are told apart by their first days" {
     == ["Winter term, from Mar 1, 2027", "Winter term, from Jan 4, 2027"]
 }
 
-const remark = "Your remark, for the term report"
-
 test "an earlier letter corrects a child's school, age, target, list and remark for that term alone" {
   tab = open_with(in_spring())
   spring_letters = letters(tab, "Spring")
@@ -213,16 +213,9 @@ test "an earlier letter corrects a child's school, age, target, list and remark 
 test "an earlier letter follows a child's name, what they already knew, and a topic's name" {
   tab = open_with(in_spring())
   edit_child(tab, cy, [:fill("Already knew", "Maps"), :fill("Name", "Cyrus")])
-  edit_topic(tab, "Fractions")
-  perform_and_save(tab, [:fill("Name", "Halves")])
+  edit_topic(tab, "Fractions", [:fill("Name", "Halves")])
   found = lines(tab, "Winter", "Lake")
   expect found[0] == "Cyrus" and found[2..] == ["Grasped", "Maps", "Not yet taught", "Halves"]
-}
-
-fn edit_topic(tab: BrowserTab, name: Str) {
-  tab.click("Topics")
-  tab.click(css(".box", showing: name))
-  tab.click("Edit")
 }
 
 test "a child's form saves to the term that it was opened for, though another has been started" {
@@ -244,7 +237,7 @@ test "a child's form saves to the term that it was opened for, though another ha
 
 test "so does a topic's form, but a new child only goes in the newest term" {
   (topic, child) = (open_with(after_winter()), open_tab("/children"))
-  edit_topic(topic, "Maps")
+  open_topic(topic, "Maps")
   for name in ["Bo", "Cy"] { topic.click(role(:checkbox, name)) }
   child.click("Add a child")
   start_spring(open_tab("/"))
@@ -264,7 +257,7 @@ test "a form for a term that has been undone saves nothing" {
   start_spring(other)
   (child, topic, term) = (open_tab("/children/1"), open_tab("/"), open_tab("/settings"))
   child.click("Edit details and list")
-  edit_topic(topic, "Maps")
+  open_topic(topic, "Maps")
   topic.click(role(:checkbox, "Bo"))
   term.click("Change the term")
   other.click("Undo")
@@ -340,7 +333,7 @@ test "work on a later term changes its own letters, and no earlier one" {
     "Cy",
   ]
 
-  edit_topic(tab, "Fractions")
+  open_topic(tab, "Fractions")
   for name in ["Ada", "Bo", "Cy"] { tab.click(role(:checkbox, name)) }
   tab.click("Save")
   expect saved_book(tab).children.all((_, child) => not child.list.has(fractions))
@@ -356,9 +349,9 @@ test "a backup carries every letter of every term to another device" {
   laptop = open_with(after_winter())
   work_on_spring(laptop)
   edit_child(laptop, bo, [:fill("Left (optional)", "2027-03-01")])
-  for button in ["Term and backups", "Download a backup"] { laptop.click(button) }
+  laptop.click("Term and backups")
   phone = open_tab("/settings", browser: "phone")
-  restore(phone, laptop.downloads()[0].body)
+  restore(phone, download_backup(laptop))
   expect phone.has_text(css("dialog"), "It has 4 children and 4 lessons, in 2 terms.")
   phone.click("Replace")
   for term in ["Winter", "Spring"] { expect letters(phone, term) == letters(laptop, term) }
@@ -371,11 +364,10 @@ test "a form that's refused saves none of its fields, in either term" {
   book.set_topic(TopicId(5), Topic { name: "Knots", subject: :arts })
   tab = open_with(book, "/children/1")
   tab.click("Edit details and list")
-  tab.type("Already knew", "kno")
-  tab.click(css("[role=option]", showing: "Knots"))
+  pick(tab, "Already knew", "kno", "Knots")
   other = open_tab("/")
   start_spring(other)
-  edit_topic(other, "Knots")
+  open_topic(other, "Knots")
   other.click("Delete")
   before = saved_book(other)
   perform_and_save(tab, [:fill(remark, "Well done.")])

@@ -3,26 +3,18 @@ import test_tabs { BrowserTab, css, open_tab }
 import ../rules/daybook { Daybook }
 import ../rules/fixtures { ada, maps, teach }
 import ../rules/lesson { Share }
-import ../steps { Step, perform, perform_and_save }
+import ../steps { Step, edit_lesson, edit_topic, open_lesson, perform, perform_and_save }
 import ../visits { midterm_troupe, open_with, refusal, saved_book }
 
 with test_tabs
+
+const the_lesson = "Maps on Jan 5"
 
 // Ada came to 40 minutes of Maps, which is Geography, and 10 of them were Maths.
 fn with_lesson() -> Daybook {
   var book = midterm_troupe()
   teach(edit book, 5, maps, came: [ada], minutes: 40, share: Share { subject: :maths, minutes: 10 })
   book
-}
-
-fn open_correction(tab: BrowserTab) {
-  tab.click("Lessons")
-  tab.click(css(".lesson button"))
-}
-
-fn correct(tab: BrowserTab, steps: [Step]) {
-  open_correction(tab)
-  perform_and_save(tab, steps)
 }
 
 fn time_by_subject(tab: BrowserTab) -> Text {
@@ -36,22 +28,22 @@ test "a halved lesson stays halved when it's shortened, and when it's lengthened
   tab = open_with(midterm_troupe())
   tab.click("Log Maps")
   perform_and_save(tab, [:fill("Minutes", "60"), :fill("Second subject", "maths")])
-  correct(tab, [:fill("Minutes", "30")])
+  edit_lesson(tab, "Maps on Mar 1", [:fill("Minutes", "30")])
   expect time_by_subject(tab) == "Maths 15 min; Geography 15 min"
-  correct(tab, [:fill("Minutes", "60")])
+  edit_lesson(tab, "Maps on Mar 1", [:fill("Minutes", "60")])
   expect time_by_subject(tab) == "Maths 30 min; Geography 30 min"
 }
 
 test "the second subject's part of a new length is rounded down, but is at least a minute" {
   (length, maths, geography) = each(("60", 15, 45), ("15", 3, 12), ("2", 1, 1))
   tab = open_with(with_lesson())
-  correct(tab, [:fill("Minutes", length)])
+  edit_lesson(tab, the_lesson, [:fill("Minutes", length)])
   expect time_by_subject(tab) == "Maths {maths} min; Geography {geography} min"
 }
 
 test "one minute is refused, and the lengths that are typed on the way change nothing" {
   tab = open_with(with_lesson())
-  correct(tab, [:fill("Minutes", "1")])
+  edit_lesson(tab, the_lesson, [:fill("Minutes", "1")])
   expect refusal(tab) == "One minute can't be divided between two subjects."
   perform_and_save(tab, [:fill("Minutes", "3"), :fill("Minutes", "40")])
   expect tab.is_visible("Lesson saved.") and saved_book(tab) == with_lesson()
@@ -72,7 +64,7 @@ test "a new lesson keeps the proportions that its slider was set to, and the sli
 
 test "one tab's length and another's slider are both kept, whichever is saved first" {
   (shortening, sliding) = (open_with(with_lesson()), open_tab("/"))
-  for tab in [shortening, sliding] { open_correction(tab) }
+  for tab in [shortening, sliding] { open_lesson(tab, the_lesson) }
   shortening.type("Minutes", "20")
   sliding.type("Minutes for Maths", "20")
   for tab in each([shortening, sliding], [sliding, shortening]) { tab.click("Save") }
@@ -81,17 +73,10 @@ test "one tab's length and another's slider are both kept, whichever is saved fi
 
 test "a correction that brings back a division which another tab took off has its form's proportions" {
   tab = open_with(with_lesson())
-  open_correction(tab)
-  correct(open_tab("/"), [:fill("Second subject", "")])
+  open_lesson(tab, the_lesson)
+  edit_lesson(open_tab("/"), the_lesson, [:fill("Second subject", "")])
   perform_and_save(tab, [:fill("Second subject", "english")])
   expect time_by_subject(tab) == "English 10 min; Geography 30 min"
-}
-
-fn move_maps_to(tab: BrowserTab, subject: Str) {
-  tab.visit("/topics")
-  tab.click(css(".box", showing: "Maps"))
-  tab.click("Edit")
-  perform_and_save(tab, [:fill("Subject", subject)])
 }
 
 test "a correction keeps the division while both subjects are the same, unless it takes it off" {
@@ -104,20 +89,20 @@ test "a correction keeps the division while both subjects are the same, unless i
   )
 
   tab = open_with(with_lesson())
-  move_maps_to(tab, "maths")
+  edit_topic(tab, "Maps", [:fill("Subject", "maths")])
   expect time_by_subject(tab) == "Maths 40 min"
-  open_correction(tab)
+  open_lesson(tab, the_lesson)
   expect tab.is_visible("That's the topic's own subject, so it gets all the minutes.")
   perform_and_save(tab, [:fill(field, entry)])
   expect time_by_subject(tab) == meanwhile
-  move_maps_to(tab, "geography")
+  edit_topic(tab, "Maps", [:fill("Subject", "geography")])
   expect time_by_subject(tab) == afterward
 }
 
 test "the division is kept if another tab moves the topic while the correction is open" {
   tab = open_with(with_lesson())
-  open_correction(tab)
-  move_maps_to(open_tab("/"), "maths")
+  open_lesson(tab, the_lesson)
+  edit_topic(open_tab("/"), "Maps", [:fill("Subject", "maths")])
   perform_and_save(tab, [:fill("Minutes", "1")])
   expect refusal(tab) == "One minute can't be divided between two subjects."
   perform_and_save(tab, [:fill("Minutes", "40")])
@@ -126,6 +111,8 @@ test "the division is kept if another tab moves the topic while the correction i
 
 test "a correction that makes the two subjects the same divides nothing" {
   tab = open_with(with_lesson())
-  correct(tab, [each(Step.fill("Topic", "Counting"), :fill("Second subject", "geography"))])
+  edit_lesson(tab, the_lesson, [
+    each(Step.fill("Topic", "Counting"), :fill("Second subject", "geography")),
+  ])
   expect saved_book(tab).lessons.values().map(it => it.share) == [none]
 }

@@ -2,6 +2,7 @@ import test_tabs { BrowserTab, css, open_tab }
 import ../rules/curriculum { Topic }
 import ../rules/fixtures { ada, bo, counting, cy, january, maps }
 import ../rules/lesson { Lesson, Share }
+import ../steps { edit_topic, pick }
 import ../visits { midterm_troupe, open_with, roll, saved_book }
 
 with test_tabs
@@ -169,17 +170,10 @@ test "a lesson stays with its topic if that's renamed in another tab" {
   way = each("from the bill", "typed", "picked")
   first.click(if way == "from the bill" { "Log this lesson" } else { "Log a lesson" })
   if way == "typed" { first.type("Topic", "counting") }
-  if way == "picked" {
-    first.type("Topic", "cou")
-    first.click(css("[role=option]", showing: "Counting"))
-  }
+  if way == "picked" { pick(first, "Topic", "cou", "Counting") }
 
   first.press_in("Ada: Understood", "enter")
-  second = open_tab("/topics")
-  second.click(css(".box", showing: "Counting"))
-  second.click("Edit")
-  second.type("Name", "Numbers")
-  second.click("Save")
+  edit_topic(open_tab("/"), "Counting", [:fill("Name", "Numbers")])
   first.click("Save")
   expect saved_book(first).has_grasped(ada, counting)
   expect saved_book(first).curriculum.topics.size == 4

@@ -3,13 +3,12 @@ import json
 import test_tabs { BrowserTab, css, open_tab, role }
 import ../rules/fixtures { ada, in_spring, maps, march, winter }
 import ../sample
-import ../steps { Step, perform, restore }
+import ../steps { Step, download_backup, opening_topic, perform, remark, restore }
 import ../visits { midterm_troupe, open_with, refusal, saved_book }
 
 with test_tabs
 
 const replaced = "The daybook has been replaced since this form was opened, so nothing has been changed. Copy anything that you need, and cancel."
-const remark = "Your remark, for the term report"
 
 fn open_form(address: Str, steps: [Step]) -> BrowserTab {
   tab = open_tab(address)
@@ -25,17 +24,8 @@ fn open_three_forms() -> List<BrowserTab> {
   [
     open_form("/settings", [:click("Change the term"), :fill("Last day", "2027-03-05")]),
     open_form("/reports", [:click("Write a remark on Ada"), :fill(remark, "Flying.")]),
-    open_form("/topics", [
-      :click(css(".box", showing: "Maps")),
-      :click("Edit"),
-      :fill("Name", "Charts"),
-    ]),
+    open_form("/topics", opening_topic("Maps") + [Step.fill("Name", "Charts")]),
   ]
-}
-
-fn download_backup(tab: BrowserTab) -> List<u8> {
-  tab.click("Download a backup")
-  tab.downloads().last()?.body else panic("nothing was downloaded")
 }
 
 test "forms from the old daybook don't save into a new one" {
@@ -78,7 +68,6 @@ fn form_at(address: Str, opening: [Step], field: Str, buttons: [Text] = ["Save"]
 }
 
 fn every_form() -> List<Form> {
-  topic = Step.click(css(".box", showing: "Fractions"))
   [
     form_at("/settings", [:click("Change the term")], "Term"),
     form_at("/settings", [:click("Start the next term")], "Term"),
@@ -86,7 +75,7 @@ fn every_form() -> List<Form> {
     form_at("/children", [:click("Add a child")], "Name"),
     form_at("/children/1", [:click("Edit details and list")], "Name", ["Save", "Remove"]),
     form_at("/topics", [:click("Add a topic")], "Name"),
-    form_at("/topics", [topic, :click("Edit")], "Name", ["Save", "Delete"]),
+    form_at("/topics", opening_topic("Fractions"), "Name", ["Save", "Delete"]),
     form_at("/", [:click("Log this lesson")], "Note"),
     form_at("/lessons", [:click("Correct French shopping on Feb 28")], "Note", ["Save", "Delete"]),
   ]
@@ -204,11 +193,7 @@ test "a refused form still shows the topics that were picked in it, and the chil
   other = open_with(midterm_troupe(), "/settings")
   child =
     open_form("/children/3", [:click("Edit details and list"), :fill("Already knew", "Counting")])
-  topic = open_form("/topics", [
-    :click(css(".box", showing: "Maps")),
-    :click("Edit"),
-    :fill("Builds on", "Adding"),
-  ])
+  topic = open_form("/topics", opening_topic("Maps") + [Step.fill("Builds on", "Adding")])
   for tab in [child, topic] { tab.press("enter") }
   topic.click(role(:checkbox, "Bo"))
   bring_in(other, :loaded_sample)

@@ -1,18 +1,9 @@
-import test_tabs { BrowserTab, css, open_tab, role }
+import test_tabs { css, open_tab, role }
 import ../rules/fixtures { ada, adding, bo, counting, cy, fractions, maps, teach }
+import ../steps { edit_child, open_topic, pick }
 import ../visits { midterm_troupe, open_with, refusal, saved_book }
 
 with test_tabs
-
-fn edit_topic(tab: BrowserTab, name: Str) {
-  tab.click(css(".box", showing: name))
-  tab.click("Edit")
-}
-
-fn build_on(tab: BrowserTab, name: Str) {
-  tab.type("Builds on", name)
-  tab.click(css("[role=option]", showing: name))
-}
 
 test "a new topic is only suggested for a child who has grasped its base" {
   var book = midterm_troupe()
@@ -20,7 +11,7 @@ test "a new topic is only suggested for a child who has grasped its base" {
   tab = open_with(book, "/topics")
   tab.click("Add a topic")
   tab.type("Name", "Routes")
-  build_on(tab, "Maps")
+  pick(tab, "Builds on", "Maps", "Maps")
   tab.click(role(:checkbox, "Ada"))
   tab.click(role(:checkbox, "Cy"))
   tab.click("Save")
@@ -30,7 +21,7 @@ test "a new topic is only suggested for a child who has grasped its base" {
 
 test "a base whose name is typed in full is saved, though it wasn't picked from the list" {
   tab = open_with(midterm_troupe(), "/topics")
-  edit_topic(tab, "Maps")
+  open_topic(tab, "Maps")
   tab.type("Builds on", "Counting")
   tab.click("Save")
   expect saved_book(tab).curriculum.bases_of(maps) == [counting]
@@ -38,7 +29,7 @@ test "a base whose name is typed in full is saved, though it wasn't picked from 
 
 test "a topic can be moved from one child's list to another's" {
   tab = open_with(midterm_troupe(), "/topics")
-  edit_topic(tab, "Maps")
+  open_topic(tab, "Maps")
   tab.click(role(:checkbox, "Ada"))
   tab.click(role(:checkbox, "Bo"))
   tab.click("Save")
@@ -50,7 +41,7 @@ test "a topic that's renamed keeps its subject, its bases and its place on the l
   var book = midterm_troupe()
   book.set_topic(maps, Topic { name: "Maps", subject: :geography, builds_on: [counting, adding] })
   tab = open_with(book, "/topics")
-  edit_topic(tab, "Maps")
+  open_topic(tab, "Maps")
   tab.type("Name", "Charts")
   tab.click("Save")
   book.set_topic(maps, Topic { name: "Charts", subject: :geography, builds_on: [counting, adding] })
@@ -59,8 +50,8 @@ test "a topic that's renamed keeps its subject, its bases and its place on the l
 
 test "a circle or a second topic of the same name is refused" {
   tab = open_with(midterm_troupe(), "/topics")
-  edit_topic(tab, "Counting")
-  build_on(tab, "Fractions")
+  open_topic(tab, "Counting")
+  pick(tab, "Builds on", "Fractions", "Fractions")
   tab.click("Save")
   expect tab.has_text(css("form .alert"), "That would make a circle")
   tab.type("Name", "maps")
@@ -74,25 +65,22 @@ test "a topic can't be deleted if it's been taught or built on" {
   teach(edit book, 4, maps, came: [ada])
   tab = open_with(book, "/topics")
   for (name, refusal) in [("Maps", "has been taught"), ("Adding", "leads on to Fractions")] {
-    edit_topic(tab, name)
+    open_topic(tab, name)
     tab.click("Delete")
     expect tab.has_text(css("form .alert"), refusal)
     tab.click("Cancel")
   }
 
-  edit_topic(tab, "Fractions")
+  open_topic(tab, "Fractions")
   tab.click("Delete")
   expect tab.texts(css(".box .name")) == ["Counting", "Adding", "Maps"]
 }
 
 test "renaming a topic doesn't take it off a list that it has just been put on" {
   first = open_with(midterm_troupe(), "/topics")
-  edit_topic(first, "Maps")
+  open_topic(first, "Maps")
   first.type("Name", "Charts")
-  second = open_tab("/children/2")
-  second.click("Edit details and list")
-  second.type("The school's list", "Maps")
-  second.click("Save")
+  edit_child(open_tab("/"), bo, [:fill("The school's list", "Maps")])
   first.click("Save")
   expect saved_book(first).list_of(bo) == [adding, fractions, maps]
 }

@@ -7,7 +7,7 @@ import ../rules/fixtures { ada, adding, bo, counting, cy, fractions, january, ma
 import ../rules/ids { LessonId }
 import ../rules/lesson { Lesson, Mark, Share }
 import ../rules/term { Term }
-import ../steps { Step, perform }
+import ../steps { Step, open_child, open_topic, perform, remark }
 import ../visits { midterm_troupe, open_with, saved_book }
 
 with test_tabs
@@ -24,7 +24,7 @@ const edits: List<(Form, Step)> = [
   (:child, :fill("Hours this term", "7")),
   (:child, :click("Remove: Adding")),
   (:child, :click("Remove: Counting")),
-  (:child, :fill("Your remark, for the term report", "Bo juggles.")),
+  (:child, :fill(remark, "Bo juggles.")),
   (:topic, :fill("Name", "Maps and charts")),
   (:topic, :fill("Subject", "history")),
   (:topic, :click("Remove: Counting")),
@@ -87,16 +87,14 @@ fn after_the_edits() -> Daybook {
 }
 
 fn fill_in(tab: BrowserTab, form: Form, chosen: [(Form, Step)]) {
-  (address, button) = match form {
-    :child => ("/children/2", "Edit details and list")
-    :topic => ("/topics", "Edit")
-    :lesson => ("/lessons", css(".lesson button"))
-    :term => ("/settings", "Change the term")
+  tab.visit("/settings")
+  match form {
+    :child => open_child(tab, bo)
+    :topic => open_topic(tab, "Maps")
+    :lesson => for target in ["Lessons", css(".lesson button")] { tab.click(target) }
+    :term => tab.click("Change the term")
   }
 
-  tab.visit(address)
-  if form == :topic { tab.click(css(".box", showing: "Maps")) }
-  tab.click(button)
   for (_, step) in chosen.filter(it => it.0 == form) {
     perform(tab, [step])
     tab.focus("Save")

@@ -5,6 +5,7 @@ import ../rules/curriculum { Topic }
 import ../rules/daybook { Daybook }
 import ../rules/fixtures { counting, cy, maps }
 import ../rules/subject { Subject }
+import ../steps { open_child, open_topic }
 import ../visits { midterm_troupe, open_with, saved_book }
 
 with test_tabs
@@ -17,9 +18,8 @@ table Picker | label: Str {
 
 // Opens the form for Maps or for Cy.
 fn Picker.open(self, book: Daybook) -> BrowserTab {
-  tab = open_with(book, if self == :bases { "/topics" } else { "/children/3" })
-  if self == :bases { tab.click(css(".box", showing: "Maps")) }
-  tab.click(if self == :bases { "Edit" } else { "Edit details and list" })
+  tab = open_with(book)
+  if self == :bases { open_topic(tab, "Maps") } else { open_child(tab, cy) }
   tab
 }
 
@@ -111,6 +111,8 @@ test "the whole name of a topic that's picked already leaves the list as it was"
 
 test "a topic's own name gives it no base" {
   tab = open_with(with_reading(), "/topics")
+
+  // Only its subject tells its box from that of Reading a clock.
   tab.click(css(".box[data-subject=english]"))
   tab.click("Edit")
   tab.type("Builds on", "Reading")

@@ -2,7 +2,7 @@ import test_tabs { css }
 import time { Date }
 import ../rules/fixtures { ada, adding, bo, counting, cy, january, maps, teach }
 import ../rules/lesson { Share }
-import ../steps { Step, perform_and_save }
+import ../steps { Step, perform_and_save, remark }
 import ../visits { midterm_troupe, open_with, saved_book }
 
 with test_tabs
@@ -70,7 +70,7 @@ test "a child's age, first day and remark are saved, and outlast the next edit" 
   for step in [
     Step.fill("Age (optional)", "9"),
     :fill("Joined (optional)", "2027-01-08"),
-    :fill("Your remark, for the term report", "Bo juggles."),
+    :fill(remark, "Bo juggles."),
     :fill("Hours this term", "5"),
   ] {
     tab.click("Edit details and list")

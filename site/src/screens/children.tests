@@ -1,6 +1,7 @@
 import test_tabs { BrowserTab, css, open_tab, role }
 import ../rules/child { Child }
 import ../rules/fixtures { ada, adding, bo, counting, cy, maps, teach }
+import ../steps { pick }
 import ../visits { midterm_troupe, open_with, refusal, saved_book }
 
 with test_tabs
@@ -36,10 +37,8 @@ test "a child is added with a list, and what they already knew" {
   tab.type("Home school", "lake")
   tab.click(role(:option, "Lake School"))
   tab.type("Hours this term", "10")
-  tab.type("The school's list", "add")
-  tab.click(css("[role=option]", showing: "Adding"))
-  tab.type("Already knew", "count")
-  tab.click(css("[role=option]", showing: "Counting"))
+  pick(tab, "The school's list", "add", "Adding")
+  pick(tab, "Already knew", "count", "Counting")
   tab.click("Save")
   expect saved_book(tab).children.values().last() == Child {
     name: "Di",

@@ -4,6 +4,7 @@ import ../rules/child { Child }
 import ../rules/daybook { Daybook }
 import ../rules/fixtures { ada, adding, bo, counting, cy, end_on, fractions, january, maps, teach }
 import ../rules/lesson { Share }
+import ../steps { remark }
 import ../visits { midterm_troupe, open_with }
 
 with test_tabs
@@ -59,7 +60,7 @@ test "the download is the chosen school's letter, with the teacher's remark" {
   tab = open_with(taught_troupe(), "/reports")
   tab.click("Lake School")
   tab.click("Write a remark on Cy")
-  tab.type("Your remark, for the term report", "Cy asks good questions.")
+  tab.type(remark, "Cy asks good questions.")
   tab.click("Save")
   expect tab.texts(css(".remark")) == ["Cy asks good questions."]
   tab.click("Download as text")
