@@ -1,5 +1,6 @@
 // What the page calls "missed", on each screen that says it.
 import test_tabs { BrowserTab, css }
+import ./readings { chart_row, facts_of, gap_count }
 import ./rules/daybook { Daybook }
 import ./rules/fixtures { ada, adding, bo, counting, fractions, teach }
 import ./steps { edit_lesson }
@@ -7,23 +8,9 @@ import ./visits { midterm_troupe, open_with }
 
 with test_tabs
 
-// The lines of each child's part of their letter, for Ada, Bo and Cy.
-fn letters(tab: BrowserTab) -> List<Text> {
-  tab.click("Reports")
-  var parts = List<Text>()
-  for (school, place) in [("Hill School", 1), ("Hill School", 2), ("Lake School", 1)] {
-    tab.click(school)
-    lines = tab.texts(css(".letter section:nth-of-type({place}) dl > *")).chunks(2)
-    parts.push(lines.map(line => line.join(": ")).join(" / "))
-  }
-
-  parts
-}
-
 // How many gaps there are, and then each group's topic and children.
 fn gaps(tab: BrowserTab) -> List<Text> {
-  tab.click("Gaps")
-  [tab.texts(css("hgroup p"))[0].cut(',').0] + tab.texts(css(".group :is(h3, b, small)"))
+  [gap_count(tab)] + tab.texts(css(".group :is(h3, b, small)"))
 }
 
 fn bo_is_ahead() -> Daybook {
@@ -35,7 +22,7 @@ fn bo_is_ahead() -> Daybook {
 
 test "nobody has missed a lesson that they weren't ready for" {
   tab = open_with(bo_is_ahead())
-  expect letters(tab) == [
+  expect [("Hill", "Ada"), ("Hill", "Bo"), ("Lake", "Cy")].map(it => facts_of(tab, it.0, it.1)) == [
     "Not yet taught: Counting; Adding; Maps",
     "Time by subject: Maths 1 h / Grasped: Adding / Attended, not yet grasped: Fractions",
     "Not yet taught: Fractions; Maps",
@@ -47,13 +34,15 @@ test "grasping a base doesn't make an old lesson missed, but the next one is" {
   var book = bo_is_ahead()
   teach(edit book, 7, counting, understood: [ada])
   before = open_with(book)
-  expect letters(before)[0].ends_with("Grasped: Counting / Not yet taught: Adding; Maps")
+  expect facts_of(before, "Hill", "Ada")
+    .ends_with("Grasped: Counting / Not yet taught: Adding; Maps")
   expect gaps(before)
     == ["2 gaps", "Counting", "Cy", "missed it Jan 7", "Fractions", "Bo", "unsure on Jan 6"]
 
   teach(edit book, 8, adding, came: [bo])
   after = open_with(book)
-  expect letters(after)[0].ends_with("Missed, to be made up: Adding / Not yet taught: Maps")
+  expect facts_of(after, "Hill", "Ada")
+    .ends_with("Missed, to be made up: Adding / Not yet taught: Maps")
   expect gaps(after) == [
     "3 gaps", "Counting", "Cy", "missed it Jan 7", "Adding", "Ada", "missed it Jan 8",
     "Fractions", "Bo", "unsure on Jan 6",
@@ -65,10 +54,11 @@ test "a base only makes a child ready from the day after it was understood" {
   teach(edit book, 7, counting, understood: [ada])
   teach(edit book, 7, adding, understood: [bo])
   tab = open_with(book)
-  expect letters(tab)[0].ends_with("Grasped: Counting / Not yet taught: Adding; Maps")
+  expect facts_of(tab, "Hill", "Ada").ends_with("Grasped: Counting / Not yet taught: Adding; Maps")
 
   edit_lesson(tab, "Counting on Jan 7", [:fill("Date", "2027-01-06")])
-  expect letters(tab)[0].ends_with("Missed, to be made up: Adding / Not yet taught: Maps")
+  expect facts_of(tab, "Hill", "Ada")
+    .ends_with("Missed, to be made up: Adding / Not yet taught: Maps")
 }
 
 test "a catch-up group has a child who came too early, and not one who stayed away unready" {
@@ -82,9 +72,7 @@ test "a topic that was taught too early for a child is still to come, on every s
   var book = bo_is_ahead()
   teach(edit book, 7, counting, understood: [ada])
   tab = open_with(book, "/gaps?part=chart")
-  tab.type(css("input[type=search]"), "Adding")
-  expect [2, 3, 4].map(column => tab.name_of(css("tbody :nth-child({column}) > .mark")))
-    == ["Ready to start", "Grasped", "Comes later"]
+  expect chart_row(tab, "Adding") == ["Ready to start", "Grasped", "Comes later"]
 
   tab.click("Topics")
   tab.type("Whose progress", "Cy")

@@ -1,12 +1,13 @@
 import json
 import test_tabs { css, open_tab }
 import time { Date }
+import ./readings { roll }
 import ./rules/child { Child }
 import ./rules/daybook { Daybook }
 import ./rules/fixtures { bo, counting, cy, february, in_spring, leave, teach, winter }
 import ./rules/term { Term }
 import ./steps { edit_child, edit_topic, restore }
-import ./visits { large_troupe, midterm_troupe, open_with, roll, saved_book }
+import ./visits { large_troupe, midterm_troupe, open_with, saved_book }
 
 with test_tabs
 

@@ -1,10 +1,11 @@
 // A child who leaves the troupe, on each screen that it changes. Today is March 1.
 import test_tabs { css, open_tab, wait }
+import ./readings { gap_count, refusal, roll }
 import ./rules/child { Child }
 import ./rules/fixtures { ada, after_winter, bo, cy, february, january, leave, march }
 import ./rules/ids { LessonId }
 import ./steps { edit_child, edit_lesson, perform_and_save }
-import ./visits { gap_count, midterm_troupe, open_with, refusal, roll, saved_book }
+import ./visits { midterm_troupe, open_with, saved_book }
 
 with test_tabs
 

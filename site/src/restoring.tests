@@ -1,6 +1,7 @@
 // Restoring a backup that has something to correct, and working with the daybook afterward.
 import json
 import test_tabs { BrowserTab, css, open_tab }
+import ./readings { refusal, summary_of }
 import ./rules/fixtures { ada, adding, bo, counting, cy, fractions, maps, teach }
 import ./steps { download_backup, perform, pick, restore }
 import ./visits { midterm_troupe, open_with, saved_book }
@@ -12,11 +13,6 @@ fn question(tab: BrowserTab) -> Text { tab.texts(css("dialog p")).join(" ") }
 fn warnings(tab: BrowserTab) -> List<Text> {
   tab.click("Term and backups")
   tab.texts(css(".settings .alert"))
-}
-
-fn summary_of_bo(tab: BrowserTab) -> Text {
-  tab.click("Reports")
-  tab.texts(css(".summary"))[1]
 }
 
 test "a backup with a lesson tomorrow is restored after a warning, which lasts until it's corrected" {
@@ -33,7 +29,7 @@ test "a backup with a lesson tomorrow is restored after a warning, which lasts u
   restore(tab, text)
   tab.click("Replace")
   expect json.encode(saved_book(tab)) == text
-  expect summary_of_bo(tab).starts_with("Bo came to 0 lessons, for 0 min in all.")
+  expect summary_of(tab, "Hill", "Bo").starts_with("Bo came to 0 lessons, for 0 min in all.")
   expect warnings(tab) == [
     "This daybook has a lesson on March 2, 2027, which by this device's date hasn't come yet. Correct that when you can.",
   ]
@@ -41,11 +37,11 @@ test "a backup with a lesson tomorrow is restored after a warning, which lasts u
   tab.click("Lessons")
   tab.click("Correct Adding on Mar 2")
   tab.click("Save")
-  expect tab.has_text(css("form .alert"), "That day hasn't come yet.")
+  expect refusal(tab).contains("That day hasn't come yet.")
   tab.type("Date", "2027-03-01")
   tab.click("Save")
   expect warnings(tab) == []
-  expect summary_of_bo(tab).starts_with("Bo came to 1 lesson, for 30 min in all.")
+  expect summary_of(tab, "Hill", "Bo").starts_with("Bo came to 1 lesson, for 30 min in all.")
 }
 
 test "a backup with two children of one name is restored after a warning, and one can be renamed" {
@@ -67,7 +63,7 @@ test "a backup with two children of one name is restored after a warning, and on
   tab.visit("/children/3")
   tab.click("Edit details and list")
   tab.click("Save")
-  expect tab.has_text(css("form .alert"), "Another child has that name.")
+  expect refusal(tab).contains("Another child has that name.")
   tab.type("Name", "Cy")
   tab.click("Save")
   expect warnings(tab) == [] and saved_book(tab) == midterm_troupe()

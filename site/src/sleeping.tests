@@ -1,12 +1,13 @@
 // The device sleeps with the page open, so its date moves on while none of the page's timers run.
 import json
-import test_tabs { BrowserTab, css, open_tab }
+import test_tabs { BrowserTab, css }
 import time { Date }
 import ./calendar { Calendar }
+import ./readings { refusal }
 import ./rules/daybook { Daybook }
 import ./rules/fixtures { ada, bo, counting, cy, end_on, leave, maps, march, teach, teach_on }
 import ./steps { open_next_term, perform, perform_and_save, restore }
-import ./visits { midterm_troupe, open_with, refusal, saved_book }
+import ./visits { midterm_troupe, open_with, saved_book }
 
 shared type FakeCalendar { day: Date }
 
@@ -80,10 +81,7 @@ fn changing_overnight() -> Daybook {
 }
 
 fn open_on_another_device(address: Str) -> BrowserTab {
-  tab = open_tab("/", browser: "other")
-  tab.store(:unsent, "daybook", json.encode(changing_overnight()))
-  tab.visit(address)
-  tab
+  open_with(changing_overnight(), address, browser: "other")
 }
 
 // All that the tab shows and has downloaded, and the dates in its form.

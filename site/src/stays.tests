@@ -1,11 +1,12 @@
 // A child who stays for part of a lesson, on each screen that it changes. Today is March 1.
 import test_tabs { BrowserTab, css, open_tab }
+import ./readings { letter_lines, refusal, summary_of, whole_letters }
 import ./rules/daybook { Daybook }
 import ./rules/fixtures { ada, cy, february, maps, stay, teach_on }
 import ./steps {
   Step, download_backup, edit_lesson, open_lesson, perform_and_save, restore, start_spring,
 }
-import ./visits { midterm_troupe, open_with, refusal, saved_book }
+import ./visits { midterm_troupe, open_with, saved_book }
 
 with test_tabs
 
@@ -30,11 +31,6 @@ fn earned(tab: BrowserTab) -> List<Text> {
 fn card(tab: BrowserTab) -> List<Text> {
   tab.click(css("nav a", text: "Lessons"))
   tab.texts(css(".lesson footer p"))
-}
-
-fn lake_letter(tab: BrowserTab) -> List<Text> {
-  for button in ["Reports", "Lake School"] { tab.click(button) }
-  tab.texts(css(".letter :is(.summary, dt, dd)"))
 }
 
 test "each child who is marked has a box for their minutes, which starts blank" {
@@ -63,7 +59,7 @@ test "a child's own minutes are in their hours, pace, chart and letter, and afte
   expect tab.attribute(css(".climb"), "points") == "0,0 43,0 44,15 57,15"
   expect tab.texts(css(".bars :is(.subject-tag, .number)")) == ["Geography", "15 min"]
 
-  expect lake_letter(tab) == [
+  expect letter_lines(tab, "Winter", "Lake")[1..] == [
     "Cy came to 1 lesson, for 15 min in all. That is 45 min short of your target of 1 h. Of the 2 topics on your list, Cy has grasped 0.",
     "Time by subject",
     "Geography 15 min",
@@ -84,8 +80,8 @@ test "Came and Understood keep a child's minutes, and Away drops them" {
   expect card(tab) == ["Understood: Ada and Cy (15 min)"]
 
   edit_lesson(tab, the_lesson, [:click("Cy: Away")])
-  expect lake_letter(tab)[0].starts_with("Cy came to 0 lessons, for 0 min in all.")
-  expect lake_letter(tab)[1..3] == ["Missed, to be made up", "Maps"]
+  expect summary_of(tab, "Lake", "Cy").starts_with("Cy came to 0 lessons, for 0 min in all.")
+  expect letter_lines(tab, "Winter", "Lake")[2..4] == ["Missed, to be made up", "Maps"]
 
   open_lesson(tab, the_lesson)
   tab.click("Cy: Came")
@@ -236,29 +232,21 @@ test "the minutes of a child who is removed in another tab don't stop the form" 
   expect card(first) == ["Understood: Ada (25 min)"]
 }
 
-// The text of Hill School's letters for Winter and Spring, and then of Lake School's.
-fn letters(tab: BrowserTab) -> List<Text> {
-  tab.click("Reports")
-  ["Hill School", "Lake School"].flat_map(school => {
-    ["Winter term", "Spring term"].map(term => {
-      tab.type("Term to report on", term)
-      tab.click(school)
-      tab.texts(css(".letter"))[0]
-    })
-  })
-}
-
 test "correcting a child's minutes in an earlier term changes that one letter" {
   tab = open_with(called_away(), "/settings")
   tab.click("Change the term")
   perform_and_save(tab, [:fill("Last day", "2027-02-26")])
   start_spring(tab)
-  before = letters(tab)
+
+  // Hill School's letter comes first, on the screen and downloaded.
+  before = ["Winter", "Spring"].map(term => whole_letters(tab, term)[..2].list())
   edit_lesson(tab, the_lesson, [:fill(cys_minutes, "20")])
-  after = letters(tab)
-  expect after[2].contains("Cy came to 1 lesson, for 20 min in all.")
-  expect after[3].contains("Cy came to 0 lessons, for 0 min in all.")
-  expect after[..2] == before[..2] and after[0].contains("Ada came to 1 lesson, for 40 min in all.")
+  expect letter_lines(tab, "Winter", "Lake")[1]
+    .starts_with("Cy came to 1 lesson, for 20 min in all.")
+  expect letter_lines(tab, "Spring", "Lake")[1]
+    .starts_with("Cy came to 0 lessons, for 0 min in all.")
+  expect ["Winter", "Spring"].map(term => whole_letters(tab, term)[..2].list()) == before
+  expect before[0][0].contains("Ada came to 1 lesson, for 40 min in all.")
 }
 
 test "a backup keeps the minutes, and removing the child leaves the others theirs" {

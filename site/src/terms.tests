@@ -2,6 +2,7 @@
 import json
 import test_tabs { BrowserTab, css, open_tab, role }
 import time { Date }
+import ./readings { gap_count, letter_lines, refusal, schools_in, show_letter, whole_letters }
 import ./rules/child { Child }
 import ./rules/curriculum { Topic }
 import ./rules/fixtures {
@@ -14,36 +15,9 @@ import ./steps {
   download_backup, edit_child, edit_lesson, edit_topic, open_topic, perform_and_save, pick, remark,
   restore, start_spring,
 }
-import ./visits { gap_count, open_with, refusal, saved_book }
+import ./visits { open_with, saved_book }
 
 with test_tabs
-
-// Shows a term's letters, and returns the schools that have one.
-fn schools_in(tab: BrowserTab, term: Str) -> List<Text> {
-  tab.click("Reports")
-  tab.type("Term to report on", "{term} term")
-  tab.texts(css("[role=tab]"))
-}
-
-fn show(tab: BrowserTab, term: Str, school: Str) {
-  _ = schools_in(tab, term)
-  tab.click("{school} School")
-}
-
-// Each line about the children in a letter.
-fn lines(tab: BrowserTab, term: Str, school: Str) -> List<Text> {
-  show(tab, term, school)
-  tab.texts(css(".letter :is(h3, .summary, dt, dd, .remark)"))
-}
-
-// Every letter of a term, on the screen and as text.
-fn letters(tab: BrowserTab, term: Str) -> List<Text> {
-  schools_in(tab, term).flat_map(school => {
-    tab.click(school)
-    tab.click("Download as text")
-    tab.texts(css(".letter")) + [tab.downloads().last()?.text() else ""]
-  })
-}
 
 fn log(tab: BrowserTab, date: Str, topic: Str, mark: Str) {
   for button in ["Log a lesson", mark] { tab.click(button) }
@@ -52,11 +26,11 @@ fn log(tab: BrowserTab, date: Str, topic: Str, mark: Str) {
 
 test "starting a term leaves the old letters word for word, and Reports opens on the new one" {
   tab = open_with(after_winter())
-  before = letters(tab, "Winter")
+  before = whole_letters(tab, "Winter")
   start_spring(tab)
   tab.click("Reports")
   expect tab.is_visible("Spring term, March 1, 2027 to May 23, 2027")
-  expect lines(tab, "Spring", "Hill") == [
+  expect letter_lines(tab, "Spring", "Hill") == [
     "Ada, age 7",
     "Ada came to 0 lessons, for 0 min in all. That is 2 h short of your target of 2 h. Of the 1 topic on your list, Ada has grasped 0.",
     "Attended, not yet grasped",
@@ -66,13 +40,13 @@ test "starting a term leaves the old letters word for word, and Reports opens on
     "Not yet taught",
     "Fractions",
   ]
-  expect letters(tab, "Winter") == before and before.size == 4
+  expect whole_letters(tab, "Winter") == before and before.size == 4
 }
 
 test "a lesson earns minutes in the term that has its date, and between terms only its marks count" {
   tab = open_with(in_spring())
   log(tab, "2027-02-26", "Maps", "Cy: Understood")
-  expect lines(tab, "Winter", "Lake")[1..] == [
+  expect letter_lines(tab, "Winter", "Lake")[1..] == [
     "Cy came to 1 lesson, for 30 min in all. That is 30 min short of your target of 1 h. Of the 2 topics on your list, Cy has grasped 1.",
     "Time by subject",
     "Geography 30 min",
@@ -81,7 +55,7 @@ test "a lesson earns minutes in the term that has its date, and between terms on
     "Not yet taught",
     "Fractions",
   ]
-  spring_lines = lines(tab, "Spring", "Lake")
+  spring_lines = letter_lines(tab, "Spring", "Lake")
   expect spring_lines[1..] == [
     "Cy came to 0 lessons, for 0 min in all. That is 1 h short of your target of 1 h. Of the 2 topics on your list, Cy has grasped 1.",
     "Grasped",
@@ -91,14 +65,14 @@ test "a lesson earns minutes in the term that has its date, and between terms on
   ]
 
   edit_lesson(tab, "Maps on Feb 26", [:fill("Date", "2027-02-27")])
-  expect lines(tab, "Winter", "Lake")[1..] == [
+  expect letter_lines(tab, "Winter", "Lake")[1..] == [
     "Cy came to 0 lessons, for 0 min in all. That is 1 h short of your target of 1 h. Of the 2 topics on your list, Cy has grasped 0.",
     "Missed, to be made up",
     "Maps",
     "Not yet taught",
     "Fractions",
   ]
-  expect lines(tab, "Spring", "Lake") == spring_lines
+  expect letter_lines(tab, "Spring", "Lake") == spring_lines
 }
 
 test "a lesson from before a term was started counts in it, until its first day is put off" {
@@ -106,7 +80,7 @@ test "a lesson from before a term was started counts in it, until its first day 
   teach_on(edit book, march(1), adding, understood: [ada])
   tab = open_with(book)
   start_spring(tab)
-  expect lines(tab, "Spring", "Hill")[1..6] == [
+  expect letter_lines(tab, "Spring", "Hill")[1..6] == [
     "Ada came to 1 lesson, for 30 min in all. That is 1 h 30 min short of your target of 2 h. Of the 1 topic on your list, Ada has grasped 1.",
     "Time by subject",
     "Maths 30 min",
@@ -114,7 +88,7 @@ test "a lesson from before a term was started counts in it, until its first day 
     "Adding",
   ]
   expect tab.has_text(css(".opening"), "so far this term, up to March 1, 2027.")
-  expect lines(tab, "Winter", "Hill")[1..9] == [
+  expect letter_lines(tab, "Winter", "Hill")[1..9] == [
     "Ada came to 3 lessons, for 1 h 30 min in all. That is 30 min short of your target of 2 h. Of the 3 topics on your list, Ada has grasped 2.",
     "Time by subject",
     "Maths 1 h; Geography 30 min",
@@ -127,8 +101,8 @@ test "a lesson from before a term was started counts in it, until its first day 
 
   for button in ["Term and backups", "Change the term"] { tab.click(button) }
   perform_and_save(tab, [:fill("First day", "2027-03-08")])
-  expect lines(tab, "Spring", "Hill")[1].starts_with("Ada came to 0 lessons")
-  for letter in letters(tab, "Spring") {
+  expect letter_lines(tab, "Spring", "Hill")[1].starts_with("Ada came to 0 lessons")
+  for letter in whole_letters(tab, "Spring") {
     expect letter.contains("up to March 1, 2027. The term hasn't begun.")
       and not letter.contains("so far")
   }
@@ -139,12 +113,12 @@ test "a child who left has a letter for that term, and for later ones once the d
   leave(edit book, cy, february(10))
   tab = open_with(book)
   start_spring(tab)
-  expect lines(tab, "Winter", "Lake")[2..]
+  expect letter_lines(tab, "Winter", "Lake")[2..]
     == ["Last day with the troupe", "February 10, 2027", "Not yet taught", "Fractions; Maps"]
   expect schools_in(tab, "Spring") == ["Hill School"]
 
   edit_child(tab, cy, [:fill("Left (optional)", "")])
-  expect lines(tab, "Spring", "Lake")[1..] == [
+  expect letter_lines(tab, "Spring", "Lake")[1..] == [
     "Cy came to 0 lessons, for 0 min in all. That is 1 h short of your target of 1 h. Of the 2 topics on your list, Cy has grasped 0.",
     "Missed, to be made up",
     "Maps",
@@ -175,7 +149,7 @@ test "a term that nobody was there for says so" {
   for child in [ada, bo, cy] { leave(edit book, child, february(27)) }
   tab = open_with(book, "/reports")
   expect tab.is_visible("No child was with the troupe in this term, so it has no letters.")
-  expect letters(tab, "Winter") == letters(open_with(after_winter()), "Winter")
+  expect whole_letters(tab, "Winter") == whole_letters(open_with(after_winter()), "Winter")
 }
 
 test "two terms of one name are told apart by their first days" {
@@ -187,8 +161,8 @@ test "two terms of one name are told apart by their first days" {
 
 test "an earlier letter corrects a child's school, age, target, list and remark for that term alone" {
   tab = open_with(in_spring())
-  spring_letters = letters(tab, "Spring")
-  show(tab, "Winter", "Lake")
+  spring_letters = whole_letters(tab, "Spring")
+  show_letter(tab, "Winter", "Lake")
   tab.click("Write a remark on Cy")
   expect tab.has_text(css("form"), "are for Winter term alone.")
   expect not tab.is_visible("Name") and not tab.is_visible("Remove")
@@ -199,14 +173,14 @@ test "an earlier letter corrects a child's school, age, target, list and remark 
     :fill("Hours this term", "3"),
     :fill(remark, "Often away."),
   ])
-  expect lines(tab, "Winter", "Dale") == [
+  expect letter_lines(tab, "Winter", "Dale") == [
     "Cy, age 9",
     "Cy came to 0 lessons, for 0 min in all. That is 3 h short of your target of 3 h. Of the 1 topic on your list, Cy has grasped 0.",
     "Missed, to be made up",
     "Maps",
     "Often away.",
   ]
-  expect letters(tab, "Spring") == spring_letters
+  expect whole_letters(tab, "Spring") == spring_letters
     and saved_book(tab).children == in_spring().children
 }
 
@@ -214,7 +188,7 @@ test "an earlier letter follows a child's name, what they already knew, and a to
   tab = open_with(in_spring())
   edit_child(tab, cy, [:fill("Already knew", "Maps"), :fill("Name", "Cyrus")])
   edit_topic(tab, "Fractions", [:fill("Name", "Halves")])
-  found = lines(tab, "Winter", "Lake")
+  found = letter_lines(tab, "Winter", "Lake")
   expect found[0] == "Cyrus" and found[2..] == ["Grasped", "Maps", "Not yet taught", "Halves"]
 }
 
@@ -227,7 +201,7 @@ test "a child's form saves to the term that it was opened for, though another ha
   start_spring(other)
   edit_child(other, ada, [:fill("Hours this term", "5")])
   tab.click("Save")
-  expect lines(tab, "Winter", "Hill").has("Well done.")
+  expect letter_lines(tab, "Winter", "Hill").has("Well done.")
   book = saved_book(tab)
   expect book.enrollment(winter, ada)
     == Child { ..after_winter().children[ada], remark: "Well done." }.enrollment()
@@ -280,7 +254,7 @@ test "removing a child asks first just if they're in an earlier term" {
   tab.click(css("[role=alertdialog] button", text: "Cancel"))
   expect saved_book(tab) == book
   for button in ["Remove", "Remove from every term"] { tab.click(button) }
-  for term in ["Winter", "Spring"] { expect lines(tab, term, "Hill")[0] == "Bo" }
+  for term in ["Winter", "Spring"] { expect letter_lines(tab, term, "Hill")[0] == "Bo" }
 
   tab.visit("/children/4")
   for button in ["Edit details and list", "Remove"] { tab.click(button) }
@@ -314,13 +288,13 @@ test "work on a later term changes its own letters, and no earlier one" {
   set_time_limit(2m)
 
   tab = open_with(after_winter())
-  before = letters(tab, "Winter")
+  before = whole_letters(tab, "Winter")
   work_on_spring(tab)
-  expect letters(tab, "Winter") == before and before[0].contains("Ada, age 7")
+  expect whole_letters(tab, "Winter") == before and before[0].contains("Ada, age 7")
   expect schools_in(tab, "Spring") == ["Lake School", "Hill School", "Dale School"]
-  show(tab, "Spring", "Hill")
+  show_letter(tab, "Spring", "Hill")
   expect tab.texts(css(".letter h3")) == ["Bo"]
-  expect lines(tab, "Spring", "Lake")[..10] == [
+  expect letter_lines(tab, "Spring", "Lake")[..10] == [
     "Ada, age 8",
     "Ada came to 1 lesson, for 30 min in all. That is 4 h 30 min short of your target of 5 h. Of the 2 topics on your list, Ada has grasped 1.",
     "Time by subject",
@@ -340,7 +314,7 @@ test "work on a later term changes its own letters, and no earlier one" {
   for button in ["Edit", "Delete"] { tab.click(button) }
   expect refusal(tab) == "This topic is on a list from an earlier term, so it has to stay."
   tab.click("Cancel")
-  expect letters(tab, "Winter") == before
+  expect whole_letters(tab, "Winter") == before
 }
 
 test "a backup carries every letter of every term to another device" {
@@ -354,9 +328,13 @@ test "a backup carries every letter of every term to another device" {
   restore(phone, download_backup(laptop))
   expect phone.has_text(css("dialog"), "It has 4 children and 4 lessons, in 2 terms.")
   phone.click("Replace")
-  for term in ["Winter", "Spring"] { expect letters(phone, term) == letters(laptop, term) }
-  expect lines(phone, "Spring", "Hill")[2..4] == ["Last day with the troupe", "March 1, 2027"]
-  expect not lines(phone, "Winter", "Hill").has("Last day with the troupe")
+  for term in ["Winter", "Spring"] {
+    expect whole_letters(phone, term) == whole_letters(laptop, term)
+  }
+
+  expect letter_lines(phone, "Spring", "Hill")[2..4]
+    == ["Last day with the troupe", "March 1, 2027"]
+  expect not letter_lines(phone, "Winter", "Hill").has("Last day with the troupe")
 }
 
 test "a form that's refused saves none of its fields, in either term" {

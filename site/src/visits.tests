@@ -1,6 +1,6 @@
 // Opens the page on a daybook of the test's own. The page's clock starts on March 1, 2027.
 import json
-import test_tabs { BrowserTab, css, open_tab }
+import test_tabs { BrowserTab, open_tab }
 import time { Date }
 import ./rules/child { Child }
 import ./rules/curriculum { Topic }
@@ -16,8 +16,8 @@ pub fn midterm_troupe() -> Daybook {
   book
 }
 
-pub fn open_with(book: Daybook, address: Str = "/") -> BrowserTab {
-  tab = open_tab("/")
+pub fn open_with(book: Daybook, address: Str = "/", browser: Str = "tab") -> BrowserTab {
+  tab = open_tab("/", browser: browser)
   tab.store(:unsent, "daybook", json.encode(book))
   tab.visit(address)
   tab
@@ -26,17 +26,6 @@ pub fn open_with(book: Daybook, address: Str = "/") -> BrowserTab {
 pub fn saved_book(tab: BrowserTab) -> Daybook {
   json.decode<Daybook>(tab.stored(:unsent, "daybook") else panic("nothing has been saved"))
 }
-
-// Why the open form wasn't saved.
-pub fn refusal(tab: BrowserTab) -> Text { tab.texts(css("form [role=alert]")).join(" ") }
-
-pub fn gap_count(tab: BrowserTab) -> Text {
-  tab.click(css("nav a", text: "Gaps"))
-  tab.texts(css("hgroup p"))[0].cut(',').0
-}
-
-// Each child's mark in the lesson form that's open.
-pub fn roll(tab: BrowserTab) -> List<Text> { tab.texts(css(".pupil [aria-pressed=true]")) }
 
 // A large troupe after a year or two: 20 children, 150 topics in chains of ten, and 1,500 lessons.
 pub fn large_troupe() -> Daybook {

@@ -1,10 +1,11 @@
 // What a correction does to a lesson that's divided between two subjects.
 import test_tabs { BrowserTab, css, open_tab }
+import ../readings { refusal }
 import ../rules/daybook { Daybook }
 import ../rules/fixtures { ada, maps, teach }
 import ../rules/lesson { Share }
 import ../steps { Step, edit_lesson, edit_topic, open_lesson, perform, perform_and_save }
-import ../visits { midterm_troupe, open_with, refusal, saved_book }
+import ../visits { midterm_troupe, open_with, saved_book }
 
 with test_tabs
 

@@ -1,20 +1,16 @@
 import test_tabs { BrowserTab, css, open_tab }
+import ../readings { refusal, roll }
 import ../rules/curriculum { Topic }
 import ../rules/fixtures { ada, bo, counting, cy, january, maps }
 import ../rules/lesson { Lesson, Share }
-import ../steps { edit_topic, pick }
-import ../visits { midterm_troupe, open_with, roll, saved_book }
+import ../steps { edit_topic, perform_and_save, pick }
+import ../visits { midterm_troupe, open_with, saved_book }
 
 with test_tabs
 
 fn only_lesson(tab: BrowserTab) -> Lesson {
   [logged] = saved_book(tab).lessons.values() else panic("there isn't just one lesson")
   logged
-}
-
-fn refusal(tab: BrowserTab) -> List<Text> {
-  tab.click("Save")
-  tab.texts(css("form .alert"))
 }
 
 test "logging the suggested lesson as it stands marks nobody as having understood" {
@@ -90,19 +86,20 @@ test "a new name makes a topic, and an old one in other capitals doesn't" {
 test "each thing that's missing or wrong is explained, and nothing is saved meanwhile" {
   tab = open_with(midterm_troupe())
   tab.click("Log a lesson")
-  expect refusal(tab) == ["Say what the topic was."]
+  tab.click("Save")
+  expect refusal(tab) == "Say what the topic was."
   tab.type("Topic", "Knots")
-  tab.type("Date", "2027-03-02")
-  expect refusal(tab) == ["That day hasn't come yet. Log a lesson once it's been taught."]
+  perform_and_save(tab, [:fill("Date", "2027-03-02")])
+  expect refusal(tab) == "That day hasn't come yet. Log a lesson once it's been taught."
   tab.type("Date", "2027-01-03")
   expect tab.is_visible("That day is outside the term, so it won't count toward this term's hours.")
-  tab.type("Minutes", "0")
-  expect refusal(tab) == ["A lesson lasts from 1 to 1440 minutes."]
+  perform_and_save(tab, [:fill("Minutes", "0")])
+  expect refusal(tab) == "A lesson lasts from 1 to 1440 minutes."
   tab.type("Minutes", "1")
-  tab.type("Second subject", "arts")
-  expect refusal(tab) == ["One minute can't be divided between two subjects."]
-  tab.type("Minutes", "2")
-  expect refusal(tab) == ["Mark at least one child who came."]
+  perform_and_save(tab, [:fill("Second subject", "arts")])
+  expect refusal(tab) == "One minute can't be divided between two subjects."
+  perform_and_save(tab, [:fill("Minutes", "2")])
+  expect refusal(tab) == "Mark at least one child who came."
   expect saved_book(tab) == midterm_troupe()
 }
 

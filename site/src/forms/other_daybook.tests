@@ -1,10 +1,11 @@
 // A form is open while another tab replaces the daybook.
 import json
 import test_tabs { BrowserTab, css, open_tab, role }
+import ../readings { refusal }
 import ../rules/fixtures { ada, in_spring, maps, march, winter }
 import ../sample
 import ../steps { Step, download_backup, opening_topic, perform, remark, restore }
-import ../visits { midterm_troupe, open_with, refusal, saved_book }
+import ../visits { midterm_troupe, open_with, saved_book }
 
 with test_tabs
 

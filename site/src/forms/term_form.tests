@@ -1,10 +1,11 @@
 import test_tabs { css, open_tab, role }
+import ../readings { gap_count, refusal }
 import ../rules/fixtures {
   ada, adding, after_winter, counting, end_on, february, fractions, in_spring, maps, march,
   spring_term, teach, troupe, winter,
 }
 import ../steps { open_next_term, perform_and_save, start_spring }
-import ../visits { gap_count, open_with, refusal, saved_book }
+import ../visits { open_with, saved_book }
 
 with test_tabs
 

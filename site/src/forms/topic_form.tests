@@ -1,7 +1,8 @@
 import test_tabs { css, open_tab, role }
+import ../readings { refusal }
 import ../rules/fixtures { ada, adding, bo, counting, cy, fractions, maps, teach }
 import ../steps { edit_child, open_topic, pick }
-import ../visits { midterm_troupe, open_with, refusal, saved_book }
+import ../visits { midterm_troupe, open_with, saved_book }
 
 with test_tabs
 
@@ -53,7 +54,7 @@ test "a circle or a second topic of the same name is refused" {
   open_topic(tab, "Counting")
   pick(tab, "Builds on", "Fractions", "Fractions")
   tab.click("Save")
-  expect tab.has_text(css("form .alert"), "That would make a circle")
+  expect refusal(tab).contains("That would make a circle")
   tab.type("Name", "maps")
   tab.click("Save")
   expect tab.is_visible("Another topic has that name.")
@@ -64,10 +65,10 @@ test "a topic can't be deleted if it's been taught or built on" {
   var book = midterm_troupe()
   teach(edit book, 4, maps, came: [ada])
   tab = open_with(book, "/topics")
-  for (name, refusal) in [("Maps", "has been taught"), ("Adding", "leads on to Fractions")] {
+  for (name, reason) in [("Maps", "has been taught"), ("Adding", "leads on to Fractions")] {
     open_topic(tab, name)
     tab.click("Delete")
-    expect tab.has_text(css("form .alert"), refusal)
+    expect refusal(tab).contains(reason)
     tab.click("Cancel")
   }
 

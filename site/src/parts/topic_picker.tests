@@ -1,11 +1,12 @@
 import json
 import test_tabs { BrowserTab, css }
 import unicode
+import ../readings { refusal }
 import ../rules/curriculum { Topic }
 import ../rules/daybook { Daybook }
 import ../rules/fixtures { counting, cy, maps }
 import ../rules/subject { Subject }
-import ../steps { open_child, open_topic }
+import ../steps { open_topic }
 import ../visits { midterm_troupe, open_with, saved_book }
 
 with test_tabs
@@ -18,8 +19,8 @@ table Picker | label: Str {
 
 // Opens the form for Maps or for Cy.
 fn Picker.open(self, book: Daybook) -> BrowserTab {
-  tab = open_with(book)
-  if self == :bases { open_topic(tab, "Maps") } else { open_child(tab, cy) }
+  tab = open_with(book, if self == :bases { "/topics" } else { "/children/3" })
+  if self == :bases { open_topic(tab, "Maps") } else { tab.click("Edit details and list") }
   tab
 }
 
@@ -51,9 +52,8 @@ test "other words that are left in any picker stop the form, until they're settl
   text = each("Count", "Knots", "Counting, Adding")
   tab = picker.after_typing(text)
   tab.click("Save")
-  expect tab.texts(css("form .alert")) == [
-    "No topic is called “{text}”. Pick one from the list, or clear it. New ones are added under Topics.",
-  ]
+  expect refusal(tab)
+    == "No topic is called “{text}”. Pick one from the list, or clear it. New ones are added under Topics."
   expect saved_book(tab) == midterm_troupe()
 
   tab.type(picker.label, "Cou")

@@ -1,7 +1,7 @@
 import ./fixtures { ada, cy, january, maps, stay, teach, troupe }
 import ./lesson { Share }
 
-fn taught_troupe() -> Daybook {
+fn with_one_lesson() -> Daybook {
   var book = troupe()
   share = Share { subject: :maths, minutes: 10 }
   teach(edit book, 8, maps, came: [ada], understood: [cy], minutes: 25, share: share)
@@ -10,35 +10,35 @@ fn taught_troupe() -> Daybook {
 }
 
 test "a lesson is a fault until its day" {
-  expect read(json.encode(taught_troupe())) == taught_troupe()
-  expect future_day(taught_troupe(), january(8)) is none
-  expect future_day(taught_troupe(), january(7)) == january(8)
+  expect read(json.encode(with_one_lesson())) == with_one_lesson()
+  expect future_day(with_one_lesson(), january(8)) is none
+  expect future_day(with_one_lesson(), january(7)) == january(8)
 }
 
-test "a backup is read even if a lesson's children have all left" {
-  var book = taught_troupe()
+test "a backup is read even if a lesson's children have all been removed" {
+  var book = with_one_lesson()
   for child in [ada, cy] { book.remove_child(child) }
   expect read(json.encode(book)) == book
 }
 
 test "a level that would put a topic far off the map is worked out again" {
-  text = json.encode(taught_troupe()).replace("[3,2]]", "[3,70000000000000000]]")
-  expect json.decode<Daybook>(text) != taught_troupe()
-  expect read(text) == taught_troupe()
+  text = json.encode(with_one_lesson()).replace("[3,2]]", "[3,70000000000000000]]")
+  expect json.decode<Daybook>(text) != with_one_lesson()
+  expect read(text) == with_one_lesson()
 }
 
 test "a topic that's repeated is kept in its first place" {
-  text = json.encode(taught_troupe())
+  text = json.encode(with_one_lesson())
     .replace(`"list":[1,2,4]`, `"list":[1,2,1,4,2]`)
     .replace(`"knew":[1]`, `"knew":[1,1]`)
     .replace(`"builds_on":[2]`, `"builds_on":[2,2]`)
-  expect read(text) == taught_troupe()
+  expect read(text) == with_one_lesson()
 }
 
 // The shared names and the future year that the backup has, once `from` has been changed to `to` in
 // it. It's none if the backup is refused.
 fn faults_after(from: Str, to: Str) -> (Text?, Text?, Int?)? {
-  text = json.encode(taught_troupe())
+  text = json.encode(with_one_lesson())
   expect text.contains(from)
   book = try read(text.replace(from, to))
   year = future_day(book, january(8)).map(day => Int(day.year))

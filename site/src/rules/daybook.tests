@@ -25,7 +25,7 @@ test "removing a lesson takes back what was grasped at it" {
   expect not book.has_grasped(ada, counting)
 }
 
-test "a child who leaves is taken off the lessons, and the others stay on them" {
+test "a child who is removed is taken off the lessons, and the others stay on them" {
   var book = troupe()
   teach(edit book, 4, maps, understood: [ada, cy])
   book.remove_child(ada)

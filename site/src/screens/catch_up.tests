@@ -1,4 +1,5 @@
-import test_tabs { BrowserTab, css }
+import test_tabs { css }
+import ../readings { chart_row, roll }
 import ../rules/daybook { Daybook }
 import ../rules/fixtures { ada, adding, bo, counting, cy, maps, teach }
 import ../visits { midterm_troupe, open_with }
@@ -12,12 +13,6 @@ fn with_gaps() -> Daybook {
   book
 }
 
-// The marks in one row of the chart, for Ada, Bo and Cy.
-fn marks_in(tab: BrowserTab, topic: Str) -> List<Text> {
-  tab.type(css("input[type=search]"), topic)
-  [2, 3, 4].map(column => tab.name_of(css("tbody :nth-child({column}) > .mark")))
-}
-
 test "children who share a gap are grouped, and one who isn't ready is told apart" {
   tab = open_with(with_gaps(), "/gaps")
   expect tab.texts(css("hgroup p"))[0].starts_with("4 gaps,")
@@ -29,7 +24,7 @@ test "children who share a gap are grouped, and one who isn't ready is told apar
 test "a catch-up is for those who are ready, and closes the gaps of those who understood" {
   tab = open_with(with_gaps(), "/gaps")
   tab.click("Log a catch-up on Adding")
-  expect tab.texts(css(".pupil [aria-pressed=true]")) == ["Came", "Came", "Away"]
+  expect roll(tab) == ["Came", "Came", "Away"]
   tab.click("Bo: Understood")
   tab.click("Save")
   expect tab.count(css(".together")) == 0
@@ -41,10 +36,10 @@ test "the chart has each child's status on each topic" {
   tab = open_with(with_gaps(), "/gaps")
   tab.click("Who has covered what")
   expect tab.texts(css("thead th")) == ["Topic", "Ada", "Bo", "Cy", "Subject"]
-  expect marks_in(tab, "Counting") == ["Grasped", "Grasped", "Missed"]
-  expect marks_in(tab, "Adding") == ["Missed", "Came, but unsure", "Came, but unsure"]
-  expect marks_in(tab, "Fractions") == ["Not needed", "Comes later", "Comes later"]
-  expect marks_in(tab, "Maps") == ["Ready to start", "Not needed", "Ready to start"]
+  expect chart_row(tab, "Counting") == ["Grasped", "Grasped", "Missed"]
+  expect chart_row(tab, "Adding") == ["Missed", "Came, but unsure", "Came, but unsure"]
+  expect chart_row(tab, "Fractions") == ["Not needed", "Comes later", "Comes later"]
+  expect chart_row(tab, "Maps") == ["Ready to start", "Not needed", "Ready to start"]
 }
 
 test "a troupe with no gaps is told so" {

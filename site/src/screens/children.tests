@@ -1,8 +1,9 @@
 import test_tabs { BrowserTab, css, open_tab, role }
+import ../readings { refusal }
 import ../rules/child { Child }
 import ../rules/fixtures { ada, adding, bo, counting, cy, maps, teach }
 import ../steps { pick }
-import ../visits { midterm_troupe, open_with, refusal, saved_book }
+import ../visits { midterm_troupe, open_with, saved_book }
 
 with test_tabs
 
@@ -55,7 +56,7 @@ test "a child is added with a list, and what they already knew" {
 test "a child needs a name of their own, a school and a target" {
   tab = open_with(midterm_troupe(), "/children")
   tab.click("Add a child")
-  for (field, entry, refusal) in [
+  for (field, entry, reason) in [
     ("Name", " ", "Give the child's name."),
     ("Name", "ADA", "Another child has that name. Add an initial to tell them apart."),
     ("Name", "Ada B", "Name the home school that gets the report."),
@@ -67,7 +68,7 @@ test "a child needs a name of their own, a school and a target" {
   ] {
     tab.type(field, entry)
     tab.click("Save")
-    expect tab.texts(css("form .alert")) == [refusal]
+    expect refusal(tab) == reason
   }
 
   expect saved_book(tab) == midterm_troupe()
@@ -83,6 +84,6 @@ test "two tabs can't each add a child of the same name" {
   }
 
   for tab in tabs { tab.click("Save") }
-  expect tabs[1].has_text(css("form .alert"), "Another child has that name.")
+  expect refusal(tabs[1]).contains("Another child has that name.")
   expect saved_book(tabs[1]).children.map((_, child) => child.name) == ["Ada", "Bo", "Cy", "Di"]
 }

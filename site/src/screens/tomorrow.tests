@@ -1,8 +1,9 @@
 import clock { FakeClock }
 import test_tabs { css, wait }
+import ../readings { roll }
 import ../rules/child { Child }
 import ../rules/fixtures { ada, adding, bo, counting, cy, fractions, maps, teach }
-import ../visits { midterm_troupe, open_with, roll }
+import ../visits { midterm_troupe, open_with }
 
 with test_tabs
 

@@ -1,7 +1,8 @@
 import test_tabs { css }
+import ../readings { roll }
 import ../rules/daybook { Daybook }
 import ../rules/fixtures { ada, adding, bo, counting, cy, fractions, teach }
-import ../visits { midterm_troupe, open_with, roll }
+import ../visits { midterm_troupe, open_with }
 
 with test_tabs
 
@@ -49,7 +50,7 @@ test "a chosen topic shows each child, and its lesson is for those who are ready
   expect tab.texts(css("aside p")) == ["Builds on Counting.", "Leads on to Fractions."]
   expect tab.texts(css("aside small")) == ["ready to start", "ready to start", "comes later"]
   tab.click("Log a lesson on it")
-  expect tab.texts(css(".pupil [aria-pressed=true]")) == ["Came", "Came", "Away"]
+  expect roll(tab) == ["Came", "Came", "Away"]
 }
 
 test "a topic's lesson leaves out whoever isn't ready, has grasped it or doesn't need it" {
