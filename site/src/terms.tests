@@ -2,7 +2,9 @@
 import json
 import test_tabs { BrowserTab, css, open_tab, role }
 import time { Date }
-import ./readings { gap_count, letter_lines, refusal, schools_in, show_letter, whole_letters }
+import ./readings {
+  facts_of, gap_count, letter_lines, refusal, schools_in, show_letter, whole_letters,
+}
 import ./rules/child { Child }
 import ./rules/curriculum { Topic }
 import ./rules/fixtures {
@@ -12,8 +14,8 @@ import ./rules/fixtures {
 import ./rules/ids { ChildId, TopicId }
 import ./rules/term { Term }
 import ./steps {
-  download_backup, edit_child, edit_lesson, edit_topic, open_topic, perform_and_save, pick, remark,
-  restore, start_spring,
+  download_backup, edit_child, edit_lesson, edit_topic, open_child, open_topic, perform,
+  perform_and_save, pick, remark, restore, start_spring,
 }
 import ./visits { open_with, saved_book }
 
@@ -224,6 +226,31 @@ test "so does a topic's form, but a new child only goes in the newest term" {
   book = saved_book(topic)
   expect book.earlier[winter].enrolled.map((_, it) => it.list.has(maps)) == [true, true, false]
   expect book.children.map((_, it) => it.list) == [[adding], [fractions], [fractions, maps], []]
+}
+
+test "once another term has started, open forms save names to both terms, and the rest to their own" {
+  (child, topic) = (open_with(after_winter()), open_tab("/"))
+  open_child(child, cy)
+  perform(child, [:fill("Name", "Cyrus"), :fill("Home school", "Dale School")])
+  open_topic(topic, "Maps")
+  perform(topic, [:fill("Name", "Charts"), :click(role(:checkbox, "Cy"))])
+  start_spring(open_tab("/"))
+  for tab in [child, topic] { tab.click("Save") }
+
+  expect schools_in(topic, "Winter") == ["Hill School", "Dale School"]
+  expect facts_of(topic, "Dale", "Cyrus") == "Not yet taught: Fractions"
+  spring_lines = letter_lines(topic, "Spring", "Lake")
+  expect spring_lines[0] == "Cyrus"
+  expect spring_lines[2..] == ["Missed, to be made up", "Charts", "Not yet taught", "Fractions"]
+}
+
+test "a topic's form that saves to an earlier term leaves each topic once on that term's lists" {
+  tab = open_with(after_winter())
+  open_topic(tab, "Maps")
+  tab.store(:unsent, "daybook", json.encode(in_spring()).replace(`"list":[2,3]`, `"list":[2,3,2]`))
+  expect saved_book(tab) != in_spring()
+  tab.click("Save")
+  expect saved_book(tab) == in_spring()
 }
 
 test "a form for a term that has been undone saves nothing" {

@@ -2,7 +2,7 @@
 import test_tabs { BrowserTab, css, open_tab }
 import ../readings { refusal }
 import ../rules/daybook { Daybook }
-import ../rules/fixtures { ada, maps, teach }
+import ../rules/fixtures { ada, february, maps, teach, teach_on }
 import ../rules/lesson { Share }
 import ../steps { Step, edit_lesson, edit_topic, open_lesson, perform, perform_and_save }
 import ../visits { midterm_troupe, open_with, saved_book }
@@ -40,6 +40,17 @@ test "the second subject's part of a new length is rounded down, but is at least
   tab = open_with(with_lesson())
   edit_lesson(tab, the_lesson, [:fill("Minutes", length)])
   expect time_by_subject(tab) == "Maths {maths} min; Geography {geography} min"
+}
+
+test "once a new length is saved, its rounded proportions are the ones that are kept" {
+  var book = midterm_troupe()
+  share = Share { subject: :maths, minutes: 10 }
+  teach_on(edit book, february(16), maps, came: [ada], minutes: 40, share: share)
+  tab = open_with(book)
+  edit_lesson(tab, "Maps on Feb 16", [:fill("Minutes", "15")])
+  expect time_by_subject(tab) == "Maths 3 min; Geography 12 min"
+  edit_lesson(tab, "Maps on Feb 16", [:fill("Minutes", "40")])
+  expect time_by_subject(tab) == "Maths 8 min; Geography 32 min"
 }
 
 test "one minute is refused, and the lengths that are typed on the way change nothing" {

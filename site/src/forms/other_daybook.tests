@@ -4,7 +4,7 @@ import test_tabs { BrowserTab, css, open_tab, role }
 import ../readings { refusal }
 import ../rules/fixtures { ada, in_spring, maps, march, winter }
 import ../sample
-import ../steps { Step, download_backup, opening_topic, perform, remark, restore }
+import ../steps { Step, download_backup, open_lesson, opening_topic, perform, remark, restore }
 import ../visits { midterm_troupe, open_with, saved_book }
 
 with test_tabs
@@ -204,4 +204,14 @@ test "a refused form still shows the topics that were picked in it, and the chil
   expect topic.texts(css("form :is(h2, .chip, fieldset label)"))
     == ["Edit Maps", "Adding ×", "Ada", "Bo", "Cy"]
   expect topic.is_checked(role(:checkbox, "Bo"))
+}
+
+test "a refused lesson keeps its title and its topic, but its roll is the other daybook's" {
+  other = open_with(in_spring(), "/settings")
+  tab = open_tab("/")
+  open_lesson(tab, "Maps on Feb 16")
+  bring_in(other, :loaded_sample)
+  tab.click("Save")
+  expect tab.texts(css("form h2")) == ["Correct a lesson"] and tab.value("Topic") == "Maps"
+  expect refusal(tab) == replaced and tab.texts(css(".pupil b"))[..3] == ["Pip", "Yara", "Mateo"]
 }

@@ -1,11 +1,13 @@
+import json
 import test_tabs { css, open_tab, role }
 import ../readings { gap_count, refusal }
 import ../rules/fixtures {
-  ada, adding, after_winter, counting, end_on, february, fractions, in_spring, maps, march,
-  spring_term, teach, troupe, winter,
+  ada, adding, after_winter, counting, end_on, february, fractions, in_spring, january, maps, march,
+  spring, spring_term, teach, troupe, winter,
 }
+import ../rules/ids { TermId }
 import ../steps { open_next_term, perform_and_save, start_spring }
-import ../visits { open_with, saved_book }
+import ../visits { midterm_troupe, open_with, saved_book }
 
 with test_tabs
 
@@ -134,6 +136,34 @@ test "an earlier term can be corrected, up to the day before the next" {
   perform_and_save(tab, [:fill("First day", "2026-09-01"), :fill("Last day", "2026-12-18")])
   expect refusal(tab)
     == "Terms can't overlap or change order. This one has to begin after February 28, 2027."
+}
+
+test "a term between two others can fill the time between them, and is told of both" {
+  var book = midterm_troupe()
+  end_on(edit book, january(29))
+  book.start_term(
+    TermId(2),
+    Term { name: "February tour", first: february(1), last: february(26) },
+    march(1),
+  )
+  book.start_term(spring, spring_term(), march(1))
+  tab = open_with(book, "/settings")
+  tab.click("Change February tour")
+  perform_and_save(tab, [:fill("First day", "2027-01-29")])
+  expect refusal(tab)
+    == "Terms can't overlap or change order. This one has to begin after January 29, 2027. It has to end before March 1, 2027."
+  perform_and_save(tab, [:fill("First day", "2027-01-30"), :fill("Last day", "2027-02-28")])
+  expect tab.is_visible("Term saved.")
+  expect saved_book(tab).find_term(TermId(2))
+    == Term { name: "February tour", first: january(30), last: february(28) }
+}
+
+test "a refusal gives the dates that are saved, even if this tab hasn't heard of them" {
+  tab = open_with(after_winter(), "/settings")
+  tab.click("Change the term")
+  tab.store(:unsent, "daybook", json.encode(in_spring()), is_heard: false)
+  perform_and_save(tab, [:fill("Last day", "2027-03-05")])
+  expect refusal(tab) == "Terms can't overlap or change order. It has to end before March 1, 2027."
 }
 
 test "a term's form saves to its own term, and two tabs can't both start the next" {

@@ -1,13 +1,16 @@
-import test_tabs { BrowserTab, css, open_blank_tab }
+import test_tabs { BrowserTab, css, open_blank_tab, open_tab }
 import time { Date }
+import ../readings { facts_of, refusal, show_letter, summary_of }
 import ../rules/child { Child }
 import ../rules/curriculum { Topic }
 import ../rules/daybook { Daybook }
-import ../rules/fixtures { ada, adding, bo, counting, cy, fractions, january, maps, teach }
+import ../rules/fixtures {
+  ada, adding, bo, counting, cy, february, fractions, in_spring, january, maps, teach, teach_on,
+}
 import ../rules/ids { LessonId }
 import ../rules/lesson { Lesson, Mark, Share }
 import ../rules/term { Term }
-import ../steps { Step, open_child, open_topic, perform, remark }
+import ../steps { Step, open_child, open_lesson, open_topic, perform, remark }
 import ../visits { midterm_troupe, open_with, saved_book }
 
 with test_tabs
@@ -120,4 +123,55 @@ test "half of the edits wait in open forms while the rest are saved, and none is
 
   for tab in waiting_tabs { tab.click("Save") }
   expect saved_book(busy_tab) == after_the_edits()
+}
+
+test "a lesson and a topic that another tab has deleted are added again by their open forms" {
+  var book = midterm_troupe()
+  teach_on(edit book, february(16), counting, came: [cy], understood: [ada], minutes: 40)
+  (lesson, topic, other) = (open_with(book), open_tab("/"), open_tab("/"))
+  open_lesson(lesson, "Counting on Feb 16")
+  lesson.type("Note", "In the lorry")
+  open_topic(topic, "Maps")
+  topic.type("Name", "Charts")
+
+  open_lesson(other, "Counting on Feb 16")
+  other.click("Delete")
+  open_topic(other, "Maps")
+  other.click("Delete")
+  expect lesson.texts(css("form h2")) == ["Log a lesson"]
+  expect topic.texts(css("form h2")) == ["Add a topic"]
+
+  for tab in [lesson, topic] { tab.click("Save") }
+  expect saved_book(topic).lessons.values()
+    == [Lesson { ..book.lessons[LessonId(1)], note: "In the lorry" }]
+  expect facts_of(topic, "Hill", "Ada").ends_with("Not yet taught: Adding; Charts")
+  expect facts_of(topic, "Lake", "Cy").ends_with("Not yet taught: Fractions; Charts")
+}
+
+test "a child whom another tab has removed is added again by their open form, without their marks" {
+  var book = midterm_troupe()
+  teach_on(edit book, february(16), maps, came: [ada], understood: [cy], minutes: 40)
+  (tab, other) = (open_with(book), open_tab("/"))
+  open_child(tab, cy)
+  tab.type("Hours this term", "3")
+  open_child(other, cy)
+  other.click("Remove")
+  tab.click("Save")
+  expect summary_of(tab, "Lake", "Cy")
+    .starts_with("Cy came to 0 lessons, for 0 min in all. That is 3 h short of your target of 3 h.")
+  expect facts_of(tab, "Lake", "Cy") == "Missed, to be made up: Maps / Not yet taught: Fractions"
+}
+
+test "a child whom another tab has removed isn't added again by an earlier term's form" {
+  (tab, other) = (open_with(in_spring()), open_tab("/"))
+  show_letter(tab, "Winter", "Hill")
+  tab.click("Write a remark on Bo")
+  tab.type(remark, "Bo juggles.")
+  open_child(other, bo)
+  for button in ["Remove", "Remove from every term"] { other.click(button) }
+  before = saved_book(other)
+  tab.click("Save")
+  expect refusal(tab)
+    == "Something in this form is no longer in the daybook. Cancel, and try again."
+  expect saved_book(tab) == before and not before.children.has(bo)
 }

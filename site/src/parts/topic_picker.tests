@@ -1,12 +1,12 @@
 import json
-import test_tabs { BrowserTab, css }
+import test_tabs { BrowserTab, css, open_tab }
 import unicode
 import ../readings { refusal }
 import ../rules/curriculum { Topic }
 import ../rules/daybook { Daybook }
-import ../rules/fixtures { counting, cy, maps }
+import ../rules/fixtures { ada, counting, cy, maps }
 import ../rules/subject { Subject }
-import ../steps { open_topic }
+import ../steps { open_child, open_topic }
 import ../visits { midterm_troupe, open_with, saved_book }
 
 with test_tabs
@@ -119,6 +119,16 @@ test "a topic's own name gives it no base" {
   tab.press("enter")
   tab.click("Save")
   expect tab.is_visible("Topic saved.") and saved_book(tab) == with_reading()
+}
+
+test "a whole name that can't be added is offered as one row, which says why" {
+  (child, topic) = (open_with(midterm_troupe()), open_tab("/"))
+  open_child(child, ada)
+  child.type("The school's list", "adding")
+  expect child.texts(css("[role=option]")) == ["Adding is picked already"]
+  open_topic(topic, "Maps")
+  topic.type("Builds on", "maps")
+  expect topic.texts(css("[role=option]")) == ["Maps can't build on itself"]
 }
 
 // Each of these could be taken for a later one, which is listed above it in a picker.

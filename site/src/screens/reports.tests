@@ -1,10 +1,11 @@
 import test_tabs { css }
 import time { Date }
+import ../readings { summary_of }
 import ../rules/child { Child }
 import ../rules/daybook { Daybook }
 import ../rules/fixtures { ada, adding, bo, counting, cy, end_on, fractions, january, maps, teach }
 import ../rules/lesson { Share }
-import ../steps { remark }
+import ../steps { perform_and_save, remark }
 import ../visits { midterm_troupe, open_with }
 
 with test_tabs
@@ -121,4 +122,14 @@ test "a letter about an earlier term leaves out what has happened since" {
     "Time by subject", "Maths 40 min; Geography 35 min", "Attended, not yet grasped", "Maps",
     "Not yet taught", "Fractions", "Grasped beyond your list", "Counting",
   ]
+}
+
+test "a child with no list and a target of 0 has a letter that says so" {
+  tab = open_with(midterm_troupe(), "/children")
+  tab.click("Add a child")
+  perform_and_save(tab, [
+    :fill("Name", "Di"), :fill("Home school", "Dale School"), :fill("Hours this term", "0"),
+  ])
+  expect summary_of(tab, "Dale", "Di")
+    == "Di came to 0 lessons, for 0 min in all. That meets your target of 0 h. I have no list of topics from you yet."
 }
