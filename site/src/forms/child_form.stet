@@ -125,12 +125,7 @@ fn ChildDraft.save_in(self, edit book: Daybook) {
   match @scope {
     // A child who's added is never in an earlier term.
     :new_child => book.set_child(@id, @child(book))
-    :whole if @term == book.term_id => book.set_child(@id, @child(book))
-    :whole => {
-      child = @child(book)
-      book.set_enrollment(@term, @id, child.enrollment())
-      book.set_child(@id, child.enrolled_as(book.children[@id].enrollment()))
-    }
+    :whole => book.set_child_in(@term, @id, @child(book))
     :enrollment => book.set_enrollment(@term, @id, @enrollment(book))
   }
 }

@@ -56,27 +56,42 @@ fn TermDraft.term(self) -> Term {
   Term { name: @name.trim(), first, last }
 }
 
-// A term that's started gets the id `spare`.
+// A term that's started, or a new daybook's first, gets the id `spare`.
 fn TermDraft.save_in(self, edit book: Daybook, spare: TermId, today: Date) {
-  term = @term()
   match @purpose {
-    :correct => book.set_term(@id, term)
-    :start_next => {
-      if book.term_id != @id {
-        fail Problem {
-          message: "The terms have changed since this form was opened. Cancel, and look at them.",
-        }
-      }
+    :correct => @correct_in(edit book)
+    :start_next => @start_next_in(edit book, spare, today)
+    :start_over => book = @new_daybook(book, spare)
+  }
+}
 
-      return book.start_term(spare, term, today)
-    }
-    :start_over => {
-      book = if @keeps_topics { book.with_only_topics(spare) } else { Daybook(spare, term) }
-      book.set_term(book.term_id, term)
+fn TermDraft.correct_in(self, edit book: Daybook) {
+  book.set_term(@id, @term())
+  book.teacher = @teacher.trim()
+}
+
+// The form for the next term doesn't ask for the teacher's name, so that stays as it is.
+fn TermDraft.start_next_in(self, edit book: Daybook, spare: TermId, today: Date) {
+  term = @term()
+  if book.term_id != @id {
+    fail Problem {
+      message: "The terms have changed since this form was opened. Cancel, and look at them.",
     }
   }
 
+  book.start_term(spare, term, today)
+}
+
+fn TermDraft.new_daybook(self, replaced: Daybook, spare: TermId) -> Daybook {
+  term = @term()
+  var book = if @keeps_topics {
+    replaced.with_only_topics(spare, term)
+  } else {
+    Daybook(spare, term)
+  }
+
   book.teacher = @teacher.trim()
+  book
 }
 
 fn too_soon(current: Term) -> Text {

@@ -1,7 +1,6 @@
 // The form that adds a topic or changes one, and says whose lists it's on.
 import unicode
 import ../parts/topic_picker { TopicPicker }
-import ../rules/child { Enrollment, relisted }
 import ../rules/curriculum { Topic, TopicRefusal }
 import ../rules/daybook { Daybook, Refusal }
 import ../rules/ids { ChildId, TermId, TopicId }
@@ -54,12 +53,7 @@ fn TopicDraft.save_in(self, edit book: Daybook) {
   if name.is_empty() { fail Problem { message: "Give the topic a name." } }
   builds_on = @bases.topics(book.curriculum)
   book.set_topic(@id, Topic { name, subject: @subject, builds_on })
-  if @term == book.term_id { return book.list_for(@id, @listed_for) }
-  for child in book.children.keys() {
-    enrollment = book.enrollment(@term, child) else continue
-    list = relisted(enrollment.list, @id, @listed_for.has(child))
-    book.set_enrollment(@term, child, Enrollment { ..enrollment, list })
-  }
+  book.list_for(@term, @id, @listed_for)
 }
 
 var opened: TopicDraft? = none

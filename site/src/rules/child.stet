@@ -1,6 +1,7 @@
 import json { Json }
 import time { Date }
 import ./ids { TopicId }
+import ./repeats { once_each }
 import ./term { Term }
 
 pub const max_target_hours = 9999
@@ -77,7 +78,14 @@ pub fn Child.with_listed(take self, topic: TopicId, is_listed: Bool) -> Child {
   Child { ..self, list: relisted(@list, topic, is_listed) }
 }
 
-pub fn relisted(list: [TopicId], topic: TopicId, is_listed: Bool) -> List<TopicId> {
+// Like any correction of an earlier term's list, this keeps a repeated topic once.
+pub fn Enrollment.with_listed(take self, topic: TopicId, is_listed: Bool) -> Enrollment {
+  claim result.is_relisted_from(old self, topic, is_listed)
+
+  Enrollment { ..self, list: once_each(relisted(@list, topic, is_listed)) }
+}
+
+fn relisted(list: [TopicId], topic: TopicId, is_listed: Bool) -> List<TopicId> {
   if is_listed == list.has(topic) { return list }
   if is_listed { list + [topic] } else { list.filter(it => it != topic) }
 }
@@ -89,6 +97,19 @@ pub spec fn is_relisted(before: Child, after: Child, topic: TopicId, is_listed: 
       after.list.has(it) == (if it == topic { is_listed } else { before.list.has(it) })
     })
     and (after.list.all_distinct(it => it) or not before.list.all_distinct(it => it))
+}
+
+pub spec fn Enrollment.is_relisted_from(
+  self,
+  before: Enrollment,
+  topic: TopicId,
+  is_listed: Bool,
+) -> Bool {
+  identical(self, Enrollment { ..before, list: @list })
+    and (every it: TopicId {
+      @list.has(it) == (if it == topic { is_listed } else { before.list.has(it) })
+    })
+    and @list.all_distinct(it => it)
 }
 
 pub fn Child.had_joined_by(self, day: Date) -> Bool { (@joined else day) <= day }

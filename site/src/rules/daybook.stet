@@ -138,12 +138,13 @@ pub fn Daybook.new(term_id: TermId, term: Term) -> Daybook {
   Daybook { term, term_id }
 }
 
-pub fn Daybook.with_only_topics(self, term_id: TermId) -> Daybook {
-  claim identical(result.curriculum, @curriculum)
+// A new daybook that starts with this one's topics.
+pub fn Daybook.with_only_topics(self, term_id: TermId, term: Term) -> Daybook {
+  claim identical(result.curriculum, @curriculum) and result.term == term
   claim result.children.is_empty() and result.lessons.is_empty() and result.earlier.is_empty()
   claim if has_no_repeats(self) { has_no_repeats(result) }
 
-  Daybook { term: @term, term_id, earlier: Map(), curriculum: copy @curriculum }
+  Daybook { term, term_id, earlier: Map(), curriculum: copy @curriculum }
 }
 
 // Whether these are one daybook, at any two times. Older ones all share their first term's id, so
@@ -420,21 +421,55 @@ pub fn Daybook.set_child(edit self, id: ChildId, child: Child) {
   @children[id] = Child { ..child, list: once_each(child.list) }
 }
 
-// Puts a topic on these children's lists, and takes it off everyone else's.
-pub fn Daybook.list_for(edit self, topic: TopicId, chosen: Set<ChildId>) {
-  claim succeeds == @curriculum.topics.has(topic)
-  claim identical(self, Daybook { ..old self, children: @children })
-  claim every id: ChildId { @children.has(id) == (old @children).has(id) }
+// Saves a child whose school, age, target, list and remark are those of the given term. Their other
+// details are the same in every term.
+pub fn Daybook.set_child_in(edit self, term: TermId, id: ChildId, child: Child) {
+  claim if fails { identical(self, old self) }
   claim if succeeds {
+    @enrollment(term, id) is some(saved)
+      and saved == Enrollment { ..child.enrollment(), list: saved.list }
+  }
+
+  if term == @term_id { return @set_child(id, child) }
+  if @enrollment(term, id) is none { fail Refusal.unknown_child }
+  if not are_topics(child.list, @curriculum.topics) { fail Refusal.unknown_topic }
+
+  // A Child that's saved has the newest term's enrollment, which this one mustn't replace.
+  @set_child(id, child.enrolled_as(@children[id].enrollment()))
+  @set_enrollment(term, id, child.enrollment())
+}
+
+// Puts a topic on these children's lists for one term, and takes it off everyone else's.
+pub fn Daybook.list_for(edit self, term: TermId, topic: TopicId, chosen: Set<ChildId>) {
+  claim succeeds == (@curriculum.topics.has(topic) and (old self).find_term(term) is not none)
+  claim if term == @term_id {
+    identical(self, Daybook { ..old self, children: @children })
+  } else {
+    identical(self, Daybook { ..old self, earlier: @earlier })
+  }
+
+  claim every id: ChildId { @children.has(id) == (old @children).has(id) }
+  claim if succeeds and term == @term_id {
     every id, child in @children {
       is_relisted((old @children)[id], child, topic, chosen.has(id))
     }
   }
 
-  claim every term, _ in @earlier { keeps_record(old self, self, term) }
+  claim if succeeds and term != @term_id {
+    every id, was in (old @earlier)[term].enrolled {
+      @enrollment(term, id) is some(now) and now.is_relisted_from(was, topic, chosen.has(id))
+    }
+  }
+
+  claim every other, _ in @earlier { other == term or keeps_record(old self, self, other) }
 
   if not @curriculum.topics.has(topic) { fail Refusal.unknown_topic }
-  relist(edit @children, topic, chosen)
+  if @find_term(term) is none { fail TermRefusal.unknown_term }
+  if term == @term_id {
+    relist(edit @children, topic, chosen)
+  } else {
+    relist_enrolled(edit @earlier[term].enrolled, topic, chosen)
+  }
 }
 
 fn relist(edit children: Map<ChildId, Child>, topic: TopicId, chosen: Set<ChildId>) {
@@ -444,6 +479,15 @@ fn relist(edit children: Map<ChildId, Child>, topic: TopicId, chosen: Set<ChildI
   }
 
   for id, edit child in children { child = child.with_listed(topic, chosen.has(id)) }
+}
+
+fn relist_enrolled(edit enrolled: Map<ChildId, Enrollment>, topic: TopicId, chosen: Set<ChildId>) {
+  claim every id: ChildId { enrolled.has(id) == (old enrolled).has(id) }
+  claim every id, enrollment in enrolled {
+    enrollment.is_relisted_from((old enrolled)[id], topic, chosen.has(id))
+  }
+
+  for id, edit enrollment in enrolled { enrollment = enrollment.with_listed(topic, chosen.has(id)) }
 }
 
 // The child goes from every term. Their lessons stay, since others may have come to them.

@@ -1,6 +1,6 @@
 import json
 import ./curriculum { TopicRefusal }
-import ./fixtures { ada, adding, bo, counting, cy, fractions, maps, stay, teach, troupe }
+import ./fixtures { ada, adding, bo, counting, cy, fractions, maps, stay, teach, troupe, winter }
 
 test "coming to a lesson, however often, isn't grasping it" {
   var book = troupe()
@@ -75,7 +75,7 @@ test "a name that's taken is refused, in any capitals, unless it's the record's 
 test "a topic goes on a list once, however often it's put there" {
   var book = troupe()
   book.set_child(cy, Child { ..book.children[cy], list: [maps, counting, maps] })
-  book.list_for(maps, Set.of([bo, cy]))
+  book.list_for(winter, maps, Set.of([bo, cy]))
   expect [ada, bo, cy].map(child => book.list_of(child))
     == [[counting, adding], [adding, fractions, maps], [maps, counting]]
 }

@@ -61,9 +61,29 @@ test "a term can be moved anywhere between its neighbors, and nowhere else" {
   }
 }
 
+test "a topic is listed for one term alone" {
+  var book = in_spring()
+  book.list_for(winter, maps, Set.of([bo]))
+  expect book.earlier[winter].enrolled.map((_, it) => it.list)
+    == [[counting, adding], [adding, fractions, maps], [fractions]]
+  expect book.children == in_spring().children
+  expect book.list_for(TermId(9), maps, Set()) fails TermRefusal.unknown_term
+}
+
+test "a child who is saved for an earlier term keeps the newest one's school, and is renamed in both" {
+  var book = in_spring()
+  cyrus = Child { ..after_winter().children[cy], name: "Cyrus", school: "Dale School" }
+  book.set_child_in(winter, cy, cyrus)
+  expect book.record_of(winter)?.children[cy] == cyrus
+  expect book.children[cy] == Child { ..in_spring().children[cy], name: "Cyrus" }
+
+  book.remove_child(cy)
+  expect book.set_child_in(winter, cy, cyrus) fails Refusal.unknown_child
+}
+
 test "a child is removed from every term, and a topic that one of them listed has to stay" {
   var book = in_spring()
-  book.list_for(fractions, Set())
+  book.list_for(spring, fractions, Set())
   book.remove_child(bo)
   expect book.enrollment(winter, bo) is none and book.enrollment(winter, cy) is not none
   expect book.remove_topic(fractions) fails Refusal.topic_was_listed
