@@ -211,7 +211,7 @@ fn carry_over(edit children: Map<ChildId, Child>, at_end: Daybook) {
   claim every id: ChildId { children.has(id) == (old children).has(id) }
   claim every id, child in children { is_carried_over((old children)[id], child, at_end, id) }
   claim if children_differ(old children) { children_differ(children) }
-  claim if lists_topics_once(old children) { lists_topics_once(children) }
+  claim if newest_lists_have_no_repeats(old children) { newest_lists_have_no_repeats(children) }
 
   for id, edit child in children { child = carried_over(child, at_end, id) }
 }
@@ -314,55 +314,4 @@ pub fn Daybook.set_enrollment(edit self, term: TermId, child: ChildId, enrollmen
   } else {
     @earlier[term].enrolled[child] = tidied
   }
-}
-
-fn unenroll(edit earlier: Map<TermId, EarlierTerm>, gone: ChildId) {
-  claim lacks_only(old earlier, earlier, gone)
-
-  for _, edit past in earlier { past.enrolled.retain((child, _) => child != gone) }
-}
-
-// Whether these are the same terms, with one child gone from each and the others as they were.
-spec fn lacks_only(
-  before: Map<TermId, EarlierTerm>,
-  after: Map<TermId, EarlierTerm>,
-  gone: ChildId,
-) -> Bool {
-  (every id: TermId { after.has(id) == before.has(id) })
-    and (every id, past in after {
-      past.term == before[id].term
-        and (every child: ChildId {
-          past.enrolled.has(child) == (child != gone and before[id].enrolled.has(child))
-        })
-        and (every other: ChildId {
-          other == gone or past.enrolled.get(other) == before[id].enrolled.get(other)
-        })
-    })
-}
-
-fn tidy_lists(edit earlier: Map<TermId, EarlierTerm>) {
-  claim are_tidy_copies(old earlier, earlier)
-
-  for _, edit past in earlier { past.tidy() }
-}
-
-fn EarlierTerm.tidy(edit self) {
-  claim is_tidy_term(old self, self)
-
-  for _, edit enrollment in @enrolled { enrollment.list = once_each(enrollment.list) }
-}
-
-spec fn are_tidy_copies(before: Map<TermId, EarlierTerm>, after: Map<TermId, EarlierTerm>) -> Bool {
-  after.keys() == before.keys()
-    and (every id, past in before { after.get(id) is some(kept) and is_tidy_term(past, kept) })
-}
-
-spec fn is_tidy_term(before: EarlierTerm, after: EarlierTerm) -> Bool {
-  after.term == before.term
-    and after.enrolled.keys() == before.enrolled.keys()
-    and (every child, enrollment in before.enrolled {
-      after.enrolled.get(child) is some(kept)
-        and kept == Enrollment { ..enrollment, list: kept.list }
-        and keeps_once(enrollment.list, kept.list)
-    })
 }

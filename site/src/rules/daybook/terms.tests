@@ -1,6 +1,6 @@
 import json
-import ./backup
-import ./fixtures {
+import ../backup
+import ../fixtures {
   ada, adding, after_winter, bo, counting, cy, february, fractions, in_spring, january, maps, march,
   spring, spring_term, leave, stay, teach_on, winter,
 }
