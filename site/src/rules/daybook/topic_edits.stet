@@ -103,41 +103,8 @@ pub fn Daybook.remove_topic(edit self, id: TopicId) {
   if @lessons.any((_, lesson) => lesson.topic == id) { fail Refusal.topic_was_taught }
   @curriculum.remove(id)
   drop_from_lists(edit @children, id)
-
-  // These steady the proof of the daybook's own claims.
-  prove every _, child in @children {
-    every topic in child.list { topic != id and (old @curriculum).topics.has(topic) }
-  }
-
-  prove every _, child in @children {
-    every topic in child.knew { topic != id and (old @curriculum).topics.has(topic) }
-  }
-
-  prove every _, past in @earlier {
-    every child, enrollment in past.enrolled {
-      (old @children).has(child)
-        and not enrollment.list.has(id)
-        and are_topics(enrollment.list, (old @curriculum).topics)
-    }
-  }
-
-  prove every _, past in @earlier {
-    every _, enrollment in past.enrolled {
-      every topic in enrollment.list { topic != id and @curriculum.topics.has(topic) }
-    }
-  }
-
-  prove every child: ChildId {
-    every other: TopicId {
-      other == id
-        or (@list_of(child).has(other) == (old self).list_of(child).has(other)
-          and @knew(child, other) == (old self).knew(child, other))
-    }
-  }
-
-  prove every child: ChildId { keeps_minutes(old self, self, child) } by {
-    hours.like_lessons_earn_alike(old self, self, child)
-  }
+  proof nothing_names_a_deleted_topic(old self, @children, @curriculum.topics, id)
+  proof a_deleted_topic_takes_nothing_else(old self, self, id)
 }
 
 fn drop_from_lists(edit children: Map<ChildId, Child>, gone: TopicId) {
