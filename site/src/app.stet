@@ -3,7 +3,7 @@ import calls { CallError }
 import site
 import ./calendar { Calendar, DeviceCalendar }
 import ./forms/lesson_draft { LessonDraft }
-import ./forms/own_daybook
+import ./forms/open_form
 import ./frame { Frame }
 import ./rules/daybook { Daybook }
 import ./screens/lessons
@@ -23,7 +23,7 @@ claim before LessonDraft.save_in(today: day) { DeviceCalendar.today returned day
 claim before Daybook.start_term(today: day) { DeviceCalendar.today returned day }
 
 // Nothing edits the daybook but a form that was opened on it. Settings only replaces it whole.
-claim never uses store.change except [own_daybook.change_if_same, settings.replace_with]
+claim never uses store.change except [open_form.change_if_same, settings.replace_with]
 
 // A circus is often parked where there's no signal.
 const config = site.Config { offline: site.Offline { files: ["tent.svg"] } }

@@ -281,6 +281,7 @@ test "removing a child asks first just if they're in an earlier term" {
   tab.click(css("[role=alertdialog] button", text: "Cancel"))
   expect saved_book(tab) == book
   for button in ["Remove", "Remove from every term"] { tab.click(button) }
+  expect tab.address() == "/children" and tab.count(css("dialog")) == 0
   for term in ["Winter", "Spring"] { expect letter_lines(tab, term, "Hill")[0] == "Bo" }
 
   tab.visit("/children/4")

@@ -11,10 +11,11 @@ import ../rules/child { Child, Enrollment, Hours, are_in_order, max_target_hours
 import ../rules/daybook { Daybook }
 import ../rules/ids { ChildId, TermId }
 import ../store
-import ./form_dialog { EarlierTermNote, FormDialog, Problem }
-import ./merge
-import ./own_daybook { own_daybook }
+import ./form_dialog { EarlierTermNote, FormDialog }
+import ./merge { Draft }
+import ./open_form { open_form }
 import ./picks { Picks }
+import ./problem { Problem, out_of_date }
 
 // The form for an earlier term only has the child's details for that term.
 type Scope = new_child | whole | enrollment
@@ -54,19 +55,21 @@ fn ChildDraft.of(book: Daybook, term: TermId, id: ChildId) -> ChildDraft? {
   }
 }
 
-fn ChildDraft.merged(self, opened: ChildDraft, book: Daybook) -> ChildDraft {
-  latest = ChildDraft.of(book, @term, @id) else return self
-  ChildDraft {
-    ..self,
-    name: merge.field(opened.name, @name, latest.name),
-    age: merge.field(opened.age, @age, latest.age),
-    school: merge.field(opened.school, @school, latest.school),
-    target_hours: merge.field(opened.target_hours, @target_hours, latest.target_hours),
-    joined: merge.field(opened.joined, @joined, latest.joined),
-    left: merge.field(opened.left, @left, latest.left),
-    list: @list.merged(opened.list, latest.list),
-    knew: @knew.merged(opened.knew, latest.knew),
-    remark: merge.field(opened.remark, @remark, latest.remark),
+ChildDraft is Draft {
+  fn merged(self, opened: ChildDraft, book: Daybook) -> ChildDraft {
+    latest = ChildDraft.of(book, @term, @id) else return self
+    ChildDraft {
+      ..self,
+      name: merge.field(opened.name, @name, latest.name),
+      age: merge.field(opened.age, @age, latest.age),
+      school: merge.field(opened.school, @school, latest.school),
+      target_hours: merge.field(opened.target_hours, @target_hours, latest.target_hours),
+      joined: merge.field(opened.joined, @joined, latest.joined),
+      left: merge.field(opened.left, @left, latest.left),
+      list: @list.merged(opened.list, latest.list),
+      knew: @knew.merged(opened.knew, latest.knew),
+      remark: merge.field(opened.remark, @remark, latest.remark),
+    }
   }
 }
 
@@ -121,7 +124,7 @@ fn ChildDraft.enrollment(self, book: Daybook) -> Enrollment {
 }
 
 fn ChildDraft.save_in(self, edit book: Daybook) {
-  if book.find_term(@term) is none { fail Problem { message: form_dialog.out_of_date } }
+  if book.find_term(@term) is none { fail Problem { message: out_of_date } }
   match @scope {
     // A child who's added is never in an earlier term.
     :new_child => book.set_child(@id, @child(book))
@@ -149,27 +152,13 @@ pub fn change(term: TermId, id: ChildId) { @opened = ChildDraft.of(store.book, t
 
 data NeedsAsking {}
 
-fn ask_and_remove(own: own_daybook, id: ChildId, take name: Text) {
-  // The saved daybook decides whether to ask, since this tab may not have heard of a new term.
-  message = "{name} has been removed."
-  own.change(message, book => {
-    if book.is_in_earlier_term(id) { fail NeedsAsking {} }
-    book.remove_child(id)
-  }) catch NeedsAsking(_) {
-    if not await dialog.confirm(
-      "Remove {name} from every term?",
-      "That erases {name} from earlier terms' letters too. If they've left the troupe, give their last day under Left instead.",
-      accept: "Remove from every term",
-      is_destructive: true,
-    ) {
-      return
-    }
-
-    own.change(message, book => book.remove_child(id))
-  }
-
-  @opened = none
-  router.push("/children")
+fn confirm_removal(name: Str) -> Bool {
+  await dialog.confirm(
+    "Remove {name} from every term?",
+    "That erases {name} from earlier terms' letters too. If they've left the troupe, give their last day under Left instead.",
+    accept: "Remove from every term",
+    is_destructive: true,
+  )
 }
 
 pub view ChildDialog() {
@@ -178,38 +167,37 @@ pub view ChildDialog() {
 
 view ChildForm(initial: ChildDraft) {
   var draft = initial
-  var problem = ""
-  live own = own_daybook()
-  live is_new = not @own.book.children.has(initial.id)
+  live form = open_form(on.close: @opened = none)
+  live is_new = not @form.own_book.children.has(initial.id)
   live is_whole = initial.scope != :enrollment
   live schools = schools_like(store.book, @draft.school)
 
   fn save() {
-    (entered, at_first) = (copy @draft, copy initial)
-    @own.change("{unicode.trim(entered.name)} has been saved.", book => {
-      entered.merged(at_first, book).save_in(edit book)
-    }) catch e {
-      @problem = match e {
-        Problem(found) => found.message
-        else => form_dialog.out_of_date
-      }
-
-      return
-    }
-
-    @opened = none
+    message = "{unicode.trim(@draft.name)} has been saved."
+    _ = @form.save(message, initial, @draft, (merged, book) => merged.save_in(edit book))
   }
 
   action remove() {
     skip if running
 
-    await ask_and_remove(@own, initial.id, initial.name) catch e { @problem = e.message }
+    (id, message) = (initial.id, "{initial.name} has been removed.")
+
+    // The saved daybook decides whether to ask, since this tab may not have heard of a new term.
+    is_removed = @form.change(message, book => {
+      if book.is_in_earlier_term(id) { fail NeedsAsking {} }
+      book.remove_child(id)
+    }) catch NeedsAsking(_) {
+      if not await confirm_removal(initial.name) { return }
+      @form.change(message, book => book.remove_child(id))
+    }
+
+    if is_removed { router.push("/children") }
   }
 
   <FormDialog
     title={if @is_new and @is_whole { "Add a child" } else { "Edit {initial.name}" }}
     is_changed={@draft != initial}
-    problem={@problem}
+    problem={@form.problem}
     on.save={save()}
     on.close={@opened = none}
   >
@@ -241,7 +229,7 @@ view ChildForm(initial: ChildDraft) {
       <label>"Hours this term" <input inputmode="numeric" value={edit @draft.target_hours}/></label>
     </div>
     <TopicPicker
-      book={@own.book}
+      book={@form.own_book}
       label="The school's list"
       hint={
         if @is_whole {
@@ -254,7 +242,7 @@ view ChildForm(initial: ChildDraft) {
     />
     if @is_whole {
       <TopicPicker
-        book={@own.book}
+        book={@form.own_book}
         label="Already knew"
         hint="Topics that were grasped before this daybook began."
         picks={edit @draft.knew}

@@ -6,12 +6,6 @@ import ../rules/subject { Subject }
 import ../store
 import ../words
 
-// Why a form can't be saved, in a sentence for the teacher.
-pub data Problem { message: Text }
-
-// The daybook refuses a record that names something which has been removed since the form opened.
-pub const out_of_date = "Something in this form is no longer in the daybook. Cancel, and try again."
-
 pub view FormDialog(
   title: Str,
   is_changed: Bool,

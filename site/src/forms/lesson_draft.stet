@@ -7,8 +7,8 @@ import ../rules/ids { ChildId, LessonId, TopicId }
 import ../rules/lesson { Lesson, Mark, Minutes, Share }
 import ../rules/subject { Subject }
 import ../words
-import ./form_dialog { Problem }
-import ./merge
+import ./merge { Draft }
+import ./problem { Problem }
 
 // The second subject has `part` of every `whole` minutes.
 pub data Proportion { part: Minutes, whole: Minutes } where part < whole
@@ -94,65 +94,68 @@ proof fn reads_back(minutes: Minutes) {
   claim "{minutes}".trim().to_int() == Int(minutes)
 }
 
-pub fn LessonDraft.merged(self, opened: LessonDraft, book: Daybook) -> LessonDraft {
-  claim if not book.lessons.has(@id) { identical(result, self) }
+pub LessonDraft is Draft {
+  fn merged(self, opened: LessonDraft, book: Daybook) -> LessonDraft {
+    claim if not book.lessons.has(@id) { identical(result, self) }
 
-  // A correction never makes up a mark. Each is in the form, or is saved already.
-  claim every child, mark in result.marks {
-    @marks.get(child) == mark or book.lessons.get(@id)?.marks.get(child) == mark
-  }
+    // A correction never makes up a mark. Each is in the form, or is saved already.
+    claim every child, mark in result.marks {
+      @marks.get(child) == mark or book.lessons.get(@id)?.marks.get(child) == mark
+    }
 
-  // A correction that leaves the topic and the second subject alone never loses the division.
-  claim if (@topic_name, @named) == (opened.topic_name, opened.named)
-      and @second_subject == opened.second_subject
-      and book.lessons.get(@id)?.share is some(was)
-      and 2 <= (result.minutes else 0) <= lesson.max_minutes {
-    result.share(book)?.subject == was.subject
-  }
+    // A correction that leaves the topic and the second subject alone never loses the division.
+    claim if (@topic_name, @named) == (opened.topic_name, opened.named)
+        and @second_subject == opened.second_subject
+        and book.lessons.get(@id)?.share is some(was)
+        and 2 <= (result.minutes else 0) <= lesson.max_minutes {
+      result.share(book)?.subject == was.subject
+    }
 
-  // Unless its slider is moved, a correction has the proportions that were last saved, by any tab.
-  claim if @proportion == opened.proportion
-      and book.lessons.get(@id) is some(saved)
-      and saved.share is some(was)
-      and result.minutes is some(length)
-      and result.share(book) is some(now) {
-    is_in_proportion(now.minutes, length, was.minutes, saved.minutes)
-  }
+    // Unless its slider is moved, a correction has the proportions that were last saved, by any
+    // tab.
+    claim if @proportion == opened.proportion
+        and book.lessons.get(@id) is some(saved)
+        and saved.share is some(was)
+        and result.minutes is some(length)
+        and result.share(book) is some(now) {
+      is_in_proportion(now.minutes, length, was.minutes, saved.minutes)
+    }
 
-  latest = LessonDraft.of(book, @id, book.lessons.get(@id) else return self)
-  var marks = Map<ChildId, Mark>()
-  for child, _ in book.children {
-    mark = merge.field(opened.mark_of(child), @mark_of(child), latest.mark_of(child))
-    if mark is some(given) { marks[child] = given }
-  }
+    latest = LessonDraft.of(book, @id, book.lessons.get(@id) else return self)
+    var marks = Map<ChildId, Mark>()
+    for child, _ in book.children {
+      mark = merge.field(opened.mark_of(child), @mark_of(child), latest.mark_of(child))
+      if mark is some(given) { marks[child] = given }
+    }
 
-  (topic_name, named) = merge.field(
-    (opened.topic_name, opened.named),
-    (@topic_name, @named),
-    (latest.topic_name, latest.named),
-  )
+    (topic_name, named) = merge.field(
+      (opened.topic_name, opened.named),
+      (@topic_name, @named),
+      (latest.topic_name, latest.named),
+    )
 
-  // If the division has been taken off since, any that this form brings back is its own.
-  proportion = if latest.second_subject is none {
-    @proportion
-  } else {
-    merge.field(opened.proportion, @proportion, latest.proportion)
-  }
+    // If the division has been taken off since, any that this form brings back is its own.
+    proportion = if latest.second_subject is none {
+      @proportion
+    } else {
+      merge.field(opened.proportion, @proportion, latest.proportion)
+    }
 
-  LessonDraft {
-    id: @id,
-    topic_name,
-    named,
-    new_subject: @new_subject,
-    marks,
-    stays: Map.of(marks.keys(), child => (child, @merged_stay(opened, latest, child))),
-    date: merge.field(opened.date, @date, latest.date),
-    minutes: merge.field(opened.minutes, @minutes, latest.minutes),
-    second_subject: merge.field(opened.second_subject, @second_subject, latest.second_subject),
-    proportion,
-    saved_division: latest.saved_division,
-    town: merge.field(opened.town, @town, latest.town),
-    note: merge.field(opened.note, @note, latest.note),
+    LessonDraft {
+      id: @id,
+      topic_name,
+      named,
+      new_subject: @new_subject,
+      marks,
+      stays: Map.of(marks.keys(), child => (child, @merged_stay(opened, latest, child))),
+      date: merge.field(opened.date, @date, latest.date),
+      minutes: merge.field(opened.minutes, @minutes, latest.minutes),
+      second_subject: merge.field(opened.second_subject, @second_subject, latest.second_subject),
+      proportion,
+      saved_division: latest.saved_division,
+      town: merge.field(opened.town, @town, latest.town),
+      note: merge.field(opened.note, @note, latest.note),
+    }
   }
 }
 

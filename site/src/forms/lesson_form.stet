@@ -10,9 +10,9 @@ import ../rules/lesson { Mark }
 import ../rules/progress
 import ../store
 import ../words
-import ./form_dialog { FormDialog, Problem, SubjectOptions }
+import ./form_dialog { FormDialog, SubjectOptions }
 import ./lesson_draft { LessonDraft, Proportion }
-import ./own_daybook { own_daybook }
+import ./open_form { open_form }
 
 var opened: LessonDraft? = none
 
@@ -38,42 +38,29 @@ pub view LessonDialog() {
 
 view LessonForm(initial: LessonDraft) {
   var draft = initial
-  var problem = ""
-  live own = own_daybook()
-  live is_logged = @own.book.lessons.has(initial.id)
+  live form = open_form(on.close: @opened = none)
+  live is_logged = @form.own_book.lessons.has(initial.id)
+
+  // Unlike the other forms, this one's fields all read `store.book`. So once the daybook has been
+  // replaced, its roll has the new one's children, though it can't be saved.
   live topic = @draft.topic(store.book)
 
   fn save() {
-    (entered, at_first) = (copy @draft, copy initial)
     (spare, today) = (TopicId(store.new_id()), store.read_today())
-    @own.change("Lesson saved.", book => {
-      entered.merged(at_first, book).save_in(edit book, spare, today)
-    }) catch e {
-      @problem = match e {
-        Problem(found) => found.message
-        else => form_dialog.out_of_date
-      }
-
-      return
-    }
-
-    @opened = none
+    _ = @form.save("Lesson saved.", initial, @draft, (merged, book) => {
+      merged.save_in(edit book, spare, today)
+    })
   }
 
   fn delete() {
     id = initial.id
-    @own.change("Lesson deleted.", book => book.remove_lesson(id)) catch e {
-      @problem = e.message
-      return
-    }
-
-    @opened = none
+    _ = @form.change("Lesson deleted.", book => book.remove_lesson(id))
   }
 
   <FormDialog
     title={if @is_logged { "Correct a lesson" } else { "Log a lesson" }}
     is_changed={@draft != initial}
-    problem={@problem}
+    problem={@form.problem}
     on.save={save()}
     on.close={@opened = none}
   >

@@ -2,8 +2,8 @@
 import unicode
 import ../rules/curriculum { Curriculum }
 import ../rules/ids { TopicId }
-import ./form_dialog { Problem }
 import ./merge
+import ./problem { Problem }
 
 // `typed` is whatever is still in the field, beside the topics that have been chosen.
 pub data Picks { chosen: List<TopicId> = [], typed: Text = "" }

@@ -7,9 +7,10 @@ import ../rules/daybook { Daybook, TermRefusal }
 import ../rules/ids { TermId }
 import ../rules/term { Term }
 import ../store
-import ./form_dialog { FormDialog, Problem }
-import ./merge
-import ./own_daybook { own_daybook }
+import ./form_dialog { FormDialog }
+import ./merge { Draft }
+import ./open_form { open_form }
+import ./problem { Problem, out_of_date }
 
 table Purpose | title: Str            | when_saved: Str {
   correct     | "The term"            | "Term saved."
@@ -33,15 +34,17 @@ fn TermDraft.of(book: Daybook, id: TermId) -> TermDraft? {
   TermDraft { purpose: :correct, id, name, first, last, teacher: book.teacher }
 }
 
-fn TermDraft.merged(self, opened: TermDraft, book: Daybook) -> TermDraft {
-  if @purpose != :correct { return self }
-  latest = TermDraft.of(book, @id) else return self
-  TermDraft {
-    ..self,
-    name: merge.field(opened.name, @name, latest.name),
-    first: merge.field(opened.first, @first, latest.first),
-    last: merge.field(opened.last, @last, latest.last),
-    teacher: merge.field(opened.teacher, @teacher, latest.teacher),
+TermDraft is Draft {
+  fn merged(self, opened: TermDraft, book: Daybook) -> TermDraft {
+    if @purpose != :correct { return self }
+    latest = TermDraft.of(book, @id) else return self
+    TermDraft {
+      ..self,
+      name: merge.field(opened.name, @name, latest.name),
+      first: merge.field(opened.first, @first, latest.first),
+      last: merge.field(opened.last, @last, latest.last),
+      teacher: merge.field(opened.teacher, @teacher, latest.teacher),
+    }
   }
 }
 
@@ -66,7 +69,7 @@ fn TermDraft.save_in(self, edit book: Daybook, spare: TermId, today: Date) {
 }
 
 fn TermDraft.correct_in(self, edit book: Daybook) {
-  book.set_term(@id, @term())
+  book.set_term(@id, @term()) catch TermRefusal(refusal) { fail @explain(refusal, book) }
   book.teacher = @teacher.trim()
 }
 
@@ -79,7 +82,7 @@ fn TermDraft.start_next_in(self, edit book: Daybook, spare: TermId, today: Date)
     }
   }
 
-  book.start_term(spare, term, today)
+  book.start_term(spare, term, today) catch refusal { fail @explain(refusal, book) }
 }
 
 fn TermDraft.new_daybook(self, replaced: Daybook, spare: TermId) -> Daybook {
@@ -94,13 +97,23 @@ fn TermDraft.new_daybook(self, replaced: Daybook, spare: TermId) -> Daybook {
   book
 }
 
+fn TermDraft.explain(self, refusal: TermRefusal, book: Daybook) -> Problem {
+  Problem {
+    message: match refusal {
+      :too_soon => too_soon(book.term)
+      :out_of_order => out_of_order(book, self)
+      :unknown_term | :id_is_taken => out_of_date
+    },
+  }
+}
+
 fn too_soon(current: Term) -> Text {
   "The next term can't be started until the last day of {current.name}, {locale.date(current.last, :long)}."
 }
 
 // Says where the terms on either side end and begin.
 fn out_of_order(book: Daybook, draft: TermDraft) -> Text {
-  own = book.find_term(draft.id) else return form_dialog.out_of_date
+  own = book.find_term(draft.id) else return out_of_date
   terms = book.terms_from_newest().map(it => it.1)
   previous = if draft.purpose == :start_next {
     some(own)
@@ -150,39 +163,28 @@ pub view TermDialog() {
 
 view TermForm(initial: TermDraft) {
   var draft = initial
-  var problem = ""
-  live own = own_daybook()
+  live form = open_form(on.close: @opened = none)
 
   fn save() {
-    (entered, at_first) = (copy @draft, copy initial)
+    purpose = initial.purpose
     (spare, today) = (TermId(store.new_id()), store.read_today())
-    @own.change(entered.purpose.when_saved, book => {
-      entered.merged(at_first, book).save_in(edit book, spare, today)
-    }) catch e {
-      @problem = match e {
-        Problem(found) => found.message
-        TermRefusal(:too_soon) => too_soon(store.book.term)
-        TermRefusal(:out_of_order) => out_of_order(store.book, entered)
-        else => form_dialog.out_of_date
-      }
+    is_saved = @form.save(purpose.when_saved, initial, @draft, (merged, book) => {
+      merged.save_in(edit book, spare, today)
+    })
 
-      return
-    }
-
-    @opened = none
-    if entered.purpose == :start_over { router.push("/") }
+    if is_saved and purpose == :start_over { router.push("/") }
   }
 
   <FormDialog
     title={initial.purpose.title}
     is_changed={@draft != initial}
-    problem={@problem}
+    problem={@form.problem}
     on.save={save()}
     on.close={@opened = none}
   >
     if initial.purpose != :start_next {
       <label>"Your name, to sign the reports" <input value={edit @draft.teacher}/></label>
-    } else if store.today < store.book.term.last and @problem.is_empty() {
+    } else if store.today < store.book.term.last and @form.problem.is_empty() {
       <p class="alert warning">{too_soon(store.book.term)}</p>
     }
     <div class="fields">

@@ -7,10 +7,11 @@ import ../rules/ids { ChildId, TermId, TopicId }
 import ../rules/subject { Subject }
 import ../store
 import ../words
-import ./form_dialog { EarlierTermNote, FormDialog, Problem, SubjectOptions }
-import ./merge
-import ./own_daybook { own_daybook }
+import ./form_dialog { EarlierTermNote, FormDialog, SubjectOptions }
+import ./merge { Draft }
+import ./open_form { open_form }
 import ./picks { Picks }
+import ./problem { Problem, out_of_date }
 
 data TopicDraft {
   id: TopicId,
@@ -31,29 +32,60 @@ fn TopicDraft.of(book: Daybook, term: TermId, id: TopicId) -> TopicDraft? {
   TopicDraft { id, term, name, subject, bases: Picks { chosen: builds_on }, listed_for }
 }
 
-fn TopicDraft.merged(self, opened: TopicDraft, book: Daybook) -> TopicDraft {
-  latest = TopicDraft.of(book, @term, @id) else return self
-  children = book.children.keys().filter(child => {
-    merge.field(opened.listed_for.has(child), @listed_for.has(child), latest.listed_for.has(child))
-  })
+TopicDraft is Draft {
+  fn merged(self, opened: TopicDraft, book: Daybook) -> TopicDraft {
+    latest = TopicDraft.of(book, @term, @id) else return self
+    children = book.children.keys().filter(child => {
+      merge.field(
+        opened.listed_for.has(child),
+        @listed_for.has(child),
+        latest.listed_for.has(child),
+      )
+    })
 
-  TopicDraft {
-    id: @id,
-    term: @term,
-    name: merge.field(opened.name, @name, latest.name),
-    subject: merge.field(opened.subject, @subject, latest.subject),
-    bases: @bases.merged(opened.bases, latest.bases),
-    listed_for: Set.of(children),
+    TopicDraft {
+      id: @id,
+      term: @term,
+      name: merge.field(opened.name, @name, latest.name),
+      subject: merge.field(opened.subject, @subject, latest.subject),
+      bases: @bases.merged(opened.bases, latest.bases),
+      listed_for: Set.of(children),
+    }
   }
 }
 
 fn TopicDraft.save_in(self, edit book: Daybook) {
-  if book.find_term(@term) is none { fail Problem { message: form_dialog.out_of_date } }
+  if book.find_term(@term) is none { fail Problem { message: out_of_date } }
   name = unicode.trim(@name)
   if name.is_empty() { fail Problem { message: "Give the topic a name." } }
   builds_on = @bases.topics(book.curriculum)
-  book.set_topic(@id, Topic { name, subject: @subject, builds_on })
+  book.set_topic(@id, Topic { name, subject: @subject, builds_on }) catch e {
+    fail Problem {
+      message: match e {
+        Refusal(:name_is_taken) => "Another topic has that name."
+        TopicRefusal(:circle) =>
+          "That would make a circle, in which this topic has to be grasped before itself."
+        else => out_of_date
+      },
+    }
+  }
+
   book.list_for(@term, @id, @listed_for)
+}
+
+fn delete_from(edit book: Daybook, id: TopicId) {
+  book.remove_topic(id) catch e {
+    later = words.topic_names(book, book.curriculum.built_on(id))
+    fail Problem {
+      message: match e {
+        Refusal(:topic_was_listed) =>
+          "This topic is on a list from an earlier term, so it has to stay."
+        Refusal(_) =>
+          "This topic has been taught. Delete its lessons first, if they were a mistake."
+        TopicRefusal(_) => "This topic leads on to {later}, so it has to stay."
+      },
+    }
+  }
 }
 
 var opened: TopicDraft? = none
@@ -70,50 +102,22 @@ pub view TopicDialog() {
 
 view TopicForm(initial: TopicDraft) {
   var draft = initial
-  var problem = ""
-  live own = own_daybook()
-  live is_new = not @own.book.curriculum.topics.has(initial.id)
+  live form = open_form(on.close: @opened = none)
+  live is_new = not @form.own_book.curriculum.topics.has(initial.id)
 
   fn save() {
-    (entered, at_first) = (copy @draft, copy initial)
-    @own.change("Topic saved.", book => entered.merged(at_first, book).save_in(edit book)) catch e {
-      @problem = match e {
-        Problem(found) => found.message
-        Refusal(:name_is_taken) => "Another topic has that name."
-        TopicRefusal(:circle) =>
-          "That would make a circle, in which this topic has to be grasped before itself."
-        else => form_dialog.out_of_date
-      }
-
-      return
-    }
-
-    @opened = none
+    _ = @form.save("Topic saved.", initial, @draft, (merged, book) => merged.save_in(edit book))
   }
 
   fn delete() {
     id = initial.id
-    @own.change("Topic deleted.", book => book.remove_topic(id)) catch e {
-      later = words.topic_names(store.book, store.book.curriculum.built_on(id))
-      @problem = match e {
-        Problem(found) => found.message
-        Refusal(:topic_was_listed) =>
-          "This topic is on a list from an earlier term, so it has to stay."
-        Refusal(_) =>
-          "This topic has been taught. Delete its lessons first, if they were a mistake."
-        TopicRefusal(_) => "This topic leads on to {later}, so it has to stay."
-      }
-
-      return
-    }
-
-    @opened = none
+    _ = @form.change("Topic deleted.", book => delete_from(edit book, id))
   }
 
   <FormDialog
     title={if @is_new { "Add a topic" } else { "Edit {initial.name}" }}
     is_changed={@draft != initial}
-    problem={@problem}
+    problem={@form.problem}
     on.save={save()}
     on.close={@opened = none}
   >
@@ -122,14 +126,14 @@ view TopicForm(initial: TopicDraft) {
       <label>"Subject" <select value={edit @draft.subject}><SubjectOptions/></select></label>
     </div>
     <TopicPicker
-      book={@own.book}
+      book={@form.own_book}
       label="Builds on"
       hint="A child is only suggested for this topic once they've grasped all of these."
       picks={edit @draft.bases}
       except={initial.id}
     />
-    if not @own.book.children.is_empty() {
-      <ListedFor book={@own.book} term={initial.term} children={edit @draft.listed_for}/>
+    if not @form.own_book.children.is_empty() {
+      <ListedFor book={@form.own_book} term={initial.term} children={edit @draft.listed_for}/>
     }
     view buttons() {
       if not @is_new {
