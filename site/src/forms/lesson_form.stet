@@ -76,7 +76,7 @@ view LessonForm(initial: LessonDraft) {
       </p>
     }
     <Roll draft={edit @draft} topic={@topic} day={@draft.date else store.today}/>
-    <SplitFields draft={edit @draft}/>
+    <ShareFields draft={edit @draft}/>
     <label>
       "Note"
       <textarea placeholder="What you did, and how it went" value={edit @draft.note}></textarea>
@@ -155,8 +155,8 @@ view Roll(edit draft: LessonDraft, topic: TopicId?, day: Date) {
             inputmode="numeric"
             aria-label="{child.name}: Minutes there"
             placeholder="min"
-            value={@draft.stay_of(id)}
-            on.input={@draft.set_stay(id, value)}
+            value={@draft.typed_stay(id)}
+            on.input={@draft.type_stay(id, value)}
           />
         }
       </div>
@@ -177,7 +177,7 @@ fn hint(book: Daybook, child: ChildId, topic: TopicId) -> Text {
   }
 }
 
-view SplitFields(edit draft: LessonDraft) {
+view ShareFields(edit draft: LessonDraft) {
   live main = @draft.main_subject(store.book)
 
   <label>

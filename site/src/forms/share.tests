@@ -23,7 +23,7 @@ fn time_by_subject(tab: BrowserTab) -> Text {
   tab.texts(css(".letter dd"))[0]
 }
 
-fn division(tab: BrowserTab) -> List<Text> { tab.texts(css(".division .subject-tag")) }
+fn beside_the_slider(tab: BrowserTab) -> List<Text> { tab.texts(css(".division .subject-tag")) }
 
 test "a halved lesson stays halved when it's shortened, and when it's lengthened" {
   tab = open_with(midterm_troupe())
@@ -69,7 +69,7 @@ test "a new lesson keeps the proportions that its slider was set to, and the sli
     :fill("Minutes", "20"),
   ])
 
-  expect division(tab) == ["Maths 5 min", "Geography 15 min"]
+  expect beside_the_slider(tab) == ["Maths 5 min", "Geography 15 min"]
   tab.type("Minutes", "200")
   expect tab.value("Minutes for Maths") == "50"
 }
