@@ -1,4 +1,4 @@
-// A traveling teacher's log of lessons. The rules are in rules/, and the state is in store.stet.
+// A traveling teacher's log of lessons. The rules are in rules/, and the daybook is in store.stet.
 import calls { CallError }
 import site
 import ./calendar { Calendar, DeviceCalendar }

@@ -1,6 +1,7 @@
 // Who can't come to lessons today or tomorrow.
 import storage
 import time { Date }
+import ./calendar
 import ./rules/ids { ChildId }
 import ./rules/planner
 import ./store
@@ -9,7 +10,7 @@ import ./store
 live noted = storage.slot("rehearsals", List<(Date, ChildId)>())
 
 pub fn toggle(day: Date, child: ChildId) {
-  today = store.read_today()
+  today = calendar.read_today()
   @noted.change(all => {
     was_away = all.has((day, child))
     all.retain(it => it.0 >= today and it != (day, child))

@@ -1,32 +1,22 @@
-// The page's state: the daybook, which is kept in the browser, and today's date.
+// The daybook, which is kept in the browser, and the Undo of its latest change.
 import storage
-import time { Date }
 import widgets/toasts
-import ./calendar { Calendar }
+import ./calendar
+import ./random_ids
 import ./rules/daybook { Daybook }
 import ./rules/ids { TermId }
 import ./sample
 
 const storage_key = "daybook"
 
-// This is for drawing, and may be behind just after the device wakes. A handler calls `read_today`.
-pub var today = Calendar.today()
-
 // The sample that a first visit opens on isn't saved until it's changed. Its term's id is, so that
 // it's one daybook in all of this browser's tabs, and another in any other browser.
-var sample_term = TermId(kept_id("sample-term"))
-
-fn kept_id(key: Str) -> Int {
-  if Storage.get(:local, key)?.to_int() is some(kept) { return kept }
-  id = new_id()
-  _ = Storage.set(:local, key, "{id}")
-  id
-}
+var sample_term = TermId(random_ids.kept("sample-term"))
 
 // An Undo would erase what another tab has done since, so the offer ends when one saves.
 live saved = storage.slot(
   storage_key,
-  sample.daybook(@sample_term, @today),
+  sample.daybook(@sample_term, calendar.today),
   area: :unsent,
   on.outside_change: offer_undo.stop(),
 )
@@ -34,7 +24,7 @@ live saved = storage.slot(
 pub live book: Daybook = @saved.value
 
 // The children whose last day hasn't passed.
-pub live remaining = @book.remaining_on(@today)
+pub live remaining = @book.remaining_on(calendar.today)
 pub live is_unreadable = @saved.is_unreadable
 pub live has_save_failed = @saved.has_failed
 
@@ -75,32 +65,5 @@ action offer_undo(message: Text, before: Daybook, after: Daybook) {
       "That can't be undone, since the daybook has changed in another tab.",
       kind: :warning,
     )
-  }
-}
-
-// Ids are drawn at random, so that two tabs can each add a record without agreeing on a number.
-pub fn new_id() -> Int { Random.below(1_000_000_000_000) }
-
-// The device's date at this moment. The screens move to it too.
-pub fn read_today() -> Date {
-  day = Calendar.today()
-  @today = day
-  day
-}
-
-// The page may be left open overnight. In every time zone, a day begins on the minute.
-task follow_the_date {
-  loop {
-    await sleep(1m - Duration.from_ms(Clock.now().ms().floor_mod(1m.ms())))
-    @today = Calendar.today()
-  }
-}
-
-// No timer runs while the device sleeps, and some devices sleep without hiding the page.
-task notice_waking {
-  loop {
-    await Window.wait_for(["visibilitychange", "pageshow", "focus", "click"])
-    if not Window.is_visible() { continue }
-    @today = Calendar.today()
   }
 }

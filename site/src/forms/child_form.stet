@@ -7,6 +7,7 @@ import unicode
 import widgets/combobox { Combobox }
 import widgets/dialog
 import ../parts/topic_picker { TopicPicker }
+import ../random_ids
 import ../rules/child { Child, Enrollment, Hours, are_in_order, max_target_hours }
 import ../rules/daybook { Daybook }
 import ../rules/ids { ChildId, TermId }
@@ -145,7 +146,11 @@ fn schools_like(book: Daybook, typed: Str) -> List<Text> {
 var opened: ChildDraft? = none
 
 pub fn add() {
-  @opened = ChildDraft { id: ChildId(store.new_id()), term: store.book.term_id, scope: :new_child }
+  @opened = ChildDraft {
+    id: ChildId(random_ids.draw()),
+    term: store.book.term_id,
+    scope: :new_child,
+  }
 }
 
 pub fn change(term: TermId, id: ChildId) { @opened = ChildDraft.of(store.book, term, id) }

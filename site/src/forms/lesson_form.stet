@@ -2,7 +2,9 @@
 import text_search
 import time { Date }
 import widgets/combobox { Combobox }
+import ../calendar
 import ../parts/tags { ChildTag, SubjectOf, SubjectTag }
+import ../random_ids
 import ../rehearsals
 import ../rules/daybook { Daybook }
 import ../rules/ids { ChildId, LessonId, TopicId }
@@ -17,9 +19,9 @@ import ./open_form { open_form }
 var opened: LessonDraft? = none
 
 pub fn start(topic: TopicId? = none, expected: [ChildId] = []) {
-  today = store.read_today()
+  today = calendar.read_today()
   @opened = LessonDraft {
-    id: LessonId(store.new_id()),
+    id: LessonId(random_ids.draw()),
     date: today,
     topic_name: topic.map(id => words.topic_name(store.book, id)) else "",
     named: topic,
@@ -46,7 +48,7 @@ view LessonForm(initial: LessonDraft) {
   live topic = @draft.topic(store.book)
 
   fn save() {
-    (spare, today) = (TopicId(store.new_id()), store.read_today())
+    (spare, today) = (TopicId(random_ids.draw()), calendar.read_today())
     _ = @form.save("Lesson saved.", initial, @draft, (merged, book) => {
       merged.save_in(edit book, spare, today)
     })
@@ -75,7 +77,7 @@ view LessonForm(initial: LessonDraft) {
         "That day is outside the term, so it won't count toward this term's hours."
       </p>
     }
-    <Roll draft={edit @draft} topic={@topic} day={@draft.date else store.today}/>
+    <Roll draft={edit @draft} topic={@topic} day={@draft.date else calendar.today}/>
     <ShareFields draft={edit @draft}/>
     <label>
       "Note"

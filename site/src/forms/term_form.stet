@@ -3,6 +3,8 @@
 import locale
 import router
 import time { Date }
+import ../calendar
+import ../random_ids
 import ../rules/daybook { Daybook, TermRefusal }
 import ../rules/ids { TermId }
 import ../rules/term { Term }
@@ -146,7 +148,7 @@ pub fn start_next() {
 }
 
 pub fn start_over() {
-  today = store.read_today()
+  today = calendar.read_today()
   twelve_weeks_on = today.plus_days(12 * 7 - 1)
   @opened = TermDraft {
     purpose: :start_over,
@@ -167,7 +169,7 @@ view TermForm(initial: TermDraft) {
 
   fn save() {
     purpose = initial.purpose
-    (spare, today) = (TermId(store.new_id()), store.read_today())
+    (spare, today) = (TermId(random_ids.draw()), calendar.read_today())
     is_saved = @form.save(purpose.when_saved, initial, @draft, (merged, book) => {
       merged.save_in(edit book, spare, today)
     })
@@ -184,7 +186,7 @@ view TermForm(initial: TermDraft) {
   >
     if initial.purpose != :start_next {
       <label>"Your name, to sign the reports" <input value={edit @draft.teacher}/></label>
-    } else if store.today < store.book.term.last and @form.problem.is_empty() {
+    } else if calendar.today < store.book.term.last and @form.problem.is_empty() {
       <p class="alert warning">{too_soon(store.book.term)}</p>
     }
     <div class="fields">

@@ -1,6 +1,7 @@
 // The form that adds a topic or changes one, and says whose lists it's on.
 import unicode
 import ../parts/topic_picker { TopicPicker }
+import ../random_ids
 import ../rules/curriculum { Topic, TopicRefusal }
 import ../rules/daybook { Daybook, Refusal }
 import ../rules/ids { ChildId, TermId, TopicId }
@@ -91,7 +92,7 @@ fn delete_from(edit book: Daybook, id: TopicId) {
 var opened: TopicDraft? = none
 
 pub fn add() {
-  @opened = TopicDraft { id: TopicId(store.new_id()), term: store.book.term_id }
+  @opened = TopicDraft { id: TopicId(random_ids.draw()), term: store.book.term_id }
 }
 
 pub fn change(id: TopicId) { @opened = TopicDraft.of(store.book, store.book.term_id, id) }

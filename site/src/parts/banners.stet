@@ -1,5 +1,6 @@
 // What the teacher should know about the daybook as a whole, on whichever screen she is.
 import browser
+import ../calendar
 import ../forms/term_form
 import ../store
 import ../words
@@ -24,7 +25,7 @@ pub view Banners() {
     <Banner text="This troupe is made up.">
       <button class="small" on.click={term_form.start_over()}>"Start my own daybook"</button>
     </Banner>
-  } else if store.today > store.book.term.last {
+  } else if calendar.today > store.book.term.last {
     <Banner text="The term ended on {words.short_date(store.book.term.last)}. Send its reports, and start the next one.">
       <button class="small" on.click={term_form.start_next()}>"Start the next term"</button>
     </Banner>

@@ -1,5 +1,6 @@
 // A child's hours climbing through the term, against the straight line to their target.
 import time { Date }
+import ../calendar
 import ../rules/child { Child }
 import ../rules/hours
 import ../rules/ids { ChildId }
@@ -15,7 +16,8 @@ pub view HoursChart(id: ChildId, child: Child) {
   live earned = @totals.last()?.1 else 0
   live target = child.target_hours * 60
   live top = max(max(@target, @earned), 60)
-  live now = max(end_of(@term, store.today), @totals.last().map(it => end_of(@term, it.0)) else 0)
+  live now =
+    max(end_of(@term, calendar.today), @totals.last().map(it => end_of(@term, it.0)) else 0)
   live steps = staircase(@term, @totals, @now)
 
   <figure>

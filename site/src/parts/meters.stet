@@ -1,4 +1,5 @@
 // How a child's hours compare with their target.
+import ../calendar
 import ../rules/child { Child }
 import ../rules/hours
 import ../store
@@ -18,7 +19,7 @@ pub view HoursMeter(child: Child, minutes: Int) {
 
 // A child who left before the term has no pace.
 fn due_today(child: Child) -> Int? {
-  hours.minutes_due(child.target_hours, try child.part_of(store.book.term), store.today)
+  hours.minutes_due(child.target_hours, try child.part_of(store.book.term), calendar.today)
 }
 
 // It's at most 100, and nothing of nothing counts as all of it.

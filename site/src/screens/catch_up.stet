@@ -1,6 +1,7 @@
 // The gaps: who could catch up together, and a chart of every child against every topic.
 import icons { Icon }
 import widgets/tabs
+import ../calendar
 import ../forms/lesson_form
 import ../frame { Frame }
 import ../parts/tags { ChildTag, SubjectOf }
@@ -16,7 +17,7 @@ table Part | label: Str {
 }
 
 view Gaps(edit part: Part = :groups) at "/gaps" in Frame {
-  live groups = gaps.catch_ups(store.book, store.today)
+  live groups = gaps.catch_ups(store.book, calendar.today)
   live gap_count = @groups.sum(group => group.ready.size + group.waiting.size)
 
   <title>"Gaps · Circus School Daybook"</title>

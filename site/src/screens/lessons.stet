@@ -3,6 +3,7 @@ import icons { Icon }
 import locale
 import text_search
 import time { Date }
+import ../calendar
 import ../forms/lesson_form
 import ../frame { Frame }
 import ../parts/tags { SubjectTag }
@@ -78,7 +79,7 @@ view DayPage(day: Day) {
     <h2>
       {locale.date(
         day.date,
-        if day.date.year == store.today.year { :month_and_day } else { :medium },
+        if day.date.year == calendar.today.year { :month_and_day } else { :medium },
       )}
       <small>
         {locale.date(day.date, :weekday)}

@@ -2,6 +2,7 @@
 import browser
 import icons { Icon }
 import widgets/tabs
+import ../calendar
 import ../forms/child_form
 import ../frame { Frame }
 import ../letter { Part, letter_to }
@@ -66,15 +67,16 @@ view Reports(edit term: Int? = none, edit school: Text = "") at "/reports" in Fr
 }
 
 view Desk(record: Daybook, school: Str) {
-  live letter = letter_to(record, school, store.today)
+  live letter = letter_to(record, school, calendar.today)
 
   fn print() {
-    _ = store.read_today()
+    // It's the screen's letter that's printed, and just after the device wakes that's yesterday's.
+    calendar.refresh()
     Window.print()
   }
 
   fn download() {
-    latest = letter_to(record, school, store.read_today())
+    latest = letter_to(record, school, calendar.read_today())
     Files.download(File([latest.plain_text()], "{latest.title}.txt"))
   }
 

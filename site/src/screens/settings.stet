@@ -6,8 +6,10 @@ import locale
 import time { Date }
 import uploads { FileButton }
 import widgets/dialog
+import ../calendar
 import ../forms/term_form
 import ../frame { Frame }
+import ../random_ids
 import ../rules/backup
 import ../rules/daybook { Daybook }
 import ../rules/ids { TermId }
@@ -40,7 +42,7 @@ view Settings() at "/settings" in Frame {
       <p>
         "The daybook is kept in this browser and nowhere else. Download a backup before each move, or to carry it to another device."
       </p>
-      if describe_faults(store.book, store.today) is some(faults) {
+      if describe_faults(store.book, calendar.today) is some(faults) {
         <p class="alert warning">"This daybook has {faults}. Correct that when you can."</p>
       }
       if not @problem.is_empty() { <p class="alert danger" role="alert">{@problem}</p> }
@@ -123,16 +125,16 @@ fn describe_faults(book: Daybook, today: Date) -> Text? {
 }
 
 fn download_backup() {
-  Files.download(File([json.encode(store.book)], "daybook-{store.read_today()}.json"))
+  Files.download(File([json.encode(store.book)], "daybook-{calendar.read_today()}.json"))
 }
 
 fn load_sample() {
-  await replace_with(sample.daybook(TermId(store.new_id()), store.read_today()), "the sample")
+  await replace_with(sample.daybook(TermId(random_ids.draw()), calendar.read_today()), "the sample")
 }
 
 fn replace_with(other: Daybook, name: Str) {
   var detail = "It has {contents(other)}. The daybook that's here now has {contents(store.book)}."
-  if describe_faults(other, store.read_today()) is some(faults) {
+  if describe_faults(other, calendar.read_today()) is some(faults) {
     detail.add(" The backup has {faults}. You can correct that once it's restored.")
   }
 

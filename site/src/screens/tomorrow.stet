@@ -1,6 +1,7 @@
 // The first screen: what to teach next, set out as a playbill.
 import icons { Icon }
 import time { Date }
+import ../calendar
 import ../forms/child_form
 import ../forms/lesson_form
 import ../forms/topic_form
@@ -15,7 +16,12 @@ import ../words
 
 view Tomorrow() at "/" in Frame {
   var is_for_today = false
-  live day = if @is_for_today { store.today } else { store.today.plus_days(1) else store.today }
+  live day = if @is_for_today {
+    calendar.today
+  } else {
+    calendar.today.plus_days(1) else calendar.today
+  }
+
   live away = rehearsals.away_on(@day)
   live bill = planner.running_order(store.book, @away)
   live others = planner.suggestions(store.book, @away).filter(it => not @bill.has(it))

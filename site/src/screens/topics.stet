@@ -1,5 +1,6 @@
 // The map of topics, and beside it, where each child stands on the one that's chosen.
 import icons { Icon }
+import ../calendar
 import ../forms/lesson_form
 import ../forms/topic_form
 import ../frame { Frame }
@@ -58,7 +59,7 @@ view Topics() at "/topics" in Frame {
 
 view Details(id: TopicId, topic: Topic, on.close) {
   live later = store.book.curriculum.built_on(id)
-  live ready = planner.ready_for(store.book, id, store.today)
+  live ready = planner.ready_for(store.book, id, calendar.today)
 
   <aside class="panel" aria-label={topic.name}>
     <div class="row">
