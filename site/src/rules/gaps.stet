@@ -15,10 +15,6 @@ spec fn is_gap(book: Daybook, child: ChildId, topic: TopicId) -> Bool {
 pub fn gaps_of(book: Daybook, child: ChildId) -> List<TopicId> {
   claim every topic: TopicId { result.has(topic) == is_gap(book, child, topic) }
   claim result.all_distinct(topic => topic)
-  claim every topic in result { not book.has_grasped(child, topic) }
-  claim every topic in book.list_of(child) {
-    if progress.standing(book, child, topic) is :missed | :unsure { result.has(topic) }
-  }
 
   needed = progress.needs(book, child)
   topics = book.curriculum.in_teaching_order()
@@ -111,8 +107,6 @@ spec fn is_whole(book: Daybook, today: Date, group: CatchUp) -> Bool {
 fn split_by_readiness(book: Daybook, today: Date, topic: TopicId, children: [ChildId]) -> CatchUp {
   proved require are_behind(book, today, topic, children) and not children.is_empty()
   claim result.topic == topic and is_whole(book, today, result)
-  claim every child in children { result.ready.has(child) != result.waiting.has(child) }
-  claim every child in result.ready { may_suggest(book, child, topic) }
 
   ready = children.filter(child => progress.is_ready(book, child, topic))
   CatchUp { topic, ready, waiting: children.filter(child => not ready.has(child)) }

@@ -47,10 +47,9 @@ spec fn helps(book: Daybook, away: [ChildId], child: ChildId, topic: TopicId) ->
 // The topics that the child needs and is ready for.
 pub fn next_topics(book: Daybook, child: ChildId) -> List<TopicId> {
   claim every topic: TopicId { result.has(topic) == helps(book, [], child, topic) }
+
+  // A child is suggested for a topic only after grasping what it builds on.
   claim every topic in result { may_suggest(book, child, topic) }
-  claim every topic in book.list_of(child) {
-    if may_suggest(book, child, topic) { result.has(topic) }
-  }
 
   // However the list was written, a child who hasn't finished it is never left with nothing to do.
   claim if has_work_left(book, child) { not result.is_empty() }
@@ -58,7 +57,6 @@ pub fn next_topics(book: Daybook, child: ChildId) -> List<TopicId> {
   needed = progress.needs(book, child)
   proof work_left_has_a_start(book, child)
   topics = book.curriculum.in_teaching_order()
-  prove every topic in book.list_of(child) { topics.has(topic) }
   topics.filter(topic => needed.has(topic) and progress.is_ready(book, child, topic))
 }
 

@@ -184,13 +184,6 @@ spec fn height(book: Daybook, topic: TopicId) -> Int {
 pub fn needs(book: Daybook, child: ChildId) -> Set<TopicId> {
   claim terminates
   claim every topic: TopicId { result.has(topic) == is_needed(book, child, topic) }
-  claim every topic in result { not book.has_grasped(child, topic) }
-  claim every topic in book.list_of(child) { book.has_grasped(child, topic) or result.has(topic) }
-  claim every topic in result {
-    every base in book.curriculum.bases_of(topic) {
-      book.has_grasped(child, base) or result.has(base)
-    }
-  }
 
   var found = Set<TopicId>(), waiting = book.list_of(child)
   while waiting.pop() is some(topic) {

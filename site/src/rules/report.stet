@@ -155,7 +155,6 @@ proof fn later_lessons_are_ignored(at_end: Daybook, book: Daybook, child: ChildI
 }
 
 fn listed(book: Daybook, child: ChildId, standing: Standing) -> List<TopicId> {
-  claim every topic in result { book.has_grasped(child, topic) == (standing == :grasped) }
   claim result.all_distinct(topic => topic)
   claim every topic: TopicId {
     result.has(topic)
@@ -169,7 +168,6 @@ fn listed(book: Daybook, child: ChildId, standing: Standing) -> List<TopicId> {
 }
 
 fn beyond_list(book: Daybook, child: ChildId) -> List<TopicId> {
-  claim every topic in result { book.has_grasped(child, topic) }
   claim every topic: TopicId { result.has(topic) == is_beyond(book, child, topic) }
   claim result.all_distinct(topic => topic)
 

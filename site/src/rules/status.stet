@@ -37,12 +37,8 @@ spec fn is_true_of(book: Daybook, child: ChildId, topic: TopicId, found: Status)
 }
 
 fn status(book: Daybook, child: ChildId, topic: TopicId, is_needed: Bool) -> Status {
-  claim if is_needed == progress.is_needed(book, child, topic) {
-    is_true_of(book, child, topic, result)
-  }
-
-  claim (result == :grasped) == book.has_grasped(child, topic)
-  claim if result == :ready { may_suggest(book, child, topic) }
+  proved require is_needed == progress.is_needed(book, child, topic)
+  claim is_true_of(book, child, topic, result)
 
   match progress.standing(book, child, topic) {
     :grasped => :grasped

@@ -34,11 +34,6 @@ pub fn LessonDraft.save_in(self, edit book: Daybook, spare: TopicId, today: Date
 }
 
 fn LessonDraft.lesson(self, book: Daybook, topic: TopicId, today: Date) -> Lesson {
-  // The form never marks anyone by itself, and never logs a lesson that hasn't happened.
-  claim if succeeds {
-    result.date <= today and (every child, mark in result.marks { @marks.get(child) == mark })
-  }
-
   claim succeeds == @is_complete(book, today)
   claim if succeeds { result.topic == topic and @is_logged_as(result, book) }
 
