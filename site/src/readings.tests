@@ -52,7 +52,8 @@ pub fn facts_of(tab: BrowserTab, school: Str, child: Str) -> Text {
   tab.texts(css(section_on(child, "dl > *"))).chunks(2).map(it => it.join(": ")).join(" / ")
 }
 
-fn section_on(child: Str, inside: Str) -> Text {
+// A selector for something in one child's part of a letter.
+pub fn section_on(child: Str, inside: Str) -> Text {
   ".letter section:has([aria-label^='Write a remark on {child}']) {inside}"
 }
 
