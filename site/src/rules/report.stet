@@ -22,6 +22,7 @@ pub fn schools(book: Daybook) -> List<Text> {
 
   var found = List<Text>()
   for _, child in book.children {
+    // No two schools that have been found are the same, so no child can match two.
     invariant every i in 0..found.size {
       every j in 0..i { not names.is_same(found[j], found[i]) }
     }
